@@ -1,0 +1,46 @@
+// Reads the Latin that a leader has pasted.
+import unicode
+
+// The whole text is drawn on one screen, so a long work is added a book at a time.
+pub const max_lines = 3_000
+
+// Prose may have a whole sentence on a line.
+pub const max_line_length = 1_500
+
+// Blank lines aren't numbered, so they're left out.
+pub fn lines_of(pasted: Str) -> List<Text> {
+  pasted.lines().map(line => cleaned(line)).filter(line => not line.is_empty())
+}
+
+// Editions print a number beside every fifth line. Latin has no such digits of its own.
+fn cleaned(line: Str) -> Text {
+  trimmed = unicode.trim(line)
+  var end = trimmed.size
+  while end > 0 and trimmed[end - 1].is_digit() { end -= 1 }
+  Text(unicode.trim(trimmed.first_bytes(end)))
+}
+
+// Returns why these lines can't be a text, or none if they can.
+pub fn problem_with(lines: [Text]) -> Text? {
+  if lines.is_empty() {
+    return "Paste the Latin, with each line on a line of its own."
+  }
+
+  if lines.size > max_lines {
+    return "That's over {max_lines.with_commas()} lines. Add one book at a time."
+  }
+
+  if lines.any(line => line.char_count() > max_line_length) {
+    return "One line is too long. For prose, put each sentence on a line of its own."
+  }
+
+  none
+}
+
+expect lines_of("  Arma virumque \r\n\r\nmulta quoque\u{a0}\u{a0} 5\n10\n")
+  == ["Arma virumque", "multa quoque"]
+
+expect problem_with([]) is not none and problem_with(["Arma"]) is none
+expect problem_with(List.filled(3_000, Text("a"))) is none
+expect problem_with(List.filled(3_001, Text("a"))) is not none
+expect problem_with(["a".repeat(1_501)]) is not none

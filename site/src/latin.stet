@@ -1,0 +1,15 @@
+// Numbered lines of Latin.
+import ../../src/reader { Line }
+
+pub view Latin(lines: [Line]) {
+  <div class="latin">
+    for line in lines { <LatinLine line={line}/> }
+  </div>
+}
+
+view LatinLine(line: Line) {
+  <p class="line">
+    <span class="line-number">"{line.number}"</span>
+    <span lang="la">{line.latin}</span>
+  </p>
+}

@@ -1,0 +1,21 @@
+// The whole text.
+import ../../src/account
+import ../../src/reader
+import ./latin { Latin }
+import ./layout { Shell }
+
+view TextScreen() at "/text" in Shell {
+  live found = await Server.reader.whole_text()
+  live is_leader = await Server.account.is_staff()
+
+  <title>"The text"</title>
+  if @found is some(text) {
+    <h1>{text.title}</h1>
+    <Latin lines={text.lines}/>
+  } else {
+    <p class="empty">"The circle has no text yet."</p>
+    if @is_leader { <a class="button primary" href="/text/new">"Add a text"</a> }
+  }
+}
+
+view Home() at "/" in Shell { <h1>"My lines"</h1> }
