@@ -1,10 +1,23 @@
 // Who may see and do what. Queries and mutations get their rows from these functions, and don't
 // test the user themselves. An export that's only for leaders takes `Staff`.
+import calls
 import server/backend { User }
+import ./roles { Role }
 import ./state { State, Work }
 
-pub fn current_work(db: State, _user: User) -> Work? { db.works.get(db.current_work) }
+// A caller who has been let in. Only this module can make one, so a query can't skip the check.
+pub check Member { pub readonly id: Text, pub readonly is_leader: Bool }
 
-pub fn latin(db: State, _user: User, work_id: Int) -> List<Text> {
+pub fn member(user: User) -> Member {
+  if user.role < Role.member.rank() {
+    fail calls.forbidden("The circle's leader hasn't let you in yet.").with_code("waiting")
+  }
+
+  Member { id: user.id, is_leader: user.role >= Role.leader.rank() }
+}
+
+pub fn current_work(db: State, _member: Member) -> Work? { db.works.get(db.current_work) }
+
+pub fn latin(db: State, _member: Member, work_id: Int) -> List<Text> {
   db.latin.all().under(work_id).values()
 }

@@ -8,9 +8,10 @@ pub data WholeText { title: Text, lines: List<Line> }
 
 // This is none until a leader has added a text.
 export query whole_text(user: User, db: State) -> WholeText? {
-  work = try access.current_work(db, user)
+  member = access.member(user)
+  work = try access.current_work(db, member)
   var lines = List<Line>()
-  for i, latin in access.latin(db, user, db.current_work) {
+  for i, latin in access.latin(db, member, db.current_work) {
     lines.push(Line { number: work.lines.first + i, latin })
   }
 

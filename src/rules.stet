@@ -7,7 +7,7 @@ import ./state { State }
 // Who is making the change.
 pub data Caller { id: Text, role: Int }
 
-fn Caller.is_leader(self) -> Bool { @role >= Role.staff.rank() }
+fn Caller.is_leader(self) -> Bool { @role >= Role.leader.rank() }
 
 pub fn names_are_own(before: State, after: State, caller: Caller) -> Bool {
   caller.is_leader() or after.names.all_changes(before.names, (id, _, _) => id == caller.id)

@@ -11,7 +11,7 @@ fn sample_state() -> State {
 // Returns the name of the rule that `user_id` breaks with this edit, or "" if it's allowed.
 fn broken_by(user_id: Str, make_edit: fn(edit State)) -> Text {
   before = sample_state()
-  role = if user_id == "lea" { Role.staff } else { Role.member }
+  role = if user_id == "lea" { Role.leader } else { Role.member }
   var after = copy before, tx = saved_state.fake_tx(user_id, Moment.epoch(), role.rank())
   make_edit(edit after)
   saved_state.run_rules(before, after, edit tx)

@@ -8,7 +8,7 @@ import ./new_text_screen
 import ./text_screen
 import ./people_screen
 import ./reset_screens
-import ./sign_in { SignInForm }
+import ./welcome { Waiting, Welcome }
 
 // The page's settings, which an ordinary app leaves as they are.
 const config = site.Config {}
@@ -18,7 +18,9 @@ const config = site.Config {}
 view ErrorPage(error: CallError) at else in Plain {
   // If a session has just ended, the layout is already offering a sign-in.
   if error.kind is :signed_out and not Server.session_ended {
-    <SignInForm/>
+    <Welcome/>
+  } else if error.code == "waiting" {
+    <Waiting/>
   } else {
     <h1>{error.message}</h1>
     <a href="/">"Go to my lines"</a>

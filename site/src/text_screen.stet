@@ -6,7 +6,7 @@ import ./layout { Shell }
 
 view TextScreen() at "/text" in Shell {
   live found = await Server.reader.whole_text()
-  live is_leader = await Server.account.is_staff()
+  live me = await Server.account.me()
 
   <title>"The text"</title>
   if @found is some(text) {
@@ -14,8 +14,12 @@ view TextScreen() at "/text" in Shell {
     <Latin lines={text.lines}/>
   } else {
     <p class="empty">"The circle has no text yet."</p>
-    if @is_leader { <a class="button primary" href="/text/new">"Add a text"</a> }
+    if @me.is_leader { <a class="button primary" href="/text/new">"Add a text"</a> }
   }
 }
 
-view Home() at "/" in Shell { <h1>"My lines"</h1> }
+view Home() at "/" in Shell {
+  live found = await Server.reader.whole_text()
+
+  <h1>{@found?.title else "My lines"}</h1>
+}
