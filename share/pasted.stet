@@ -1,4 +1,4 @@
-// Reads the Latin that a leader has pasted.
+// Reads the Latin that a leader has pasted, and proposes where its passages begin.
 import unicode
 
 // The whole text is drawn on one screen, so a long work is added a book at a time.
@@ -36,6 +36,43 @@ pub fn problem_with(lines: [Text]) -> Text? {
 
   none
 }
+
+pub type PassageLength = Int where 1 <= it <= 100, "Enter a number of lines from 1 to 100."
+
+// Returns the positions in `lines_of(pasted)` at which a new passage should begin. A blank line
+// always ends one. Otherwise it ends with a sentence, once it's near the length that was asked for.
+pub fn breaks_in(pasted: Str, length: PassageLength) -> List<Int> {
+  var breaks = List<Int>(), position = 0, size = 0, is_over = false
+  for raw_line in pasted.lines() {
+    line = cleaned(raw_line)
+    if line.is_empty() {
+      // A line that has only its number isn't a gap in the text.
+      if size > 0 and unicode.trim(raw_line).is_empty() { is_over = true }
+      continue
+    }
+
+    if is_over {
+      breaks.push(position)
+      size = 0
+    }
+
+    position += 1
+    size += 1
+    is_over = size * 2 >= length * 3 or (size * 3 >= length * 2 and ends_sentence(line))
+  }
+
+  breaks
+}
+
+fn ends_sentence(line: Str) -> Bool {
+  closers: [Str] = ["", "'", "\"", "’", "”", "»", ")"]
+  stops: [Str] = [".", "?", "!"]
+  stops.any(stop => closers.any(closer => line.ends_with("{stop}{closer}")))
+}
+
+expect breaks_in("\na\n\n\nb\n5\nc\n\n", 10) == [1]
+expect breaks_in("a.\nb?”\nc\nd\ne!\nf", 3) == [2, 5]
+expect breaks_in("a\nb\nc\nd\ne\nf\ng", 2) == [3, 6]
 
 expect lines_of("  Arma virumque \r\n\r\nmulta quoque\u{a0}\u{a0} 5\n10\n")
   == ["Arma virumque", "multa quoque"]

@@ -2,6 +2,7 @@
 // test the user themselves. An export that's only for leaders takes `Staff`.
 import calls
 import server/backend { User }
+import ../share/span { Span }
 import ./roles { Role }
 import ./state { State, Work }
 
@@ -18,6 +19,13 @@ pub fn member(user: User) -> Member {
 
 pub fn current_work(db: State, _member: Member) -> Work? { db.works.get(db.current_work) }
 
-pub fn latin(db: State, _member: Member, work_id: Int) -> List<Text> {
-  db.latin.all().under(work_id).values()
+pub fn latin(db: State, _member: Member, work_id: Int, lines: Span) -> List<Text> {
+  db.latin.all().from((work_id, lines.first)).through((work_id, lines.last)).values()
+}
+
+// Returns the work that a change is about. A screen may still be showing one that has been set
+// aside.
+pub fn work_in_hand(db: State, work_id: Int) -> Work {
+  if work_id == db.current_work and db.works.get(work_id) is some(work) { return work }
+  fail calls.invalid("The circle isn't reading that text now.")
 }

@@ -3,7 +3,8 @@ import server/scenarios { anonymous }
 import server/two_worlds
 import ./account { joined, signed_in }
 import ./main { play }
-import ./people { invited }
+import ./people { id_of, invited }
+import ./texts { NewText }
 
 // This fails if a user can see or change what's another's, or use what's only for leaders. It finds
 // each export by itself. What the whole circle shares is listed here.
@@ -44,6 +45,11 @@ fn set_up_users(name: Str) -> Customer {
   expect signed_out.post("/_calls/sign_out", "").status() == 204
   (leaver, leaver_id) = invited("left-{name}", :leader)
   leader.send(Server.people.set_disabled(leaver_id, true))
+  leader.send(Server.people.invite("unsure-{name}", "unsure-{name}@example.com"))
+  leader.send(Server.people.withdraw(id_of(leader, "unsure-{name}")))
+  leader.send(Server.texts.add(NewText { title: "Carmen", latin: "unus\nduo\ntres\nquattuor" }))
+  work_id = leader.send(Server.texts.to_divide()).work_id
+  leader.send(Server.texts.set_break(work_id, 2, true))
   Customer {
     people: [member],
     staff: [leader],

@@ -3,7 +3,7 @@
 import server/members
 import server/saved_state
 import server/store
-import ../share/span { Span }
+import ../share/division { Division }
 import ./roles { Role }
 import ./rules
 
@@ -15,7 +15,7 @@ pub type Title = Text
   where not it.is_blank() and it.char_count() <= 80, "Enter a title of up to 80 characters."
 
 // A Latin text. It's called a work here, since Text is Stet's name for a string.
-pub data Work { title: Title, lines: Span }
+pub data Work { title: Title, division: Division }
 
 // A work's id, and the number of one of its lines.
 pub type Place = (Int, Int)

@@ -1,10 +1,12 @@
 // These tests break each rule on purpose. The mutations never do, so nothing else would notice if a
 // rule were weakened or removed.
+import ../share/span { Span }
 
 // Lea leads the circle, which is reading 30 lines.
 fn sample_state() -> State {
   var sample = State { current_work: 1 }
-  sample.works.insert(1, Work { title: "Aeneid I", lines: Span { first: 1, last: 30 } })
+  division = Division { lines: Span { first: 1, last: 30 }, breaks: Set.of([6, 11, 16, 21]) }
+  sample.works.insert(1, Work { title: "Aeneid I", division })
   sample
 }
 

@@ -1,11 +1,19 @@
 // What a leader does to the circle's texts.
 import calls
-import server/backend { Staff }
-import ../share/pasted
+import server/backend { Staff, User }
+import ../share/division { Division }
+import ../share/pasted { PassageLength }
 import ../share/span { LineNumber, Span }
+import ./access
+import ./reader { WholeText }
 import ./state { State, Title, Work }
 
-pub data NewText { title: Title, latin: Text, first_line: LineNumber = 1 }
+pub data NewText {
+  title: Title,
+  latin: Text,
+  first_line: LineNumber = 1,
+  passage_length: PassageLength = 8,
+}
 
 // The new text becomes the one that the circle is reading.
 export mutation add(_: Staff, edit db: State, text: NewText) {
@@ -14,8 +22,34 @@ export mutation add(_: Staff, edit db: State, text: NewText) {
   last = LineNumber.of(text.first_line + latin.size - 1)
     else fail calls.invalid("The last line's number would be over 99,999.", field: "first_line")
 
+  breaks = pasted.breaks_in(text.latin, text.passage_length).map(i => text.first_line + i)
+  division = Division { lines: Span { first: text.first_line, last }, breaks: Set.of(breaks) }
   id = db.works.size() + 1
-  db.works.insert(id, Work { title: text.title, lines: Span { first: text.first_line, last } })
+  db.works.insert(id, Work { title: text.title, division })
   for i, line in latin { db.latin.insert((id, text.first_line + i), line) }
   db.current_work = id
+}
+
+export query to_divide(staff: Staff, db: State) -> WholeText {
+  reader.text_for(db, access.member(User.of_staff(staff)))
+    else fail calls.not_found("The circle has no text yet.")
+}
+
+// Begins a new passage at `line`, or joins the one that begins there to the one before.
+export mutation set_break(
+  _: Staff,
+  edit db: State,
+  work_id: Int,
+  line: LineNumber,
+  is_break: Bool,
+) {
+  var work = access.work_in_hand(db, work_id)
+  lines = work.division.lines
+  if not (lines.first < line <= lines.last) {
+    fail calls.invalid("A break has to come between two lines of the text.")
+  }
+
+  if work.division.breaks.has(line) == is_break { return }
+  if is_break { work.division.breaks.add(line) } else { _ = work.division.breaks.swap_remove(line) }
+  db.works.put(work_id, work)
 }

@@ -5,6 +5,8 @@ import ./main { play }
 import ./reader
 import ./people { invited }
 
+pub const aeneid: Str = embed "../test/aeneid.txt"
+
 test "a leader pastes a text, and members read it with its line numbers" with scenarios, test_tabs {
   play(() => {
     tab = signed_in("leader").open_tab("/text")
@@ -30,5 +32,37 @@ test "a text with no lines, or with numbers that run too high, is refused" with 
     too_high = NewText { title: "Late", latin: "unus\nduo", first_line: 99_999 }
     expect leader.send(Server.texts.add(too_high)) fails e and e.message.contains("over 99,999")
     expect leader.send(Server.reader.whole_text()) is none
+  })
+}
+
+test "the first division ends with sentences, and the leader then moves a break"
+    with scenarios, test_tabs {
+  play(() => {
+    leader = signed_in("leader")
+    tab = leader.open_tab("/text/new")
+    tab.type("Title", "Aeneid I")
+    tab.type("Latin", aeneid)
+    tab.type("Lines in a passage", "5")
+
+    // They begin at 1, 8, 12, 19, 23, 29, 33, 39, 46, 50, 55 and 60.
+    expect tab.texts(css("output")) == ["60 lines, in 12 passages"]
+    tab.click("Start reading this text")
+    expect tab.texts(css("h3"))[..3] == ["Lines 1–7", "Lines 8–11", "Lines 12–18"]
+
+    tab.click("Begin a passage at line 5")
+    tab.click("Join line 8 to the passage before")
+    expect tab.texts(css("h3"))[..3] == ["Lines 1–4", "Lines 5–11", "Lines 12–18"]
+  })
+}
+
+test "a break has to be inside the text that's being read" with scenarios {
+  play(() => {
+    leader = signed_in("leader")
+    leader.send(Server.texts.add(NewText { title: "Aeneid I", latin: aeneid }))
+    expect leader.send(Server.texts.set_break(1, each(1, 61), true)) fails e
+      and e.message.contains("between two lines")
+    leader.send(Server.texts.add(NewText { title: "Carmen 85", latin: "Odi et amo\nNescio" }))
+    expect leader.send(Server.texts.set_break(1, 2, true)) fails e
+      and e.message == "The circle isn't reading that text now."
   })
 }

@@ -4,6 +4,7 @@ import calls { CallError }
 import site
 import ./layout { Plain }
 import ./account_screen
+import ./divide_screen
 import ./new_text_screen
 import ./text_screen
 import ./people_screen

@@ -7,7 +7,7 @@ pub view Latin(lines: [Line]) {
   </div>
 }
 
-view LatinLine(line: Line) {
+pub view LatinLine(line: Line) {
   <p class="line">
     <span class="line-number">"{line.number}"</span>
     <span lang="la">{line.latin}</span>

@@ -1,21 +1,59 @@
 // Where a leader pastes a text.
+import editing { Draft }
 import router
-import ../../src/texts
+import ../../share/pasted { PassageLength }
+import ../../src/texts { NewText }
 import ./layout { Field, Shell }
 
 view NewTextScreen() at "/text/new" in Shell {
   <title>"Add a text"</title>
   <h1>"Add a text"</h1>
+  <NewTextForm/>
+}
+
+view NewTextForm() {
+  var draft = Draft<NewText>.blank()
+
   <form
     class="card"
+    edits={edit @draft}
+    key={1}
     on.submit={
       await Server.texts.add(form)
-      router.push("/text")
+      router.push("/text/divide")
     }
   >
-    <Field label="Title" name="title" required/>
-    <div><label>"Latin" <textarea name="latin" lang="la" required></textarea></label></div>
-    <Field label="First line's number" name="first_line" type="number" value="1" required/>
-    <footer><button class="primary">"Start reading this text"</button></footer>
+    <Field label="Title" value={edit @draft.title} placeholder="Vergil, Aeneid I" required/>
+    <div>
+      <label>
+        "Latin"
+        <textarea
+          aria-label="Latin"
+          lang="la"
+          spellcheck="false"
+          value={edit @draft.latin}
+          required
+        ></textarea>
+        <small>
+          "Put each verse, or each sentence of prose, on its own line. A blank line ends a passage, and line numbers at the right are dropped."
+        </small>
+      </label>
+    </div>
+    <div class="columns">
+      <Field label="First line's number" type="number" value={edit @draft.first_line} required/>
+      <Field label="Lines in a passage" type="number" value={edit @draft.passage_length} required/>
+    </div>
+    <footer>
+      <output class="muted">{tally(@draft.latin.text(), @draft.passage_length.value())}</output>
+      <button class="primary">"Start reading this text"</button>
+    </footer>
   </form>
+}
+
+fn tally(latin: Str, passage_length: PassageLength?) -> Text {
+  length = passage_length else return ""
+  lines = pasted.lines_of(latin).size
+  if lines == 0 { return "" }
+  passages = pasted.breaks_in(latin, length).size + 1
+  "{lines.with_noun("line", "lines")}, in {passages.with_noun("passage", "passages")}"
 }

@@ -10,8 +10,16 @@ view TextScreen() at "/text" in Shell {
 
   <title>"The text"</title>
   if @found is some(text) {
-    <h1>{text.title}</h1>
-    <Latin lines={text.lines}/>
+    <header>
+      <h1>{text.title}</h1>
+      if @me.is_leader { <a class="button" href="/text/divide">"Divide"</a> }
+    </header>
+    for passage in text.passages key passage.lines.first {
+      <article class="passage">
+        <h3>{passage.lines.title()}</h3>
+        <Latin lines={passage.latin}/>
+      </article>
+    }
   } else {
     <p class="empty">"The circle has no text yet."</p>
     if @me.is_leader { <a class="button primary" href="/text/new">"Add a text"</a> }
