@@ -1,26 +1,39 @@
 // Who may see and do what. Queries and mutations get their rows from these functions, and don't
 // test the user themselves. An export that's only for leaders takes `Staff`.
 import calls
-import server/backend { User }
-import ../share/span { Span }
+import server/backend { Tx, User }
+import ./account
+import ./circle { Circle }
 import ./roles { Role }
-import ./state { State, Work }
+import ./state { Place, State, Turn, Work }
 
 // A caller who has been let in. Only this module can make one, so a query can't skip the check.
 pub check Member { pub readonly id: Text, pub readonly is_leader: Bool }
 
-pub fn member(user: User) -> Member {
-  if user.role < Role.member.rank() {
+pub fn member(user: User) -> Member { admit(user.id, user.role) }
+
+// For a mutation. `State.rules` goes by the Tx, so its proofs need the caller to come from there.
+pub fn acting_member(tx: Tx) -> Member { admit(tx.user_id, tx.role) }
+
+fn admit(id: Str, rank: Int) -> Member {
+  if rank < Role.member.rank() {
     fail calls.forbidden("The circle's leader hasn't let you in yet.").with_code("waiting")
   }
 
-  Member { id: user.id, is_leader: user.role >= Role.leader.rank() }
+  Member { id, is_leader: rank >= Role.leader.rank() }
 }
 
-pub fn current_work(db: State, _member: Member) -> Work? { db.works.get(db.current_work) }
-
-pub fn latin(db: State, _member: Member, work_id: Int, lines: Span) -> List<Text> {
-  db.latin.all().from((work_id, lines.first)).through((work_id, lines.last)).values()
+// Every member sees all of this. It's none until there's a text.
+pub fn circle(db: State, _member: Member) -> Circle? {
+  work_id = db.current_work
+  turns = db.turns.all().under(work_id).values()
+  Circle {
+    work_id,
+    work: try db.works.get(work_id),
+    latin: db.latin.all().under(work_id).values(),
+    turns: Map.of(turns, turn => (turn.lines.first, turn)),
+    names: Map.of(turns, turn => (turn.holder, account.name_of(db, turn.holder))),
+  }
 }
 
 // Returns the work that a change is about. A screen may still be showing one that has been set
@@ -28,4 +41,18 @@ pub fn latin(db: State, _member: Member, work_id: Int, lines: Span) -> List<Text
 pub fn work_in_hand(db: State, work_id: Int) -> Work {
   if work_id == db.current_work and db.works.get(work_id) is some(work) { return work }
   fail calls.invalid("The circle isn't reading that text now.")
+}
+
+pub fn turn(db: State, _member: Member, number: Int) -> (Place, Turn) {
+  db.turns.find(it => it.number, number)
+    else fail calls.invalid("That passage has changed hands since you saw it.")
+}
+
+pub fn turn_to_give_back(db: State, caller: Member, number: Int) -> (Place, Turn) {
+  (place, found) = turn(db, caller, number)
+  if found.holder != caller.id and not caller.is_leader {
+    fail calls.forbidden("That isn't your passage.")
+  }
+
+  (place, found)
 }

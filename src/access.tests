@@ -1,10 +1,12 @@
 import server/access_test { Customer }
 import server/scenarios { anonymous }
 import server/two_worlds
+import ../share/span { Span }
 import ./account { joined, signed_in }
 import ./main { play }
 import ./people { id_of, invited }
 import ./texts { NewText }
+import ./turns
 
 // This fails if a user can see or change what's another's, or use what's only for leaders. It finds
 // each export by itself. What the whole circle shares is listed here.
@@ -14,6 +16,7 @@ test "each route keeps users apart" with scenarios {
     :shared("/_calls/account/join"),
     :shared("/_calls/reset/*"),
     :shared("/_calls/reader/*"),
+    :shared("/_calls/turns/reserve"),
   ])
 }
 
@@ -50,6 +53,7 @@ fn set_up_users(name: Str) -> Customer {
   leader.send(Server.texts.add(NewText { title: "Carmen", latin: "unus\nduo\ntres\nquattuor" }))
   work_id = leader.send(Server.texts.to_divide()).work_id
   leader.send(Server.texts.set_break(work_id, 2, true))
+  member.send(Server.turns.reserve(work_id, Span { first: 1, last: 1 }))
   Customer {
     people: [member],
     staff: [leader],

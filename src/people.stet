@@ -13,6 +13,7 @@ import ./account_mail
 import ./roles
 import ./roles { Role }
 import ./state { database, State }
+import ./turns
 
 // If the role went to whoever joined first, a stranger could take over a new server. If no leader
 // can sign in, a new ADMIN_EMAIL adds another, who can then disable the old ones.
@@ -95,16 +96,17 @@ fn role_of(tx: Tx, id: Str) -> Role {
   roles.with_rank(member.role)
 }
 
-// For someone who has left. They're signed out and can't sign in, and their rows stay.
+// For someone who has left. They're signed out and can't sign in, and their passages are freed.
 export mutation set_disabled(
   staff: Staff,
-  edit _db: State,
+  edit db: State,
   edit tx: Tx,
   id: Text,
   is_disabled: Bool,
 ) {
   if is_disabled {
     members.disable(edit tx, id, members.as_staff(staff), database)
+    turns.free_all(edit db, id)
   } else {
     members.enable(edit tx, id, members.as_staff(staff), database)
   }

@@ -2,11 +2,12 @@
 // State after it, and `State.rules` calls them all. The mutations don't call them, but make checks
 // of their own, so that one slip can't get past both.
 import ./roles { Role }
-import ./state { State }
+import ./state { State, Turn }
 
 // Who is making the change.
 pub data Caller { id: Text, role: Int }
 
+fn Caller.is_member(self) -> Bool { @role >= Role.member.rank() }
 fn Caller.is_leader(self) -> Bool { @role >= Role.leader.rank() }
 
 pub fn names_are_own(before: State, after: State, caller: Caller) -> Bool {
@@ -18,4 +19,36 @@ pub fn leader_keeps_texts(before: State, after: State, caller: Caller) -> Bool {
     or (after.current_work == before.current_work
       and after.works.all_changes(before.works, (_, _, _) => false)
       and after.latin.all_changes(before.latin, (_, _, _) => false))
+}
+
+pub fn turns_are_agreed(before: State, after: State, caller: Caller) -> Bool {
+  after.turns.all_changes(before.turns, (_, old_turn, new_turn) => match (old_turn, new_turn) {
+    (none, some(reserved)) => caller.is_member() and reserved.holder == caller.id
+    (some(given_back), none) => caller.is_leader() or given_back.holder == caller.id
+    else => false
+  })
+}
+
+pub fn turn_numbers_are_new(before: State, after: State) -> Bool {
+  before.last_turn <= after.last_turn
+    and after.turns.all_changes(before.turns, (_, _, new_turn) => {
+      turn = new_turn else return true
+      before.last_turn < turn.number <= after.last_turn
+    })
+}
+
+// This could be broken by saving a turn, or by dividing its text again.
+pub fn turns_fit_passages(before: State, after: State) -> Bool {
+  after.turns.all_changes(before.turns, (place, _, new_turn) => {
+    turn = new_turn else return true
+    turn.place() == place and all_fit(after, turn.work_id, [turn])
+  })
+    and after.works.all_changes(before.works, (id, _, _) => {
+      all_fit(after, id, after.turns.all().under(id).values())
+    })
+}
+
+fn all_fit(db: State, work_id: Int, turns: [Turn]) -> Bool {
+  work = db.works.get(work_id) else return turns.is_empty()
+  turns.all(turn => work.division.has_passage(turn.lines))
 }

@@ -4,6 +4,7 @@ import server/members
 import server/saved_state
 import server/store
 import ../share/division { Division }
+import ../share/span { Span }
 import ./roles { Role }
 import ./rules
 
@@ -20,6 +21,18 @@ pub data Work { title: Title, division: Division }
 // A work's id, and the number of one of its lines.
 pub type Place = (Int, Int)
 
+// One member's hold on a passage. A passage gets a new `number` whenever it changes hands, so
+// that identifies the hold, even if the same member has the passage again later.
+pub data Turn { number: Int, work_id: Int, lines: Span, holder: Text }
+
+pub fn Turn.place(self) -> Place { (@work_id, @lines.first) }
+
+pub data TurnIndexes { number: store.Index<Int> }
+
+pub TurnIndexes is store.Indexes<Place, Turn> {
+  fn add_keys(edit self, _place: Place, turn: Turn) { @number.add_unique(turn.number) }
+}
+
 pub type State {
   // By user id. Show these to others, and not email addresses.
   pub names: store.Table<Text, UserName> = store.Table(),
@@ -27,6 +40,10 @@ pub type State {
   pub works: store.Table<Int, Work> = store.Table(),  // by id, from 1
   pub latin: store.Table<Place, Text> = store.Table(),
   pub current_work: Int = 0,  // The id of the one that's being read, or 0 before there is one.
+
+  // By the passage's first line, so it can't have two.
+  pub turns: store.Table<Place, Turn, store.InMemory, TurnIndexes> = store.Table(),
+  pub last_turn: Int = 0,  // The highest number that a turn has had.
 }
 
 pub State is store.Tables
@@ -52,7 +69,7 @@ pub State is saved_state.Stored {
   // nothing is saved.
   fn rules(before: State, after: State, edit tx: saved_state.Tx) {
     // A new table won't compile until it's listed here. Give it a rule.
-    State { names: _, works: _, latin: _, current_work: _ } = after
+    State { names: _, works: _, latin: _, current_work: _, turns: _, last_turn: _ } = after
     caller = rules.Caller { id: tx.user_id, role: tx.role }
 
     tx.guard_rule(
@@ -63,5 +80,22 @@ pub State is saved_state.Stored {
     kept_texts =
       tx.keeps_rule("only a leader changes a text", rules.leader_keeps_texts(before, after, caller))
     proved require kept_texts
+
+    kept_turns = tx.keeps_rule(
+      "nobody is given a passage unasked, or loses one but to a leader",
+      rules.turns_are_agreed(before, after, caller),
+    )
+    proved require kept_turns
+
+    kept_numbers = tx.keeps_rule(
+      "a passage that changes hands gets a new number",
+      rules.turn_numbers_are_new(before, after),
+    )
+    proved require kept_numbers
+  }
+
+  // This runs after every change too, and on all the rows when a new release starts.
+  fn invariants(before: State, after: State, edit checks: saved_state.Checks) {
+    checks.guard_rule("a turn is for one whole passage", rules.turns_fit_passages(before, after))
   }
 }

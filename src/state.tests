@@ -2,18 +2,31 @@
 // rule were weakened or removed.
 import ../share/span { Span }
 
-// Lea leads the circle, which is reading 30 lines.
+// Lea leads the circle, which is reading 30 lines. Ann holds lines 11 to 15.
 fn sample_state() -> State {
   var sample = State { current_work: 1 }
   division = Division { lines: Span { first: 1, last: 30 }, breaks: Set.of([6, 11, 16, 21]) }
   sample.works.insert(1, Work { title: "Aeneid I", division })
+  give(edit sample, "ann", 11)
   sample
+}
+
+// Gives someone the five lines from `first`, with no checks.
+fn give(edit db: State, holder: Str, first: Int) {
+  db.last_turn += 1
+  lines = Span { first, last: first + 4 }
+  db.turns.put((1, first), Turn { number: db.last_turn, work_id: 1, lines, holder })
 }
 
 // Returns the name of the rule that `user_id` breaks with this edit, or "" if it's allowed.
 fn broken_by(user_id: Str, make_edit: fn(edit State)) -> Text {
   before = sample_state()
-  role = if user_id == "lea" { Role.leader } else { Role.member }
+  role: Role = match user_id {
+    "lea" => :leader
+    "newcomer" => :waiting
+    else => :member
+  }
+
   var after = copy before, tx = saved_state.fake_tx(user_id, Moment.epoch(), role.rank())
   make_edit(edit after)
   saved_state.run_rules(before, after, edit tx)
@@ -31,4 +44,29 @@ test "only a leader changes a text" {
   expect broken_by("ann", db => db.latin.put((1, 1), "Arma")).contains(rule)
   expect broken_by("ann", db => db.works.remove(1)).contains(rule)
   expect broken_by("ann", db => { db.current_work = 2 }).contains(rule)
+}
+
+test "nobody is given a passage unasked, or loses one but to a leader" {
+  rule = "nobody is given a passage unasked"
+  expect broken_by("bo", db => give(edit db, "bo", 16)) == ""
+  expect broken_by("newcomer", db => give(edit db, "newcomer", 16)).contains(rule)
+  expect broken_by(each("ann", "lea"), db => give(edit db, "bo", 16)).contains(rule)
+  expect broken_by(each("ann", "bo", "lea"), db => give(edit db, "bo", 11)).contains(rule)
+  expect broken_by(each("ann", "lea"), db => db.turns.remove((1, 11))) == ""
+  expect broken_by("bo", db => db.turns.remove((1, 11))).contains(rule)
+}
+
+test "a passage that changes hands gets a new number" {
+  expect broken_by("ann", db => { db.last_turn = 0 }).contains("a new number")
+  expect broken_by("ann", db => {
+    old_turn = db.turns.get((1, 11)) else never
+    db.turns.remove((1, 11))
+    db.turns.put((1, 16), Turn { ..old_turn, lines: Span { first: 16, last: 20 } })
+  }).contains("a new number")
+}
+
+test "a turn is for one whole passage" {
+  expect broken_by("bo", db => give(edit db, "bo", each(12, 21))).contains("one whole passage")
+  expect broken_by("lea", db => _ = db.works.update(1, work => work.division.breaks.add(13)))
+    .contains("one whole passage")
 }

@@ -5,6 +5,7 @@ import ../share/division { Division }
 import ../share/pasted { PassageLength }
 import ../share/span { LineNumber, Span }
 import ./access
+import ./account
 import ./reader { WholeText }
 import ./state { State, Title, Work }
 
@@ -50,6 +51,19 @@ export mutation set_break(
   }
 
   if work.division.breaks.has(line) == is_break { return }
+  check_not_held(db, work_id, line)
   if is_break { work.division.breaks.add(line) } else { _ = work.division.breaks.swap_remove(line) }
   db.works.put(work_id, work)
+}
+
+// A break changes the passages on both sides of it.
+fn check_not_held(db: State, work_id: Int, line: LineNumber) {
+  for turn in db.turns.all().under(work_id).values() {
+    if turn.lines.has(line - 1) or turn.lines.has(line) {
+      name = account.name_of(db, turn.holder)
+      fail calls.invalid(
+        "{name} has reserved {turn.lines.words()}, so that passage has to be freed first."
+      )
+    }
+  }
 }

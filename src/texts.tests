@@ -4,8 +4,7 @@ import ./account { signed_in }
 import ./main { play }
 import ./reader
 import ./people { invited }
-
-pub const aeneid: Str = embed "../test/aeneid.txt"
+import ./fixtures { aeneid }
 
 test "a leader pastes a text, and members read it with its line numbers" with scenarios, test_tabs {
   play(() => {

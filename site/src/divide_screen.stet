@@ -1,6 +1,6 @@
 // Where a leader moves the breaks between passages.
 import icons { Icon }
-import ../../src/reader { FullPassage }
+import ../../src/circle { Line, Passage }
 import ./latin { LatinLine }
 import ./layout { Shell }
 import ../../src/texts
@@ -17,38 +17,43 @@ view DivideScreen() at "/text/divide" in Shell {
     <a class="button primary" href="/text">"Done"</a>
   </header>
   <div class="passages">
-    for i, passage in @text.passages key passage.lines.first {
-      <PassageToDivide work_id={@text.work_id} passage={passage} may_join={i > 0}/>
+    for i, it in @text.passages key it.passage.lines.first {
+      if i > 0 and it.passage.holder is none and @text.passages[i - 1].passage.holder is none {
+        <JoinButton passage={it.passage}/>
+      }
+      <PassageToDivide passage={it.passage} latin={it.latin}/>
     }
   </div>
 }
 
-view PassageToDivide(work_id: Int, passage: FullPassage, may_join: Bool) {
-  live first = passage.lines.first
+view JoinButton(passage: Passage) {
+  <button
+    class="ghost small join"
+    aria-label="Join line {passage.lines.first} to the passage before"
+    on.click={await Server.texts.set_break(passage.work_id, passage.lines.first, false)}
+  >
+    <Icon name={icons.fold_vertical}/>
+    "Join"
+  </button>
+}
 
-  if may_join {
-    <button
-      class="ghost small join"
-      aria-label="Join line {@first} to the passage before"
-      on.click={await Server.texts.set_break(work_id, @first, false)}
-    >
-      <Icon name={icons.fold_vertical}/>
-      "Join"
-    </button>
-  }
+view PassageToDivide(passage: Passage, latin: [Line]) {
   <article class="card">
     <div class="row">
       <h3>{passage.lines.title()}</h3>
       <small class="muted">{passage.lines.size().with_noun("line", "lines")}</small>
+      if passage.holder is some(holder) {
+        <span class="badge end"><Icon name={icons.lock}/>"Reserved by {holder.name}"</span>
+      }
     </div>
-    for line in passage.latin {
+    for line in latin {
       <div class="cuttable">
         <LatinLine line={line}/>
-        if line.number > @first {
+        if line.number > passage.lines.first and passage.holder is none {
           <button
             class="ghost icon small"
             aria-label="Begin a passage at line {line.number}"
-            on.click={await Server.texts.set_break(work_id, line.number, true)}
+            on.click={await Server.texts.set_break(passage.work_id, line.number, true)}
           >
             <Icon name={icons.scissors}/>
           </button>

@@ -1,5 +1,5 @@
 // Numbered lines of Latin.
-import ../../src/reader { Line }
+import ../../src/circle { Line }
 
 pub view Latin(lines: [Line]) {
   <div class="latin">

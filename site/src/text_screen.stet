@@ -3,6 +3,7 @@ import ../../src/account
 import ../../src/reader
 import ./latin { Latin }
 import ./layout { Shell }
+import ./passage_parts { HolderName, TurnButton }
 
 view TextScreen() at "/text" in Shell {
   live found = await Server.reader.whole_text()
@@ -14,10 +15,12 @@ view TextScreen() at "/text" in Shell {
       <h1>{text.title}</h1>
       if @me.is_leader { <a class="button" href="/text/divide">"Divide"</a> }
     </header>
-    for passage in text.passages key passage.lines.first {
+    for it in text.passages key it.passage.lines.first {
       <article class="passage">
-        <h3>{passage.lines.title()}</h3>
-        <Latin lines={passage.latin}/>
+        <h3>{it.passage.lines.title()}</h3>
+        <HolderName holder={it.passage.holder}/>
+        <TurnButton passage={it.passage} is_leader={@me.is_leader}/>
+        <Latin lines={it.latin}/>
       </article>
     }
   } else {

@@ -1,0 +1,40 @@
+// The circle that most scenes start from.
+import server/scenarios { TestClient }
+import ../share/span { Span }
+import ./account { signed_in }
+import ./circle { Passage }
+import ./people { invited }
+import ./reader
+import ./texts { NewText }
+import ./turns
+
+pub const aeneid: Str = embed "../test/aeneid.txt"
+
+pub data Cast { leader: TestClient, ann: TestClient, bo: TestClient, cy: TestClient }
+
+// The circle is reading 60 lines, in twelve passages of five.
+pub fn circle_with_text() -> Cast {
+  leader = signed_in("leader")
+  latin = aeneid.lines().chunks(5).map(passage => passage.join("\n")).join("\n\n")
+  leader.send(Server.texts.add(NewText { title: "Aeneid I", latin, passage_length: 100 }))
+  Cast { leader, ann: invited("Ann").0, bo: invited("Bo").0, cy: invited("Cy").0 }
+}
+
+pub fn five_from(first: Int) -> Span { Span { first, last: first + 4 } }
+
+// Returns the turn's number.
+pub fn reserve(member: TestClient, first: Int) -> Int {
+  member.send(Server.turns.reserve(1, five_from(first)))
+  passage_at(member, first).holder?.turn else panic("it has just been reserved")
+}
+
+pub fn passage_at(member: TestClient, first: Int) -> Passage {
+  text = member.send(Server.reader.whole_text()) else panic("there's no text")
+  found = text.passages.first_where(it => it.passage.lines.first == first)
+  copy (found else panic("no passage begins there")).passage
+}
+
+// Returns "" for a passage that's free.
+pub fn holder_at(member: TestClient, first: Int) -> Text {
+  passage_at(member, first).holder?.name else ""
+}
