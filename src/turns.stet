@@ -4,7 +4,7 @@ import server/backend { Tx }
 import ../share/span { Span }
 import ./access
 import ./account
-import ./state { State, Turn }
+import ./state { Place, State, Turn }
 
 // It takes both ends of the passage, so that nobody gets more or fewer lines than they were shown.
 export mutation reserve(edit db: State, edit tx: Tx, work_id: Int, lines: Span) {
@@ -32,7 +32,17 @@ export mutation give_back(edit db: State, edit tx: Tx, number: Int) {
 
 // For a member who has left.
 pub fn free_all(edit db: State, holder: Str) {
+  claim identical(db, State { ..old db, turns: db.turns })
+  claim every place: Place {
+    db.turns.row(place) is none or db.turns.row(place) == (old db).turns.row(place)
+  }
+
+  spec before = db.turns
   for place in db.turns.all().keys() {
+    invariant every other: Place {
+      db.turns.row(other) is none or db.turns.row(other) == before.row(other)
+    }
+
     if db.turns.get(place)?.holder == holder { db.turns.remove(place) }
   }
 }
