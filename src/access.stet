@@ -1,11 +1,15 @@
 // Who may see and do what. Queries and mutations get their rows from these functions, and don't
 // test the user themselves. An export that's only for leaders takes `Staff`.
 import calls
+import time { Date }
 import server/backend { Tx, User }
+import ../share/dates
 import ./account
+import ./calendar { Calendar, Meeting }
 import ./circle { Circle }
+import ./helsinki
 import ./roles { Role }
-import ./state { Place, State, Turn, Work }
+import ./state { Evening, Place, State, Turn, Work }
 
 // A caller who has been let in. Only this module can make one, so a query can't skip the check.
 pub check Member { pub readonly id: Text, pub readonly is_leader: Bool }
@@ -21,6 +25,22 @@ fn admit(id: Str, rank: Int) -> Member {
   }
 
   Member { id, is_leader: rank >= Role.leader.rank() }
+}
+
+pub fn calendar(db: State, _member: Member, now: Moment) -> Calendar {
+  var meetings = List<Meeting>()
+  for (date, saved) in db.evenings.all().to_list() {
+    away = db.absences.all().under(date).map(row => row.key().1)
+    meetings.push(Meeting { date, remark: saved.remark, away })
+  }
+
+  Calendar { today: helsinki.date_at(now), meetings }
+}
+
+pub fn evening(db: State, date: Date) -> Evening {
+  db.evenings.get(date) else fail calls.invalid(
+    "There's no evening on {dates.long(date)}. It may have been called off."
+  )
 }
 
 // Every member sees all of this. It's none until there's a text.

@@ -7,6 +7,9 @@ import ./main { play }
 import ./people { id_of, invited }
 import ./texts { NewText }
 import ./turns
+import ./evenings { Series }
+import ./fixtures { march }
+import ./absences
 
 // This fails if a user can see or change what's another's, or use what's only for leaders. It finds
 // each export by itself. What the whole circle shares is listed here.
@@ -16,6 +19,8 @@ test "each route keeps users apart" with scenarios {
     :shared("/_calls/account/join"),
     :shared("/_calls/reset/*"),
     :shared("/_calls/reader/*"),
+    :shared("/_calls/programme/*"),
+    :shared_input("POST /_calls/absences/set_away", "date"),
     :shared("/_calls/turns/reserve"),
   ])
 }
@@ -54,10 +59,12 @@ fn set_up_users(name: Str) -> Customer {
   work_id = leader.send(Server.texts.to_divide()).work_id
   leader.send(Server.texts.set_break(work_id, 2, true))
   member.send(Server.turns.reserve(work_id, Span { first: 1, last: 1 }))
+  _ = leader.send(Server.evenings.add(Series { first: march(3 + work_id), count: 2 }))
+  member.send(Server.absences.set_away(march(3 + work_id), true))
   Customer {
     people: [member],
     staff: [leader],
-    staff_only: ["/_calls/people/*", "/_calls/texts/*"],
+    staff_only: ["/_calls/people/*", "/_calls/texts/*", "/_calls/evenings/*"],
     refused: [
       (signed_out, "/_calls/account/me"),
       (waiting, only_for_members),

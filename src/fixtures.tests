@@ -1,4 +1,5 @@
 // The circle that most scenes start from.
+import time { Date }
 import server/scenarios { TestClient }
 import ../share/span { Span }
 import ./account { signed_in }
@@ -7,6 +8,7 @@ import ./people { invited }
 import ./reader
 import ./texts { NewText }
 import ./turns
+import ./evenings { Series }
 
 pub const aeneid: Str = embed "../test/aeneid.txt"
 
@@ -18,6 +20,15 @@ pub fn circle_with_text() -> Cast {
   latin = aeneid.lines().chunks(5).map(passage => passage.join("\n")).join("\n\n")
   leader.send(Server.texts.add(NewText { title: "Aeneid I", latin, passage_length: 100 }))
   Cast { leader, ann: invited("Ann").0, bo: invited("Bo").0, cy: invited("Cy").0 }
+}
+
+// Scenes start on Monday 1 March 2027, so the Thursdays are the 4th, 11th, 18th and 25th.
+pub fn march(day: Int) -> Date { Date { year: 2027, month: 3, day } }
+
+pub fn circle_with_evenings() -> Cast {
+  cast = circle_with_text()
+  _ = cast.leader.send(Server.evenings.add(Series { first: march(4), count: 4 }))
+  cast
 }
 
 pub fn five_from(first: Int) -> Span { Span { first, last: first + 4 } }

@@ -9,6 +9,9 @@ import ./people
 import ./reset
 import ./state { database }
 import ./turns
+import ./absences
+import ./evenings
+import ./programme
 
 // To keep one user from filling the server, add `calls_per_tenant` (`stet doc OVERLOAD`).
 pub fn config() -> http.Config {
@@ -25,6 +28,9 @@ pub fn add(edit router: backend.Router) {
   people.add_routes(edit router)
   reset.add_routes(edit router)
   turns.add_routes(edit router)
+  absences.add_routes(edit router)
+  evenings.add_routes(edit router)
+  programme.add_routes(edit router)
   backend.add_sign_out(edit router, database)
   router.background(() => account_mail.send_codes(database))
   router.background(() => account_mail.send_links(database))

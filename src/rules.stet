@@ -21,6 +21,17 @@ pub fn leader_keeps_texts(before: State, after: State, caller: Caller) -> Bool {
       and after.latin.all_changes(before.latin, (_, _, _) => false))
 }
 
+pub fn leader_keeps_evenings(before: State, after: State, caller: Caller) -> Bool {
+  caller.is_leader() or after.evenings.all_changes(before.evenings, (_, _, _) => false)
+}
+
+pub fn absences_are_own(before: State, after: State, caller: Caller) -> Bool {
+  after.absences.all_changes(
+    before.absences,
+    (key, _, _) => caller.is_member() and key.1 == caller.id,
+  )
+}
+
 pub fn turns_are_agreed(before: State, after: State, caller: Caller) -> Bool {
   after.turns.all_changes(before.turns, (_, old_turn, new_turn) => match (old_turn, new_turn) {
     (none, some(reserved)) => caller.is_member() and reserved.holder == caller.id

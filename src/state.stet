@@ -1,5 +1,6 @@
 // What the server saves. Rows are held in memory, and each change is synced to a log on disk before
 // the reply is sent. rules.stet has what every change has to follow.
+import time { Date }
 import server/members
 import server/saved_state
 import server/store
@@ -14,6 +15,8 @@ pub type UserName = Text
 
 pub type Title = Text
   where not it.is_blank() and it.char_count() <= 80, "Enter a title of up to 80 characters."
+
+pub type Remark = Text where it.char_count() <= 200, "Keep this to 200 characters."
 
 // A Latin text. It's called a work here, since Text is Stet's name for a string.
 pub data Work { title: Title, division: Division }
@@ -33,6 +36,11 @@ pub TurnIndexes is store.Indexes<Place, Turn> {
   fn add_keys(edit self, _place: Place, turn: Turn) { @number.add_unique(turn.number) }
 }
 
+// The remark says when and where it is.
+pub data Evening { remark: Remark }
+
+pub data Absence {}
+
 pub type State {
   // By user id. Show these to others, and not email addresses.
   pub names: store.Table<Text, UserName> = store.Table(),
@@ -44,6 +52,9 @@ pub type State {
   // By the passage's first line, so it can't have two.
   pub turns: store.Table<Place, Turn, store.InMemory, TurnIndexes> = store.Table(),
   pub last_turn: Int = 0,  // The highest number that a turn has had.
+
+  pub evenings: store.Table<Date, Evening> = store.Table(),
+  pub absences: store.Table<(Date, Text), Absence> = store.Table(),  // by evening and user id
 }
 
 pub State is store.Tables
@@ -69,7 +80,17 @@ pub State is saved_state.Stored {
   // nothing is saved.
   fn rules(before: State, after: State, edit tx: saved_state.Tx) {
     // A new table won't compile until it's listed here. Give it a rule.
-    State { names: _, works: _, latin: _, current_work: _, turns: _, last_turn: _ } = after
+    State {
+      names: _,
+      works: _,
+      latin: _,
+      current_work: _,
+      turns: _,
+      last_turn: _,
+      evenings: _,
+      absences: _,
+    } = after
+
     caller = rules.Caller { id: tx.user_id, role: tx.role }
 
     tx.guard_rule(
@@ -92,6 +113,18 @@ pub State is saved_state.Stored {
       rules.turn_numbers_are_new(before, after),
     )
     proved require kept_numbers
+
+    kept_evenings = tx.keeps_rule(
+      "only a leader lists the evenings",
+      rules.leader_keeps_evenings(before, after, caller),
+    )
+    proved require kept_evenings
+
+    kept_absences = tx.keeps_rule(
+      "nobody but me says whether I'll be away",
+      rules.absences_are_own(before, after, caller),
+    )
+    proved require kept_absences
   }
 
   // This runs after every change too, and on all the rows when a new release starts.

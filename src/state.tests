@@ -1,6 +1,6 @@
 // These tests break each rule on purpose. The mutations never do, so nothing else would notice if a
 // rule were weakened or removed.
-import ../share/span { Span }
+import ./fixtures { march }
 
 // Lea leads the circle, which is reading 30 lines. Ann holds lines 11 to 15.
 fn sample_state() -> State {
@@ -69,4 +69,18 @@ test "a turn is for one whole passage" {
   expect broken_by("bo", db => give(edit db, "bo", each(12, 21))).contains("one whole passage")
   expect broken_by("lea", db => _ = db.works.update(1, work => work.division.breaks.add(13)))
     .contains("one whole passage")
+}
+
+test "only a leader lists the evenings" {
+  expect broken_by("lea", db => db.evenings.put(march(11), Evening { remark: "" })) == ""
+  expect broken_by("ann", db => db.evenings.put(march(11), Evening { remark: "" }))
+    .contains("only a leader lists")
+}
+
+test "nobody but me says whether I'll be away" {
+  expect broken_by("ann", db => db.absences.put((march(4), "ann"), Absence {})) == ""
+  expect broken_by(each("bo", "lea"), db => db.absences.put((march(4), "ann"), Absence {}))
+    .contains("nobody but me")
+  expect broken_by("newcomer", db => db.absences.put((march(4), "newcomer"), Absence {}))
+    .contains("nobody but me")
 }

@@ -5,6 +5,7 @@ import site
 import ./layout { Plain }
 import ./account_screen
 import ./divide_screen
+import ./evenings_screen
 import ./new_text_screen
 import ./text_screen
 import ./people_screen

@@ -37,6 +37,9 @@ pub view Shell(children: view()) in Layout {
       <a class="brand" href="/"><Icon name={icons.feather}/>"My Lines on Thursday"</a>
       <nav>
         <a href="/text" aria-current={current_if("text")}><Icon name={icons.book_open}/>"Text"</a>
+        <a href="/evenings" aria-current={current_if("evenings")}>
+          <Icon name={icons.calendar_days}/>"Evenings"
+        </a>
         if @me.is_leader {
           <a href="/people" aria-current={current_if("people")}>
             <Icon name={icons.users}/>"People"

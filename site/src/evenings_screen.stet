@@ -1,0 +1,37 @@
+// The circle's evenings, where members mark the ones that they'll miss.
+import icons { Icon }
+import ../../src/programme
+import ./evening_card { EveningCard }
+import ./evening_forms { AddEveningsDialog }
+import ./layout { Shell }
+
+view EveningsScreen() at "/evenings" in Shell {
+  live all = await Server.programme.all()
+  var is_adding = false
+
+  <title>"Evenings"</title>
+  <header>
+    <hgroup>
+      <h1>"Evenings"</h1>
+      <p>"Tick the ones that you'll miss, and you'll be warned if your turn drifts onto one."</p>
+    </hgroup>
+    if @all.is_leader {
+      <button on.click={@is_adding = true}><Icon name={icons.calendar_plus}/>"Add evenings"</button>
+    }
+  </header>
+  if @is_adding {
+    <AddEveningsDialog
+      today={@all.today}
+      latest={@all.coming.last()?.date}
+      on.close={@is_adding = false}
+    />
+  }
+  <div class="stack">
+    if @all.coming.is_empty() {
+      <p class="empty">"No evenings have been listed yet."</p>
+    }
+    for agenda in @all.coming {
+      <EveningCard agenda={agenda} today={@all.today} is_leader={@all.is_leader}/>
+    }
+  </div>
+}

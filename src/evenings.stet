@@ -1,0 +1,48 @@
+// What a leader does to the list of evenings.
+import calls { Edit }
+import time { Date }
+import server/backend { Staff, Tx }
+import ./access
+import ./helsinki
+import ./state { Evening, Remark, State }
+
+pub type EveningCount = Int where 1 <= it <= 40, "Enter a number of evenings from 1 to 40."
+pub type WeeksApart = Int where 1 <= it <= 4
+
+pub data Series {
+  first: Date,
+  count: EveningCount,
+  weeks_apart: WeeksApart = 1,
+  remark: Remark = "",
+}
+
+// Returns how many are new. One that's already listed stays as it is.
+export mutation add(_: Staff, edit db: State, edit tx: Tx, series: Series) -> Int {
+  // A mistyped year would otherwise move everyone's forecast.
+  if time.days_between(helsinki.date_at(tx.now), series.first).abs() > 360 {
+    fail calls.invalid("Choose a date within a year of today.", field: "first")
+  }
+
+  var added = 0
+  for i in 0..series.count {
+    date = series.first.plus_days(i * 7 * series.weeks_apart) else panic("it's near today")
+    if db.evenings.has(date) { continue }
+    db.evenings.insert(date, Evening { remark: series.remark })
+    added += 1
+  }
+
+  if added == 0 {
+    fail calls.invalid("That's already in the list.", field: "first")
+  }
+
+  added
+}
+
+export mutation set_remark(_: Staff, edit db: State, date: Date, change: Edit<Remark>) -> Remark {
+  remark = change.over(access.evening(db, date).remark)
+  db.evenings.put(date, Evening { remark })
+  remark
+}
+
+// Its absences stay, since they'd still be true if the evening were put back.
+export mutation call_off(_: Staff, edit db: State, date: Date) { db.evenings.remove(date) }

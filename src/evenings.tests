@@ -1,0 +1,71 @@
+import test_tabs { css, role }
+import server/scenarios { move_clock }
+import ./absences
+import ./fixtures { Cast, circle_with_evenings, circle_with_text, march }
+import ./main { play }
+
+test "a leader lists a series, calls one evening off, and moves another's room"
+    with scenarios, test_tabs {
+  play(() => {
+    Cast { leader, ann, .. } = circle_with_text()
+    tab = leader.open_tab("/evenings")
+    expect tab.is_visible("No evenings have been listed yet.")
+    tab.click("Add evenings")
+    expect tab.value("First date") == "2027-03-04"
+    tab.type("How many", "3")
+    tab.type("How often", "Every 2 weeks")
+    tab.type("Time and place", "18:00, Kaisa")
+    tab.click("Add")
+    tab.click("Change Thursday 18 March")
+    tab.click("Call off…")
+    tab.click("Call it off")
+    tab.click("Change Thursday 1 April")
+    tab.click("Time and place…")
+    tab.type(role(:field, "Time and place"), "19:00, Oodi")
+    tab.click("Save")
+
+    hers = ann.open_tab("/evenings")
+    expect hers.texts(css(".evening h3")) == ["Thursday 4 March", "Thursday 1 April"]
+    expect hers.texts(css(".evening .heading small"))
+      == ["a.d. IV Non. Mart. · in 3 days · 18:00, Kaisa", "Kal. Apr. · in 4 weeks · 19:00, Oodi"]
+    expect not hers.is_visible("Add evenings") and not hers.is_visible("Change Thursday 4 March")
+  })
+}
+
+test "a date isn't listed twice, or in the wrong year" with scenarios {
+  play(() => {
+    leader = circle_with_evenings().leader
+    expect leader.send(Server.evenings.add(Series { first: march(25), count: 2 })) == 1
+    expect leader.send(Server.evenings.add(Series { first: march(4), count: 1 })) fails e
+      and e.message == "That's already in the list."
+    mistyped = Date { ..march(4), year: each(2026, 2028, 9999) }
+    expect leader.send(Server.evenings.add(Series { first: mistyped, count: 1 })) fails e
+      and e.message.contains("within a year")
+  })
+}
+
+test "members mark and unmark absences" with scenarios, test_tabs {
+  play(() => {
+    Cast { ann, bo, .. } = circle_with_evenings()
+    bo.send(Server.absences.set_away(march(11), true))
+    tab = ann.open_tab("/evenings")
+    tab.click("I'll be away on Thursday 11 March")
+    expect tab.texts(css(".away")) == ["Away: Ann, Bo"]
+    expect not tab.is_checked("I'll be away on Thursday 4 March")
+    tab.click("I'll be away on Thursday 11 March")
+    expect tab.texts(css(".away")) == ["Away: Bo"]
+  })
+}
+
+test "an absence can be marked until midnight in Helsinki, and only for an evening" with scenarios {
+  play(() => {
+    ann = circle_with_evenings().ann
+    expect ann.send(Server.absences.set_away(march(5), true)) fails e
+      and e.message == "There's no evening on Friday 5 March. It may have been called off."
+    move_clock(84h)  // to 23:00 on Thursday
+    ann.send(Server.absences.set_away(march(4), true))
+    move_clock(1h)
+    expect ann.send(Server.absences.set_away(march(4), false)) fails e
+      and e.message == "Thursday 4 March has already passed."
+  })
+}
