@@ -9,6 +9,8 @@ pub fn Span.size(self) -> Int { @last - @first + 1 }
 
 pub fn Span.has(self, line: Int) -> Bool { @first <= line <= @last }
 
+pub fn Span.overlaps(self, other: Span) -> Bool { @first <= other.last and other.first <= @last }
+
 pub fn Span.numbers(self) -> Text {
   if @first == @last { "{@first}" } else { "{@first}–{@last}" }
 }

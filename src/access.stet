@@ -5,7 +5,7 @@ import time { Date }
 import server/backend { Tx, User }
 import ../share/dates
 import ./account
-import ./calendar { Calendar, Meeting }
+import ./calendar { Calendar, Meeting, Record }
 import ./circle { Circle }
 import ./helsinki
 import ./roles { Role }
@@ -30,11 +30,13 @@ fn admit(id: Str, rank: Int) -> Member {
 pub fn calendar(db: State, _member: Member, now: Moment) -> Calendar {
   var meetings = List<Meeting>()
   for (date, saved) in db.evenings.all().to_list() {
+    if db.readings.has(date) { continue }
     away = db.absences.all().under(date).map(row => row.key().1)
     meetings.push(Meeting { date, remark: saved.remark, away })
   }
 
-  Calendar { today: helsinki.date_at(now), meetings }
+  records = db.readings.all().map(row => Record { date: row.key(), reading: row.value() })
+  Calendar { today: helsinki.date_at(now), records, meetings }
 }
 
 pub fn evening(db: State, date: Date) -> Evening {
@@ -44,9 +46,9 @@ pub fn evening(db: State, date: Date) -> Evening {
 }
 
 // Every member sees all of this. It's none until there's a text.
-pub fn circle(db: State, _member: Member) -> Circle? {
+pub fn circle(db: State, member: Member) -> Circle? {
   work_id = db.current_work
-  turns = db.turns.all().under(work_id).values()
+  turns = turns_in(db, member, work_id)
   Circle {
     work_id,
     work: try db.works.get(work_id),
@@ -54,6 +56,15 @@ pub fn circle(db: State, _member: Member) -> Circle? {
     turns: Map.of(turns, turn => (turn.lines.first, turn)),
     names: Map.of(turns, turn => (turn.holder, account.name_of(db, turn.holder))),
   }
+}
+
+pub fn work(db: State, _member: Member, work_id: Int) -> Work? { db.works.get(work_id) }
+
+pub fn line(db: State, _member: Member, place: Place) -> Text? { db.latin.get(place) }
+
+// In the order of the text.
+pub fn turns_in(db: State, _member: Member, work_id: Int) -> List<Turn> {
+  db.turns.all().under(work_id).values()
 }
 
 // Returns the work that a change is about. A screen may still be showing one that has been set

@@ -1,21 +1,19 @@
 import server/access_test { Customer }
 import server/scenarios { anonymous }
 import server/two_worlds
-import ../share/span { Span }
 import ./account { joined, signed_in }
 import ./main { play }
 import ./people { id_of, invited }
 import ./texts { NewText }
-import ./turns
 import ./evenings { Series }
-import ./fixtures { march }
+import ./fixtures { add_aeneid, march, reserve }
 import ./absences
 
 // This fails if a user can see or change what's another's, or use what's only for leaders. It finds
 // each export by itself. What the whole circle shares is listed here.
 test "each route keeps users apart" with scenarios {
   set_time_limit(5m)
-  access_test.run(play, set_up_users, [
+  access_test.run(play_with_text, set_up_users, [
     :shared("/_calls/account/join"),
     :shared("/_calls/reset/*"),
     :shared("/_calls/reader/*"),
@@ -55,20 +53,29 @@ fn set_up_users(name: Str) -> Customer {
   leader.send(Server.people.set_disabled(leaver_id, true))
   leader.send(Server.people.invite("unsure-{name}", "unsure-{name}@example.com"))
   leader.send(Server.people.withdraw(id_of(leader, "unsure-{name}")))
-  leader.send(Server.texts.add(NewText { title: "Carmen", latin: "unus\nduo\ntres\nquattuor" }))
-  work_id = leader.send(Server.texts.to_divide()).work_id
-  leader.send(Server.texts.set_break(work_id, 2, true))
-  member.send(Server.turns.reserve(work_id, Span { first: 1, last: 1 }))
-  _ = leader.send(Server.evenings.add(Series { first: march(3 + work_id), count: 2 }))
-  member.send(Server.absences.set_away(march(3 + work_id), true))
+  first = if name == access_test.names[0] { 11 } else { 31 }
+  _ = reserve(member, first)
+  member.send(Server.absences.set_away(march(8), true))
+  leader.send(Server.texts.set_break(1, first + 12, true))
+  leader.send(Server.texts.set_break(1, first + 12, false))
   Customer {
     people: [member],
     staff: [leader],
-    staff_only: ["/_calls/people/*", "/_calls/texts/*", "/_calls/evenings/*"],
+    staff_only: ["/_calls/people/*", "/_calls/texts/*", "/_calls/evenings/*", "/_calls/readings/*"],
     refused: [
       (signed_out, "/_calls/account/me"),
       (waiting, only_for_members),
       (leaver, only_for_members),
     ],
   }
+}
+
+// Both users are in one circle, so they share the text and the evenings.
+fn play_with_text(scene: fn()) {
+  play(() => {
+    leader = signed_in("leader")
+    add_aeneid(leader)
+    _ = leader.send(Server.evenings.add(Series { first: march(1), count: 4 }))
+    scene()
+  })
 }

@@ -1,7 +1,7 @@
 // All that the members share about the text in hand, read from the store in one go. The screens'
 // queries are plain functions of this.
 import ../share/span { LineNumber, Span }
-import ./state { Turn, Work }
+import ./state { Progress, Turn, Work }
 
 pub data Circle {
   work_id: Int,
@@ -16,7 +16,7 @@ pub data Line { key number: LineNumber, latin: Text }
 pub data Holder { turn: Int, name: Text, is_me: Bool }
 
 // A passage as one member sees it. `opening` is its first line of Latin.
-pub data Passage { work_id: Int, lines: Span, opening: Text, holder: Holder? }
+pub data Passage { work_id: Int, lines: Span, opening: Text, progress: Progress, holder: Holder? }
 
 pub fn Circle.name_of(self, user_id: Str) -> Text { @names.get(user_id) else "" }
 
@@ -35,7 +35,13 @@ pub fn Circle.passage(self, lines: Span, viewer_id: Str) -> Passage {
     is_me: turn.holder == viewer_id,
   })
 
-  Passage { work_id: @work_id, lines, opening: @line(lines.first), holder }
+  Passage {
+    work_id: @work_id,
+    lines,
+    opening: @line(lines.first),
+    progress: @work.progress(lines),
+    holder,
+  }
 }
 
 pub fn Circle.passages(self, viewer_id: Str) -> List<Passage> {

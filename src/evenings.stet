@@ -2,6 +2,7 @@
 import calls { Edit }
 import time { Date }
 import server/backend { Staff, Tx }
+import ../share/dates
 import ./access
 import ./helsinki
 import ./state { Evening, Remark, State }
@@ -21,6 +22,11 @@ export mutation add(_: Staff, edit db: State, edit tx: Tx, series: Series) -> In
   // A mistyped year would otherwise move everyone's forecast.
   if time.days_between(helsinki.date_at(tx.now), series.first).abs() > 360 {
     fail calls.invalid("Choose a date within a year of today.", field: "first")
+  }
+
+  if db.last_recorded() is some(recorded) and series.first <= recorded {
+    message: Text = "Choose a date after {dates.long(recorded)}, which has been recorded."
+    fail calls.invalid(message, field: "first")
   }
 
   var added = 0
@@ -45,4 +51,10 @@ export mutation set_remark(_: Staff, edit db: State, date: Date, change: Edit<Re
 }
 
 // Its absences stay, since they'd still be true if the evening were put back.
-export mutation call_off(_: Staff, edit db: State, date: Date) { db.evenings.remove(date) }
+export mutation call_off(_: Staff, edit db: State, date: Date) {
+  if db.readings.has(date) {
+    fail calls.invalid("{dates.long(date)} has been recorded, so it can't be called off.")
+  }
+
+  db.evenings.remove(date)
+}

@@ -9,7 +9,7 @@ test "a leader lists a series, calls one evening off, and moves another's room"
   play(() => {
     Cast { leader, ann, .. } = circle_with_text()
     tab = leader.open_tab("/evenings")
-    expect tab.is_visible("No evenings have been listed yet.")
+    expect tab.is_visible("No coming evenings have been listed.")
     tab.click("Add evenings")
     expect tab.value("First date") == "2027-03-04"
     tab.type("How many", "3")

@@ -9,16 +9,21 @@ import ./reader
 import ./texts { NewText }
 import ./turns
 import ./evenings { Series }
+import ./readings
 
 pub const aeneid: Str = embed "../test/aeneid.txt"
 
 pub data Cast { leader: TestClient, ann: TestClient, bo: TestClient, cy: TestClient }
 
-// The circle is reading 60 lines, in twelve passages of five.
-pub fn circle_with_text() -> Cast {
-  leader = signed_in("leader")
+// That's 60 lines, in twelve passages of five.
+pub fn add_aeneid(leader: TestClient) {
   latin = aeneid.lines().chunks(5).map(passage => passage.join("\n")).join("\n\n")
   leader.send(Server.texts.add(NewText { title: "Aeneid I", latin, passage_length: 100 }))
+}
+
+pub fn circle_with_text() -> Cast {
+  leader = signed_in("leader")
+  add_aeneid(leader)
   Cast { leader, ann: invited("Ann").0, bo: invited("Bo").0, cy: invited("Cy").0 }
 }
 
@@ -29,6 +34,10 @@ pub fn circle_with_evenings() -> Cast {
   cast = circle_with_text()
   _ = cast.leader.send(Server.evenings.add(Series { first: march(4), count: 4 }))
   cast
+}
+
+pub fn record(leader: TestClient, day: Int, last_line: Int) {
+  leader.send(Server.readings.record(1, march(day), last_line))
 }
 
 pub fn five_from(first: Int) -> Span { Span { first, last: first + 4 } }

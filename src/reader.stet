@@ -16,3 +16,8 @@ pub fn text_for(db: State, member: Member) -> WholeText? {
     .map(passage => FullPassage { passage, latin: shared.latin_of(passage.lines) })
   WholeText { work_id: shared.work_id, title: shared.work.title, passages }
 }
+
+// This is "" if the text has no such line.
+export query line(user: User, db: State, work_id: Int, number: Int) -> Text {
+  access.line(db, access.member(user), (work_id, number)) else ""
+}

@@ -12,6 +12,7 @@ import ./turns
 import ./absences
 import ./evenings
 import ./programme
+import ./readings
 
 // To keep one user from filling the server, add `calls_per_tenant` (`stet doc OVERLOAD`).
 pub fn config() -> http.Config {
@@ -31,6 +32,7 @@ pub fn add(edit router: backend.Router) {
   absences.add_routes(edit router)
   evenings.add_routes(edit router)
   programme.add_routes(edit router)
+  readings.add_routes(edit router)
   backend.add_sign_out(edit router, database)
   router.background(() => account_mail.send_codes(database))
   router.background(() => account_mail.send_links(database))

@@ -1,6 +1,8 @@
 // What a change may do to the saved data. Each function compares the State before a change with the
 // State after it, and `State.rules` calls them all. The mutations don't call them, but make checks
 // of their own, so that one slip can't get past both.
+import time { Date }
+import ./helsinki
 import ./roles { Role }
 import ./state { State, Turn }
 
@@ -22,7 +24,9 @@ pub fn leader_keeps_texts(before: State, after: State, caller: Caller) -> Bool {
 }
 
 pub fn leader_keeps_evenings(before: State, after: State, caller: Caller) -> Bool {
-  caller.is_leader() or after.evenings.all_changes(before.evenings, (_, _, _) => false)
+  caller.is_leader()
+    or (after.evenings.all_changes(before.evenings, (_, _, _) => false)
+      and after.readings.all_changes(before.readings, (_, _, _) => false))
 }
 
 pub fn absences_are_own(before: State, after: State, caller: Caller) -> Bool {
@@ -38,6 +42,17 @@ pub fn turns_are_agreed(before: State, after: State, caller: Caller) -> Bool {
     (some(given_back), none) => caller.is_leader() or given_back.holder == caller.id
     else => false
   })
+}
+
+pub fn read_passages_are_settled(before: State, after: State) -> Bool {
+  after.turns.all_changes(before.turns, (_, old_turn, new_turn) => {
+    has_lines_left(before, old_turn) and has_lines_left(before, new_turn)
+  })
+}
+
+fn has_lines_left(db: State, found: Turn?) -> Bool {
+  turn = found else return true
+  db.works.get(turn.work_id) is some(work) and work.first_unread <= turn.lines.last
 }
 
 pub fn turn_numbers_are_new(before: State, after: State) -> Bool {
@@ -62,4 +77,33 @@ pub fn turns_fit_passages(before: State, after: State) -> Bool {
 fn all_fit(db: State, work_id: Int, turns: [Turn]) -> Bool {
   work = db.works.get(work_id) else return turns.is_empty()
   turns.all(turn => work.division.has_passage(turn.lines))
+}
+
+pub fn records_have_happened(before: State, after: State, now: Moment) -> Bool {
+  after.readings.all_changes(before.readings, (date, _, reading) => {
+    reading is none or date <= helsinki.date_at(now)
+  })
+}
+
+pub fn records_have_evenings(before: State, after: State) -> Bool {
+  after.readings.all_changes(before.readings, (date, _, _) => is_listed_if_recorded(after, date))
+    and after.evenings.all_changes(
+      before.evenings,
+      (date, _, _) => is_listed_if_recorded(after, date),
+    )
+}
+
+fn is_listed_if_recorded(db: State, date: Date) -> Bool {
+  db.evenings.has(date) or not db.readings.has(date)
+}
+
+pub fn records_add_up(before: State, after: State) -> Bool {
+  after.readings.totals_match(
+    before.readings,
+    key: reading => reading.work_id,
+    amount: reading => reading.lines.size(),
+    totals: after.works,
+    totals_before: before.works,
+    total: work => work.lines_read(),
+  )
 }

@@ -19,7 +19,19 @@ pub type Title = Text
 pub type Remark = Text where it.char_count() <= 200, "Keep this to 200 characters."
 
 // A Latin text. It's called a work here, since Text is Stet's name for a string.
-pub data Work { title: Title, division: Division }
+pub data Work { title: Title, division: Division, first_unread: Int }
+  where division.lines.first <= first_unread <= division.lines.last + 1
+
+pub fn Work.lines_read(self) -> Int { @first_unread - @division.lines.first }
+pub fn Work.is_finished(self) -> Bool { @first_unread > @division.lines.last }
+
+// A passage is `begun` if an evening has stopped in the middle of it.
+pub type Progress = unread | begun | read
+
+pub fn Work.progress(self, passage: Span) -> Progress {
+  if passage.last < @first_unread { return :read }
+  if passage.first < @first_unread { :begun } else { :unread }
+}
 
 // A work's id, and the number of one of its lines.
 pub type Place = (Int, Int)
@@ -41,6 +53,9 @@ pub data Evening { remark: Remark }
 
 pub data Absence {}
 
+// What was read on one evening.
+pub data Reading { work_id: Int, lines: Span }
+
 pub type State {
   // By user id. Show these to others, and not email addresses.
   pub names: store.Table<Text, UserName> = store.Table(),
@@ -55,9 +70,12 @@ pub type State {
 
   pub evenings: store.Table<Date, Evening> = store.Table(),
   pub absences: store.Table<(Date, Text), Absence> = store.Table(),  // by evening and user id
+  pub readings: store.Table<Date, Reading> = store.Table(),
 }
 
 pub State is store.Tables
+
+pub fn State.last_recorded(self) -> Date? { @readings.all().reversed().limit(1).keys().first() }
 
 pub const database = saved_state.Database<State>.new()
 
@@ -89,6 +107,7 @@ pub State is saved_state.Stored {
       last_turn: _,
       evenings: _,
       absences: _,
+      readings: _,
     } = after
 
     caller = rules.Caller { id: tx.user_id, role: tx.role }
@@ -115,7 +134,7 @@ pub State is saved_state.Stored {
     proved require kept_numbers
 
     kept_evenings = tx.keeps_rule(
-      "only a leader lists the evenings",
+      "only a leader lists and records the evenings",
       rules.leader_keeps_evenings(before, after, caller),
     )
     proved require kept_evenings
@@ -125,10 +144,26 @@ pub State is saved_state.Stored {
       rules.absences_are_own(before, after, caller),
     )
     proved require kept_absences
+
+    kept_readers = tx.keeps_rule(
+      "a passage that has been read stays its reader's",
+      rules.read_passages_are_settled(before, after),
+    )
+    proved require kept_readers
+
+    tx.guard_rule(
+      "an evening isn't recorded before its day",
+      rules.records_have_happened(before, after, tx.now),
+    )
   }
 
   // This runs after every change too, and on all the rows when a new release starts.
   fn invariants(before: State, after: State, edit checks: saved_state.Checks) {
     checks.guard_rule("a turn is for one whole passage", rules.turns_fit_passages(before, after))
+    checks.guard_rule("a recorded evening stays listed", rules.records_have_evenings(before, after))
+    checks.guard_rule(
+      "the first unread line follows the records",
+      rules.records_add_up(before, after),
+    )
   }
 }

@@ -2,13 +2,27 @@
 // rule were weakened or removed.
 import ./fixtures { march }
 
-// Lea leads the circle, which is reading 30 lines. Ann holds lines 11 to 15.
+// Lea leads the circle, which is reading 30 lines. It read the first five on 4 March,
+// and today is the 11th. Ann holds lines 1 to 5 and 11 to 15.
 fn sample_state() -> State {
   var sample = State { current_work: 1 }
   division = Division { lines: Span { first: 1, last: 30 }, breaks: Set.of([6, 11, 16, 21]) }
-  sample.works.insert(1, Work { title: "Aeneid I", division })
+  sample.works.insert(1, Work { title: "Aeneid I", division, first_unread: 1 })
+  for day in [4, 11, 18] { sample.evenings.insert(march(day), Evening { remark: "" }) }
+  give(edit sample, "ann", 1)
+  read_through(edit sample, 4, 5)
   give(edit sample, "ann", 11)
   sample
+}
+
+fn read_through(edit db: State, day: Int, last: Int) {
+  work = db.works.get(1) else never
+  db.readings.put(march(day), Reading {
+    work_id: 1,
+    lines: Span { first: work.first_unread, last },
+  })
+
+  db.works.put(1, Work { ..work, first_unread: last + 1 })
 }
 
 // Gives someone the five lines from `first`, with no checks.
@@ -27,7 +41,7 @@ fn broken_by(user_id: Str, make_edit: fn(edit State)) -> Text {
     else => :member
   }
 
-  var after = copy before, tx = saved_state.fake_tx(user_id, Moment.epoch(), role.rank())
+  var after = copy before, tx = saved_state.fake_tx(user_id, march(11).start_of_day(), role.rank())
   make_edit(edit after)
   saved_state.run_rules(before, after, edit tx)
   if tx.broken_rule is some(rule) { "{rule.text()}" } else { "" }
@@ -71,9 +85,10 @@ test "a turn is for one whole passage" {
     .contains("one whole passage")
 }
 
-test "only a leader lists the evenings" {
-  expect broken_by("lea", db => db.evenings.put(march(11), Evening { remark: "" })) == ""
-  expect broken_by("ann", db => db.evenings.put(march(11), Evening { remark: "" }))
+test "only a leader lists and records the evenings" {
+  expect broken_by("ann", db => db.readings.remove(march(4))).contains("only a leader lists")
+  expect broken_by("lea", db => db.evenings.put(march(25), Evening { remark: "" })) == ""
+  expect broken_by("ann", db => db.evenings.put(march(25), Evening { remark: "" }))
     .contains("only a leader lists")
 }
 
@@ -83,4 +98,24 @@ test "nobody but me says whether I'll be away" {
     .contains("nobody but me")
   expect broken_by("newcomer", db => db.absences.put((march(4), "newcomer"), Absence {}))
     .contains("nobody but me")
+}
+
+test "a passage that has been read stays its reader's" {
+  expect broken_by(each("ann", "lea"), db => db.turns.remove((1, 1))).contains("stays its reader's")
+}
+
+test "an evening isn't recorded before its day" {
+  expect broken_by("lea", db => read_through(edit db, 11, 9)) == ""
+  expect broken_by("lea", db => read_through(edit db, 18, 9)).contains("before its day")
+}
+
+test "a recorded evening stays listed" {
+  expect broken_by("lea", db => db.evenings.remove(march(4))).contains("stays listed")
+  expect broken_by("lea", db => read_through(edit db, 10, 9)).contains("stays listed")
+}
+
+test "the first unread line follows the records" {
+  expect broken_by("lea", db => db.readings.remove(march(4))).contains("follows the records")
+  expect broken_by("lea", db => _ = db.works.update(1, work => { work.first_unread = 9 }))
+    .contains("follows the records")
 }

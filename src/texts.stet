@@ -26,7 +26,7 @@ export mutation add(_: Staff, edit db: State, text: NewText) {
   breaks = pasted.breaks_in(text.latin, text.passage_length).map(i => text.first_line + i)
   division = Division { lines: Span { first: text.first_line, last }, breaks: Set.of(breaks) }
   id = db.works.size() + 1
-  db.works.insert(id, Work { title: text.title, division })
+  db.works.insert(id, Work { title: text.title, division, first_unread: text.first_line })
   for i, line in latin { db.latin.insert((id, text.first_line + i), line) }
   db.current_work = id
 }

@@ -4,7 +4,7 @@ import server/backend { Tx }
 import ../share/span { Span }
 import ./access
 import ./account
-import ./state { Place, State, Turn }
+import ./state { Place, State, Turn, Work }
 
 // It takes both ends of the passage, so that nobody gets more or fewer lines than they were shown.
 export mutation reserve(edit db: State, edit tx: Tx, work_id: Int, lines: Span) {
@@ -14,6 +14,7 @@ export mutation reserve(edit db: State, edit tx: Tx, work_id: Int, lines: Span) 
     fail calls.invalid("The leader has divided those lines differently. Please choose again.")
   }
 
+  check_not_read(work, lines)
   if db.turns.get((work_id, lines.first)) is some(turn) {
     if turn.holder == member.id { return }
     fail calls.invalid("{account.name_of(db, turn.holder)} has just reserved {lines.words()}.")
@@ -26,23 +27,38 @@ export mutation reserve(edit db: State, edit tx: Tx, work_id: Int, lines: Span) 
 
 // A leader can do this for anyone.
 export mutation give_back(edit db: State, edit tx: Tx, number: Int) {
-  (place, _) = access.turn_to_give_back(db, access.acting_member(tx), number)
+  (place, turn) = access.turn_to_give_back(db, access.acting_member(tx), number)
+  check_not_read(access.work_in_hand(db, turn.work_id), turn.lines)
   db.turns.remove(place)
 }
 
-// For a member who has left.
+fn check_not_read(work: Work, lines: Span) {
+  if work.progress(lines) is :read { fail calls.invalid("That passage has already been read.") }
+}
+
+// For a member who has left. What they've read stays under their name.
 pub fn free_all(edit db: State, holder: Str) {
   claim identical(db, State { ..old db, turns: db.turns })
-  claim every place: Place {
-    db.turns.row(place) is none or db.turns.row(place) == (old db).turns.row(place)
-  }
+  claim only_unread_are_freed(old db, db)
 
-  spec before = db.turns
+  spec before = db
   for place in db.turns.all().keys() {
-    invariant every other: Place {
-      db.turns.row(other) is none or db.turns.row(other) == before.row(other)
-    }
+    invariant identical(db, State { ..before, turns: db.turns })
+    invariant only_unread_are_freed(before, db)
 
-    if db.turns.get(place)?.holder == holder { db.turns.remove(place) }
+    turn = db.turns.get(place) else continue
+    work = db.works.get(turn.work_id) else continue
+    if turn.holder == holder and work.progress(turn.lines) is not :read { db.turns.remove(place) }
+  }
+}
+
+// The rules' proofs need to know this much about that loop.
+spec fn only_unread_are_freed(before: State, after: State) -> Bool {
+  every place: Place {
+    after.turns.row(place) == before.turns.row(place)
+      or (after.turns.row(place) is none
+        and before.turns.row(place) is some(turn)
+        and before.works.row(turn.work_id) is some(work)
+        and work.first_unread <= turn.lines.last)
   }
 }

@@ -4,6 +4,8 @@ import ../../src/programme
 import ./evening_card { EveningCard }
 import ./evening_forms { AddEveningsDialog }
 import ./layout { Shell }
+import ./past_evenings { PastEvenings }
+import ./record_forms { RecordCard }
 
 view EveningsScreen() at "/evenings" in Shell {
   live all = await Server.programme.all()
@@ -26,12 +28,16 @@ view EveningsScreen() at "/evenings" in Shell {
       on.close={@is_adding = false}
     />
   }
+  if @all.due is some(due) { <RecordCard key={due.date} due={due}/> }
   <div class="stack">
     if @all.coming.is_empty() {
-      <p class="empty">"No evenings have been listed yet."</p>
+      <p class="empty">"No coming evenings have been listed."</p>
     }
     for agenda in @all.coming {
       <EveningCard agenda={agenda} today={@all.today} is_leader={@all.is_leader}/>
     }
   </div>
+  if not @all.past.is_empty() {
+    <PastEvenings past={@all.past} is_leader={@all.is_leader}/>
+  }
 }

@@ -32,6 +32,7 @@ pub view TurnButton(passage: Passage, is_leader: Bool = false) {
     }
   }
 
+  if passage.progress is :read { return }
   match passage.holder {
     none => <button
       class="small"

@@ -1,0 +1,54 @@
+// The evenings that have been recorded, newest first.
+import calls
+import widgets/dialog
+import ../../share/dates
+import ../../src/programme { PastEvening }
+import ../../src/readings
+import ./record_forms { CorrectionDialog }
+
+pub view PastEvenings(past: [PastEvening], is_leader: Bool) {
+  <section>
+    <h2>"Already read"</h2>
+    <ul class="list past">
+      for i, evening in past {
+        <li tabindex="-1">
+          <div>
+            <span>"{evening.title}, {evening.lines.words()}"</span>
+            <small>
+              "{dates.short(evening.date)} {evening.date.year}"
+              if not evening.readers.is_empty() { " · {evening.readers.join(", ")}" }
+            </small>
+          </div>
+          if is_leader and i == 0 { <RecordButtons evening={evening}/> }
+        </li>
+      }
+    </ul>
+  </section>
+}
+
+view RecordButtons(evening: PastEvening) {
+  live decision = calls.deciding_on(evening.lines)
+  var is_correcting = false
+
+  action undo() {
+    skip if running
+
+    is_sure = await dialog.confirm(
+      "Undo the record of {dates.long(evening.date)}?",
+      detail: "{evening.lines.title()} will count as unread again.",
+      accept: "Undo it",
+    )
+    if is_sure { await Server.readings.undo(evening.date, @decision.seen) }
+  }
+
+  <button class="ghost small" on.click={@is_correcting = true}>"Correct"</button>
+  <button class="ghost small" on.click={undo()}>"Undo"</button>
+  if @is_correcting {
+    <CorrectionDialog
+      date={evening.date}
+      work_id={evening.work_id}
+      last_line={evening.lines.last}
+      on.close={@is_correcting = false}
+    />
+  }
+}

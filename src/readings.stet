@@ -1,0 +1,84 @@
+// Recording where reading stopped. Each evening begins where the one before it ended, so they're
+// recorded in order, and only the latest record can be corrected or undone.
+import calls { Edit, Seen }
+import time { Date }
+import server/backend { Staff, Tx }
+import ../share/dates
+import ../share/span { LineNumber, Span }
+import ./access
+import ./helsinki
+import ./state { Reading, State, Work }
+
+// `last_line` is the last one that was read.
+export mutation record(
+  _: Staff,
+  edit db: State,
+  edit tx: Tx,
+  work_id: Int,
+  date: Date,
+  last_line: LineNumber,
+) {
+  work = access.work_in_hand(db, work_id)
+  check_is_due(db, date, helsinki.date_at(tx.now))
+  if work.is_finished() {
+    fail calls.invalid("{work.title} has already been read to its end.")
+  }
+
+  save(edit db, date, work_id, work, lines_read(work, work.first_unread, last_line))
+}
+
+export mutation correct(
+  _: Staff,
+  edit db: State,
+  date: Date,
+  change: Edit<LineNumber>,
+) -> LineNumber {
+  (reading, work) = latest(db, date)
+  last_line = change.over(reading.lines.last)
+  save(edit db, date, reading.work_id, work, lines_read(work, reading.lines.first, last_line))
+  last_line
+}
+
+export mutation undo(_: Staff, edit db: State, date: Date, seen: Seen<Span>) {
+  (reading, work) = latest(db, date)
+  seen.check_unchanged(reading.lines)
+  db.readings.remove(date)
+  db.works.put(reading.work_id, Work { ..work, first_unread: reading.lines.first })
+}
+
+fn save(edit db: State, date: Date, work_id: Int, work: Work, lines: Span) {
+  db.readings.put(date, Reading { work_id, lines })
+  db.works.put(work_id, Work { ..work, first_unread: lines.last + 1 })
+}
+
+fn check_is_due(db: State, date: Date, today: Date) {
+  _ = access.evening(db, date)
+  if db.readings.has(date) {
+    fail calls.invalid("{dates.long(date)} has already been recorded.")
+  }
+
+  if date > today { fail calls.invalid("{dates.long(date)} hasn't come yet.") }
+  if db.evenings.all().before(date).keys().first_where(it => not db.readings.has(it))
+      is some(missed) {
+    fail calls.invalid("First record {dates.long(missed)}, or call it off.")
+  }
+}
+
+fn lines_read(work: Work, first: Int, last: LineNumber) -> Span {
+  end = work.division.lines.last
+  if last > end { fail calls.invalid("The text ends at line {end}.") }
+  if last < first {
+    fail calls.invalid("That evening began at line {first}. If nothing was read, call it off.")
+  }
+
+  Span { first, last }
+}
+
+fn latest(db: State, date: Date) -> (Reading, Work) {
+  reading = db.readings.get(date) else fail calls.invalid("That record has been undone.")
+  if db.last_recorded() != date {
+    fail calls.invalid("A later evening has been recorded since. Undo that one first.")
+  }
+
+  (reading, db.works.get(reading.work_id) else panic("works are never removed"))
+}

@@ -1,0 +1,103 @@
+import test_tabs { css }
+import server/scenarios { TestClient, move_clock, wait }
+import ./evenings { Series }
+import ./fixtures { Cast, circle_with_evenings, five_from, holder_at, march, record, reserve }
+import ./main { play }
+import ./people { id_of }
+import ./programme
+import ./turns
+
+fn lines_recorded(member: TestClient) -> List<Text> {
+  member.send(Server.programme.all()).past.map(evening => evening.lines.numbers())
+}
+
+test "a leader records where reading stopped, corrects it, and undoes it"
+    with scenarios, test_tabs {
+  play(() => {
+    Cast { leader, ann, bo, cy } = circle_with_evenings()
+    _ = (reserve(ann, 1), reserve(bo, 11), reserve(cy, 16))
+    move_clock(96h)
+    tab = leader.open_tab("/evenings")
+    expect tab.is_visible("Where did you stop on Thursday 4 March?")
+    tab.type("Last line read", "11")
+    expect tab.is_visible("impulerit. Tantaene animis caelestibus irae?")
+    tab.click("Record")
+    expect tab.texts(css(".past li span")) == ["Aeneid I, lines 1–11"]
+    expect tab.texts(css(".past li small")) == ["Thu 4 Mar 2027 · Ann, Bo"]
+    expect not tab.is_visible("Record") and not ann.open_tab("/evenings").is_visible("Correct")
+
+    tab.click("Correct")
+    tab.type("Reading stopped after line", "10")
+    tab.click("Save")
+    expect tab.texts(css(".past li small")) == ["Thu 4 Mar 2027 · Ann"]
+    tab.click("Undo")
+    tab.click("Undo it")
+    expect tab.is_visible("Reading began at line 1.") and lines_recorded(ann).is_empty()
+  })
+}
+
+test "an evening is recorded once, in order, from its day on, and within the text" with scenarios {
+  play(() => {
+    leader = circle_with_evenings().leader
+    expect record(leader, 4, 10) fails e and e.message == "Thursday 4 March hasn't come yet."
+    move_clock(240h)  // to Thursday the 11th
+    expect record(leader, 11, 10) fails e and e.message.starts_with("First record Thursday 4 March")
+    expect record(leader, 4, 61) fails e and e.message == "The text ends at line 60."
+    record(leader, 4, 10)
+    expect record(leader, 4, 12) fails e and e.message.contains("already been recorded")
+    expect record(leader, 11, 10) fails e and e.message.contains("began at line 11")
+    record(leader, 11, 60)
+    expect lines_recorded(leader) == ["11–60", "1–10"]
+    move_clock(168h)
+    expect record(leader, 18, 60) fails e and e.message.contains("read to its end")
+  })
+}
+
+test "what's been recorded can't be undermined" with scenarios {
+  play(() => {
+    leader = circle_with_evenings().leader
+    move_clock(240h)
+    record(leader, 4, 5)
+    record(leader, 11, 20)
+    expect leader.send(Server.readings.correct(march(4), Edit.of(5, 12))) fails e
+      and e.message.starts_with("A later evening")
+    expect leader.send(Server.readings.undo(march(11), Seen.of(five_from(6)))) fails e
+      and e.code == "changed_elsewhere"
+    expect leader.send(Server.evenings.call_off(march(11))) fails e
+      and e.message.contains("has been recorded")
+    expect leader.send(Server.evenings.add(Series { first: march(9), count: 2 })) fails e
+      and e.message.contains("Choose a date after Thursday 11 March")
+  })
+}
+
+test "a passage that has been read stays its reader's, but the rest of one can change hands"
+    with scenarios {
+  play(() => {
+    Cast { leader, ann, bo, .. } = circle_with_evenings()
+    (finished, begun) = (reserve(ann, 6), reserve(ann, 11))
+    move_clock(96h)
+    record(leader, 4, 14)
+    expect bo.send(Server.turns.reserve(1, five_from(1))) fails e
+      and e.message == "That passage has already been read."
+    expect ann.send(Server.turns.give_back(finished)) fails e
+      and e.message == "That passage has already been read."
+    ann.send(Server.turns.give_back(begun))
+    _ = reserve(bo, 11)
+    leader.send(Server.people.set_disabled(id_of(leader, "ann"), true))
+    expect holder_at(bo, 6) == "Ann"
+  })
+}
+
+test "a stop is recorded once, whatever the network does" with scenarios, test_tabs {
+  play(() => {
+    leader = circle_with_evenings().leader
+    move_clock(240h)
+    tab = leader.open_tab("/evenings")
+    tab.type("Last line read", "12")
+    tab.set_network(each(:lost_request(1), :lost_reply(1), :repeat(5s)))
+    tab.click("Record")
+    wait(45s)
+    expect lines_recorded(leader) == ["1–12"]
+    expect tab.is_visible("Reading began at line 13.") and tab.value("Last line read") == ""
+  })
+}
