@@ -11,6 +11,11 @@ pub fn Span.has(self, line: Int) -> Bool { @first <= line <= @last }
 
 pub fn Span.overlaps(self, other: Span) -> Bool { @first <= other.last and other.first <= @last }
 
+pub fn Span.shared_with(self, other: Span) -> Span? {
+  if not @overlaps(other) { return none }
+  Span { first: max(@first, other.first), last: min(@last, other.last) }
+}
+
 pub fn Span.numbers(self) -> Text {
   if @first == @last { "{@first}" } else { "{@first}–{@last}" }
 }

@@ -18,6 +18,10 @@ h3 { font-size: 1.15rem }
 [lang=la] { font-family: var(--font-heading) }
 
 
+/* A screen's main column, and a narrower one that moves below it on a small screen. */
+.with-aside { display: grid; grid-template-columns: minmax(0, 1fr); gap: 1.5rem; align-items: start }
+@media (width >= 60rem) { .with-aside { grid-template-columns: minmax(0, 1fr) 22rem } }
+
 .sign-in { width: 100%; max-width: 24rem; margin-inline: auto }
 .signed-out { visibility: hidden }
 .sign-in-again { width: 26rem; border: 0; background: none; box-shadow: none }

@@ -6,7 +6,7 @@ import server/backend { Tx, User }
 import ../share/dates
 import ./account
 import ./calendar { Calendar, Meeting, Record }
-import ./circle { Circle }
+import ./circle { Circle, Outlook }
 import ./helsinki
 import ./roles { Role }
 import ./state { Evening, Place, State, Turn, Work }
@@ -46,15 +46,18 @@ pub fn evening(db: State, date: Date) -> Evening {
 }
 
 // Every member sees all of this. It's none until there's a text.
-pub fn circle(db: State, member: Member) -> Circle? {
+pub fn circle(db: State, member: Member, now: Moment) -> Circle? {
   work_id = db.current_work
-  turns = turns_in(db, member, work_id)
+  current = try work(db, member, work_id)
+  (turns, evenings) = (turns_in(db, member, work_id), calendar(db, member, now))
   Circle {
     work_id,
-    work: try db.works.get(work_id),
+    work: current,
     latin: db.latin.all().under(work_id).values(),
     turns: Map.of(turns, turn => (turn.lines.first, turn)),
     names: Map.of(turns, turn => (turn.holder, account.name_of(db, turn.holder))),
+    calendar: evenings,
+    outlook: Outlook(work_id, current, evenings),
   }
 }
 

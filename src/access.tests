@@ -8,6 +8,7 @@ import ./texts { NewText }
 import ./evenings { Series }
 import ./fixtures { add_aeneid, march, reserve }
 import ./absences
+import ./turns
 
 // This fails if a user can see or change what's another's, or use what's only for leaders. It finds
 // each export by itself. What the whole circle shares is listed here.
@@ -54,6 +55,7 @@ fn set_up_users(name: Str) -> Customer {
   leader.send(Server.people.invite("unsure-{name}", "unsure-{name}@example.com"))
   leader.send(Server.people.withdraw(id_of(leader, "unsure-{name}")))
   first = if name == access_test.names[0] { 11 } else { 31 }
+  member.send(Server.turns.give_back(reserve(member, first)))
   _ = reserve(member, first)
   member.send(Server.absences.set_away(march(8), true))
   leader.send(Server.texts.set_break(1, first + 12, true))

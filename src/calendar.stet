@@ -10,3 +10,11 @@ pub data Record { date: Date, reading: Reading }
 // Both lists are in order. `meetings` has the evenings that haven't been recorded, which may begin
 // with some that have passed.
 pub data Calendar { today: Date, records: List<Record>, meetings: List<Meeting> }
+
+pub fn Calendar.records_of(self, work_id: Int) -> List<Record> {
+  @records.filter(record => record.reading.work_id == work_id)
+}
+
+pub fn Calendar.missed_by(self, user_id: Str) -> List<Date> {
+  @meetings.filter(meeting => meeting.away.has(user_id)).map(meeting => meeting.date)
+}

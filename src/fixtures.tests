@@ -10,15 +10,21 @@ import ./texts { NewText }
 import ./turns
 import ./evenings { Series }
 import ./readings
+import ./absences
 
 pub const aeneid: Str = embed "../test/aeneid.txt"
 
 pub data Cast { leader: TestClient, ann: TestClient, bo: TestClient, cy: TestClient }
 
-// That's 60 lines, in twelve passages of five.
+// That's 60 lines, in twelve passages of five, at ten lines an evening.
 pub fn add_aeneid(leader: TestClient) {
   latin = aeneid.lines().chunks(5).map(passage => passage.join("\n")).join("\n\n")
-  leader.send(Server.texts.add(NewText { title: "Aeneid I", latin, passage_length: 100 }))
+  leader.send(Server.texts.add(NewText {
+    title: "Aeneid I",
+    latin,
+    passage_length: 100,
+    expected_pace: 10,
+  }))
 }
 
 pub fn circle_with_text() -> Cast {
@@ -38,6 +44,10 @@ pub fn circle_with_evenings() -> Cast {
 
 pub fn record(leader: TestClient, day: Int, last_line: Int) {
   leader.send(Server.readings.record(1, march(day), last_line))
+}
+
+pub fn away(member: TestClient, day: Int) {
+  member.send(Server.absences.set_away(march(day), true))
 }
 
 pub fn five_from(first: Int) -> Span { Span { first, last: first + 4 } }

@@ -4,16 +4,37 @@ import server/backend { Now, User }
 import ../share/span { Span }
 import ./access { Member }
 import ./account
-import ./calendar { Calendar, Meeting, Record }
+import ./calendar { Meeting, Record }
+import ./circle { Circle, Passage }
+import ./forecast { Pace }
 import ./state { Remark, State }
 
-// `away` has the names of those who'll miss it.
-pub data Agenda { key date: Date, remark: Remark, away: List<Text>, am_away: Bool }
+// The part of a passage that falls on one evening.
+pub data Slot { passage: Passage, lines: Span, opening: Text, is_reader_away: Bool }
+
+pub data Agenda {
+  key date: Date,
+  remark: Remark,
+  away: List<Text>,  // names
+  am_away: Bool,
+  lines: Span?,  // none if there's no text left by then
+  slots: List<Slot>,
+}
 
 pub data PastEvening { key date: Date, work_id: Int, title: Text, lines: Span, readers: List<Text> }
 
 // The evening that a leader should record next.
 pub data Due { date: Date, work_id: Int, first_line: Int }
+
+pub data PaceBar { key date: Date, lines: Int, is_recent: Bool }
+
+pub data PaceReport {
+  work_id: Int,
+  pace: Pace,
+  bars: List<PaceBar>,
+  finishes_on: Date?,
+  evenings_lacking: Int,
+}
 
 pub data Programme {
   today: Date,
@@ -21,34 +42,52 @@ pub data Programme {
   due: Due?,
   coming: List<Agenda>,
   past: List<PastEvening>,
+  pace: PaceReport?,
 }
 
 export query all(user: User, now: Now, db: State) -> Programme {
   member = access.member(user)
-  calendar = access.calendar(db, member, now)
+  (calendar, found) = (access.calendar(db, member, now), access.circle(db, member, now))
   Programme {
     today: calendar.today,
     is_leader: member.is_leader,
-    due: due(db, member, calendar),
-    coming: calendar.meetings.map(meeting => agenda(db, member, meeting)),
+    due: if found is some(shared) { due(shared, member) } else { none },
+    coming: calendar.meetings.map(meeting => agenda(db, member, found, meeting)),
     past: calendar.records.reversed().map(record => past_evening(db, member, record)),
+    pace: found.map(shared => pace_report(shared)),
   }
 }
 
-fn agenda(db: State, member: Member, meeting: Meeting) -> Agenda {
-  Agenda {
+pub fn agenda(db: State, member: Member, found: Circle?, meeting: Meeting) -> Agenda {
+  var result = Agenda {
     date: meeting.date,
     remark: meeting.remark,
     away: meeting.away.map(id => account.name_of(db, id)).sorted(),
     am_away: meeting.away.has(member.id),
+    lines: none,
+    slots: [],
   }
+
+  shared = found else return result
+  stint = shared.outlook.likely.first_where(it => it.date == meeting.date) else return result
+  result.lines = stint.lines
+  for whole in shared.work.division.passages() {
+    lines = whole.shared_with(stint.lines) else continue
+    result.slots.push(Slot {
+      passage: shared.passage(whole, member.id),
+      lines,
+      opening: shared.line(lines.first),
+      is_reader_away: shared.turns.get(whole.first) is some(turn) and meeting.away.has(turn.holder),
+    })
+  }
+
+  result
 }
 
-pub fn due(db: State, member: Member, calendar: Calendar) -> Due? {
-  work = try access.work(db, member, db.current_work)
-  date = try calendar.meetings.first()?.date
-  if not member.is_leader or date > calendar.today or work.is_finished() { return none }
-  Due { date, work_id: db.current_work, first_line: work.first_unread }
+pub fn due(shared: Circle, member: Member) -> Due? {
+  stint = try shared.outlook.likely.first()
+  if not member.is_leader or stint.date > shared.calendar.today { return none }
+  Due { date: stint.date, work_id: shared.work_id, first_line: stint.lines.first }
 }
 
 fn past_evening(db: State, member: Member, record: Record) -> PastEvening {
@@ -58,4 +97,26 @@ fn past_evening(db: State, member: Member, record: Record) -> PastEvening {
   for holder in Set.of(turns.map(turn => turn.holder)) { readers.push(account.name_of(db, holder)) }
   work = access.work(db, member, work_id) else panic("works are never removed")
   PastEvening { date: record.date, work_id, title: work.title, lines, readers }
+}
+
+const max_bars = 6
+
+pub fn pace_report(shared: Circle) -> PaceReport {
+  records = shared.calendar.records_of(shared.work_id)
+  var bars = List<PaceBar>()
+  for i in max(0, records.size - max_bars)..records.size {
+    is_recent = i >= records.size - forecast.recent_count
+    bars.push(PaceBar { date: records[i].date, lines: records[i].reading.lines.size(), is_recent })
+  }
+
+  (pace, final) = (shared.outlook.pace, shared.outlook.likely.last())
+  lines_left =
+    shared.work.division.lines.last - (final?.lines.last else (shared.work.first_unread - 1))
+  PaceReport {
+    work_id: shared.work_id,
+    pace,
+    bars,
+    finishes_on: if lines_left == 0 { final?.date } else { none },
+    evenings_lacking: lines_left.ceil_div(pace),
+  }
 }

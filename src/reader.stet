@@ -1,20 +1,41 @@
 // The text, as members read it.
-import server/backend { User }
+import time { Date }
+import server/backend { Now, User }
+import ../share/span { Span }
 import ./access { Member }
 import ./circle { Line, Passage }
+import ./forecast { Stint }
 import ./state { State }
 
 pub data FullPassage { passage: Passage, latin: List<Line> }
-pub data WholeText { work_id: Int, title: Text, passages: List<FullPassage> }
+
+pub data WholeText {
+  work_id: Int,
+  title: Text,
+  lines: Span,
+  lines_read: Int,
+  passages: List<FullPassage>,
+  forecast: List<Stint>,
+  today: Date,
+}
 
 // This is none until a leader has added a text.
-export query whole_text(user: User, db: State) -> WholeText? { text_for(db, access.member(user)) }
+export query whole_text(user: User, now: Now, db: State) -> WholeText? {
+  text_for(db, access.member(user), now)
+}
 
-pub fn text_for(db: State, member: Member) -> WholeText? {
-  shared = try access.circle(db, member)
-  passages = shared.passages(member.id)
-    .map(passage => FullPassage { passage, latin: shared.latin_of(passage.lines) })
-  WholeText { work_id: shared.work_id, title: shared.work.title, passages }
+pub fn text_for(db: State, member: Member, now: Moment) -> WholeText? {
+  shared = try access.circle(db, member, now)
+  WholeText {
+    work_id: shared.work_id,
+    title: shared.work.title,
+    lines: shared.work.division.lines,
+    lines_read: shared.work.lines_read(),
+    passages: shared.passages(member.id)
+      .map(passage => FullPassage { passage, latin: shared.latin_of(passage.lines) }),
+    forecast: shared.outlook.likely,
+    today: shared.calendar.today,
+  }
 }
 
 // This is "" if the text has no such line.

@@ -6,6 +6,7 @@ import server/saved_state
 import server/store
 import ../share/division { Division }
 import ../share/span { Span }
+import ./forecast { Pace }
 import ./roles { Role }
 import ./rules
 
@@ -19,7 +20,7 @@ pub type Title = Text
 pub type Remark = Text where it.char_count() <= 200, "Keep this to 200 characters."
 
 // A Latin text. It's called a work here, since Text is Stet's name for a string.
-pub data Work { title: Title, division: Division, first_unread: Int }
+pub data Work { title: Title, division: Division, first_unread: Int, expected_pace: Pace }
   where division.lines.first <= first_unread <= division.lines.last + 1
 
 pub fn Work.lines_read(self) -> Int { @first_unread - @division.lines.first }

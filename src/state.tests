@@ -7,7 +7,7 @@ import ./fixtures { march }
 fn sample_state() -> State {
   var sample = State { current_work: 1 }
   division = Division { lines: Span { first: 1, last: 30 }, breaks: Set.of([6, 11, 16, 21]) }
-  sample.works.insert(1, Work { title: "Aeneid I", division, first_unread: 1 })
+  sample.works.insert(1, Work { title: "Aeneid I", division, first_unread: 1, expected_pace: 10 })
   for day in [4, 11, 18] { sample.evenings.insert(march(day), Evening { remark: "" }) }
   give(edit sample, "ann", 1)
   read_through(edit sample, 4, 5)

@@ -1,11 +1,12 @@
 // What a leader does to the circle's texts.
-import calls
-import server/backend { Staff, User }
+import calls { Edit }
+import server/backend { Now, Staff, User }
 import ../share/division { Division }
 import ../share/pasted { PassageLength }
 import ../share/span { LineNumber, Span }
 import ./access
 import ./account
+import ./forecast { Pace }
 import ./reader { WholeText }
 import ./state { State, Title, Work }
 
@@ -14,6 +15,7 @@ pub data NewText {
   latin: Text,
   first_line: LineNumber = 1,
   passage_length: PassageLength = 8,
+  expected_pace: Pace = 30,
 }
 
 // The new text becomes the one that the circle is reading.
@@ -26,13 +28,32 @@ export mutation add(_: Staff, edit db: State, text: NewText) {
   breaks = pasted.breaks_in(text.latin, text.passage_length).map(i => text.first_line + i)
   division = Division { lines: Span { first: text.first_line, last }, breaks: Set.of(breaks) }
   id = db.works.size() + 1
-  db.works.insert(id, Work { title: text.title, division, first_unread: text.first_line })
+  db.works.insert(id, Work {
+    title: text.title,
+    division,
+    first_unread: text.first_line,
+    expected_pace: text.expected_pace,
+  })
+
   for i, line in latin { db.latin.insert((id, text.first_line + i), line) }
   db.current_work = id
 }
 
-export query to_divide(staff: Staff, db: State) -> WholeText {
-  reader.text_for(db, access.member(User.of_staff(staff)))
+// The forecast goes by this until an evening has been recorded.
+export mutation set_expected_pace(
+  _: Staff,
+  edit db: State,
+  work_id: Int,
+  change: Edit<Pace>,
+) -> Pace {
+  work = access.work_in_hand(db, work_id)
+  expected_pace = change.over(work.expected_pace)
+  db.works.put(work_id, Work { ..work, expected_pace })
+  expected_pace
+}
+
+export query to_divide(staff: Staff, now: Now, db: State) -> WholeText {
+  reader.text_for(db, access.member(User.of_staff(staff)), now)
     else fail calls.not_found("The circle has no text yet.")
 }
 

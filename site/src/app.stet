@@ -6,6 +6,7 @@ import ./layout { Plain }
 import ./account_screen
 import ./divide_screen
 import ./evenings_screen
+import ./home_screen
 import ./new_text_screen
 import ./text_screen
 import ./people_screen

@@ -8,6 +8,7 @@ import ../../src/absences
 import ../../src/evenings
 import ../../src/programme { Agenda }
 import ./evening_forms { RemarkDialog }
+import ./running_order { RunningOrder }
 
 pub view EveningCard(agenda: Agenda, today: Date, is_leader: Bool) {
   <article class="card evening" class.missed={agenda.am_away} aria-label={dates.long(agenda.date)}>
@@ -25,6 +26,13 @@ pub view EveningCard(agenda: Agenda, today: Date, is_leader: Bool) {
       if is_leader { <EveningMenu agenda={agenda}/> }
     </div>
     <div class="details">
+      if agenda.lines is some(lines) {
+        <div class="row">
+          <strong class="forecast">{lines.title()}</strong>
+          if agenda.date < today { <span class="badge">"Waiting for the leader's record"</span> }
+        </div>
+      }
+      <RunningOrder agenda={agenda} may_reserve={agenda.date >= today}/>
       if not agenda.away.is_empty() {
         <p class="away muted">"Away: {agenda.away.join(", ")}"</p>
       }

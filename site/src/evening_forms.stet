@@ -17,6 +17,7 @@ fn likely_date(today: Date, latest: Date?) -> Date? {
 
 pub view AddEveningsDialog(today: Date, latest: Date?, on.close) {
   <dialog.Dialog aria-label="Add evenings" on.close={on.close()}>
+    // allow(unchecked-edit): The date is only a suggestion, and adding replaces nothing.
     <form
       on.submit={
         added = await Server.evenings.add(form)

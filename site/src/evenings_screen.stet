@@ -6,6 +6,7 @@ import ./evening_forms { AddEveningsDialog }
 import ./layout { Shell }
 import ./past_evenings { PastEvenings }
 import ./record_forms { RecordCard }
+import ./pace_card { PaceCard }
 
 view EveningsScreen() at "/evenings" in Shell {
   live all = await Server.programme.all()
@@ -29,15 +30,20 @@ view EveningsScreen() at "/evenings" in Shell {
     />
   }
   if @all.due is some(due) { <RecordCard key={due.date} due={due}/> }
-  <div class="stack">
-    if @all.coming.is_empty() {
-      <p class="empty">"No coming evenings have been listed."</p>
-    }
-    for agenda in @all.coming {
-      <EveningCard agenda={agenda} today={@all.today} is_leader={@all.is_leader}/>
-    }
+  <div class="with-aside">
+    <div class="stack">
+      if @all.coming.is_empty() {
+        <p class="empty">"No coming evenings have been listed."</p>
+      }
+      for agenda in @all.coming {
+        <EveningCard agenda={agenda} today={@all.today} is_leader={@all.is_leader}/>
+      }
+    </div>
+    <aside class="stack">
+      if @all.pace is some(report) { <PaceCard report={report} may_change={@all.is_leader}/> }
+      if not @all.past.is_empty() {
+        <PastEvenings past={@all.past} is_leader={@all.is_leader}/>
+      }
+    </aside>
   </div>
-  if not @all.past.is_empty() {
-    <PastEvenings past={@all.past} is_leader={@all.is_leader}/>
-  }
 }

@@ -42,6 +42,12 @@ view NewTextForm() {
     <div class="columns">
       <Field label="First line's number" type="number" value={edit @draft.first_line} required/>
       <Field label="Lines in a passage" type="number" value={edit @draft.passage_length} required/>
+      <Field
+        label="Lines in an evening, at a guess"
+        type="number"
+        value={edit @draft.expected_pace}
+        required
+      />
     </div>
     <footer>
       <output class="muted">{tally(@draft.latin.text(), @draft.passage_length.value())}</output>

@@ -1,7 +1,10 @@
 // The parts of a passage that several screens show.
 import avatar { Avatar }
+import icons { Icon }
+import time { Date }
 import widgets/dialog
 import widgets/toasts
+import ../../share/dates
 import ../../src/circle { Holder, Passage }
 import ../../src/turns
 
@@ -16,6 +19,37 @@ pub view HolderName(holder: Holder?) {
       <span class="holder-name muted">"Free"</span>
     }
   </span>
+}
+
+// When a passage is likely to come up, in a few words.
+pub fn likely_dates(passage: Passage, today: Date) -> Text {
+  if passage.progress is :read { return "Read" }
+  first = passage.dates.first() else return "After the listed evenings"
+  last = passage.dates.last() else first
+  if last < today { return "Was due {dates.short(last)}" }
+  range: Text = match passage.dates.size {
+    1 => dates.short(first)
+    2 => "{dates.short(first)} and {dates.short(last)}"
+    else => "{dates.short(first)} to {dates.short(last)}"
+  }
+
+  if passage.progress is :begun { "Continues {range}" } else { range }
+}
+
+pub view When(passage: Passage, today: Date) {
+  <p class="when">
+    <span class="dates">{likely_dates(passage, today)}</span>
+    if passage.holder is some(holder) {
+      if holder.is_away {
+        <span class="badge warning">
+          <Icon name={icons.triangle_alert}/>
+          if holder.is_me { "You're away" } else { "Away" }
+        </span>
+      }
+    } else if not passage.my_clashes.is_empty() {
+      <span class="badge">"You're away"</span>
+    }
+  </p>
 }
 
 // Reserves the passage or gives it back, whichever this member can do.

@@ -7,7 +7,7 @@ import ../../src/readings
 import ./record_forms { CorrectionDialog }
 
 pub view PastEvenings(past: [PastEvening], is_leader: Bool) {
-  <section>
+  <div class="card stack">
     <h2>"Already read"</h2>
     <ul class="list past">
       for i, evening in past {
@@ -23,7 +23,7 @@ pub view PastEvenings(past: [PastEvening], is_leader: Bool) {
         </li>
       }
     </ul>
-  </section>
+  </div>
 }
 
 view RecordButtons(evening: PastEvening) {
