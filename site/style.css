@@ -15,6 +15,7 @@ h1 { font-size: 2.1rem }
 h2 { font-size: 1.4rem }
 h3 { font-size: 1.15rem }
 .brand { font-family: var(--font-heading); font-size: 1.2rem; color: var(--primary-text) }
+.rubric { margin: 0; color: var(--primary-text); font-size: 0.75rem; font-weight: 600; letter-spacing: 0.08em; text-transform: uppercase }
 [lang=la] { font-family: var(--font-heading) }
 
 

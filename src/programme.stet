@@ -58,7 +58,7 @@ export query all(user: User, now: Now, db: State) -> Programme {
   }
 }
 
-pub fn agenda(db: State, member: Member, found: Circle?, meeting: Meeting) -> Agenda {
+pub fn agenda(db: State, member: Member, found: read Circle?, meeting: Meeting) -> Agenda {
   var result = Agenda {
     date: meeting.date,
     remark: meeting.remark,

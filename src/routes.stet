@@ -13,6 +13,7 @@ import ./absences
 import ./evenings
 import ./programme
 import ./readings
+import ./home
 
 // To keep one user from filling the server, add `calls_per_tenant` (`stet doc OVERLOAD`).
 pub fn config() -> http.Config {
@@ -33,6 +34,7 @@ pub fn add(edit router: backend.Router) {
   evenings.add_routes(edit router)
   programme.add_routes(edit router)
   readings.add_routes(edit router)
+  home.add_routes(edit router)
   backend.add_sign_out(edit router, database)
   router.background(() => account_mail.send_codes(database))
   router.background(() => account_mail.send_links(database))

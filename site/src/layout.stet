@@ -36,6 +36,7 @@ pub view Shell(children: view()) in Layout {
     <header>
       <a class="brand" href="/"><Icon name={icons.feather}/>"My Lines on Thursday"</a>
       <nav>
+        <a href="/" aria-current={current_if("")}><Icon name={icons.bookmark}/>"My lines"</a>
         <a href="/text" aria-current={current_if("text")}><Icon name={icons.book_open}/>"Text"</a>
         <a href="/evenings" aria-current={current_if("evenings")}>
           <Icon name={icons.calendar_days}/>"Evenings"

@@ -1,0 +1,88 @@
+import test_tabs { css }
+import server/scenarios { becomes_true, move_clock }
+import ./account { signed_in }
+import ./fixtures { Cast, away, circle_with_evenings, circle_with_text, record, reserve }
+import ./main { play }
+
+test "a slow evening moves my turn onto my absence, and I'm warned" with scenarios, test_tabs {
+  play(() => {
+    Cast { leader, ann, bo, .. } = circle_with_evenings()
+    _ = (reserve(ann, 16), reserve(bo, 21))
+    away(ann, 18)
+    move_clock(82h)  // to Thursday evening
+    tab = ann.open_tab("/")
+    expect tab.texts(css(".turn h2")) == ["Likely on Thursday 11 March"]
+    expect tab.is_visible("That's in 7 days.") and tab.count(css(".clash")) == 0
+
+    record(leader, 4, 7)
+    expect becomes_true(15s, () => tab.is_visible("You'll be away on Thursday 18 March."))
+    expect tab.texts(css(".turn h2")) == ["Likely on Thursday 18 March"]
+    expect tab.texts(css(".turn blockquote")) == ["posthabita coluisse Samo; hic illius arma,"]
+    expect tab.is_visible("Aeneid I · 7 of 60 lines read")
+    expect tab.texts(css(".next-evening h2")) == ["Thursday 11 March"]
+    expect tab.texts(css(".next-evening .numbers")) == ["8–10", "11–14"]
+
+    // Bo's lines begin on the evening that Ann will miss, which is no trouble to him.
+    his = bo.open_tab("/")
+    expect his.is_visible("That's in 2 weeks. It may run on to Thu 25 Mar.")
+    expect his.count(css(".clash")) == 0
+  })
+}
+
+test "my turns are in order, and say when they could come sooner" with scenarios, test_tabs {
+  play(() => {
+    Cast { leader, ann, .. } = circle_with_evenings()
+    for first in [41, 1, 31, 16, 56] { _ = reserve(ann, first) }
+    move_clock(240h)
+    record(leader, 4, 3)
+    record(leader, 11, 18)  // The pace is 9, and the best is 15.
+    tab = ann.open_tab("/")
+    expect tab.texts(css(".turn h2")) == [
+      "Continues on Thursday 18 March",
+      "Likely on Thursday 25 March",
+      "After the listed evenings",
+      "After the listed evenings",
+    ]
+    expect tab.texts(css(".turn .forecast p"))[1..] == [
+      "That's in 2 weeks. At our best recent pace, it could come on Thu 18 Mar.",
+      "It will get a date when more evenings are listed. At our best recent pace, it could come on Thu 25 Mar.",
+      "It will get a date when more evenings are listed.",
+    ]
+  })
+}
+
+test "a turn on an evening that has passed says so, and raises no alarm" with scenarios, test_tabs {
+  play(() => {
+    Cast { leader, ann, .. } = circle_with_evenings()
+    _ = reserve(ann, 6)
+    away(ann, 4)
+    move_clock(96h)
+    tab = ann.open_tab("/")
+    expect tab.is_visible("Was due on Thursday 4 March") and tab.count(css(".clash")) == 0
+    expect tab.texts(css(".next-evening h2")) == ["Thursday 11 March"]
+    expect not tab.is_visible("Record") and leader.open_tab("/").is_visible("Record")
+  })
+}
+
+test "the ribbon shows whose each passage is, and how far we've read" with scenarios, test_tabs {
+  play(() => {
+    Cast { leader, ann, bo, .. } = circle_with_evenings()
+    _ = (reserve(ann, 16), reserve(bo, 21))
+    move_clock(96h)
+    record(leader, 4, 9)
+    tab = ann.open_tab("/")
+    expect tab.attribute(css(".ribbon .mine"), "title") == "Lines 16–20: Ann"
+    expect tab.attribute(css(".ribbon .taken"), "title") == "Lines 21–25: Bo"
+    expect tab.attribute(css(".ribbon .taken"), "style")?.contains("flex-grow: 5") == true
+    expect tab.count(css(".ribbon .free")) == 10
+    expect tab.attribute(css(".so-far"), "style")?.contains("width: 15") == true
+  })
+}
+
+test "a new circle's first screen says what to do next" with scenarios, test_tabs {
+  play(() => {
+    expect signed_in("leader").open_tab("/").is_visible("Set up your circle")
+    tab = circle_with_text().ann.open_tab("/")
+    expect tab.is_visible("You have no lines coming up.") and tab.is_visible("No coming evenings")
+  })
+}
