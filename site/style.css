@@ -7,13 +7,14 @@
 :root {
   --font-heading: "Iowan Old Style", "Palatino Linotype", Palatino, Georgia, "Liberation Serif", serif;
   --font-size: 1rem;
-  --paper: light-dark(#faf6ee, #1a1613);
+  --background: light-dark(#faf6ee, #171412);
 }
 
-body { background: var(--paper) }
+h1, h2, h3 { font-family: var(--font-heading); letter-spacing: 0 }
 h1 { font-size: 2.1rem }
 h2 { font-size: 1.4rem }
-h3 { font-size: 1.15rem }
+h3 { font-size: 1.2rem }
+form.card { max-width: none }
 .brand { font-family: var(--font-heading); font-size: 1.2rem; color: var(--primary-text) }
 .rubric { margin: 0; color: var(--primary-text); font-size: 0.75rem; font-weight: 600; letter-spacing: 0.08em; text-transform: uppercase }
 [lang=la] { font-family: var(--font-heading) }

@@ -1,6 +1,7 @@
 .evening { display: grid; grid-template-columns: auto 1fr auto; gap: 0.6rem 1rem; align-items: start }
 .evening.missed { background: repeating-linear-gradient(135deg, var(--card) 0 9px, var(--muted) 9px 11px) }
 .heading { overflow-wrap: anywhere }
+.heading h3 { margin: 0 }
 .controls { display: flex; align-items: center; gap: 0.5rem; white-space: nowrap }
 .details { grid-column: 2 / -1; display: grid; gap: 0.5rem }
 .details:empty { display: none }

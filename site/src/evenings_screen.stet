@@ -29,9 +29,9 @@ view EveningsScreen() at "/evenings" in Shell {
       on.close={@is_adding = false}
     />
   }
-  if @all.due is some(due) { <RecordCard key={due.date} due={due}/> }
   <div class="with-aside">
     <div class="stack">
+      if @all.due is some(due) { <RecordCard key={due.date} due={due}/> }
       if @all.coming.is_empty() {
         <p class="empty">"No coming evenings have been listed."</p>
       }

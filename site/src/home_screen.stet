@@ -38,9 +38,9 @@ view HomeScreen() at "/" in Shell {
 
 view Dashboard(overview: Overview, is_leader: Bool) {
   <Ribbon passages={overview.passages} lines={overview.lines} lines_read={overview.lines_read}/>
-  if overview.due is some(due) { <RecordCard key={due.date} due={due}/> }
   <div class="with-aside">
     <div class="stack">
+      if overview.due is some(due) { <RecordCard key={due.date} due={due}/> }
       for passage in overview.mine key passage.lines.first {
         <TurnCard passage={passage} today={overview.today}/>
       }

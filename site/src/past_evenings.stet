@@ -9,17 +9,15 @@ import ./record_forms { CorrectionDialog }
 pub view PastEvenings(past: [PastEvening], is_leader: Bool) {
   <div class="card stack">
     <h2>"Already read"</h2>
-    <ul class="list past">
+    <ul class="past">
       for i, evening in past {
         <li tabindex="-1">
-          <div>
-            <span>"{evening.title}, {evening.lines.words()}"</span>
-            <small>
-              "{dates.short(evening.date)} {evening.date.year}"
-              if not evening.readers.is_empty() { " · {evening.readers.join(", ")}" }
-            </small>
-          </div>
-          if is_leader and i == 0 { <RecordButtons evening={evening}/> }
+          <span>"{evening.title}, {evening.lines.words()}"</span>
+          <small class="muted">
+            "{dates.short(evening.date)} {evening.date.year}"
+            if not evening.readers.is_empty() { " · {evening.readers.join(", ")}" }
+          </small>
+          if is_leader and i == 0 { <div class="row"><RecordButtons evening={evening}/></div> }
         </li>
       }
     </ul>
@@ -41,8 +39,8 @@ view RecordButtons(evening: PastEvening) {
     if is_sure { await Server.readings.undo(evening.date, @decision.seen) }
   }
 
-  <button class="ghost small" on.click={@is_correcting = true}>"Correct"</button>
-  <button class="ghost small" on.click={undo()}>"Undo"</button>
+  <button class="small" on.click={@is_correcting = true}>"Correct"</button>
+  <button class="small" on.click={undo()}>"Undo"</button>
   if @is_correcting {
     <CorrectionDialog
       date={evening.date}

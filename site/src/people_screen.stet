@@ -20,16 +20,20 @@ view PeopleScreen() at "/people" in Shell {
       <p>"Invite someone, or give them this site's address and let them in once they've joined."</p>
     </hgroup>
   </header>
-  if not @waiting.is_empty() {
-    <div class="card stack">
-      <h2>"Waiting to be let in"</h2>
-      <ul class="list">
-        for person in @waiting { <Newcomer person={person}/> }
-      </ul>
+  <div class="with-aside">
+    <div class="stack">
+      if not @waiting.is_empty() {
+        <div class="card stack">
+          <h2>"Waiting to be let in"</h2>
+          <ul class="list">
+            for person in @waiting { <Newcomer person={person}/> }
+          </ul>
+        </div>
+      }
+      <Roster people={@everyone.filter(person => person.role is not :waiting)}/>
     </div>
-  }
-  <Roster people={@everyone.filter(person => person.role is not :waiting)}/>
-  <InviteForm/>
+    <InviteForm/>
+  </div>
 }
 
 view Newcomer(person: Person) {
@@ -144,10 +148,8 @@ view InviteForm() {
     }
   >
     <h2>"Invite someone"</h2>
-    <div class="columns">
-      <Field label="Their name" name="name" required autocomplete="off"/>
-      <Field label="Their email" name="email" type="email" required autocomplete="off"/>
-    </div>
+    <Field label="Their name" name="name" required autocomplete="off"/>
+    <Field label="Their email" name="email" type="email" required autocomplete="off"/>
     <footer><button>"Invite"</button></footer>
   </form>
 }

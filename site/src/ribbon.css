@@ -1,4 +1,4 @@
-figure { display: grid; gap: 0.5rem; margin: 0; --ink: light-dark(#3d332c, #d9cdbd); --taken: light-dark(#cdb583, #7d6c49) }
+figure { display: grid; gap: 0.5rem; margin: 0 0 1.5rem; --ink: light-dark(#3d332c, #d9cdbd); --taken: light-dark(#cdb583, #7d6c49) }
 .ribbon { position: relative; display: flex; height: 1.5rem; border: 1px solid var(--border); border-radius: 4px; overflow: hidden }
 .part { flex-basis: 0; min-width: 0 }
 .part + .part { box-shadow: inset 1px 0 var(--border) }
