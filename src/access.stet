@@ -9,7 +9,7 @@ import ./calendar { Calendar, Meeting, Record }
 import ./circle { Circle, Outlook }
 import ./helsinki
 import ./roles { Role }
-import ./state { Evening, Place, State, Turn, Work }
+import ./state { Evening, Place, State, Swap, Turn, Work }
 
 // A caller who has been let in. Only this module can make one, so a query can't skip the check.
 pub check Member { pub readonly id: Text, pub readonly is_leader: Bool }
@@ -89,4 +89,44 @@ pub fn turn_to_give_back(db: State, caller: Member, number: Int) -> (Place, Turn
   }
 
   (place, found)
+}
+
+// Returns the turn that's offered, and the one that's wanted for it.
+pub fn turns_to_swap(db: State, caller: Member, mine: Int, theirs: Int) -> (Turn, Turn) {
+  ((_, offered), (_, wanted)) = (turn(db, caller, mine), turn(db, caller, theirs))
+  if offered.holder != caller.id { fail calls.forbidden("That isn't your passage.") }
+  if wanted.holder == caller.id { fail calls.invalid("Both of those passages are yours.") }
+  (offered, wanted)
+}
+
+// A swap is only for the two members in it. These are by id, oldest first.
+pub fn swaps_of(db: State, caller: Member) -> Map<Text, Swap> {
+  db.swaps.all_with_key(it => it.party, caller.id).to_map()
+}
+
+fn own_swap(db: State, caller: Member, id: Str) -> Swap {
+  if db.swaps.get(id) is some(swap)
+      and (swap.offered.holder == caller.id or swap.wanted.holder == caller.id) {
+    return swap
+  }
+
+  fail calls.not_found("There's no such offer.")
+}
+
+pub fn swap_to_answer(db: State, caller: Member, id: Str) -> Swap {
+  swap = own_swap(db, caller, id)
+  if swap.wanted.holder != caller.id {
+    fail calls.forbidden("Only the member you asked can answer.")
+  }
+
+  swap
+}
+
+pub fn swap_to_withdraw(db: State, caller: Member, id: Str) -> Swap {
+  swap = own_swap(db, caller, id)
+  if swap.offered.holder != caller.id {
+    fail calls.forbidden("Only the member who asked can withdraw.")
+  }
+
+  swap
 }

@@ -1,14 +1,15 @@
 import server/access_test { Customer }
-import server/scenarios { anonymous }
+import server/scenarios { TestClient, anonymous }
 import server/two_worlds
 import ./account { joined, signed_in }
 import ./main { play }
 import ./people { id_of, invited }
 import ./texts { NewText }
 import ./evenings { Series }
-import ./fixtures { add_aeneid, march, reserve }
+import ./fixtures { add_aeneid, march, reserve, turn_at }
 import ./absences
 import ./turns
+import ./swaps
 
 // This fails if a user can see or change what's another's, or use what's only for leaders. It finds
 // each export by itself. What the whole circle shares is listed here.
@@ -57,12 +58,13 @@ fn set_up_users(name: Str) -> Customer {
   leader.send(Server.people.withdraw(id_of(leader, "unsure-{name}")))
   first = if name == access_test.names[0] { 11 } else { 31 }
   member.send(Server.turns.give_back(reserve(member, first)))
-  _ = reserve(member, first)
+  partner = invited("partner-{name}").0
+  set_up_swaps(member, partner, first)
   member.send(Server.absences.set_away(march(8), true))
   leader.send(Server.texts.set_break(1, first + 12, true))
   leader.send(Server.texts.set_break(1, first + 12, false))
   Customer {
-    people: [member],
+    people: [member, partner],
     staff: [leader],
     staff_only: ["/_calls/people/*", "/_calls/texts/*", "/_calls/evenings/*", "/_calls/readings/*"],
     refused: [
@@ -81,4 +83,13 @@ fn play_with_text(scene: fn()) {
     _ = leader.send(Server.evenings.add(Series { first: march(1), count: 4 }))
     scene()
   })
+}
+
+// Sends each kind of answer once, and leaves an offer open.
+fn set_up_swaps(member: TestClient, partner: TestClient, first: Int) {
+  (mine, theirs) = (reserve(member, first), reserve(partner, first + 5))
+  member.send(Server.swaps.withdraw(member.send(Server.swaps.offer(mine, theirs, ""))))
+  partner.send(Server.swaps.decline(member.send(Server.swaps.offer(mine, theirs, ""))))
+  member.send(Server.swaps.accept(partner.send(Server.swaps.offer(theirs, mine, ""))))
+  _ = member.send(Server.swaps.offer(turn_at(member, first + 5), turn_at(member, first), "Back?"))
 }

@@ -55,7 +55,11 @@ pub fn five_from(first: Int) -> Span { Span { first, last: first + 4 } }
 // Returns the turn's number.
 pub fn reserve(member: TestClient, first: Int) -> Int {
   member.send(Server.turns.reserve(1, five_from(first)))
-  passage_at(member, first).holder?.turn else panic("it has just been reserved")
+  turn_at(member, first)
+}
+
+pub fn turn_at(member: TestClient, first: Int) -> Int {
+  passage_at(member, first).holder?.turn else panic("that passage is free")
 }
 
 pub fn passage_at(member: TestClient, first: Int) -> Passage {

@@ -4,7 +4,7 @@
 import time { Date }
 import ./helsinki
 import ./roles { Role }
-import ./state { State, Turn }
+import ./state { State, Swap, Turn }
 
 // Who is making the change.
 pub data Caller { id: Text, role: Int }
@@ -40,7 +40,53 @@ pub fn turns_are_agreed(before: State, after: State, caller: Caller) -> Bool {
   after.turns.all_changes(before.turns, (_, old_turn, new_turn) => match (old_turn, new_turn) {
     (none, some(reserved)) => caller.is_member() and reserved.holder == caller.id
     (some(given_back), none) => caller.is_leader() or given_back.holder == caller.id
-    else => false
+    (some(lost), some(gained)) => is_half_of_a_swap(before, after, caller, lost, gained)
+    (none, none) => true
+  })
+}
+
+// The only way for a passage to go straight from one member to another.
+fn is_half_of_a_swap(
+  before: State,
+  after: State,
+  caller: Caller,
+  lost: Turn,
+  gained: Turn,
+) -> Bool {
+  id = gained.swap_id else return false
+  swap = before.swaps.get(id) else return false
+  swap.status is :open
+    and after.swaps.get(id)?.status == :accepted
+    and caller.id == swap.wanted.holder
+    and (lost == swap.offered or lost == swap.wanted)
+    and is_carried_out(before, after, swap)
+}
+
+fn is_carried_out(before: State, after: State, swap: Swap) -> Bool {
+  is_handed_over(before, after, swap.offered, swap.wanted.holder)
+    and is_handed_over(before, after, swap.wanted, swap.offered.holder)
+}
+
+// Until now the passage had neither changed hands nor been read, and now it's `holder`'s.
+fn is_handed_over(before: State, after: State, turn: Turn, holder: Str) -> Bool {
+  before.turns.get(turn.place()) == turn
+    and before.works.get(turn.work_id) is some(work)
+    and work.first_unread <= turn.lines.first
+    and after.turns.get(turn.place()) is some(handed)
+    and handed.holder == holder
+    and handed.lines == turn.lines
+}
+
+// An offer's terms never change, and it's answered once.
+pub fn swaps_are_agreed(before: State, after: State, caller: Caller) -> Bool {
+  after.swaps.all_changes(before.swaps, (_, old_swap, new_swap) => {
+    swap = new_swap else return false
+    previous = old_swap else return swap.status is :open and swap.offered.holder == caller.id
+    previous == Swap { ..swap, status: :open } and match swap.status {
+      :open | :withdrawn => caller.id == swap.offered.holder
+      :declined => caller.id == swap.wanted.holder
+      :accepted => caller.id == swap.wanted.holder and is_carried_out(before, after, swap)
+    }
   })
 }
 

@@ -38,8 +38,9 @@ pub fn Work.progress(self, passage: Span) -> Progress {
 pub type Place = (Int, Int)
 
 // One member's hold on a passage. A passage gets a new `number` whenever it changes hands, so
-// that identifies the hold, even if the same member has the passage again later.
-pub data Turn { number: Int, work_id: Int, lines: Span, holder: Text }
+// that identifies the hold, even if the same member has the passage again later. `swap_id` is the
+// swap that brought it, if one did.
+pub data Turn { number: Int, work_id: Int, lines: Span, holder: Text, swap_id: Text? = none }
 
 pub fn Turn.place(self) -> Place { (@work_id, @lines.first) }
 
@@ -47,6 +48,26 @@ pub data TurnIndexes { number: store.Index<Int> }
 
 pub TurnIndexes is store.Indexes<Place, Turn> {
   fn add_keys(edit self, _place: Place, turn: Turn) { @number.add_unique(turn.number) }
+}
+
+pub type SwapStatus = open | accepted | declined | withdrawn
+
+// It keeps both turns as they were when the offer was made. The holder of `offered` is asking.
+pub data Swap {
+  offered: Turn,
+  wanted: Turn,
+  message: Remark,
+  offered_at: Moment,
+  status: SwapStatus = :open,
+} where offered.holder != wanted.holder
+
+pub data SwapIndexes { party: store.Index<Text> }
+
+pub SwapIndexes is store.Indexes<Text, Swap> {
+  fn add_keys(edit self, _id: Text, swap: Swap) {
+    @party.add(swap.offered.holder)
+    @party.add(swap.wanted.holder)
+  }
 }
 
 // The remark says when and where it is.
@@ -68,6 +89,7 @@ pub type State {
   // By the passage's first line, so it can't have two.
   pub turns: store.Table<Place, Turn, store.InMemory, TurnIndexes> = store.Table(),
   pub last_turn: Int = 0,  // The highest number that a turn has had.
+  pub swaps: store.Table<Text, Swap, store.InMemory, SwapIndexes> = store.Table(),  // by id
 
   pub evenings: store.Table<Date, Evening> = store.Table(),
   pub absences: store.Table<(Date, Text), Absence> = store.Table(),  // by evening and user id
@@ -106,6 +128,7 @@ pub State is saved_state.Stored {
       current_work: _,
       turns: _,
       last_turn: _,
+      swaps: _,
       evenings: _,
       absences: _,
       readings: _,
@@ -127,6 +150,12 @@ pub State is saved_state.Stored {
       rules.turns_are_agreed(before, after, caller),
     )
     proved require kept_turns
+
+    kept_swaps = tx.keeps_rule(
+      "a swap is offered by one holder and answered by the other",
+      rules.swaps_are_agreed(before, after, caller),
+    )
+    proved require kept_swaps
 
     kept_numbers = tx.keeps_rule(
       "a passage that changes hands gets a new number",

@@ -34,7 +34,10 @@ fn give(edit db: State, holder: Str, first: Int) {
 
 // Returns the name of the rule that `user_id` breaks with this edit, or "" if it's allowed.
 fn broken_by(user_id: Str, make_edit: fn(edit State)) -> Text {
-  before = sample_state()
+  broken_from(sample_state(), user_id, make_edit)
+}
+
+fn broken_from(before: State, user_id: Str, make_edit: fn(edit State)) -> Text {
   role: Role = match user_id {
     "lea" => :leader
     "newcomer" => :waiting
@@ -118,4 +121,70 @@ test "the first unread line follows the records" {
   expect broken_by("lea", db => db.readings.remove(march(4))).contains("follows the records")
   expect broken_by("lea", db => _ = db.works.update(1, work => { work.first_unread = 9 }))
     .contains("follows the records")
+}
+
+// ## Swaps
+
+// Bo has offered lines 16 to 20 for Ann's 11 to 15.
+fn with_offer() -> State {
+  var sample = sample_state()
+  give(edit sample, "bo", 16)
+  (offered, wanted) = (sample.turns.get((1, 16)) else never, sample.turns.get((1, 11)) else never)
+  sample.swaps.insert("offer", Swap { offered, wanted, message: "", offered_at: Moment.epoch() })
+  sample
+}
+
+fn set_status(edit db: State, status: SwapStatus) {
+  _ = db.swaps.update("offer", swap => { swap.status = status })
+}
+
+fn hand(edit db: State, holder: Str, first: Int) {
+  give(edit db, holder, first)
+  _ = db.turns.update((1, first), turn => { turn.swap_id = "offer" })
+}
+
+fn carry_out(edit db: State) {
+  hand(edit db, "bo", 11)
+  hand(edit db, "ann", 16)
+  set_status(edit db, :accepted)
+}
+
+test "a swap is carried out by the one who was asked, whole, and with no other passage" {
+  expect broken_from(with_offer(), "ann", db => carry_out(edit db)) == ""
+  expect broken_from(with_offer(), each("bo", "cy", "lea"), db => carry_out(edit db)) != ""
+  expect broken_from(with_offer(), "ann", db => set_status(edit db, :accepted)) != ""
+  expect broken_from(with_offer(), "ann", db => {
+    hand(edit db, "ann", 16)
+    set_status(edit db, :accepted)
+  }) != ""
+
+  var before = with_offer()
+  give(edit before, "cy", 6)
+  expect broken_from(before, "ann", db => {
+    carry_out(edit db)
+    hand(edit db, "ann", 6)
+  }) != ""
+}
+
+test "a swap isn't carried out once it's been withdrawn, or a passage was read or changed hands" {
+  var before = with_offer()
+  match each("withdrawn", "read", "hers again", "his again") {
+    "withdrawn" => set_status(edit before, :withdrawn)
+    "read" => read_through(edit before, 11, 11)
+    "hers again" => give(edit before, "ann", 11)
+    else => give(edit before, "bo", 16)
+  }
+
+  expect broken_from(before, "ann", db => carry_out(edit db)) != ""
+}
+
+test "a swap is offered by one holder and answered by the other" {
+  (before, rule) = (with_offer(), "offered by one holder")
+  swap = before.swaps.get("offer") else never
+  expect broken_from(before, "bo", db => db.swaps.put("again", swap)) == ""
+  expect broken_from(before, each("ann", "lea"), db => db.swaps.put("forged", swap)).contains(rule)
+  expect broken_from(before, "ann", db => set_status(edit db, :withdrawn)).contains(rule)
+  expect broken_from(before, "bo", db => set_status(edit db, :declined)).contains(rule)
+  other_terms = Swap { ..swap, wanted: before.turns.get((1, 1)) else never }
+  expect broken_from(before, "bo", db => db.swaps.put("offer", other_terms)).contains(rule)
 }

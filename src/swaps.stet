@@ -1,0 +1,107 @@
+// Exchanging two passages. One member offers, and nothing changes hands until the other accepts.
+import calls
+import server/backend { Tx }
+import ./access
+import ./account
+import ./state { Remark, State, Swap, Turn }
+
+// Both passages are given by their turns' numbers. Returns the swap's id.
+export mutation offer(
+  edit db: State,
+  edit tx: Tx,
+  mine: Int,
+  theirs: Int,
+  message: Remark = "",
+) -> Text {
+  member = access.acting_member(tx)
+  (offered, wanted) = access.turns_to_swap(db, member, mine, theirs)
+  swap = Swap { offered, wanted, message, offered_at: tx.now }
+  if obstacle(db, swap) is some(reason) { fail calls.invalid(reason) }
+  if earlier_offer(db, access.swaps_of(db, member).values(), swap) is some(reason) {
+    fail calls.invalid(reason)
+  }
+
+  id = tx.new_id()
+  db.swaps.insert(id, swap)
+  id
+}
+
+export mutation accept(edit db: State, edit tx: Tx, id: Text) {
+  swap = access.swap_to_answer(db, access.acting_member(tx), id)
+  if swap.status is :accepted { return }
+  check_is_open(swap)
+  if obstacle(db, swap) is some(reason) { fail calls.invalid("The swap has failed. {reason}") }
+
+  hand_over(edit db, swap.offered, swap.wanted.holder, id)
+  hand_over(edit db, swap.wanted, swap.offered.holder, id)
+  db.swaps.put(id, Swap { ..swap, status: :accepted })
+}
+
+export mutation decline(edit db: State, edit tx: Tx, id: Text) {
+  swap = access.swap_to_answer(db, access.acting_member(tx), id)
+  check_is_open(swap)
+  db.swaps.put(id, Swap { ..swap, status: :declined })
+}
+
+export mutation withdraw(edit db: State, edit tx: Tx, id: Text) {
+  swap = access.swap_to_withdraw(db, access.acting_member(tx), id)
+  check_is_open(swap)
+  db.swaps.put(id, Swap { ..swap, status: :withdrawn })
+}
+
+fn hand_over(edit db: State, turn: Turn, holder: Str, swap_id: Str) {
+  db.last_turn += 1
+  db.turns.put(turn.place(), Turn { ..turn, number: db.last_turn, holder, swap_id: Text(swap_id) })
+}
+
+fn check_is_open(swap: Swap) {
+  if swap.status is not :open {
+    fail calls.invalid("That offer has already been {swap.status.name}.")
+  }
+}
+
+// Returns why the swap can't be made now, or none if it can. Nothing saves that a swap has failed,
+// so an offer is good again if the record that stopped it turns out to be a slip.
+pub fn obstacle(db: State, swap: Swap) -> Text? {
+  // The rules would all hold if every swap failed, so this says exactly when one does.
+  claim (result is none) == (is_as_offered(db, swap.offered) and is_as_offered(db, swap.wanted))
+
+  if obstacle_for(db, swap.offered) is some(reason) { return reason }
+  obstacle_for(db, swap.wanted)
+}
+
+spec fn is_as_offered(db: State, turn: Turn) -> Bool {
+  turn.work_id == db.current_work
+    and db.turns.row((turn.work_id, turn.lines.first)) == turn
+    and db.works.row(turn.work_id) is some(work)
+    and work.first_unread <= turn.lines.first
+}
+
+fn obstacle_for(db: State, turn: Turn) -> Text? {
+  subject: Text = "{turn.lines.title()} {if turn.lines.size() == 1 { "has" } else { "have" }}"
+  if db.turns.get(turn.place()) != turn { return "{subject} changed hands." }
+  if turn.work_id != db.current_work { return "The circle isn't reading that text now." }
+  work = db.works.get(turn.work_id) else panic("works are never removed")
+  match work.progress(turn.lines) {
+    :unread => none
+    :begun => "{subject} been partly read."
+    :read => "{subject} been read."
+  }
+}
+
+// Returns why this offer would only repeat one of the asker's `earlier` ones, or none if it's new.
+fn earlier_offer(db: State, earlier: [Swap], swap: Swap) -> Text? {
+  name = account.name_of(db, swap.wanted.holder)
+  for other in earlier {
+    is_same = other.offered == swap.offered and other.wanted == swap.wanted
+    is_reverse = other.offered == swap.wanted and other.wanted == swap.offered
+    match other.status {
+      :open if is_same => return "You've already asked {name} for this swap."
+      :open if is_reverse => return "{name} has already offered you this swap. Just accept it."
+      :declined if is_same => return "{name} has declined this swap."
+      else => continue
+    }
+  }
+
+  none
+}

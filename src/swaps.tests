@@ -1,0 +1,141 @@
+import tasks
+import server/scenarios { TestClient, kill, move_clock, start }
+import ./fixtures { Cast, circle_with_evenings, five_from, holder_at, march, record, reserve }
+import ./main { play }
+import ./people { id_of }
+import ./readings
+import ./turns
+
+pub data Offered { cast: Cast, id: Text, anns: Int, bos: Int }
+
+// Ann offers her lines 21 to 25 for Bo's 11 to 15.
+pub fn ann_asks_bo() -> Offered {
+  cast = circle_with_evenings()
+  (anns, bos) = (reserve(cast.ann, 21), reserve(cast.bo, 11))
+  id = cast.ann.send(Server.swaps.offer(anns, bos, "I'm in Turku that week."))
+  Offered { cast, id, anns, bos }
+}
+
+fn holders(member: TestClient) -> List<Text> { [holder_at(member, 11), holder_at(member, 21)] }
+
+test "nothing changes hands until the one who was asked accepts, even after a crash"
+    with scenarios {
+  play(() => {
+    Offered { cast: Cast { leader, ann, bo, cy }, id, .. } = ann_asks_bo()
+    expect ann.send(Server.swaps.accept(id)) fails e and e.kind is :forbidden
+    expect bo.send(Server.swaps.withdraw(id)) fails e and e.kind is :forbidden
+    for outsider in [leader, copy cy] {
+      expect outsider.send(Server.swaps.accept(id)) fails e and e.kind is :not_found
+      expect outsider.send(Server.swaps.decline(id)) fails e and e.kind is :not_found
+    }
+
+    expect holders(cy) == ["Bo", "Ann"]
+    kill()
+    start([])
+    bo.send(Server.swaps.accept(id))
+    bo.send(Server.swaps.accept(id))  // as from a second tab
+    expect holders(cy) == ["Ann", "Bo"]
+    expect ann.send(Server.swaps.withdraw(id)) fails e
+      and e.message == "That offer has already been accepted."
+  })
+}
+
+test "an offer that's withdrawn or declined can't be accepted" with scenarios {
+  play(() => {
+    Offered { cast: Cast { ann, bo, .. }, id, anns, bos } = ann_asks_bo()
+    ann.send(Server.swaps.withdraw(id))
+    expect bo.send(Server.swaps.accept(id)) fails e and e.message.contains("been withdrawn")
+    second = ann.send(Server.swaps.offer(anns, bos, ""))
+    bo.send(Server.swaps.decline(second))
+    expect bo.send(Server.swaps.accept(second)) fails e and e.message.contains("been declined")
+    expect ann.send(Server.swaps.offer(anns, bos, "")) fails e
+      and e.message.contains("Bo has declined")
+
+    // Bo can still change his mind.
+    ann.send(Server.swaps.accept(bo.send(Server.swaps.offer(bos, anns, ""))))
+    expect holders(ann) == ["Ann", "Bo"]
+  })
+}
+
+test "an offer is of my own passage, for someone else's, and is made once" with scenarios {
+  play(() => {
+    Offered { cast: Cast { leader, ann, bo, .. }, anns, bos, .. } = ann_asks_bo()
+    expect leader.send(Server.swaps.offer(anns, bos, "")) fails e and e.kind is :forbidden
+    expect ann.send(Server.swaps.offer(anns, each(anns, reserve(ann, 31)), "")) fails e
+      and e.message == "Both of those passages are yours."
+    expect ann.send(Server.swaps.offer(anns, bos, "")) fails e
+      and e.message.contains("already asked")
+    expect bo.send(Server.swaps.offer(bos, anns, "")) fails e
+      and e.message.contains("Just accept it")
+  })
+}
+
+test "a swap fails once a line of either passage has been read, unless that was a slip"
+    with scenarios {
+  play(() => {
+    Offered { cast: Cast { leader, ann, bo, .. }, id, anns, bos } = ann_asks_bo()
+    (asked, offer) = if each(true, false) {
+      (copy bo, id)
+    } else {
+      ann.send(Server.swaps.withdraw(id))
+      (copy ann, bo.send(Server.swaps.offer(bos, anns, "")))
+    }
+
+    move_clock(96h)
+    record(leader, 4, 15)
+    expect asked.send(Server.swaps.accept(offer)) fails e
+      and e.message == "The swap has failed. Lines 11–15 have been read."
+    _ = leader.send(Server.readings.correct(march(4), calls.Edit.of(15, 11)))
+    expect asked.send(Server.swaps.accept(offer)) fails e and e.message.contains("partly read")
+    expect holders(ann) == ["Bo", "Ann"]
+    _ = leader.send(Server.readings.correct(march(4), calls.Edit.of(11, 10)))
+    asked.send(Server.swaps.accept(offer))
+    expect holders(ann) == ["Ann", "Bo"]
+  })
+}
+
+test "a swap fails once either passage has changed hands, even if it has come back" with scenarios {
+  play(() => {
+    Offered { cast: Cast { ann, bo, .. }, id, anns, bos } = ann_asks_bo()
+    (member, turn, first) = each((copy ann, anns, 21), (copy bo, bos, 11))
+    member.send(Server.turns.give_back(turn))
+    _ = reserve(member, first)
+    expect bo.send(Server.swaps.accept(id)) fails e
+      and e.message == "The swap has failed. {five_from(first).title()} have changed hands."
+    expect holders(ann) == ["Bo", "Ann"]
+  })
+}
+
+test "a swap fails if the member who offered it has left" with scenarios {
+  play(() => {
+    Offered { cast: Cast { leader, bo, .. }, id, .. } = ann_asks_bo()
+    leader.send(Server.people.set_disabled(id_of(leader, "ann"), true))
+    expect bo.send(Server.swaps.accept(id)) fails e and e.message.contains("changed hands")
+  })
+}
+
+test "if two accept offers of one passage at once, just one of them gets it" with scenarios {
+  play(() => {
+    Offered { cast: Cast { ann, bo, cy, .. }, id, anns, .. } = ann_asks_bo()
+    second = ann.send(Server.swaps.offer(anns, reserve(cy, 31), ""))
+    answers = [(bo, id), (cy, second)]
+    simulate(only: [], () => {
+      replies = tasks.map_index(2, i => answers[i].0.post_call(Server.swaps.accept(answers[i].1)))
+      expect replies.count(reply => reply.status() == 200) == 1
+    })
+
+    outcome = holders(ann) + [holder_at(ann, 31)]
+    expect outcome == ["Ann", "Bo", "Cy"] or outcome == ["Bo", "Cy", "Ann"]
+  })
+}
+
+test "both passages change hands or neither does, even if the server or its disk fails"
+    with scenarios {
+  play(() => {
+    Offered { cast: Cast { ann, bo, .. }, id, .. } = ann_asks_bo()
+    _ = simulate(() => bo.post_call(Server.swaps.accept(id)))
+    expect holders(ann).sorted() == ["Ann", "Bo"]
+    bo.send(Server.swaps.accept(id))
+    expect holders(ann) == ["Ann", "Bo"]
+  })
+}
