@@ -4,6 +4,7 @@ import server/backend { Now, User }
 import ../share/span { Span }
 import ./access
 import ./circle { Passage }
+import ./offers { Offers }
 import ./programme { Agenda, Due, PaceReport }
 import ./state { State }
 
@@ -14,6 +15,7 @@ pub data Overview {
   lines_read: Int,
   passages: List<Passage>,
   mine: List<Passage>,  // those that haven't been read yet
+  offers: Offers,
   next_evening: Agenda?,
   due: Due?,
   pace: PaceReport,
@@ -32,6 +34,7 @@ export query overview(user: User, now: Now, db: State) -> Overview? {
     lines_read: shared.work.lines_read(),
     passages,
     mine: passages.filter(it => it.holder?.is_me == true and it.progress is not :read),
+    offers: offers.for_member(db, member, shared),
     next_evening: next.map(meeting => programme.agenda(db, member, shared, meeting)),
     due: programme.due(shared, member),
     pace: programme.pace_report(shared),

@@ -6,6 +6,7 @@ import ../../src/account
 import ../../src/home { Overview }
 import ../../src/programme { Agenda }
 import ./layout { Shell }
+import ./offer_cards { EndedOffers, OfferCard }
 import ./pace_card { PaceCard }
 import ./record_forms { RecordCard }
 import ./ribbon { Ribbon }
@@ -41,10 +42,12 @@ view Dashboard(overview: Overview, is_leader: Bool) {
   <div class="with-aside">
     <div class="stack">
       if overview.due is some(due) { <RecordCard key={due.date} due={due}/> }
+      for offer in overview.offers.open { <OfferCard offer={offer} today={overview.today}/> }
       for passage in overview.mine key passage.lines.first {
         <TurnCard passage={passage} today={overview.today}/>
       }
       if overview.mine.is_empty() { <NoTurns overview={overview} is_leader={is_leader}/> }
+      if not overview.offers.ended.is_empty() { <EndedOffers ended={overview.offers.ended}/> }
     </div>
     <aside class="stack">
       <NextEvening found={overview.next_evening} today={overview.today} is_leader={is_leader}/>

@@ -1,0 +1,60 @@
+// A member's swaps, as they're shown to that member.
+import ./access { Member }
+import ./account
+import ./circle { Circle, Passage }
+import ./state { State, Swap }
+import ./swaps
+
+// One that can still be accepted. `give` and `get` are from this member's side.
+pub data Offer {
+  key id: Text,
+  other: Text,
+  is_mine: Bool,
+  give: Passage,
+  get: Passage,
+  message: Text,
+}
+
+pub data Outcome { key id: Text, summary: Text, offered_at: Moment }
+
+// `ended` has the latest few, newest first.
+pub data Offers { open: List<Offer> = [], ended: List<Outcome> = [] }
+
+const max_ended = 5
+
+pub fn for_member(db: State, member: Member, shared: Circle) -> Offers {
+  var offers = Offers {}
+  for id, swap in access.swaps_of(db, member) {
+    if swap.offered.work_id != shared.work_id { continue }
+    is_mine = swap.offered.holder == member.id
+    (give, get) = if is_mine { (swap.offered, swap.wanted) } else { (swap.wanted, swap.offered) }
+    other = account.name_of(db, get.holder)
+    if ending(db, swap, is_mine, other) is some(how) {
+      summary: Text = "Your {give.lines.words()} for {other}'s {get.lines.numbers()}: {how}"
+      offers.ended.insert(0, Outcome { id, summary, offered_at: swap.offered_at })
+    } else {
+      offers.open.push(Offer {
+        id,
+        other,
+        is_mine,
+        give: shared.passage(give.lines, member.id),
+        get: shared.passage(get.lines, member.id),
+        message: swap.message,
+      })
+    }
+  }
+
+  offers.ended.truncate(max_ended)
+  offers
+}
+
+// Says how the swap ended, or returns none if it hasn't.
+fn ending(db: State, swap: Swap, is_mine: Bool, other: Str) -> Text? {
+  (asker, asked): (Str, Str) = if is_mine { ("you", other) } else { (other, "you") }
+  match swap.status {
+    :open => "failed. {try swaps.obstacle(db, swap)}"
+    :accepted => "{asked} accepted."
+    :declined => "{asked} declined."
+    :withdrawn => "{asker} withdrew the offer."
+  }
+}

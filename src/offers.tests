@@ -1,0 +1,73 @@
+import test_tabs { css }
+import server/scenarios { anonymous, becomes_true, move_clock, wait }
+import server/two_worlds
+import ./fixtures { Cast, away, circle_with_evenings, holder_at, record, reserve }
+import ./main { play }
+import ./swaps { Offered, ann_asks_bo }
+
+test "each side sees the terms, and the outcome once Bo accepts" with scenarios, test_tabs {
+  play(() => {
+    Offered { cast: Cast { ann, bo, .. }, .. } = ann_asks_bo()
+    away(bo, 18)
+    (hers, his) = (ann.open_tab("/"), bo.open_tab("/"))
+    expect hers.is_visible("You've asked Bo to swap") and not hers.is_visible("Accept")
+    expect hers.texts(css(".term strong")) == ["Lines 21–25, Thu 18 Mar", "Lines 11–15, Thu 11 Mar"]
+    expect his.is_visible("Ann asks you to swap") and his.is_visible("“I'm in Turku that week.”")
+    expect his.texts(css(".term:has(.badge) strong")) == ["Lines 21–25, Thu 18 Mar"]
+
+    his.set_network(each(:ok, :lost_reply(1)))
+    his.click("Accept lines 21–25")
+    wait(45s)
+    expect his.texts(css(".turn .rubric")) == ["Your lines 21–25"]
+    expect his.texts(css(".ended span")) == ["Your lines 11–15 for Ann's 21–25: you accepted."]
+    expect hers.texts(css(".turn .rubric")) == ["Your lines 11–15"]
+    expect hers.texts(css(".ended span")) == ["Your lines 21–25 for Bo's 11–15: Bo accepted."]
+  })
+}
+
+test "an offer is withdrawn, and the next is declined" with scenarios, test_tabs {
+  play(() => {
+    Offered { cast: Cast { ann, bo, .. }, anns, bos, .. } = ann_asks_bo()
+    ann.open_tab("/").click("Withdraw the offer for lines 11–15")
+    _ = ann.send(Server.swaps.offer(anns, bos, ""))
+    tab = bo.open_tab("/")
+    tab.click("Decline lines 21–25")
+    expect tab.texts(css(".ended span")) == [
+      "Your lines 11–15 for Ann's 21–25: you declined.",
+      "Your lines 11–15 for Ann's 21–25: Ann withdrew the offer.",
+    ]
+    expect tab.count(css(".offer")) == 0 and holder_at(bo, 11) == "Bo"
+  })
+}
+
+test "Bo accepts just as his lines are recorded as read, and is told why it failed"
+    with scenarios, test_tabs {
+  play(() => {
+    Offered { cast: Cast { leader, bo, .. }, .. } = ann_asks_bo()
+    move_clock(82h)
+    tab = bo.open_tab("/")
+    tab.set_network(:late_request(2s))
+    tab.click("Accept lines 21–25")
+    record(leader, 4, 15)
+    expect becomes_true(
+      15s,
+      () => tab.is_visible("The swap has failed. Lines 11–15 have been read."),
+    )
+    expect becomes_true(15s, () => tab.count(css(".offer")) == 0)
+    expect tab.has_text(css(".ended"), "failed. Lines 11–15 have been read.")
+  })
+}
+
+test "nobody else can tell what Ann has offered" with scenarios {
+  set_time_limit(5m)
+  two_worlds.run(play, worlds => {
+    Cast { leader, ann, bo, cy } = circle_with_evenings()
+    (first, second, bos) = (reserve(ann, 21), reserve(ann, 31), reserve(bo, 11))
+    _ = worlds.secretly_either(
+      owner: ann,
+      outsiders: [leader, cy, anonymous()],
+      () => ann.post_call(Server.swaps.offer(first, bos, "I'm in Turku.")),
+      () => ann.post_call(Server.swaps.offer(second, bos, "I'm in Tartu.")),
+    )
+  })
+}
