@@ -20,6 +20,7 @@ test "each route keeps users apart" with scenarios {
     :shared("/_calls/reset/*"),
     :shared("/_calls/reader/*"),
     :shared("/_calls/home/overview"),
+    :shared("/_calls/partners/for_turn"),
     :shared("/_calls/programme/*"),
     :shared_input("POST /_calls/absences/set_away", "date"),
     :shared("/_calls/turns/reserve"),

@@ -62,6 +62,10 @@ pub fn Circle.latin_of(self, lines: Span) -> List<Line> {
 
 pub fn Circle.line(self, number: Int) -> Text { @latin[number - @work.division.lines.first] }
 
+pub fn Circle.turns_to_come(self, user_id: Str) -> List<Turn> {
+  @turns.values().filter(turn => turn.holder == user_id and @work.progress(turn.lines) is not :read)
+}
+
 // The coming evenings on which these lines are likely to be read without this member.
 pub fn Circle.clashes(self, lines: Span, user_id: Str) -> List<Date> {
   forecast.clashes(@outlook.likely, lines, @calendar.missed_by(user_id), @calendar.today)

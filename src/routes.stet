@@ -15,6 +15,7 @@ import ./programme
 import ./readings
 import ./home
 import ./swaps
+import ./partners
 
 // To keep one user from filling the server, add `calls_per_tenant` (`stet doc OVERLOAD`).
 pub fn config() -> http.Config {
@@ -37,6 +38,7 @@ pub fn add(edit router: backend.Router) {
   readings.add_routes(edit router)
   home.add_routes(edit router)
   swaps.add_routes(edit router)
+  partners.add_routes(edit router)
   backend.add_sign_out(edit router, database)
   router.background(() => account_mail.send_codes(database))
   router.background(() => account_mail.send_links(database))

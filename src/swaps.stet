@@ -17,7 +17,7 @@ export mutation offer(
   (offered, wanted) = access.turns_to_swap(db, member, mine, theirs)
   swap = Swap { offered, wanted, message, offered_at: tx.now }
   if obstacle(db, swap) is some(reason) { fail calls.invalid(reason) }
-  if earlier_offer(db, access.swaps_of(db, member).values(), swap) is some(reason) {
+  if earlier_offer(db, access.swaps_of(db, member).values(), offered, wanted) is some(reason) {
     fail calls.invalid(reason)
   }
 
@@ -90,11 +90,11 @@ fn obstacle_for(db: State, turn: Turn) -> Text? {
 }
 
 // Returns why this offer would only repeat one of the asker's `earlier` ones, or none if it's new.
-fn earlier_offer(db: State, earlier: [Swap], swap: Swap) -> Text? {
-  name = account.name_of(db, swap.wanted.holder)
+pub fn earlier_offer(db: State, earlier: [Swap], offered: Turn, wanted: Turn) -> Text? {
+  name = account.name_of(db, wanted.holder)
   for other in earlier {
-    is_same = other.offered == swap.offered and other.wanted == swap.wanted
-    is_reverse = other.offered == swap.wanted and other.wanted == swap.offered
+    is_same = other.offered == offered and other.wanted == wanted
+    is_reverse = other.offered == wanted and other.wanted == offered
     match other.status {
       :open if is_same => return "You've already asked {name} for this swap."
       :open if is_reverse => return "{name} has already offered you this swap. Just accept it."

@@ -3,16 +3,70 @@ import icons { Icon }
 import time { Date }
 import ../../share/dates
 import ../../src/circle { Passage }
-import ./passage_parts { TurnButton }
+import ../../src/home { MyTurn }
+import ../../src/swaps
+import ./passage_parts { likely_dates, TurnButton }
+import ./swap_dialog { SwapDialog }
 
-pub view TurnCard(passage: Passage, today: Date) {
-  <article class="card stack turn" class.clashing={not passage.my_clashes.is_empty()}>
-    <p class="rubric">"Your {passage.lines.words()}"</p>
-    <Forecast passage={passage} today={today}/>
-    <blockquote lang="la">{passage.opening}</blockquote>
-    <ClashWarning passage={passage}/>
-    <div class="row"><TurnButton passage={passage}/></div>
+pub view TurnCard(turn: MyTurn, is_on_offer: Bool, today: Date) {
+  live passage = turn.passage
+  live is_clashing = not @passage.my_clashes.is_empty()
+  var is_swapping = false
+
+  <article class="card stack turn" class.clashing={@is_clashing}>
+    <p class="rubric">"Your {@passage.lines.words()}"</p>
+    <Forecast passage={@passage} today={today}/>
+    <blockquote lang="la">{@passage.opening}</blockquote>
+    <ClashWarning passage={@passage}/>
+    if @is_clashing and not is_on_offer { <Remedy turn={turn} today={today}/> }
+    <div class="row">
+      if @passage.progress is :unread {
+        <button
+          class="small"
+          aria-label="Swap {@passage.lines.words()}"
+          on.click={@is_swapping = true}
+        >
+          <Icon name={icons.arrow_left_right}/>
+          "Swap…"
+        </button>
+      }
+      <TurnButton passage={@passage}/>
+    </div>
+    if @is_swapping {
+      <SwapDialog
+        turn={turn.number}
+        lines={@passage.lines}
+        today={today}
+        on.close={@is_swapping = false}
+      />
+    }
   </article>
+}
+
+view Remedy(turn: MyTurn, today: Date) {
+  <div class="remedy">
+    if turn.suggestion is some(partner) {
+      theirs: Text = "{partner.passage.lines.words()} ({likely_dates(partner.passage, today)})"
+      <p>
+        "{partner.name} has {theirs}, and will be there for yours."
+        if partner.helps_them { " It would save them from an absence too." }
+      </p>
+      <button
+        class="primary"
+        on.click={_ = await Server.swaps.offer(turn.number, partner.turn, "")}
+      >
+        "Ask {partner.name} to swap"
+      </button>
+    } else if turn.passage.progress is :begun {
+      <p>"A passage that's been begun can't be swapped, but you can give the rest back."</p>
+    } else {
+      <p>
+        "No swap would suit both sides just now. You could give these lines back and "
+        <a href="/text?show=free">"choose free ones"</a>
+        "."
+      </p>
+    }
+  </div>
 }
 
 pub view Forecast(passage: Passage, today: Date) {

@@ -1,0 +1,105 @@
+import test_tabs { css }
+import server/scenarios { TestClient, move_clock }
+import ./fixtures { Cast, away, circle_with_evenings, holder_at, record, reserve }
+import ./home
+import ./main { play }
+import ./absences
+
+// The evenings are 4 March for lines 1 to 10, the 11th to line 20, the 18th to 30 and the 25th
+// to 40.
+
+fn suggested(member: TestClient) -> Text {
+  overview = member.send(Server.home.overview()) else panic("there's no text")
+  partner = overview.mine[0].suggestion else return ""
+  "{partner.name} {partner.passage.lines.numbers()}"
+}
+
+test "the suggestion is the nearest turn that suits us both, unless another helps us both"
+    with scenarios {
+  play(() => {
+    Cast { leader, ann, bo, cy } = circle_with_evenings()
+    _ = (reserve(ann, 21), reserve(bo, 26), reserve(cy, 16), reserve(bo, 31), reserve(leader, 1))
+    expect suggested(ann) == ""
+    away(ann, 18)
+    expect suggested(ann) == "Cy 16–20"
+    away(cy, 18)
+    expect suggested(ann) == "Bo 31–35"
+    away(leader, 4)
+    expect suggested(ann) == "Leader 1–5"
+    for day in [4, 25] { away(ann, day) }
+    expect suggested(ann) == ""
+  })
+}
+
+test "a turn that's on an evening that has passed, or begun, isn't suggested" with scenarios {
+  play(() => {
+    Cast { leader, ann, bo, cy } = circle_with_evenings()
+    _ = (reserve(ann, 11), reserve(bo, 6), reserve(cy, 56))
+    away(ann, 18)
+    away(ann, 11)
+    expect suggested(ann) == "Bo 6–10"
+    move_clock(96h)
+    expect suggested(ann) == "Cy 56–60"
+    record(leader, 4, 6)
+    ann.send(Server.absences.set_away(fixtures.march(11), false))
+    expect suggested(ann) == "Cy 56–60"
+  })
+}
+
+test "a turn with a date comes before a nearer one without" with scenarios {
+  play(() => {
+    Cast { ann, bo, cy, .. } = circle_with_evenings()
+    _ = (reserve(ann, 36), reserve(bo, 41), reserve(cy, 1))
+    away(ann, 25)
+    expect suggested(ann) == "Cy 1–5"
+  })
+}
+
+test "Ann asks whoever is suggested, and when he declines, the next" with scenarios, test_tabs {
+  play(() => {
+    Cast { ann, bo, cy, .. } = circle_with_evenings()
+    _ = (reserve(ann, 21), reserve(bo, 16), reserve(cy, 36))
+    away(ann, 18)
+    tab = ann.open_tab("/")
+    expect tab.is_visible("Bo has lines 16–20 (Thu 11 Mar), and will be there for yours.")
+    tab.click("Ask Bo to swap")
+    expect tab.is_visible("You've asked Bo to swap") and not tab.is_visible("Ask Cy to swap")
+    bo.open_tab("/").click("Decline lines 21–25")
+    tab.reload()
+    tab.click("Ask Cy to swap")
+    cy.open_tab("/").click("Accept lines 21–25")
+    tab.reload()
+    expect tab.is_visible("Likely on Thursday 25 March") and tab.count(css(".clash")) == 0
+    expect holder_at(ann, 21) == "Cy"
+  })
+}
+
+test "Ann chooses a partner herself, and sees who'd be away" with scenarios, test_tabs {
+  play(() => {
+    Cast { leader, ann, bo, cy } = circle_with_evenings()
+    _ = (reserve(ann, 21), reserve(bo, 1), reserve(cy, 11), reserve(leader, 36), reserve(ann, 41))
+    away(ann, 4)
+    away(cy, 18)
+    tab = ann.open_tab("/")
+    tab.click("Swap lines 21–25")
+    expect tab.texts(css(".choice strong"))
+      == ["Bo's lines 1–5", "Cy's lines 11–15", "Leader's lines 36–40"]
+    expect tab.texts(css(".choice .badge")) == ["You're away", "Away for yours"]
+    tab.click("Cy's lines 11–15")
+    tab.type("A word to go with it, if you like", "I love Carthage.")
+    tab.click("Ask")
+    expect cy.open_tab("/").is_visible("“I love Carthage.”")
+  })
+}
+
+test "with nobody to ask, the warning says what else to do" with scenarios, test_tabs {
+  play(() => {
+    ann = circle_with_evenings().ann
+    _ = reserve(ann, 1)
+    away(ann, 4)
+    tab = ann.open_tab("/")
+    expect tab.has_text(css(".turn"), "No swap would suit both sides")
+    tab.click("Swap lines 1–5")
+    expect tab.is_disabled("Ask")
+  })
+}
