@@ -3,13 +3,14 @@
 import calls
 import time { Date }
 import server/backend { Tx, User }
+import server/private_rows { Private }
 import ../share/dates
 import ./account
 import ./calendar { Calendar, Meeting, Record }
 import ./circle { Circle, Outlook }
 import ./helsinki
 import ./roles { Role }
-import ./state { Evening, Place, State, Swap, Turn, Work }
+import ./state { Evening, Note, NoteText, Place, State, Swap, Turn, Work }
 
 // A caller who has been let in. Only this module can make one, so a query can't skip the check.
 pub check Member { pub readonly id: Text, pub readonly is_leader: Bool }
@@ -129,4 +130,21 @@ pub fn swap_to_withdraw(db: State, caller: Member, id: Str) -> Swap {
   }
 
   swap
+}
+
+pub fn own_notes(db: State, caller: Member) -> Map<Place, NoteText> {
+  var found = Map<Place, NoteText>()
+  for ((_, work_id, number), stored) in db.notes.all().under(caller.id).to_list() {
+    if open_note(caller, stored) is some(note) { found[(work_id, number)] = note.text }
+  }
+
+  found
+}
+
+// This is the only function that can look inside a note, as main.stet claims.
+pub fn open_note(caller: Member, stored: Private<Note>) -> read Note? {
+  from stored
+  claim if result is not none { stored.owner == caller.id }
+
+  stored.read(private_rows.read_as(caller.id))
 }

@@ -10,6 +10,7 @@ import ./fixtures { add_aeneid, march, reserve, turn_at }
 import ./absences
 import ./turns
 import ./swaps
+import ./notes
 
 // This fails if a user can see or change what's another's, or use what's only for leaders. It finds
 // each export by itself. What the whole circle shares is listed here.
@@ -20,9 +21,11 @@ test "each route keeps users apart" with scenarios {
     :shared("/_calls/reset/*"),
     :shared("/_calls/reader/*"),
     :shared("/_calls/home/overview"),
+    :shared("/_calls/study/passage"),
     :shared("/_calls/partners/for_turn"),
     :shared("/_calls/programme/*"),
     :shared_input("POST /_calls/absences/set_away", "date"),
+    :shared_input("POST /_calls/notes/save", "line"),
     :shared("/_calls/turns/reserve"),
   ])
 }
@@ -64,6 +67,7 @@ fn set_up_users(name: Str) -> Customer {
   member.send(Server.absences.set_away(march(8), true))
   leader.send(Server.texts.set_break(1, first + 12, true))
   leader.send(Server.texts.set_break(1, first + 12, false))
+  _ = member.send(Server.notes.save(1, first, calls.Edit.of("", "What {name} makes of it")))
   Customer {
     people: [member, partner],
     staff: [leader],

@@ -16,6 +16,8 @@ import ./readings
 import ./home
 import ./swaps
 import ./partners
+import ./notes
+import ./study
 
 // To keep one user from filling the server, add `calls_per_tenant` (`stet doc OVERLOAD`).
 pub fn config() -> http.Config {
@@ -39,6 +41,8 @@ pub fn add(edit router: backend.Router) {
   home.add_routes(edit router)
   swaps.add_routes(edit router)
   partners.add_routes(edit router)
+  notes.add_routes(edit router)
+  study.add_routes(edit router)
   backend.add_sign_out(edit router, database)
   router.background(() => account_mail.send_codes(database))
   router.background(() => account_mail.send_links(database))

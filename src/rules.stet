@@ -36,6 +36,12 @@ pub fn absences_are_own(before: State, after: State, caller: Caller) -> Bool {
   )
 }
 
+pub fn notes_are_own(before: State, after: State, caller: Caller) -> Bool {
+  after.notes.all_changes(before.notes, (key, _, note) => {
+    key.0 == caller.id and (note is none or note?.owner == caller.id)
+  })
+}
+
 pub fn turns_are_agreed(before: State, after: State, caller: Caller) -> Bool {
   after.turns.all_changes(before.turns, (_, old_turn, new_turn) => match (old_turn, new_turn) {
     (none, some(reserved)) => caller.is_member() and reserved.holder == caller.id

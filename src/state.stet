@@ -2,6 +2,7 @@
 // the reply is sent. rules.stet has what every change has to follow.
 import time { Date }
 import server/members
+import server/private_rows { Private }
 import server/saved_state
 import server/store
 import ../share/division { Division }
@@ -18,6 +19,8 @@ pub type Title = Text
   where not it.is_blank() and it.char_count() <= 80, "Enter a title of up to 80 characters."
 
 pub type Remark = Text where it.char_count() <= 200, "Keep this to 200 characters."
+
+pub type NoteText = Text where it.char_count() <= 10_000, "Keep a note to 10,000 characters."
 
 // A Latin text. It's called a work here, since Text is Stet's name for a string.
 pub data Work { title: Title, division: Division, first_unread: Int, expected_pace: Pace }
@@ -78,6 +81,8 @@ pub data Absence {}
 // What was read on one evening.
 pub data Reading { work_id: Int, lines: Span }
 
+pub data Note { text: NoteText }
+
 pub type State {
   // By user id. Show these to others, and not email addresses.
   pub names: store.Table<Text, UserName> = store.Table(),
@@ -94,6 +99,9 @@ pub type State {
   pub evenings: store.Table<Date, Evening> = store.Table(),
   pub absences: store.Table<(Date, Text), Absence> = store.Table(),  // by evening and user id
   pub readings: store.Table<Date, Reading> = store.Table(),
+
+  // By user id, work and line.
+  pub notes: store.Table<(Text, Int, Int), Private<Note>> = store.Table(),
 }
 
 pub State is store.Tables
@@ -132,6 +140,7 @@ pub State is saved_state.Stored {
       evenings: _,
       absences: _,
       readings: _,
+      notes: _,
     } = after
 
     caller = rules.Caller { id: tx.user_id, role: tx.role }
@@ -174,6 +183,10 @@ pub State is saved_state.Stored {
       rules.absences_are_own(before, after, caller),
     )
     proved require kept_absences
+
+    kept_notes =
+      tx.keeps_rule("nobody but me changes my notes", rules.notes_are_own(before, after, caller))
+    proved require kept_notes
 
     kept_readers = tx.keeps_rule(
       "a passage that has been read stays its reader's",

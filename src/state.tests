@@ -123,6 +123,16 @@ test "the first unread line follows the records" {
     .contains("follows the records")
 }
 
+test "nobody but me changes my notes" {
+  hers = Private("ann", Note { text: "Arms and the man" })
+  expect broken_by("ann", db => db.notes.put(("ann", 1, 1), hers)) == ""
+  expect broken_by("lea", db => db.notes.put((each("ann", "lea"), 1, 1), hers)).contains("my notes")
+
+  var before = sample_state()
+  before.notes.put(("ann", 1, 1), hers)
+  expect broken_from(before, "lea", db => db.notes.remove(("ann", 1, 1))).contains("my notes")
+}
+
 // ## Swaps
 
 // Bo has offered lines 16 to 20 for Ann's 11 to 15.

@@ -12,6 +12,8 @@ import ./text_screen
 import ./people_screen
 import ./reset_screens
 import ./welcome { Waiting, Welcome }
+import ./notebook_screen
+import ./study_screen
 
 // The page's settings, which an ordinary app leaves as they are.
 const config = site.Config {}

@@ -63,6 +63,7 @@ view AccountMenu(name: Str) {
       <Avatar name={name}/>
       <span class="wide-only">{name}</span>
     }
+    <menus.MenuLink href="/notes">"My notes"</menus.MenuLink>
     <menus.MenuLink href="/account">"Account"</menus.MenuLink>
     // This waits for unfinished saves itself, and holds even if the tab is closed meanwhile.
     <menus.MenuItem on.click={Server.sign_out("/")}>"Sign out"</menus.MenuItem>

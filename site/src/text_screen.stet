@@ -92,7 +92,7 @@ view Passages(text: WholeText, show: Showing, is_leader: Bool) {
 
 view Margin(passage: Passage, today: Date, is_leader: Bool) {
   <div class="margin">
-    <h3>{passage.lines.title()}</h3>
+    <h3><a href="/text/{passage.work_id}/{passage.lines.first}">{passage.lines.title()}</a></h3>
     <When passage={passage} today={today}/>
     <div class="row">
       <HolderName holder={passage.holder}/>

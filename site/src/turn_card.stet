@@ -20,6 +20,14 @@ pub view TurnCard(turn: MyTurn, is_on_offer: Bool, today: Date) {
     <ClashWarning passage={@passage}/>
     if @is_clashing and not is_on_offer { <Remedy turn={turn} today={today}/> }
     <div class="row">
+      <a
+        class="button small"
+        href="/text/{@passage.work_id}/{@passage.lines.first}"
+        aria-label="Prepare {@passage.lines.words()}"
+      >
+        <Icon name={icons.pen_line}/>
+        "Prepare"
+      </a>
       if @passage.progress is :unread {
         <button
           class="small"
@@ -69,7 +77,7 @@ view Remedy(turn: MyTurn, today: Date) {
   </div>
 }
 
-pub view Forecast(passage: Passage, today: Date) {
+view Forecast(passage: Passage, today: Date) {
   <hgroup class="forecast">
     <h2>{headline(passage, today)}</h2>
     <p>{explanation(passage, today)}</p>
@@ -77,7 +85,6 @@ pub view Forecast(passage: Passage, today: Date) {
 }
 
 fn headline(passage: Passage, today: Date) -> Text {
-  if passage.progress is :read { return "Already read" }
   date = next_date(passage, today) else return "After the listed evenings"
   if date < today { return "Was due on {dates.long(date)}" }
   if passage.progress is :begun {
@@ -94,7 +101,6 @@ fn next_date(passage: Passage, today: Date) -> Date? {
 }
 
 fn explanation(passage: Passage, today: Date) -> Text {
-  if passage.progress is :read { return "" }
   var sentences = List<Text>()
   match next_date(passage, today) {
     none => sentences.push("It will get a date when more evenings are listed.")
@@ -114,7 +120,7 @@ fn explanation(passage: Passage, today: Date) -> Text {
   sentences.join(" ")
 }
 
-pub view ClashWarning(passage: Passage) {
+view ClashWarning(passage: Passage) {
   if passage.my_clashes.is_empty() { return }
   <p class="alert warning clash">
     <Icon name={icons.triangle_alert}/>
