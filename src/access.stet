@@ -6,9 +6,8 @@ import server/backend { Tx, User }
 import server/private_rows { Private }
 import ../share/dates
 import ./account
-import ./calendar { Calendar, Meeting, Record }
-import ./circle { Circle, Outlook }
-import ./helsinki
+import ./calendar { Calendar }
+import ./circle { Circle }
 import ./roles { Role }
 import ./state { Evening, Note, NoteText, Place, State, Swap, Turn, Work }
 
@@ -28,16 +27,8 @@ fn admit(id: Str, rank: Int) -> Member {
   Member { id, is_leader: rank >= Role.leader.rank() }
 }
 
-pub fn calendar(db: State, _member: Member, now: Moment) -> Calendar {
-  var meetings = List<Meeting>()
-  for (date, saved) in db.evenings.all().to_list() {
-    if db.readings.has(date) { continue }
-    away = db.absences.all().under(date).map(row => row.key().1)
-    meetings.push(Meeting { date, remark: saved.remark, away })
-  }
-
-  records = db.readings.all().map(row => Record { date: row.key(), reading: row.value() })
-  Calendar { today: helsinki.date_at(now), records, meetings }
+pub fn shared_calendar(db: State, _member: Member, now: Moment) -> Calendar {
+  calendar.load(db, now)
 }
 
 pub fn evening(db: State, date: Date) -> Evening {
@@ -47,20 +38,7 @@ pub fn evening(db: State, date: Date) -> Evening {
 }
 
 // Every member sees all of this. It's none until there's a text.
-pub fn circle(db: State, member: Member, now: Moment) -> Circle? {
-  work_id = db.current_work
-  current = try work(db, member, work_id)
-  (turns, evenings) = (turns_in(db, member, work_id), calendar(db, member, now))
-  Circle {
-    work_id,
-    work: current,
-    latin: db.latin.all().under(work_id).values(),
-    turns: Map.of(turns, turn => (turn.lines.first, turn)),
-    names: Map.of(turns, turn => (turn.holder, account.name_of(db, turn.holder))),
-    calendar: evenings,
-    outlook: Outlook(work_id, current, evenings),
-  }
-}
+pub fn shared_circle(db: State, _member: Member, now: Moment) -> Circle? { circle.load(db, now) }
 
 pub fn work(db: State, _member: Member, work_id: Int) -> Work? { db.works.get(work_id) }
 

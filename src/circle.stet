@@ -2,9 +2,10 @@
 // queries are plain functions of this.
 import time { Date }
 import ../share/span { LineNumber, Span }
+import ./account
 import ./calendar { Calendar }
 import ./forecast { Pace, Stint }
-import ./state { Progress, Turn, Work }
+import ./state { Progress, State, Turn, Work }
 
 pub data Circle {
   work_id: Int,
@@ -14,6 +15,22 @@ pub data Circle {
   names: Map<Text, Text>,  // of those who hold them, by user id
   calendar: Calendar,
   outlook: Outlook,
+}
+
+// A query gets this through access.stet. It's none until there's a text.
+pub fn load(db: State, now: Moment) -> Circle? {
+  work_id = db.current_work
+  work = try db.works.get(work_id)
+  (turns, evenings) = (db.turns.all().under(work_id).values(), calendar.load(db, now))
+  Circle {
+    work_id,
+    work,
+    latin: db.latin.all().under(work_id).values(),
+    turns: Map.of(turns, turn => (turn.lines.first, turn)),
+    names: Map.of(turns, turn => (turn.holder, account.name_of(db, turn.holder))),
+    calendar: evenings,
+    outlook: Outlook(work_id, work, evenings),
+  }
 }
 
 // `fastest` is what would happen if every evening went as well as the best of the recent ones.

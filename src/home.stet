@@ -27,7 +27,7 @@ pub data Overview {
 // This is none until a leader has added a text.
 export query overview(user: User, now: Now, db: State) -> Overview? {
   member = access.member(user)
-  shared = try access.circle(db, member, now)
+  shared = try access.shared_circle(db, member, now)
   today = shared.calendar.today
   next = shared.calendar.meetings.first_where(meeting => meeting.date >= today)
   Overview {

@@ -18,7 +18,7 @@ pub data Partner {
 // Everyone whom I could still ask for this turn, in the order of the text.
 export query for_turn(user: User, now: Now, db: State, number: Int) -> List<Partner> {
   member = access.member(user)
-  shared = access.circle(db, member, now) else return []
+  shared = access.shared_circle(db, member, now) else return []
   mine = shared.turns.values().first_where(it => it.number == number and it.holder == member.id)
     else return []
   askable(db, member, shared, mine).map(theirs => partner(shared, mine, theirs))

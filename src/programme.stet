@@ -47,7 +47,8 @@ pub data Programme {
 
 export query all(user: User, now: Now, db: State) -> Programme {
   member = access.member(user)
-  (calendar, found) = (access.calendar(db, member, now), access.circle(db, member, now))
+  (calendar, found) =
+    (access.shared_calendar(db, member, now), access.shared_circle(db, member, now))
   Programme {
     today: calendar.today,
     is_leader: member.is_leader,

@@ -25,7 +25,7 @@ export query whole_text(user: User, now: Now, db: State) -> WholeText? {
 }
 
 pub fn text_for(db: State, member: Member, now: Moment) -> WholeText? {
-  shared = try access.circle(db, member, now)
+  shared = try access.shared_circle(db, member, now)
   WholeText {
     work_id: shared.work_id,
     title: shared.work.title,

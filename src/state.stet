@@ -8,6 +8,7 @@ import server/store
 import ../share/division { Division }
 import ../share/span { Span }
 import ./forecast { Pace }
+import ./notices
 import ./roles { Role }
 import ./rules
 
@@ -124,6 +125,10 @@ pub State is saved_state.Stored {
   keeps_members = true
   keeps_jobs = true
   staff_role = Role.leader.rank()  // The lowest rank for an export that takes `Staff`.
+
+  fn add_to_change(before: State, edit after: State, edit tx: saved_state.Tx) {
+    notices.tell_of_drift(before, after, edit tx)
+  }
 
   // This runs after every change, whichever mutation, job or sign-up made it. If a rule is broken,
   // nothing is saved.

@@ -28,7 +28,7 @@ export query passage(user: User, now: Now, db: State, work_id: Int, line: Int) -
   member = access.member(user)
   work = access.work(db, member, work_id) else fail calls.not_found("There's no such text.")
   lines = work.division.passage_with(line) else fail calls.not_found("There's no such line.")
-  shared = access.circle(db, member, now) else panic("there's a text")
+  shared = access.shared_circle(db, member, now) else panic("there's a text")
 
   written = access.own_notes(db, member)
   var latin = List<Line>(), notes = List<LineNote>()

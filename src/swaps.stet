@@ -3,6 +3,7 @@ import calls
 import server/backend { Tx }
 import ./access
 import ./account
+import ./notices
 import ./state { Remark, State, Swap, Turn }
 
 // Both passages are given by their turns' numbers. Returns the swap's id.
@@ -23,6 +24,7 @@ export mutation offer(
 
   id = tx.new_id()
   db.swaps.insert(id, swap)
+  notices.tell_of_offer(edit tx, id, swap)
   id
 }
 
@@ -35,12 +37,14 @@ export mutation accept(edit db: State, edit tx: Tx, id: Text) {
   hand_over(edit db, swap.offered, swap.wanted.holder, id)
   hand_over(edit db, swap.wanted, swap.offered.holder, id)
   db.swaps.put(id, Swap { ..swap, status: :accepted })
+  notices.tell_of_answer(edit tx, id, swap)
 }
 
 export mutation decline(edit db: State, edit tx: Tx, id: Text) {
   swap = access.swap_to_answer(db, access.acting_member(tx), id)
   check_is_open(swap)
   db.swaps.put(id, Swap { ..swap, status: :declined })
+  notices.tell_of_answer(edit tx, id, swap)
 }
 
 export mutation withdraw(edit db: State, edit tx: Tx, id: Text) {

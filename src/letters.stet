@@ -1,0 +1,77 @@
+// The mail about turns and swaps.
+import error
+import smtp
+import server/jobs { Queue }
+import server/mail
+import ../share/dates
+import ./account
+import ./circle
+import ./mail_settings { Mailer }
+import ./notices { News, Notice, Notices }
+import ./state { database, State }
+import ./swaps
+
+data Letter { subject: Text, text: Text }
+
+// Runs until the server stops. account_mail.stet logs what's wrong with the settings.
+pub fn send_all() {
+  mailer = mail_settings.mailer() catch _ { return }
+  site_url = mail_settings.site_url() catch _ { return }
+  Notices {}.run_calls(database, :one_peer, job => send(mailer, site_url, job))
+}
+
+// If this fails, it's called again later.
+fn send(mailer: Mailer, site_url: Href, job: jobs.Job<Notice>) {
+  member = database.members().get(job.value.member_id) else return
+  if member.disabled { return }
+  letter = compose(database.state(), job.value.news, Clock.now()) else return
+  address =
+    smtp.Address.parse_international(member.name) else fail jobs.give_up(error.other("bad address"))
+
+  message = smtp.Mail {
+    sender: smtp.Mailbox { name: "My Lines on Thursday", address: mailer.sender },
+    to: [smtp.Mailbox { name: "", address }],
+    subject: letter.subject,
+    text: "{letter.text}\n\n{site_url}\n",
+  }
+
+  with mail.Transport = mailer.relay { jobs.require_sent(mail.try_send("", message)) }
+}
+
+// This is none if the notice has been overtaken by events.
+fn compose(db: State, news: News, now: Moment) -> Letter? {
+  match news {
+    :drifted(turn) => drift_letter(db, turn, now)
+    :offered(id) => offer_letter(db, id)
+    :answered(id) => answer_letter(db, id)
+  }
+}
+
+fn drift_letter(db: State, number: Int, now: Moment) -> Letter? {
+  shared = try circle.load(db, now)
+  turn = try shared.turns.values().first_where(it => it.number == number)
+  date = try shared.clashes(turn.lines, turn.holder).first()
+  Letter {
+    subject: "Your turn has moved to an evening that you'll miss",
+    text: "The circle is now likely to read your {turn.lines.words()} of {shared.work.title} on {dates.long(date)}, when you'll be away. You can ask for a swap here:",
+  }
+}
+
+fn offer_letter(db: State, id: Str) -> Letter? {
+  swap = try db.swaps.get(id)
+  if swap.status is not :open or swaps.obstacle(db, swap) is not none { return none }
+  name = account.name_of(db, swap.offered.holder)
+  Letter {
+    subject: "Would you swap your {swap.wanted.lines.words()}?",
+    text: "{name} offers you {swap.offered.lines.words()} for your {swap.wanted.lines.words()}. You can see both evenings, and answer, here:",
+  }
+}
+
+fn answer_letter(db: State, id: Str) -> Letter? {
+  swap = try db.swaps.get(id)
+  (name, status) = (account.name_of(db, swap.wanted.holder), swap.status.name)
+  Letter {
+    subject: "Your swap has been {status}",
+    text: "{name} has {status} your offer of {swap.offered.lines.words()} for {swap.wanted.lines.words()}. Your turns are here:",
+  }
+}

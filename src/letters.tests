@@ -1,0 +1,72 @@
+import server/scenarios { Checkpoint, checkpoint, kill, move_clock, set_peer, start, wait }
+import ./evenings
+import ./fixtures { Cast, away, circle_with_evenings, march, record, reserve }
+import ./main { play }
+import ./swaps { Offered, ann_asks_bo }
+
+// Waits for any mail that's on its way, and returns what has gone to this member.
+fn mail_to(name: Str, since: Checkpoint) -> List<Text> {
+  wait(20s)
+  since.outgoing_calls("MAIL {name}@example.com")
+    .map(call => call.body.words().list().map(it => Text(it)).join(" "))
+}
+
+test "a member is mailed once when their turn drifts onto an absence" with scenarios {
+  play(() => {
+    Cast { leader, ann, bo, .. } = circle_with_evenings()
+    since = checkpoint()
+    _ = (reserve(ann, 16), reserve(bo, 11))
+    away(ann, 18)
+    away(bo, 11)  // He does this to himself, and has seen the warning.
+    move_clock(96h)
+    record(leader, 4, 7)
+    leader.send(Server.evenings.call_off(march(25)))  // This leaves her where she was.
+    [letter] = mail_to("ann", since) else panic("she should get just one")
+    expect letter.contains("your lines 16–20 of Aeneid I on Thursday 18 March, when you'll be away")
+    expect mail_to("bo", since).is_empty()
+  })
+}
+
+test "calling an evening off warns those whom it moves onto an absence" with scenarios {
+  play(() => {
+    Cast { leader, ann, .. } = circle_with_evenings()
+    _ = reserve(ann, 1)
+    away(ann, 11)
+    since = checkpoint()
+    leader.send(Server.evenings.call_off(march(4)))
+    expect mail_to("ann", since).map(it => it.contains("Thursday 11 March")) == [true]
+  })
+}
+
+test "an offer and its answer are mailed to the other side alone" with scenarios {
+  play(() => {
+    Offered { cast: Cast { bo, .. }, id, .. } = ann_asks_bo()
+    wait(20s)
+    since = checkpoint()
+    answer = each("accepted", "declined")
+    bo.send(if answer == "accepted" { Server.swaps.accept(id) } else { Server.swaps.decline(id) })
+    expect mail_to("ann", since)[0]
+      .starts_with("Bo has {answer} your offer of lines 21–25 for lines 11–15.")
+    expect since.outgoing_calls("MAIL").size == 1
+  })
+}
+
+test "mail that's held up by an outage and a crash is sent later, if it's still true"
+    with scenarios {
+  play(() => {
+    Cast { ann, bo, cy, .. } = circle_with_evenings()
+    (anns, bos, cys) = (reserve(ann, 21), reserve(bo, 11), reserve(cy, 31))
+    set_peer("smtp", :down)
+    _ = ann.send(Server.swaps.offer(anns, bos, ""))
+    ann.send(Server.swaps.withdraw(ann.send(Server.swaps.offer(anns, cys, ""))))
+    kill()
+    since = checkpoint()
+    set_peer("smtp", :ok)
+    start([])
+    wait(2m)
+    expect mail_to("bo", since)
+        .map(it => it.starts_with("Ann offers you lines 21–25 for your lines 11–15."))
+      == [true]
+    expect mail_to("cy", since).is_empty()
+  })
+}

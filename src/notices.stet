@@ -1,0 +1,62 @@
+// Decides who should get mail about a change. A notice is saved in the change that causes it, so a
+// crash can't lose it. letters.stet writes and sends the mail.
+import json { Json }
+import time { Date }
+import server/jobs
+import server/saved_state { Tx }
+import ./circle
+import ./state { State, Swap }
+
+pub type News = drifted(turn: Int) | offered(swap_id: Text) | answered(swap_id: Text)
+
+pub News is Json
+
+// It has only ids, so that what's sent is true when it's sent.
+pub data Notice { member_id: Text, news: News }
+
+pub Notice is Json { is_saved = true }
+
+pub data Notices {}
+
+pub Notices is jobs.Queue {
+  name = "notices"
+  Value = Notice
+}
+
+fn tell(edit tx: Tx, member_id: Str, news: News) {
+  Notices {}.add(edit tx, member_id, Notice { member_id, news })
+}
+
+pub fn tell_of_offer(edit tx: Tx, id: Str, swap: Swap) {
+  tell(edit tx, swap.wanted.holder, :offered(Text(id)))
+}
+
+pub fn tell_of_answer(edit tx: Tx, id: Str, swap: Swap) {
+  tell(edit tx, swap.offered.holder, :answered(Text(id)))
+}
+
+// This runs for every change. A member who marks an absence or takes a passage sees any warning on
+// the spot, so it's only a change to the forecast that needs mail.
+pub fn tell_of_drift(before: State, after: State, edit tx: Tx) {
+  if not may_move_forecast(before, after) { return }
+  shared = circle.load(after, tx.now) else return
+  earlier = circle.load(before, tx.now)
+  for _, turn in shared.turns {
+    known: List<Date> = if earlier is some(it) and it.work_id == shared.work_id {
+      it.clashes(turn.lines, turn.holder)
+    } else {
+      []
+    }
+
+    if shared.clashes(turn.lines, turn.holder).any(date => not known.has(date)) {
+      tell(edit tx, turn.holder, :drifted(turn.number))
+    }
+  }
+}
+
+// Recording an evening changes its work too.
+fn may_move_forecast(before: State, after: State) -> Bool {
+  before.current_work != after.current_work
+    or not after.works.all_changes(before.works, (_, _, _) => false)
+    or not after.evenings.all_changes(before.evenings, (_, _, _) => false)
+}
