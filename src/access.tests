@@ -58,16 +58,16 @@ fn set_up_users(name: Str) -> Customer {
   expect signed_out.post("/_calls/sign_out", "").status() == 204
   (leaver, leaver_id) = invited("left-{name}", :leader)
   leader.send(Server.people.set_disabled(leaver_id, true))
-  leader.send(Server.people.invite("unsure-{name}", "unsure-{name}@example.com"))
-  leader.send(Server.people.withdraw(id_of(leader, "unsure-{name}")))
-  first = if name == access_test.names[0] { 11 } else { 31 }
-  member.send(Server.turns.give_back(reserve(member, first)))
   partner = invited("partner-{name}").0
+  first = if name == access_test.names[0] { 11 } else { 31 }
   set_up_swaps(member, partner, first)
   member.send(Server.absences.set_away(march(8), true))
-  leader.send(Server.texts.set_break(1, first + 12, true))
-  leader.send(Server.texts.set_break(1, first + 12, false))
   _ = member.send(Server.notes.save(1, first, calls.Edit.of("", "What {name} makes of it")))
+  _ = leader.send(Server.texts.set_expected_pace(1, calls.Edit.of(10, 10)))
+  for is_break in [true, false] { leader.send(Server.texts.set_break(1, first + 12, is_break)) }
+  leader.send(Server.people.invite("unsure-{name}", "unsure-{name}@example.com"))
+  leader.send(Server.people.withdraw(id_of(leader, "unsure-{name}")))
+  member.send(Server.turns.give_back(reserve(member, first + 15)))
   Customer {
     people: [member, partner],
     staff: [leader],

@@ -27,7 +27,10 @@ test "a newcomer waits, and their page opens once a leader lets them in" with sc
     newcomer = open_tab("/text")
     join_by_form(newcomer, "ann")
     expect newcomer.is_visible("The circle's leader hasn't let you in yet.")
-    signed_in("leader").open_tab("/people").click("Let in ann@example.com")
+    office = signed_in("leader").open_tab("/people")
+    expect office.texts(css("nav .waiting")) == ["1"]
+    office.click("Let in ann@example.com")
+    expect office.count(css("nav .waiting")) == 0
     expect becomes_true(15s, () => newcomer.is_visible("The circle has no text yet."))
     expect not newcomer.is_visible("People")
   })

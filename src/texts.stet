@@ -39,6 +39,42 @@ export mutation add(_: Staff, edit db: State, text: NewText) {
   db.current_work = id
 }
 
+pub data Shelved { key id: Int, title: Text, lines: Span, lines_read: Int, is_current: Bool }
+
+// Every text that the circle has had, newest first.
+export query shelf(_: Staff, db: State) -> List<Shelved> {
+  db.works.all().reversed().to_list().map(((id, work)) => Shelved {
+    id,
+    title: work.title,
+    lines: work.division.lines,
+    lines_read: work.lines_read(),
+    is_current: id == db.current_work,
+  })
+}
+
+// Goes back to a text that was set aside, with its reservations and where reading stopped.
+export mutation take_up(_: Staff, edit db: State, work_id: Int) {
+  if not db.works.has(work_id) { fail calls.not_found("There's no such text.") }
+  db.current_work = work_id
+}
+
+pub type Verse = Text
+  where not it.is_blank() and it.char_count() <= pasted.max_line_length, "Enter the line's Latin."
+
+// For a misprint. The lines keep their numbers, so nobody's passage moves.
+export mutation correct_line(
+  _: Staff,
+  edit db: State,
+  work_id: Int,
+  number: Int,
+  change: Edit<Verse>,
+) -> Verse {
+  saved = db.latin.get((work_id, number)) else fail calls.not_found("There's no such line.")
+  latin = change.over(saved)
+  db.latin.put((work_id, number), latin)
+  latin
+}
+
 // The forecast goes by this until an evening has been recorded.
 export mutation set_expected_pace(
   _: Staff,

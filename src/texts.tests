@@ -1,10 +1,11 @@
 import test_tabs { css }
-import server/scenarios
+import server/scenarios { move_clock }
 import ./account { signed_in }
 import ./main { play }
 import ./reader
 import ./people { invited }
-import ./fixtures { aeneid }
+import ./fixtures { Cast, aeneid, circle_with_text, record }
+import ./swaps { Offered, ann_asks_bo }
 
 test "a leader pastes a text, and members read it with its line numbers" with scenarios, test_tabs {
   play(() => {
@@ -36,6 +37,7 @@ test "a text with no lines, or with numbers that run too high, is refused" with 
 
 test "the first division ends with sentences, and the leader then moves a break"
     with scenarios, test_tabs {
+  set_time_limit(2m)
   play(() => {
     leader = signed_in("leader")
     tab = leader.open_tab("/text/new")
@@ -63,5 +65,39 @@ test "a break has to be inside the text that's being read" with scenarios {
     leader.send(Server.texts.add(NewText { title: "Carmen 85", latin: "Odi et amo\nNescio" }))
     expect leader.send(Server.texts.set_break(1, 2, true)) fails e
       and e.message == "The circle isn't reading that text now."
+  })
+}
+
+test "a leader corrects a misprint" with scenarios, test_tabs {
+  play(() => {
+    Cast { leader, ann, .. } = circle_with_text()
+    tab = leader.open_tab("/text/divide")
+    tab.click("Correct line 2")
+    tab.type("Latin", "Italiam fato profugus Lavinaque venit")
+    tab.click("Save")
+    expect ann.send(Server.reader.line(1, 2)) == "Italiam fato profugus Lavinaque venit"
+    expect ann.open_tab("/text/divide").count(css(".cuttable")) == 0
+  })
+}
+
+test "a text that's set aside has its own pace and turns, and is as it was when it's taken up"
+    with scenarios, test_tabs {
+  play(() => {
+    Offered { cast: Cast { leader, ann, bo, .. }, id, .. } = ann_asks_bo()
+    move_clock(96h)
+    record(leader, 4, 7)
+    leader.send(Server.texts.add(NewText { title: "Again", latin: aeneid, expected_pace: 20 }))
+    hers = ann.open_tab("/")
+    expect hers.is_visible("You have no lines coming up.")
+      and hers.is_visible("20 lines an evening")
+    expect bo.send(Server.swaps.accept(id)) fails e
+      and e.message.contains("isn't reading that text")
+
+    tab = leader.open_tab("/text/new")
+    expect tab.texts(css(".shelf small")) == ["0 of 60 read", "7 of 60 read"]
+    tab.click("Take up Aeneid I")
+    hers.reload()
+    expect hers.is_visible("Your lines 21–25") and hers.is_visible("7 lines an evening")
+    expect leader.send(Server.texts.take_up(3)) fails e and e.kind is :not_found
   })
 }

@@ -1,18 +1,24 @@
 // Where a leader moves the breaks between passages.
+import editing { Draft }
 import icons { Icon }
+import widgets/dialog
 import ../../src/circle { Line, Passage }
 import ./latin { LatinLine }
-import ./layout { Shell }
-import ../../src/texts
+import ./layout { Field, Shell }
+import ../../src/reader { WholeText }
+import ../../src/texts { Verse }
 
 view DivideScreen() at "/text/divide" in Shell {
   live text = await Server.texts.to_divide()
+  var correcting: Int? = none  // the number of the line
 
   <title>"Divide the text"</title>
   <header>
     <hgroup>
       <h1>"Divide {@text.title}"</h1>
-      <p>"Cut above any line to begin a passage there. Each change is saved at once."</p>
+      <p>
+        "Cut above a line to begin a passage there, or press the line to correct it. Each change is saved at once."
+      </p>
     </hgroup>
     <a class="button primary" href="/text">"Done"</a>
   </header>
@@ -21,9 +27,17 @@ view DivideScreen() at "/text/divide" in Shell {
       if i > 0 and it.passage.holder is none and @text.passages[i - 1].passage.holder is none {
         <JoinButton passage={it.passage}/>
       }
-      <PassageToDivide passage={it.passage} latin={it.latin}/>
+      <PassageToDivide passage={it.passage} latin={it.latin} on.correct={@correcting = value}/>
     }
   </div>
+  if @correcting is some(number) and line_in(@text, number) is some(line) {
+    <LineDialog work_id={@text.work_id} line={line} on.close={@correcting = none}/>
+  }
+}
+
+fn line_in(text: WholeText, number: Int) -> Line? {
+  found = try text.passages.first_where(it => it.passage.lines.has(number))
+  found.latin.first_where(line => line.number == number)
 }
 
 view JoinButton(passage: Passage) {
@@ -37,7 +51,7 @@ view JoinButton(passage: Passage) {
   </button>
 }
 
-view PassageToDivide(passage: Passage, latin: [Line]) {
+view PassageToDivide(passage: Passage, latin: [Line], on.correct: Int) {
   <article class="card">
     <div class="row">
       <h3>{passage.lines.title()}</h3>
@@ -48,7 +62,13 @@ view PassageToDivide(passage: Passage, latin: [Line]) {
     </div>
     for line in latin {
       <div class="cuttable">
-        <LatinLine line={line}/>
+        <button
+          class="plain verse"
+          aria-label="Correct line {line.number}"
+          on.click={on.correct(line.number)}
+        >
+          <LatinLine line={line}/>
+        </button>
         if line.number > passage.lines.first and passage.holder is none {
           <button
             class="ghost icon small"
@@ -61,4 +81,26 @@ view PassageToDivide(passage: Passage, latin: [Line]) {
       </div>
     }
   </article>
+}
+
+view LineDialog(work_id: Int, line: Line, on.close) {
+  var draft = Draft<Verse>.of(line.latin)
+
+  <dialog.Dialog aria-label="Correct a line" on.close={on.close()}>
+    <form
+      edits={edit @draft}
+      key={(work_id, line.number)}
+      on.submit={
+        await Server.texts.correct_line(work_id, line.number, form)
+        await on.close()
+      }
+    >
+      <h2>"Line {line.number}"</h2>
+      <Field label="Latin" lang="la" spellcheck="false" value={edit @draft} required autofocus/>
+      <footer>
+        <button type="button" on.click={on.close()}>"Cancel"</button>
+        <button class="primary">"Save"</button>
+      </footer>
+    </form>
+  </dialog.Dialog>
 }

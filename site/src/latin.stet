@@ -8,8 +8,8 @@ pub view Latin(lines: [Line]) {
 }
 
 pub view LatinLine(line: Line, is_read: Bool = false) {
-  <p class="line" class.read={is_read}>
+  <span class="line" class.read={is_read}>
     <span class="line-number">"{line.number}"</span>
     <span lang="la">{line.latin}</span>
-  </p>
+  </span>
 }

@@ -6,6 +6,7 @@ import widgets/dialog
 import widgets/menus
 import widgets/toasts
 import ../../src/account
+import ../../src/people
 import ./sign_in { SignInAgain }
 
 // Goes around every screen, including the sign-in form.
@@ -44,6 +45,7 @@ pub view Shell(children: view()) in Layout {
         if @me.is_leader {
           <a href="/people" aria-current={current_if("people")}>
             <Icon name={icons.users}/>"People"
+            <WaitingCount/>
           </a>
         }
       </nav>
@@ -55,6 +57,14 @@ pub view Shell(children: view()) in Layout {
 
 fn current_if(section: Str) -> Literal? {
   if (router.segments().first() else "") == section { "page" } else { none }
+}
+
+view WaitingCount() {
+  live count = Server.people.waiting_count()
+
+  if @count is some(waiting) and waiting > 0 {
+    <span class="badge primary waiting" title="Waiting to be let in">"{waiting}"</span>
+  }
 }
 
 view AccountMenu(name: Str) {

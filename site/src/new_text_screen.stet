@@ -2,13 +2,54 @@
 import editing { Draft }
 import router
 import ../../share/pasted { PassageLength }
-import ../../src/texts { NewText }
+import ../../src/texts { NewText, Shelved }
 import ./layout { Field, Shell }
 
 view NewTextScreen() at "/text/new" in Shell {
+  live shelf = await Server.texts.shelf()
+
   <title>"Add a text"</title>
-  <h1>"Add a text"</h1>
-  <NewTextForm/>
+  <header>
+    <hgroup>
+      <h1>"Add a text"</h1>
+      if @shelf.first_where(it => it.is_current) is some(current) {
+        <p>
+          "{current.title} will be set aside, with its reservations, until you take it up again."
+        </p>
+      }
+    </hgroup>
+  </header>
+  <div class="with-aside">
+    <NewTextForm/>
+    if not @shelf.is_empty() { <Shelf works={@shelf}/> }
+  </div>
+}
+
+view Shelf(works: [Shelved]) {
+  <aside class="card stack">
+    <h2>"The shelf"</h2>
+    <ul class="list shelf">
+      for work in works {
+        <li tabindex="-1">
+          <div>{work.title} <small>"{work.lines_read} of {work.lines.size()} read"</small></div>
+          if work.is_current {
+            <span class="badge primary">"Reading now"</span>
+          } else {
+            <button
+              class="small"
+              aria-label="Take up {work.title}"
+              on.click={
+                await Server.texts.take_up(work.id)
+                router.push("/text")
+              }
+            >
+              "Take up"
+            </button>
+          }
+        </li>
+      }
+    </ul>
+  </aside>
 }
 
 view NewTextForm() {
