@@ -16,6 +16,7 @@ h2 { font-size: 1.4rem }
 h3 { font-size: 1.2rem }
 form.card { max-width: none }
 .brand { font-family: var(--font-heading); font-size: 1.2rem; color: var(--primary-text) }
+nav .waiting { background: var(--primary); color: var(--primary-foreground); border-radius: 1em }
 .rubric { margin: 0; color: var(--primary-text); font-size: 0.75rem; font-weight: 600; letter-spacing: 0.08em; text-transform: uppercase }
 [lang=la] { font-family: var(--font-heading) }
 

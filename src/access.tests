@@ -1,3 +1,4 @@
+import test_tabs { css }
 import server/access_test { Customer }
 import server/scenarios { TestClient, anonymous }
 import server/two_worlds
@@ -9,8 +10,9 @@ import ./evenings { Series }
 import ./fixtures { add_aeneid, march, reserve, turn_at }
 import ./absences
 import ./turns
-import ./swaps
+import ./swaps { Offered, ann_asks_bo }
 import ./notes
+import ./programme
 
 // This fails if a user can see or change what's another's, or use what's only for leaders. It finds
 // each export by itself. What the whole circle shares is listed here.
@@ -45,6 +47,29 @@ test "only a leader can tell what a member's email address is" with scenarios {
   })
 }
 
+// The first test can't try these as a newcomer, since each of them only works once.
+test "someone who is waiting can't touch a turn or a swap, and is told why" with scenarios {
+  play(() => {
+    Offered { id, anns, bos, .. } = ann_asks_bo()
+    stranger = joined("mal")
+    expect stranger.send(Server.swaps.offer(anns, bos, "")) fails e and e.code == "waiting"
+    call = each(
+      Server.swaps.accept(id),
+      Server.swaps.decline(id),
+      Server.swaps.withdraw(id),
+      Server.turns.give_back(anns),
+    )
+    expect stranger.send(call) fails e and e.message == "The circle's leader hasn't let you in yet."
+  })
+}
+
+test "a member who opens a leader's screen is told why they can't" with scenarios, test_tabs {
+  play(() => {
+    tab = invited("ann").0.open_tab(each("/people", "/text/new", "/text/divide"))
+    expect tab.texts(css("h1")) == ["You don't have permission to do that."]
+  })
+}
+
 // A route that's added later is refused too, unless it's listed after `except`.
 const only_for_members = """
   /_calls/* except /_calls/account/* /_calls/reset/* /_calls/session /_calls/sign_out
@@ -63,7 +88,8 @@ fn set_up_users(name: Str) -> Customer {
   set_up_swaps(member, partner, first)
   member.send(Server.absences.set_away(march(8), true))
   _ = member.send(Server.notes.save(1, first, calls.Edit.of("", "What {name} makes of it")))
-  _ = leader.send(Server.texts.set_expected_pace(1, calls.Edit.of(10, 10)))
+  pace = leader.send(Server.programme.all()).pace?.pace else panic("there's a text")
+  _ = leader.send(Server.texts.set_expected_pace(1, calls.Edit.of(pace, pace + 1)))
   for is_break in [true, false] { leader.send(Server.texts.set_break(1, first + 12, is_break)) }
   leader.send(Server.people.invite("unsure-{name}", "unsure-{name}@example.com"))
   leader.send(Server.people.withdraw(id_of(leader, "unsure-{name}")))

@@ -85,6 +85,7 @@ test "a text that's set aside has its own pace and turns, and is as it was when 
   play(() => {
     Offered { cast: Cast { leader, ann, bo, .. }, id, .. } = ann_asks_bo()
     move_clock(96h)
+    expect leader.open_tab("/text/new").is_visible("Record Thursday 4 March")
     record(leader, 4, 7)
     leader.send(Server.texts.add(NewText { title: "Again", latin: aeneid, expected_pace: 20 }))
     hers = ann.open_tab("/")

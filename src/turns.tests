@@ -16,6 +16,7 @@ test "a member reserves a passage, the others see it, and she gives it back"
     expect becomes_true(15s, () => his.texts(css(".holder-name"))[..3] == ["Free", "Ann", "Free"])
     expect not his.is_visible("Give back lines 6–10") and not his.is_visible("Free lines 6–10")
     hers.click("Give back lines 6–10")
+    hers.click("Give it back")
     expect holder_at(bo, 6) == ""
   })
 }

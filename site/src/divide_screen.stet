@@ -71,7 +71,7 @@ view PassageToDivide(passage: Passage, latin: [Line], on.correct: Int) {
         </button>
         if line.number > passage.lines.first and passage.holder is none {
           <button
-            class="ghost icon small"
+            class="ghost icon small cut"
             aria-label="Begin a passage at line {line.number}"
             on.click={await Server.texts.set_break(passage.work_id, line.number, true)}
           >

@@ -40,7 +40,7 @@ pub view EveningCard(agenda: Agenda, today: Date, is_leader: Bool) {
   </article>
 }
 
-pub view DateTile(date: Date) {
+view DateTile(date: Date) {
   <div class="tile" aria-hidden="true">
     <span>{dates.short_month(date)}</span>
     <b>"{date.day}"</b>

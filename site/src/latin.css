@@ -4,3 +4,8 @@
 /* A verse that's too long for the screen hangs, as it does in print. */
 .line [lang=la] { font-size: 1.15rem; line-height: 1.55; padding-inline-start: 1em; text-indent: -1em; overflow-wrap: anywhere }
 .read { color: var(--muted-foreground) }
+
+@media (width < 40rem) {
+  .line { grid-template-columns: 1.6rem 1fr; gap: 0.5rem }
+  .line [lang=la] { font-size: 1rem }
+}

@@ -1,12 +1,15 @@
 // Where a leader pastes a text.
 import editing { Draft }
 import router
+import ../../share/dates
 import ../../share/pasted { PassageLength }
 import ../../src/texts { NewText, Shelved }
 import ./layout { Field, Shell }
+import ../../src/programme
 
 view NewTextScreen() at "/text/new" in Shell {
   live shelf = await Server.texts.shelf()
+  live evenings = await Server.programme.all()
 
   <title>"Add a text"</title>
   <header>
@@ -19,6 +22,14 @@ view NewTextScreen() at "/text/new" in Shell {
       }
     </hgroup>
   </header>
+  if @evenings.due is some(due) {
+    <p class="alert warning">
+      <span>
+        <a href="/evenings">"Record {dates.long(due.date)}"</a>
+        " before you change the text, or that evening will count towards the next one."
+      </span>
+    </p>
+  }
   <div class="with-aside">
     <NewTextForm/>
     if not @shelf.is_empty() { <Shelf works={@shelf}/> }
@@ -84,7 +95,7 @@ view NewTextForm() {
       <Field label="First line's number" type="number" value={edit @draft.first_line} required/>
       <Field label="Lines in a passage" type="number" value={edit @draft.passage_length} required/>
       <Field
-        label="Lines in an evening, at a guess"
+        label="Likely lines an evening"
         type="number"
         value={edit @draft.expected_pace}
         required

@@ -56,14 +56,16 @@ pub view When(passage: Passage, today: Date) {
 pub view TurnButton(passage: Passage, is_leader: Bool = false) {
   live words = passage.lines.words()
 
-  action free_for_others(holder: Holder) {
+  action give_up(holder: Holder) {
     skip if running
 
-    question: Text = "Take {@words} from {holder.name}?"
-    detail = "Anyone will then be able to reserve the passage."
-    if await dialog.confirm(question, detail: detail, accept: "Free it", is_destructive: true) {
-      await Server.turns.give_back(holder.turn)
-    }
+    is_sure = await dialog.confirm(
+      if holder.is_me { "Give back {@words}?" } else { "Take {@words} from {holder.name}?" },
+      detail: "Anyone will then be able to reserve the passage.",
+      accept: if holder.is_me { "Give it back" } else { "Free it" },
+      is_destructive: true,
+    )
+    if is_sure { await Server.turns.give_back(holder.turn) }
   }
 
   if passage.progress is :read { return }
@@ -81,15 +83,12 @@ pub view TurnButton(passage: Passage, is_leader: Bool = false) {
     some(holder) if holder.is_me => <button
       class="ghost small"
       aria-label="Give back {@words}"
-      on.click={
-        await Server.turns.give_back(holder.turn)
-        toasts.show("You've given back {@words}.")
-      }
+      on.click={give_up(holder)}
     >
       "Give back"
     </button>
     some(holder) => if is_leader {
-      <button class="ghost small" aria-label="Free {@words}" on.click={free_for_others(holder)}>
+      <button class="ghost small" aria-label="Free {@words}" on.click={give_up(holder)}>
         "Free…"
       </button>
     }

@@ -40,20 +40,22 @@ view Newcomer(person: Person) {
   <li tabindex="-1">
     <Avatar name={person.name}/>
     <div>{person.name} <small>{person.email}</small></div>
-    <button
-      class="ghost"
-      aria-label="Turn away {person.email}"
-      on.click={await Server.people.turn_away(person.id)}
-    >
-      "Turn away"
-    </button>
-    <button
-      class="primary"
-      aria-label="Let in {person.email}"
-      on.click={await Server.people.let_in(person.id)}
-    >
-      "Let in"
-    </button>
+    <span class="row end">
+      <button
+        class="ghost"
+        aria-label="Turn away {person.email}"
+        on.click={await Server.people.turn_away(person.id)}
+      >
+        "Turn away"
+      </button>
+      <button
+        class="primary"
+        aria-label="Let in {person.email}"
+        on.click={await Server.people.let_in(person.id)}
+      >
+        "Let in"
+      </button>
+    </span>
   </li>
 }
 

@@ -80,7 +80,7 @@ view NoteForm(work_id: Int, note: LineNote, is_first: Bool) {
       </label>
     </div>
     <div class="row">
-      <small class="row muted"><Icon name={icons.lock}/>"Only you can see these."</small>
+      <small class="private muted"><Icon name={icons.lock}/>"Only you can see these."</small>
       <button class="primary end">"Save"</button>
     </div>
   </form>

@@ -3,3 +3,4 @@ fieldset { display: block; max-height: 45dvh; overflow-y: auto }
 .choice + .choice { border-top: 1px solid var(--border) }
 .about { display: grid; flex: 1; overflow-wrap: anywhere }
 .skeleton { height: 6rem }
+.choice input { flex: none }

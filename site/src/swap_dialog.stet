@@ -12,6 +12,7 @@ pub view SwapDialog(turn: Int, lines: Span, today: Date, on.close) {
   live found = Server.partners.for_turn(turn)
 
   <dialog.Dialog aria-label="Offer a swap" on.close={on.close()}>
+    // allow(unchecked-edit): An offer is new, and replaces nothing.
     <form
       on.submit={
         _ = await Server.swaps.offer(turn, form)
