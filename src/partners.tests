@@ -103,3 +103,14 @@ test "with nobody to ask, the warning says what else to do" with scenarios, test
     expect tab.is_disabled("Ask")
   })
 }
+
+test "an offer from someone else doesn't hide my own suggestion" with scenarios, test_tabs {
+  play(() => {
+    Cast { ann, bo, cy, .. } = circle_with_evenings()
+    (anns, bos, _) = (reserve(ann, 21), reserve(bo, 16), reserve(cy, 36))
+    away(ann, 18)
+    _ = bo.send(Server.swaps.offer(bos, anns, ""))
+    tab = ann.open_tab("/")
+    expect tab.is_visible("Bo asks you to swap") and tab.is_visible("Ask Cy to swap")
+  })
+}

@@ -1,7 +1,7 @@
 import test_tabs { BrowserTab, css }
 import server/scenarios { move_clock }
 import ./evenings { Series }
-import ./fixtures { Cast, away, circle_with_evenings, march, record, reserve }
+import ./fixtures { Cast, away, circle_with_evenings, march, passage_at, record, reserve }
 import ./main { play }
 
 fn forecast_in(tab: BrowserTab) -> List<Text> { tab.texts(css(".evening .forecast")) }
@@ -40,6 +40,9 @@ test "only the last four evenings count towards the pace" with scenarios, test_t
     expect tab.texts(css(".bars .recent small")) == ["4 Mar", "9 Mar", "11 Mar", "18 Mar"]
     expect tab.attribute(css(".bars li:nth-child(3) .bar"), "style")?.contains("25px") == true
     expect tab.is_visible("6 lines an evening") and forecast_in(tab) == ["Lines 43–48"]
+
+    // The best of the four would reach line 50, and the first evening no longer counts.
+    expect passage_at(ann, 51).as_early_as is none
   })
 }
 
@@ -83,6 +86,9 @@ test "the text shows each passage's evening, and where each evening begins"
     expect tab.texts(css("h3")) == ["Lines 1–5", "Lines 21–25"]
     tab.click("Free")
     expect tab.count(css("h3")) == 10
+    tab.click("All")
+    expect tab.count(css("h3")) == 12 and not tab.is_visible("Give back lines 1–5")
+    expect leader.open_tab("/text").texts(css(".passage:has(.badge) h3")) == ["Lines 21–25"]
   })
 }
 
@@ -90,7 +96,10 @@ test "an evening that has passed keeps its lines until it's recorded or called o
     with scenarios, test_tabs {
   play(() => {
     Cast { leader, ann, .. } = circle_with_evenings()
-    move_clock(96h)
+    move_clock(72h)
+    expect ann.open_tab("/text").texts(css(".when .dates"))[0] == "Thu 4 Mar"
+    move_clock(24h)
+    expect ann.open_tab("/text").texts(css(".when .dates"))[0] == "Was due Thu 4 Mar"
     tab = ann.open_tab("/evenings")
     expect forecast_in(tab)[..2] == ["Lines 1–10", "Lines 11–20"]
     expect tab.is_visible("Waiting for the leader's record") and not tab.is_visible("Record")
