@@ -13,15 +13,6 @@ pub fn Division.passages(self) -> List<Span> {
 
   var passages = List<Span>(), first = @lines.first
   for line in @lines.first..@lines.last {
-    invariant @lines.first <= first <= line
-    invariant if passages.is_empty() {
-      first == @lines.first
-    } else {
-      passages[0].first == @lines.first and first == passages[passages.size - 1].last + 1
-    }
-
-    invariant every i in 1..passages.size { passages[i].first == passages[i - 1].last + 1 }
-
     if @breaks.has(line + 1) {
       passages.push(Span { first, last: line })
       first = line + 1

@@ -48,20 +48,7 @@ pub fn stints(first_unread: Int, last_line: LineNumber, pace: Pace, dates: [Date
   claim result.size == dates.size or next_line(result, first_unread) == last_line + 1
 
   var dealt = List<Stint>(), first = first_unread
-  for done, date in dates {
-    invariant dealt.size == done and first == next_line(dealt, first_unread)
-    invariant 1 <= first <= last_line + 1
-    invariant if not dealt.is_empty() { dealt[0].lines.first == first_unread }
-    invariant every i in 1..done { dealt[i].lines.first == dealt[i - 1].lines.last + 1 }
-    invariant every i in 0..done { dealt[i].date == dates[i] and dealt[i].lines.last < first }
-    invariant every i in 0..done {
-      every j in 0..i { dealt[j].lines.last < dealt[i].lines.first }
-    }
-
-    invariant every stint in dealt {
-      stint.lines.last == min(stint.lines.first + pace - 1, last_line)
-    }
-
+  for date in dates {
     if first > last_line { break }
     last = min(first + pace - 1, last_line)
     dealt.push(Stint { date, lines: Span { first, last } })

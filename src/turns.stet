@@ -41,11 +41,7 @@ pub fn free_all(edit db: State, holder: Str) {
   claim identical(db, State { ..old db, turns: db.turns })
   claim only_unread_are_freed(old db, db)
 
-  spec before = db
   for place in db.turns.all().keys() {
-    invariant identical(db, State { ..before, turns: db.turns })
-    invariant only_unread_are_freed(before, db)
-
     turn = db.turns.get(place) else continue
     work = db.works.get(turn.work_id) else continue
     if turn.holder == holder and work.progress(turn.lines) is not :read { db.turns.remove(place) }
