@@ -3,6 +3,7 @@
 ## Open questions
 - **What does an evening that has passed, but hasn't been recorded, do to the forecast?** The brief doesn't say. Here it keeps its share of the lines, from the first unread one, and is marked as waiting for its record. Skipping it would tell everyone on Friday morning that their turn is a week later than it is, and they'd come unprepared. If it didn't take place, the leader calls it off.
 - **Has a passage "been read" once reading has stopped in the middle of it?** Here it has, as far as swaps go. Its holder can still give back the rest, and someone else can reserve that.
+- **Should a swap wait while an evening is unrecorded?** The app only knows that a passage has been read once the leader says so. Until then two members can still swap it. Once its evening has passed it isn't suggested, and an offer shows it as "Was due".
 - **How recent is "the recent pace"?** Here it's the last four recorded evenings of the text.
 
 ## Rules that must always hold
@@ -10,7 +11,7 @@ Who may see and do what:
 - A visitor, or someone who has joined and is waiting to be let in, sees nothing of the circle and changes nothing in it.
 - A member sees the text, the evenings, who holds each passage and who will be away. They reserve and give back their own passages, mark their own absences, and offer and answer their own swaps.
 - A leader is a member too. Only a leader adds or divides a text, lists or calls off evenings, records where reading stopped, frees someone else's passage, lets people in, and sees email addresses.
-- Nobody sees a swap but the two members in it. Nobody sees my notes but me, not even a leader.
+- Nobody sees an offer of a swap but the two members in it. Nobody sees my notes but me, not even a leader.
 
 Passages:
 - Every line of a text is in exactly one passage.
@@ -32,3 +33,20 @@ Swaps:
 - A swap needs both members' agreement: one offers it, and the other accepts.
 - It fails if either passage has since been read or has changed hands, even if it has come back to the same member.
 - Both passages change hands, or neither does.
+
+## Other rules
+- A day begins and ends in Helsinki.
+- The circle reads one text at a time. Adding another sets the first aside, with its reservations, until a leader takes it up again. An evening counts towards one text.
+- A text has up to 3,000 lines. Blank lines, and digits at the end of a line, are dropped. A leader can correct a line, but can't add or remove one.
+- A text is first divided at its blank lines, and at the ends of sentences near the length that the leader asks for.
+- Until a text's first evening is recorded, its pace is the leader's guess.
+- A passage that an evening ends in the middle of is forecast for both evenings. One beyond the last listed evening has no date, and so no warning.
+- A member is also told if the best of the last four evenings' paces would bring their turn sooner.
+- Evenings are recorded in order, each with at least one line. One on which nothing was read is called off. Only the latest record can be corrected or undone.
+- A series of evenings begins within about a year of today, and after the last one that was recorded.
+- An absence can't be changed once its day is over. It comes back if its evening is called off and then listed again.
+- The suggested swap is one that also saves the other member from an absence, or else one with a date, and then the nearest in the text. A member can ask anyone else instead, and can have several offers out.
+- A swap that was declined can't be asked for again by the same member, but the other can offer it.
+- An offer that failed because of a record is good again if that record is corrected or undone.
+- A member gets mail when a change to the forecast moves their turn onto an absence, when they're offered a swap, and when theirs is answered.
+- When a member leaves, their unread passages are freed. What they've read stays under their name.
