@@ -47,7 +47,7 @@ pub view When(passage: Passage, today: Date) {
         </span>
       }
     } else if not passage.my_clashes.is_empty() {
-      <span class="badge">"You're away"</span>
+      <span class="badge warning">"You're away"</span>
     }
   </p>
 }

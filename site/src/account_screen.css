@@ -1,0 +1,1 @@
+.columns { align-items: start }
