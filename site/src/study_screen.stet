@@ -52,7 +52,9 @@ view StudyScreen(work_id: Int, line: Int) at "/text/{work_id}/{line}" in Shell {
 
 view Standing(passage: Passage, today: Date) {
   <div class="row standing">
-    if passage.holder is not none or passage.progress is not :read { <HolderName holder={passage.holder}/> }
+    if passage.holder is not none or passage.progress is not :read {
+      <HolderName holder={passage.holder}/>
+    }
     <When passage={passage} today={today}/>
     <span class="end"><TurnButton passage={passage}/></span>
   </div>

@@ -95,7 +95,9 @@ view Margin(passage: Passage, today: Date, is_leader: Bool) {
     <h3><a href="/text/{passage.work_id}/{passage.lines.first}">{passage.lines.title()}</a></h3>
     <When passage={passage} today={today}/>
     <div class="row">
-      if passage.holder is not none or passage.progress is not :read { <HolderName holder={passage.holder}/> }
+      if passage.holder is not none or passage.progress is not :read {
+        <HolderName holder={passage.holder}/>
+      }
       <TurnButton passage={passage} is_leader={is_leader}/>
     </div>
   </div>
