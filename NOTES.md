@@ -1,10 +1,7 @@
 # Notes
 
 ## Open questions
-- **What does an evening that has passed, but hasn't been recorded, do to the forecast?** The brief doesn't say. Here it keeps its share of the lines, from the first unread one, and is marked as waiting for its record. Skipping it would tell everyone on Friday morning that their turn is a week later than it is, and they'd come unprepared. If it didn't take place, the leader calls it off.
-- **Has a passage "been read" once reading has stopped in the middle of it?** Here it has, as far as swaps go. Its holder can still give back the rest, and someone else can reserve that.
-- **Should a swap wait while an evening is unrecorded?** The app only knows that a passage has been read once the leader says so. Until then two members can still swap it. Once its evening has passed it isn't suggested, and an offer shows it as "Was due".
-- **How recent is "the recent pace"?** Here it's the last four recorded evenings of the text.
+There are none.
 
 ## Rules that must always hold
 Who may see and do what:
@@ -39,12 +36,15 @@ Swaps:
 - The circle reads one text at a time. Adding another sets the first aside, with its reservations, until a leader takes it up again. An evening counts towards one text.
 - A text has up to 3,000 lines. Blank lines, and digits at the end of a line, are dropped. A leader can correct a line, but can't add or remove one.
 - A text is first divided at its blank lines, and at the ends of sentences near the length that the leader asks for.
-- Until a text's first evening is recorded, its pace is the leader's guess.
+- The recent pace is that of the text's last four recorded evenings. Until its first is recorded, it's the leader's guess.
+- An evening that has passed, but hasn't been recorded, keeps its share of the forecast, and is marked as waiting for its record. If it didn't take place, the leader calls it off.
 - A passage that an evening ends in the middle of is forecast for both evenings. One beyond the last listed evening has no date, and so no warning.
 - A member is also told if the best of the last four evenings' paces would bring their turn sooner.
 - Evenings are recorded in order, each with at least one line. One on which nothing was read is called off. Only the latest record can be corrected or undone.
 - A series of evenings begins within about a year of today, and after the last one that was recorded.
 - An absence can't be changed once its day is over. It comes back if its evening is called off and then listed again.
+- A passage that reading has stopped in the middle of counts as read for swaps. Its holder can still give back the rest, and someone else can reserve that.
+- A passage has been read only once the leader records it, so until then two members can still swap it. Once its evening has passed it isn't suggested, and an offer shows it as "Was due".
 - The suggested swap is one that also saves the other member from an absence, or else one with a date, and then the nearest in the text. A member can ask anyone else instead, and can have several offers out.
 - A swap that was declined can't be asked for again by the same member, but the other can offer it.
 - An offer that failed because of a record is good again if that record is corrected or undone.

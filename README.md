@@ -10,7 +10,7 @@ A Helsinki Latin circle's sign-up for turns at translating. The leader pastes a 
 
 Those two settings add the first leader, whose first screen says what to do next. test/aeneid.txt is a text to try it with. Others are invited, or join with a mailed code and wait to be let in. `stet run` prints the mail. Leaders can make more leaders, and can demote or disable each other.
 
-NOTES.md has the rules and the open questions. In the code, start with src/state.stet (the data), src/rules.stet (what a change may do), src/access.stet (who may see what) and src/forecast.stet. The screens are in site/src/.
+NOTES.md has the rules. In the code, start with src/state.stet (the data), src/rules.stet (what a change may do), src/access.stet (who may see what) and src/forecast.stet. The screens are in site/src/.
 
 ## What's proved and what's tested
 Proved for every mutation, including any that's added later:
