@@ -23,13 +23,13 @@ test "a leader records where reading stopped, corrects it, and undoes it"
     expect tab.is_visible("impulerit. Tantaene animis caelestibus irae?")
     tab.click("Record")
     expect tab.texts(css(".past li span")) == ["Aeneid I, lines 1–11"]
-    expect tab.texts(css(".past li small")) == ["Thu 4 Mar 2027 · Ann, Bo"]
+    expect tab.texts(css(".past li small")) == ["Thu 4 Mar 2027 · read by Ann, Bo"]
     expect not tab.is_visible("Record") and not ann.open_tab("/evenings").is_visible("Correct")
 
     tab.click("Correct")
     tab.type("Reading stopped after line", "10")
     tab.click("Save")
-    expect tab.texts(css(".past li small")) == ["Thu 4 Mar 2027 · Ann"]
+    expect tab.texts(css(".past li small")) == ["Thu 4 Mar 2027 · read by Ann"]
     tab.click("Undo")
     tab.click("Undo it")
     expect tab.is_visible("Reading began at line 1.") and lines_recorded(ann).is_empty()

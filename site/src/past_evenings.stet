@@ -15,7 +15,7 @@ pub view PastEvenings(past: [PastEvening], is_leader: Bool) {
           <span>"{evening.title}, {evening.lines.words()}"</span>
           <small class="muted">
             "{dates.short(evening.date)} {evening.date.year}"
-            if not evening.readers.is_empty() { " · {evening.readers.join(", ")}" }
+            if not evening.readers.is_empty() { " · read by {evening.readers.join(", ")}" }
           </small>
           if is_leader and i == 0 { <div class="row"><RecordButtons evening={evening}/></div> }
         </li>
