@@ -1,12 +1,16 @@
 import calls { Edit, Seen }
 import test_tabs { css }
-import server/scenarios { TestClient, kill, move_clock, start }
+import server/scenarios { Reply, TestClient, kill, move_clock, start }
 import ../share/span { Span }
-import ./account
+import ./account { signed_in }
+import ./circle { Passage }
 import ./fixtures { Cast, away, circle_with_evenings, holder_at, march, record, reserve, turn_at }
 import ./main { play }
 import ./people { id_of, invited }
+import ./programme
+import ./reader { WholeText }
 import ./readings
+import ./swaps
 import ./texts
 import ./turns
 
@@ -115,5 +119,125 @@ test "undoing a record forgets its readers" with scenarios, test_tabs {
     leader.send(Server.readings.undo(march(4), Seen.of(Span { first: 1, last: 8 })))
     record(leader, 4, 8)
     expect shown(cy) == ["Thu 4 Mar 2027 · read by Cy"]
+  })
+}
+
+// ## Against a plain model
+
+type Who = ann | bo | cy
+
+// A step's line is counted from the first unread one, since that's where things can go wrong.
+type Near = Int where -4 <= it <= 7
+type Length = Int where 1 <= it <= 9
+
+type Step =
+  | reserve(Who, Near)
+  | free(Near)
+  | swap(Near)
+  | divide(Near, Bool)
+  | leave_and_return(Who)
+  | record(Length)
+  | correct(Length)
+  | undo
+
+type Steps = List<Step> where 6 <= it.size <= 24
+
+// `readers` has a name or none for each line, from `first` on.
+data Minutes { day: Int, first: Int, readers: List<Text?> = [] }
+
+fn Minutes.last(self) -> Int { @first + @readers.size - 1 }
+
+fn Minutes.end_at(edit self, last: Int, text: WholeText) {
+  while @last() > last { _ = @readers.pop() }
+  while @last() < last { @readers.push(passage_with(text, @last() + 1).holder?.name) }
+}
+
+fn Minutes.names(self) -> List<Text> {
+  var names = List<Text>()
+  for reader in @readers {
+    if reader is some(name) and not names.has(name) { names.push(name) }
+  }
+
+  names
+}
+
+fn passage_with(text: WholeText, line: Int) -> Passage {
+  found = text.passages.first_where(it => it.passage.lines.has(max(line, 1)))
+  copy (found else panic("the text is long enough")).passage
+}
+
+// Many drawn steps aren't allowed, but none may break the server.
+fn is_done(reply: Reply) -> Bool {
+  expect reply.status() < 500
+  reply.status() < 300
+}
+
+fn Who.title(self) -> Text { "{@name[..1].upper_ascii()}{@name[1..]}" }
+
+test "whatever happens later, an evening names those who had its lines when they were recorded" (
+  steps: Steps,
+) with scenarios {
+  set_time_limit(5m)
+  play(() => {
+    Cast { leader, ann, bo, cy } = circle_with_evenings()
+    var members = [ann, bo, cy]
+    for i in 0..6 { _ = reserve(members[i % 3], 1 + 5 * i) }
+    move_clock(72h)
+    var today = 4, model = List<Minutes>()
+
+    for step in [Step.record(8)] + steps {
+      text = leader.send(Server.reader.whole_text()) else panic("there's a text")
+      unread = text.lines_read + 1
+      match step {
+        :reserve(who, near) => {
+          lines = passage_with(text, unread + near).lines
+          _ = is_done(members[Int(who)].post_call(Server.turns.reserve(1, lines)))
+        }
+        :free(near) => if passage_with(text, unread + near).holder is some(holder) {
+          _ = is_done(leader.post_call(Server.turns.give_back(holder.turn)))
+        }
+        :swap(near) => {
+          passage = passage_with(text, unread + near)
+          one = passage.holder else continue
+          other = passage_with(text, passage.lines.last + 1).holder else continue
+          asker = members[Who.all.find_where(it => it.title() == one.name) else never]
+          asked = members[Who.all.find_where(it => it.title() == other.name) else never]
+          offer = asker.post_call(Server.swaps.offer(one.turn, other.turn, ""))
+          if is_done(offer) { asked.send(Server.swaps.accept(offer.text_at(""))) }
+        }
+        :divide(near, is_break) => {
+          _ = is_done(leader.post_call(Server.texts.set_break(1, max(unread + near, 1), is_break)))
+        }
+        :leave_and_return(who) => {
+          id = id_of(leader, who.name)
+          for is_disabled in [true, false] {
+            leader.send(Server.people.set_disabled(id, is_disabled))
+          }
+
+          members[Int(who)] = signed_in(who.name)
+        }
+        :record(length) => if model.size < 4 {
+          var minutes = Minutes { day: 4 + 7 * model.size, first: unread }
+          if minutes.day > today { move_clock(168h) }
+          today = max(today, minutes.day)
+          minutes.end_at(unread + length - 1, text)
+          record(leader, minutes.day, minutes.last())
+          model.push(minutes)
+        }
+        :correct(length) => {
+          var minutes = model.pop() else continue
+          correct(leader, minutes.day, minutes.last(), minutes.first + length - 1)
+          minutes.end_at(minutes.first + length - 1, text)
+          model.push(minutes)
+        }
+        :undo => if model.pop() is some(minutes) {
+          lines = Span { first: minutes.first, last: minutes.last() }
+          leader.send(Server.readings.undo(march(minutes.day), Seen.of(lines)))
+        }
+      }
+
+      past = leader.send(Server.programme.all()).past.reversed()
+      expect past.map(evening => evening.readers) == model.map(minutes => minutes.names())
+    }
   })
 }
