@@ -20,6 +20,8 @@ Evenings:
 - Nobody but me says whether I'll be away.
 - An evening can't be recorded before its day, and one that has been recorded can't be called off.
 - The first unread line is the one after all the lines that have been recorded.
+- Who read on a past evening changes only when a leader corrects or undoes its record.
+- Nobody is named for lines that they didn't hold when those lines were recorded.
 
 Forecasts:
 - A forecast begins at the first unread line, and follows the order of the text. It skips no line and repeats none.
@@ -41,6 +43,9 @@ Swaps:
 - A passage that an evening ends in the middle of is forecast for both evenings. One beyond the last listed evening has no date, and so no warning.
 - A member is also told if the best of the last four evenings' paces would bring their turn sooner.
 - Evenings are recorded in order, each with at least one line. One on which nothing was read is called off. Only the latest record can be corrected or undone.
+- A line's reader is whoever held it when it was recorded. If it was free, it has no reader.
+- "Already read" shows an evening's date and then "read by Cy, Ann": its lines' readers, each once, in the order of the text, by their present names. With no readers it shows the date alone.
+- When a record is corrected, the lines that stay in it keep their readers, those that it drops lose theirs, and those that it gains get theirs at the time of the correction. Undoing a record forgets its readers.
 - A series of evenings begins within about a year of today, and after the last one that was recorded.
 - An absence can't be changed once its day is over. It comes back if its evening is called off and then listed again.
 - A passage that reading has stopped in the middle of counts as read for swaps. Its holder can still give back the rest, and someone else can reserve that.

@@ -44,9 +44,9 @@ pub fn work(db: State, _member: Member, work_id: Int) -> Work? { db.works.get(wo
 
 pub fn line(db: State, _member: Member, place: Place) -> Text? { db.latin.get(place) }
 
-// In the order of the text.
-pub fn turns_in(db: State, _member: Member, work_id: Int) -> List<Turn> {
-  db.turns.all().under(work_id).values()
+// The user ids of those who read on an evening, in the order of the text.
+pub fn readers(db: State, _member: Member, date: Date) -> Set<Text> {
+  Set.of(db.readers.all().under(date).values())
 }
 
 // Returns the work that a change is about. A screen may still be showing one that has been set

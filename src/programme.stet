@@ -93,9 +93,8 @@ pub fn due(shared: Circle, member: Member) -> Due? {
 
 fn past_evening(db: State, member: Member, record: Record) -> PastEvening {
   (work_id, lines) = (record.reading.work_id, record.reading.lines)
-  turns = access.turns_in(db, member, work_id).filter(turn => turn.lines.overlaps(lines))
   var readers = List<Text>()
-  for holder in Set.of(turns.map(turn => turn.holder)) { readers.push(account.name_of(db, holder)) }
+  for id in access.readers(db, member, record.date) { readers.push(account.name_of(db, id)) }
   work = access.work(db, member, work_id) else panic("works are never removed")
   PastEvening { date: record.date, work_id, title: work.title, lines, readers }
 }

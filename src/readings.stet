@@ -8,6 +8,7 @@ import ../share/span { LineNumber, Span }
 import ./access
 import ./helsinki
 import ./state { Reading, State, Work }
+import ./who_read
 
 // `last_line` is the last one that was read.
 export mutation record(
@@ -25,6 +26,7 @@ export mutation record(
   }
 
   save(edit db, date, work_id, work, lines_read(work, work.first_unread, last_line))
+  who_read.save(edit db, date, work_id, work.first_unread, last_line)
 }
 
 export mutation correct(
@@ -36,6 +38,8 @@ export mutation correct(
   (reading, work) = latest(db, date)
   last_line = change.over(reading.lines.last)
   save(edit db, date, reading.work_id, work, lines_read(work, reading.lines.first, last_line))
+  who_read.forget(edit db, date, last_line + 1, reading.lines.last)
+  who_read.save(edit db, date, reading.work_id, reading.lines.last + 1, last_line)
   last_line
 }
 
@@ -43,6 +47,7 @@ export mutation undo(_: Staff, edit db: State, date: Date, seen: Seen<Span>) {
   (reading, work) = latest(db, date)
   seen.check_unchanged(reading.lines)
   db.readings.remove(date)
+  who_read.forget(edit db, date, reading.lines.first, reading.lines.last)
   db.works.put(reading.work_id, Work { ..work, first_unread: reading.lines.first })
 }
 

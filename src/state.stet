@@ -101,6 +101,9 @@ pub type State {
   pub absences: store.Table<(Date, Text), Absence> = store.Table(),  // by evening and user id
   pub readings: store.Table<Date, Reading> = store.Table(),
 
+  // The user id of each recorded line's reader, if it had one. By evening and line.
+  pub readers: store.Table<(Date, Int), Text> = store.Table(),
+
   // By user id, work and line.
   pub notes: store.Table<(Text, Int, Int), Private<Note>> = store.Table(),
 }
@@ -108,6 +111,12 @@ pub type State {
 pub State is store.Tables
 
 pub fn State.last_recorded(self) -> Date? { @readings.all().reversed().limit(1).keys().first() }
+
+pub fn State.holder_of(self, work_id: Int, line: Int) -> Text? {
+  nearest = @turns.all().under(work_id).through((work_id, line)).reversed().limit(1).values()
+  turn = try nearest.first()
+  if turn.lines.has(line) { turn.holder } else { none }
+}
 
 pub const database = saved_state.Database<State>.new()
 
@@ -145,6 +154,7 @@ pub State is saved_state.Stored {
       evenings: _,
       absences: _,
       readings: _,
+      readers: _,
       notes: _,
     } = after
 

@@ -36,7 +36,7 @@ fn check_not_read(work: Work, lines: Span) {
   if work.progress(lines) is :read { fail calls.invalid("That passage has already been read.") }
 }
 
-// For a member who has left. What they've read stays under their name.
+// For a member who has left. A passage that has been read to its end stays theirs.
 pub fn free_all(edit db: State, holder: Str) {
   claim identical(db, State { ..old db, turns: db.turns })
   claim only_unread_are_freed(old db, db)
