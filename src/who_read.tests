@@ -75,6 +75,25 @@ test "lines that were free when they were recorded have no reader" with scenario
   })
 }
 
+test "a holder who had ticked the evening as missed isn't its reader" with scenarios, test_tabs {
+  play(() => {
+    Cast { leader, bo, cy, .. } = first_evening()
+    _ = reserve(bo, 6)
+    record(leader, 4, 8)
+    expect shown(cy) == ["Thu 4 Mar 2027 · read by Cy"]
+  })
+}
+
+test "an evening with no readers shows its date alone" with scenarios, test_tabs {
+  play(() => {
+    Cast { leader, bo, cy, .. } = first_evening()
+    _ = reserve(bo, 6)
+    away(cy, 4)
+    record(leader, 4, 8)
+    expect shown(cy) == ["Thu 4 Mar 2027"]
+  })
+}
+
 test "a correction keeps the readers of the lines that stay, and forgets the others"
     with scenarios, test_tabs {
   play(() => {
