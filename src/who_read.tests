@@ -2,6 +2,7 @@ import calls { Edit, Seen }
 import test_tabs { css }
 import server/scenarios { Reply, TestClient, kill, move_clock, start }
 import ../share/span { Span }
+import ./absences
 import ./account { signed_in }
 import ./circle { Passage }
 import ./fixtures { Cast, away, circle_with_evenings, holder_at, march, record, reserve, turn_at }
@@ -155,6 +156,7 @@ type Step =
   | swap(Near)
   | divide(Near, Bool)
   | leave_and_return(Who)
+  | tick(Who, is_next_evening: Bool, is_away: Bool)
   | record(Length)
   | correct(Length)
   | undo
@@ -166,9 +168,13 @@ data Minutes { day: Int, first: Int, readers: List<Text?> = [] }
 
 fn Minutes.last(self) -> Int { @first + @readers.size - 1 }
 
-fn Minutes.end_at(edit self, last: Int, text: WholeText) {
+fn Minutes.end_at(edit self, last: Int, text: WholeText, absences: Set<(Int, Text)>) {
   while @last() > last { _ = @readers.pop() }
-  while @last() < last { @readers.push(passage_with(text, @last() + 1).holder?.name) }
+  while @last() < last {
+    holder = passage_with(text, @last() + 1).holder?.name
+    is_away = holder is some(name) and absences.has((@day, name))
+    @readers.push(if is_away { none } else { holder })
+  }
 }
 
 fn Minutes.names(self) -> List<Text> {
@@ -202,7 +208,7 @@ test "whatever happens later, an evening names those who had its lines when they
     var members = [ann, bo, cy]
     for i in 0..6 { _ = reserve(members[i % 3], 1 + 5 * i) }
     move_clock(72h)
-    var today = 4, model = List<Minutes>()
+    var today = 4, model = List<Minutes>(), absences = Set<(Int, Text)>()
 
     for step in [Step.record(8)] + steps {
       text = leader.send(Server.reader.whole_text()) else panic("there's a text")
@@ -235,18 +241,24 @@ test "whatever happens later, an evening names those who had its lines when they
 
           members[Int(who)] = signed_in(who.name)
         }
+        :tick(who, is_next_evening, is_away) => {
+          day = min(if is_next_evening { today + 7 } else { today }, 25)
+          members[Int(who)].send(Server.absences.set_away(march(day), is_away))
+          key = (day, who.title())
+          if is_away { absences.add(key) } else { _ = absences.swap_remove(key) }
+        }
         :record(length) => if model.size < 4 {
           var minutes = Minutes { day: 4 + 7 * model.size, first: unread }
           if minutes.day > today { move_clock(168h) }
           today = max(today, minutes.day)
-          minutes.end_at(unread + length - 1, text)
+          minutes.end_at(unread + length - 1, text, absences)
           record(leader, minutes.day, minutes.last())
           model.push(minutes)
         }
         :correct(length) => {
           var minutes = model.pop() else continue
           correct(leader, minutes.day, minutes.last(), minutes.first + length - 1)
-          minutes.end_at(minutes.first + length - 1, text)
+          minutes.end_at(minutes.first + length - 1, text, absences)
           model.push(minutes)
         }
         :undo => if model.pop() is some(minutes) {
