@@ -43,7 +43,7 @@ Swaps:
 - A passage that an evening ends in the middle of is forecast for both evenings. One beyond the last listed evening has no date, and so no warning.
 - A member is also told if the best of the last four evenings' paces would bring their turn sooner.
 - Evenings are recorded in order, each with at least one line. One on which nothing was read is called off. Only the latest record can be corrected or undone.
-- A line's reader is whoever held it when it was recorded. If it was free, it has no reader.
+- A line's reader is whoever held it when it was recorded. If it was free, or its holder had ticked that evening as missed, it has no reader.
 - "Already read" shows an evening's date and then "read by Cy, Ann": its lines' readers, each once, in the order of the text, by their present names. With no readers it shows the date alone.
 - When a record is corrected, the lines that stay in it keep their readers, those that it drops lose theirs, and those that it gains get theirs at the time of the correction. Undoing a record forgets its readers.
 - A series of evenings begins within about a year of today, and after the last one that was recorded.

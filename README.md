@@ -2,6 +2,8 @@
 
 A Helsinki Latin circle's sign-up for turns at translating. The leader pastes a text, divides it into passages, lists the evenings, and records where each one stopped. Members reserve passages, keep private notes on them, and tick the evenings that they'll miss. The app forecasts each passage's evening from the recent pace, warns a member whose turn has drifted onto an absence, on screen and by mail, and suggests someone to swap with.
 
+"Already read" names each evening's readers. The app can't know who really spoke, so it goes by reservations and absences: a line's reader is whoever held it when it was recorded, unless they had ticked that evening as missed.
+
     ADMIN_EMAIL=you@example.com ADMIN_PASSWORD=… stet run --watch    # then open http://127.0.0.1:8081
     stet test       # needs Node 22.15 or later, and Chromium
     stet prove

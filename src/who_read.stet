@@ -7,7 +7,7 @@ import ./state { State }
 pub fn save(edit db: State, date: Date, work_id: Int, first: Int, last: Int) {
   for line in first..=last {
     holder = db.holder_of(work_id, line) else continue
-    db.readers.put((date, line), holder)
+    if not db.absences.has((date, holder)) { db.readers.put((date, line), holder) }
   }
 }
 
