@@ -26,7 +26,7 @@ export mutation record(
   }
 
   save(edit db, date, work_id, work, lines_read(work, work.first_unread, last_line))
-  who_read.save(edit db, date, work_id, work.first_unread, last_line)
+  who_read.update(edit db, date, work.first_unread, last_line)
 }
 
 export mutation correct(
@@ -36,10 +36,10 @@ export mutation correct(
   change: Edit<LineNumber>,
 ) -> LineNumber {
   (reading, work) = latest(db, date)
-  last_line = change.over(reading.lines.last)
+  was = reading.lines.last
+  last_line = change.over(was)
   save(edit db, date, reading.work_id, work, lines_read(work, reading.lines.first, last_line))
-  who_read.forget(edit db, date, last_line + 1, reading.lines.last)
-  who_read.save(edit db, date, reading.work_id, reading.lines.last + 1, last_line)
+  who_read.update(edit db, date, min(was, last_line) + 1, max(was, last_line))
   last_line
 }
 
@@ -47,7 +47,7 @@ export mutation undo(_: Staff, edit db: State, date: Date, seen: Seen<Span>) {
   (reading, work) = latest(db, date)
   seen.check_unchanged(reading.lines)
   db.readings.remove(date)
-  who_read.forget(edit db, date, reading.lines.first, reading.lines.last)
+  who_read.update(edit db, date, reading.lines.first, reading.lines.last)
   db.works.put(reading.work_id, Work { ..work, first_unread: reading.lines.first })
 }
 

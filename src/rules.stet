@@ -4,7 +4,7 @@
 import time { Date }
 import ./helsinki
 import ./roles { Role }
-import ./state { State, Swap, Turn }
+import ./state { Reading, State, Swap, Turn }
 
 // Who is making the change.
 pub data Caller { id: Text, role: Int }
@@ -135,6 +135,50 @@ pub fn records_have_happened(before: State, after: State, now: Moment) -> Bool {
   after.readings.all_changes(before.readings, (date, _, reading) => {
     reading is none or date <= helsinki.date_at(now)
   })
+}
+
+// Only a leader can change a record, as `leader_keeps_evenings` says.
+pub fn readers_are_settled(before: State, after: State) -> Bool {
+  after.readers.all_changes(before.readers, (key, _, _) => {
+    is_recorded(before, key.0, key.1) != is_recorded(after, key.0, key.1)
+  })
+}
+
+pub fn readers_had_their_turn(before: State, after: State) -> Bool {
+  after.readers.all_changes(before.readers, (key, _, reader) => {
+    reader is none or reader == rightful_reader(before, after, key.0, key.1)
+  })
+}
+
+// The two rules above would hold if nobody were ever named, or ever forgotten.
+pub fn readers_follow_records(before: State, after: State) -> Bool {
+  after.readings.all_changes(before.readings, (date, old_reading, new_reading) => {
+    lines_follow(before, after, date, old_reading)
+      and lines_follow(before, after, date, new_reading)
+  })
+}
+
+fn lines_follow(before: State, after: State, date: Date, found: Reading?) -> Bool {
+  reading = found else return true
+  for line in reading.lines.first..=reading.lines.last {
+    if is_recorded(before, date, line) != is_recorded(after, date, line)
+        and after.readers.get((date, line)) != rightful_reader(before, after, date, line) {
+      return false
+    }
+  }
+
+  true
+}
+
+fn is_recorded(db: State, date: Date, line: Int) -> Bool {
+  db.readings.get(date) is some(reading) and reading.lines.has(line)
+}
+
+// For a line that this change adds to the evening's record, or drops from it.
+pub fn rightful_reader(before: State, after: State, date: Date, line: Int) -> Text? {
+  reading = try after.readings.get(date)
+  holder = try before.holder_of(reading.work_id, line)
+  if reading.lines.has(line) and not before.absences.has((date, holder)) { holder } else { none }
 }
 
 pub fn records_have_evenings(before: State, after: State) -> Bool {

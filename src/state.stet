@@ -112,9 +112,19 @@ pub State is store.Tables
 
 pub fn State.last_recorded(self) -> Date? { @readings.all().reversed().limit(1).keys().first() }
 
+// Turns don't overlap, so only the last one that begins by this line can have it.
 pub fn State.holder_of(self, work_id: Int, line: Int) -> Text? {
-  nearest = @turns.all().under(work_id).through((work_id, line)).reversed().limit(1).values()
-  turn = try nearest.first()
+  claim if result is some(holder) {
+    any first: Int {
+      @turns.row((work_id, first)) is some(it) and it.lines.has(line) and it.holder == holder
+    }
+  }
+
+  nearest = @turns.all().under(work_id).through((work_id, line)).reversed().limit(1).to_list()
+  (place, turn) = try nearest.first()
+  prove @turns.row(place) == turn
+  prove place.0 == work_id
+  prove @turns.row((work_id, place.1)) == turn
   if turn.lines.has(line) { turn.holder } else { none }
 }
 
@@ -208,6 +218,24 @@ pub State is saved_state.Stored {
       rules.read_passages_are_settled(before, after),
     )
     proved require kept_readers
+
+    kept_past = tx.keeps_rule(
+      "a line's reader changes only when the line joins or leaves a record",
+      rules.readers_are_settled(before, after),
+    )
+    proved require kept_past
+
+    kept_names = tx.keeps_rule(
+      "a line's reader held it when it was recorded, and wasn't away",
+      rules.readers_had_their_turn(before, after),
+    )
+    proved require kept_names
+
+    kept_records = tx.keeps_rule(
+      "a record's lines get their readers, and those that it drops lose them",
+      rules.readers_follow_records(before, after),
+    )
+    proved require kept_records
 
     tx.guard_rule(
       "an evening isn't recorded before its day",

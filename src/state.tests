@@ -133,6 +133,60 @@ test "nobody but me changes my notes" {
   expect broken_from(before, "lea", db => db.notes.remove(("ann", 1, 1))).contains("my notes")
 }
 
+// ## Readers
+
+// Ann read lines 1 to 5. Reading has since stopped at line 11, and she's that line's reader too.
+fn with_readers() -> State {
+  var sample = sample_state()
+  for line in 1..=5 { sample.readers.put((march(4), line), "ann") }
+  record_with(edit sample, [(11, "ann")])
+  sample
+}
+
+// Records lines 6 to 11 for 11 March.
+fn record_with(edit db: State, readers: [(Int, Str)]) {
+  read_through(edit db, 11, 11)
+  for (line, reader) in readers { db.readers.put((march(11), line), reader) }
+}
+
+test "a line's reader changes only when the line joins or leaves a record" {
+  (user, rule) = (each("ann", "lea"), "changes only when")
+  var before = with_readers()
+  expect broken_from(before, user, db => db.readers.remove((march(4), 5))).contains(rule)
+  expect broken_from(before, user, db => db.readers.put((march(4), 5), "bo")).contains(rule)
+  expect broken_from(before, user, db => db.readers.put((march(11), 12), "ann")).contains(rule)
+
+  // Not even for the present holder, and not even while the record is being corrected.
+  give(edit before, "bo", 11)
+  expect broken_from(before, "lea", db => {
+    db.readings.put(march(11), Reading { work_id: 1, lines: Span { first: 6, last: 12 } })
+    _ = db.works.update(1, work => { work.first_unread = 13 })
+    for line in 11..=12 { db.readers.put((march(11), line), "bo") }
+  }).contains(rule)
+}
+
+test "a line's reader held it when it was recorded, and wasn't away" {
+  rule = "held it when it was recorded"
+  expect broken_by("lea", db => record_with(edit db, [(11, "ann")])) == ""
+  expect broken_by("lea", db => record_with(edit db, [(11, "bo")])).contains(rule)
+  expect broken_by("lea", db => record_with(edit db, [(each(6, 10), "ann"), (11, "ann")]))
+    .contains(rule)
+
+  var before = sample_state()
+  before.absences.put((march(11), "ann"), Absence {})
+  expect broken_from(before, "lea", db => record_with(edit db, [])) == ""
+  expect broken_from(before, "lea", db => record_with(edit db, [(11, "ann")])).contains(rule)
+}
+
+test "a record's lines get their readers, and those that it drops lose them" {
+  rule = "get their readers"
+  expect broken_by("lea", db => record_with(edit db, [])).contains(rule)
+  expect broken_from(with_readers(), "lea", db => {
+    db.readings.remove(march(11))
+    _ = db.works.update(1, work => { work.first_unread = 6 })
+  }).contains(rule)
+}
+
 // ## Swaps
 
 // Bo has offered lines 16 to 20 for Ann's 11 to 15.

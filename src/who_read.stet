@@ -1,17 +1,37 @@
 // Who read each line. It's saved when the line is recorded, since a passage that has only been
 // begun can still change hands.
 import time { Date }
+import ./rules
 import ./state { State }
 
-// For the lines from `first` to `last`, which have just been recorded. There may be none.
-pub fn save(edit db: State, date: Date, work_id: Int, first: Int, last: Int) {
+// For the lines from `first` to `last`, which have just joined or left the evening's record. There
+// may be none.
+pub fn update(edit db: State, date: Date, first: Int, last: Int) {
+  claim identical(db, State { ..old db, readers: db.readers })
+  claim are_updated(old db, db, date, first, last)
+
   for line in first..=last {
-    holder = db.holder_of(work_id, line) else continue
-    if not db.absences.has((date, holder)) { db.readers.put((date, line), holder) }
+    invariant identical(db, State { ..old db, readers: db.readers })
+    invariant are_updated(old db, db, date, first, line - 1)
+
+    if db.readings.get(date) is some(reading)
+        and reading.lines.has(line)
+        and db.holder_of(reading.work_id, line) is some(holder)
+        and not db.absences.has((date, holder)) {
+      db.readers.put((date, line), holder)
+    } else {
+      db.readers.remove((date, line))
+    }
   }
 }
 
-// For lines that are no longer in the evening's record.
-pub fn forget(edit db: State, date: Date, first: Int, last: Int) {
-  for line in first..=last { db.readers.remove((date, line)) }
+// The rules' proofs need to know this much about that loop.
+spec fn are_updated(before: State, after: State, date: Date, first: Int, last: Int) -> Bool {
+  every key: (Date, Int) {
+    if key.0 == date and first <= key.1 <= last {
+      after.readers.row(key) == rules.rightful_reader(before, before, date, key.1)
+    } else {
+      after.readers.row(key) == before.readers.row(key)
+    }
+  }
 }
