@@ -46,6 +46,7 @@ Swaps:
 - A line's reader is whoever held it when it was recorded. If it was free, or its holder had ticked that evening as missed, it has no reader.
 - "Already read" shows an evening's date and then "read by Cy, Ann": its lines' readers, each once, in the order of the text, by their present names. With no readers it shows the date alone.
 - When a record is corrected, the lines that stay in it keep their readers, those that it drops lose theirs, and those that it gains get theirs at the time of the correction. Undoing a record forgets its readers.
+- Evenings that were recorded before the app saved readers get theirs once, by the same rule, from the holders at the server's next start.
 - A series of evenings begins within about a year of today, and after the last one that was recorded.
 - An absence can't be changed once its day is over. It comes back if its evening is called off and then listed again.
 - A passage that reading has stopped in the middle of counts as read for swaps. Its holder can still give back the rest, and someone else can reserve that.

@@ -19,7 +19,7 @@ Proved for every mutation, including any that's added later:
 - A passage goes straight from one member to another only by a swap that one offered and the other accepted. Both passages then change hands, and neither had changed hands since the offer or had a line recorded as read.
 - Otherwise a member gets a passage only by reserving a free one, and loses it only by giving it back or to a leader. One that's been read to its end doesn't change hands.
 - Only a leader changes the texts, the evenings and their records. Nobody changes another's absences or notes.
-- A line's saved reader changes only when a leader records the line, or drops it by correcting or undoing the record. A line that's dropped loses its reader.
+- A line's saved reader changes only when a leader records the line, or drops it by correcting or undoing the record. A line that's dropped loses its reader. The one exception is the change that gives older evenings their readers, which can't happen twice. That it leaves none of them out is only tested.
 - A line that's recorded gets the holder who was found for it as its reader, unless they had ticked that evening as missed, and otherwise gets none. Whoever is found did hold the line then. That a holder is always found, and turning an evening's readers into its list of names, are only tested.
 
 Proved of the functions that work things out. Reading their inputs from the store, and drawing their answers, are only tested:

@@ -11,11 +11,13 @@ import server/config
 import server/earlier_pages
 import server/http
 import server/private_rows
+import server/rules
 import server/saved_state
 import ./access
 import ./people
 import ./routes
 import ./state { database }
+import ./who_read
 
 // Only access.open_note can look inside a saved note.
 claim never uses private_rows.read_as except [access.open_note]
@@ -30,6 +32,7 @@ fn main() {
     // After a deploy, a returning visitor then downloads only what has changed in the scripts.
     earlier_pages.remember(edit page, database.upload_folder().path)
     people.add_first_leader()
+    database.change(rules.no_caller(), (db, _) => who_read.fill_in_once(edit db))
 
     // Up to four cores serve requests. They share what's provided above, and each has its own
     // copy of anything that's created inside this call (stet doc SERVICE.cores).

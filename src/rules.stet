@@ -139,6 +139,9 @@ pub fn records_have_happened(before: State, after: State, now: Moment) -> Bool {
 
 // Only a leader can change a record, as `leader_keeps_evenings` says.
 pub fn readers_are_settled(before: State, after: State) -> Bool {
+  // One change may fill in the readers of older data, and nothing can ask for that again.
+  if before.has_readers != after.has_readers { return after.has_readers }
+
   after.readers.all_changes(before.readers, (key, _, _) => {
     is_recorded(before, key.0, key.1) != is_recorded(after, key.0, key.1)
   })
@@ -174,7 +177,7 @@ fn is_recorded(db: State, date: Date, line: Int) -> Bool {
   db.readings.get(date) is some(reading) and reading.lines.has(line)
 }
 
-// For a line that this change adds to the evening's record, or drops from it.
+// The reader that this change has to give a line, if it settles that line's reader.
 pub fn rightful_reader(before: State, after: State, date: Date, line: Int) -> Text? {
   reading = try after.readings.get(date)
   holder = try before.holder_of(reading.work_id, line)

@@ -103,6 +103,7 @@ pub type State {
 
   // The user id of each recorded line's reader, if it had one. By evening and line.
   pub readers: store.Table<(Date, Int), Text> = store.Table(),
+  pub has_readers: Bool = false,  // False in data from before readers were saved.
 
   // By user id, work and line.
   pub notes: store.Table<(Text, Int, Int), Private<Note>> = store.Table(),
@@ -165,6 +166,7 @@ pub State is saved_state.Stored {
       absences: _,
       readings: _,
       readers: _,
+      has_readers: _,
       notes: _,
     } = after
 

@@ -165,6 +165,20 @@ test "a line's reader changes only when the line joins or leaves a record" {
   }).contains(rule)
 }
 
+fn fill_in(edit db: State, reader: Str) {
+  db.has_readers = true
+  db.readers.put((march(4), 1), reader)
+}
+
+test "older data gets its readers in one change, by the same rule, and never again" {
+  expect broken_by("", db => fill_in(edit db, "ann")) == ""
+  expect broken_by("", db => fill_in(edit db, "bo")).contains("held it when it was recorded")
+
+  var before = with_readers()
+  before.has_readers = true
+  expect broken_from(before, "lea", db => { db.has_readers = false }).contains("changes only when")
+}
+
 test "a line's reader held it when it was recorded, and wasn't away" {
   rule = "held it when it was recorded"
   expect broken_by("lea", db => record_with(edit db, [(11, "ann")])) == ""

@@ -4,6 +4,23 @@ import time { Date }
 import ./rules
 import ./state { State }
 
+// Gives the evenings that were recorded before readers were saved theirs, from the present holders.
+// main calls it before it serves anyone.
+pub fn fill_in_once(edit db: State) {
+  if db.has_readers { return }
+  for (date, reading) in db.readings.all().to_list() {
+    invariant identical(db, State { ..old db, readers: db.readers })
+    invariant every key: (Date, Int) {
+      db.readers.row(key) == (old db).readers.row(key)
+        or db.readers.row(key) == rules.rightful_reader(old db, old db, key.0, key.1)
+    }
+
+    update(edit db, date, reading.lines.first, reading.lines.last)
+  }
+
+  db.has_readers = true
+}
+
 // For the lines from `first` to `last`, which have just joined or left the evening's record. There
 // may be none.
 pub fn update(edit db: State, date: Date, first: Int, last: Int) {
