@@ -1,11 +1,15 @@
 import calls { Edit, Seen }
+import tasks
 import test_tabs { css }
 import server/scenarios { Reply, TestClient, kill, move_clock, start }
 import ../share/span { Span }
 import ./absences
 import ./account { signed_in }
 import ./circle { Passage }
-import ./fixtures { Cast, away, circle_with_evenings, holder_at, march, record, reserve, turn_at }
+import ./fixtures {
+  Cast, add_aeneid, away, five_from, circle_with_evenings, holder_at, march, record, reserve,
+  turn_at,
+}
 import ./main { play }
 import ./people { id_of, invited }
 import ./programme
@@ -139,6 +143,40 @@ test "undoing a record forgets its readers" with scenarios, test_tabs {
     leader.send(Server.readings.undo(march(4), Seen.of(Span { first: 1, last: 8 })))
     record(leader, 4, 8)
     expect shown(cy) == ["Thu 4 Mar 2027 · read by Cy"]
+  })
+}
+
+test "a correction goes by its own text's holders, even if that has been set aside"
+    with scenarios, test_tabs {
+  play(() => {
+    Cast { leader, ann, cy, .. } = first_evening()
+    _ = reserve(ann, 6)
+    record(leader, 4, 5)
+    add_aeneid(leader)
+    leader.send(Server.turns.reserve(2, five_from(6)))
+    correct(leader, 4, 5, 8)
+    expect shown(cy) == ["Thu 4 Mar 2027 · read by Cy, Ann"]
+  })
+}
+
+test "a passage that changes hands while it's being recorded gets its holder of that moment"
+    with scenarios {
+  play(() => {
+    Cast { leader, ann, cy, .. } = first_evening()
+    anns = reserve(ann, 6)
+    simulate(only: [], () => {
+      tasks.all(
+        () => record(leader, 4, 8),
+        () => ann.send(Server.turns.give_back(anns)),
+        () => _ = is_done(leader.post_call(Server.turns.reserve(1, five_from(6)))),
+      )
+
+      // The record came before, between or after the other two.
+      readers = cy.send(Server.programme.all()).past[0].readers.join(", ")
+      expect readers == "Cy, Ann"
+        or readers == "Cy"
+        or (readers == "Cy, Leader" and holder_at(cy, 6) == "Leader")
+    })
   })
 }
 
