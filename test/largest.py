@@ -56,6 +56,13 @@ def fill_and_read():
     assert len(call("home/overview")["mine"]) == 975
     assert call("programme/all")["coming"][-1]["lines"] == {"first": 2926, "last": 3000}
 
+    # The whole text in one evening, which gives or takes the most readers in one change.
+    call("readings/correct", date=first, change={"was": 75, "now": LINES})
+    assert call("programme/all")["past"][0]["readers"] == ["Leader"]
+    call("readings/undo", date=first, seen={"first": 1, "last": LINES})
+    call("readings/record", work_id=1, date=first, last_line=LINES)
+    assert call("programme/all")["past"][0]["readers"] == ["Leader"]
+
 
 settings = {"ADMIN_EMAIL": "leader@example.com", "ADMIN_PASSWORD": "a-long-password"}
 with open("server.log", "w") as log:
