@@ -45,6 +45,7 @@ Swaps:
 - Evenings are recorded in order, each with at least one line. One on which nothing was read is called off. Only the latest record can be corrected or undone.
 - A line's reader is whoever held it when it was recorded. If it was free, or its holder had ticked that evening as missed, it has no reader.
 - "Already read" shows an evening's date and then "read by Cy, Ann": its lines' readers, each once, in the order of the text, by their present names. With no readers it shows the date alone.
+- The name beside a passage in the text is its holder's, even once it has been read. Only "Already read" says who read.
 - When a record is corrected, the lines that stay in it keep their readers, those that it drops lose theirs, and those that it gains get theirs at the time of the correction. Undoing a record forgets its readers.
 - Evenings that were recorded before the app saved readers get theirs once, by the same rule, from the holders at the server's next start.
 - A series of evenings begins within about a year of today, and after the last one that was recorded.

@@ -70,7 +70,7 @@ test "what's been recorded can't be undermined" with scenarios {
   })
 }
 
-test "a passage that has been read stays its reader's, but the rest of one can change hands"
+test "a passage that has been read stays its holder's, but the rest of one can change hands"
     with scenarios {
   play(() => {
     Cast { leader, ann, bo, .. } = circle_with_evenings()

@@ -123,8 +123,6 @@ pub fn State.holder_of(self, work_id: Int, line: Int) -> Text? {
 
   nearest = @turns.all().under(work_id).through((work_id, line)).reversed().limit(1).to_list()
   (place, turn) = try nearest.first()
-  prove @turns.row(place) == turn
-  prove place.0 == work_id
   prove @turns.row((work_id, place.1)) == turn
   if turn.lines.has(line) { turn.holder } else { none }
 }
@@ -215,23 +213,23 @@ pub State is saved_state.Stored {
       tx.keeps_rule("nobody but me changes my notes", rules.notes_are_own(before, after, caller))
     proved require kept_notes
 
-    kept_readers = tx.keeps_rule(
-      "a passage that has been read stays its reader's",
+    kept_holders = tx.keeps_rule(
+      "a passage that has been read stays its holder's",
       rules.read_passages_are_settled(before, after),
     )
-    proved require kept_readers
+    proved require kept_holders
 
-    kept_past = tx.keeps_rule(
+    kept_readers = tx.keeps_rule(
       "a line's reader changes only when the line joins or leaves a record",
       rules.readers_are_settled(before, after),
     )
-    proved require kept_past
+    proved require kept_readers
 
-    kept_names = tx.keeps_rule(
+    kept_rightful = tx.keeps_rule(
       "a line's reader held it when it was recorded, and wasn't away",
       rules.readers_had_their_turn(before, after),
     )
-    proved require kept_names
+    proved require kept_rightful
 
     kept_records = tx.keeps_rule(
       "a record's lines get their readers, and those that it drops lose them",

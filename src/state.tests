@@ -103,8 +103,8 @@ test "nobody but me says whether I'll be away" {
     .contains("nobody but me")
 }
 
-test "a passage that has been read stays its reader's" {
-  expect broken_by(each("ann", "lea"), db => db.turns.remove((1, 1))).contains("stays its reader's")
+test "a passage that has been read stays its holder's" {
+  expect broken_by(each("ann", "lea"), db => db.turns.remove((1, 1))).contains("stays its holder's")
 }
 
 test "an evening isn't recorded before its day" {
