@@ -19,6 +19,9 @@ pub data Circle {
 
 // A query gets this through access.stet. It's none until there's a text.
 pub fn load(db: State, now: Moment) -> Circle? {
+  claim (result is none) == (db.works.row(db.current_work) is none)
+  claim if result is some(shared) { shared.is_from(db, now) }
+
   work_id = db.current_work
   work = try db.works.get(work_id)
   (turns, evenings) = (db.turns.all().under(work_id).values(), calendar.load(db, now))
@@ -33,6 +36,15 @@ pub fn load(db: State, now: Moment) -> Circle? {
   }
 }
 
+// Its forecast is for the text in hand, by the saved records, evenings and absences.
+pub spec fn Circle.is_from(self, db: State, now: Moment) -> Bool {
+  @work_id == db.current_work
+    and db.works.row(@work_id) is some(work)
+    and identical(@work, work)
+    and @calendar.is_from(db, now)
+    and @outlook.is_for(@work_id, @work, @calendar)
+}
+
 // `fastest` is what would happen if every evening went as well as the best of the recent ones.
 pub data Outlook { pace: Pace, likely: List<Stint>, fastest: List<Stint> }
 
@@ -40,6 +52,7 @@ pub data Outlook { pace: Pace, likely: List<Stint>, fastest: List<Stint> }
 pub fn Outlook.new(work_id: Int, work: Work, calendar: Calendar) -> Outlook {
   claim if not result.likely.is_empty() { result.likely[0].lines.first == work.first_unread }
   claim result.likely.is_empty() == (calendar.meetings.is_empty() or work.is_finished())
+  claim result.is_for(work_id, work, calendar)
 
   sizes: List<Pace> = calendar.records_of(work_id).map(record => record.reading.lines.size())
   pace = forecast.recent_pace(sizes, work.expected_pace)
@@ -51,6 +64,33 @@ pub fn Outlook.new(work_id: Int, work: Work, calendar: Calendar) -> Outlook {
     likely: forecast.stints(work.first_unread, last_line, pace, dates),
     fastest: forecast.stints(work.first_unread, last_line, best, dates),
   }
+}
+
+// The pace is the rounded average of this text's last four records, or else the leader's guess.
+spec fn Outlook.is_for(self, work_id: Int, work: Work, calendar: Calendar) -> Bool {
+  own = calendar.records.filter(record => record.reading.work_id == work_id)
+  latest = own[max(0, own.size - 4)..].map(
+    record => record.reading.lines.last - record.reading.lines.first + 1
+  )
+  is_average = 2 * (@pace * latest.size - latest.sum()).abs() <= latest.size
+  (if latest.is_empty() { @pace == work.expected_pace } else { is_average })
+    and follows_text(@likely, work, @pace, calendar)
+    and follows_text(@fastest, work, latest.max() else work.expected_pace, calendar)
+}
+
+// Each unrecorded evening in turn takes up where the one before it stopped, and reads at the pace,
+// until the evenings or the lines run out.
+spec fn follows_text(stints: [Stint], work: Work, pace: Int, calendar: Calendar) -> Bool {
+  end = work.division.lines.last
+  next = if stints.is_empty() { work.first_unread } else { stints[stints.size - 1].lines.last + 1 }
+  stints.size <= calendar.meetings.size
+    and (stints.size == calendar.meetings.size or next == end + 1)
+    and every i in 0..stints.size {
+      first = if i == 0 { work.first_unread } else { stints[i - 1].lines.last + 1 }
+      stints[i].date == calendar.meetings[i].date
+        and stints[i].lines.first == first
+        and stints[i].lines.last == min(first + pace - 1, end)
+    }
 }
 
 pub data Line { key number: LineNumber, latin: Text }
@@ -85,10 +125,31 @@ pub fn Circle.turns_to_come(self, user_id: Str) -> List<Turn> {
 
 // The coming evenings on which these lines are likely to be read without this member.
 pub fn Circle.clashes(self, lines: Span, user_id: Str) -> List<Date> {
+  claim @are_clashes(result, lines, user_id)
+  claim if not result.is_empty() { @is_clash(lines, user_id, result[0]) }  // for `is_away`
+
   forecast.clashes(@outlook.likely, lines, @calendar.missed_by(user_id), @calendar.today)
 }
 
+spec fn Circle.are_clashes(self, dates: [Date], lines: Span, user_id: Str) -> Bool {
+  every date: Date { dates.has(date) == @is_clash(lines, user_id, date) }
+}
+
+pub spec fn Circle.is_clash(self, lines: Span, user_id: Str, date: Date) -> Bool {
+  date >= @calendar.today
+    and @comes_up(lines, date)
+    and any meeting in @calendar.meetings { meeting.date == date and meeting.away.has(user_id) }
+}
+
+spec fn Circle.comes_up(self, lines: Span, date: Date) -> Bool {
+  any stint in @outlook.likely {
+    stint.date == date and max(stint.lines.first, lines.first) <= min(stint.lines.last, lines.last)
+  }
+}
+
 pub fn Circle.passage(self, lines: Span, viewer_id: Str) -> Passage {
+  claim result.lines == lines and @shows(result, viewer_id)
+
   holder = @turns.get(lines.first).map(turn => Holder {
     turn: turn.number,
     name: @name_of(turn.holder),
@@ -109,6 +170,23 @@ pub fn Circle.passage(self, lines: Span, viewer_id: Str) -> Passage {
   }
 }
 
+// It has just the evenings that its lines are forecast for, in order, and just the right warnings.
+pub spec fn Circle.shows(self, passage: Passage, viewer_id: Str) -> Bool {
+  lines = passage.lines
+  own = @outlook.likely.filter(
+    it => max(it.lines.first, lines.first) <= min(it.lines.last, lines.last)
+  )
+  passage.dates == own.map(stint => stint.date)
+    and @are_clashes(passage.my_clashes, lines, viewer_id)
+    and match (@turns.get(lines.first), passage.holder) {
+      (none, none) => true
+      (some(turn), some(holder)) => holder.turn == turn.number
+        and holder.is_me == (turn.holder == viewer_id)
+        and holder.is_away == (any date: Date { @is_clash(lines, turn.holder, date) })
+      else => false
+    }
+}
+
 fn Circle.sooner_date(self, lines: Span, likely: Date?) -> Date? {
   soonest =
     try forecast.dates_for(@outlook.fastest, lines).first_where(date => date >= @calendar.today)
@@ -117,4 +195,23 @@ fn Circle.sooner_date(self, lines: Span, likely: Date?) -> Date? {
 
 pub fn Circle.passages(self, viewer_id: Str) -> List<Passage> {
   @work.division.passages().map(lines => @passage(lines, viewer_id))
+}
+
+// Whatever is saved, nobody is told to expect a line that has been read, or on an evening that has
+// been recorded or called off, or before a line that comes earlier in the text.
+pub proof fn forecast_keeps_order(db: State, now: Moment, shared: Circle) {
+  require shared.is_from(db, now)
+
+  spec likely = shared.outlook.likely
+  claim every stint in likely {
+    stint.lines.first >= shared.work.first_unread
+      and db.evenings.row(stint.date) is not none
+      and db.readings.row(stint.date) is none
+  }
+
+  claim every i in 0..likely.size {
+    every j in 0..i {
+      likely[j].lines.last < likely[i].lines.first and likely[j].date < likely[i].date
+    }
+  }
 }
