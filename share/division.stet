@@ -10,6 +10,7 @@ pub fn Division.passages(self) -> List<Span> {
   claim result.size > 0 and result[0].first == @lines.first
   claim every i in 1..result.size { result[i].first == result[i - 1].last + 1 }
   claim result[result.size - 1].last == @lines.last
+  claim every passage in result { @is_passage(passage) }
 
   var passages = List<Span>(), first = @lines.first
   for line in @lines.first..@lines.last {
@@ -27,7 +28,18 @@ pub fn Division.passage_with(self, line: Int) -> Span? {
   @passages().first_where(passage => passage.has(line))
 }
 
+// It has a break or an end of the text on each side, and no break inside.
+pub spec fn Division.is_passage(self, lines: Span) -> Bool {
+  @lines.first <= lines.first
+    and lines.last <= @lines.last
+    and (lines.first == @lines.first or @breaks.has(lines.first))
+    and (lines.last == @lines.last or @breaks.has(lines.last + 1))
+    and every line in lines.first + 1..=lines.last { not @breaks.has(line) }
+}
+
 pub fn Division.has_passage(self, lines: Span) -> Bool {
+  claim result == @is_passage(lines)
+
   if not @lines.has(lines.first) or not @lines.has(lines.last) { return false }
   for line in lines.first..lines.last {
     if @breaks.has(line + 1) { return false }

@@ -5,6 +5,7 @@ import time { Date }
 import ./helsinki
 import ./roles { Role }
 import ./state { Reading, State, Swap, Turn }
+import ./valid
 
 // Who is making the change.
 pub data Caller { id: Text, role: Int }
@@ -117,6 +118,8 @@ pub fn turn_numbers_are_new(before: State, after: State) -> Bool {
 
 // This could be broken by saving a turn, or by dividing its text again.
 pub fn turns_fit_passages(before: State, after: State) -> Bool {
+  claim if valid.has_valid_turns(after) { result }
+
   after.turns.all_changes(before.turns, (place, _, new_turn) => {
     turn = new_turn else return true
     turn.place() == place and all_fit(after, turn.work_id, [turn])
@@ -127,6 +130,10 @@ pub fn turns_fit_passages(before: State, after: State) -> Bool {
 }
 
 fn all_fit(db: State, work_id: Int, turns: [Turn]) -> Bool {
+  claim result == every turn in turns {
+    db.works.row(work_id) is some(work) and work.division.is_passage(turn.lines)
+  }
+
   work = db.works.get(work_id) else return turns.is_empty()
   turns.all(turn => work.division.has_passage(turn.lines))
 }
@@ -179,6 +186,16 @@ fn is_recorded(db: State, date: Date, line: Int) -> Bool {
 
 // The reader that this change has to give a line, if it settles that line's reader.
 pub fn rightful_reader(before: State, after: State, date: Date, line: Int) -> Text? {
+  // The rules and the code both rest on `holder_of`, so this says who it is without that.
+  claim if valid.has_valid_turns(before) {
+    every member: Text {
+      (result == member) == (after.readings.row(date) is some(record)
+        and record.lines.first <= line <= record.lines.last
+        and valid.holds(before, member, record.work_id, line)
+        and before.absences.row((date, member)) is none)
+    }
+  }
+
   reading = try after.readings.get(date)
   holder = try before.holder_of(reading.work_id, line)
   if reading.lines.has(line) and not before.absences.has((date, holder)) { holder } else { none }

@@ -11,6 +11,7 @@ import ./forecast { Pace }
 import ./notices
 import ./roles { Role }
 import ./rules
+import ./valid
 
 // A form shows the message that follows each `where`.
 pub type UserName = Text
@@ -118,6 +119,12 @@ pub fn State.holder_of(self, work_id: Int, line: Int) -> Text? {
   claim if result is some(holder) {
     any first: Int {
       @turns.row((work_id, first)) is some(it) and it.lines.has(line) and it.holder == holder
+    }
+  }
+
+  claim if valid.has_valid_turns(self) {
+    every holder: Text {
+      (result == holder) == valid.holds(self, holder, work_id, line)
     }
   }
 
@@ -241,15 +248,26 @@ pub State is saved_state.Stored {
       "an evening isn't recorded before its day",
       rules.records_have_happened(before, after, tx.now),
     )
+
+    // Each mutation keeps the rows valid by itself, with no help from the guards below.
+    if not tx.skips_proof {
+      proved require if valid.is_valid(before) { valid.is_valid(after) }
+    }
   }
 
   // This runs after every change too, and on all the rows when a new release starts.
   fn invariants(before: State, after: State, edit checks: saved_state.Checks) {
-    checks.guard_rule("a turn is for one whole passage", rules.turns_fit_passages(before, after))
+    turns_fit = rules.turns_fit_passages(before, after)
+    checks.guard_rule("a turn is for one whole passage", turns_fit)
     checks.guard_rule("a recorded evening stays listed", rules.records_have_evenings(before, after))
     checks.guard_rule(
       "the first unread line follows the records",
       rules.records_add_up(before, after),
     )
+
+    // So a release only starts on valid rows. The proof needs each guard's answer named here.
+    proved require if valid.is_valid(before) and checks.have_passed() and turns_fit {
+      valid.is_valid(after)
+    }
   }
 }

@@ -3,12 +3,20 @@
 import time { Date }
 import ./rules
 import ./state { State }
+import ./valid
 
 // Gives the evenings that were recorded before readers were saved theirs, from the present holders.
 // main calls it before it serves anyone.
 pub fn fill_in_once(edit db: State) {
+  claim db.has_readers
+  claim if not (old db).has_readers {
+    every date: Date { is_filled_in(old db, db, date) }
+  }
+
   if db.has_readers { return }
-  for (date, reading) in db.readings.all().to_list() {
+  records = db.readings.all().to_list()
+  for done, (date, reading) in records {
+    invariant every i in 0..done { is_filled_in(old db, db, records[i].0) }
     invariant identical(db, State { ..old db, readers: db.readers })
     invariant every key: (Date, Int) {
       db.readers.row(key) == (old db).readers.row(key)
@@ -21,15 +29,37 @@ pub fn fill_in_once(edit db: State) {
   db.has_readers = true
 }
 
+spec fn is_filled_in(before: State, after: State, date: Date) -> Bool {
+  reading = before.readings.row(date) else return true
+  are_named(before, after, date, reading.lines.first, reading.lines.last)
+}
+
+// Whoever holds one of these lines of the evening's record, and wasn't away, is its reader.
+spec fn are_named(before: State, after: State, date: Date, first: Int, last: Int) -> Bool {
+  every line in first..=last {
+    every member: Text {
+      if valid.has_valid_turns(before)
+          and before.readings.row(date) is some(reading)
+          and reading.lines.first <= line <= reading.lines.last
+          and valid.holds(before, member, reading.work_id, line)
+          and before.absences.row((date, member)) is none {
+        after.readers.row((date, line)) == member
+      }
+    }
+  }
+}
+
 // For the lines from `first` to `last`, which have just joined or left the evening's record. There
 // may be none.
 pub fn update(edit db: State, date: Date, first: Int, last: Int) {
   claim identical(db, State { ..old db, readers: db.readers })
   claim are_updated(old db, db, date, first, last)
+  claim are_named(old db, db, date, first, last)
 
   for line in first..=last {
     invariant identical(db, State { ..old db, readers: db.readers })
     invariant are_updated(old db, db, date, first, line - 1)
+    invariant are_named(old db, db, date, first, line - 1)
 
     if db.readings.get(date) is some(reading)
         and reading.lines.has(line)
