@@ -8,6 +8,7 @@ import ../share/span { LineNumber, Span }
 import ./access
 import ./helsinki
 import ./state { Reading, State, Work }
+import ./valid
 import ./who_read
 
 // `last_line` is the last one that was read.
@@ -52,21 +53,44 @@ export mutation undo(_: Staff, edit db: State, date: Date, seen: Seen<Span>) {
 }
 
 fn save(edit db: State, date: Date, work_id: Int, work: Work, lines: Span) {
+  // The rules' proofs need to know which lines are recorded afterwards.
+  claim every line in lines.first..=lines.last { valid.is_recorded(db, work_id, line) }
+  claim every id: Int {
+    every line: Int {
+      is_replaced = valid.recorded(old db, id, date) is some(was) and was.has(line)
+      if valid.is_recorded(old db, id, line) and not is_replaced { valid.is_recorded(db, id, line) }
+    }
+  }
+
   db.readings.put(date, Reading { work_id, lines })
   db.works.put(work_id, Work { ..work, first_unread: lines.last + 1 })
 }
 
 fn check_is_due(db: State, date: Date, today: Date) {
+  claim succeeds == is_due(db, date, today)
+
   _ = access.evening(db, date)
   if db.readings.has(date) {
     fail calls.invalid("{dates.long(date)} has already been recorded.")
   }
 
   if date > today { fail calls.invalid("{dates.long(date)} hasn't come yet.") }
-  if db.evenings.all().before(date).keys().first_where(it => not db.readings.has(it))
+  if db.evenings.all().keys().first_where(it => it < date and not db.readings.has(it))
       is some(missed) {
     fail calls.invalid("First record {dates.long(missed)}, or call it off.")
   }
+}
+
+// It's the first listed evening that has no record, and its day has come.
+spec fn is_due(db: State, date: Date, today: Date) -> Bool {
+  db.evenings.row(date) is not none
+    and db.readings.row(date) is none
+    and date <= today
+    and every earlier: Date {
+      if earlier < date and db.evenings.row(earlier) is not none {
+        db.readings.row(earlier) is not none
+      }
+    }
 }
 
 fn lines_read(work: Work, first: Int, last: LineNumber) -> Span {

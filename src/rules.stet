@@ -2,6 +2,7 @@
 // State after it, and `State.rules` calls them all. The mutations don't call them, but make checks
 // of their own, so that one slip can't get past both.
 import time { Date }
+import ../share/span { Span }
 import ./helsinki
 import ./roles { Role }
 import ./state { Reading, State, Swap, Turn }
@@ -202,6 +203,8 @@ pub fn rightful_reader(before: State, after: State, date: Date, line: Int) -> Te
 }
 
 pub fn records_have_evenings(before: State, after: State) -> Bool {
+  claim if valid.has_valid_evenings(after) { result }
+
   after.readings.all_changes(before.readings, (date, _, _) => is_listed_if_recorded(after, date))
     and after.evenings.all_changes(
       before.evenings,
@@ -222,4 +225,81 @@ pub fn records_add_up(before: State, after: State) -> Bool {
     totals_before: before.works,
     total: work => work.lines_read(),
   )
+}
+
+pub fn evenings_are_recorded_in_order(before: State, after: State) -> Bool {
+  claim if valid.has_valid_evenings(after) { result }
+
+  is_untouched = after.evenings.all_changes(before.evenings, (_, _, _) => false)
+    and after.readings.all_changes(before.readings, (_, _, _) => false)
+  is_untouched or has_no_evening_passed_over(after)
+}
+
+fn has_no_evening_passed_over(db: State) -> Bool {
+  claim result == every date: Date {
+    every earlier: Date {
+      if db.readings.row(date) is not none and earlier < date and db.evenings.row(earlier) is not none {
+        db.readings.row(earlier) is not none
+      }
+    }
+  }
+
+  latest = db.last_recorded() else return true
+  db.evenings.all().keys().all(date => date > latest or db.readings.has(date))
+}
+
+// Totals that add up could still hide a gap and an overlap of the same size.
+pub fn records_follow_on(before: State, after: State) -> Bool {
+  claim if valid.has_valid_records(after) { result }
+
+  is_untouched = after.works.all_changes(before.works, (_, _, _) => false)
+    and after.readings.all_changes(before.readings, (_, _, _) => false)
+  is_untouched or all_follow_on(after)
+}
+
+fn all_follow_on(db: State) -> Bool {
+  claim result == valid.has_valid_records(db)
+
+  db.readings.all().to_list().all(((_, reading)) => db.works.has(reading.work_id))
+    and db.works.all().to_list().all(((id, work)) => {
+      follow_on(db, id, work.division.lines.first, work.first_unread)
+    })
+}
+
+fn follow_on(db: State, work_id: Int, first: Int, first_unread: Int) -> Bool {
+  require first <= first_unread
+  claim result == valid.are_in_sequence(db, work_id, first, first_unread)
+
+  records = db.readings.all().to_list().filter(((_, reading)) => reading.work_id == work_id)
+  spans = records.map(((_, reading)) => reading.lines)
+  prove every i in 0..records.size { every j in 0..i { records[j].0 < records[i].0 } }
+  prove every i in 0..records.size { valid.recorded(db, work_id, records[i].0) == spans[i] }
+  prove every date: Date {
+    if valid.recorded(db, work_id, date) is not none { any i in 0..records.size { records[i].0 == date } }
+  }
+
+  proof valid.listed_in_sequence(db, work_id, first, first_unread, records.map(it => it.0), spans)
+  are_end_to_end(spans, first, first_unread)
+}
+
+fn are_end_to_end(spans: [Span], first: Int, end: Int) -> Bool {
+  require first <= end
+  claim result == valid.are_tiles(spans, first, end)
+
+  var next = first
+  for done, lines in spans {
+    invariant first <= next and valid.are_tiles(spans[..done], first, next)
+    invariant next == if done == 0 { first } else { spans[done - 1].last + 1 }
+
+    if lines.first != next {
+      prove if valid.are_tiles(spans, first, end) { lines.first > next }
+      prove if valid.are_tiles(spans, first, end) { every it in spans { not it.has(next) } }
+      return false
+    }
+
+    next = lines.last + 1
+  }
+
+  prove every it in spans { not it.has(next) }
+  next == end
 }

@@ -112,7 +112,14 @@ pub type State {
 
 pub State is store.Tables
 
-pub fn State.last_recorded(self) -> Date? { @readings.all().reversed().limit(1).keys().first() }
+pub fn State.last_recorded(self) -> Date? {
+  claim if result is some(last) { @readings.row(last) is not none }
+  claim every date: Date {
+    if @readings.row(date) is not none { result is some(last) and date <= last }
+  }
+
+  @readings.all().reversed().limit(1).keys().first()
+}
 
 // Turns don't overlap, so only the last one that begins by this line can have it.
 pub fn State.holder_of(self, work_id: Int, line: Int) -> Text? {
@@ -259,14 +266,21 @@ pub State is saved_state.Stored {
   fn invariants(before: State, after: State, edit checks: saved_state.Checks) {
     turns_fit = rules.turns_fit_passages(before, after)
     checks.guard_rule("a turn is for one whole passage", turns_fit)
-    checks.guard_rule("a recorded evening stays listed", rules.records_have_evenings(before, after))
+    are_listed = rules.records_have_evenings(before, after)
+    checks.guard_rule("a recorded evening stays listed", are_listed)
     checks.guard_rule(
       "the first unread line follows the records",
       rules.records_add_up(before, after),
     )
 
+    follow_on = rules.records_follow_on(before, after)
+    checks.guard_rule("a text's records follow one another", follow_on)
+    are_in_order = rules.evenings_are_recorded_in_order(before, after)
+    checks.guard_rule("evenings are recorded in order", are_in_order)
+
     // So a release only starts on valid rows. The proof needs each guard's answer named here.
-    proved require if valid.is_valid(before) and checks.have_passed() and turns_fit {
+    all_hold = turns_fit and are_listed and follow_on and are_in_order
+    proved require if valid.is_valid(before) and checks.have_passed() and all_hold {
       valid.is_valid(after)
     }
   }

@@ -123,6 +123,40 @@ test "the first unread line follows the records" {
     .contains("follows the records")
 }
 
+// Each of these leaves the totals right.
+test "a text's records follow one another" {
+  (fourth, eleventh) = each(
+    ((1, 5), (5, 8)),   // an overlap
+    ((1, 5), (7, 10)),  // a gap
+    ((2, 6), (7, 10)),  // a late start
+    ((5, 9), (1, 4)),   // the wrong order
+  )
+  expect broken_by_records((1, 4), (5, 9)) == ""
+  expect broken_by_records(fourth, eleventh).contains("follow one another")
+}
+
+// Nine lines have been read on two evenings. Nobody holds a passage, so no line needs a reader.
+fn broken_by_records(fourth: (Int, Int), eleventh: (Int, Int)) -> Text {
+  var before = sample_state()
+  read_through(edit before, 11, 9)
+  for first in [1, 11] { before.turns.remove((1, first)) }
+  broken_from(before, "lea", db => {
+    for (day, (first, last)) in [(4, fourth), (11, eleventh)] {
+      db.readings.put(march(day), Reading { work_id: 1, lines: Span { first, last } })
+    }
+  })
+}
+
+test "evenings are recorded in order" {
+  rule = "recorded in order"
+  expect broken_by("lea", db => db.evenings.put(march(3), Evening { remark: "" })).contains(rule)
+
+  var before = sample_state()
+  before.evenings.put(march(10), Evening { remark: "" })
+  expect broken_from(before, "lea", db => read_through(edit db, 10, 9)) == ""
+  expect broken_from(before, "lea", db => read_through(edit db, 11, 9)).contains(rule)
+}
+
 test "nobody but me changes my notes" {
   hers = Private("ann", Note { text: "Arms and the man" })
   expect broken_by("ann", db => db.notes.put(("ann", 1, 1), hers)) == ""
