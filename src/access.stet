@@ -57,6 +57,11 @@ pub fn work_in_hand(db: State, work_id: Int) -> Work {
 }
 
 pub fn turn(db: State, _member: Member, number: Int) -> (Place, Turn) {
+  claim if succeeds { db.turns.row(result.0) == result.1 and result.1.number == number }
+  claim every place: Place {
+    if db.turns.row(place) is some(it) and it.number == number { succeeds and result.1 == it }
+  }
+
   db.turns.find(it => it.number, number)
     else fail calls.invalid("That passage has changed hands since you saw it.")
 }
@@ -80,6 +85,15 @@ pub fn turns_to_swap(db: State, caller: Member, mine: Int, theirs: Int) -> (Turn
 
 // A swap is only for the two members in it. These are by id, oldest first.
 pub fn swaps_of(db: State, caller: Member) -> Map<Text, Swap> {
+  claim every id: Text {
+    if db.swaps.row(id) is some(swap)
+        and (swap.offered.holder == caller.id or swap.wanted.holder == caller.id) {
+      identical(result.get(id), some(swap))
+    } else {
+      result.get(id) is none
+    }
+  }
+
   db.swaps.all_with_key(it => it.party, caller.id).to_map()
 }
 

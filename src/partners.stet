@@ -43,7 +43,7 @@ fn partner(shared: Circle, mine: Turn, theirs: Turn) -> Partner {
 // The turns for which the server would take an offer of mine.
 fn askable(db: State, member: Member, shared: Circle, mine: Turn) -> List<Turn> {
   if shared.work.progress(mine.lines) is not :unread { return [] }
-  earlier = access.swaps_of(db, member).values()
+  earlier = swaps.earlier_swaps(db, member)
   shared.turns.values().filter(theirs => {
     theirs.holder != mine.holder
       and shared.work.progress(theirs.lines) is :unread

@@ -20,6 +20,16 @@ export mutation record(
   date: Date,
   last_line: LineNumber,
 ) {
+  // The rules would all hold if everything were refused, so this says exactly when it's saved.
+  claim succeeds == (work_id == (old db).current_work
+    and is_due(old db, date, helsinki.date_at(tx.now))
+    and (old db).works.row(work_id) is some(text)
+    and text.first_unread <= last_line <= text.division.lines.last)
+  claim if succeeds {
+    valid.recorded(db, work_id, date)?.last == last_line
+      and db.works.row(work_id)?.first_unread == last_line + 1
+  }
+
   work = access.work_in_hand(db, work_id)
   check_is_due(db, date, helsinki.date_at(tx.now))
   if work.is_finished() {

@@ -1,10 +1,11 @@
 // Exchanging two passages. One member offers, and nothing changes hands until the other accepts.
 import calls
 import server/backend { Tx }
-import ./access
+import ./access { Member }
 import ./account
 import ./notices
-import ./state { Remark, State, Swap, Turn }
+import ./roles { Role }
+import ./state { Place, Remark, State, Swap, Turn }
 
 // Both passages are given by their turns' numbers. Returns the swap's id.
 export mutation offer(
@@ -14,13 +15,31 @@ export mutation offer(
   theirs: Int,
   message: Remark = "",
 ) -> Text {
+  // The rules would all hold if everything were refused, so this says exactly when it's taken.
+  claim every here: Place {
+    every there: Place {
+      if (old db).turns.row(here) is some(offered)
+          and (old db).turns.row(there) is some(wanted)
+          and offered.number == mine
+          and wanted.number == theirs {
+        succeeds == (is_caller(old tx, offered.holder) and may_offer(old db, offered, wanted))
+      }
+    }
+  }
+
+  claim if succeeds {
+    db.swaps.row(result) is some(swap)
+      and swap.offered.number == mine
+      and swap.wanted.number == theirs
+      and swap.status is :open
+  }
+
   member = access.acting_member(tx)
   (offered, wanted) = access.turns_to_swap(db, member, mine, theirs)
   swap = Swap { offered, wanted, message, offered_at: tx.now }
   if obstacle(db, swap) is some(reason) { fail calls.invalid(reason) }
-  if earlier_offer(db, access.swaps_of(db, member).values(), offered, wanted) is some(reason) {
-    fail calls.invalid(reason)
-  }
+  earlier = earlier_swaps(db, member)
+  if earlier_offer(db, earlier, offered, wanted) is some(reason) { fail calls.invalid(reason) }
 
   id = tx.new_id()
   db.swaps.insert(id, swap)
@@ -28,7 +47,40 @@ export mutation offer(
   id
 }
 
+pub spec fn may_offer(db: State, offered: Turn, wanted: Turn) -> Bool {
+  offered.holder != wanted.holder
+    and is_as_offered(db, offered)
+    and is_as_offered(db, wanted)
+    and is_new(db, offered, wanted)
+}
+
+spec fn is_new(db: State, offered: Turn, wanted: Turn) -> Bool {
+  every id: Text {
+    if db.swaps.row(id) is some(other) { not stands_in_the_way(other, offered, wanted) }
+  }
+}
+
+// The same offer is open or was declined, or its reverse is open.
+spec fn stands_in_the_way(other: Swap, offered: Turn, wanted: Turn) -> Bool {
+  (other.offered == offered and other.wanted == wanted and other.status is :open | :declined)
+    or (other.offered == wanted and other.wanted == offered and other.status is :open)
+}
+
 export mutation accept(edit db: State, edit tx: Tx, id: Text) {
+  // An open offer that the right member accepts fails only if a passage isn't as it was.
+  claim if (old db).swaps.row(id) is some(swap) and swap.status is :open {
+    succeeds
+      == (is_caller(old tx, swap.wanted.holder)
+        and is_as_offered(old db, swap.offered)
+        and is_as_offered(old db, swap.wanted))
+  }
+
+  claim if succeeds and (old db).swaps.row(id) is some(swap) and swap.status is :open {
+    db.turns.row(swap.offered.place())?.holder == swap.wanted.holder
+      and db.turns.row(swap.wanted.place())?.holder == swap.offered.holder
+      and db.swaps.row(id)?.status == :accepted
+  }
+
   swap = access.swap_to_answer(db, access.acting_member(tx), id)
   if swap.status is :accepted { return }
   check_is_open(swap)
@@ -41,6 +93,12 @@ export mutation accept(edit db: State, edit tx: Tx, id: Text) {
 }
 
 export mutation decline(edit db: State, edit tx: Tx, id: Text) {
+  claim succeeds
+    == ((old db).swaps.row(id) is some(swap)
+      and swap.status is :open
+      and is_caller(old tx, swap.wanted.holder))
+  claim if succeeds { db.swaps.row(id)?.status == :declined }
+
   swap = access.swap_to_answer(db, access.acting_member(tx), id)
   check_is_open(swap)
   db.swaps.put(id, Swap { ..swap, status: :declined })
@@ -48,9 +106,19 @@ export mutation decline(edit db: State, edit tx: Tx, id: Text) {
 }
 
 export mutation withdraw(edit db: State, edit tx: Tx, id: Text) {
+  claim succeeds
+    == ((old db).swaps.row(id) is some(swap)
+      and swap.status is :open
+      and is_caller(old tx, swap.offered.holder))
+  claim if succeeds { db.swaps.row(id)?.status == :withdrawn }
+
   swap = access.swap_to_withdraw(db, access.acting_member(tx), id)
   check_is_open(swap)
   db.swaps.put(id, Swap { ..swap, status: :withdrawn })
+}
+
+spec fn is_caller(tx: Tx, member_id: Str) -> Bool {
+  tx.role >= Role.member.rank() and tx.user_id == member_id
 }
 
 fn hand_over(edit db: State, turn: Turn, holder: Str, swap_id: Str) {
@@ -93,8 +161,30 @@ fn obstacle_for(db: State, turn: Turn) -> Text? {
   }
 }
 
+pub fn earlier_swaps(db: State, member: Member) -> List<Swap> {
+  claim are_swaps_of(result, db, member.id)
+
+  access.swaps_of(db, member).values()
+}
+
+pub spec fn are_swaps_of(found: [Swap], db: State, member_id: Str) -> Bool {
+  (every swap in found {
+    any id: Text { identical(db.swaps.row(id), some(swap)) }
+  })
+    and every id: Text {
+      if db.swaps.row(id) is some(swap)
+          and (swap.offered.holder == member_id or swap.wanted.holder == member_id) {
+        any it in found { identical(it, swap) }
+      }
+    }
+}
+
 // Returns why this offer would only repeat one of the asker's `earlier` ones, or none if it's new.
 pub fn earlier_offer(db: State, earlier: [Swap], offered: Turn, wanted: Turn) -> Text? {
+  claim if are_swaps_of(earlier, db, offered.holder) {
+    (result is none) == is_new(db, offered, wanted)
+  }
+
   name = account.name_of(db, wanted.holder)
   for other in earlier {
     is_same = other.offered == offered and other.wanted == wanted

@@ -4,10 +4,19 @@ import server/backend { Tx }
 import ../share/span { Span }
 import ./access
 import ./account
+import ./roles { Role }
 import ./state { Place, State, Turn, Work }
 
 // It takes both ends of the passage, so that nobody gets more or fewer lines than they were shown.
 export mutation reserve(edit db: State, edit tx: Tx, work_id: Int, lines: Span) {
+  // The rules would all hold if everything were refused, so this says exactly when it's granted.
+  claim succeeds == may_reserve(old db, old tx, work_id, lines)
+  claim if succeeds {
+    db.turns.row((work_id, lines.first)) is some(turn) and turn.holder == tx.user_id
+  }
+
+  claim db.turns.differs_only_at((old db).turns, (work_id, lines.first))
+
   member = access.acting_member(tx)
   work = access.work_in_hand(db, work_id)
   if not work.division.has_passage(lines) {
@@ -25,11 +34,36 @@ export mutation reserve(edit db: State, edit tx: Tx, work_id: Int, lines: Span) 
   db.turns.insert(turn.place(), turn)
 }
 
+// A member asks for a passage of the text in hand that has lines left, and is nobody else's.
+spec fn may_reserve(db: State, tx: Tx, work_id: Int, lines: Span) -> Bool {
+  holder = db.turns.row((work_id, lines.first))?.holder
+  tx.role >= Role.member.rank()
+    and work_id == db.current_work
+    and db.works.row(work_id) is some(work)
+    and work.division.is_passage(lines)
+    and work.first_unread <= lines.last
+    and (holder is none or holder == tx.user_id)
+}
+
 // A leader can do this for anyone.
 export mutation give_back(edit db: State, edit tx: Tx, number: Int) {
+  claim every place: Place {
+    if (old db).turns.row(place) is some(turn) and turn.number == number {
+      succeeds == may_give_back(old db, old tx, turn) and (fails or db.turns.row(place) is none)
+    }
+  }
+
   (place, turn) = access.turn_to_give_back(db, access.acting_member(tx), number)
   check_not_read(access.work_in_hand(db, turn.work_id), turn.lines)
   db.turns.remove(place)
+}
+
+spec fn may_give_back(db: State, tx: Tx, turn: Turn) -> Bool {
+  tx.role >= Role.member.rank()
+    and (turn.holder == tx.user_id or tx.role >= Role.leader.rank())
+    and turn.work_id == db.current_work
+    and db.works.row(turn.work_id) is some(work)
+    and work.first_unread <= turn.lines.last
 }
 
 fn check_not_read(work: Work, lines: Span) {
@@ -40,6 +74,12 @@ fn check_not_read(work: Work, lines: Span) {
 pub fn free_all(edit db: State, holder: Str) {
   claim identical(db, State { ..old db, turns: db.turns })
   claim only_unread_are_freed(old db, db)
+  claim every place: Place {
+    if (old db).turns.row(place) is some(turn) and (old db).works.row(turn.work_id) is some(work) {
+      (db.turns.row(place) is none)
+        == (turn.holder == holder and work.first_unread <= turn.lines.last)
+    }
+  }
 
   for place in db.turns.all().keys() {
     turn = db.turns.get(place) else continue
