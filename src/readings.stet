@@ -21,10 +21,11 @@ export mutation record(
   last_line: LineNumber,
 ) {
   // The rules would all hold if everything were refused, so this says exactly when it's saved.
-  claim succeeds == (work_id == (old db).current_work
-    and is_due(old db, date, helsinki.date_at(tx.now))
-    and (old db).works.row(work_id) is some(text)
-    and text.first_unread <= last_line <= text.division.lines.last)
+  claim succeeds
+    == (work_id == (old db).current_work
+      and is_due(old db, date, helsinki.date_at(tx.now))
+      and (old db).works.row(work_id) is some(text)
+      and text.first_unread <= last_line <= text.division.lines.last)
   claim if succeeds {
     valid.recorded(db, work_id, date)?.last == last_line
       and db.works.row(work_id)?.first_unread == last_line + 1
@@ -63,17 +64,37 @@ export mutation undo(_: Staff, edit db: State, date: Date, seen: Seen<Span>) {
 }
 
 fn save(edit db: State, date: Date, work_id: Int, work: Work, lines: Span) {
-  // The rules' proofs need to know which lines are recorded afterwards.
-  claim every line in lines.first..=lines.last { valid.is_recorded(db, work_id, line) }
-  claim every id: Int {
+  // The rules' proofs need to know this much.
+  claim if valid.has_valid_records(old db) and is_next(old db, date, work_id, work, lines) {
+    valid.has_valid_records(db)
+  }
+
+  db.readings.put(date, Reading { work_id, lines })
+  db.works.put(work_id, Work { ..work, first_unread: lines.last + 1 })
+
+  prove every line in lines.first..=lines.last { valid.is_recorded(db, work_id, line) }
+  prove every id: Int {
     every line: Int {
       is_replaced = valid.recorded(old db, id, date) is some(was) and was.has(line)
       if valid.is_recorded(old db, id, line) and not is_replaced { valid.is_recorded(db, id, line) }
     }
   }
 
-  db.readings.put(date, Reading { work_id, lines })
-  db.works.put(work_id, Work { ..work, first_unread: lines.last + 1 })
+  prove if valid.has_valid_records(old db) and is_next(old db, date, work_id, work, lines) {
+    valid.are_in_sequence(db, work_id, work.division.lines.first, lines.last + 1)
+  }
+}
+
+// No later evening is recorded, and the lines begin where this one began or has to begin.
+spec fn is_next(db: State, date: Date, work_id: Int, work: Work, lines: Span) -> Bool {
+  identical(db.works.row(work_id), some(work))
+    and (every later: Date {
+      if later > date { db.readings.row(later) is none }
+    })
+    and match db.readings.row(date) {
+      none => lines.first == work.first_unread
+      some(was) => was.work_id == work_id and lines.first == was.lines.first
+    }
 }
 
 fn check_is_due(db: State, date: Date, today: Date) {

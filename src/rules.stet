@@ -77,12 +77,25 @@ fn is_carried_out(before: State, after: State, swap: Swap) -> Bool {
 
 // Until now the passage had neither changed hands nor been read, and now it's `holder`'s.
 fn is_handed_over(before: State, after: State, turn: Turn, holder: Str) -> Bool {
-  before.turns.get(turn.place()) == turn
-    and before.works.get(turn.work_id) is some(work)
-    and work.first_unread <= turn.lines.first
+  is_held_and_unread(before, turn)
     and after.turns.get(turn.place()) is some(handed)
     and handed.holder == holder
     and handed.lines == turn.lines
+}
+
+fn is_held_and_unread(db: State, turn: Turn) -> Bool {
+  db.turns.get(turn.place()) == turn
+    and db.works.get(turn.work_id) is some(work)
+    and work.first_unread <= turn.lines.first
+}
+
+// Otherwise an offer could name a turn that someone only gets later, and be accepted then.
+pub fn offers_are_of_present_turns(before: State, after: State) -> Bool {
+  after.swaps.all_changes(before.swaps, (_, old_swap, new_swap) => {
+    swap = new_swap else return true
+    old_swap is not none
+      or (is_held_and_unread(before, swap.offered) and is_held_and_unread(before, swap.wanted))
+  })
 }
 
 // An offer's terms never change, and it's answered once.
@@ -115,6 +128,14 @@ pub fn turn_numbers_are_new(before: State, after: State) -> Bool {
       turn = new_turn else return true
       before.last_turn < turn.number <= after.last_turn
     })
+}
+
+// The rule above only makes a number new if no saved turn is ahead of the count.
+pub fn turns_are_counted(before: State, after: State) -> Bool {
+  claim if valid.has_counted_turns(after) and before.last_turn <= after.last_turn { result }
+
+  before.last_turn <= after.last_turn
+    and after.turns.all_new_values(before.turns, turn => turn.number, it => it <= after.last_turn)
 }
 
 // This could be broken by saving a turn, or by dividing its text again.

@@ -205,6 +205,12 @@ pub State is saved_state.Stored {
     )
     proved require kept_swaps
 
+    kept_offers = tx.keeps_rule(
+      "an offer is of two unread passages, as they're held then",
+      rules.offers_are_of_present_turns(before, after),
+    )
+    proved require kept_offers
+
     kept_numbers = tx.keeps_rule(
       "a passage that changes hands gets a new number",
       rules.turn_numbers_are_new(before, after),
@@ -266,6 +272,8 @@ pub State is saved_state.Stored {
   fn invariants(before: State, after: State, edit checks: saved_state.Checks) {
     turns_fit = rules.turns_fit_passages(before, after)
     checks.guard_rule("a turn is for one whole passage", turns_fit)
+    are_counted = rules.turns_are_counted(before, after)
+    checks.guard_rule("no turn's number is ahead of the count", are_counted)
     are_listed = rules.records_have_evenings(before, after)
     checks.guard_rule("a recorded evening stays listed", are_listed)
     checks.guard_rule(
@@ -279,7 +287,7 @@ pub State is saved_state.Stored {
     checks.guard_rule("evenings are recorded in order", are_in_order)
 
     // So a release only starts on valid rows. The proof needs each guard's answer named here.
-    all_hold = turns_fit and are_listed and follow_on and are_in_order
+    all_hold = turns_fit and are_counted and are_listed and follow_on and are_in_order
     proved require if valid.is_valid(before) and checks.have_passed() and all_hold {
       valid.is_valid(after)
     }

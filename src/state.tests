@@ -82,6 +82,14 @@ test "a passage that changes hands gets a new number" {
   }).contains("a new number")
 }
 
+// No change can do this, so it's tried as a release's start would meet it.
+test "no turn's number is ahead of the count" {
+  var stored = sample_state()
+  expect rules.turns_are_counted(State {}, stored)
+  stored.last_turn -= 1
+  expect not rules.turns_are_counted(State {}, stored)
+}
+
 test "a turn is for one whole passage" {
   expect broken_by("bo", db => give(edit db, "bo", each(12, 21))).contains("one whole passage")
   expect broken_by("lea", db => _ = db.works.update(1, work => work.division.breaks.add(13)))
@@ -299,4 +307,16 @@ test "a swap is offered by one holder and answered by the other" {
   expect broken_from(before, "bo", db => set_status(edit db, :declined)).contains(rule)
   other_terms = Swap { ..swap, wanted: before.turns.get((1, 1)) else never }
   expect broken_from(before, "bo", db => db.swaps.put("offer", other_terms)).contains(rule)
+}
+
+test "an offer is of two unread passages, as they're held then" {
+  var before = with_offer()
+  var swap = before.swaps.get("offer") else never
+  match each("read", "not yet hers", "not yet his") {
+    "read" => read_through(edit before, 11, 11)
+    "not yet hers" => swap.wanted.number = 9
+    else => swap.offered.number = 9
+  }
+
+  expect broken_from(before, "bo", db => db.swaps.put("again", swap)).contains("two unread")
 }

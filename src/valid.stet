@@ -5,7 +5,7 @@ import ../share/span { Span }
 import ./state { Place, State }
 
 pub spec fn is_valid(db: State) -> Bool {
-  has_valid_turns(db) and has_valid_evenings(db) and has_valid_records(db)
+  has_valid_turns(db) and has_counted_turns(db) and has_valid_evenings(db) and has_valid_records(db)
 }
 
 pub proof fn new_state_is_valid() { claim is_valid(State {}) }
@@ -19,6 +19,10 @@ pub spec fn has_valid_turns(db: State) -> Bool {
         and work.division.is_passage(turn.lines)
     }
   }
+}
+
+pub spec fn has_counted_turns(db: State) -> Bool {
+  every place: Place { if db.turns.row(place) is some(turn) { turn.number <= db.last_turn } }
 }
 
 pub spec fn holds(db: State, holder: Str, work_id: Int, line: Int) -> Bool {
