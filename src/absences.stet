@@ -9,9 +9,10 @@ import ./roles { Role }
 import ./state { Absence, State }
 
 export mutation set_away(edit db: State, edit tx: Tx, date: Date, is_away: Bool) {
-  claim succeeds == (tx.role >= Role.member.rank()
-    and db.evenings.row(date) is not none
-    and date >= helsinki.date_at(tx.now))
+  claim succeeds
+    == (tx.role >= Role.member.rank()
+      and db.evenings.row(date) is not none
+      and date >= helsinki.date_at(tx.now))
   claim if succeeds { (db.absences.row((date, tx.user_id)) is not none) == is_away }
   claim db.absences.differs_only_at((old db).absences, (date, tx.user_id))
 

@@ -57,7 +57,10 @@ pub fn work_in_hand(db: State, work_id: Int) -> Work {
 }
 
 pub fn turn(db: State, _member: Member, number: Int) -> (Place, Turn) {
-  claim if succeeds { db.turns.row(result.0) == result.1 and result.1.number == number }
+  claim if succeeds {
+    db.turns.row(result.0) == result.1 and result.1.number == number
+  }
+
   claim every place: Place {
     if db.turns.row(place) is some(it) and it.number == number { succeeds and result.1 == it }
   }

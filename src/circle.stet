@@ -29,18 +29,36 @@ pub fn load(db: State, now: Moment) -> Circle? {
     work_id,
     work,
     latin: db.latin.all().under(work_id).values(),
-    turns: Map.of(turns, turn => (turn.lines.first, turn)),
+    turns: by_first_line(db, work_id),
     names: Map.of(turns, turn => (turn.holder, account.name_of(db, turn.holder))),
     calendar: evenings,
     outlook: Outlook(work_id, work, evenings),
   }
 }
 
-// Its forecast is for the text in hand, by the saved records, evenings and absences.
+fn by_first_line(db: State, work_id: Int) -> Map<Int, Turn> {
+  claim every first: Int { result.get(first) == db.turns.row((work_id, first)) }
+
+  rows = db.turns.all().under(work_id).to_list()
+  prove every (place, turn) in rows {
+    place.0 == work_id and db.turns.row((work_id, place.1)) == turn
+  }
+
+  prove every first: Int {
+    if db.turns.row((work_id, first)) is not none {
+      any row in rows { row.0.1 == first }
+    }
+  }
+
+  Map.of(rows, ((place, turn)) => (place.1, turn))
+}
+
+// It has the turns of the text in hand, and a forecast from the saved records and evenings.
 pub spec fn Circle.is_from(self, db: State, now: Moment) -> Bool {
   @work_id == db.current_work
     and db.works.row(@work_id) is some(work)
     and identical(@work, work)
+    and (every first: Int { @turns.get(first) == db.turns.row((@work_id, first)) })
     and @calendar.is_from(db, now)
     and @outlook.is_for(@work_id, @work, @calendar)
 }
@@ -119,7 +137,12 @@ pub fn Circle.latin_of(self, lines: Span) -> List<Line> {
 
 pub fn Circle.line(self, number: Int) -> Text { @latin[number - @work.division.lines.first] }
 
+pub spec fn Circle.has_turn(self, turn: Turn) -> Bool { @turns.values().has(turn) }
+
 pub fn Circle.turns_to_come(self, user_id: Str) -> List<Turn> {
+  claim result == @turns.values()
+    .filter(turn => turn.holder == user_id and turn.lines.last >= @work.first_unread)
+
   @turns.values().filter(turn => turn.holder == user_id and @work.progress(turn.lines) is not :read)
 }
 
@@ -194,6 +217,9 @@ fn Circle.sooner_date(self, lines: Span, likely: Date?) -> Date? {
 }
 
 pub fn Circle.passages(self, viewer_id: Str) -> List<Passage> {
+  claim result.map(passage => passage.lines) == @work.division.passages()
+  claim every passage in result { @shows(passage, viewer_id) }
+
   @work.division.passages().map(lines => @passage(lines, viewer_id))
 }
 

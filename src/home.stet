@@ -7,6 +7,7 @@ import ./circle { Circle, Passage }
 import ./offers { Offers }
 import ./partners { Partner }
 import ./programme { Agenda, Due, PaceReport }
+import ./roles { Role }
 import ./state { State }
 
 pub data MyTurn { key number: Int, passage: Passage, suggestion: Partner? }
@@ -26,6 +27,13 @@ pub data Overview {
 
 // This is none until a leader has added a text.
 export query overview(user: User, now: Now, db: State) -> Overview? {
+  claim succeeds == (user.role >= Role.member.rank())
+  claim if succeeds and circle.load(db, now) is some(it) {
+    result is some(shown)
+      and are_mine(shown.mine, db, it, user.id)
+      and every passage in shown.passages { it.shows(passage, user.id) }
+  }
+
   member = access.member(user)
   shared = try access.shared_circle(db, member, now)
   today = shared.calendar.today
@@ -44,7 +52,22 @@ export query overview(user: User, now: Now, db: State) -> Overview? {
   }
 }
 
+// Each of my turns that has lines left is there, with its forecast, its warnings and its
+// suggestion.
+spec fn are_mine(shown: [MyTurn], db: State, shared: Circle, user_id: Str) -> Bool {
+  to_come = shared.turns.values()
+    .filter(turn => turn.holder == user_id and turn.lines.last >= shared.work.first_unread)
+  shown.size == to_come.size and every i in 0..shown.size {
+    shown[i].number == to_come[i].number
+      and shown[i].passage.lines == to_come[i].lines
+      and shared.shows(shown[i].passage, user_id)
+      and partners.is_right(shown[i].suggestion, db, shared, to_come[i])
+  }
+}
+
 fn my_turns(db: State, member: Member, shared: Circle) -> List<MyTurn> {
+  claim are_mine(result, db, shared, member.id)
+
   shared.turns_to_come(member.id).map(turn => MyTurn {
     number: turn.number,
     passage: shared.passage(turn.lines, member.id),

@@ -1,4 +1,5 @@
 // Whom a member could swap with, and whom to suggest.
+import time { Date }
 import server/backend { Now, User }
 import ../share/span { Span }
 import ./access { Member }
@@ -6,6 +7,7 @@ import ./circle { Circle, Passage }
 import ./forecast
 import ./state { State, Turn }
 import ./swaps
+import ./valid
 
 pub data Partner {
   key turn: Int,
@@ -26,11 +28,46 @@ export query for_turn(user: User, now: Now, db: State, number: Int) -> List<Part
 
 // This is none if my turn needs no swap, or if there's none that would suit us both.
 pub fn suggestion(db: State, member: Member, shared: Circle, mine: Turn) -> Partner? {
+  claim if member.id == mine.holder { is_right(result, db, shared, mine) }
+
   if shared.clashes(mine.lines, mine.holder).is_empty() { return none }
   best(shared, mine, askable(db, member, shared, mine)).map(theirs => partner(shared, mine, theirs))
 }
 
+// I get a suggestion just when I have a warning and some swap would do. It's one of those, and it
+// shows the other passage's own forecast.
+pub spec fn is_right(suggested: Partner?, db: State, shared: Circle, mine: Turn) -> Bool {
+  is_needed = any date: Date { shared.is_clash(mine.lines, mine.holder, date) }
+  match suggested {
+    none => not is_needed
+      or every theirs in shared.turns.values() { not would_do(db, shared, mine, theirs) }
+    some(it) => is_needed and any theirs in shared.turns.values() {
+      would_do(db, shared, mine, theirs) and is_about(it, shared, mine, theirs)
+    }
+  }
+}
+
+spec fn would_do(db: State, shared: Circle, mine: Turn, theirs: Turn) -> Bool {
+  may_ask(db, shared, mine, theirs)
+    and will_attend(shared, mine.holder, theirs.lines)
+    and will_attend(shared, theirs.holder, mine.lines)
+}
+
+spec fn may_ask(db: State, shared: Circle, mine: Turn, theirs: Turn) -> Bool {
+  theirs.holder != mine.holder
+    and shared.work.first_unread <= min(mine.lines.first, theirs.lines.first)
+    and swaps.is_new(db, mine, theirs)
+}
+
+spec fn is_about(it: Partner, shared: Circle, mine: Turn, theirs: Turn) -> Bool {
+  it.turn == theirs.number
+    and it.passage.lines == theirs.lines
+    and shared.shows(it.passage, mine.holder)
+}
+
 fn partner(shared: Circle, mine: Turn, theirs: Turn) -> Partner {
+  claim is_about(result, shared, mine, theirs)
+
   Partner {
     turn: theirs.number,
     name: shared.name_of(theirs.holder),
@@ -42,6 +79,12 @@ fn partner(shared: Circle, mine: Turn, theirs: Turn) -> Partner {
 
 // The turns for which the server would take an offer of mine.
 fn askable(db: State, member: Member, shared: Circle, mine: Turn) -> List<Turn> {
+  claim if member.id == mine.holder {
+    every theirs: Turn {
+      result.has(theirs) == (shared.has_turn(theirs) and may_ask(db, shared, mine, theirs))
+    }
+  }
+
   if shared.work.progress(mine.lines) is not :unread { return [] }
   earlier = swaps.earlier_swaps(db, member)
   shared.turns.values().filter(theirs => {
@@ -97,5 +140,24 @@ spec fn will_attend(shared: Circle, user_id: Str, lines: Span) -> Bool {
         meeting.date != stint.date or not meeting.away.has(user_id)
       }
     }
+  }
+}
+
+// Going by the saved rows, the server would take an offer of a suggested swap, and neither member
+// has ticked an evening on which their new lines are forecast.
+pub proof fn suggestion_does_no_harm(
+  db: State,
+  now: Moment,
+  shared: Circle,
+  mine: Turn,
+  theirs: Turn,
+) {
+  require valid.is_valid(db), shared.is_from(db, now)
+  require shared.has_turn(mine), shared.has_turn(theirs), would_do(db, shared, mine, theirs)
+  claim swaps.may_offer(db, mine, theirs)
+  claim every stint in shared.outlook.likely {
+    (not stint.lines.overlaps(theirs.lines) or db.absences.row((stint.date, mine.holder)) is none)
+      and (not stint.lines.overlaps(mine.lines)
+        or db.absences.row((stint.date, theirs.holder)) is none)
   }
 }

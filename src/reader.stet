@@ -25,6 +25,13 @@ export query whole_text(user: User, now: Now, db: State) -> WholeText? {
 }
 
 pub fn text_for(db: State, member: Member, now: Moment) -> WholeText? {
+  claim if circle.load(db, now) is some(it) {
+    result is some(text)
+      and text.forecast == it.outlook.likely
+      and text.passages.map(full => full.passage.lines) == it.work.division.passages()
+      and every full in text.passages { it.shows(full.passage, member.id) }
+  }
+
   shared = try access.shared_circle(db, member, now)
   WholeText {
     work_id: shared.work_id,

@@ -211,10 +211,11 @@ pub fn rightful_reader(before: State, after: State, date: Date, line: Int) -> Te
   // The rules and the code both rest on `holder_of`, so this says who it is without that.
   claim if valid.has_valid_turns(before) {
     every member: Text {
-      (result == member) == (after.readings.row(date) is some(record)
-        and record.lines.first <= line <= record.lines.last
-        and valid.holds(before, member, record.work_id, line)
-        and before.absences.row((date, member)) is none)
+      (result == member)
+        == (after.readings.row(date) is some(record)
+          and record.lines.first <= line <= record.lines.last
+          and valid.holds(before, member, record.work_id, line)
+          and before.absences.row((date, member)) is none)
     }
   }
 
@@ -259,7 +260,9 @@ pub fn evenings_are_recorded_in_order(before: State, after: State) -> Bool {
 fn has_no_evening_passed_over(db: State) -> Bool {
   claim result == every date: Date {
     every earlier: Date {
-      if db.readings.row(date) is not none and earlier < date and db.evenings.row(earlier) is not none {
+      if db.readings.row(date) is not none
+          and earlier < date
+          and db.evenings.row(earlier) is not none {
         db.readings.row(earlier) is not none
       }
     }
@@ -293,10 +296,15 @@ fn follow_on(db: State, work_id: Int, first: Int, first_unread: Int) -> Bool {
 
   records = db.readings.all().to_list().filter(((_, reading)) => reading.work_id == work_id)
   spans = records.map(((_, reading)) => reading.lines)
-  prove every i in 0..records.size { every j in 0..i { records[j].0 < records[i].0 } }
+  prove every i in 0..records.size {
+    every j in 0..i { records[j].0 < records[i].0 }
+  }
+
   prove every i in 0..records.size { valid.recorded(db, work_id, records[i].0) == spans[i] }
   prove every date: Date {
-    if valid.recorded(db, work_id, date) is not none { any i in 0..records.size { records[i].0 == date } }
+    if valid.recorded(db, work_id, date) is not none {
+      any i in 0..records.size { records[i].0 == date }
+    }
   }
 
   proof valid.listed_in_sequence(db, work_id, first, first_unread, records.map(it => it.0), spans)
@@ -314,7 +322,10 @@ fn are_end_to_end(spans: [Span], first: Int, end: Int) -> Bool {
 
     if lines.first != next {
       prove if valid.are_tiles(spans, first, end) { lines.first > next }
-      prove if valid.are_tiles(spans, first, end) { every it in spans { not it.has(next) } }
+      prove if valid.are_tiles(spans, first, end) {
+        every it in spans { not it.has(next) }
+      }
+
       return false
     }
 

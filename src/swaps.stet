@@ -54,7 +54,7 @@ pub spec fn may_offer(db: State, offered: Turn, wanted: Turn) -> Bool {
     and is_new(db, offered, wanted)
 }
 
-spec fn is_new(db: State, offered: Turn, wanted: Turn) -> Bool {
+pub spec fn is_new(db: State, offered: Turn, wanted: Turn) -> Bool {
   every id: Text {
     if db.swaps.row(id) is some(other) { not stands_in_the_way(other, offered, wanted) }
   }

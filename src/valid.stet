@@ -22,7 +22,9 @@ pub spec fn has_valid_turns(db: State) -> Bool {
 }
 
 pub spec fn has_counted_turns(db: State) -> Bool {
-  every place: Place { if db.turns.row(place) is some(turn) { turn.number <= db.last_turn } }
+  every place: Place {
+    if db.turns.row(place) is some(turn) { turn.number <= db.last_turn }
+  }
 }
 
 pub spec fn holds(db: State, holder: Str, work_id: Int, line: Int) -> Bool {
@@ -83,7 +85,9 @@ pub spec fn are_in_sequence(db: State, work_id: Int, first: Int, first_unread: I
 }
 
 pub spec fn is_recorded(db: State, work_id: Int, line: Int) -> Bool {
-  any date: Date { recorded(db, work_id, date) is some(lines) and lines.first <= line <= lines.last }
+  any date: Date {
+    recorded(db, work_id, date) is some(lines) and lines.first <= line <= lines.last
+  }
 }
 
 pub spec fn recorded(db: State, work_id: Int, date: Date) -> Span? {
@@ -94,8 +98,12 @@ pub spec fn recorded(db: State, work_id: Int, date: Date) -> Span? {
 // The same, of a list.
 pub spec fn are_tiles(spans: [Span], first: Int, end: Int) -> Bool {
   (every lines in spans { first <= lines.first and lines.last < end })
-    and (every i in 0..spans.size { every j in 0..i { spans[j].last < spans[i].first } })
-    and every line in first..end { any lines in spans { lines.first <= line <= lines.last } }
+    and (every i in 0..spans.size {
+      every j in 0..i { spans[j].last < spans[i].first }
+    })
+    and every line in first..end {
+      any lines in spans { lines.first <= line <= lines.last }
+    }
 }
 
 pub proof fn listed_in_sequence(
@@ -107,9 +115,15 @@ pub proof fn listed_in_sequence(
   spans: [Span],
 ) {
   require dates.size == spans.size
-  require every i in 0..dates.size { every j in 0..i { dates[j] < dates[i] } }
+  require every i in 0..dates.size {
+    every j in 0..i { dates[j] < dates[i] }
+  }
+
   require every i in 0..dates.size { recorded(db, work_id, dates[i]) == spans[i] }
-  require every date: Date { if recorded(db, work_id, date) is not none { dates.has(date) } }
+  require every date: Date {
+    if recorded(db, work_id, date) is not none { dates.has(date) }
+  }
+
   claim if are_tiles(spans, first, end) { are_in_sequence(db, work_id, first, end) }
   claim if are_in_sequence(db, work_id, first, end) { are_tiles(spans, first, end) }
 }
