@@ -72,3 +72,6 @@ pub fn passage_at(member: TestClient, first: Int) -> Passage {
 pub fn holder_at(member: TestClient, first: Int) -> Text {
   passage_at(member, first).holder?.name else ""
 }
+
+// How many milliseconds one caller in a race gives the others.
+pub type HeadStart = Int where 0 <= it <= 3

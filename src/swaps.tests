@@ -1,6 +1,8 @@
 import tasks
-import server/scenarios { TestClient, kill, move_clock, start }
-import ./fixtures { Cast, circle_with_evenings, five_from, holder_at, march, record, reserve }
+import server/scenarios { TestClient, kill, move_clock, start, wait }
+import ./fixtures {
+  Cast, HeadStart, circle_with_evenings, five_from, holder_at, march, record, reserve,
+}
 import ./main { play }
 import ./people { id_of }
 import ./readings
@@ -114,18 +116,24 @@ test "a swap fails if the member who offered it has left" with scenarios {
   })
 }
 
-test "if two accept offers of one passage at once, just one of them gets it" with scenarios {
+test "if two accept offers of one passage at once, just one of them gets it" (
+  head_starts: [HeadStart; 2],
+) with scenarios {
+  set_time_limit(5m)
   play(() => {
     Offered { cast: Cast { ann, bo, cy, .. }, id, anns, .. } = ann_asks_bo()
     second = ann.send(Server.swaps.offer(anns, reserve(cy, 31), ""))
     answers = [(bo, id), (cy, second)]
-    simulate(only: [], () => {
-      replies = tasks.map_index(2, i => answers[i].0.post_call(Server.swaps.accept(answers[i].1)))
-      expect replies.count(reply => reply.status() == 200) == 1
+    replies = simulate(only: [], () => {
+      tasks.map_index(2, i => {
+        wait(1ms * head_starts[i])
+        answers[i].0.post_call(Server.swaps.accept(answers[i].1))
+      })
     })
 
-    outcome = holders(ann) + [holder_at(ann, 31)]
-    expect outcome == ["Ann", "Bo", "Cy"] or outcome == ["Bo", "Cy", "Ann"]
+    (statuses, outcome) = (replies.map(it => it.status()), holders(ann) + [holder_at(ann, 31)])
+    expect (statuses == [200, 400] and outcome == ["Ann", "Bo", "Cy"])
+      or (statuses == [400, 200] and outcome == ["Bo", "Cy", "Ann"])
   })
 }
 

@@ -1,7 +1,7 @@
 import tasks
 import test_tabs { css }
-import server/scenarios { becomes_true, kill, start }
-import ./fixtures { Cast, circle_with_text, five_from, holder_at, reserve }
+import server/scenarios { becomes_true, kill, start, wait }
+import ./fixtures { Cast, HeadStart, circle_with_text, five_from, holder_at, reserve }
 import ./main { play }
 import ./people { id_of }
 import ./texts
@@ -34,13 +34,20 @@ test "of two who both see a passage as free, the slower is told who has it"
   })
 }
 
-test "four race for one passage, and one gets it" with scenarios {
+test "four race for one passage, and one gets it" (head_starts: [HeadStart; 4]) with scenarios {
+  set_time_limit(5m)
   play(() => {
     Cast { leader, ann, bo, cy } = circle_with_text()
-    members = [leader, ann, bo, cy]
+    (members, names) = ([leader, ann, bo, cy], ["Leader", "Ann", "Bo", "Cy"])
     simulate(only: [], () => {
-      replies = tasks.map_index(4, i => members[i].post_call(Server.turns.reserve(1, five_from(1))))
-      expect replies.count(reply => reply.status() == 200) == 1
+      replies = tasks.map_index(4, i => {
+        wait(1ms * head_starts[i])
+        members[i].post_call(Server.turns.reserve(1, five_from(1)))
+      })
+
+      expect replies.map(reply => reply.status()).sorted() == [200, 400, 400, 400]
+      winner = replies.find_where(reply => reply.status() == 200) else never
+      expect holder_at(members[0], 1) == names[winner]
     })
   })
 }

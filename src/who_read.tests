@@ -1,14 +1,14 @@
 import calls { Edit, Seen }
 import tasks
 import test_tabs { css }
-import server/scenarios { Reply, TestClient, kill, move_clock, start }
+import server/scenarios { Reply, TestClient, kill, move_clock, start, wait }
 import ../share/span { Span }
 import ./absences
 import ./account { signed_in }
 import ./circle { Passage }
 import ./fixtures {
-  Cast, add_aeneid, away, five_from, circle_with_evenings, holder_at, march, record, reserve,
-  turn_at,
+  Cast, HeadStart, add_aeneid, away, five_from, circle_with_evenings, holder_at, march, record,
+  reserve, turn_at,
 }
 import ./main { play }
 import ./people { id_of, invited }
@@ -159,16 +159,27 @@ test "a correction goes by its own text's holders, even if that has been set asi
   })
 }
 
-test "a passage that changes hands while it's being recorded gets its holder of that moment"
-    with scenarios {
+test "a passage that changes hands while it's being recorded gets its holder of that moment" (
+  head_starts: [HeadStart; 3],
+) with scenarios {
+  set_time_limit(5m)
   play(() => {
     Cast { leader, ann, cy, .. } = first_evening()
     anns = reserve(ann, 6)
     simulate(only: [], () => {
       tasks.all(
-        () => record(leader, 4, 8),
-        () => ann.send(Server.turns.give_back(anns)),
-        () => _ = is_done(leader.post_call(Server.turns.reserve(1, five_from(6)))),
+        () => {
+          wait(1ms * head_starts[0])
+          record(leader, 4, 8)
+        },
+        () => {
+          wait(1ms * head_starts[1])
+          ann.send(Server.turns.give_back(anns))
+        },
+        () => {
+          wait(1ms * head_starts[2])
+          _ = is_done(leader.post_call(Server.turns.reserve(1, five_from(6))))
+        },
       )
 
       // The record came before, between or after the other two.
