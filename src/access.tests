@@ -85,14 +85,18 @@ fn set_up_users(name: Str) -> Customer {
   leader.send(Server.people.set_disabled(leaver_id, true))
   partner = invited("partner-{name}").0
   first = if name == access_test.names[0] { 11 } else { 31 }
-  set_up_swaps(member, partner, first)
   member.send(Server.absences.set_away(march(8), true))
   _ = member.send(Server.notes.save(1, first, calls.Edit.of("", "What {name} makes of it")))
+
+  // A new text sets the first aside, and the calls below only work once that's taken up again.
+  leader.send(Server.texts.add(NewText { title: "Carmen 85", latin: "Odi et amo" }))
+  leader.send(Server.texts.take_up(1))
   pace = leader.send(Server.programme.all()).pace?.pace else panic("there's a text")
   _ = leader.send(Server.texts.set_expected_pace(1, calls.Edit.of(pace, pace + 1)))
   for is_break in [true, false] { leader.send(Server.texts.set_break(1, first + 12, is_break)) }
   leader.send(Server.people.invite("unsure-{name}", "unsure-{name}@example.com"))
   leader.send(Server.people.withdraw(id_of(leader, "unsure-{name}")))
+  set_up_swaps(member, partner, first)
   member.send(Server.turns.give_back(reserve(member, first + 15)))
   Customer {
     people: [member, partner],
