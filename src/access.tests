@@ -1,13 +1,13 @@
 import test_tabs { css }
 import server/access_test { Customer }
-import server/scenarios { TestClient, anonymous }
+import server/scenarios { TestClient, anonymous, move_clock }
 import server/two_worlds
 import ./account { joined, signed_in }
 import ./main { play }
 import ./people { id_of, invited }
 import ./texts { NewText }
 import ./evenings { Series }
-import ./fixtures { add_aeneid, march, reserve, turn_at }
+import ./fixtures { Cast, add_aeneid, circle_with_evenings, march, pry, reserve, turn_at }
 import ./absences
 import ./turns
 import ./swaps { Offered, ann_asks_bo }
@@ -37,13 +37,16 @@ test "each route keeps users apart" with scenarios {
 test "only a leader can tell what a member's email address is" with scenarios {
   set_time_limit(5m)
   two_worlds.run(play, worlds => {
-    (leader, (bo, _)) = (signed_in("leader"), invited("bo"))
+    Cast { leader, bo, cy, .. } = circle_with_evenings()
+    _ = (reserve(bo, 1), reserve(cy, 11))
+    move_clock(72h)
     _ = worlds.secretly_either(
       owner: leader,
-      outsiders: [bo, anonymous()],
-      () => leader.post_call(Server.people.invite("Ann", "ann@example.com")),
-      () => leader.post_call(Server.people.invite("Ann", "amy@example.com")),
+      outsiders: [copy bo, anonymous()],
+      () => leader.post_call(Server.people.invite("Dan", "dan@example.com")),
+      () => leader.post_call(Server.people.invite("Dan", "don@example.com")),
     )
+    for outsider in [anonymous(), bo] { pry(outsider, 1) }
   })
 }
 

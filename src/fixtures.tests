@@ -1,4 +1,5 @@
 // The circle that most scenes start from.
+import calls { Edit, Seen }
 import time { Date }
 import server/scenarios { TestClient }
 import ../share/span { Span }
@@ -11,6 +12,9 @@ import ./turns
 import ./evenings { Series }
 import ./readings
 import ./absences
+import ./notes
+import ./study
+import ./swaps
 
 pub const aeneid: Str = embed "../test/aeneid.txt"
 
@@ -75,3 +79,34 @@ pub fn holder_at(member: TestClient, first: Int) -> Text {
 
 // How many milliseconds one caller in a race gives the others.
 pub type HeadStart = Int where 0 <= it <= 3
+
+// For `two_worlds`, which can't make these calls work by itself. Each is aimed at the passage that
+// begins at `first`, and many are refused. It's 4 March, and turns 1 to 4 may be held.
+pub fn pry(outsider: TestClient, first: Int) {
+  for line in first..first + 5 {
+    _ = outsider.post_call(Server.reader.line(1, line))
+    _ = outsider.post_call(Server.study.passage(1, line))
+  }
+
+  for mine in 1..=4 {
+    for theirs in 1..=4 { _ = outsider.post_call(Server.swaps.offer(mine, theirs, "")) }
+  }
+
+  latin = aeneid.lines()[first - 1]
+  _ = outsider.post_call(Server.notes.save(1, first + 1, Edit.of("", "A guess")))
+  _ = outsider.post_call(Server.texts.set_expected_pace(1, Edit.of(10, 12)))
+  _ = outsider.post_call(Server.texts.correct_line(1, first, Edit.of(Text(latin), "Arma")))
+  _ = outsider.post_call(Server.absences.set_away(march(18), true))
+  _ = outsider.post_call(Server.evenings.set_remark(march(18), Edit.of("", "At six")))
+  _ = outsider.post_call(Server.readings.record(1, march(4), first))
+  _ = outsider.post_call(Server.readings.correct(march(4), Edit.of(first, first + 4)))
+  _ = outsider.post_call(
+    Server.readings.undo(march(4), Seen.of(Span { first: 1, last: first + 4 }))
+  )
+  for number in 1..=4 { _ = outsider.post_call(Server.turns.give_back(number)) }
+  for is_break in [true, false] {
+    _ = outsider.post_call(Server.texts.set_break(1, first + 1, is_break))
+  }
+
+  _ = outsider.post_call(Server.turns.reserve(1, five_from(first)))
+}

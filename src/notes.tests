@@ -1,8 +1,9 @@
 import test_tabs { css }
-import server/scenarios { TestClient, anonymous }
+import server/scenarios { TestClient, anonymous, move_clock }
 import server/two_worlds
-import ./fixtures { Cast, circle_with_evenings, reserve }
+import ./fixtures { Cast, circle_with_evenings, pry, reserve }
 import ./main { play }
+import ./swaps
 import ./texts { NewText }
 
 fn write(member: TestClient, line: Int, text: NoteText) {
@@ -61,12 +62,16 @@ test "nobody else, not even a leader, can tell that Ann has a note" with scenari
   set_time_limit(5m)
   two_worlds.run(play, worlds => {
     Cast { leader, ann, bo, .. } = circle_with_evenings()
+    (_, bos, leaders) = (reserve(ann, 1), reserve(bo, 11), reserve(leader, 21))
+    move_clock(72h)
     saving = Server.notes.save(1, 1, Edit.of("", "Arms and the man"))
     _ = worlds.secretly(
       owner: ann,
-      outsiders: [leader, copy bo, anonymous()],
+      outsiders: [copy leader, copy bo, anonymous()],
       () => ann.post_call(saving),
     )
     write(bo, 1, "I sing of warfare")
+    leader.send(Server.swaps.accept(bo.send(Server.swaps.offer(bos, leaders, ""))))
+    for outsider in [anonymous(), bo, leader] { pry(outsider, 1) }
   })
 }

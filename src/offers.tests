@@ -1,7 +1,7 @@
 import test_tabs { css }
 import server/scenarios { anonymous, becomes_true, move_clock, wait }
 import server/two_worlds
-import ./fixtures { Cast, away, circle_with_evenings, holder_at, record, reserve }
+import ./fixtures { Cast, away, circle_with_evenings, holder_at, pry, record, reserve }
 import ./main { play }
 import ./swaps { Offered, ann_asks_bo }
 
@@ -63,11 +63,30 @@ test "nobody else can tell what Ann has offered" with scenarios {
   two_worlds.run(play, worlds => {
     Cast { leader, ann, bo, cy } = circle_with_evenings()
     (first, second, bos) = (reserve(ann, 21), reserve(ann, 31), reserve(bo, 11))
+    _ = reserve(cy, 41)
+    move_clock(72h)
     _ = worlds.secretly_either(
       owner: ann,
-      outsiders: [leader, cy, anonymous()],
+      outsiders: [copy leader, copy cy, anonymous()],
       () => ann.post_call(Server.swaps.offer(first, bos, "I'm in Turku.")),
       () => ann.post_call(Server.swaps.offer(second, bos, "I'm in Tartu.")),
     )
+    for outsider in [anonymous(), cy, leader] { pry(outsider, 21) }
+  })
+}
+
+test "nor that she has offered anything" with scenarios {
+  set_time_limit(5m)
+  two_worlds.run(play, worlds => {
+    Cast { leader, ann, bo, cy } = circle_with_evenings()
+    (anns, bos, _) = (reserve(ann, 21), reserve(bo, 11), reserve(cy, 41))
+    away(cy, 25)
+    move_clock(72h)
+    _ = worlds.secretly(
+      owner: ann,
+      outsiders: [copy leader, copy cy, anonymous()],
+      () => ann.post_call(Server.swaps.offer(anns, bos, "I'm in Turku.")),
+    )
+    for outsider in [anonymous(), cy, leader] { pry(outsider, 21) }
   })
 }
