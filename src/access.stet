@@ -128,6 +128,10 @@ pub fn swap_to_withdraw(db: State, caller: Member, id: Str) -> Swap {
 }
 
 pub fn own_notes(db: State, caller: Member) -> Map<Place, NoteText> {
+  claim every place, _ in result {
+    db.notes.row((caller.id, place.0, place.1))?.owner == caller.id
+  }
+
   var found = Map<Place, NoteText>()
   for ((_, work_id, number), stored) in db.notes.all().under(caller.id).to_list() {
     if open_note(caller, stored) is some(note) { found[(work_id, number)] = note.text }

@@ -15,6 +15,7 @@ import server/rules
 import server/saved_state
 import ./access
 import ./people
+import ./privacy
 import ./routes
 import ./state { database }
 import ./who_read
