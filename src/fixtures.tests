@@ -80,8 +80,11 @@ pub fn holder_at(member: TestClient, first: Int) -> Text {
 // How many milliseconds one caller in a race gives the others.
 pub type HeadStart = Int where 0 <= it <= 3
 
-// For `two_worlds`, which can't make these calls work by itself. Each is aimed at the passage that
-// begins at `first`, and many are refused. It's 4 March, and turns 1 to 4 may be held.
+// For `two_worlds`, which can't make these calls work by itself. Many are refused. It's 4 March,
+// turns 1 to 4 may be held, and the secret is about the passage that begins at `first`.
+//
+// It leaves the turns, the offers and the records as it finds them, since the outsiders only try
+// the queries afterwards, and a passage that had been freed would have nothing to give away.
 pub fn pry(outsider: TestClient, first: Int) {
   for line in first..first + 5 {
     _ = outsider.post_call(Server.reader.line(1, line))
@@ -89,7 +92,10 @@ pub fn pry(outsider: TestClient, first: Int) {
   }
 
   for mine in 1..=4 {
-    for theirs in 1..=4 { _ = outsider.post_call(Server.swaps.offer(mine, theirs, "")) }
+    for theirs in 1..=4 {
+      id = outsider.send(Server.swaps.offer(mine, theirs, "")) catch _ { continue }
+      outsider.send(Server.swaps.withdraw(id))
+    }
   }
 
   latin = aeneid.lines()[first - 1]
@@ -103,10 +109,10 @@ pub fn pry(outsider: TestClient, first: Int) {
   _ = outsider.post_call(
     Server.readings.undo(march(4), Seen.of(Span { first: 1, last: first + 4 }))
   )
-  for number in 1..=4 { _ = outsider.post_call(Server.turns.give_back(number)) }
   for is_break in [true, false] {
-    _ = outsider.post_call(Server.texts.set_break(1, first + 1, is_break))
+    _ = outsider.post_call(Server.texts.set_break(1, 53, is_break))
   }
 
-  _ = outsider.post_call(Server.turns.reserve(1, five_from(first)))
+  spare = reserve(outsider, 51) catch _ { 0 }
+  _ = outsider.post_call(Server.turns.give_back(spare))
 }
