@@ -1,7 +1,9 @@
 import test_tabs { css }
 import server/scenarios { becomes_true, move_clock }
 import ./account { signed_in }
-import ./fixtures { Cast, away, circle_with_evenings, circle_with_text, record, reserve }
+import ./fixtures {
+  Cast, away, circle_with_evenings, circle_with_text, march, passage_at, record, reserve,
+}
 import ./main { play }
 
 test "a slow evening moves my turn onto my absence, and I'm warned" with scenarios, test_tabs {
@@ -61,6 +63,43 @@ test "a turn on an evening that has passed says so, and raises no alarm" with sc
     expect tab.is_visible("Was due on Thursday 4 March") and tab.count(css(".clash")) == 0
     expect tab.texts(css(".next-evening h2")) == ["Thursday 11 March"]
     expect not tab.is_visible("Record") and leader.open_tab("/").is_visible("Record")
+  })
+}
+
+test "tonight is the next evening, and a turn tonight isn't overdue" with scenarios, test_tabs {
+  play(() => {
+    ann = circle_with_evenings().ann
+    _ = reserve(ann, 6)
+    away(ann, 4)
+    move_clock(82h)
+    tab = ann.open_tab("/")
+    expect tab.texts(css(".turn h2")) == ["Likely on Thursday 4 March"]
+    expect tab.is_visible("That's today.") and tab.is_visible("You'll be away on Thursday 4 March.")
+    expect tab.texts(css(".next-evening h2")) == ["Thursday 4 March"]
+  })
+}
+
+test "a turn isn't said to come sooner on an evening that has passed" with scenarios {
+  play(() => {
+    Cast { leader, ann, .. } = circle_with_evenings()
+    move_clock(240h)
+    record(leader, 4, 3)
+    record(leader, 11, 18)  // At the pace, the 18th ends at line 27, and at the best, at line 33.
+    expect passage_at(ann, 31).as_early_as == march(18)
+    move_clock(192h)  // to the 19th
+    expect passage_at(ann, 31).as_early_as is none
+  })
+}
+
+test "a passage that has been begun can be given back, but not swapped" with scenarios, test_tabs {
+  play(() => {
+    Cast { leader, ann, .. } = circle_with_evenings()
+    _ = (reserve(ann, 6), reserve(ann, 11))
+    move_clock(96h)
+    record(leader, 4, 7)
+    tab = ann.open_tab("/")
+    expect tab.is_visible("Give back lines 6–10") and not tab.is_visible("Swap lines 6–10")
+    expect tab.is_visible("Swap lines 11–15")
   })
 }
 

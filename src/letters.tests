@@ -1,8 +1,11 @@
 import server/scenarios { Checkpoint, checkpoint, kill, move_clock, set_peer, start, wait }
 import ./evenings
-import ./fixtures { Cast, away, circle_with_evenings, march, record, reserve }
+import ./fixtures { Cast, add_aeneid, away, circle_with_evenings, march, record, reserve }
 import ./main { play }
+import ./people { id_of }
 import ./swaps { Offered, ann_asks_bo }
+import ./texts
+import ./turns
 
 // Waits for any mail that's on its way, and returns what has gone to this member.
 fn mail_to(name: Str, since: Checkpoint) -> List<Text> {
@@ -35,6 +38,53 @@ test "calling an evening off warns those whom it moves onto an absence" with sce
     since = checkpoint()
     leader.send(Server.evenings.call_off(march(4)))
     expect mail_to("ann", since).map(it => it.contains("Thursday 11 March")) == [true]
+  })
+}
+
+test "a member who has been warned of one evening is warned of another" with scenarios {
+  play(() => {
+    Cast { leader, ann, .. } = circle_with_evenings()
+    _ = reserve(ann, 11)
+    for day in [11, 18] { away(ann, day) }
+    since = checkpoint()
+    leader.send(Server.evenings.call_off(march(4)))
+    expect mail_to("ann", since).map(it => it.contains("Thursday 18 March")) == [true]
+  })
+}
+
+test "taking up an earlier text warns those whose turns in it fall on an absence" with scenarios {
+  play(() => {
+    Cast { leader, ann, .. } = circle_with_evenings()
+    _ = reserve(ann, 1)
+    add_aeneid(leader)
+    away(ann, 4)
+    since = checkpoint()
+    leader.send(Server.texts.take_up(1))
+    expect mail_to("ann", since).map(it => it.contains("Thursday 4 March")) == [true]
+  })
+}
+
+test "someone who has left gets no mail" with scenarios {
+  play(() => {
+    Offered { cast: Cast { leader, bo, .. }, id, .. } = ann_asks_bo()
+    leader.send(Server.people.set_disabled(id_of(leader, "ann"), true))
+    since = checkpoint()
+    bo.send(Server.swaps.decline(id))
+    expect mail_to("ann", since).is_empty()
+  })
+}
+
+test "an offer that fails before its mail can be sent isn't mailed" with scenarios {
+  play(() => {
+    Cast { ann, bo, .. } = circle_with_evenings()
+    (anns, bos) = (reserve(ann, 21), reserve(bo, 11))
+    set_peer("smtp", :down)
+    _ = ann.send(Server.swaps.offer(anns, bos, ""))
+    ann.send(Server.turns.give_back(anns))
+    since = checkpoint()
+    set_peer("smtp", :ok)
+    wait(2m)
+    expect mail_to("bo", since).is_empty()
   })
 }
 

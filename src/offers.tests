@@ -1,9 +1,11 @@
 import test_tabs { css }
 import server/scenarios { anonymous, becomes_true, move_clock, wait }
 import server/two_worlds
-import ./fixtures { Cast, away, circle_with_evenings, holder_at, pry, record, reserve }
+import ./fixtures { Cast, add_aeneid, away, circle_with_evenings, holder_at, pry, record, reserve }
+import ./home
 import ./main { play }
 import ./swaps { Offered, ann_asks_bo }
+import ./texts
 
 test "each side sees the terms, and the outcome once Bo accepts" with scenarios, test_tabs {
   play(() => {
@@ -55,6 +57,20 @@ test "Bo accepts just as his lines are recorded as read, and is told why it fail
     )
     expect becomes_true(15s, () => tab.count(css(".offer")) == 0)
     expect tab.has_text(css(".ended"), "failed. Lines 11–15 have been read.")
+  })
+}
+
+test "an offer is set aside with its text, and is good again when that's taken up" with scenarios {
+  play(() => {
+    Offered { cast: Cast { leader, bo, .. }, id, .. } = ann_asks_bo()
+    add_aeneid(leader)
+    expect bo.send(Server.home.overview())?.offers == Offers {}
+    expect bo.send(Server.swaps.accept(id)) fails e
+      and e.message.contains("isn't reading that text")
+    leader.send(Server.texts.take_up(1))
+    expect bo.send(Server.home.overview())?.offers.open.size == 1
+    bo.send(Server.swaps.accept(id))
+    expect holder_at(bo, 21) == "Bo"
   })
 }
 

@@ -57,6 +57,7 @@ test "an evening lists its readers, and marks one who'll be away" with scenarios
     expect tab.texts(css(".order .numbers"))[..5] == ["8–10", "11–14", "15", "16–20", "21"]
     expect tab.texts(css(".order .holder-name")) == ["You", "Bo", "Bo"]
     expect tab.texts(css(".order li:has(.badge) .numbers")) == ["15"]
+    expect bo.open_tab("/evenings").texts(css(".order li:has(.badge) .numbers")) == ["15"]
     expect tab.texts(css(".opening"))[0] == "Musa, mihi causas memora, quo numine laeso,"
   })
 }
@@ -107,5 +108,18 @@ test "an evening that has passed keeps its lines until it's recorded or called o
     leader.send(Server.evenings.call_off(march(4)))
     tab.visit("/text")
     expect tab.texts(css(".when .dates"))[0] == "Thu 11 Mar"
+  })
+}
+
+test "on an evening's own day, it can still be ticked, and only the latest record can be changed"
+    with scenarios, test_tabs {
+  play(() => {
+    leader = circle_with_evenings().leader
+    move_clock(408h)  // to Thursday the 18th
+    for (day, line) in [(4, 10), (11, 20)] { record(leader, day, line) }
+    tab = leader.open_tab("/evenings")
+    tab.click("I'll be away on Thursday 18 March")
+    expect tab.texts(css(".away")) == ["Away: Leader"]
+    expect tab.texts(css(".past li:has(button) span")) == ["Aeneid I, lines 11–20"]
   })
 }
