@@ -68,10 +68,11 @@ test "a turn on an evening that has passed says so, and raises no alarm" with sc
 
 test "tonight is the next evening, and a turn tonight isn't overdue" with scenarios, test_tabs {
   play(() => {
-    ann = circle_with_evenings().ann
+    Cast { leader, ann, .. } = circle_with_evenings()
     _ = reserve(ann, 6)
     away(ann, 4)
     move_clock(82h)
+    expect leader.open_tab("/").is_visible("Where did you stop on Thursday 4 March?")
     tab = ann.open_tab("/")
     expect tab.texts(css(".turn h2")) == ["Likely on Thursday 4 March"]
     expect tab.is_visible("That's today.") and tab.is_visible("You'll be away on Thursday 4 March.")

@@ -1,3 +1,4 @@
+import calls
 import server/scenarios { Checkpoint, checkpoint, kill, move_clock, set_peer, start, wait }
 import ./evenings
 import ./fixtures { Cast, add_aeneid, away, circle_with_evenings, march, record, reserve }
@@ -37,6 +38,17 @@ test "calling an evening off warns those whom it moves onto an absence" with sce
     away(ann, 11)
     since = checkpoint()
     leader.send(Server.evenings.call_off(march(4)))
+    expect mail_to("ann", since).map(it => it.contains("Thursday 11 March")) == [true]
+  })
+}
+
+test "so does a change to the leader's guess" with scenarios {
+  play(() => {
+    Cast { leader, ann, .. } = circle_with_evenings()
+    _ = reserve(ann, 6)
+    away(ann, 11)
+    since = checkpoint()
+    _ = leader.send(Server.texts.set_expected_pace(1, calls.Edit.of(10, 5)))
     expect mail_to("ann", since).map(it => it.contains("Thursday 11 March")) == [true]
   })
 }

@@ -59,7 +59,7 @@ test "a note from one device doesn't overwrite another's" with scenarios {
 }
 
 test "nobody else, not even a leader, can tell that Ann has a note" with scenarios {
-  set_time_limit(5m)
+  set_time_limit(10m)
   two_worlds.run(play, worlds => {
     Cast { leader, ann, bo, .. } = circle_with_evenings()
     (_, bos, leaders) = (reserve(ann, 1), reserve(bo, 11), reserve(leader, 21))

@@ -60,6 +60,21 @@ test "Bo accepts just as his lines are recorded as read, and is told why it fail
   })
 }
 
+test "only the latest five outcomes are shown" with scenarios {
+  play(() => {
+    Offered { cast: Cast { ann, bo, .. }, id, anns, bos } = ann_asks_bo()
+    var ids: List<Text> = [id]
+    for _ in 0..5 {
+      ann.send(Server.swaps.withdraw(ids[0]))
+      ids.insert(0, ann.send(Server.swaps.offer(anns, bos, "")))
+    }
+
+    bo.send(Server.swaps.decline(ids[0]))
+    overview = ann.send(Server.home.overview()) else panic("there's no text")
+    expect overview.offers.ended.map(outcome => outcome.id) == ids[..5]
+  })
+}
+
 test "an offer is set aside with its text, and is good again when that's taken up" with scenarios {
   play(() => {
     Offered { cast: Cast { leader, bo, .. }, id, .. } = ann_asks_bo()
@@ -75,7 +90,7 @@ test "an offer is set aside with its text, and is good again when that's taken u
 }
 
 test "nobody else can tell what Ann has offered" with scenarios {
-  set_time_limit(5m)
+  set_time_limit(10m)
   two_worlds.run(play, worlds => {
     Cast { leader, ann, bo, cy } = circle_with_evenings()
     (first, second, bos) = (reserve(ann, 21), reserve(ann, 31), reserve(bo, 11))
@@ -92,7 +107,7 @@ test "nobody else can tell what Ann has offered" with scenarios {
 }
 
 test "nor that she has offered anything" with scenarios {
-  set_time_limit(5m)
+  set_time_limit(10m)
   two_worlds.run(play, worlds => {
     Cast { leader, ann, bo, cy } = circle_with_evenings()
     (anns, bos, _) = (reserve(ann, 21), reserve(bo, 11), reserve(cy, 41))

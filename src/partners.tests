@@ -55,6 +55,15 @@ test "a turn with a date comes before a nearer one without" with scenarios {
   })
 }
 
+test "only its holder is told whom a turn could be swapped with" with scenarios {
+  play(() => {
+    Cast { leader, ann, bo, .. } = circle_with_evenings()
+    (anns, _) = (reserve(ann, 21), reserve(bo, 16))
+    expect ann.send(Server.partners.for_turn(anns)).map(partner => partner.name) == ["Bo"]
+    expect each(leader, bo).send(Server.partners.for_turn(anns)).is_empty()
+  })
+}
+
 test "Ann asks whoever is suggested, and when he declines, the next" with scenarios, test_tabs {
   play(() => {
     Cast { ann, bo, cy, .. } = circle_with_evenings()

@@ -3,6 +3,7 @@ import server/scenarios { move_clock }
 import ./evenings { Series }
 import ./fixtures { Cast, away, circle_with_evenings, march, passage_at, record, reserve }
 import ./main { play }
+import ./texts { NewText }
 
 fn forecast_in(tab: BrowserTab) -> List<Text> { tab.texts(css(".evening .forecast")) }
 
@@ -121,5 +122,27 @@ test "on an evening's own day, it can still be ticked, and only the latest recor
     tab.click("I'll be away on Thursday 18 March")
     expect tab.texts(css(".away")) == ["Away: Leader"]
     expect tab.texts(css(".past li:has(button) span")) == ["Aeneid I, lines 11–20"]
+  })
+}
+
+test "a new text has a pace of its own, and past evenings keep their text's title" with scenarios {
+  play(() => {
+    leader = circle_with_evenings().leader
+    move_clock(96h)
+    record(leader, 4, 7)
+    leader.send(Server.texts.add(NewText { title: "Carmen 85", latin: "Odi", expected_pace: 2 }))
+    shown = leader.send(Server.programme.all())
+    expect shown.pace is some(report) and report.pace == 2 and report.bars.is_empty()
+    expect shown.past.map(evening => evening.title) == ["Aeneid I"]
+  })
+}
+
+test "an evening that's listed again stays as it is" with scenarios {
+  play(() => {
+    leader = circle_with_evenings().leader
+    series = Series { first: march(25), count: 2, remark: "At six" }
+    expect leader.send(Server.evenings.add(series)) == 1
+    expect leader.send(Server.programme.all()).coming.map(evening => evening.remark)
+      == ["", "", "", "", "At six"]
   })
 }

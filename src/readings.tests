@@ -61,11 +61,13 @@ test "what's been recorded can't be undermined" with scenarios {
     record(leader, 11, 20)
     expect leader.send(Server.readings.correct(march(4), Edit.of(5, 12))) fails e
       and e.message.starts_with("A later evening")
+    expect leader.send(Server.readings.correct(march(11), Edit.of(19, 12))) fails e
+      and e.code == "changed_elsewhere"
     expect leader.send(Server.readings.undo(march(11), Seen.of(five_from(6)))) fails e
       and e.code == "changed_elsewhere"
     expect leader.send(Server.evenings.call_off(march(11))) fails e
       and e.message.contains("has been recorded")
-    expect leader.send(Server.evenings.add(Series { first: march(9), count: 2 })) fails e
+    expect leader.send(Server.evenings.add(Series { first: march(each(9, 11)), count: 2 })) fails e
       and e.message.contains("Choose a date after Thursday 11 March")
   })
 }
@@ -85,6 +87,21 @@ test "a passage that has been read stays its holder's, but the rest of one can c
     _ = reserve(bo, 11)
     leader.send(Server.people.set_disabled(id_of(leader, "ann"), true))
     expect holder_at(bo, 6) == "Ann"
+  })
+}
+
+test "a passage that's unread again is still held by someone who has left, until it's freed"
+    with scenarios {
+  play(() => {
+    Cast { leader, ann, bo, .. } = circle_with_evenings()
+    anns = reserve(ann, 6)
+    move_clock(96h)
+    record(leader, 4, 10)
+    leader.send(Server.people.set_disabled(id_of(leader, "ann"), true))
+    _ = leader.send(Server.readings.correct(march(4), Edit.of(10, 5)))
+    expect holder_at(bo, 6) == "Ann"
+    leader.send(Server.turns.give_back(anns))
+    expect holder_at(bo, 6) == ""
   })
 }
 

@@ -82,6 +82,16 @@ test "a held passage keeps its lines, and an out-of-date one can't be reserved" 
   })
 }
 
+test "the first line and the last can each be a passage of their own" with scenarios {
+  play(() => {
+    Cast { leader, ann, .. } = circle_with_text()
+    (break_at, line) = each((2, 1), (60, 60))
+    leader.send(Server.texts.set_break(1, break_at, true))
+    ann.send(Server.turns.reserve(1, Span { first: line, last: line }))
+    expect holder_at(ann, line) == "Ann"
+  })
+}
+
 test "a reservation outlasts a crash, but not its holder's leaving" with scenarios {
   play(() => {
     Cast { leader, ann, bo, .. } = circle_with_text()
