@@ -5,6 +5,7 @@ import ../share/span { Span }
 import ./access { Member }
 import ./circle { Line, Passage }
 import ./forecast { Stint }
+import ./roles { Role }
 import ./state { State }
 
 pub data FullPassage { passage: Passage, latin: List<Line> }
@@ -21,17 +22,18 @@ pub data WholeText {
 
 // This is none until a leader has added a text.
 export query whole_text(user: User, now: Now, db: State) -> WholeText? {
+  claim succeeds == (user.role >= Role.member.rank())
+  claim if succeeds and circle.load(db, now) is some(it) {
+    result is some(text)
+      and text.forecast == it.outlook.likely
+      and text.passages.map(full => full.passage.lines) == it.work.division.passages()
+      and every full in text.passages { it.shows(full.passage, user.id) }
+  }
+
   text_for(db, access.member(user), now)
 }
 
 pub fn text_for(db: State, member: Member, now: Moment) -> WholeText? {
-  claim if circle.load(db, now) is some(it) {
-    result is some(text)
-      and text.forecast == it.outlook.likely
-      and text.passages.map(full => full.passage.lines) == it.work.division.passages()
-      and every full in text.passages { it.shows(full.passage, member.id) }
-  }
-
   shared = try access.shared_circle(db, member, now)
   WholeText {
     work_id: shared.work_id,
