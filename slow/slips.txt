@@ -1,0 +1,287 @@
+Page: someone else's offer hides my suggestion
+site/src/home_screen.stet
+- it => it.is_mine and it.give.lines
++ it => it.give.lines
+stet test src/partners.tests
+
+Server: the best pace is the best of all evenings, and not of the last four
+src/circle.stet
+- forecast.recent(sizes).max()
++ sizes.max()
+stet test src/programme.tests
+
+Page: a passage that has been read can be given back
+site/src/passage_parts.stet
+- if passage.progress is :read { return }
++ if passage.lines.first == 0 { return }
+stet test src/programme.tests
+
+Page: a holder's absence shows only to those who are away too
+site/src/passage_parts.stet
+- if holder.is_away {
++ if not passage.my_clashes.is_empty() {
+stet test src/programme.tests
+
+Page: tonight's passages are overdue
+site/src/passage_parts.stet
+- if last < today {
++ if last <= today {
+stet test src/programme.tests
+
+Proof: the pace comes from every text's records
+src/calendar.stet
+- record.reading.work_id == work_id
++ record.reading.work_id <= work_id
+stet prove src/circle.stet Outlook.new
+
+Proof: the forecast uses an evening that has been recorded
+src/calendar.stet
+- .filter(((date, _)) => not db.readings.has(date))
++ .filter(((date, _)) => db.last_recorded() == date or not db.readings.has(date))
+stet prove src/calendar.stet
+
+Proof: a passage has its holder's warnings in place of mine
+src/circle.stet
+- my_clashes: @clashes(lines, viewer_id),
++ my_clashes: @clashes(lines, @turns.get(lines.first)?.holder else Text(viewer_id)),
+stet prove src/circle.stet Circle.passage
+
+Proof: a turn that has been begun is left off my first screen
+src/circle.stet
+- @work.progress(turn.lines) is not :read)
++ @work.progress(turn.lines) is :unread)
+stet prove src/circle.stet Circle.turns_to_come
+
+Proof: a passage that has been begun is suggested
+src/partners.stet
+- and shared.work.progress(theirs.lines) is :unread
++ and shared.work.progress(theirs.lines) is not :read
+stet prove src/partners.stet askable
+
+Proof: the rest of a passage can't be reserved
+src/turns.stet
+- if work.progress(lines) is :read {
++ if work.progress(lines) is not :unread {
+stet prove src/turns.stet reserve
+
+Proof: an offer that was withdrawn can't be made again
+src/swaps.stet
+- :declined if is_same =>
++ :declined | :withdrawn if is_same =>
+stet prove src/swaps.stet earlier_offer
+
+Proof: a leader can't accept a swap
+src/access.stet
+- if swap.wanted.holder != caller.id {
++ if swap.wanted.holder != caller.id or caller.is_leader {
+stet prove src/swaps.stet accept
+
+Proof: a passage's first line has no holder
+src/state.stet
+- .through((work_id, line))
++ .before((work_id, line))
+stet prove src/state.stet State.holder_of
+
+Proof: a break can be taken from the end of a held passage
+src/texts.stet
+- turn.lines.has(line - 1) or turn.lines.has(line)
++ turn.lines.has(line)
+stet prove
+
+Proof: an earlier record can be corrected
+src/readings.stet
+- if db.last_recorded() != date {
++ if db.last_recorded() is none {
+stet prove
+
+Proof: the text is withheld once Ann has a note
+src/reader.stet
+- text_for(db, access.member(user), now)
++ if db.notes.has(("ann", 1, 1)) { none } else { text_for(db, access.member(user), now) }
+stet prove
+
+Proof: a refusal says that Ann has a note
+src/access.stet
+- calendar.load(db, now)
++ if db.notes.has(("ann", 1, 1)) { fail calls.invalid("Ann has a note.") }; calendar.load(db, now)
+stet prove src/privacy.stet note_changes_no_reply
+
+Leak: a passage's screen is refused if anyone else has a note
+src/study.stet
+- var latin = List<Line>(), notes
++ if db.notes.size() > written.size { fail calls.invalid("Someone has a note.") }; var latin = List<Line>(), notes
+stet test src/notes.tests --only nobody
+
+Leak: a passage that's on offer can't be asked for
+src/partners.stet
+- and swaps.earlier_offer(db, earlier, mine, theirs) is none
++ and swaps.earlier_offer(db, earlier, mine, theirs) is none and db.swaps.all().values().all(it => it.offered != theirs)
+stet test src/offers.tests --only anything
+
+Race: two are told that they've reserved one passage
+src/turns.stet
+- if turn.holder == member.id { return }
++ if turn.holder == member.id or turn.number == db.last_turn { return }
+stet test src/races.tests
+
+Server: the running order doesn't mark my own absence
+src/programme.stet
+- meeting.away.has(turn.holder),
++ meeting.away.has(turn.holder) and turn.holder != member.id,
+stet test src/programme.tests
+
+Server: tonight's evening can't be recorded from the screen
+src/programme.stet
+- stint.date > shared.calendar.today
++ stint.date >= shared.calendar.today
+stet test src/home.tests
+
+Server: tonight isn't the next evening
+src/home.stet
+- meeting.date >= today
++ meeting.date > today
+stet test src/home.tests
+
+Server: a sooner date may have passed
+src/circle.stet
+- .first_where(date => date >= @calendar.today)
++ .first()
+stet test src/home.tests
+
+Server: a text's offers show once it has been set aside
+src/offers.stet
+- if swap.offered.work_id != shared.work_id { continue }
++ if swap.offered.work_id > shared.work_id { continue }
+stet test src/offers.tests --only aside
+
+Server: a suggestion always says that it helps them too
+src/partners.stet
+- helps_them: not shared.clashes(theirs.lines, theirs.holder).is_empty(),
++ helps_them: true,
+stet test src/partners.tests
+
+Mail: none when an earlier text is taken up
+src/notices.stet
+- before.current_work != after.current_work
++ before.current_work < after.current_work
+stet test src/letters.tests
+
+Mail: none for a second clash of the same turn
+src/notices.stet
+- .any(date => not known.has(date))
++ .any(_ => known.is_empty())
+stet test src/letters.tests
+
+Mail: it goes to someone who has left
+src/letters.stet
+- if member.disabled { return }
++ if member.invited { return }
+stet test src/letters.tests
+
+Mail: an offer that has failed is still sent
+src/letters.stet
+- or swaps.obstacle(db, swap) is not none {
++ or swaps.obstacle(db, swap) == "" {
+stet test src/letters.tests
+
+Page: my turn tonight is overdue
+site/src/turn_card.stet
+- if date < today { return "Was due on
++ if date <= today { return "Was due on
+stet test src/home.tests
+
+Page: I can't tick tonight as missed
+site/src/evening_card.stet
+- if agenda.date >= today { <AwayBox
++ if agenda.date > today { <AwayBox
+stet test src/programme.tests
+
+Page: a passage that has been begun offers a swap
+site/src/turn_card.stet
+- if @passage.progress is :unread {
++ if @passage.progress is not :read {
+stet test src/home.tests
+
+Page: every record offers a correction
+site/src/past_evenings.stet
+- if is_leader and i == 0 {
++ if is_leader and i >= 0 {
+stet test src/programme.tests
+
+Server: a series may begin on the day that was last recorded
+src/evenings.stet
+- series.first <= recorded
++ series.first < recorded
+stet test src/readings.tests
+
+Server: a series may begin years ago
+src/evenings.stet
+- series.first).abs() > 360
++ series.first) > 360
+stet test src/evenings.tests
+
+Server: listing an evening again replaces its remark
+src/evenings.stet
+- if db.evenings.has(date) { continue }
++ if db.evenings.has(date) { db.evenings.put(date, Evening { remark: series.remark }); continue }
+stet test src/programme.tests
+
+Server: a correction from a stale screen is dropped without a word
+src/readings.stet
+- last_line = change.over(was)
++ last_line = change.over(was) catch _ { was }
+stet test src/readings.tests
+
+Server: the nearest turn is the earliest
+src/partners.stet
+- (theirs.lines.first - mine.lines.first).abs(),
++ theirs.lines.first - mine.lines.first,
+stet test src/partners.tests
+
+Server: I can list whom someone else could ask
+src/partners.stet
+- it.number == number and it.holder == member.id
++ it.number == number
+stet test src/partners.tests
+
+Server: the pace card has other texts' evenings
+src/programme.stet
+- records = shared.calendar.records_of(shared.work_id)
++ records = copy shared.calendar.records
+stet test src/programme.tests
+
+Server: a past evening has the title of the text in hand
+src/programme.stet
+- access.work(db, member, work_id) else
++ access.work(db, member, db.current_work) else
+stet test src/programme.tests
+
+Server: the latest outcomes are dropped, and not the oldest
+src/offers.stet
+- offers.ended.truncate(max_ended)
++ while offers.ended.size > max_ended { _ = offers.ended.remove(0) }
+stet test src/offers.tests --only latest
+
+Server: a note is shown with the same line of another text
+src/study.stet
+- place = (work_id, Int(number))
++ place = (shared.work_id, Int(number))
+stet test src/notes.tests --only outlast
+
+Mail: taking up a text trusts the warnings of the other
+src/notices.stet
+- earlier is some(it) and it.work_id == shared.work_id
++ earlier is some(it)
+stet test src/letters.tests
+
+Mail: a change of the leader's guess sends no mail
+src/notices.stet
+- after.works.all_changes(before.works, (_, _, _) => false)
++ after.readings.all_changes(before.readings, (_, _, _) => false)
+stet test src/letters.tests
+
+Server: the last line can't be a passage of its own
+src/texts.stet
+- if not (lines.first < line <= lines.last) {
++ if not (lines.first < line < lines.last) {
+stet test src/turns.tests
