@@ -1,7 +1,7 @@
 # Notes
 
 ## Open questions
-There are none.
+- If a correction or an undo makes a passage unread again after its holder has left, should it be freed? Today they keep it until a leader frees it, so that undoing a record and making it again doesn't lose their name. Until then they can be suggested for a swap that they can't answer, and an offer that they had made of it is good again.
 
 ## Rules that must always hold
 Who may see and do what:
@@ -19,7 +19,8 @@ Passages:
 Evenings:
 - Nobody but me says whether I'll be away.
 - An evening can't be recorded before its day, and one that has been recorded can't be called off.
-- The first unread line is the one after all the lines that have been recorded.
+- A text's records follow one another from its first line, with no gap and no overlap, and its first unread line is the one after them.
+- No evening is recorded while an earlier listed one isn't.
 - Who read on a past evening changes only when a leader corrects or undoes its record.
 - Nobody is named for lines that they didn't hold when those lines were recorded.
 
@@ -42,7 +43,7 @@ Swaps:
 - An evening that has passed, but hasn't been recorded, keeps its share of the forecast, and is marked as waiting for its record. If it didn't take place, the leader calls it off.
 - A passage that an evening ends in the middle of is forecast for both evenings. One beyond the last listed evening has no date, and so no warning.
 - A member is also told if the best of the last four evenings' paces would bring their turn sooner.
-- Evenings are recorded in order, each with at least one line. One on which nothing was read is called off. Only the latest record can be corrected or undone.
+- A recorded evening has at least one line. One on which nothing was read is called off. Only the latest record can be corrected or undone.
 - A line's reader is whoever held it when it was recorded. If it was free, or its holder had ticked that evening as missed, it has no reader.
 - "Already read" shows an evening's date and then "read by Cy, Ann": its lines' readers, each once, in the order of the text, by their present names. With no readers it shows the date alone.
 - The name beside a passage in the text is its holder's, even once it has been read. Only "Already read" says who read.

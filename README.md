@@ -7,32 +7,49 @@ A Helsinki Latin circle's sign-up for turns at translating. The leader pastes a 
     ADMIN_EMAIL=you@example.com ADMIN_PASSWORD=… stet run --watch    # then open http://127.0.0.1:8081
     stet test       # needs Node 22.15 or later, and Chromium
     stet prove
+    slow/planted_slips.py    # plants each slip in slow/slips.txt, and sees that it's caught
     stet accept     # records the stored types, after they change
     stet release    # writes a release of the server, with the page in it, to out/
 
 Those two settings add the first leader, whose first screen says what to do next. test/aeneid.txt is a text to try it with. Others are invited, or join with a mailed code and wait to be let in. `stet run` prints the mail. Leaders can make more leaders, and can demote or disable each other.
 
-NOTES.md has the rules. In the code, start with src/state.stet (the data), src/rules.stet (what a change may do), src/access.stet (who may see what) and src/forecast.stet. The screens are in site/src/.
+NOTES.md has the rules. In the code, start with src/state.stet (the data), src/rules.stet (what a change may do), src/valid.stet (what's always true of the data), src/access.stet (who may see what) and src/forecast.stet. The screens are in site/src/.
 
 ## What's proved and what's tested
+The proofs are about the server, and about calls that return. They take the store's word for its tables, and sign-in's for who is calling. Turning the time into a date in Helsinki is only tested.
+
 Proved for every mutation, including any that's added later:
-- A passage goes straight from one member to another only by a swap that one offered and the other accepted. Both passages then change hands, and neither had changed hands since the offer or had a line recorded as read.
+- A passage goes straight from one member to another only by a swap that one offered and the other accepted. Both passages then change hands, and neither has changed hands since the offer or has a line recorded as read.
 - Otherwise a member gets a passage only by reserving a free one, and loses it only by giving it back or to a leader. One that's been read to its end doesn't change hands.
+- A held passage keeps its first and last lines, and no line has two holders.
+- A text's records follow one another from its first line to its first unread one, with no gap and no overlap. A recorded evening stays listed, and every listed evening before it is recorded too.
 - Only a leader changes the texts, the evenings and their records. Nobody changes another's absences or notes.
-- A line's saved reader changes only when a leader records the line, or drops it by correcting or undoing the record. A line that's dropped loses its reader. The one exception is the change that gives older evenings their readers, which can't happen twice. That it leaves none of them out is only tested.
-- A line that's recorded gets the holder who was found for it as its reader, unless they had ticked that evening as missed, and otherwise gets none. Whoever is found did hold the line then. That a holder is always found, and turning an evening's readers into its list of names, are only tested.
+- A line's saved reader changes only when a leader records the line, or drops it by correcting or undoing the record. A line that's dropped loses its reader. A line that's recorded gets its holder as its reader, unless they had ticked that evening as missed, and otherwise gets none.
+- The one exception is the change that gives older evenings their readers. It goes by the same rule, leaves out no line, and can't happen twice. Turning an evening's readers into its list of names is only tested.
 
-Proved of the functions that work things out. Reading their inputs from the store, and drawing their answers, are only tested:
-- A text's passages cover each line once, in order.
-- A forecast begins at the first unread line and follows the text at the pace, with no line skipped or repeated. The pace is the rounded average of the last four evenings that it's given.
-- A passage gets a warning just when a line of it is forecast for a coming evening that its holder will miss.
-- A suggested swap puts neither member on an evening that's passed or that they'll miss, and if any of the passages that could be asked for would do, one is suggested. Finding those, and which of them comes first, are only tested.
-- An open offer is found to have failed only if a passage has been begun or changed hands, or its text has been set aside. That accepting any other then works is only tested.
+A new release checks the saved turns, records and evenings before it starts, and that check is proved to be enough for the proofs here. Who changed what before then can't be checked.
+
+Proved of today's mutations, so that a server which refused everything wouldn't pass:
+- Reserving, giving back, offering, accepting, declining, withdrawing, ticking an absence and recording an evening each succeed just when NOTES.md allows it, and make the change that was asked for. For giving back and offering, that covers turns that exist, and for accepting, offers that are open.
+- When a member leaves, the function that frees their passages frees all their unread ones, and no others.
+- These stop at the mutation's own code. That the store then saves the change is only tested, and so is that a leader's other changes go through.
+
+Proved from the saved rows to what the first screen lists as my turns, and to the passages of the Text screen:
+- The Text screen's passages cover each line once, in order. The first screen has each of my turns that has lines left, and no others.
+- The pace is the rounded average of this text's last four records, or the leader's guess until there's one.
+- The forecast begins at the first unread line, and follows the text at that pace over the unrecorded evenings in order, with no line or evening skipped or repeated. A passage shows just the evenings that its lines are forecast for.
+- I'm warned just when a line of my passage is forecast for a coming evening that I've ticked.
+- A swap is suggested just when I'm warned and some swap would do. It puts neither of us on an evening that's passed or that we'll miss, and the server would take an offer of it. Which of several comes first is only tested.
+- The other screens use the same forecast, but what they make of it is only tested. That includes the running orders, the pace card, the choice of other partners, and "it could come sooner".
+
+Proved of what's private:
 - Only one function can open a saved note, and only for the owner.
+- The first screen, the Text screen, the evenings and the choice of partners are sent the same whatever anyone's notes are. The Text screen, the evenings, a passage's screen and the notebook are sent the same whatever anyone's offers are.
+- The functions that list my notes and my offers give nobody else's. That the screens which use them, and the mutations, give nothing away is only tested, as is keeping email addresses from members.
 
-Checked on every change, and tested: a held passage keeps its lines, an evening isn't recorded before its day or called off afterwards, and the first unread line agrees with the records.
+Checked on every change, and tested: only a leader sets someone else's name, no record is saved before its evening's day, and each text's count of lines read equals its records' total.
 
-Only tested: everything on the page, the mail, who may read what, and what happens in races, on stale screens, and after lost replies and crashes.
+Only tested: everything on the page, the mail, that visitors and newcomers see nothing, and what happens in races, on stale screens, and after lost replies and crashes. Calls that race on reservations, swaps and a record are compared with a plain model, for every pair of 24 calls and for drawn sets from four callers.
 
 ## Stet's parts
 It uses the starter's look, dialog, toasts, menus, avatar, icons, relative_time and extra/data_table. It leaves widgets/tabs, since the text's four buttons filter one list and don't switch between panels. The evenings and their running orders are lists and not data tables, since their order is the text's and shouldn't be sorted.
