@@ -1,11 +1,13 @@
 import test_tabs { css }
 import server/scenarios { TestClient, move_clock, wait }
 import ./evenings { Series }
-import ./fixtures { Cast, circle_with_evenings, five_from, holder_at, march, record, reserve }
+import ./fixtures { Cast, away, circle_with_evenings, five_from, holder_at, march, record, reserve }
 import ./main { play }
 import ./people { id_of }
 import ./programme
 import ./turns
+import ./swaps
+import ./home
 
 fn lines_recorded(member: TestClient) -> List<Text> {
   member.send(Server.programme.all()).past.map(evening => evening.lines.numbers())
@@ -90,18 +92,28 @@ test "a passage that has been read stays its holder's, but the rest of one can c
   })
 }
 
-test "a passage that's unread again is still held by someone who has left, until it's freed"
+test "a passage that's unread again is free if its holder has left, and her offer stays failed"
     with scenarios {
   play(() => {
-    Cast { leader, ann, bo, .. } = circle_with_evenings()
-    anns = reserve(ann, 6)
+    Cast { leader, ann, bo, cy } = circle_with_evenings()
+    (anns, bos) = (reserve(ann, 11), reserve(bo, 21))
+    _ = (reserve(ann, 1), reserve(ann, 16), reserve(cy, 36))
+    id = ann.send(Server.swaps.offer(anns, bos, ""))
     move_clock(96h)
-    record(leader, 4, 10)
+    record(leader, 4, 20)
     leader.send(Server.people.set_disabled(id_of(leader, "ann"), true))
-    _ = leader.send(Server.readings.correct(march(4), Edit.of(10, 5)))
-    expect holder_at(bo, 6) == "Ann"
-    leader.send(Server.turns.give_back(anns))
-    expect holder_at(bo, 6) == ""
+    is_undone = each(false, true)
+    if is_undone {
+      leader.send(Server.readings.undo(march(4), Seen.of(Span { first: 1, last: 20 })))
+    } else {
+      _ = leader.send(Server.readings.correct(march(4), Edit.of(20, 10)))
+    }
+
+    away(bo, 18)
+    expect bo.send(Server.home.overview())?.mine[0].suggestion?.name == "Cy"
+    expect bo.send(Server.swaps.accept(id)) fails e and e.message.contains("changed hands")
+    expect [1, 11, 16, 21, 36].map(first => holder_at(bo, first))
+      == [if is_undone { "" } else { "Ann" }, "", "", "Bo", "Cy"]
   })
 }
 
