@@ -122,6 +122,19 @@ fn has_lines_left(db: State, found: Turn?) -> Bool {
   db.works.get(turn.work_id) is some(work) and work.first_unread <= turn.lines.last
 }
 
+// A member gets lines to read by being given a passage, or by a record dropping one that they hold.
+pub fn leavers_get_no_lines(before: State, after: State, has_left: fn(Str) -> Bool) -> Bool {
+  after.turns.all_changes(before.turns, (_, _, new_turn) => {
+    turn = new_turn else return true
+    not has_left(turn.holder)
+  })
+    and after.works.all_changes(before.works, (id, _, _) => {
+      after.turns.all().under(id).values().all(turn => {
+        not has_left(turn.holder) or has_lines_left(before, turn) or not has_lines_left(after, turn)
+      })
+    })
+}
+
 pub fn turn_numbers_are_new(before: State, after: State) -> Bool {
   before.last_turn <= after.last_turn
     and after.turns.all_changes(before.turns, (_, _, new_turn) => {

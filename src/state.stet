@@ -239,6 +239,13 @@ pub State is saved_state.Stored {
     )
     proved require kept_holders
 
+    // It has a message, since an older release may have left such a member with an open offer.
+    tx.guard_rule(
+      "someone who has left gets no lines to read",
+      rules.leavers_get_no_lines(before, after, id => tx.members.get(id)?.disabled == true),
+      message: "That would give a passage to someone who has left the circle.",
+    )
+
     kept_readers = tx.keeps_rule(
       "a line's reader changes only when the line joins or leaves a record",
       rules.readers_are_settled(before, after),

@@ -115,6 +115,27 @@ test "a passage that has been read stays its holder's" {
   expect broken_by(each("ann", "lea"), db => db.turns.remove((1, 1))).contains("stays its holder's")
 }
 
+// A fake Tx has no members, so this calls the rule itself.
+fn is_allowed_without(leaver: Str, make_edit: fn(edit State)) -> Bool {
+  var after = sample_state()
+  make_edit(edit after)
+  rules.leavers_get_no_lines(sample_state(), after, id => id == leaver)
+}
+
+fn unread_from(edit db: State, line: Int) {
+  _ = db.works.update(1, work => { work.first_unread = line })
+}
+
+test "someone who has left gets no lines to read" {
+  expect is_allowed_without("bo", db => give(edit db, "ann", 16))
+  expect not is_allowed_without("bo", db => give(edit db, "bo", each(11, 16)))
+  expect is_allowed_without("bo", db => unread_from(edit db, 1))
+  expect not is_allowed_without("ann", db => unread_from(edit db, each(1, 5)))
+
+  // A passage that an older release left her with doesn't hold up the circle.
+  expect is_allowed_without("ann", db => read_through(edit db, 11, 9))
+}
+
 test "an evening isn't recorded before its day" {
   expect broken_by("lea", db => read_through(edit db, 11, 9)) == ""
   expect broken_by("lea", db => read_through(edit db, 18, 9)).contains("before its day")
