@@ -1,7 +1,7 @@
 # Notes
 
 ## Open questions
-- If a correction or an undo makes a passage unread again after its holder has left, should it be freed? Today they keep it until a leader frees it, so that undoing a record and making it again doesn't lose their name. Until then they can be suggested for a swap that they can't answer, and an offer that they had made of it is good again.
+- Should someone who has left keep their name on an evening whose record is undone and made again? Today they don't, since the undo frees their passages. If they kept those, they could be left in the running order of a coming evening.
 
 ## Rules that must always hold
 Who may see and do what:
@@ -15,6 +15,7 @@ Passages:
 - A passage has one holder at most, and its lines don't change while it's held.
 - Nobody is given a passage without asking for it or agreeing to it.
 - Once a passage has been read to its end, nobody can reserve it or give it back.
+- Someone who has left gets no lines to read.
 
 Evenings:
 - Nobody but me says whether I'll be away.
@@ -57,4 +58,4 @@ Swaps:
 - A swap that was declined can't be asked for again by the same member, but the other can offer it.
 - An offer that failed because of a record is good again if that record is corrected or undone.
 - A member gets mail when a change to the forecast moves their turn onto an absence, when they're offered a swap, and when theirs is answered.
-- When a member leaves, their unread passages are freed. What they've read stays under their name.
+- When a member leaves, their unread passages are freed. What they've read stays under their name, but a passage of theirs is freed too if a correction or an undo makes any of it unread.

@@ -20,7 +20,7 @@ The proofs are about the server, and about calls that return. They take the stor
 
 Proved for every mutation, including any that's added later:
 - A passage goes straight from one member to another only by a swap that one offered and the other accepted. Both passages then change hands, and neither has changed hands since the offer or has a line recorded as read.
-- Otherwise a member gets a passage only by reserving a free one, and loses it only by giving it back or to a leader. One that's been read to its end doesn't change hands.
+- Otherwise a member gets a passage only by reserving a free one, and loses it only by giving it back or to a leader. One that's been read to its end doesn't change hands, unless its record is corrected or undone.
 - A held passage keeps its first and last lines, and no line has two holders.
 - A text's records follow one another from its first line to its first unread one, with no gap and no overlap. A recorded evening stays listed, and every listed evening before it is recorded too.
 - Only a leader changes the texts, the evenings and their records. Nobody changes another's absences or notes.
@@ -31,7 +31,7 @@ A new release checks the saved turns, records and evenings before it starts, and
 
 Proved of today's mutations, so that a server which refused everything wouldn't pass:
 - Reserving, giving back, offering, accepting, declining, withdrawing, ticking an absence and recording an evening each succeed just when NOTES.md allows it, and make the change that was asked for. For giving back and offering, that covers turns that exist, and for accepting, offers that are open.
-- When a member leaves, the function that frees their passages frees all their unread ones, and no others.
+- A correction or an undo frees every unread passage of those who have left, and changes no other turn. When a member leaves, the same function frees theirs. That it's called then is only tested.
 - These stop at the mutation's own code. That the store then saves the change is only tested, and so is that a leader's other changes go through.
 
 Proved from the saved rows to what the first screen lists as my turns, and to the passages of the Text screen:
@@ -47,7 +47,7 @@ Proved of what's private:
 - The first screen, the Text screen, the evenings and the choice of partners are sent the same whatever anyone's notes are. The Text screen, the evenings, a passage's screen and the notebook are sent the same whatever anyone's offers are.
 - The functions that list my notes and my offers give nobody else's. That the screens which use them, and the mutations, give nothing away is only tested, as is keeping email addresses from members.
 
-Checked on every change, and tested: only a leader sets someone else's name, no record is saved before its evening's day, and each text's count of lines read equals its records' total.
+Checked on every change, and tested: only a leader sets someone else's name, someone who has left gets no lines to read, no record is saved before its evening's day, and each text's count of lines read equals its records' total.
 
 Only tested: everything on the page, the mail, that visitors and newcomers see nothing, and what happens in races, on stale screens, and after lost replies and crashes. Calls that race on reservations, swaps and a record are compared with a plain model, for every pair of 24 calls and for drawn sets from four callers.
 

@@ -110,7 +110,7 @@ export mutation set_disabled(
 ) {
   if is_disabled {
     members.disable(edit tx, id, members.as_staff(staff), database)
-    turns.free_all(edit db, id)
+    turns.free_from_leavers(edit db, tx)
   } else {
     members.enable(edit tx, id, members.as_staff(staff), database)
   }

@@ -8,6 +8,7 @@ import ../share/span { LineNumber, Span }
 import ./access
 import ./helsinki
 import ./state { Reading, State, Work }
+import ./turns
 import ./valid
 import ./who_read
 
@@ -44,23 +45,30 @@ export mutation record(
 export mutation correct(
   _: Staff,
   edit db: State,
+  edit tx: Tx,
   date: Date,
   change: Edit<LineNumber>,
 ) -> LineNumber {
+  claim if succeeds { turns.are_freed_from_leavers(old db, db, tx) }
+
   (reading, work) = latest(db, date)
   was = reading.lines.last
   last_line = change.over(was)
   save(edit db, date, reading.work_id, work, lines_read(work, reading.lines.first, last_line))
   who_read.update(edit db, date, min(was, last_line) + 1, max(was, last_line))
+  turns.free_from_leavers(edit db, tx)
   last_line
 }
 
-export mutation undo(_: Staff, edit db: State, date: Date, seen: Seen<Span>) {
+export mutation undo(_: Staff, edit db: State, edit tx: Tx, date: Date, seen: Seen<Span>) {
+  claim if succeeds { turns.are_freed_from_leavers(old db, db, tx) }
+
   (reading, work) = latest(db, date)
   seen.check_unchanged(reading.lines)
   db.readings.remove(date)
   who_read.update(edit db, date, reading.lines.first, reading.lines.last)
   db.works.put(reading.work_id, Work { ..work, first_unread: reading.lines.first })
+  turns.free_from_leavers(edit db, tx)
 }
 
 fn save(edit db: State, date: Date, work_id: Int, work: Work, lines: Span) {

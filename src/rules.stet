@@ -111,8 +111,10 @@ pub fn swaps_are_agreed(before: State, after: State, caller: Caller) -> Bool {
   })
 }
 
+// A passage can be freed by the change that makes it unread again.
 pub fn read_passages_are_settled(before: State, after: State) -> Bool {
   after.turns.all_changes(before.turns, (_, old_turn, new_turn) => {
+    if new_turn is none and has_lines_left(after, old_turn) { return true }
     has_lines_left(before, old_turn) and has_lines_left(before, new_turn)
   })
 }

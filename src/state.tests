@@ -113,6 +113,17 @@ test "nobody but me says whether I'll be away" {
 
 test "a passage that has been read stays its holder's" {
   expect broken_by(each("ann", "lea"), db => db.turns.remove((1, 1))).contains("stays its holder's")
+  expect broken_by("lea", db => {
+    read_through(edit db, 11, 9)
+    db.turns.remove((1, 1))
+  }).contains("stays its holder's")
+
+  // It can be freed as its record is undone.
+  expect broken_by("lea", db => {
+    db.readings.remove(march(4))
+    unread_from(edit db, 1)
+    db.turns.remove((1, 1))
+  }) == ""
 }
 
 // A fake Tx has no members, so this calls the rule itself.

@@ -70,31 +70,27 @@ fn check_not_read(work: Work, lines: Span) {
   if work.progress(lines) is :read { fail calls.invalid("That passage has already been read.") }
 }
 
-// For a member who has left. A passage that has been read to its end stays theirs.
-pub fn free_all(edit db: State, holder: Str) {
+// For when a member has left, or a record has dropped some lines. A passage that has been read to
+// its end stays its holder's.
+pub fn free_from_leavers(edit db: State, tx: Tx) {
   claim identical(db, State { ..old db, turns: db.turns })
-  claim only_unread_are_freed(old db, db)
-  claim every place: Place {
-    if (old db).turns.row(place) is some(turn) and (old db).works.row(turn.work_id) is some(work) {
-      (db.turns.row(place) is none)
-        == (turn.holder == holder and work.first_unread <= turn.lines.last)
-    }
-  }
+  claim are_freed_from_leavers(old db, db, tx)
 
   for place in db.turns.all().keys() {
     turn = db.turns.get(place) else continue
+    if tx.members.get(turn.holder)?.disabled != true { continue }
     work = db.works.get(turn.work_id) else continue
-    if turn.holder == holder and work.progress(turn.lines) is not :read { db.turns.remove(place) }
+    if work.progress(turn.lines) is not :read { db.turns.remove(place) }
   }
 }
 
-// The rules' proofs need to know this much about that loop.
-spec fn only_unread_are_freed(before: State, after: State) -> Bool {
+// Those who have left hold no passage with lines to read, and every other turn is as it was.
+pub spec fn are_freed_from_leavers(before: State, after: State, tx: Tx) -> Bool {
   every place: Place {
-    after.turns.row(place) == before.turns.row(place)
-      or (after.turns.row(place) is none
-        and before.turns.row(place) is some(turn)
-        and before.works.row(turn.work_id) is some(work)
-        and work.first_unread <= turn.lines.last)
+    is_freed = before.turns.row(place) is some(turn)
+      and tx.members.get(turn.holder)?.disabled == true
+      and after.works.row(turn.work_id) is some(work)
+      and work.first_unread <= turn.lines.last
+    after.turns.row(place) == if is_freed { none } else { before.turns.row(place) }
   }
 }
