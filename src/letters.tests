@@ -64,6 +64,31 @@ test "a member who has been warned of one evening is warned of another" with sce
   })
 }
 
+test "a turn that now runs on into a second absence is mailed with that evening" with scenarios {
+  play(() => {
+    Cast { leader, ann, .. } = circle_with_evenings()
+    _ = reserve(ann, 6)
+    for day in [4, 11] { away(ann, day) }
+    since = checkpoint()
+    _ = leader.send(Server.texts.set_expected_pace(1, calls.Edit.of(10, 8)))
+    expect mail_to("ann", since).map(it => it.contains("Thursday 4 March and Thursday 11 March"))
+      == [true]
+  })
+}
+
+test "a passage that drifts onto my absence while I'm asking for it is mailed once it's mine"
+    with scenarios {
+  play(() => {
+    Offered { cast: Cast { leader, ann, bo, .. }, id, .. } = ann_asks_bo()
+    away(ann, 18)
+    leader.send(Server.evenings.call_off(march(4)))  // This moves Bo's lines to the 18th.
+    since = checkpoint()
+    bo.send(Server.swaps.accept(id))
+    expect mail_to("ann", since)
+      .any(it => it.contains("your lines 11–15 of Aeneid I on Thursday 18 March"))
+  })
+}
+
 test "taking up an earlier text warns those whose turns in it fall on an absence" with scenarios {
   play(() => {
     Cast { leader, ann, .. } = circle_with_evenings()
