@@ -1,12 +1,19 @@
 import calls
-import server/scenarios { Checkpoint, checkpoint, kill, move_clock, set_peer, start, wait }
-import ./evenings
+import server/scenarios {
+  Checkpoint, TestClient, checkpoint, kill, move_clock, set_peer, start, wait,
+}
+import ../share/dates
+import ./evenings { Series }
+import ./home { Overview }
 import ./fixtures { Cast, add_aeneid, away, circle_with_evenings, march, record, reserve }
 import ./main { play }
 import ./people { id_of }
 import ./swaps { Offered, ann_asks_bo }
 import ./texts
 import ./turns
+import ./programme
+import ./absences
+import ./readings
 
 // Waits for any mail that's on its way, and returns what has gone to this member.
 fn mail_to(name: Str, since: Checkpoint) -> List<Text> {
@@ -155,5 +162,100 @@ test "mail that's held up by an outage and a crash is sent later, if it's still 
         .map(it => it.starts_with("Ann offers you lines 21–25 for your lines 11–15."))
       == [true]
     expect mail_to("cy", since).is_empty()
+  })
+}
+
+// ## Against the first screen
+
+type Who = ann | bo | cy
+type Week = Int where 0 <= it <= 3
+type Length = Int where 3 <= it <= 14
+
+// A member offers their first turn, and accepts the oldest offer that they have.
+type Step =
+  | tick(Who, Week, is_away: Bool)
+  | offer(Who, to: Who)
+  | accept(Who)
+  | guess(Length)
+  | call_off(Week)
+  | list(Week)
+  | record(Length)
+  | undo
+
+type Steps = List<Step> where 6 <= it.size <= 16
+
+fn overview_of(member: TestClient) -> Overview {
+  member.send(Server.home.overview()) else panic("there's a text")
+}
+
+// Each warning on this member's first screen, as its lines and its evening.
+fn warnings_of(member: TestClient) -> List<(Text, Text)> {
+  overview_of(member).mine.flat_map(turn => {
+    turn.passage.my_clashes.map(date => (turn.passage.lines.words(), dates.long(date)))
+  })
+}
+
+// Many drawn steps are refused.
+fn take_step(leader: TestClient, members: [TestClient], step: Step) {
+  shown = leader.send(Server.programme.all())
+  reply = match step {
+    :tick(who, week, is_away) => {
+      members[Int(who)].post_call(Server.absences.set_away(march(4 + 7 * week), is_away))
+    }
+    :offer(who, to) => {
+      (mine, theirs) = (overview_of(members[Int(who)]).mine, overview_of(members[Int(to)]).mine)
+      if mine.is_empty() or theirs.is_empty() { return }
+      members[Int(who)].post_call(Server.swaps.offer(mine[0].number, theirs[0].number, ""))
+    }
+    :accept(who) => {
+      open = overview_of(members[Int(who)]).offers.open
+      offer = open.first_where(it => not it.is_mine) else return
+      members[Int(who)].post_call(Server.swaps.accept(offer.id))
+    }
+    :guess(pace) => {
+      was = shown.pace?.pace else never
+      leader.post_call(Server.texts.set_expected_pace(1, calls.Edit.of(was, pace)))
+    }
+    :call_off(week) => leader.post_call(Server.evenings.call_off(march(4 + 7 * week)))
+    :list(week) => {
+      leader.post_call(Server.evenings.add(Series { first: march(4 + 7 * week), count: 1 }))
+    }
+    :record(length) => leader.post_call(Server.readings.record(1, march(4), length))
+    :undo => {
+      evening = shown.past.first() else return
+      leader.post_call(Server.readings.undo(evening.date, calls.Seen.of(evening.lines)))
+    }
+  }
+
+  expect reply.status() < 500
+}
+
+test "a member is mailed each warning that someone else's doing brings, and no others" (
+  steps: Steps,
+) with scenarios {
+  set_time_limit(5m)
+  play(() => {
+    Cast { leader, ann, bo, cy } = circle_with_evenings()
+    members = [ann, bo, cy]
+    for i in 0..3 {
+      _ = reserve(members[i], 6 + 10 * i)
+      away(members[i], 11)
+    }
+
+    move_clock(72h)
+    for step in [Step.offer(:ann, :bo), :offer(:cy, :ann)] + steps {
+      (known, since) = (members.map(member => warnings_of(member)), checkpoint())
+      take_step(leader, members, step)
+      for who in Who.all {
+        is_own = step is :tick(actor, _, _) | :accept(actor) and actor == who
+        news =
+          warnings_of(members[Int(who)]).filter(it => not is_own and not known[Int(who)].has(it))
+        letters = mail_to(who.name, since).filter(it => it.contains("when you'll be away"))
+        expect letters.is_empty() == news.is_empty()
+        for (lines, evening) in news {
+          expect letters.any(it => it.contains(lines) and it.contains(evening))
+        }
+      }
+    }
   })
 }
