@@ -57,5 +57,5 @@ Swaps:
 - The suggested swap is one that also saves the other member from an absence, or else one with a date, and then the nearest in the text. A member can ask anyone else instead, and can have several offers out.
 - A swap that was declined can't be asked for again by the same member, but the other can offer it.
 - An offer that failed because of a record is good again if that record is corrected or undone.
-- A member gets mail when a change to the forecast moves their turn onto an absence, when they're offered a swap, and when theirs is answered.
+- A member gets mail when a change to the forecast moves their turn onto an absence, when they're offered a swap, and when theirs is answered. If an accepted offer gives the one who asked a passage on an absence, they're mailed that too. A warning names each evening that they'll miss.
 - When a member leaves, their unread passages are freed. What they've read stays under their name, but a passage of theirs is freed too if a correction or an undo makes any of it unread.

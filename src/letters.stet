@@ -50,10 +50,11 @@ fn compose(db: State, news: News, now: Moment) -> Letter? {
 fn drift_letter(db: State, number: Int, now: Moment) -> Letter? {
   shared = try circle.load(db, now)
   turn = try shared.turns.values().first_where(it => it.number == number)
-  date = try shared.clashes(turn.lines, turn.holder).first()
+  missed = shared.clashes(turn.lines, turn.holder).map(date => dates.long(date))
+  if missed.is_empty() { return none }
   Letter {
     subject: "Your turn has moved to an evening that you'll miss",
-    text: "The circle is now likely to read your {turn.lines.words()} of {shared.work.title} on {dates.long(date)}, when you'll be away. You can ask for a swap here:",
+    text: "The circle is now likely to read your {turn.lines.words()} of {shared.work.title} on {missed.join(" and ")}, when you'll be away. You can ask for a swap here:",
   }
 }
 

@@ -35,14 +35,21 @@ pub fn tell_of_answer(edit tx: Tx, id: Str, swap: Swap) {
   tell(edit tx, swap.offered.holder, :answered(Text(id)))
 }
 
-// This runs for every change. A member who marks an absence or takes a passage sees any warning on
-// the spot, so it's only a change to the forecast that needs mail.
+// This runs for every change. A member who marks an absence, reserves a passage or accepts a swap
+// sees any warning on the spot. It's a change to the forecast that needs mail, or a passage that
+// comes by someone else's answer.
 pub fn tell_of_drift(before: State, after: State, edit tx: Tx) {
-  if not may_move_forecast(before, after) { return }
+  caller_id = copy tx.user_id
+  gives_to_another = not after.turns.all_changes(before.turns, (_, _, turn) => {
+    turn is none or turn?.holder == caller_id
+  })
+  if not may_move_forecast(before, after) and not gives_to_another { return }
+
   shared = circle.load(after, tx.now) else return
   earlier = circle.load(before, tx.now)
   for _, turn in shared.turns {
-    known: List<Date> = if earlier is some(it) and it.work_id == shared.work_id {
+    has_seen_it = turn.holder == caller_id or before.turns.get(turn.place()) == turn
+    known: List<Date> = if has_seen_it and earlier is some(it) and it.work_id == shared.work_id {
       it.clashes(turn.lines, turn.holder)
     } else {
       []
