@@ -123,3 +123,22 @@ test "an offer from someone else doesn't hide my own suggestion" with scenarios,
     expect tab.is_visible("Bo asks you to swap") and tab.is_visible("Ask Cy to swap")
   })
 }
+
+// Ann will miss her lines 21 to 25, and Bo his 11 to 15. Swapping them would suit both.
+fn both_away() -> (Cast, Int, Int) {
+  cast = circle_with_evenings()
+  (anns, bos) = (reserve(cast.ann, 21), reserve(cast.bo, 11))
+  away(cast.ann, 18)
+  away(cast.bo, 11)
+  (cast, anns, bos)
+}
+
+test "if Bo has already asked for the swap that would suit us both, I'm pointed to his offer"
+    with scenarios, test_tabs {
+  play(() => {
+    (Cast { ann, bo, .. }, _, _) = both_away()
+    bo.open_tab("/").click("Ask Ann to swap")
+    expect ann.open_tab("/").texts(css(".remedy"))
+      == ["Bo has offered you lines 11–15 (Thu 11 Mar) for these. You can accept that above."]
+  })
+}
