@@ -142,3 +142,31 @@ test "if Bo has already asked for the swap that would suit us both, I'm pointed 
       == ["Bo has offered you lines 11–15 (Thu 11 Mar) for these. You can accept that above."]
   })
 }
+
+type Stage = unasked | waiting | withdrawn | declined
+
+test "whoever asked, I'm told that no swap would suit only if none would, or he has declined"
+    with scenarios, test_tabs {
+  set_time_limit(2m)
+  (stage, did_ann_ask, would_suit) = (Stage.all[each(0..4)], each(true, false), each(true, false))
+  play(() => {
+    (Cast { ann, bo, .. }, anns, bos) = both_away()
+    if not would_suit { away(ann, 11) }
+    (asker, asked) = if did_ann_ask { (copy ann, bo) } else { (bo, copy ann) }
+    (mine, theirs) = if did_ann_ask { (anns, bos) } else { (bos, anns) }
+    if stage is not :unasked {
+      id = asker.send(Server.swaps.offer(mine, theirs, ""))
+      if stage is :withdrawn { asker.send(Server.swaps.withdraw(id)) }
+      if stage is :declined { asked.send(Server.swaps.decline(id)) }
+    }
+
+    // She gets no advice while she waits for his answer.
+    is_hopeless = if did_ann_ask and stage is :waiting | :declined {
+      stage is :declined
+    } else {
+      not would_suit
+    }
+
+    expect ann.open_tab("/").has_text(css(".turn"), "No swap would suit") == is_hopeless
+  })
+}
