@@ -1,7 +1,7 @@
 Page: someone else's offer hides my suggestion
-site/src/home_screen.stet
-- it => it.is_mine and it.give.lines
-+ it => it.give.lines
+site/src/turn_card.stet
+- not offers.any(it => it.is_mine)
++ offers.is_empty()
 stet test src/partners.tests
 
 Server: the best pace is the best of all evenings, and not of the last four

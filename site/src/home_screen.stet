@@ -44,9 +44,8 @@ view Dashboard(overview: Overview, is_leader: Bool) {
       if overview.due is some(due) { <RecordCard key={due.date} due={due}/> }
       for offer in overview.offers.open { <OfferCard offer={offer} today={overview.today}/> }
       for turn in overview.mine {
-        is_on_offer =
-          overview.offers.open.any(it => it.is_mine and it.give.lines == turn.passage.lines)
-        <TurnCard turn={turn} is_on_offer={is_on_offer} today={overview.today}/>
+        offers = overview.offers.open.filter(it => it.give.lines == turn.passage.lines)
+        <TurnCard turn={turn} offers={offers} today={overview.today}/>
       }
       if overview.mine.is_empty() { <NoTurns overview={overview} is_leader={is_leader}/> }
       if not overview.offers.ended.is_empty() { <EndedOffers ended={overview.offers.ended}/> }

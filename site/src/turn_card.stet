@@ -4,11 +4,13 @@ import time { Date }
 import ../../share/dates
 import ../../src/circle { Passage }
 import ../../src/home { MyTurn }
+import ../../src/offers { Offer }
 import ../../src/swaps
 import ./passage_parts { likely_dates, TurnButton }
 import ./swap_dialog { SwapDialog }
 
-pub view TurnCard(turn: MyTurn, is_on_offer: Bool, today: Date) {
+// `offers` has the open ones in which I'd give this passage, whoever asked.
+pub view TurnCard(turn: MyTurn, offers: [Offer], today: Date) {
   live passage = turn.passage
   live is_clashing = not @passage.my_clashes.is_empty()
   var is_swapping = false
@@ -18,7 +20,9 @@ pub view TurnCard(turn: MyTurn, is_on_offer: Bool, today: Date) {
     <Forecast passage={@passage} today={today}/>
     <blockquote lang="la">{@passage.opening}</blockquote>
     <ClashWarning passage={@passage}/>
-    if @is_clashing and not is_on_offer { <Remedy turn={turn} today={today}/> }
+    if @is_clashing and not offers.any(it => it.is_mine) {
+      <Remedy turn={turn} offers={offers} today={today}/>
+    }
     <div class="row">
       <a
         class="button small"
@@ -51,7 +55,7 @@ pub view TurnCard(turn: MyTurn, is_on_offer: Bool, today: Date) {
   </article>
 }
 
-view Remedy(turn: MyTurn, today: Date) {
+view Remedy(turn: MyTurn, offers: [Offer], today: Date) {
   <div class="remedy">
     if turn.suggestion is some(partner) {
       theirs: Text = "{partner.passage.lines.words()} ({likely_dates(partner.passage, today)})"
@@ -65,6 +69,9 @@ view Remedy(turn: MyTurn, today: Date) {
       >
         "Ask {partner.name} to swap"
       </button>
+    } else if offers.first_where(it => it.get.my_clashes.is_empty()) is some(offer) {
+      offered: Text = "{offer.get.lines.words()} ({likely_dates(offer.get, today)})"
+      <p>"{offer.other} has offered you {offered} for these. You can accept that above."</p>
     } else if turn.passage.progress is :begun {
       <p>"A passage that's been begun can't be swapped, but you can give the rest back."</p>
     } else {
