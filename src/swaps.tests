@@ -1,7 +1,7 @@
 import tasks
 import server/scenarios { TestClient, kill, move_clock, start, wait }
 import ./fixtures {
-  Cast, HeadStart, circle_with_evenings, five_from, holder_at, march, record, reserve,
+  Cast, HeadStart, circle_with_evenings, five_from, holder_at, march, record, reserve, turn_at,
 }
 import ./main { play }
 import ./people { id_of }
@@ -56,6 +56,23 @@ test "an offer that's withdrawn or declined can't be accepted" with scenarios {
     // Bo can still change his mind.
     ann.send(Server.swaps.accept(bo.send(Server.swaps.offer(bos, anns, ""))))
     expect holders(ann) == ["Ann", "Bo"]
+  })
+}
+
+test "a swap that was declined isn't asked for again by giving a passage back and reserving it"
+    with scenarios {
+  play(() => {
+    Offered { cast: Cast { ann, bo, cy, .. }, id, anns, bos } = ann_asks_bo()
+    bo.send(Server.swaps.decline(id))
+    (member, turn, first) = each((copy ann, anns, 21), (copy bo, bos, 11))
+    member.send(Server.turns.give_back(turn))
+    _ = reserve(member, first)
+    expect ann.send(Server.swaps.offer(turn_at(ann, 21), turn_at(ann, 11), "")) fails e
+      and e.message == "Bo has declined this swap."
+
+    // Whoever holds his lines next can be asked.
+    bo.send(Server.turns.give_back(turn_at(bo, 11)))
+    _ = ann.send(Server.swaps.offer(turn_at(ann, 21), reserve(cy, 11), ""))
   })
 }
 
