@@ -60,10 +60,17 @@ pub spec fn is_new(db: State, offered: Turn, wanted: Turn) -> Bool {
   }
 }
 
-// The same offer is open or was declined, or its reverse is open.
+// The same offer or its reverse is open, or this member has already refused to give the asker these
+// lines for those.
 spec fn stands_in_the_way(other: Swap, offered: Turn, wanted: Turn) -> Bool {
-  (other.offered == offered and other.wanted == wanted and other.status is :open | :declined)
-    or (other.offered == wanted and other.wanted == offered and other.status is :open)
+  match other.status {
+    :open => (other.offered == offered and other.wanted == wanted)
+      or (other.offered == wanted and other.wanted == offered)
+    :declined => (other.offered.holder, other.wanted.holder) == (offered.holder, wanted.holder)
+      and (other.offered.work_id, other.offered.lines) == (offered.work_id, offered.lines)
+      and (other.wanted.work_id, other.wanted.lines) == (wanted.work_id, wanted.lines)
+    :accepted | :withdrawn => false
+  }
 }
 
 export mutation accept(edit db: State, edit tx: Tx, id: Text) {
