@@ -66,8 +66,8 @@ stet prove src/turns.stet reserve
 
 Proof: an offer that was withdrawn can't be made again
 src/swaps.stet
-- :declined if is_same =>
-+ :declined | :withdrawn if is_same =>
+- :declined if has_same_terms =>
++ :declined | :withdrawn if has_same_terms =>
 stet prove src/swaps.stet earlier_offer
 
 Proof: a leader can't accept a swap

@@ -43,6 +43,7 @@ pub fn tell_of_drift(before: State, after: State, edit tx: Tx) {
   gives_to_another = not after.turns.all_changes(before.turns, (_, _, turn) => {
     turn is none or turn?.holder == caller_id
   })
+
   if not may_move_forecast(before, after) and not gives_to_another { return }
 
   shared = circle.load(after, tx.now) else return

@@ -196,13 +196,19 @@ pub fn earlier_offer(db: State, earlier: [Swap], offered: Turn, wanted: Turn) ->
   for other in earlier {
     is_same = other.offered == offered and other.wanted == wanted
     is_reverse = other.offered == wanted and other.wanted == offered
+    has_same_terms = is_alike(other.offered, offered) and is_alike(other.wanted, wanted)
     match other.status {
       :open if is_same => return "You've already asked {name} for this swap."
       :open if is_reverse => return "{name} has already offered you this swap. Just accept it."
-      :declined if is_same => return "{name} has declined this swap."
+      :declined if has_same_terms => return "{name} has declined this swap."
       else => continue
     }
   }
 
   none
+}
+
+// The same member has the same lines, even if they've given them back and reserved them in between.
+fn is_alike(one: Turn, other: Turn) -> Bool {
+  one.holder == other.holder and one.work_id == other.work_id and one.lines == other.lines
 }
