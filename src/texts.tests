@@ -35,6 +35,17 @@ test "a text with no lines, or with numbers that run too high, is refused" with 
   })
 }
 
+test "a line that only looks blank isn't numbered" with scenarios {
+  play(() => {
+    leader = signed_in("leader")
+    latin = "Arma virumque\n\u{200b}\nItaliam fato 5\u{200b}"
+    leader.send(Server.texts.add(NewText { title: "Aeneid I", latin }))
+    text = leader.send(Server.reader.whole_text()) else panic("it was added")
+    expect text.passages.map(it => it.latin.map(line => "{line.number} {line.latin}").join("|"))
+      == ["1 Arma virumque", "2 Italiam fato"]
+  })
+}
+
 test "the first division ends with sentences, and the leader then moves a break"
     with scenarios, test_tabs {
   set_time_limit(2m)
