@@ -9,6 +9,8 @@ pub const max_line_length = 1_500
 
 // Blank lines aren't numbered, so they're left out.
 pub fn lines_of(pasted: Str) -> List<Text> {
+  claim every line in result { not line.is_blank() }
+
   pasted.lines().map(line => cleaned(line)).filter(line => not line.is_empty())
 }
 
@@ -76,6 +78,17 @@ expect breaks_in("a\nb\nc\nd\ne\nf\ng", 2) == [3, 6]
 
 expect lines_of("  Arma virumque \r\n\r\nmulta quoque\u{a0}\u{a0} 5\n10\n")
   == ["Arma virumque", "multa quoque"]
+
+test "nothing that's blank makes a difference at either end of a line" {
+  plain = "a.\nb 5\n\nc?”\n10\nd\ne"
+  for code in 0..0x1_0000 {
+    blank = Char.of(u32(code)) else continue
+    if not "{blank}".is_blank() or blank is '\n' | '\r' { continue }
+    padded = plain.lines().map(line => "{blank} {line} {blank}").join("\n")
+    expect lines_of(padded) == lines_of(plain)
+    for length in 1..=4 { expect breaks_in(padded, length) == breaks_in(plain, length) }
+  }
+}
 
 expect problem_with([]) is not none and problem_with(["Arma"]) is none
 expect problem_with(List.filled(3_000, Text("a"))) is none
