@@ -1,5 +1,4 @@
 // Reads the Latin that a leader has pasted, and proposes where its passages begin.
-import unicode
 
 // The whole text is drawn on one screen, so a long work is added a book at a time.
 pub const max_lines = 3_000
@@ -11,15 +10,21 @@ pub const max_line_length = 1_500
 pub fn lines_of(pasted: Str) -> List<Text> {
   claim every line in result { not line.is_blank() }
 
-  pasted.lines().map(line => cleaned(line)).filter(line => not line.is_empty())
+  pasted.lines().map(line => cleaned(line)).filter(line => not line.is_blank())
 }
 
 // Editions print a number beside every fifth line. Latin has no such digits of its own.
-fn cleaned(line: Str) -> Text {
-  trimmed = unicode.trim(line)
-  var end = trimmed.size
-  while end > 0 and trimmed[end - 1].is_digit() { end -= 1 }
-  Text(unicode.trim(trimmed.first_bytes(end)))
+fn cleaned(line: Str) -> Text { Text(trimmed(trimmed(line).trim_end_chars(digits))) }
+
+const digits = ascii_set("0123456789")
+
+// unicode.trim would leave a zero-width space, which text from a web page may have.
+fn trimmed(line: Str) -> Str {
+  var rest = line
+  while not rest.is_empty() and rest.first_chars(1).is_blank() { _ = rest.next_char() }
+  var shorter = rest
+  while shorter.next_back() is some(last) and "{last}".is_blank() { rest = shorter }
+  rest
 }
 
 // Returns why these lines can't be a text, or none if they can.
@@ -49,7 +54,7 @@ pub fn breaks_in(pasted: Str, length: PassageLength) -> List<Int> {
     line = cleaned(raw_line)
     if line.is_empty() {
       // A line that has only its number isn't a gap in the text.
-      if size > 0 and unicode.trim(raw_line).is_empty() { is_over = true }
+      if size > 0 and raw_line.is_blank() { is_over = true }
       continue
     }
 
