@@ -1,9 +1,11 @@
 import test_tabs { css }
 import server/scenarios { TestClient, move_clock, wait }
 import ./evenings { Series }
-import ./fixtures { Cast, away, circle_with_evenings, five_from, holder_at, march, record, reserve }
+import ./fixtures {
+  Cast, add_aeneid, away, circle_with_evenings, five_from, holder_at, march, record, reserve,
+}
 import ./main { play }
-import ./people { id_of }
+import ./people { id_of, invited }
 import ./programme
 import ./turns
 import ./swaps
@@ -114,6 +116,19 @@ test "a passage that's unread again is free if its holder has left, and her offe
     expect bo.send(Server.swaps.accept(id)) fails e and e.message.contains("changed hands")
     expect [1, 11, 16, 21, 36].map(first => holder_at(bo, first))
       == [if is_undone { "" } else { "Ann" }, "", "", "Bo", "Cy"]
+  })
+}
+
+test "a line that I typed for one text isn't recorded for another" with scenarios, test_tabs {
+  play(() => {
+    leader = circle_with_evenings().leader
+    move_clock(82h)
+    tab = leader.open_tab("/")
+    tab.type("Last line read", "12")
+    add_aeneid(invited("Dan", :leader).0)
+    wait(20s)
+    tab.click("Record")
+    expect lines_recorded(leader).is_empty()
   })
 }
 
