@@ -10,6 +10,7 @@ import ./programme
 import ./turns
 import ./swaps
 import ./home
+import ./texts
 
 fn lines_recorded(member: TestClient) -> List<Text> {
   member.send(Server.programme.all()).past.map(evening => evening.lines.numbers())
@@ -129,6 +130,35 @@ test "a line that I typed for one text isn't recorded for another" with scenario
     wait(20s)
     tab.click("Record")
     expect lines_recorded(leader).is_empty()
+  })
+}
+
+type Meanwhile = add_text | take_up | call_off | list_earlier | record | reserve | change_guess
+
+test "the line that I've typed stays just as long as it's for the same evening and text"
+    with scenarios, test_tabs {
+  set_time_limit(2m)
+  (screen, meanwhile) = (each("/", "/evenings"), Meanwhile.all[each(0..Meanwhile.all.size)])
+  play(() => {
+    Cast { leader, ann, .. } = circle_with_evenings()
+    add_aeneid(leader)
+    leader.send(Server.texts.take_up(1))
+    move_clock(240h)
+    tab = leader.open_tab(screen)
+    tab.type("Last line read", "12")
+    match meanwhile {
+      :add_text => add_aeneid(leader)
+      :take_up => leader.send(Server.texts.take_up(2))
+      :call_off => leader.send(Server.evenings.call_off(march(4)))
+      :list_earlier => _ = leader.send(Server.evenings.add(Series { first: march(2), count: 1 }))
+      :record => record(leader, 4, 8)
+      :reserve => _ = reserve(ann, 1)
+      :change_guess => _ = leader.send(Server.texts.set_expected_pace(1, Edit.of(10, 5)))
+    }
+
+    wait(20s)
+    expect tab.value("Last line read")
+      == if meanwhile is :reserve | :change_guess { "12" } else { "" }
   })
 }
 
