@@ -31,7 +31,7 @@ view EveningsScreen() at "/evenings" in Shell {
   }
   <div class="with-aside">
     <div class="stack">
-      if @all.due is some(due) { <RecordCard key={due.date} due={due}/> }
+      if @all.due is some(due) { <RecordCard key={(due.work_id, due.date)} due={due}/> }
       if @all.coming.is_empty() {
         <p class="empty">"No coming evenings have been listed."</p>
       }

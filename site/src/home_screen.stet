@@ -41,7 +41,7 @@ view Dashboard(overview: Overview, is_leader: Bool) {
   <Ribbon passages={overview.passages} lines={overview.lines} lines_read={overview.lines_read}/>
   <div class="with-aside">
     <div class="stack">
-      if overview.due is some(due) { <RecordCard key={due.date} due={due}/> }
+      if overview.due is some(due) { <RecordCard key={(due.work_id, due.date)} due={due}/> }
       for offer in overview.offers.open { <OfferCard offer={offer} today={overview.today}/> }
       for turn in overview.mine {
         offers = overview.offers.open.filter(it => it.give.lines == turn.passage.lines)
