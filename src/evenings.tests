@@ -1,7 +1,7 @@
 import test_tabs { css, role }
 import server/scenarios { move_clock }
 import ./absences
-import ./fixtures { Cast, circle_with_evenings, circle_with_text, march }
+import ./fixtures { Cast, circle_with_evenings, circle_with_text, march, record }
 import ./main { play }
 
 test "a leader lists a series, calls one evening off, and moves another's room"
@@ -29,6 +29,19 @@ test "a leader lists a series, calls one evening off, and moves another's room"
     expect hers.texts(css(".evening .heading small"))
       == ["a.d. IV Non. Mart. · in 3 days · 18:00, Kaisa", "Kal. Apr. · in 4 weeks · 19:00, Oodi"]
     expect not hers.is_visible("Add evenings") and not hers.is_visible("Change Thursday 4 March")
+  })
+}
+
+test "on the night that the last evening is recorded, the form suggests next week"
+    with scenarios, test_tabs {
+  play(() => {
+    leader = circle_with_text().leader
+    _ = leader.send(Server.evenings.add(Series { first: march(4), count: 1 }))
+    move_clock(82h)
+    record(leader, 4, 10)
+    tab = leader.open_tab("/evenings")
+    tab.click("Add evenings")
+    expect tab.value("First date") == "2027-03-11"
   })
 }
 
