@@ -3,6 +3,7 @@ import server/scenarios { move_clock }
 import ./absences
 import ./fixtures { Cast, circle_with_evenings, circle_with_text, march, record }
 import ./main { play }
+import ./programme
 
 test "a leader lists a series, calls one evening off, and moves another's room"
     with scenarios, test_tabs {
@@ -42,6 +43,23 @@ test "on the night that the last evening is recorded, the form suggests next wee
     tab = leader.open_tab("/evenings")
     tab.click("Add evenings")
     expect tab.value("First date") == "2027-03-11"
+  })
+}
+
+test "the suggested series is all new and still to come, before, on or after the last evening"
+    with scenarios, test_tabs {
+  set_time_limit(2m)
+  (today, is_recorded) = each((3, false), (4, false), (4, true), (5, false), (5, true), (11, true))
+  play(() => {
+    leader = circle_with_text().leader
+    _ = leader.send(Server.evenings.add(Series { first: march(4), count: 1 }))
+    move_clock(24h * (today - 1))
+    if is_recorded { record(leader, 4, 10) }
+    tab = leader.open_tab("/evenings")
+    tab.click("Add evenings")
+    tab.click("Add")
+    coming = leader.send(Server.programme.all()).coming
+    expect coming.count(it => it.date != march(4) and it.date >= march(today)) == 6
   })
 }
 
