@@ -25,7 +25,7 @@ view EveningsScreen() at "/evenings" in Shell {
   if @is_adding {
     <AddEveningsDialog
       today={@all.today}
-      latest={@all.coming.last()?.date}
+      latest={if @all.coming.is_empty() { @all.past.first()?.date } else { @all.coming.last()?.date }}
       on.close={@is_adding = false}
     />
   }
