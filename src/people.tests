@@ -1,5 +1,5 @@
 import test_tabs { css, open_tab }
-import server/scenarios { TestClient, anonymous, becomes_true, checkpoint }
+import server/scenarios { TestClient, anonymous, becomes_true, checkpoint, wait }
 import ./account { join_by_form, joined, mailed_code, signed_in }
 import ./main { play }
 import ./people
@@ -82,5 +82,15 @@ test "a leader can disable another, even the first, but not themselves" with sce
     expect first.send(Server.people.list()) fails e and e.kind is :signed_out
     expect ann.send(Server.people.set_disabled(ann_id, true)) fails e and e.kind is :forbidden
     expect ann.send(Server.people.set_leader(ann_id, false)) fails e and e.kind is :forbidden
+  })
+}
+
+test "someone who is invited again keeps the role that they've been given" with scenarios {
+  play(() => {
+    leader = signed_in("leader")
+    leader.send(Server.people.invite("Dan", "dan@example.com"))
+    leader.send(Server.people.set_leader(id_of(leader, "dan"), true))
+    wait(20s)
+    expect invited("Dan").0.send(Server.account.me()).is_leader
   })
 }
