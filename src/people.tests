@@ -94,3 +94,42 @@ test "someone who is invited again keeps the role that they've been given" with 
     expect invited("Dan").0.send(Server.account.me()).is_leader
   })
 }
+
+type Change = invite | withdraw | let_in | turn_away | set_leader(Bool) | set_disabled(Bool)
+type Changes = List<Change> where 4 <= it.size <= 12
+
+fn dan_in(leader: TestClient) -> Person? {
+  leader.send(Server.people.list()).first_where(it => it.email == "dan@example.com")
+}
+
+test "a role only changes when a leader asks for just that" (has_joined: Bool, changes: Changes)
+    with scenarios {
+  set_time_limit(2m)
+  play(() => {
+    leader = signed_in("leader")
+    if has_joined { _ = joined("dan") }
+    for change in changes {
+      before = dan_in(leader)
+      id = before?.id else "nobody"
+      reply = match change {
+        :invite => leader.post_call(Server.people.invite("Dan", "dan@example.com"))
+        :withdraw => leader.post_call(Server.people.withdraw(id))
+        :let_in => leader.post_call(Server.people.let_in(id))
+        :turn_away => leader.post_call(Server.people.turn_away(id))
+        :set_leader(is_leader) => leader.post_call(Server.people.set_leader(id, is_leader))
+        :set_disabled(has_left) => leader.post_call(Server.people.set_disabled(id, has_left))
+      }
+
+      expect reply.status() < 500
+      expected: Role? = match (change, before?.role) {
+        (_, was) if reply.status() != 200 => was
+        (:invite, none) | (:let_in, some(:waiting)) | (:set_leader(false), _) => Role.member
+        (:set_leader(true), _) => Role.leader
+        (:withdraw | :turn_away, _) => none
+        (_, was) => was
+      }
+
+      expect dan_in(leader)?.role == expected
+    }
+  })
+}
