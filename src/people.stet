@@ -66,7 +66,12 @@ data Invitation { name: UserName, email: Text }
 Invitation is backend.Change {
   fn save(self, staff: Staff, edit db: State, edit tx: Tx) {
     member = password_reset.invite(edit tx, @email, members.as_staff(staff), database)
-    members.set_role(edit tx, member.id, Role.member.rank(), members.as_staff(staff), database)
+
+    // Someone who is invited again may have been made a leader since.
+    if roles.with_rank(member.role) is :waiting {
+      members.set_role(edit tx, member.id, Role.member.rank(), members.as_staff(staff), database)
+    }
+
     db.names.put(member.id, @name)
   }
 }
