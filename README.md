@@ -31,15 +31,16 @@ A new release checks the saved turns, records and evenings before it starts, and
 
 Proved of today's mutations, so that a server which refused everything wouldn't pass:
 - Reserving, giving back, offering, accepting, declining, withdrawing, ticking an absence and recording an evening each succeed just when NOTES.md allows it, and make the change that was asked for. For giving back and offering, that covers turns that exist, and for accepting, offers that are open.
+- Reserving, giving back and accepting change no passage's holder but those that were asked for, and recording changes none.
 - A correction or an undo frees every unread passage of those who have left, and changes no other turn. When a member leaves, the same function frees theirs. That it's called then is only tested.
 - These stop at the mutation's own code. That the store then saves the change is only tested, and so is that a leader's other changes go through.
 
 Proved from the saved rows to what the first screen lists as my turns, and to the passages of the Text screen:
 - The Text screen's passages cover each line once, in order. The first screen has each of my turns that has lines left, and no others.
 - The pace is the rounded average of this text's last four records, or the leader's guess until there's one.
-- The forecast begins at the first unread line, and follows the text at that pace over the unrecorded evenings in order, with no line or evening skipped or repeated. A passage shows just the evenings that its lines are forecast for.
+- The forecast begins at the first unread line, and follows the text at that pace over the unrecorded evenings in order, with no line or evening skipped or repeated. A passage shows just the evenings that its lines are forecast for, and is marked as read, begun or unread by the first unread line. Its Latin and its holder's name are only tested.
 - I'm warned just when a line of my passage is forecast for a coming evening that I've ticked.
-- A swap is suggested just when I'm warned and some swap would do. It puts neither of us on an evening that's passed or that we'll miss, and the server would take an offer of it. Which of several comes first is only tested.
+- A swap is suggested just when I'm warned and some swap would do. It puts neither of us on an evening that's passed or that we'll miss, and the server would take an offer of it. Which of several comes first is only tested, and so is what the page says when there's none.
 - The other screens use the same forecast, but what they make of it is only tested. That includes the running orders, the pace card, the choice of other partners, and "it could come sooner".
 
 Proved of what's private:
@@ -49,7 +50,9 @@ Proved of what's private:
 
 Checked on every change, and tested: only a leader sets someone else's name, someone who has left gets no lines to read, no record is saved before its evening's day, and each text's count of lines read equals its records' total.
 
-Only tested: everything on the page, the mail, that visitors and newcomers see nothing, and what happens in races, on stale screens, and after lost replies and crashes. Calls that race on reservations, swaps and a record are compared with a plain model, for every pair of 24 calls and for drawn sets from four callers.
+Proved of a pasted text: none of its lines is blank. The rest of how it's read and divided is only tested.
+
+Only tested: everything on the page, the mail, changes of role, that visitors and newcomers see nothing, and what happens in races, on stale screens, and after lost replies and crashes. Calls that race on reservations, swaps and a record are compared with a plain model, for every pair of 24 calls and for drawn sets from four callers. The warnings in the mail are compared with those on the first screen, over drawn changes.
 
 ## Stet's parts
 It uses the starter's look, dialog, toasts, menus, avatar, icons, relative_time and extra/data_table. It leaves widgets/tabs, since the text's four buttons filter one list and don't switch between panels. The evenings and their running orders are lists and not data tables, since their order is the text's and shouldn't be sorted.

@@ -194,12 +194,15 @@ pub fn Circle.passage(self, lines: Span, viewer_id: Str) -> Passage {
 }
 
 // It has just the evenings that its lines are forecast for, in order, and just the right warnings.
+// The page shows no evenings for one that's marked as read.
 pub spec fn Circle.shows(self, passage: Passage, viewer_id: Str) -> Bool {
   lines = passage.lines
   own = @outlook.likely.filter(
     it => max(it.lines.first, lines.first) <= min(it.lines.last, lines.last)
   )
   passage.dates == own.map(stint => stint.date)
+    and (passage.progress is :read) == (lines.last < @work.first_unread)
+    and (passage.progress is :unread) == (@work.first_unread <= lines.first)
     and @are_clashes(passage.my_clashes, lines, viewer_id)
     and match (@turns.get(lines.first), passage.holder) {
       (none, none) => true

@@ -32,6 +32,8 @@ export mutation record(
       and db.works.row(work_id)?.first_unread == last_line + 1
   }
 
+  claim identical(db.turns, (old db).turns)
+
   work = access.work_in_hand(db, work_id)
   check_is_due(db, date, helsinki.date_at(tx.now))
   if work.is_finished() {

@@ -88,6 +88,12 @@ export mutation accept(edit db: State, edit tx: Tx, id: Text) {
       and db.swaps.row(id)?.status == :accepted
   }
 
+  claim every place: Place {
+    db.turns.row(place) == (old db).turns.row(place)
+      or ((old db).swaps.row(id) is some(swap)
+        and (place == swap.offered.place() or place == swap.wanted.place()))
+  }
+
   swap = access.swap_to_answer(db, access.acting_member(tx), id)
   if swap.status is :accepted { return }
   check_is_open(swap)

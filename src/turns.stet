@@ -53,6 +53,11 @@ export mutation give_back(edit db: State, edit tx: Tx, number: Int) {
     }
   }
 
+  // The rules would let it free any of the caller's passages, or as a leader, anyone's.
+  claim every place: Place {
+    db.turns.row(place) == (old db).turns.row(place) or (old db).turns.row(place)?.number == number
+  }
+
   (place, turn) = access.turn_to_give_back(db, access.acting_member(tx), number)
   check_not_read(access.work_in_hand(db, turn.work_id), turn.lines)
   db.turns.remove(place)
