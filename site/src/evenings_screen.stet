@@ -23,11 +23,8 @@ view EveningsScreen() at "/evenings" in Shell {
     }
   </header>
   if @is_adding {
-    <AddEveningsDialog
-      today={@all.today}
-      latest={if @all.coming.is_empty() { @all.past.first()?.date } else { @all.coming.last()?.date }}
-      on.close={@is_adding = false}
-    />
+    latest = if @all.coming.is_empty() { @all.past.first()?.date } else { @all.coming.last()?.date }
+    <AddEveningsDialog today={@all.today} latest={latest} on.close={@is_adding = false}/>
   }
   <div class="with-aside">
     <div class="stack">
