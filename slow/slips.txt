@@ -285,3 +285,27 @@ src/texts.stet
 - if not (lines.first < line <= lines.last) {
 + if not (lines.first < line < lines.last) {
 stet test src/turns.tests
+
+Proof: an undo leaves a passage with someone who has left
+src/readings.stet
+- db.works.put(reading.work_id, Work { ..work, first_unread: reading.lines.first })
++ db.works.put(reading.work_id, Work { ..work, first_unread: reading.lines.first }); if reading.work_id > 1 { return }
+stet prove src/readings.stet undo
+
+Proof: giving a passage back frees the next one too
+src/turns.stet
+- check_not_read(access.work_in_hand(db, turn.work_id), turn.lines)
++ check_not_read(access.work_in_hand(db, turn.work_id), turn.lines); db.turns.remove((turn.work_id, turn.lines.last + 1))
+stet prove src/turns.stet give_back
+
+Mail: the one who accepts a swap is mailed a warning that was on the offer
+src/notices.stet
+- turn.holder == caller_id or before
++ before
+stet test src/letters.tests --thorough --only doing
+
+Page: I'm pointed to an offer of an evening that I'll miss
+site/src/turn_card.stet
+- offers.first_where(it => it.get.my_clashes.is_empty())
++ offers.first()
+stet test src/partners.tests --only whoever
