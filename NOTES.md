@@ -2,6 +2,10 @@
 
 ## Open questions
 - Should someone who has left keep their name on an evening whose record is undone and made again? Today they don't, since the undo frees their passages. If they kept those, they could be left in the running order of a coming evening.
+- Should there be a limit on a member's offers? Today there's none. One who keeps offering and withdrawing can have thousands of mails sent to another in a minute, and those offers are saved for good.
+- Should an evening that passed while there was nothing left to read count towards the next text? Today it takes that text's first lines until a leader calls it off, so their holder isn't warned of an absence on the evening when they'll really come up.
+- Should an offer that failed because of a record stay failed? Today it's good again if that record is corrected or undone, with no mail, and the page has no way to withdraw it in between.
+- Should a note that hasn't been saved be kept on the device as a draft? Today, after a look at another passage or a new division, the page only quotes it, once. A draft would put it back, but would leave private words on a shared computer.
 
 ## Rules that must always hold
 Who may see and do what:
@@ -38,7 +42,7 @@ Swaps:
 ## Other rules
 - A day begins and ends in Helsinki.
 - The circle reads one text at a time. Adding another sets the first aside, with its reservations, until a leader takes it up again. An evening counts towards one text.
-- A text has up to 3,000 lines. Blank lines, even with a zero-width space in them, and digits at the end of a line, are dropped. A leader can correct a line, but can't add or remove one.
+- A text has up to 3,000 lines, of up to 1,500 characters each and about 2 MB in all. Blank lines, even with a zero-width space in them, and digits at the end of a line, are dropped. A leader can correct a line, but can't add or remove one.
 - A text is first divided at its blank lines, and at the ends of sentences near the length that the leader asks for.
 - The recent pace is that of the text's last four recorded evenings. Until its first is recorded, it's the leader's guess.
 - An evening that has passed, but hasn't been recorded, keeps its share of the forecast, and is marked as waiting for its record. If it didn't take place, the leader calls it off.
