@@ -1,11 +1,10 @@
 # Notes
 
 ## Open questions
-- Should someone who has left keep their name on an evening whose record is undone and made again? Today they don't, since the undo frees their passages. If they kept those, they could be left in the running order of a coming evening.
+- Should a half-typed note be lost in a reload? The owner has said that an unsaved note isn't kept on the device, and that this stays as it is. But like any field, the one on the screen is stored, and is put back after a reload or a closed tab, for a day or until the member signs out. `data-never-store` on its form would stop that.
 - Should there be a limit on a member's offers? Today there's none. One who keeps offering and withdrawing can have thousands of mails sent to another in a minute, and those offers are saved for good.
 - Should an evening that passed while there was nothing left to read count towards the next text? Today it takes that text's first lines until a leader calls it off, so their holder isn't warned of an absence on the evening when they'll really come up.
 - Should an offer that failed because of a record stay failed? Today it's good again if that record is corrected or undone, with no mail, and the page has no way to withdraw it in between.
-- Should a note that hasn't been saved be kept on the device as a draft? Today, after a look at another passage or a new division, the page only quotes it, once. A draft would put it back, but would leave private words on a shared computer.
 
 ## Rules that must always hold
 Who may see and do what:
@@ -62,4 +61,5 @@ Swaps:
 - A swap that was declined can't be asked for again by the same member, even once a passage has been given back and reserved again, but the other can offer it.
 - An offer that failed because of a record is good again if that record is corrected or undone.
 - A member gets mail when a change to the forecast moves their turn onto an absence, when they're offered a swap, and when theirs is answered. If an accepted offer gives the one who asked a passage on an absence, they're mailed that too. A warning names each evening that they'll miss.
-- When a member leaves, their unread passages are freed. What they've read stays under their name, but a passage of theirs is freed too if a correction or an undo makes any of it unread.
+- When a member leaves, their unread passages are freed. What they've read stays under their name, but a passage of theirs is freed too if a correction or an undo makes any of it unread. So they lose their name on an evening that's undone and recorded again.
+- A note that hasn't been saved isn't kept on the device as a draft. After a look at another passage or a new division, the page only quotes it, once.
