@@ -16,7 +16,7 @@ import ./absences
 import ./readings
 
 // Waits for any mail that's on its way, and returns what has gone to this member.
-fn mail_to(name: Str, since: Checkpoint) -> List<Text> {
+pub fn mail_to(name: Str, since: Checkpoint) -> List<Text> {
   wait(20s)
   since.outgoing_calls("MAIL {name}@example.com")
     .map(call => call.body.words().list().map(it => Text(it)).join(" "))

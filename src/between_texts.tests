@@ -1,0 +1,82 @@
+// What becomes of the evenings that have passed when the circle changes its text.
+import test_tabs { css }
+import server/scenarios { TestClient, checkpoint, move_clock }
+import ./evenings { Series }
+import ./fixtures {
+  Cast, add_aeneid, away, circle_with_evenings, five_from, march, passage_at, record, reserve,
+}
+import ./home
+import ./letters { mail_to }
+import ./main { play }
+import ./programme
+import ./reader
+import ./readings
+import ./texts
+import ./turns
+
+// The days of the evenings that are listed and not recorded.
+fn listed(member: TestClient) -> List<Int> {
+  member.send(Server.programme.all()).coming.map(agenda => Int(agenda.date.day))
+}
+
+// The day of the forecast's first evening, and its lines.
+fn first_stint(member: TestClient) -> (Int, Text) {
+  text = member.send(Server.reader.whole_text()) else panic("there's a text")
+  (text.forecast[0].date.day, text.forecast[0].lines.numbers())
+}
+
+// 4 March is recorded, Ann has ticked the 18th, and it's now the morning of `today`.
+fn circle_on(today: Int, last_line: Int) -> Cast {
+  cast = circle_with_evenings()
+  away(cast.ann, 18)
+  move_clock(24h * (today - 1))
+  record(cast.leader, 4, last_line)
+  cast
+}
+
+test "an evening that passed with nothing to read doesn't take the next text's first lines"
+    with scenarios, test_tabs {
+  play(() => {
+    Cast { leader, ann, .. } = circle_on(12, 60)
+    add_aeneid(leader)
+    expect listed(ann) == [18, 25]
+    ann.send(Server.turns.reserve(2, five_from(1)))
+    hers = ann.open_tab("/")
+    expect hers.texts(css(".turn h2")) == ["Likely on Thursday 18 March"]
+    expect hers.texts(css(".clash")) == ["You'll be away on Thursday 18 March."]
+
+    // If the circle did begin the new text that evening, the leader can still say so.
+    expect leader.send(Server.evenings.add(Series { first: march(11), count: 1 })) == 1
+    leader.send(Server.readings.record(2, march(11), 10))
+    expect first_stint(ann) == (18, "11–20")
+  })
+}
+
+test "today's evening stays, and so does one that passed while the text had lines left"
+    with scenarios {
+  (today, last_line) = each((11, 60), (12, 50))
+  play(() => {
+    leader = circle_on(today, last_line).leader
+    add_aeneid(leader)
+    expect listed(leader) == [11, 18, 25]
+    expect first_stint(leader) == (11, "1–10")
+  })
+}
+
+test "taking up a text calls off the idle evenings, and warns those whom that puts on an absence"
+    with scenarios, test_tabs {
+  play(() => {
+    Cast { leader, bo, .. } = circle_with_evenings()
+    _ = reserve(bo, 1)
+    away(bo, 25)
+    add_aeneid(leader)
+    move_clock(24h * 18)
+    leader.send(Server.readings.record(2, march(4), 60))
+    since = checkpoint()
+    leader.send(Server.texts.take_up(1))
+    expect listed(bo) == [25] and passage_at(bo, 1).dates == [march(25)]
+    expect bo.open_tab("/").texts(css(".clash")) == ["You'll be away on Thursday 25 March."]
+    expect mail_to("bo", since).map(it => it.contains("lines 1–5 of Aeneid I on Thursday 25 March"))
+      == [true]
+  })
+}
