@@ -181,6 +181,25 @@ pub fn records_have_happened(before: State, after: State, now: Moment) -> Bool {
   })
 }
 
+// Such an evening would take the text's first lines, and their holder wouldn't be warned of an
+// absence on the evening when they really come up.
+pub fn next_text_gets_no_past_evening(before: State, after: State, now: Moment) -> Bool {
+  if after.current_work == before.current_work { return true }
+  previous = before.works.get(before.current_work) else return true
+  next = after.works.get(after.current_work) else return true
+  today = helsinki.date_at(now)
+  not previous.is_finished()
+    or next.is_finished()
+    or after.evenings.all().keys().all(date => date >= today or after.readings.has(date))
+}
+
+pub fn change_of_text_spares_evenings(before: State, after: State, now: Moment) -> Bool {
+  after.current_work == before.current_work
+    or after.evenings.all_changes(before.evenings, (date, _, evening) => {
+      evening is not none or (date < helsinki.date_at(now) and not before.readings.has(date))
+    })
+}
+
 // Only a leader can change a record, as `leader_keeps_evenings` says.
 pub fn readers_are_settled(before: State, after: State) -> Bool {
   // One change may fill in the readers of older data, and nothing can ask for that again.

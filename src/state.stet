@@ -223,6 +223,18 @@ pub State is saved_state.Stored {
     )
     proved require kept_evenings
 
+    kept_next_text = tx.keeps_rule(
+      "a text that follows a finished one gets no evening that has passed",
+      rules.next_text_gets_no_past_evening(before, after, tx.now),
+    )
+    proved require kept_next_text
+
+    kept_coming = tx.keeps_rule(
+      "a change of text calls off no evening that's recorded, or whose day isn't over",
+      rules.change_of_text_spares_evenings(before, after, tx.now),
+    )
+    proved require kept_coming
+
     kept_absences = tx.keeps_rule(
       "nobody but me says whether I'll be away",
       rules.absences_are_own(before, after, caller),

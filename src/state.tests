@@ -152,6 +152,35 @@ test "an evening isn't recorded before its day" {
   expect broken_by("lea", db => read_through(edit db, 18, 9)).contains("before its day")
 }
 
+// There's a second text on the shelf, and 10 March has passed with no record.
+fn with_second_text() -> State {
+  var sample = sample_state()
+  sample.works.insert(2, Work { ..sample.works.get(1) else never, first_unread: 1 })
+  sample.evenings.insert(march(10), Evening { remark: "" })
+  sample
+}
+
+fn change_text(edit db: State, called_off: [Int]) {
+  db.current_work = 2
+  for day in called_off { db.evenings.remove(march(day)) }
+}
+
+test "a text that follows a finished one gets no evening that has passed" {
+  var before = with_second_text()
+  expect broken_from(before, "lea", db => change_text(edit db, [])) == ""
+
+  before.evenings.insert(march(7), Evening { remark: "" })
+  read_through(edit before, 7, 30)
+  expect broken_from(before, "lea", db => change_text(edit db, [10])) == ""
+  expect broken_from(before, "lea", db => change_text(edit db, []))
+    .contains("no evening that has passed")
+}
+
+test "a change of text calls off no evening that's recorded, or whose day isn't over" {
+  expect broken_from(with_second_text(), "lea", db => change_text(edit db, [each(4, 11, 18)]))
+    .contains("calls off no evening")
+}
+
 test "a recorded evening stays listed" {
   expect broken_by("lea", db => db.evenings.remove(march(4))).contains("stays listed")
   expect broken_by("lea", db => read_through(edit db, 10, 9)).contains("stays listed")
