@@ -3,7 +3,6 @@
 ## Open questions
 - Should a half-typed note be lost in a reload? The owner has said that an unsaved note isn't kept on the device, and that this stays as it is. But like any field, the one on the screen is stored, and is put back after a reload or a closed tab, for a day or until the member signs out. `data-never-store` on its form would stop that.
 - Should there be a limit on a member's offers? Today there's none. One who keeps offering and withdrawing can have thousands of mails sent to another in a minute, and those offers are saved for good.
-- Should an evening that passed while there was nothing left to read count towards the next text? Today it takes that text's first lines until a leader calls it off, so their holder isn't warned of an absence on the evening when they'll really come up.
 - Should an offer that failed because of a record stay failed? Today it's good again if that record is corrected or undone, with no mail, and the page has no way to withdraw it in between.
 
 ## Rules that must always hold
@@ -23,6 +22,7 @@ Passages:
 Evenings:
 - Nobody but me says whether I'll be away.
 - An evening can't be recorded before its day, and one that has been recorded can't be called off.
+- An evening that has been recorded, or whose day isn't over, is never called off by a change of text.
 - A text's records follow one another from its first line, with no gap and no overlap, and its first unread line is the one after them.
 - No evening is recorded while an earlier listed one isn't.
 - Who read on a past evening changes only when a leader corrects or undoes its record.
@@ -44,7 +44,7 @@ Swaps:
 - A text has up to 3,000 lines, of up to 1,500 characters each and about 2 MB in all. Blank lines, even with a zero-width space in them, and digits at the end of a line, are dropped. A leader can correct a line, but can't add or remove one.
 - A text is first divided at its blank lines, and at the ends of sentences near the length that the leader asks for.
 - The recent pace is that of the text's last four recorded evenings. Until its first is recorded, it's the leader's guess.
-- An evening that has passed, but hasn't been recorded, keeps its share of the forecast, and is marked as waiting for its record. If it didn't take place, the leader calls it off.
+- An evening that has passed, but hasn't been recorded, keeps its share of the forecast, and is marked as waiting for its record. If it didn't take place, the leader calls it off, unless a change of text does, as README.md says.
 - A passage that an evening ends in the middle of is forecast for both evenings. One beyond the last listed evening has no date, and so no warning.
 - A member is also told if the best of the last four evenings' paces would bring their turn sooner.
 - A recorded evening has at least one line. One on which nothing was read is called off. Only the latest record can be corrected or undone.

@@ -4,6 +4,8 @@ A Helsinki Latin circle's sign-up for turns at translating. The leader pastes a 
 
 "Already read" names each evening's readers. The app can't know who really spoke, so it goes by reservations and absences: a line's reader is whoever held it when it was recorded, unless they had ticked that evening as missed.
 
+Nor can it know what happened on an evening between two texts. When the text in hand has been read to its end, and a leader adds a text or takes up one with lines left, every unrecorded evening before today is called off in the same change. The screen names those evenings beforehand, and today's stays. They're called off just as if by hand, so a leader can list one again and record it. The circle's first text calls nothing off, and nor does setting aside a text with lines left.
+
     ADMIN_EMAIL=you@example.com ADMIN_PASSWORD=… stet run --watch    # then open http://127.0.0.1:8081
     stet test       # needs Node 22.15 or later, and Chromium
     stet prove
@@ -23,6 +25,7 @@ Proved for every mutation, including any that's added later:
 - Otherwise a member gets a passage only by reserving a free one, and loses it only by giving it back or to a leader. One that's been read to its end doesn't change hands, unless its record is corrected or undone.
 - A held passage keeps its first and last lines, and no line has two holders.
 - A text's records follow one another from its first line to its first unread one, with no gap and no overlap. A recorded evening stays listed, and every listed evening before it is recorded too.
+- A change of text never calls off an evening that's recorded, or whose day isn't over. A change from a finished text to one with lines left leaves no unrecorded evening before today.
 - Only a leader changes the texts, the evenings and their records. Nobody changes another's absences or notes.
 - A line's saved reader changes only when a leader records the line, or drops it by correcting or undoing the record. A line that's dropped loses its reader. A line that's recorded gets its holder as its reader, unless they had ticked that evening as missed, and otherwise gets none.
 - The one exception is the change that gives older evenings their readers. It goes by the same rule, leaves out no line, and can't happen twice. Turning an evening's readers into its list of names is only tested.
@@ -32,6 +35,7 @@ A new release checks the saved turns, records and evenings before it starts, and
 Proved of today's mutations, so that a server which refused everything wouldn't pass:
 - Reserving, giving back, offering, accepting, declining, withdrawing, ticking an absence and recording an evening each succeed just when NOTES.md allows it, and make the change that was asked for. For giving back and offering, that covers turns that exist, and for accepting, offers that are open.
 - Reserving, giving back and accepting change no passage's holder but those that were asked for, and recording changes none.
+- Adding or taking up a text calls off just the evenings that the rule above gives, and the screen is sent just those.
 - A correction or an undo frees every unread passage of those who have left, and changes no other turn. When a member leaves, the same function frees theirs. That it's called then is only tested.
 - These stop at the mutation's own code. That the store then saves the change is only tested, and so is that a leader's other changes go through.
 

@@ -1,11 +1,12 @@
 // What becomes of the evenings that have passed when the circle changes its text.
 import test_tabs { css }
-import server/scenarios { TestClient, checkpoint, move_clock }
+import server/scenarios { TestClient, checkpoint, move_clock, wait }
+import ./account { signed_in }
 import ./evenings { Series }
 import ./fixtures {
-  Cast, add_aeneid, away, circle_with_evenings, five_from, march, passage_at, record, reserve,
+  Cast, add_aeneid, aeneid, away, circle_with_evenings, five_from, march, passage_at, record,
+  reserve,
 }
-import ./home
 import ./letters { mail_to }
 import ./main { play }
 import ./programme
@@ -36,9 +37,15 @@ fn circle_on(today: Int, last_line: Int) -> Cast {
 
 test "an evening that passed with nothing to read doesn't take the next text's first lines"
     with scenarios, test_tabs {
+  set_time_limit(2m)
   play(() => {
     Cast { leader, ann, .. } = circle_on(12, 60)
-    add_aeneid(leader)
+    tab = leader.open_tab("/text/new")
+    expect tab.has_text(css(".idle"), "Thursday 11 March will be called off")
+    tab.type("Title", "Aeneid I, again")
+    tab.type("Latin", aeneid.lines().chunks(5).map(passage => passage.join("\n")).join("\n\n"))
+    tab.type("Likely lines an evening", "10")
+    tab.click("Start reading this text")
     expect listed(ann) == [18, 25]
     ann.send(Server.turns.reserve(2, five_from(1)))
     hers = ann.open_tab("/")
@@ -53,10 +60,11 @@ test "an evening that passed with nothing to read doesn't take the next text's f
 }
 
 test "today's evening stays, and so does one that passed while the text had lines left"
-    with scenarios {
+    with scenarios, test_tabs {
   (today, last_line) = each((11, 60), (12, 50))
   play(() => {
     leader = circle_on(today, last_line).leader
+    expect not leader.open_tab("/text/new").screen().contains("called off")
     add_aeneid(leader)
     expect listed(leader) == [11, 18, 25]
     expect first_stint(leader) == (11, "1–10")
@@ -65,6 +73,7 @@ test "today's evening stays, and so does one that passed while the text had line
 
 test "taking up a text calls off the idle evenings, and warns those whom that puts on an absence"
     with scenarios, test_tabs {
+  set_time_limit(2m)
   play(() => {
     Cast { leader, bo, .. } = circle_with_evenings()
     _ = reserve(bo, 1)
@@ -72,11 +81,38 @@ test "taking up a text calls off the idle evenings, and warns those whom that pu
     add_aeneid(leader)
     move_clock(24h * 18)
     leader.send(Server.readings.record(2, march(4), 60))
-    since = checkpoint()
-    leader.send(Server.texts.take_up(1))
+    (tab, since) = (leader.open_tab("/text/new"), checkpoint())
+    expect tab.has_text(css(".idle"), "Thursday 11 March and Thursday 18 March will be called off")
+    tab.click("Take up Aeneid I")
     expect listed(bo) == [25] and passage_at(bo, 1).dates == [march(25)]
     expect bo.open_tab("/").texts(css(".clash")) == ["You'll be away on Thursday 25 March."]
     expect mail_to("bo", since).map(it => it.contains("lines 1–5 of Aeneid I on Thursday 25 March"))
       == [true]
+  })
+}
+
+test "an evening is idle from midnight in Helsinki, and an open screen then names it"
+    with scenarios, test_tabs {
+  play(() => {
+    leader = circle_on(11, 60).leader
+    move_clock(12h + 55m)
+    tab = leader.open_tab("/text/new")
+    expect tab.count(css(".idle")) == 0
+    wait(6m)
+    expect tab.has_text(css(".idle"), "Thursday 11 March will be called off")
+  })
+}
+
+test "the first text calls nothing off, and nor does taking up one that's finished" with scenarios {
+  play(() => {
+    leader = signed_in("leader")
+    _ = leader.send(Server.evenings.add(Series { first: march(4), count: 4 }))
+    move_clock(24h * 18)
+    for _ in 0..2 { add_aeneid(leader) }
+    expect listed(leader) == [4, 11, 18, 25]
+
+    leader.send(Server.readings.record(2, march(4), 60))
+    leader.send(Server.texts.take_up(2))
+    expect listed(leader) == [11, 18, 25]
   })
 }

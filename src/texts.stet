@@ -1,12 +1,14 @@
 // What a leader does to the circle's texts.
 import calls { Edit }
-import server/backend { Now, Staff, User }
+import time { Date }
+import server/backend { Now, Staff, Tx, User }
 import ../share/division { Division }
 import ../share/pasted { PassageLength }
 import ../share/span { LineNumber, Span }
 import ./access
 import ./account
 import ./forecast { Pace }
+import ./helsinki
 import ./reader { WholeText }
 import ./state { State, Title, Work }
 
@@ -19,7 +21,9 @@ pub data NewText {
 }
 
 // The new text becomes the one that the circle is reading.
-export mutation add(_: Staff, edit db: State, text: NewText) {
+export mutation add(_: Staff, edit db: State, edit tx: Tx, text: NewText) {
+  claim if succeeds { are_idle_called_off(old db, db, tx.now) }
+
   latin = pasted.lines_of(text.latin)
   if pasted.problem_with(latin) is some(problem) { fail calls.invalid(problem, field: "latin") }
   last = LineNumber.of(text.first_line + latin.size - 1)
@@ -27,6 +31,7 @@ export mutation add(_: Staff, edit db: State, text: NewText) {
 
   breaks = pasted.breaks_in(text.latin, text.passage_length).map(i => text.first_line + i)
   division = Division { lines: Span { first: text.first_line, last }, breaks: Set.of(breaks) }
+  call_off_idle(edit db, tx.now)
   id = db.works.size() + 1
   db.works.insert(id, Work {
     title: text.title,
@@ -53,9 +58,64 @@ export query shelf(_: Staff, db: State) -> List<Shelved> {
 }
 
 // Goes back to a text that was set aside, with its reservations and where reading stopped.
-export mutation take_up(_: Staff, edit db: State, work_id: Int) {
-  if not db.works.has(work_id) { fail calls.not_found("There's no such text.") }
+export mutation take_up(_: Staff, edit db: State, edit tx: Tx, work_id: Int) {
+  claim if db.works.row(work_id) is some(it) and it.first_unread <= it.division.lines.last {
+    are_idle_called_off(old db, db, tx.now)
+  } else {
+    identical(db.evenings, (old db).evenings)
+  }
+
+  work = db.works.get(work_id) else fail calls.not_found("There's no such text.")
+  if not work.is_finished() { call_off_idle(edit db, tx.now) }
   db.current_work = work_id
+}
+
+// Those that adding a text would call off, as would taking up one with lines left.
+export query idle_evenings(_: Staff, now: Now, db: State) -> List<Date> {
+  claim succeeds and every date: Date { result.has(date) == is_idle(db, date, now) }
+
+  idle(db, now)
+}
+
+fn idle(db: State, now: Moment) -> List<Date> {
+  claim every date: Date { result.has(date) == is_idle(db, date, now) }
+
+  work = db.works.get(db.current_work) else return []
+  if not work.is_finished() { return [] }
+  today = helsinki.date_at(now)
+  db.evenings.all().keys().filter(date => date < today and not db.readings.has(date))
+}
+
+// They would otherwise take the next text's first lines.
+fn call_off_idle(edit db: State, now: Moment) {
+  claim identical(db, State { ..old db, evenings: db.evenings })
+  claim are_idle_called_off(old db, db, now)
+
+  dates = idle(db, now)
+  for done, date in dates {
+    invariant identical(db, State { ..old db, evenings: db.evenings })
+    invariant every it: Date {
+      db.evenings.row(it) == if dates[..done].has(it) { none } else { (old db).evenings.row(it) }
+    }
+
+    db.evenings.remove(date)
+  }
+}
+
+// The text in hand has been read to its end, and this evening's day is over with no record.
+spec fn is_idle(db: State, date: Date, now: Moment) -> Bool {
+  db.works.row(db.current_work) is some(work)
+    and work.first_unread > work.division.lines.last
+    and db.evenings.row(date) is not none
+    and db.readings.row(date) is none
+    and date < helsinki.date_at(now)
+}
+
+spec fn are_idle_called_off(before: State, after: State, now: Moment) -> Bool {
+  every date: Date {
+    after.evenings.row(date)
+      == if is_idle(before, date, now) { none } else { before.evenings.row(date) }
+  }
 }
 
 pub type Verse = Text

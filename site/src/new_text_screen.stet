@@ -1,6 +1,7 @@
 // Where a leader pastes a text.
 import editing { Draft }
 import router
+import time { Date }
 import ../../share/dates
 import ../../share/pasted { PassageLength }
 import ../../src/texts { NewText, Shelved }
@@ -10,6 +11,15 @@ import ../../src/programme
 view NewTextScreen() at "/text/new" in Shell {
   live shelf = await Server.texts.shelf()
   live evenings = await Server.programme.all()
+  live idle = await Server.texts.idle_evenings()
+
+  // Midnight can add an idle evening, and saves nothing that the page would hear of.
+  task follow_clock {
+    loop {
+      await sleep(1m)
+      Server.refresh()
+    }
+  }
 
   <title>"Add a text"</title>
   <header>
@@ -30,10 +40,23 @@ view NewTextScreen() at "/text/new" in Shell {
       </span>
     </p>
   }
+  <IdleEvenings idle={@idle}/>
   <div class="with-aside">
     <NewTextForm/>
     if not @shelf.is_empty() { <Shelf works={@shelf}/> }
   </div>
+}
+
+view IdleEvenings(idle: [Date]) {
+  last = idle.last() else return
+  others = idle[..idle.size - 1].map(date => dates.long(date)).join(", ")
+
+  <p class="alert warning idle">
+    <span>
+      if not others.is_empty() { "{others} and " }
+      "{dates.long(last)} will be called off when you add a text, or take up one with lines left. If the circle read on such an evening, list it again afterwards, and record it."
+    </span>
+  </p>
 }
 
 view Shelf(works: [Shelved]) {
