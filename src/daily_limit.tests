@@ -1,5 +1,4 @@
 // A member can make 20 offers in a Helsinki day.
-import test_tabs { css }
 import server/scenarios { TestClient, checkpoint, kill, move_clock, start, wait }
 import ./fixtures { Cast, circle_with_evenings, holder_at, reserve, turn_at }
 import ./letters { mail_to }

@@ -98,6 +98,18 @@ pub fn offers_are_of_present_turns(before: State, after: State) -> Bool {
   })
 }
 
+// Older data may have a day with more, so this only looks at new offers. Each has to bear the
+// present time, or it could be counted towards another day.
+pub fn offers_are_within_limit(before: State, after: State, now: Moment) -> Bool {
+  after.swaps.all_changes(before.swaps, (_, old_swap, new_swap) => {
+    swap = new_swap else return true
+    if old_swap is not none { return true }
+    key = (copy swap.offered.holder, helsinki.date_at(now))
+    swap.offered_at == now
+      and after.swaps.count_by(it => it.asker_and_day, key) <= state.max_daily_offers
+  })
+}
+
 // An offer's terms never change, and it's answered once.
 pub fn swaps_are_agreed(before: State, after: State, caller: Caller) -> Bool {
   after.swaps.all_changes(before.swaps, (_, old_swap, new_swap) => {

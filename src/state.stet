@@ -8,6 +8,7 @@ import server/store
 import ../share/division { Division }
 import ../share/span { Span }
 import ./forecast { Pace }
+import ./helsinki
 import ./notices
 import ./roles { Role }
 import ./rules
@@ -66,12 +67,16 @@ pub data Swap {
   status: SwapStatus = :open,
 } where offered.holder != wanted.holder
 
-pub data SwapIndexes { party: store.Index<Text> }
+pub const max_daily_offers = 20
+
+// `asker_and_day` has who made the offer, and on which day in Helsinki.
+pub data SwapIndexes { party: store.Index<Text>, asker_and_day: store.Index<(Text, Date)> }
 
 pub SwapIndexes is store.Indexes<Text, Swap> {
   fn add_keys(edit self, _id: Text, swap: Swap) {
     @party.add(swap.offered.holder)
     @party.add(swap.wanted.holder)
+    @asker_and_day.add((swap.offered.holder, helsinki.date_at(swap.offered_at)))
   }
 }
 
@@ -210,6 +215,12 @@ pub State is saved_state.Stored {
       rules.offers_are_of_present_turns(before, after),
     )
     proved require kept_offers
+
+    kept_limit = tx.keeps_rule(
+      "nobody makes more than 20 offers in a day",
+      rules.offers_are_within_limit(before, after, tx.now),
+    )
+    proved require kept_limit
 
     kept_numbers = tx.keeps_rule(
       "a passage that changes hands gets a new number",

@@ -311,7 +311,8 @@ fn with_offer() -> State {
   var sample = sample_state()
   give(edit sample, "bo", 16)
   (offered, wanted) = (sample.turns.get((1, 16)) else never, sample.turns.get((1, 11)) else never)
-  sample.swaps.insert("offer", Swap { offered, wanted, message: "", offered_at: Moment.epoch() })
+  offered_at = march(11).start_of_day()
+  sample.swaps.insert("offer", Swap { offered, wanted, message: "", offered_at })
   sample
 }
 
@@ -380,4 +381,23 @@ test "an offer is of two unread passages, as they're held then" {
   }
 
   expect broken_from(before, "bo", db => db.swaps.put("again", swap)).contains("two unread")
+}
+
+test "nobody makes more than 20 offers in a day" {
+  (first, rule) = (with_offer().swaps.get("offer") else never, "more than 20 offers")
+  var before = with_offer()
+  for i in 2..=19 {
+    before.swaps.insert("{i}", Swap { ..first, status: :withdrawn })
+  }
+
+  yesterdays = Swap { ..first, offered_at: first.offered_at - 24h }
+  before.swaps.insert("yesterday's", yesterdays)
+  expect broken_from(before, "bo", db => db.swaps.put("20", first)) == ""
+
+  before.swaps.insert("20", first)
+  expect broken_from(before, "bo", db => db.swaps.put("21", each(first, yesterdays))).contains(rule)
+
+  // Older data may have more, and those can still be answered.
+  before.swaps.insert("21", first)
+  expect broken_from(before, "ann", db => carry_out(edit db)) == ""
 }
