@@ -2,7 +2,6 @@
 
 ## Open questions
 - Should a half-typed note be lost in a reload? The owner has said that an unsaved note isn't kept on the device, and that this stays as it is. But like any field, the one on the screen is stored, and is put back after a reload or a closed tab, for a day or until the member signs out. `data-never-store` on its form would stop that.
-- Should there be a limit on a member's offers? Today there's none. One who keeps offering and withdrawing can have thousands of mails sent to another in a minute, and those offers are saved for good.
 - Should an offer that failed because of a record stay failed? Today it's good again if that record is corrected or undone, with no mail, and the page has no way to withdraw it in between.
 
 ## Rules that must always hold
@@ -37,6 +36,7 @@ Swaps:
 - A swap needs both members' agreement: one offers it, and the other accepts.
 - It fails if either passage has since been read or has changed hands, even if it has come back to the same member.
 - Both passages change hands, or neither does.
+- Nobody makes more than 20 offers in a day, even from two screens at once or across a restart.
 
 ## Other rules
 - A day begins and ends in Helsinki.
@@ -58,6 +58,7 @@ Swaps:
 - A passage that reading has stopped in the middle of counts as read for swaps. Its holder can still give back the rest, and someone else can reserve that.
 - A passage has been read only once the leader records it, so until then two members can still swap it. Once its evening has passed it isn't suggested, and an offer shows it as "Was due".
 - The suggested swap is one that also saves the other member from an absence, or else one with a date, and then the nearest in the text. A member can ask anyone else instead, and can have several offers out.
+- Every offer that was taken counts towards its maker's 20 for the day, in any text and whatever became of it, and a refused one doesn't. One more is refused with "You've made 20 offers today. Please try again tomorrow.", unless it would be refused anyway, and saves and mails nothing. Accepting, declining and withdrawing are never limited, and suggestions and the choice of partners take no notice of the limit.
 - A swap that was declined can't be asked for again by the same member, even once a passage has been given back and reserved again, but the other can offer it.
 - An offer that failed because of a record is good again if that record is corrected or undone.
 - A member gets mail when a change to the forecast moves their turn onto an absence, when they're offered a swap, and when theirs is answered. If an accepted offer gives the one who asked a passage on an absence, they're mailed that too. A warning names each evening that they'll miss.

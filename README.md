@@ -23,6 +23,7 @@ The proofs are about the server, and about calls that return. They take the stor
 Proved for every mutation, including any that's added later:
 - A passage goes straight from one member to another only by a swap that one offered and the other accepted. Both passages then change hands, and neither has changed hands since the offer or has a line recorded as read.
 - Otherwise a member gets a passage only by reserving a free one, and loses it only by giving it back or to a leader. One that's been read to its end doesn't change hands, unless its record is corrected or undone.
+- Nobody makes more than 20 offers in a day, as an index of the saved offers counts them. That the index has each offer under its maker and its day is only tested.
 - A held passage keeps its first and last lines, and no line has two holders.
 - A text's records follow one another from its first line to its first unread one, with no gap and no overlap. A recorded evening stays listed, and every listed evening before it is recorded too.
 - A change of text never calls off an evening that's recorded, or whose day isn't over. A change from a finished text to one with lines left leaves no unrecorded evening before today.
@@ -44,7 +45,7 @@ Proved from the saved rows to what the first screen lists as my turns, and to th
 - The pace is the rounded average of this text's last four records, or the leader's guess until there's one.
 - The forecast begins at the first unread line, and follows the text at that pace over the unrecorded evenings in order, with no line or evening skipped or repeated. A passage shows just the evenings that its lines are forecast for, and is marked as read, begun or unread by the first unread line. Its Latin and its holder's name are only tested.
 - I'm warned just when a line of my passage is forecast for a coming evening that I've ticked.
-- A swap is suggested just when I'm warned and some swap would do. It puts neither of us on an evening that's passed or that we'll miss, and the server would take an offer of it. Which of several comes first is only tested, and so is what the page says when there's none.
+- A swap is suggested just when I'm warned and some swap would do. It puts neither of us on an evening that's passed or that we'll miss, and the server would take an offer of it, unless I've made my 20 for the day. Which of several comes first is only tested, and so is what the page says when there's none.
 - The other screens use the same forecast, but what they make of it is only tested. That includes the running orders, the pace card, the choice of other partners, and "it could come sooner".
 
 Proved of what's private:

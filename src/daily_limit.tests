@@ -1,9 +1,15 @@
 // A member can make 20 offers in a Helsinki day.
+import tasks
+import test_tabs { css }
 import server/scenarios { TestClient, checkpoint, kill, move_clock, start, wait }
-import ./fixtures { Cast, circle_with_evenings, holder_at, reserve, turn_at }
+import ./account { signed_in }
+import ./fixtures {
+  Cast, HeadStart, add_aeneid, away, circle_with_evenings, five_from, reserve, turn_at,
+}
 import ./letters { mail_to }
 import ./main { play }
 import ./swaps
+import ./turns
 
 const refusal: Str = "You've made 20 offers today. Please try again tomorrow."
 
@@ -35,5 +41,65 @@ test "my 21st offer of the day is refused, even after a restart, and nobody else
     expect ann.send(Server.swaps.offer(hers, cys, "")) fails e and e.message == refusal
     move_clock(5m)
     _ = ann.send(Server.swaps.offer(hers, cys, ""))
+  })
+}
+
+test "each offer that was taken counts, whatever became of it, and a refused one doesn't"
+    with scenarios {
+  play(() => {
+    Cast { leader, ann, bo, cy } = circle_with_evenings()
+    (anns, bos, cys) = (reserve(ann, 11), reserve(bo, 21), reserve(cy, 31))
+    cy.send(Server.swaps.decline(ann.send(Server.swaps.offer(anns, cys, ""))))
+    expect ann.send(Server.swaps.offer(anns, cys, "")) fails e and e.message.contains("declined")
+    _ = ann.send(Server.swaps.offer(anns, reserve(leader, 41), ""))  // This one will fail.
+    _ = cy.send(Server.swaps.offer(cys, anns, ""))                   // And this isn't hers.
+    bo.send(Server.swaps.accept(ann.send(Server.swaps.offer(anns, bos, ""))))
+
+    // Those three count against her in the next text too.
+    add_aeneid(leader)
+    ann.send(Server.turns.reserve(2, five_from(1)))
+    bo.send(Server.turns.reserve(2, five_from(6)))
+    (hers, his) = (turn_at(ann, 1), turn_at(ann, 6))
+    offer_and_withdraw(ann, hers, his, 17)
+    expect ann.send(Server.swaps.offer(hers, his, "")) fails e and e.message == refusal
+    ann.send(Server.swaps.accept(bo.send(Server.swaps.offer(his, hers, ""))))
+  })
+}
+
+test "if I make my 20th offer from two screens at once, just one is taken" (
+  head_starts: [HeadStart; 2],
+) with scenarios {
+  set_time_limit(5m)
+  play(() => {
+    Cast { ann, bo, cy, .. } = circle_with_evenings()
+    (anns, theirs) = (reserve(ann, 11), [reserve(bo, 21), reserve(cy, 31)])
+    offer_and_withdraw(ann, anns, theirs[0], 19)
+    screens = [ann, signed_in("ann")]
+    replies = tasks.map_index(2, i => {
+      wait(1ms * head_starts[i])
+      screens[i].post_call(Server.swaps.offer(anns, theirs[i], ""))
+    })
+
+    expect replies.map(it => it.status()).sorted() == [200, 400]
+    expect replies.any(it => it.contains(refusal)) and scenarios.stored_rows("swaps").size == 20
+  })
+}
+
+test "at the limit I'm still shown whom to ask, and am told why I can't" with scenarios, test_tabs {
+  set_time_limit(2m)
+  play(() => {
+    Cast { ann, bo, .. } = circle_with_evenings()
+    offer_and_withdraw(ann, reserve(ann, 11), reserve(bo, 21), 20)
+    away(ann, 11)
+    tab = ann.open_tab("/")
+    if each(true, false) {
+      tab.click("Ask Bo to swap")
+    } else {
+      tab.click("Swap lines 11–15")
+      tab.click("Bo's lines 21–25")
+      tab.click("Ask")
+    }
+
+    expect tab.is_visible(refusal) and tab.count(css(".offer")) == 0
   })
 }

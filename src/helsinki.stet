@@ -2,10 +2,9 @@
 import time { Date }
 import tzdata
 
-pub fn date_at(moment: Moment) -> Date {
-  zone = tzdata.load("Europe/Helsinki") else panic("the zones are built in")
-  zone.to_local(moment).date
-}
+const zone = tzdata.load("Europe/Helsinki") else panic("the zones are built in")
+
+pub fn date_at(moment: Moment) -> Date { zone.to_local(moment).date }
 
 test "midnight is at 22:00 UTC in winter, and 21:00 in summer" {
   expect "{date_at(time.parse("2027-03-04T21:59:00Z") else never)}" == "2027-03-04"

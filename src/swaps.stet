@@ -1,11 +1,13 @@
 // Exchanging two passages. One member offers, and nothing changes hands until the other accepts.
 import calls
+import time { Date }
 import server/backend { Tx }
 import ./access { Member }
 import ./account
+import ./helsinki
 import ./notices
 import ./roles { Role }
-import ./state { Place, Remark, State, Swap, Turn }
+import ./state { max_daily_offers, Place, Remark, State, Swap, Turn }
 
 // Both passages are given by their turns' numbers. Returns the swap's id.
 export mutation offer(
@@ -22,7 +24,10 @@ export mutation offer(
           and (old db).turns.row(there) is some(wanted)
           and offered.number == mine
           and wanted.number == theirs {
-        succeeds == (is_caller(old tx, offered.holder) and may_offer(old db, offered, wanted))
+        succeeds
+          == (is_caller(old tx, offered.holder)
+            and may_offer(old db, offered, wanted)
+            and offers_made(old db, offered.holder, helsinki.date_at(tx.now)) < 20)
       }
     }
   }
@@ -40,6 +45,10 @@ export mutation offer(
   if obstacle(db, swap) is some(reason) { fail calls.invalid(reason) }
   earlier = earlier_swaps(db, member)
   if earlier_offer(db, earlier, offered, wanted) is some(reason) { fail calls.invalid(reason) }
+  today = helsinki.date_at(tx.now)
+  if db.swaps.count_by(it => it.asker_and_day, (member.id, today)) >= max_daily_offers {
+    fail calls.invalid("You've made {max_daily_offers} offers today. Please try again tomorrow.")
+  }
 
   id = tx.new_id()
   db.swaps.insert(id, swap)
@@ -47,6 +56,12 @@ export mutation offer(
   id
 }
 
+// It counts them whatever has become of them.
+spec fn offers_made(db: State, member_id: Text, day: Date) -> Int {
+  db.swaps.rows_with(it => it.asker_and_day, (member_id, day)).size()
+}
+
+// This leaves the daily limit aside, as the suggestions and the choice of partners do.
 pub spec fn may_offer(db: State, offered: Turn, wanted: Turn) -> Bool {
   offered.holder != wanted.holder
     and is_as_offered(db, offered)
