@@ -1,9 +1,13 @@
+import calls
 import test_tabs { css }
 import server/scenarios { anonymous, becomes_true, move_clock, wait }
 import server/two_worlds
-import ./fixtures { Cast, add_aeneid, away, circle_with_evenings, holder_at, pry, record, reserve }
+import ./fixtures {
+  Cast, add_aeneid, away, circle_with_evenings, holder_at, march, pry, record, reserve,
+}
 import ./home
 import ./main { play }
+import ./readings
 import ./swaps { Offered, ann_asks_bo }
 import ./texts
 
@@ -57,6 +61,35 @@ test "Bo accepts just as his lines are recorded as read, and is told why it fail
     )
     expect becomes_true(15s, () => tab.count(css(".offer")) == 0)
     expect tab.has_text(css(".ended"), "failed. Lines 11–15 have been read.")
+  })
+}
+
+test "an offer that a record has failed can be withdrawn, and otherwise comes back with a correction"
+    with scenarios, test_tabs {
+  set_time_limit(2m)
+  play(() => {
+    Cast { leader, ann, bo, .. } = circle_with_evenings()
+    id = ann.send(Server.swaps.offer(reserve(ann, 11), reserve(bo, 21), ""))
+    move_clock(82h)
+    record(leader, 4, 12)
+    (hers, his) = (ann.open_tab("/"), bo.open_tab("/"))
+    for tab in [copy hers, copy his] {
+      expect tab.has_text(css(".ended"), "failed. Lines 11–15 have been partly read.")
+    }
+
+    expect hers.texts(css(".ended button")) == ["Withdraw"] and his.count(css(".ended button")) == 0
+    is_withdrawn = each(true, false)
+    if is_withdrawn { hers.click("Withdraw the offer for lines 21–25") }
+    _ = leader.send(Server.readings.correct(march(4), calls.Edit.of(12, 10)))
+    wait(5s)
+    if is_withdrawn {
+      expect hers.texts(css(".ended span"))
+        == ["Your lines 11–15 for Bo's 21–25: you withdrew the offer."]
+      expect hers.count(css(".ended button")) == 0 and his.count(css(".offer")) == 0
+      expect bo.send(Server.swaps.accept(id)) fails e and e.message.contains("been withdrawn")
+    } else {
+      expect hers.is_visible("You've asked Bo to swap") and his.is_visible("Ann asks you to swap")
+    }
   })
 }
 
