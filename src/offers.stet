@@ -15,7 +15,7 @@ pub data Offer {
   message: Text,
 }
 
-pub data Outcome { key id: Text, summary: Text, offered_at: Moment }
+pub data Outcome { key id: Text, summary: Text, offered_at: Moment, may_withdraw: Bool = false }
 
 // `ended` has the latest few, newest first.
 pub data Offers { open: List<Offer> = [], ended: List<Outcome> = [] }

@@ -1,15 +1,17 @@
-import calls
+import calls { CallError }
 import test_tabs { css }
-import server/scenarios { anonymous, becomes_true, move_clock, wait }
+import server/scenarios { TestClient, anonymous, becomes_true, move_clock, wait }
 import server/two_worlds
+import ../share/span { Span }
 import ./fixtures {
   Cast, add_aeneid, away, circle_with_evenings, holder_at, march, pry, record, reserve,
 }
-import ./home
+import ./home { Overview }
 import ./main { play }
 import ./readings
 import ./swaps { Offered, ann_asks_bo }
 import ./texts
+import ./turns
 
 test "each side sees the terms, and the outcome once Bo accepts" with scenarios, test_tabs {
   play(() => {
@@ -105,6 +107,79 @@ test "only the latest five outcomes are shown" with scenarios {
     bo.send(Server.swaps.decline(ids[0]))
     overview = ann.send(Server.home.overview()) else panic("there's no text")
     expect overview.offers.ended.map(outcome => outcome.id) == ids[..5]
+  })
+}
+
+type Who = ann | bo | cy
+type Stop = Int where 5 <= it <= 20
+
+// Each member holds one passage. An answer is to the oldest offer that they have.
+type Step =
+  | offer(Who, to: Who)
+  | offer_and_withdraw_five(Who, to: Who)
+  | accept(Who)
+  | decline(Who)
+  | reserve_again(Who)
+
+type Steps = List<Step> where it.size <= 8
+
+fn overview_of(member: TestClient) -> Overview {
+  member.send(Server.home.overview()) else panic("there's a text")
+}
+
+// Many drawn steps are refused.
+fn take_step(members: [TestClient], step: Step) fails CallError {
+  match step {
+    :offer(who, to) => _ = ask(members[Int(who)], members[Int(to)])
+    :offer_and_withdraw_five(who, to) => for _ in 0..5 {
+      members[Int(who)].send(Server.swaps.withdraw(ask(members[Int(who)], members[Int(to)])))
+    }
+    :accept(who) | :decline(who) => {
+      open = overview_of(members[Int(who)]).offers.open
+      id = open.first_where(it => not it.is_mine)?.id else return
+      call = if step is :accept(_) { Server.swaps.accept(id) } else { Server.swaps.decline(id) }
+      members[Int(who)].send(call)
+    }
+    :reserve_again(who) => {
+      turn = overview_of(members[Int(who)]).mine.first() else return
+      members[Int(who)].send(Server.turns.give_back(turn.number))
+      _ = reserve(members[Int(who)], turn.passage.lines.first)
+    }
+  }
+}
+
+fn ask(asker: TestClient, asked: TestClient) -> Text {
+  (mine, theirs) =
+    (overview_of(asker).mine.first()?.number, overview_of(asked).mine.first()?.number)
+  asker.send(Server.swaps.offer(mine else 0, theirs else 0, ""))
+}
+
+test "the offers that I'm shown a way to withdraw are just those of mine that an undo leaves open" (
+  before: Steps,
+  stop: Stop,
+  after: Steps,
+) with scenarios {
+  set_time_limit(5m)
+  play(() => {
+    Cast { leader, ann, bo, cy } = circle_with_evenings()
+    members = [ann, bo, cy]
+    for i in 0..3 { _ = reserve(members[i], 6 + 10 * i) }
+    move_clock(82h)
+    for i, steps in [[Step.offer(:ann, :bo), :offer(:cy, :ann)] + before, after] {
+      if i == 1 { record(leader, 4, stop) }
+      for step in steps {
+        take_step(members, step) catch e { expect e.kind is :invalid }
+      }
+    }
+
+    shown = members.map(member => overview_of(member).offers)
+    leader.send(Server.readings.undo(march(4), calls.Seen.of(Span { first: 1, last: stop })))
+    for i, offers in shown {
+      with_buttons = offers.open.filter(it => it.is_mine).map(it => it.id)
+        + offers.ended.filter(it => it.may_withdraw).map(it => it.id)
+      open = overview_of(members[i]).offers.open.filter(it => it.is_mine).map(it => it.id)
+      expect with_buttons.sorted() == open.sorted()
+    }
   })
 }
 
