@@ -2,7 +2,6 @@
 
 ## Open questions
 - Should a half-typed note be lost in a reload? The owner has said that an unsaved note isn't kept on the device, and that this stays as it is. But like any field, the one on the screen is stored, and is put back after a reload or a closed tab, for a day or until the member signs out. `data-never-store` on its form would stop that.
-- Should an offer that failed because of a record stay failed? Today it's good again if that record is corrected or undone, with no mail, and the page has no way to withdraw it in between.
 
 ## Rules that must always hold
 Who may see and do what:
@@ -60,7 +59,8 @@ Swaps:
 - The suggested swap is one that also saves the other member from an absence, or else one with a date, and then the nearest in the text. A member can ask anyone else instead, and can have several offers out.
 - Every offer that was taken counts towards its maker's 20 for the day, in any text and whatever became of it, and a refused one doesn't. One more is refused with "You've made 20 offers today. Please try again tomorrow.", unless it would be refused anyway, and saves and mails nothing. Accepting, declining and withdrawing are never limited, and suggestions and the choice of partners take no notice of the limit.
 - A swap that was declined can't be asked for again by the same member, even once a passage has been given back and reserved again, but the other can offer it.
-- An offer that failed because of a record is good again if that record is corrected or undone.
+- An offer that failed because of a record is good again if that record is corrected or undone, with no mail. While neither passage has changed hands, its entry under "Earlier swaps" has a Withdraw button for the member who made it. Once withdrawn, it stays so.
+- "Earlier swaps" has the latest five that have ended in the text in hand, and any older one that I can still withdraw.
 - A member gets mail when a change to the forecast moves their turn onto an absence, when they're offered a swap, and when theirs is answered. If an accepted offer gives the one who asked a passage on an absence, they're mailed that too. A warning names each evening that they'll miss.
 - When a member leaves, their unread passages are freed. What they've read stays under their name, but a passage of theirs is freed too if a correction or an undo makes any of it unread. So they lose their name on an evening that's undone and recorded again.
 - A note that hasn't been saved isn't kept on the device as a draft. After a look at another passage or a new division, the page only quotes it, once.

@@ -57,7 +57,7 @@ Checked on every change, and tested: only a leader sets someone else's name, som
 
 Proved of a pasted text: none of its lines is blank. The rest of how it's read and divided is only tested.
 
-Only tested: everything on the page, the mail, changes of role, that visitors and newcomers see nothing, and what happens in races, on stale screens, and after lost replies and crashes. Calls that race on reservations, swaps and a record are compared with a plain model, for every pair of 24 calls and for drawn sets from four callers. The warnings in the mail are compared with those on the first screen, over drawn changes.
+Only tested: everything on the page, the mail, changes of role, that visitors and newcomers see nothing, and what happens in races, on stale screens, and after lost replies and crashes. Calls that race on reservations, swaps and a record are compared with a plain model, for every pair of 24 calls and for drawn sets from four callers. The warnings in the mail are compared with those on the first screen, over drawn changes. The failed offers that can be withdrawn are compared with those that an undo brings back.
 
 ## Stet's parts
 It uses the starter's look, dialog, toasts, menus, avatar, icons, relative_time and extra/data_table. It leaves widgets/tabs, since the text's four buttons filter one list and don't switch between panels. The evenings and their running orders are lists and not data tables, since their order is the text's and shouldn't be sorted.

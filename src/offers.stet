@@ -1,4 +1,5 @@
 // A member's swaps, as they're shown to that member.
+import ../share/span { Span }
 import ./access { Member }
 import ./account
 import ./circle { Circle, Passage }
@@ -15,9 +16,9 @@ pub data Offer {
   message: Text,
 }
 
-pub data Outcome { key id: Text, summary: Text, offered_at: Moment, may_withdraw: Bool = false }
+pub data Outcome { key id: Text, summary: Text, offered_at: Moment, get: Span, may_withdraw: Bool }
 
-// `ended` has the latest few, newest first.
+// `ended` has the latest few, and any older one that can still be withdrawn, newest first.
 pub data Offers { open: List<Offer> = [], ended: List<Outcome> = [] }
 
 const max_ended = 5
@@ -31,7 +32,13 @@ pub fn for_member(db: State, member: Member, shared: Circle) -> Offers {
     other = account.name_of(db, get.holder)
     if ending(db, swap, is_mine, other) is some(how) {
       summary: Text = "Your {give.lines.words()} for {other}'s {get.lines.numbers()}: {how}"
-      offers.ended.insert(0, Outcome { id, summary, offered_at: swap.offered_at })
+      offers.ended.insert(0, Outcome {
+        id,
+        summary,
+        offered_at: swap.offered_at,
+        get: get.lines,
+        may_withdraw: is_mine and may_come_back(db, swap),
+      })
     } else {
       offers.open.push(Offer {
         id,
@@ -44,8 +51,17 @@ pub fn for_member(db: State, member: Member, shared: Circle) -> Offers {
     }
   }
 
+  older = offers.ended[min(max_ended, offers.ended.size)..].filter(it => it.may_withdraw)
   offers.ended.truncate(max_ended)
+  offers.ended += older
   offers
+}
+
+// A record can be corrected or undone, but a passage that has changed hands ends an offer for good.
+fn may_come_back(db: State, swap: Swap) -> Bool {
+  swap.status is :open
+    and db.turns.get(swap.offered.place()) == swap.offered
+    and db.turns.get(swap.wanted.place()) == swap.wanted
 }
 
 // Says how the swap ended, or returns none if it hasn't.

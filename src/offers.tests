@@ -4,7 +4,7 @@ import server/scenarios { TestClient, anonymous, becomes_true, move_clock, wait 
 import server/two_worlds
 import ../share/span { Span }
 import ./fixtures {
-  Cast, add_aeneid, away, circle_with_evenings, holder_at, march, pry, record, reserve,
+  Cast, add_aeneid, away, circle_with_evenings, holder_at, march, pry, record, reserve, turn_at,
 }
 import ./home { Overview }
 import ./main { play }
@@ -107,6 +107,25 @@ test "only the latest five outcomes are shown" with scenarios {
     bo.send(Server.swaps.decline(ids[0]))
     overview = ann.send(Server.home.overview()) else panic("there's no text")
     expect overview.offers.ended.map(outcome => outcome.id) == ids[..5]
+  })
+}
+
+test "an older one is shown too while it may come back, but only to the one who made it"
+    with scenarios {
+  play(() => {
+    Offered { cast: Cast { leader, ann, bo, .. }, id, .. } = ann_asks_bo()
+    (anns, bos) = (reserve(ann, 41), reserve(bo, 51))
+    for _ in 0..6 {
+      ann.send(Server.swaps.withdraw(ann.send(Server.swaps.offer(anns, bos, ""))))
+    }
+
+    move_clock(82h)
+    record(leader, 4, 12)
+    expect overview_of(ann).offers.ended[5..].map(it => (it.id, it.may_withdraw)) == [(id, true)]
+    expect overview_of(bo).offers.ended.size == 5
+
+    bo.send(Server.turns.give_back(turn_at(bo, 11)))
+    expect overview_of(ann).offers.ended.size == 5
   })
 }
 

@@ -3,6 +3,7 @@ import icons { Icon }
 import time { Date }
 import widgets/relative_time
 import widgets/toasts
+import ../../share/span { Span }
 import ../../src/circle { Passage }
 import ../../src/offers { Offer, Outcome }
 import ../../src/swaps
@@ -23,7 +24,14 @@ pub view OfferCard(offer: Offer, today: Date) {
       <Icon name={icons.arrow_left_right}/>
       <Term label="You get" passage={offer.get} today={today}/>
     </div>
-    if offer.is_mine { <WithdrawButton offer={offer}/> } else { <AnswerButtons offer={offer}/> }
+    if offer.is_mine {
+      <div class="row">
+        <span class="muted">"Your lines stay yours until {offer.other} accepts."</span>
+        <WithdrawButton id={offer.id} get={offer.get.lines}/>
+      </div>
+    } else {
+      <AnswerButtons offer={offer}/>
+    }
   </article>
 }
 
@@ -36,17 +44,14 @@ view Term(label: Str, passage: Passage, today: Date) {
   </div>
 }
 
-view WithdrawButton(offer: Offer) {
-  <div class="row">
-    <span class="muted">"Your lines stay yours until {offer.other} accepts."</span>
-    <button
-      class="small end"
-      aria-label="Withdraw the offer for {offer.get.lines.words()}"
-      on.click={await Server.swaps.withdraw(offer.id)}
-    >
-      "Withdraw"
-    </button>
-  </div>
+view WithdrawButton(id: Str, get: Span) {
+  <button
+    class="small end"
+    aria-label="Withdraw the offer for {get.words()}"
+    on.click={await Server.swaps.withdraw(id)}
+  >
+    "Withdraw"
+  </button>
 }
 
 // An offer's terms never change, so its id is all that an answer needs.
@@ -80,6 +85,12 @@ pub view EndedOffers(ended: [Outcome]) {
           <small class="muted">
             "Offered " <relative_time.RelativeTime at={outcome.offered_at} is_past={true}/>
           </small>
+          if outcome.may_withdraw {
+            <div class="row">
+              <small class="muted">"A correction of the record could bring it back."</small>
+              <WithdrawButton id={outcome.id} get={outcome.get}/>
+            </div>
+          }
         </li>
       }
     </ul>
