@@ -1,17 +1,24 @@
-// Starts the server on data that was saved before it kept readers.
+// Starts the server on data that older releases saved.
+import test_tabs
 import time { Date }
+import server/members
 import server/rules
-import server/saved_state
+import server/saved_state { Tx }
 import server/scenarios { TestClient, kill, start }
 import server/store
 import ../share/division { Division }
 import ../share/span { Span }
 import ./account { signed_in }
-import ./fixtures { five_from, march, reserve, turn_at }
+import ./fixtures { five_from, holder_at, march, reserve, turn_at }
 import ./main
 import ./programme
+import ./roles { Role }
 import ./state { Absence, Evening, Place, Reading, Turn, TurnIndexes, UserName, Work }
 import ./turns
+
+const settings: List<Str> = ["ADMIN_EMAIL=leader@example.com", "ADMIN_PASSWORD=a-password"]
+
+// ## From before readers were kept
 
 // The tables that this test needs, as they were then.
 type OlderState {
@@ -74,7 +81,6 @@ fn readers(member: TestClient) -> List<Text> {
 
 test "evenings that were already saved get their readers once, from the present holders"
     with scenarios {
-  settings: [Str] = ["ADMIN_EMAIL=leader@example.com", "ADMIN_PASSWORD=a-password"]
   scenarios.run(
     main.main,
     autostart: false,
@@ -93,4 +99,118 @@ test "evenings that were already saved get their readers once, from the present 
       expect readers(leader) == ["Ann", "Cy", "Bo, Ann"]
     },
   )
+}
+
+// ## From releases that had fewer rules
+
+// The tables that these tests need.
+type LaxState {
+  names: store.Table<Text, UserName> = store.Table(),
+  works: store.Table<Int, Work> = store.Table(),
+  latin: store.Table<Place, Text> = store.Table(),
+  current_work: Int = 0,
+  turns: store.Table<Place, Turn, store.InMemory, TurnIndexes> = store.Table(),
+  last_turn: Int = 0,
+  evenings: store.Table<Date, Evening> = store.Table(),
+  readings: store.Table<Date, Reading> = store.Table(),
+  readers: store.Table<(Date, Int), Text> = store.Table(),
+  has_readers: Bool = false,
+}
+
+LaxState is store.Tables
+
+LaxState is saved_state.Stored {
+  keeps_members = true
+
+  fn rules(_before: LaxState, _after: LaxState, edit _tx: Tx) {}
+}
+
+const lax_database = saved_state.Database<LaxState>.new()
+
+table Who | title: Str {
+  ann     | "Ann"
+  bo      | "Bo"
+  cy      | "Cy"
+}
+
+type Stop = Int where 1 <= it <= 25
+
+// A text of five passages, which was read on one evening.
+data OlderText { holders: [Who?; 5], stop: Stop }
+
+// The first text is the one in hand. It was read on 4 March, and any second on the 3rd.
+data OlderData { texts: List<OlderText>, leavers: List<Who> = [], has_readers: Bool = true }
+
+fn fill_from(edit db: LaxState, edit tx: Tx, saved: OlderData, password: members.PasswordHash) {
+  var ids = List<Text>()
+  for who in Who.all {
+    (address, by): (Text, members.Permission) = ("{who.name}@example.com", members.allowed_by_app())
+    id = copy members.add_account(edit tx, address, password, lax_database).id
+    members.confirm_address(edit tx, id, address, by, lax_database)
+    members.set_role(edit tx, id, Role.member.rank(), by, lax_database)
+    if saved.leavers.has(who) { members.disable(edit tx, id, by, lax_database) }
+    db.names.put(id, who.title)
+    ids.push(id)
+  }
+
+  db.current_work = 1
+  db.has_readers = saved.has_readers
+  division = Division { lines: Span { first: 1, last: 25 }, breaks: Set.of([6, 11, 16, 21]) }
+  for i, text in saved.texts {
+    (work_id, date, first_unread) = (i + 1, march(4 - i), text.stop + 1)
+    db.works.insert(work_id, Work { title: "Aeneid", division, first_unread, expected_pace: 10 })
+    for line in 1..=25 { db.latin.insert((work_id, line), "Arma") }
+    db.evenings.insert(date, Evening { remark: "" })
+    db.readings.insert(date, Reading { work_id, lines: Span { first: 1, last: text.stop } })
+    for passage, found in text.holders {
+      who = found else continue
+      (holder, lines) = (copy ids[Int(who)], five_from(1 + 5 * passage))
+      db.last_turn += 1
+      db.turns.insert((work_id, lines.first), Turn { number: db.last_turn, work_id, lines, holder })
+      if not saved.has_readers { continue }
+      for line in lines.first..=min(lines.last, text.stop) {
+        db.readers.insert((date, line), holder)
+      }
+    }
+  }
+}
+
+fn save_lax_data(saved: OlderData) {
+  with saved_state.Store = lax_database.open(state.store_options) {
+    password = members.hash_password("a-password", lax_database)
+    lax_database.change(rules.no_caller(), (db, tx) => fill_from(edit db, edit tx, saved, password))
+  }
+}
+
+fn lax_build(saved: OlderData) -> u8 {
+  save_lax_data(saved) catch e { panic("{e}") }
+  0
+}
+
+fn play_from(saved: OlderData, scene: fn()) {
+  scenarios.run(
+    main.main,
+    autostart: false,
+    settings: settings,
+    other_programs: _ => lax_build(saved),
+    () => {
+      expect scenarios.run_command("", program: "older").exit_code == 0
+      start([])
+      scene()
+    },
+  )
+}
+
+test "an unread passage of someone who has left is free once the server has started"
+    with scenarios, test_tabs {
+  set_time_limit(2m)
+
+  // Ann left after line 10, and the record was then corrected.
+  text = OlderText { holders: [:cy, :ann, none, none, :bo], stop: 8 }
+  play_from(OlderData { texts: [text], leavers: [:ann] }, () => {
+    bo = signed_in("bo")
+    expect [1, 6, 21].map(first => holder_at(bo, first)) == ["Cy", "", "Bo"]
+    _ = reserve(bo, 6)
+    expect bo.open_tab("/evenings").screen().contains("read by Cy, Ann")
+  })
 }
