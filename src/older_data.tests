@@ -14,6 +14,7 @@ import ./main
 import ./programme
 import ./roles { Role }
 import ./state { Absence, Evening, Place, Reading, Turn, TurnIndexes, UserName, Work }
+import ./texts
 import ./turns
 
 const settings: List<Str> = ["ADMIN_EMAIL=leader@example.com", "ADMIN_PASSWORD=a-password"]
@@ -212,5 +213,29 @@ test "an unread passage of someone who has left is free once the server has star
     expect [1, 6, 21].map(first => holder_at(bo, first)) == ["Cy", "", "Bo"]
     _ = reserve(bo, 6)
     expect bo.open_tab("/evenings").screen().contains("read by Cy, Ann")
+  })
+}
+
+test "however old the data, a start frees just what leavers had left to read, and keeps the readers" (
+  both: [OlderText; 2],
+) with scenarios {
+  set_time_limit(2m)
+  leavers: List<Who> = each([Who.ann], [:bo, :cy])
+  has_readers = each(true, false)
+  play_from(OlderData { texts: both, leavers, has_readers }, () => {
+    leader = signed_in("leader")
+    for i, text in both {
+      leader.send(Server.texts.take_up(i + 1))
+      var names = List<Text>()
+      for passage, found in text.holders {
+        lines = five_from(1 + 5 * passage)
+        name: Text = found?.title else ""
+        is_freed = found is some(who) and leavers.has(who) and lines.last > text.stop
+        expect holder_at(leader, lines.first) == if is_freed { "" } else { name }
+        if name != "" and lines.first <= text.stop and not names.has(name) { names.push(name) }
+      }
+
+      expect leader.send(Server.programme.all()).past[i].readers == names
+    }
   })
 }
