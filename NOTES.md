@@ -15,7 +15,7 @@ Passages:
 - A passage has one holder at most, and its lines don't change while it's held.
 - Nobody is given a passage without asking for it or agreeing to it.
 - Once a passage has been read to its end, nobody can reserve it or give it back.
-- Someone who has left gets no lines to read.
+- Someone who has left holds no lines to read, however old the data.
 
 Evenings:
 - Nobody but me says whether I'll be away.
@@ -63,4 +63,5 @@ Swaps:
 - "Earlier swaps" has the latest five that have ended in the text in hand, and any older one that I can still withdraw.
 - A member gets mail when a change to the forecast moves their turn onto an absence, when they're offered a swap, and when theirs is answered. If an accepted offer gives the one who asked a passage on an absence, they're mailed that too. A warning names each evening that they'll miss.
 - When a member leaves, their unread passages are freed. What they've read stays under their name, but a passage of theirs is freed too if a correction or an undo makes any of it unread. So they lose their name on an evening that's undone and recorded again.
+- When the server starts, any unread passage that older data has with someone who has left is freed, in every text. Past evenings keep their readers.
 - A note that hasn't been saved isn't kept on the device as a draft. After a look at another passage or a new division, the page only quotes it, once.

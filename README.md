@@ -22,7 +22,7 @@ The proofs are about the server, and about calls that return. They take the stor
 
 Proved for every mutation, including any that's added later:
 - A passage goes straight from one member to another only by a swap that one offered and the other accepted. Both passages then change hands, and neither has changed hands since the offer or has a line recorded as read.
-- Otherwise a member gets a passage only by reserving a free one, and loses it only by giving it back or to a leader. One that's been read to its end doesn't change hands, unless its record is corrected or undone.
+- Otherwise a member gets a passage only by reserving a free one, and loses it only by giving it back, to a leader or by leaving the circle. One that's been read to its end doesn't change hands, unless its record is corrected or undone.
 - Nobody makes more than 20 offers in a day, as an index of the saved offers counts them. That the index has each offer under its maker and its day is only tested.
 - A held passage keeps its first and last lines, and no line has two holders.
 - A text's records follow one another from its first line to its first unread one, with no gap and no overlap. A recorded evening stays listed, and every listed evening before it is recorded too.
@@ -37,7 +37,7 @@ Proved of today's mutations, so that a server which refused everything wouldn't 
 - Reserving, giving back, offering, accepting, declining, withdrawing, ticking an absence and recording an evening each succeed just when NOTES.md allows it, and make the change that was asked for. For giving back and offering, that covers turns that exist, and for accepting, offers that are open.
 - Reserving, giving back and accepting change no passage's holder but those that were asked for, and recording changes none.
 - Adding or taking up a text calls off just the evenings that the rule above gives, and the screen is sent just those.
-- A correction or an undo frees every unread passage of those who have left, and changes no other turn. When a member leaves, the same function frees theirs. That it's called then is only tested.
+- A correction, an undo or a member's leaving frees every unread passage of those who have left, and changes no other turn. When the server starts, the same function frees any that older data has. That it's called then is only tested.
 - These stop at the mutation's own code. That the store then saves the change is only tested, and so is that a leader's other changes go through.
 
 Proved from the saved rows to what the first screen lists as my turns, and to the passages of the Text screen:

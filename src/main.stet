@@ -18,6 +18,7 @@ import ./people
 import ./privacy
 import ./routes
 import ./state { database }
+import ./turns
 import ./who_read
 
 // Only access.open_note can look inside a saved note.
@@ -34,6 +35,10 @@ fn main() {
     earlier_pages.remember(edit page, database.upload_folder().path)
     people.add_first_leader()
     database.change(rules.no_caller(), (db, _) => who_read.fill_in_once(edit db))
+
+    // In older data, someone who has left may still hold a passage. They may have read some of it,
+    // so the readers have to be filled in first.
+    database.change(rules.no_caller(), (db, tx) => turns.free_from_leavers(edit db, tx))
 
     // Up to four cores serve requests. They share what's provided above, and each has its own
     // copy of anything that's created inside this call (stet doc SERVICE.cores).

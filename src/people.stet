@@ -113,6 +113,8 @@ export mutation set_disabled(
   id: Text,
   is_disabled: Bool,
 ) {
+  claim if succeeds and is_disabled { turns.are_freed_from_leavers(old db, db, tx) }
+
   if is_disabled {
     members.disable(edit tx, id, members.as_staff(staff), database)
     turns.free_from_leavers(edit db, tx)

@@ -44,10 +44,15 @@ pub fn notes_are_own(before: State, after: State, caller: Caller) -> Bool {
   })
 }
 
-pub fn turns_are_agreed(before: State, after: State, caller: Caller) -> Bool {
+pub fn turns_are_agreed(
+  before: State,
+  after: State,
+  caller: Caller,
+  has_left: fn(Str) -> Bool,
+) -> Bool {
   after.turns.all_changes(before.turns, (_, old_turn, new_turn) => match (old_turn, new_turn) {
     (none, some(reserved)) => caller.is_member() and reserved.holder == caller.id
-    (some(given_back), none) => caller.is_leader() or given_back.holder == caller.id
+    (some(freed), none) => caller.is_leader() or freed.holder == caller.id or has_left(freed.holder)
     (some(lost), some(gained)) => is_half_of_a_swap(before, after, caller, lost, gained)
     (none, none) => true
   })
@@ -143,9 +148,8 @@ pub fn leavers_get_no_lines(before: State, after: State, has_left: fn(Str) -> Bo
     not has_left(turn.holder)
   })
     and after.works.all_changes(before.works, (id, _, _) => {
-      after.turns.all().under(id).values().all(turn => {
-        not has_left(turn.holder) or has_lines_left(before, turn) or not has_lines_left(after, turn)
-      })
+      turns = after.turns.all().under(id).values()
+      turns.all(turn => not has_left(turn.holder) or not has_lines_left(after, turn))
     })
 }
 

@@ -199,8 +199,8 @@ pub State is saved_state.Stored {
     proved require kept_texts
 
     kept_turns = tx.keeps_rule(
-      "nobody is given a passage unasked, or loses one but to a leader",
-      rules.turns_are_agreed(before, after, caller),
+      "nobody is given a passage unasked, or loses one but to a leader or by leaving",
+      rules.turns_are_agreed(before, after, caller, id => tx.members.get(id)?.disabled == true),
     )
     proved require kept_turns
 
@@ -262,7 +262,6 @@ pub State is saved_state.Stored {
     )
     proved require kept_holders
 
-    // It has a message, since an older release may have left such a member with an open offer.
     tx.guard_rule(
       "someone who has left gets no lines to read",
       rules.leavers_get_no_lines(before, after, id => tx.members.get(id)?.disabled == true),

@@ -63,14 +63,21 @@ test "only a leader changes a text" {
   expect broken_by("ann", db => { db.current_work = 2 }).contains(rule)
 }
 
-test "nobody is given a passage unasked, or loses one but to a leader" {
+test "nobody is given a passage unasked, or loses one but to a leader or by leaving" {
   rule = "nobody is given a passage unasked"
   expect broken_by("bo", db => give(edit db, "bo", 16)) == ""
   expect broken_by("newcomer", db => give(edit db, "newcomer", 16)).contains(rule)
   expect broken_by(each("ann", "lea"), db => give(edit db, "bo", 16)).contains(rule)
   expect broken_by(each("ann", "bo", "lea"), db => give(edit db, "bo", 11)).contains(rule)
   expect broken_by(each("ann", "lea"), db => db.turns.remove((1, 11))) == ""
-  expect broken_by("bo", db => db.turns.remove((1, 11))).contains(rule)
+  expect broken_by(each("bo", ""), db => db.turns.remove((1, 11))).contains(rule)
+
+  // A fake Tx has no members, so this calls the rule itself, as a start would.
+  var after = sample_state()
+  after.turns.remove((1, 11))
+  (nobody, leaver) = (rules.Caller { id: "", role: 0 }, each("ann", "bo"))
+  expect rules.turns_are_agreed(sample_state(), after, nobody, id => id == leaver)
+    == (leaver == "ann")
 }
 
 test "a passage that changes hands gets a new number" {
@@ -142,9 +149,7 @@ test "someone who has left gets no lines to read" {
   expect not is_allowed_without("bo", db => give(edit db, "bo", each(11, 16)))
   expect is_allowed_without("bo", db => unread_from(edit db, 1))
   expect not is_allowed_without("ann", db => unread_from(edit db, each(1, 5)))
-
-  // A passage that an older release left her with doesn't hold up the circle.
-  expect is_allowed_without("ann", db => read_through(edit db, 11, 9))
+  expect not is_allowed_without("ann", db => read_through(edit db, 11, 9))
 }
 
 test "an evening isn't recorded before its day" {

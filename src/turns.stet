@@ -75,8 +75,8 @@ fn check_not_read(work: Work, lines: Span) {
   if work.progress(lines) is :read { fail calls.invalid("That passage has already been read.") }
 }
 
-// For when a member has left, or a record has dropped some lines. A passage that has been read to
-// its end stays its holder's.
+// For when a member has left, a record has dropped some lines, or the server starts. A passage that
+// has been read to its end stays its holder's.
 pub fn free_from_leavers(edit db: State, tx: Tx) {
   claim identical(db, State { ..old db, turns: db.turns })
   claim are_freed_from_leavers(old db, db, tx)
