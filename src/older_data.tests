@@ -1,5 +1,5 @@
 // Starts the server on data that older releases saved.
-import test_tabs
+import test_tabs { role }
 import time { Date }
 import server/members
 import server/rules
@@ -12,6 +12,7 @@ import ./account { signed_in }
 import ./fixtures { five_from, holder_at, march, reserve, turn_at }
 import ./main
 import ./programme
+import ./reader
 import ./roles { Role }
 import ./state { Absence, Evening, Place, Reading, Turn, TurnIndexes, UserName, Work }
 import ./texts
@@ -140,7 +141,12 @@ type Stop = Int where 1 <= it <= 25
 data OlderText { holders: [Who?; 5], stop: Stop }
 
 // The first text is the one in hand. It was read on 4 March, and any second on the 3rd.
-data OlderData { texts: List<OlderText>, leavers: List<Who> = [], has_readers: Bool = true }
+data OlderData {
+  texts: List<OlderText>,
+  leavers: List<Who> = [],
+  has_readers: Bool = true,
+  second_line: Text = "Arma",
+}
 
 fn fill_from(edit db: LaxState, edit tx: Tx, saved: OlderData, password: members.PasswordHash) {
   var ids = List<Text>()
@@ -161,6 +167,7 @@ fn fill_from(edit db: LaxState, edit tx: Tx, saved: OlderData, password: members
     (work_id, date, first_unread) = (i + 1, march(4 - i), text.stop + 1)
     db.works.insert(work_id, Work { title: "Aeneid", division, first_unread, expected_pace: 10 })
     for line in 1..=25 { db.latin.insert((work_id, line), "Arma") }
+    db.latin.put((work_id, 2), saved.second_line)
     db.evenings.insert(date, Evening { remark: "" })
     db.readings.insert(date, Reading { work_id, lines: Span { first: 1, last: text.stop } })
     for passage, found in text.holders {
@@ -237,5 +244,27 @@ test "however old the data, a start frees just what leavers had left to read, an
 
       expect leader.send(Server.programme.all()).past[i].readers == names
     }
+  })
+}
+
+fn with_second_line(latin: Str) -> OlderData {
+  OlderData {
+    texts: [OlderText { holders: [:cy, :ann, none, none, :bo], stop: 1 }],
+    second_line: latin,
+  }
+}
+
+test "a leader corrects a line that has only a zero-width space, and nothing else changes"
+    with scenarios, test_tabs {
+  set_time_limit(2m)
+  play_from(with_second_line("\u{200b}"), () => {
+    leader = signed_in("leader")
+    var expected = leader.send(Server.reader.whole_text()) else panic("there's a text")
+    tab = leader.open_tab("/text/divide")
+    tab.click("Correct line 2")
+    tab.type(role(:field, "Latin"), "virumque")
+    tab.click("Save")
+    expected.passages[0].latin[1].latin = "virumque"
+    expect leader.send(Server.reader.whole_text()) == expected and not tab.is_visible("Save")
   })
 }
