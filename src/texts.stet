@@ -129,6 +129,15 @@ export mutation correct_line(
   number: Int,
   change: Edit<Verse>,
 ) -> Verse {
+  // A saved line may be any text at all, since older releases let more through.
+  claim never panics
+  claim if succeeds {
+    db.latin.row((work_id, number)) == result and not result.is_blank()
+  }
+
+  claim db.latin.differs_only_at((old db).latin, (work_id, number))
+  claim identical(db, State { ..old db, latin: db.latin })
+
   saved = db.latin.get((work_id, number)) else fail calls.not_found("There's no such line.")
   latin = change.over(saved)
   db.latin.put((work_id, number), latin)
