@@ -40,7 +40,7 @@ Swaps:
 ## Other rules
 - A day begins and ends in Helsinki.
 - The circle reads one text at a time. Adding another sets the first aside, with its reservations, until a leader takes it up again. An evening counts towards one text.
-- A text has up to 3,000 lines, of up to 1,500 characters each and about 2 MB in all. Blank lines, even with a zero-width space in them, and digits at the end of a line, are dropped. A leader can correct a line, but can't add or remove one.
+- A text has up to 3,000 lines, of up to 1,500 characters each and about 2 MB in all. Blank lines, even with a zero-width space in them, and digits at the end of a line, are dropped. A leader can correct a line, even one that's blank in older data, but can't make it blank, or add or remove one.
 - A text is first divided at its blank lines, and at the ends of sentences near the length that the leader asks for.
 - The recent pace is that of the text's last four recorded evenings. Until its first is recorded, it's the leader's guess.
 - An evening that has passed, but hasn't been recorded, keeps its share of the forecast, and is marked as waiting for its record. If it didn't take place, the leader calls it off, unless a change of text does, as README.md says.

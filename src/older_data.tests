@@ -262,6 +262,7 @@ test "a leader corrects a line that has only a zero-width space, and nothing els
     var expected = leader.send(Server.reader.whole_text()) else panic("there's a text")
     tab = leader.open_tab("/text/divide")
     tab.click("Correct line 2")
+    expect tab.value(role(:field, "Latin")) == ""
     tab.type(role(:field, "Latin"), "virumque")
     tab.click("Save")
     expected.passages[0].latin[1].latin = "virumque"

@@ -118,17 +118,14 @@ spec fn are_idle_called_off(before: State, after: State, now: Moment) -> Bool {
   }
 }
 
-pub type Verse = Text
-  where not it.is_blank() and it.char_count() <= pasted.max_line_length, "Enter the line's Latin."
-
 // For a misprint. The lines keep their numbers, so nobody's passage moves.
 export mutation correct_line(
   _: Staff,
   edit db: State,
   work_id: Int,
   number: Int,
-  change: Edit<Verse>,
-) -> Verse {
+  change: Edit<Text>,
+) -> Text {
   // A saved line may be any text at all, since older releases let more through.
   claim never panics
   claim if succeeds {
@@ -140,6 +137,10 @@ export mutation correct_line(
 
   saved = db.latin.get((work_id, number)) else fail calls.not_found("There's no such line.")
   latin = change.over(saved)
+  if latin.is_blank() or latin.char_count() > pasted.max_line_length {
+    fail calls.invalid("Enter the line's Latin.")
+  }
+
   db.latin.put((work_id, number), latin)
   latin
 }

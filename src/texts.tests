@@ -91,6 +91,24 @@ test "a leader corrects a misprint" with scenarios, test_tabs {
   })
 }
 
+test "a line can't be made blank or too long, or be corrected from a stale screen"
+    with scenarios, test_tabs {
+  play(() => {
+    leader = circle_with_text().leader
+    tab = leader.open_tab("/text/divide")
+    tab.click("Correct line 2")
+    tab.type("Latin", each(" ", "\u{200b}", "a".repeat(1_501)))
+    tab.click("Save")
+    expect tab.is_visible("Enter the line's Latin.")
+    expect leader.send(Server.texts.correct_line(1, 2, Edit.of("", "virumque"))) fails e
+      and e.code == "changed_elsewhere"
+    expect leader.send(Server.reader.line(1, 2)) == aeneid.lines()[1]
+    _ = leader.send(
+      Server.texts.correct_line(1, 2, Edit.of(Text(aeneid.lines()[1]), "a".repeat(1_500)))
+    )
+  })
+}
+
 test "a text that's set aside has its own pace and turns, and is as it was when it's taken up"
     with scenarios, test_tabs {
   play(() => {

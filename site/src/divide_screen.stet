@@ -6,7 +6,7 @@ import ../../src/circle { Line, Passage }
 import ./latin { LatinLine }
 import ./layout { Field, Shell }
 import ../../src/reader { WholeText }
-import ../../src/texts { Verse }
+import ../../src/texts
 
 view DivideScreen() at "/text/divide" in Shell {
   live text = await Server.texts.to_divide()
@@ -84,7 +84,8 @@ view PassageToDivide(passage: Passage, latin: [Line], on.correct: Int) {
 }
 
 view LineDialog(work_id: Int, line: Line, on.close) {
-  var draft = Draft<Verse>.of(line.latin)
+  // A line in older data may only look empty, and what's typed would be added to that.
+  var draft = Draft.of(line.latin).preset((edit new) => if line.latin.is_blank() { new.set("") })
 
   <dialog.Dialog aria-label="Correct a line" on.close={on.close()}>
     <form
