@@ -32,7 +32,7 @@ pub fn for_member(db: State, member: Member, shared: Circle) -> Offers {
     other = account.name_of(db, get.holder)
     if ending(db, swap, is_mine, other) is some(how) {
       summary: Text = "Your {give.lines.words()} for {other}'s {get.lines.numbers()}: {how}"
-      offers.ended.insert(0, Outcome {
+      offers.ended.push(Outcome {
         id,
         summary,
         offered_at: swap.offered_at,
@@ -51,6 +51,7 @@ pub fn for_member(db: State, member: Member, shared: Circle) -> Offers {
     }
   }
 
+  offers.ended.reverse()
   older = offers.ended[min(max_ended, offers.ended.size)..].filter(it => it.may_withdraw)
   offers.ended.truncate(max_ended)
   offers.ended += older
