@@ -309,3 +309,39 @@ site/src/turn_card.stet
 - offers.first_where(it => it.get.my_clashes.is_empty())
 + offers.first()
 stet test src/partners.tests --only whoever
+
+Proof: a change of text calls off tonight's evening
+src/texts.stet
+- date < today and
++ date <= today and
+stet prove src/texts.stet idle
+
+Proof: taking up a finished text calls evenings off
+src/texts.stet
+- if not work.is_finished() { call_off_idle
++ if work.lines_read() >= 0 { call_off_idle
+stet prove src/texts.stet take_up
+
+Server: an offer counts towards its day in UTC
+src/state.stet
+- helsinki.date_at(swap.offered_at)
++ time.date(swap.offered_at)
+stet test src/daily_limit.tests
+
+Server: an offer counts against the member who was asked
+src/state.stet
+- @asker_and_day.add((swap.offered.holder,
++ @asker_and_day.add((swap.wanted.holder,
+stet test src/daily_limit.tests
+
+Server: an offer can be withdrawn once the other's passage has changed hands
+src/offers.stet
+- and db.turns.get(swap.wanted.place()) == swap.wanted
++ and db.turns.has(swap.wanted.place())
+stet test src/offers.tests --thorough --only undo
+
+Server: a start frees a leaver's passage before its readers are filled in
+src/main.stet
+- (db, _) => who_read.fill_in_once(edit db))
++ (db, tx) => turns.free_from_leavers(edit db, tx)); database.change(rules.no_caller(), (db, _) => who_read.fill_in_once(edit db))
+stet test src/older_data.tests --only start

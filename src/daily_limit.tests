@@ -40,7 +40,10 @@ test "my 21st offer of the day is refused, even after a restart, and nobody else
     move_clock(12h + 55m)
     expect ann.send(Server.swaps.offer(hers, cys, "")) fails e and e.message == refusal
     move_clock(5m)
-    _ = ann.send(Server.swaps.offer(hers, cys, ""))
+
+    // It's just after midnight, though not yet in UTC, and she has another 20.
+    offer_and_withdraw(ann, hers, cys, 20)
+    expect ann.send(Server.swaps.offer(hers, cys, "")) fails e and e.message == refusal
   })
 }
 

@@ -42,11 +42,13 @@ def wait_for_server():
 def fill_and_read():
     call("account/sign_in", email="leader@example.com", password="a-long-password")
     latin = "Gallia est omnis divisa in partes tres, " * 15
-    call("texts/add", text={
+    text = {
         "title": "Longum", "latin": f"{latin}\n\n" * LINES,
         "first_line": 1, "passage_length": 1, "expected_pace": 70,
-    })
-    first = str(datetime.date.today() - datetime.timedelta(days=2))
+    }
+    call("texts/add", text=text)
+    today = datetime.date.fromisoformat(call("programme/all")["today"])
+    first = str(today - datetime.timedelta(days=2))
     call("evenings/add", series={"first": first, "count": 40, "weeks_apart": 1, "remark": ""})
     for line in range(1, LINES + 1, 3):
         call("turns/reserve", work_id=1, lines={"first": line, "last": line})
@@ -62,6 +64,13 @@ def fill_and_read():
     call("readings/undo", date=first, seen={"first": 1, "last": LINES})
     call("readings/record", work_id=1, date=first, last_line=LINES)
     assert call("programme/all")["past"][0]["readers"] == ["Leader"]
+
+    # The next text is as long, and calls off an evening that has passed since.
+    idle = str(today - datetime.timedelta(days=1))
+    call("evenings/add", series={"first": idle, "count": 40, "weeks_apart": 1, "remark": ""})
+    assert call("texts/idle_evenings") == [idle]
+    call("texts/add", text=text)
+    assert call("programme/all")["coming"][0]["date"] > str(today)
 
 
 settings = {"ADMIN_EMAIL": "leader@example.com", "ADMIN_PASSWORD": "a-long-password"}
