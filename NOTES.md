@@ -1,7 +1,7 @@
 # Notes
 
 ## Open questions
-- Should a half-typed note be lost in a reload? The owner has said that an unsaved note isn't kept on the device, and that this stays as it is. But like any field, the one on the screen is stored, and is put back after a reload or a closed tab, for a day or until the member signs out. `data-never-store` on its form would stop that.
+- Is a lost reminder better than a second copy? If the server dies, or the relay hangs up, just as a reminder is handed over, nobody can tell whether it went. Since nobody may be reminded twice, it isn't sent again. One that the relay is known not to have taken is tried again.
 
 ## Rules that must always hold
 Who may see and do what:
@@ -24,7 +24,7 @@ Evenings:
 - A text's records follow one another from its first line, with no gap and no overlap, and its first unread line is the one after them.
 - No evening is recorded while an earlier listed one isn't.
 - Who read on a past evening changes only when a leader corrects or undoes its record.
-- Nobody is named for lines that they didn't hold when those lines were recorded.
+- Nobody is named for lines unless, when those were recorded, they held them or were standing in for them on that evening.
 
 Forecasts:
 - A forecast begins at the first unread line, and follows the order of the text. It skips no line and repeats none.
@@ -37,6 +37,14 @@ Swaps:
 - Both passages change hands, or neither does.
 - Nobody makes more than 20 offers in a day, even from two screens at once or across a restart.
 
+Stand-ins:
+- A stand-in volunteered, hasn't ticked that evening, and is the only one for that passage and evening.
+- Standing in never changes a holder, a forecast or a swap.
+
+Reminders:
+- Nobody is reminded twice of one evening, even across a restart.
+- Only I can turn my reminders on or off.
+
 ## Other rules
 - A day begins and ends in Helsinki.
 - The circle reads one text at a time. Adding another sets the first aside, with its reservations, until a leader takes it up again. An evening counts towards one text.
@@ -47,7 +55,7 @@ Swaps:
 - A passage that an evening ends in the middle of is forecast for both evenings. One beyond the last listed evening has no date, and so no warning.
 - A member is also told if the best of the last four evenings' paces would bring their turn sooner.
 - A recorded evening has at least one line. One on which nothing was read is called off. Only the latest record can be corrected or undone.
-- A line's reader is whoever held it when it was recorded. If it was free, or its holder had ticked that evening as missed, it has no reader.
+- A line's reader is whoever held it when it was recorded, or its stand-in for that evening if the holder had ticked it as missed. If it was free, or its holder was away with no stand-in, it has no reader.
 - "Already read" shows an evening's date and then "read by Cy, Ann": its lines' readers, each once, in the order of the text, by their present names. With no readers it shows the date alone.
 - The name beside a passage in the text is its holder's, even once it has been read. Only "Already read" says who read.
 - When a record is corrected, the lines that stay in it keep their readers, those that it drops lose theirs, and those that it gains get theirs at the time of the correction. Undoing a record forgets its readers.
@@ -64,4 +72,17 @@ Swaps:
 - A member gets mail when a change to the forecast moves their turn onto an absence, when they're offered a swap, and when theirs is answered. If an accepted offer gives the one who asked a passage on an absence, they're mailed that too. A warning names each evening that they'll miss.
 - When a member leaves, their unread passages are freed. What they've read stays under their name, but a passage of theirs is freed too if a correction or an undo makes any of it unread. So they lose their name on an evening that's undone and recorded again.
 - When the server starts, any unread passage that older data has with someone who has left is freed, in every text. Past evenings keep their readers.
-- A note that hasn't been saved isn't kept on the device as a draft. After a look at another passage or a new division, the page only quotes it, once.
+- A half-typed note survives a reload or a closed tab, for a day or until the member signs out. After a look at another passage or a new division, the page only quotes it, once.
+
+Standing in:
+- Where a running order, today's or later, has a passage whose holder has ticked that evening, any member who hasn't can stand in, even for a begun passage. That covers whichever of its lines are read that evening. Anyone else who comes second is refused with "Cy is already standing in."
+- The running order then has "Cy for Bo" in place of "Away". Bo keeps his warning and suggestion, and until the day is over or the evening is recorded, also sees "Cy will stand in on Thursday 4 March."
+- Cy's first screen has a card for it, and doesn't then say that no lines are coming up. While none of the passage is forecast for that evening, the card says "Not likely to come up that evening." It goes once the evening is recorded or the passage has been read to its end, and returns if a correction or an undo reverses that.
+- Standing in ends for good when the stand-in steps down, ticks that evening or leaves; a leader removes them; the holder unticks that evening; the passage changes hands or is freed; the evening is called off; or the text is set aside. Stepping down and removing still work while a past evening waits for its record.
+- If someone else ends it, the stand-in gets one mail for each passage and evening, unless they've left, the day is over or the card had already gone. A mail that's held up is dropped once the day is over, or if they're standing in there again. Standing in sends no other mail.
+
+The reminder:
+- At 09:00, three days before an evening, each member who hasn't ticked it gets one mail, unless they've turned reminders off. That setting is on at first, affects no other mail, and shows once they've been let in. Someone who has been invited gets none until they've accepted.
+- It has the evening's remark, the text's title, a link, and whichever of four lists aren't empty, in the order of the text. "Your lines", "Standing in" and "No reader yet" have the lines as the running order does. "May come up" has my other passages, whole, that my first screen says could come on that evening. If all four are empty, I get no mail, then or later.
+- It tells what's true when it's sent, and names the earliest evening that has passed and is waiting for its record.
+- If the server or the relay was down at 09:00, reminders go when it's back, but never on or after the evening's day. An evening that's listed after its reminder's time gets none, even if it had been listed before. One that was listed before the app had reminders counts as listed in time.
