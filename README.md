@@ -55,7 +55,7 @@ Proved of what's private:
 
 Checked on every change, and tested: only a leader sets someone else's name, someone who has left gets no lines to read, no record is saved before its evening's day, and each text's count of lines read equals its records' total.
 
-Proved of a pasted text: none of its lines is blank. Correcting a line changes only that line, never leaves it blank, and can't panic, whatever was saved there. That the correction is taken is only tested, and so is the rest of how a text is read and divided.
+Proved of a pasted text: none of its lines is blank. Correcting a line changes only that line, never leaves it blank or over 1,500 characters, and can't panic, whatever was saved there. That the correction is taken is only tested, and so is the rest of how a text is read and divided.
 
 Only tested: everything on the page, the mail, changes of role, that visitors and newcomers see nothing, and what happens in races, on stale screens, and after lost replies and crashes. Calls that race on reservations, swaps and a record are compared with a plain model, for every pair of 24 calls and for drawn sets from four callers. The warnings in the mail are compared with those on the first screen, over drawn changes. The failed offers that can be withdrawn are compared with those that an undo brings back.
 

@@ -32,6 +32,17 @@ test "Ann prepares her passage, and Bo sees the Latin but not her notes" with sc
   })
 }
 
+test "a half-typed note survives a reload" with scenarios, test_tabs {
+  play(() => {
+    ann = circle_with_evenings().ann
+    tab = ann.open_tab("/text/1/11")
+    tab.type("Your notes", "There was an anc")
+    tab.reload()
+    expect tab.value("Your notes") == "There was an anc"
+    expect ann.send(Server.notes.mine()).is_empty()
+  })
+}
+
 test "notes outlast a new division and a new text, and a blank one goes" with scenarios, test_tabs {
   play(() => {
     Cast { leader, ann, .. } = circle_with_evenings()
