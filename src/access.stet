@@ -9,7 +9,7 @@ import ./account
 import ./calendar { Calendar }
 import ./circle { Circle }
 import ./roles { Role }
-import ./state { Evening, Note, NoteText, Place, State, Swap, Turn, Work }
+import ./state { Evening, Note, NoteText, Place, Post, StandIn, State, Swap, Turn, Work }
 
 // A caller who has been let in. Only this module can make one, so a query can't skip the check.
 pub check Member { pub readonly id: Text, pub readonly is_leader: Bool }
@@ -84,6 +84,18 @@ pub fn turns_to_swap(db: State, caller: Member, mine: Int, theirs: Int) -> (Turn
   if offered.holder != caller.id { fail calls.forbidden("That isn't your passage.") }
   if wanted.holder == caller.id { fail calls.invalid("Both of those passages are yours.") }
   (offered, wanted)
+}
+
+pub fn stand_in_at(db: State, _member: Member, post: Post) -> StandIn? { db.stand_ins.get(post) }
+
+pub fn post_to_end(db: State, caller: Member, id: Str) -> Post {
+  (post, found) =
+    db.stand_ins.find(it => it.id, id) else fail calls.invalid("They're no longer standing in.")
+  if found.member != caller.id and not caller.is_leader {
+    fail calls.forbidden("Only a leader can remove someone else.")
+  }
+
+  post
 }
 
 // A swap is only for the two members in it. These are by id, oldest first.

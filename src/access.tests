@@ -2,17 +2,22 @@ import test_tabs { css }
 import server/access_test { Customer }
 import server/scenarios { TestClient, anonymous, move_clock }
 import server/two_worlds
+import ../share/span { Span }
 import ./account { joined, signed_in }
 import ./main { play }
 import ./people { id_of, invited }
 import ./texts { NewText }
 import ./evenings { Series }
-import ./fixtures { Cast, add_aeneid, circle_with_evenings, march, pry, reserve, turn_at }
+import ./fixtures {
+  Cast, add_aeneid, away, circle_with_evenings, march, pry, record, reserve, turn_at,
+}
 import ./absences
 import ./turns
 import ./swaps { Offered, ann_asks_bo }
 import ./notes
 import ./programme
+import ./readings
+import ./stand_ins { stand_in }
 
 // This fails if a user can see or change what's another's, or use what's only for leaders. It finds
 // each export by itself. What the whole circle shares is listed here.
@@ -29,6 +34,7 @@ test "each route keeps users apart" with scenarios {
     :shared_input("POST /_calls/absences/set_away", "date"),
     :shared_input("POST /_calls/notes/save", "line"),
     :shared("/_calls/turns/reserve"),
+    :shared("/_calls/stand_ins/volunteer"),
   ])
 }
 
@@ -39,6 +45,7 @@ test "only a leader can tell what a member's email address is" with scenarios {
   two_worlds.run(play, worlds => {
     Cast { leader, bo, cy, .. } = circle_with_evenings()
     _ = (reserve(bo, 1), reserve(cy, 11))
+    away(cy, 11)
     move_clock(72h)
     _ = worlds.secretly_either(
       owner: leader,
@@ -89,7 +96,6 @@ fn set_up_users(name: Str) -> Customer {
   partner = invited("partner-{name}").0
   first = if name == access_test.names[0] { 11 } else { 31 }
   member.send(Server.absences.set_away(march(8), true))
-  _ = member.send(Server.notes.save(1, first, calls.Edit.of("", "What {name} makes of it")))
 
   // A new text sets the first aside, and the calls below only work once that's taken up again.
   leader.send(Server.texts.add(NewText { title: "Carmen 85", latin: "Odi et amo" }))
@@ -101,6 +107,11 @@ fn set_up_users(name: Str) -> Customer {
   leader.send(Server.people.withdraw(id_of(leader, "unsure-{name}")))
   set_up_swaps(member, partner, first)
   member.send(Server.turns.give_back(reserve(member, first + 15)))
+  set_up_stand_in(member, partner, if name == access_test.names[0] { 1 } else { 6 })
+  _ = member.send(Server.notes.save(1, first, calls.Edit.of("", "What {name} makes of it")))
+  record(leader, 1, 1)
+  _ = leader.send(Server.readings.correct(march(1), calls.Edit.of(1, 2)))
+  leader.send(Server.readings.undo(march(1), calls.Seen.of(Span { first: 1, last: 2 })))
   Customer {
     people: [member, partner],
     staff: [leader],
@@ -130,4 +141,12 @@ fn set_up_swaps(member: TestClient, partner: TestClient, first: Int) {
   partner.send(Server.swaps.decline(member.send(Server.swaps.offer(mine, theirs, ""))))
   member.send(Server.swaps.accept(partner.send(Server.swaps.offer(theirs, mine, ""))))
   _ = member.send(Server.swaps.offer(turn_at(member, first + 5), turn_at(member, first), "Back?"))
+}
+
+// Steps down once, and is left standing in.
+fn set_up_stand_in(member: TestClient, partner: TestClient, first: Int) {
+  _ = reserve(partner, first)
+  away(partner, 1)
+  member.send(Server.stand_ins.end(stand_in(member, 1, first)))
+  _ = stand_in(member, 1, first)
 }

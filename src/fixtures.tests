@@ -13,6 +13,8 @@ import ./evenings { Series }
 import ./readings
 import ./absences
 import ./notes
+import ./programme
+import ./stand_ins
 import ./study
 import ./swaps
 
@@ -81,7 +83,8 @@ pub fn holder_at(member: TestClient, first: Int) -> Text {
 pub type HeadStart = Int where 0 <= it <= 3
 
 // For `two_worlds`, which can't make these calls work by itself. Many are refused. It's 4 March,
-// turns 1 to 4 may be held, and the secret is about the passage that begins at `first`.
+// turns 1 to 4 may be held, one by someone who'll be away for it, and the secret is about the
+// passage that begins at `first`.
 //
 // It leaves the turns, the offers and the records as it finds them, since the outsiders only try
 // the queries afterwards, and a passage that had been freed would have nothing to give away.
@@ -98,6 +101,7 @@ pub fn pry(outsider: TestClient, first: Int) {
     }
   }
 
+  pry_as_stand_in(outsider)
   latin = aeneid.lines()[first - 1]
   _ = outsider.post_call(Server.notes.save(1, first + 1, Edit.of("", "A guess")))
   _ = outsider.post_call(Server.texts.set_expected_pace(1, Edit.of(10, 12)))
@@ -115,4 +119,17 @@ pub fn pry(outsider: TestClient, first: Int) {
 
   spare = reserve(outsider, 51) catch _ { 0 }
   _ = outsider.post_call(Server.turns.give_back(spare))
+}
+
+fn pry_as_stand_in(outsider: TestClient) {
+  for turn in 1..=4 {
+    for day in [4, 11] {
+      _ = outsider.post_call(Server.stand_ins.volunteer(march(day), turn))
+    }
+  }
+
+  shown = outsider.send(Server.programme.all()) catch _ { return }
+  for id in shown.coming.flat_map(agenda => agenda.slots.filter_map(slot => slot.stand_in?.id)) {
+    _ = outsider.post_call(Server.stand_ins.end(id))
+  }
 }

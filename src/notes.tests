@@ -1,7 +1,7 @@
 import test_tabs { css }
 import server/scenarios { TestClient, anonymous, move_clock }
 import server/two_worlds
-import ./fixtures { Cast, circle_with_evenings, pry, reserve }
+import ./fixtures { Cast, away, circle_with_evenings, pry, reserve }
 import ./main { play }
 import ./swaps
 import ./texts { NewText }
@@ -74,6 +74,7 @@ test "nobody else, not even a leader, can tell that Ann has a note" with scenari
   two_worlds.run(play, worlds => {
     Cast { leader, ann, bo, .. } = circle_with_evenings()
     (_, bos, leaders) = (reserve(ann, 1), reserve(bo, 11), reserve(leader, 21))
+    away(ann, 4)
     move_clock(72h)
     saving = Server.notes.save(1, 1, Edit.of("", "Arms and the man"))
     _ = worlds.secretly(

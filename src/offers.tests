@@ -222,6 +222,7 @@ test "nobody else can tell what Ann has offered" with scenarios {
     Cast { leader, ann, bo, cy } = circle_with_evenings()
     (first, second, bos) = (reserve(ann, 21), reserve(ann, 31), reserve(bo, 11))
     _ = reserve(cy, 41)
+    away(bo, 11)
     move_clock(72h)
     _ = worlds.secretly_either(
       owner: ann,
@@ -239,6 +240,7 @@ test "nor that she has offered anything" with scenarios {
     Cast { leader, ann, bo, cy } = circle_with_evenings()
     (anns, bos, _) = (reserve(ann, 21), reserve(bo, 11), reserve(cy, 41))
     away(cy, 25)
+    away(bo, 11)
     move_clock(72h)
     _ = worlds.secretly(
       owner: ann,

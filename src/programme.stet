@@ -9,8 +9,16 @@ import ./circle { Circle, Passage }
 import ./forecast { Pace }
 import ./state { Remark, State }
 
+pub data Volunteer { id: Text, name: Text }
+
 // The part of a passage that falls on one evening.
-pub data Slot { passage: Passage, lines: Span, opening: Text, is_reader_away: Bool }
+pub data Slot {
+  passage: Passage,
+  lines: Span,
+  opening: Text,
+  is_holder_away: Bool,
+  stand_in: Volunteer?,
+}
 
 pub data Agenda {
   key date: Date,
@@ -74,11 +82,13 @@ pub fn agenda(db: State, member: Member, found: read Circle?, meeting: Meeting) 
   result.lines = stint.lines
   for whole in shared.work.division.passages() {
     lines = whole.shared_with(stint.lines) else continue
+    stand_in = access.stand_in_at(db, member, (meeting.date, shared.work_id, Int(whole.first)))
     result.slots.push(Slot {
       passage: shared.passage(whole, member.id),
       lines,
       opening: shared.line(lines.first),
-      is_reader_away: shared.turns.get(whole.first) is some(turn) and meeting.away.has(turn.holder),
+      is_holder_away: shared.turns.get(whole.first) is some(turn) and meeting.away.has(turn.holder),
+      stand_in: stand_in.map(it => Volunteer { id: it.id, name: account.name_of(db, it.member) }),
     })
   }
 

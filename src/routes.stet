@@ -18,6 +18,7 @@ import ./swaps
 import ./partners
 import ./notes
 import ./study
+import ./stand_ins
 import ./letters
 
 // To keep one user from filling the server, add `calls_per_tenant` (`stet doc OVERLOAD`).
@@ -44,6 +45,7 @@ pub fn add(edit router: backend.Router) {
   partners.add_routes(edit router)
   notes.add_routes(edit router)
   study.add_routes(edit router)
+  stand_ins.add_routes(edit router)
   backend.add_sign_out(edit router, database)
   router.background(() => account_mail.send_codes(database))
   router.background(() => account_mail.send_links(database))

@@ -5,7 +5,7 @@ import time { Date }
 import ../share/span { Span }
 import ./helsinki
 import ./roles { Role }
-import ./state { Reading, State, Swap, Turn }
+import ./state { Post, Reading, StandIn, State, Swap, Turn }
 import ./valid
 
 // Who is making the change.
@@ -214,6 +214,43 @@ pub fn change_of_text_spares_evenings(before: State, after: State, now: Moment) 
     or after.evenings.all_changes(before.evenings, (date, _, evening) => {
       evening is not none or (date < helsinki.date_at(now) and not before.readings.has(date))
     })
+}
+
+// Nobody takes another's place, or is put back unasked.
+pub fn stand_ins_are_willing(
+  before: State,
+  after: State,
+  caller: Caller,
+  has_left: fn(Str) -> Bool,
+) -> Bool {
+  after.stand_ins.all_changes(
+    before.stand_ins,
+    (post, old_one, new_one) => match (old_one, new_one) {
+      (none, some(begun)) => caller.is_member() and begun.member == caller.id
+      (some(ended), none) => caller.is_leader()
+        or ended.member == caller.id
+        or has_left(ended.member)
+        or not is_in_force(after, post, ended)
+      (some(_), some(_)) => false
+      (none, none) => true
+    },
+  )
+}
+
+// A change to almost any table could break this, so it looks at them all.
+pub fn stand_ins_are_in_force(db: State, has_left: fn(Str) -> Bool) -> Bool {
+  db.stand_ins.all().to_list().all(((post, stand_in)) => {
+    is_in_force(db, post, stand_in) and not has_left(stand_in.member)
+  })
+}
+
+pub fn is_in_force(db: State, post: Post, stand_in: StandIn) -> Bool {
+  (date, work_id, first) = post
+  work_id == db.current_work
+    and db.evenings.has(date)
+    and db.turns.get((work_id, first)) == stand_in.turn
+    and db.absences.has((date, stand_in.turn.holder))
+    and not db.absences.has((date, stand_in.member))
 }
 
 // Only a leader can change a record, as `leader_keeps_evenings` says.

@@ -12,6 +12,7 @@ import ./helsinki
 import ./notices
 import ./roles { Role }
 import ./rules
+import ./stand_ins
 import ./valid
 
 // A form shows the message that follows each `where`.
@@ -85,6 +86,18 @@ pub data Evening { remark: Remark }
 
 pub data Absence {}
 
+// An evening, and a passage's work and first line.
+pub type Post = (Date, Int, Int)
+
+// A member who reads `turn` on an evening that its holder will miss.
+pub data StandIn { id: Text, member: Text, turn: Turn }
+
+pub data StandInIndexes { id: store.Index<Text> }
+
+pub StandInIndexes is store.Indexes<Post, StandIn> {
+  fn add_keys(edit self, _post: Post, stand_in: StandIn) { @id.add_unique(stand_in.id) }
+}
+
 // What was read on one evening.
 pub data Reading { work_id: Int, lines: Span }
 
@@ -106,6 +119,9 @@ pub type State {
   pub evenings: store.Table<Date, Evening> = store.Table(),
   pub absences: store.Table<(Date, Text), Absence> = store.Table(),  // by evening and user id
   pub readings: store.Table<Date, Reading> = store.Table(),
+
+  // By evening and passage, so those can't have two.
+  pub stand_ins: store.Table<Post, StandIn, store.InMemory, StandInIndexes> = store.Table(),
 
   // The user id of each recorded line's reader, if it had one. By evening and line.
   pub readers: store.Table<(Date, Int), Text> = store.Table(),
@@ -164,6 +180,7 @@ pub State is saved_state.Stored {
   staff_role = Role.leader.rank()  // The lowest rank for an export that takes `Staff`.
 
   fn add_to_change(before: State, edit after: State, edit tx: saved_state.Tx) {
+    stand_ins.end_lapsed(edit after, tx)
     notices.tell_of_drift(before, after, edit tx)
   }
 
@@ -182,6 +199,7 @@ pub State is saved_state.Stored {
       evenings: _,
       absences: _,
       readings: _,
+      stand_ins: _,
       readers: _,
       has_readers: _,
       notes: _,
@@ -267,6 +285,23 @@ pub State is saved_state.Stored {
       rules.leavers_get_no_lines(before, after, id => tx.members.get(id)?.disabled == true),
       message: "That would give a passage to someone who has left the circle.",
     )
+
+    kept_volunteers = tx.keeps_rule(
+      "a stand-in volunteers, and only they or a leader can end that while it's needed",
+      rules.stand_ins_are_willing(
+        before,
+        after,
+        caller,
+        id => tx.members.get(id)?.disabled == true,
+      ),
+    )
+    proved require kept_volunteers
+
+    kept_stand_ins = tx.keeps_rule(
+      "a stand-in will be there, and the holder whom they stand in for won't",
+      rules.stand_ins_are_in_force(after, id => tx.members.get(id)?.disabled == true),
+    )
+    proved require kept_stand_ins
 
     kept_readers = tx.keeps_rule(
       "a line's reader changes only when the line joins or leaves a record",

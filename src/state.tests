@@ -406,3 +406,48 @@ test "nobody makes more than 20 offers in a day" {
   before.swaps.insert("21", first)
   expect broken_from(before, "ann", db => carry_out(edit db)) == ""
 }
+
+// ## Stand-ins
+
+// Ann will miss 18 March, when Cy stands in for her lines 11 to 15.
+fn with_stand_in() -> State {
+  var sample = sample_state()
+  sample.absences.put((march(18), "ann"), Absence {})
+  stand_in(edit sample, "cy", 18)
+  sample
+}
+
+fn stand_in(edit db: State, member: Str, day: Int) {
+  turn = db.turns.get((1, 11)) else never
+  db.stand_ins.put((march(day), 1, 11), StandIn { id: "{member} {day}", member, turn })
+}
+
+test "a stand-in volunteers, and only they or a leader can end that while it's needed" {
+  rule = "a stand-in volunteers"
+  post: Post = (march(18), 1, 11)
+  var before = with_stand_in()
+  expect broken_from(before, "bo", db => stand_in(edit db, "bo", 18)).contains(rule)
+  expect broken_from(before, each("cy", "lea"), db => db.stand_ins.remove(post)) == ""
+  expect broken_from(before, each("ann", "bo"), db => db.stand_ins.remove(post)).contains(rule)
+
+  before.stand_ins.remove(post)
+  expect broken_from(before, "cy", db => stand_in(edit db, "cy", 18)) == ""
+  expect broken_from(before, each("ann", "lea"), db => stand_in(edit db, "cy", 18)).contains(rule)
+  expect broken_from(before, "newcomer", db => stand_in(edit db, "newcomer", 18)).contains(rule)
+}
+
+// Every change ends those who would break this, so it calls the rule itself.
+test "a stand-in will be there, and the holder whom they stand in for won't" {
+  var db = with_stand_in()
+  expect rules.stand_ins_are_in_force(db, _ => false)
+  expect not rules.stand_ins_are_in_force(db, id => id == "cy")
+  match each("he ticks", "she unticks", "hers again", "called off", "set aside") {
+    "he ticks" => db.absences.put((march(18), "cy"), Absence {})
+    "she unticks" => db.absences.remove((march(18), "ann"))
+    "hers again" => give(edit db, "ann", 11)
+    "called off" => db.evenings.remove(march(18))
+    else => db.current_work = 2
+  }
+
+  expect not rules.stand_ins_are_in_force(db, _ => false)
+}

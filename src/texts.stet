@@ -129,7 +129,9 @@ export mutation correct_line(
   // A saved line may be any text at all, since older releases let more through.
   claim never panics
   claim if succeeds {
-    db.latin.row((work_id, number)) == result and not result.is_blank() and result.char_count() <= 1_500
+    db.latin.row((work_id, number)) == result
+      and not result.is_blank()
+      and result.char_count() <= 1_500
   }
 
   claim db.latin.differs_only_at((old db).latin, (work_id, number))

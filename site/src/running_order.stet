@@ -11,7 +11,7 @@ pub view RunningOrder(agenda: Agenda, may_reserve: Bool) {
         <span class="numbers">{slot.lines.numbers()}</span>
         <span class="opening" lang="la">{slot.opening}</span>
         <span class="reader">
-          if slot.is_reader_away {
+          if slot.is_holder_away {
             <span class="badge warning"><Icon name={icons.triangle_alert}/>"Away"</span>
           }
           if slot.passage.holder is none and may_reserve {

@@ -1,0 +1,63 @@
+// Reading someone's lines on an evening that they'll miss, while they keep the passage.
+import calls
+import time { Date }
+import server/backend { Tx }
+import ../share/dates
+import ./access
+import ./account
+import ./forecast
+import ./rules
+import ./state { Post, StandIn, State }
+
+// The passage is given by its turn's number, so that nobody stands in for someone they didn't see.
+export mutation volunteer(edit db: State, edit tx: Tx, date: Date, number: Int) {
+  claim identical(db, State { ..old db, stand_ins: db.stand_ins })
+
+  member = access.acting_member(tx)
+  (place, turn) = access.turn(db, member, number)
+  post = (date, place.0, place.1)
+  if db.stand_ins.get(post) is some(first) {
+    if first.member == member.id { return }
+    fail calls.invalid("{account.name_of(db, first.member)} is already standing in.")
+  }
+
+  _ = (access.work_in_hand(db, place.0), access.evening(db, date))
+  shared = access.shared_circle(db, member, tx.now) else panic("there's a text")
+  day = dates.long(date)
+  if date < shared.calendar.today { fail calls.invalid("{day} has already passed.") }
+  if not forecast.dates_for(shared.outlook.likely, turn.lines).has(date) {
+    fail calls.invalid("That passage isn't in the running order for {day} now.")
+  }
+
+  if db.absences.has((date, member.id)) { fail calls.invalid("You'll be away on {day}.") }
+  if not db.absences.has((date, turn.holder)) {
+    fail calls.invalid("{shared.name_of(turn.holder)} will be there on {day}.")
+  }
+
+  db.stand_ins.insert(post, StandIn { id: tx.new_id(), member: member.id, turn })
+}
+
+// A stand-in steps down, or a leader removes them.
+export mutation end(edit db: State, edit tx: Tx, id: Text) {
+  claim identical(db, State { ..old db, stand_ins: db.stand_ins })
+
+  db.stand_ins.remove(access.post_to_end(db, access.acting_member(tx), id))
+}
+
+// This runs for every change, so that no mutation can forget it. A recorded evening keeps its
+// stand-ins, in case the record is corrected or undone.
+pub fn end_lapsed(edit db: State, tx: Tx) {
+  claim identical(db, State { ..old db, stand_ins: db.stand_ins })
+
+  for (post, stand_in) in db.stand_ins.all().to_list() {
+    (date, work_id, first) = post
+    if tx.members.get(stand_in.member)?.disabled == true
+        or db.absences.has((date, stand_in.member))
+        or not db.absences.has((date, stand_in.turn.holder))
+        or db.turns.get((work_id, first)) != stand_in.turn
+        or not db.evenings.has(date)
+        or work_id != db.current_work {
+      db.stand_ins.remove(post)
+    }
+  }
+}

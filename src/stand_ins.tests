@@ -1,0 +1,182 @@
+import server/scenarios { TestClient, move_clock }
+import ./absences
+import ./evenings { Series }
+import ./fixtures { Cast, add_aeneid, away, circle_with_evenings, march, record, reserve, turn_at }
+import ./main { play }
+import ./people { id_of }
+import ./programme { Slot }
+import ./stand_ins
+import ./swaps
+import ./texts
+import ./turns
+
+// Returns the stand-in's id.
+pub fn stand_in(member: TestClient, day: Int, first: Int) -> Text {
+  member.send(Server.stand_ins.volunteer(march(day), turn_at(member, first)))
+  slot_at(member, day, first).stand_in?.id else panic("nobody is standing in")
+}
+
+fn slot_at(member: TestClient, day: Int, first: Int) -> Slot {
+  coming = member.send(Server.programme.all()).coming
+  agenda = coming.first_where(it => it.date == march(day)) else panic("it isn't listed")
+  copy agenda.slots.first_where(it => it.passage.lines.first == first) else panic("it isn't due")
+}
+
+// Everyone who is standing in, in all the running orders.
+fn names_shown(member: TestClient) -> List<Text> {
+  member.send(Server.programme.all()).coming
+    .flat_map(agenda => agenda.slots.filter_map(slot => slot.stand_in?.name))
+}
+
+// It's 1 March. Cy stands in for Bo's lines 1 to 5 on the 4th, and Ann holds 21 to 25.
+pub fn cy_for_bo() -> (Cast, Text) {
+  cast = circle_with_evenings()
+  _ = (reserve(cast.bo, 1), reserve(cast.ann, 21))
+  away(cast.bo, 4)
+  id = stand_in(cast.cy, 4, 1)
+  (cast, id)
+}
+
+fn refusal(member: TestClient, day: Int, turn: Int) -> Text {
+  member.send(Server.stand_ins.volunteer(march(day), turn)) catch e { return e.message }
+  ""
+}
+
+test "only someone who'll be there stands in, for a passage that's due without its holder"
+    with scenarios {
+  play(() => {
+    Cast { leader, ann, bo, cy } = circle_with_evenings()
+    (bos, anns, later) = (reserve(bo, 1), reserve(ann, 6), reserve(bo, 11))
+    away(bo, 4)
+    expect refusal(cy, 4, anns) == "Ann will be there on Thursday 4 March."
+    expect refusal(cy, 4, later)
+      == "That passage isn't in the running order for Thursday 4 March now."
+    expect refusal(cy, 5, bos).starts_with("There's no evening on Friday 5 March.")
+    away(ann, 4)
+    expect refusal(ann, 4, bos) == "You'll be away on Thursday 4 March."
+    expect refusal(bo, 4, anns) == "You'll be away on Thursday 4 March."
+    expect names_shown(cy).is_empty()
+
+    // A second press of one's own changes nothing.
+    expect stand_in(cy, 4, 1) == stand_in(cy, 4, 1)
+    expect refusal(leader, 4, bos) == "Cy is already standing in."
+    expect names_shown(ann) == ["Cy"]
+
+    bo.send(Server.turns.give_back(later))
+    expect refusal(cy, 11, later) == "That passage has changed hands since you saw it."
+    add_aeneid(leader)
+    expect refusal(cy, 4, anns) == "The circle isn't reading that text now."
+  })
+}
+
+test "one can stand in until the day ends in Helsinki or is recorded, even for a begun passage"
+    with scenarios {
+  play(() => {
+    Cast { leader, bo, cy, .. } = circle_with_evenings()
+    (first, second) = (reserve(bo, 1), reserve(bo, 6))
+    for day in [4, 11] { away(bo, day) }
+    move_clock(84h + 50m)  // to 23:50 on the 4th
+    expect refusal(cy, 4, first) == ""
+    if each(true, false) {
+      move_clock(10m)
+      expect refusal(cy, 4, second) == "Thursday 4 March has already passed."
+    }
+
+    record(leader, 4, 7)
+    expect refusal(cy, 4, second) != ""
+    expect refusal(cy, 11, second) == ""
+  })
+}
+
+test "only the stand-in or a leader ends it, and a stale screen can't remove the next one"
+    with scenarios {
+  play(() => {
+    (Cast { leader, ann, bo, cy }, id) = cy_for_bo()
+    for other in [copy ann, bo] {
+      expect other.send(Server.stand_ins.end(id)) fails e and e.kind is :forbidden
+    }
+
+    cy.send(Server.stand_ins.end(id))
+    _ = stand_in(ann, 4, 1)
+    expect leader.send(Server.stand_ins.end(id)) fails e
+      and e.message == "They're no longer standing in."
+    expect names_shown(cy) == ["Ann"]
+  })
+}
+
+type Ending =
+  | holder_unticks
+  | given_back
+  | freed
+  | holder_leaves
+  | swapped
+  | removed
+  | called_off
+  | set_aside
+  | steps_down
+  | ticks
+  | leaves
+
+// Ends what `cy_for_bo` began.
+fn bring_about(cast: Cast, id: Str, ending: Ending) {
+  Cast { leader, ann, bo, cy } = cast
+  match ending {
+    :holder_unticks => bo.send(Server.absences.set_away(march(4), false))
+    :given_back => bo.send(Server.turns.give_back(turn_at(bo, 1)))
+    :freed => leader.send(Server.turns.give_back(turn_at(bo, 1)))
+    :holder_leaves => leader.send(Server.people.set_disabled(id_of(leader, "bo"), true))
+    :swapped => {
+      away(ann, 4)  // So the passage's new holder is away too.
+      ann.send(
+        Server.swaps.accept(bo.send(Server.swaps.offer(turn_at(bo, 1), turn_at(bo, 21), "")))
+      )
+    }
+    :removed => leader.send(Server.stand_ins.end(id))
+    :called_off => leader.send(Server.evenings.call_off(march(4)))
+    :set_aside => add_aeneid(leader)
+    :steps_down => cy.send(Server.stand_ins.end(id))
+    :ticks => away(cy, 4)
+    :leaves => leader.send(Server.people.set_disabled(id_of(leader, "cy"), true))
+  }
+}
+
+test "standing in ends for good, even if things are put back as they were" with scenarios {
+  set_time_limit(2m)
+  ending = Ending.all[each(0..Ending.all.size)]
+  play(() => {
+    (cast, id) = cy_for_bo()
+    Cast { leader, bo, cy, .. } = cast
+    bring_about(cast, id, ending)
+    expect names_shown(leader).is_empty()
+    match ending {
+      :holder_unticks => away(bo, 4)
+      :given_back | :freed => _ = reserve(bo, 1)
+      :called_off => _ = leader.send(Server.evenings.add(Series { first: march(4), count: 1 }))
+      :set_aside => leader.send(Server.texts.take_up(1))
+      :ticks => cy.send(Server.absences.set_away(march(4), false))
+      :leaves => leader.send(Server.people.set_disabled(id_of(leader, "cy"), false))
+      :holder_leaves => return
+      :swapped | :removed | :steps_down => {}
+    }
+
+    expect names_shown(leader).is_empty()
+    _ = stand_in(if ending is :swapped { leader } else { cast.ann }, 4, 1)
+  })
+}
+
+test "nothing else ends it" with scenarios {
+  play(() => {
+    (Cast { leader, ann, bo, cy }, _) = cy_for_bo()
+    for member in [copy bo, copy cy] { away(member, 11) }
+    bo.send(Server.absences.set_away(march(11), false))
+    away(ann, 4)
+    bo.send(Server.turns.give_back(reserve(bo, 6)))
+    ann.send(Server.swaps.decline(bo.send(Server.swaps.offer(turn_at(bo, 1), turn_at(bo, 21), ""))))
+    leader.send(Server.evenings.call_off(march(11)))
+    leader.send(Server.texts.take_up(1))
+    leader.send(Server.people.set_disabled(id_of(leader, "ann"), true))
+    scenarios.kill()
+    scenarios.start([])
+    expect names_shown(cy) == ["Cy"]
+  })
+}
