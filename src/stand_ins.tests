@@ -1,3 +1,4 @@
+import test_tabs { BrowserTab, css }
 import server/scenarios { TestClient, move_clock }
 import ./absences
 import ./evenings { Series }
@@ -178,5 +179,49 @@ test "nothing else ends it" with scenarios {
     scenarios.kill()
     scenarios.start([])
     expect names_shown(cy) == ["Cy"]
+  })
+}
+
+// ## The running order
+
+fn badges_in(tab: BrowserTab) -> List<Text> { tab.texts(css(".order .badge")) }
+
+const button = "Stand in for lines 1–5 on Thursday 4 March"
+
+test "Cy stands in for Bo, and a leader who comes second is refused" with scenarios, test_tabs {
+  play(() => {
+    Cast { leader, ann, bo, cy } = circle_with_evenings()
+    _ = (reserve(bo, 1), reserve(ann, 6))
+    for member in [copy bo, copy ann] { away(member, 4) }
+    screen = each("/", "/evenings")
+    for member in [copy bo, copy ann] {
+      expect member.open_tab(screen).count(css(".cover button")) == 0
+    }
+
+    (his, stale) = (cy.open_tab(screen), leader.open_tab(screen))
+    expect badges_in(his) == ["Away", "Away"]
+    stale.set_network(:offline)
+    his.click(button)
+    expect badges_in(his) == ["Cy for Bo", "Away"]
+    expect his.texts(css(".cover button")) == ["Stand in"]
+
+    stale.click(button)
+    stale.set_network(:ok)
+    expect test_tabs.becomes_true(30s, () => stale.is_visible("Cy is already standing in."))
+    expect bo.open_tab("/").is_visible("You'll be away on Thursday 4 March.")
+  })
+}
+
+test "a leader removes a stand-in, and nobody is asked once the day is over"
+    with scenarios, test_tabs {
+  play(() => {
+    (Cast { leader, .. }, _) = cy_for_bo()
+    is_over = each(false, true)
+    if is_over { move_clock(96h) }
+    tab = leader.open_tab("/evenings")
+    expect badges_in(tab) == ["Cy for Bo"]
+    tab.click("Remove the stand-in for lines 1–5 on Thursday 4 March")
+    tab.click("Remove")
+    expect badges_in(tab) == ["Away"] and tab.is_visible(button) != is_over
   })
 }

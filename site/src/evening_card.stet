@@ -32,7 +32,7 @@ pub view EveningCard(agenda: Agenda, today: Date, is_leader: Bool) {
           if agenda.date < today { <span class="badge">"Waiting for the leader's record"</span> }
         </div>
       }
-      <RunningOrder agenda={agenda} may_reserve={agenda.date >= today}/>
+      <RunningOrder agenda={agenda} is_coming={agenda.date >= today} is_leader={is_leader}/>
       if not agenda.away.is_empty() {
         <p class="away muted">"Away: {agenda.away.join(", ")}"</p>
       }

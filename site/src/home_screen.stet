@@ -82,7 +82,7 @@ view NextEvening(found: Agenda?, today: Date, is_leader: Bool) {
           if not agenda.remark.is_empty() { " · {agenda.remark}" }
         </p>
       </hgroup>
-      <RunningOrder agenda={agenda} may_reserve={true}/>
+      <RunningOrder agenda={agenda} is_coming={true} is_leader={is_leader}/>
       if not agenda.away.is_empty() {
         <small class="muted">"Away: {agenda.away.join(", ")}"</small>
       }
