@@ -88,6 +88,14 @@ pub fn turns_to_swap(db: State, caller: Member, mine: Int, theirs: Int) -> (Turn
 
 pub fn stand_in_at(db: State, _member: Member, post: Post) -> StandIn? { db.stand_ins.get(post) }
 
+// With their evenings, in order.
+pub fn outstanding_stand_ins(db: State, _member: Member) -> List<(Date, StandIn)> {
+  db.stand_ins.all()
+    .to_list()
+    .filter(((post, stand_in)) => db.is_outstanding(post.0, stand_in))
+    .map(((post, stand_in)) => (post.0, stand_in))
+}
+
 pub fn post_to_end(db: State, caller: Member, id: Str) -> Post {
   (post, found) =
     db.stand_ins.find(it => it.id, id) else fail calls.invalid("They're no longer standing in.")

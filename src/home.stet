@@ -3,6 +3,7 @@ import time { Date }
 import server/backend { Now, User }
 import ../share/span { Span }
 import ./access { Member }
+import ./account
 import ./circle { Circle, Passage }
 import ./offers { Offers }
 import ./partners { Partner }
@@ -10,7 +11,13 @@ import ./programme { Agenda, Due, PaceReport }
 import ./roles { Role }
 import ./state { State }
 
-pub data MyTurn { key number: Int, passage: Passage, suggestion: Partner? }
+// Someone who will stand in for me.
+pub data Cover { key date: Date, name: Text }
+
+pub data MyTurn { key number: Int, passage: Passage, suggestion: Partner?, covers: List<Cover> }
+
+// Someone else's passage that I'm standing in for.
+pub data StandingIn { key id: Text, date: Date, passage: Passage, holder: Text }
 
 pub data Overview {
   title: Text,
@@ -19,6 +26,7 @@ pub data Overview {
   lines_read: Int,
   passages: List<Passage>,
   mine: List<MyTurn>,  // those that haven't been read yet
+  standing_in: List<StandingIn>,
   offers: Offers,
   next_evening: Agenda?,
   due: Due?,
@@ -45,6 +53,7 @@ export query overview(user: User, now: Now, db: State) -> Overview? {
     lines_read: shared.work.lines_read(),
     passages: shared.passages(member.id),
     mine: my_turns(db, member, shared),
+    standing_in: standing_in(db, member, shared),
     offers: offers.for_member(db, member, shared),
     next_evening: next.map(meeting => programme.agenda(db, member, shared, meeting)),
     due: programme.due(shared, member),
@@ -68,9 +77,24 @@ spec fn are_mine(shown: [MyTurn], db: State, shared: Circle, user_id: Str) -> Bo
 fn my_turns(db: State, member: Member, shared: Circle) -> List<MyTurn> {
   claim are_mine(result, db, shared, member.id)
 
+  coming =
+    access.outstanding_stand_ins(db, member).filter(((date, _)) => date >= shared.calendar.today)
   shared.turns_to_come(member.id).map(turn => MyTurn {
     number: turn.number,
     passage: shared.passage(turn.lines, member.id),
     suggestion: partners.suggestion(db, member, shared, turn),
+    covers: coming
+      .filter(((_, it)) => it.turn.number == turn.number)
+      .map(((date, it)) => Cover { date, name: account.name_of(db, it.member) }),
+  })
+}
+
+fn standing_in(db: State, member: Member, shared: Circle) -> List<StandingIn> {
+  mine = access.outstanding_stand_ins(db, member).filter(((_, it)) => it.member == member.id)
+  mine.map(((date, it)) => StandingIn {
+    id: it.id,
+    date,
+    passage: shared.passage(it.turn.lines, member.id),
+    holder: shared.name_of(it.turn.holder),
   })
 }

@@ -1,11 +1,14 @@
+import calls { Edit, Seen }
 import test_tabs { BrowserTab, css }
 import server/scenarios { TestClient, move_clock }
+import ../share/span { Span }
 import ./absences
 import ./evenings { Series }
 import ./fixtures { Cast, add_aeneid, away, circle_with_evenings, march, record, reserve, turn_at }
 import ./main { play }
 import ./people { id_of }
 import ./programme { Slot }
+import ./readings
 import ./stand_ins
 import ./swaps
 import ./texts
@@ -223,5 +226,87 @@ test "a leader removes a stand-in, and nobody is asked once the day is over"
     tab.click("Remove the stand-in for lines 1–5 on Thursday 4 March")
     tab.click("Remove")
     expect badges_in(tab) == ["Away"] and tab.is_visible(button) != is_over
+  })
+}
+
+// ## The first screen
+
+fn cards_of(member: TestClient) -> List<Text> {
+  member.open_tab("/").texts(css(".standing-in .rubric, .standing-in hgroup > *"))
+}
+
+fn covers_of(member: TestClient) -> List<Text> { member.open_tab("/").texts(css(".turn .cover")) }
+
+pub fn undo(leader: TestClient, day: Int, first: Int, last: Int) {
+  leader.send(Server.readings.undo(march(day), Seen.of(Span { first, last })))
+}
+
+test "Cy gets a card and steps down, and Bo keeps his warning and suggestion"
+    with scenarios, test_tabs {
+  set_time_limit(2m)
+  play(() => {
+    (Cast { ann, bo, cy, .. }, _) = cy_for_bo()
+    _ = reserve(bo, 6)
+    expect cards_of(cy)
+      == ["Standing in for Bo", "Lines 1–5 on Thursday 4 March", "That's in 3 days."]
+    expect cards_of(ann).is_empty() and cards_of(bo).is_empty() and covers_of(ann).is_empty()
+    bos = bo.open_tab("/")
+    expect bos.texts(css(".turn:first-child .alert"))
+      == ["You'll be away on Thursday 4 March.", "Cy will stand in on Thursday 4 March."]
+    expect bos.count(css(".turn .cover")) == 1
+    expect bos.texts(css(".remedy button")) == ["Ask Ann to swap", "Ask Ann to swap"]
+
+    tab = cy.open_tab("/")
+    expect not tab.is_visible("You have no lines coming up.")
+    tab.click("Prepare lines 1–5")
+    expect tab.texts(css("h1")) == ["Lines 1–5"]
+    tab.back()
+    tab.click("Step down from lines 1–5 on Thursday 4 March")
+    expect tab.is_visible("You have no lines coming up.") and tab.is_visible(button)
+    expect covers_of(bo).is_empty()
+  })
+}
+
+test "the card goes when its evening is recorded, and returns when that's undone"
+    with scenarios, test_tabs {
+  play(() => {
+    (Cast { leader, bo, cy, .. }, _) = cy_for_bo()
+    move_clock(72h)
+    expect covers_of(bo) == ["Cy will stand in on Thursday 4 March."]
+    record(leader, 4, 3)
+    expect cards_of(cy).is_empty() and covers_of(bo).is_empty()
+    expect slot_at(bo, 11, 1).lines.first == 4 and names_shown(bo).is_empty()
+    move_clock(24h)
+    undo(leader, 4, 1, 3)
+    expect cards_of(cy)[1..]
+      == ["Lines 1–5 on Thursday 4 March", "The leader hasn't recorded that evening yet."]
+    expect covers_of(bo).is_empty()
+  })
+}
+
+// It's 4 March. Cy stands in for Bo's lines 11 to 15 on the 11th.
+pub fn cy_for_bo_next_week() -> Cast {
+  cast = circle_with_evenings()
+  _ = reserve(cast.bo, 11)
+  away(cast.bo, 11)
+  _ = stand_in(cast.cy, 11, 11)
+  move_clock(72h)
+  cast
+}
+
+test "the card stays while its passage is unlikely to come up, until it has been read to its end"
+    with scenarios, test_tabs {
+  play(() => {
+    Cast { leader, cy, .. } = cy_for_bo_next_week()
+    record(leader, 4, 4)
+    expect cards_of(cy) == [
+      "Standing in for Bo",
+      "Lines 11–15 on Thursday 11 March",
+      "Not likely to come up that evening.",
+    ]
+    _ = leader.send(Server.readings.correct(march(4), Edit.of(4, 15)))
+    expect cards_of(cy).is_empty()
+    _ = leader.send(Server.readings.correct(march(4), Edit.of(15, 14)))
+    expect cards_of(cy)[1..] == ["Lines 11–15 on Thursday 11 March", "That's in 7 days."]
   })
 }

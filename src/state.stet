@@ -162,6 +162,13 @@ pub fn State.holder_of(self, work_id: Int, line: Int) -> Text? {
   if turn.lines.has(line) { turn.holder } else { none }
 }
 
+// Whether a stand-in has a card on their first screen.
+pub fn State.is_outstanding(self, date: Date, stand_in: StandIn) -> Bool {
+  not @readings.has(date)
+    and @works.get(stand_in.turn.work_id) is some(work)
+    and work.progress(stand_in.turn.lines) is not :read
+}
+
 pub const database = saved_state.Database<State>.new()
 
 // Users sign in with an email address that they've shown is theirs. Their session is in a cookie.

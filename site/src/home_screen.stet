@@ -11,7 +11,7 @@ import ./pace_card { PaceCard }
 import ./record_forms { RecordCard }
 import ./ribbon { Ribbon }
 import ./running_order { RunningOrder }
-import ./turn_card { TurnCard }
+import ./turn_card { StandInCard, TurnCard }
 
 view HomeScreen() at "/" in Shell {
   live me = await Server.account.me()
@@ -47,7 +47,12 @@ view Dashboard(overview: Overview, is_leader: Bool) {
         offers = overview.offers.open.filter(it => it.give.lines == turn.passage.lines)
         <TurnCard turn={turn} offers={offers} today={overview.today}/>
       }
-      if overview.mine.is_empty() { <NoTurns overview={overview} is_leader={is_leader}/> }
+      for standing in overview.standing_in {
+        <StandInCard standing={standing} today={overview.today}/>
+      }
+      if overview.mine.is_empty() and overview.standing_in.is_empty() {
+        <NoTurns overview={overview} is_leader={is_leader}/>
+      }
       if not overview.offers.ended.is_empty() { <EndedOffers ended={overview.offers.ended}/> }
     </div>
     <aside class="stack">

@@ -1,10 +1,11 @@
-// One of my passages, with its forecast and any warning.
+// One of my passages, with its forecast and any warning, or one that I'm standing in for.
 import icons { Icon }
 import time { Date }
 import ../../share/dates
 import ../../src/circle { Passage }
-import ../../src/home { MyTurn }
+import ../../src/home { MyTurn, StandingIn }
 import ../../src/offers { Offer }
+import ../../src/stand_ins
 import ../../src/swaps
 import ./passage_parts { likely_dates, TurnButton }
 import ./swap_dialog { SwapDialog }
@@ -20,18 +21,17 @@ pub view TurnCard(turn: MyTurn, offers: [Offer], today: Date) {
     <Forecast passage={@passage} today={today}/>
     <blockquote lang="la">{@passage.opening}</blockquote>
     <ClashWarning passage={@passage}/>
+    for cover in turn.covers {
+      <p class="alert success cover">
+        <Icon name={icons.user_check}/>
+        <span>"{cover.name} will stand in on {dates.long(cover.date)}."</span>
+      </p>
+    }
     if @is_clashing and not offers.any(it => it.is_mine) {
       <Remedy turn={turn} offers={offers} today={today}/>
     }
     <div class="row">
-      <a
-        class="button small"
-        href="/text/{@passage.work_id}/{@passage.lines.first}"
-        aria-label="Prepare {@passage.lines.words()}"
-      >
-        <Icon name={icons.pen_line}/>
-        "Prepare"
-      </a>
+      <PrepareLink passage={@passage}/>
       if @passage.progress is :unread {
         <button
           class="small"
@@ -53,6 +53,48 @@ pub view TurnCard(turn: MyTurn, offers: [Offer], today: Date) {
       />
     }
   </article>
+}
+
+pub view StandInCard(standing: StandingIn, today: Date) {
+  live passage = standing.passage
+
+  <article class="card stack turn standing-in">
+    <p class="rubric">"Standing in for {standing.holder}"</p>
+    <hgroup class="forecast">
+      <h2>"{@passage.lines.title()} on {dates.long(standing.date)}"</h2>
+      <p>
+        if not @passage.dates.has(standing.date) {
+          "Not likely to come up that evening."
+        } else if standing.date < today {
+          "The leader hasn't recorded that evening yet."
+        } else {
+          "That's {dates.relative(standing.date, today)}."
+        }
+      </p>
+    </hgroup>
+    <blockquote lang="la">{@passage.opening}</blockquote>
+    <div class="row">
+      <PrepareLink passage={@passage}/>
+      <button
+        class="ghost small"
+        aria-label="Step down from {@passage.lines.words()} on {dates.long(standing.date)}"
+        on.click={await Server.stand_ins.end(standing.id)}
+      >
+        "Step down"
+      </button>
+    </div>
+  </article>
+}
+
+view PrepareLink(passage: Passage) {
+  <a
+    class="button small"
+    href="/text/{passage.work_id}/{passage.lines.first}"
+    aria-label="Prepare {passage.lines.words()}"
+  >
+    <Icon name={icons.pen_line}/>
+    "Prepare"
+  </a>
 }
 
 view Remedy(turn: MyTurn, offers: [Offer], today: Date) {
