@@ -80,7 +80,7 @@ Proof: a passage's first line has no holder
 src/state.stet
 - .through((work_id, line))
 + .before((work_id, line))
-stet prove src/state.stet State.holder_of
+stet prove src/state.stet State.turn_with
 
 Proof: a break can be taken from the end of a held passage
 src/texts.stet

@@ -295,20 +295,21 @@ fn is_recorded(db: State, date: Date, line: Int) -> Bool {
 
 // The reader that this change has to give a line, if it settles that line's reader.
 pub fn rightful_reader(before: State, after: State, date: Date, line: Int) -> Text? {
-  // The rules and the code both rest on `holder_of`, so this says who it is without that.
+  // The rules and the code both rest on `turn_with`, so this says who it is without that.
   claim if valid.has_valid_turns(before) {
     every member: Text {
       (result == member)
         == (after.readings.row(date) is some(record)
           and record.lines.first <= line <= record.lines.last
-          and valid.holds(before, member, record.work_id, line)
-          and before.absences.row((date, member)) is none)
+          and valid.is_to_read(before, member, date, record.work_id, line))
     }
   }
 
   reading = try after.readings.get(date)
-  holder = try before.holder_of(reading.work_id, line)
-  if reading.lines.has(line) and not before.absences.has((date, holder)) { holder } else { none }
+  if not reading.lines.has(line) { return none }
+  turn = try before.turn_with(reading.work_id, line)
+  if before.stand_ins.get(turn.post_on(date)) is some(stand_in) { return stand_in.member }
+  if before.absences.has((date, turn.holder)) { none } else { turn.holder }
 }
 
 pub fn records_have_evenings(before: State, after: State) -> Bool {

@@ -50,6 +50,7 @@ pub type Place = (Int, Int)
 pub data Turn { number: Int, work_id: Int, lines: Span, holder: Text, swap_id: Text? = none }
 
 pub fn Turn.place(self) -> Place { (@work_id, @lines.first) }
+pub fn Turn.post_on(self, date: Date) -> Post { (date, @work_id, @lines.first) }
 
 pub data TurnIndexes { number: store.Index<Int> }
 
@@ -143,23 +144,23 @@ pub fn State.last_recorded(self) -> Date? {
 }
 
 // Turns don't overlap, so only the last one that begins by this line can have it.
-pub fn State.holder_of(self, work_id: Int, line: Int) -> Text? {
-  claim if result is some(holder) {
-    any first: Int {
-      @turns.row((work_id, first)) is some(it) and it.lines.has(line) and it.holder == holder
-    }
+pub fn State.turn_with(self, work_id: Int, line: Int) -> Turn? {
+  claim if result is some(turn) {
+    turn.lines.has(line) and any first: Int { @turns.row((work_id, first)) == turn }
   }
 
   claim if valid.has_valid_turns(self) {
-    every holder: Text {
-      (result == holder) == valid.holds(self, holder, work_id, line)
+    every first: Int {
+      if @turns.row((work_id, first)) is some(it) and it.lines.first <= line <= it.lines.last {
+        result == it
+      }
     }
   }
 
   nearest = @turns.all().under(work_id).through((work_id, line)).reversed().limit(1).to_list()
   (place, turn) = try nearest.first()
   prove @turns.row((work_id, place.1)) == turn
-  if turn.lines.has(line) { turn.holder } else { none }
+  if turn.lines.has(line) { turn } else { none }
 }
 
 // Whether a stand-in has a card on their first screen.
@@ -317,7 +318,7 @@ pub State is saved_state.Stored {
     proved require kept_readers
 
     kept_rightful = tx.keeps_rule(
-      "a line's reader held it when it was recorded, and wasn't away",
+      "a line's reader was its stand-in, or held it when it was recorded and wasn't away",
       rules.readers_had_their_turn(before, after),
     )
     proved require kept_rightful

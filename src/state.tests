@@ -287,7 +287,7 @@ test "older data gets its readers in one change, by the same rule, and never aga
   expect broken_from(before, "lea", db => { db.has_readers = false }).contains("changes only when")
 }
 
-test "a line's reader held it when it was recorded, and wasn't away" {
+test "a line's reader was its stand-in, or held it when it was recorded and wasn't away" {
   rule = "held it when it was recorded"
   expect broken_by("lea", db => record_with(edit db, [(11, "ann")])) == ""
   expect broken_by("lea", db => record_with(edit db, [(11, "bo")])).contains(rule)
@@ -298,6 +298,14 @@ test "a line's reader held it when it was recorded, and wasn't away" {
   before.absences.put((march(11), "ann"), Absence {})
   expect broken_from(before, "lea", db => record_with(edit db, [])) == ""
   expect broken_from(before, "lea", db => record_with(edit db, [(11, "ann")])).contains(rule)
+
+  before.absences.put((march(18), "ann"), Absence {})
+  stand_in(edit before, "bo", 18)
+  stand_in(edit before, "cy", 11)
+  expect broken_from(before, "lea", db => record_with(edit db, [(11, "cy")])) == ""
+  expect broken_from(before, "lea", db => record_with(edit db, [(11, each("ann", "bo"))]))
+    .contains(rule)
+  expect broken_from(before, "lea", db => record_with(edit db, [])).contains("get their readers")
 }
 
 test "a record's lines get their readers, and those that it drops lose them" {

@@ -35,6 +35,18 @@ pub spec fn holds(db: State, holder: Str, work_id: Int, line: Int) -> Bool {
   }
 }
 
+// They're the line's stand-in on that evening, or it has none, and they hold it and aren't away.
+pub spec fn is_to_read(db: State, member: Str, date: Date, work_id: Int, line: Int) -> Bool {
+  any first: Int {
+    db.turns.row((work_id, first)) is some(turn)
+      and turn.lines.first <= line <= turn.lines.last
+      and match db.stand_ins.row((date, work_id, first)) {
+        some(stand_in) => stand_in.member == member
+        none => turn.holder == member and db.absences.row((date, turn.holder)) is none
+      }
+  }
+}
+
 pub proof fn no_line_has_two_holders(db: State, one: Text, other: Text, work_id: Int, line: Int) {
   require has_valid_turns(db), holds(db, one, work_id, line), holds(db, other, work_id, line)
   claim one == other

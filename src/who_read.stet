@@ -2,7 +2,7 @@
 // begun can still change hands.
 import time { Date }
 import ./rules
-import ./state { State }
+import ./state { State, Turn }
 import ./valid
 
 // Gives the evenings that were recorded before readers were saved theirs, from the present holders.
@@ -34,15 +34,14 @@ spec fn is_filled_in(before: State, after: State, date: Date) -> Bool {
   are_named(before, after, date, reading.lines.first, reading.lines.last)
 }
 
-// Whoever holds one of these lines of the evening's record, and wasn't away, is its reader.
+// Whoever was to read one of these lines of the evening's record is its reader.
 spec fn are_named(before: State, after: State, date: Date, first: Int, last: Int) -> Bool {
   every line in first..=last {
     every member: Text {
       if valid.has_valid_turns(before)
           and before.readings.row(date) is some(reading)
           and reading.lines.first <= line <= reading.lines.last
-          and valid.holds(before, member, reading.work_id, line)
-          and before.absences.row((date, member)) is none {
+          and valid.is_to_read(before, member, date, reading.work_id, line) {
         after.readers.row((date, line)) == member
       }
     }
@@ -63,12 +62,20 @@ pub fn update(edit db: State, date: Date, first: Int, last: Int) {
 
     if db.readings.get(date) is some(reading)
         and reading.lines.has(line)
-        and db.holder_of(reading.work_id, line) is some(holder)
-        and not db.absences.has((date, holder)) {
-      db.readers.put((date, line), holder)
+        and db.turn_with(reading.work_id, line) is some(turn)
+        and reader_of(db, date, turn) is some(reader) {
+      db.readers.put((date, line), reader)
     } else {
       db.readers.remove((date, line))
     }
+  }
+}
+
+fn reader_of(db: State, date: Date, turn: Turn) -> Text? {
+  match db.stand_ins.get(turn.post_on(date)) {
+    some(stand_in) => stand_in.member
+    none if db.absences.has((date, turn.holder)) => none
+    none => turn.holder
   }
 }
 

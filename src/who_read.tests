@@ -15,6 +15,7 @@ import ./people { id_of, invited }
 import ./programme
 import ./reader { WholeText }
 import ./readings
+import ./stand_ins { cy_for_bo, cy_for_bo_next_week, undo }
 import ./swaps
 import ./texts
 import ./turns
@@ -188,6 +189,62 @@ test "a passage that changes hands while it's being recorded gets its holder of 
         or readers == "Cy"
         or (readers == "Cy, Leader" and holder_at(cy, 6) == "Leader")
     })
+  })
+}
+
+// ## Stand-ins
+
+test "a stand-in is the reader, and the holder's name stays in the text" with scenarios, test_tabs {
+  play(() => {
+    (Cast { leader, ann, cy, .. }, _) = cy_for_bo()
+    _ = reserve(ann, 6)
+    away(ann, 4)
+    move_clock(72h)
+    record(leader, 4, 10)
+    expect shown(ann) == ["Thu 4 Mar 2027 · read by Cy"]
+    tab = cy.open_tab("/text")
+    tab.click("All")
+    expect tab.texts(css(".holder-name"))[..2] == ["Bo", "Ann"]
+  })
+}
+
+test "a stand-in stays the reader once it has ended, but gets no more lines"
+    with scenarios, test_tabs {
+  play(() => {
+    (Cast { leader, ann, bo, .. }, _) = cy_for_bo()
+    move_clock(72h)
+    record(leader, 4, 3)
+    expect shown(ann) == ["Thu 4 Mar 2027 · read by Cy"]
+    undo(leader, 4, 1, 3)
+    record(leader, 4, 3)
+    give_back(bo, 1)
+    expect shown(ann) == ["Thu 4 Mar 2027 · read by Cy"]
+    _ = reserve(ann, 1)
+    correct(leader, 4, 3, 4)
+    expect shown(ann) == ["Thu 4 Mar 2027 · read by Cy, Ann"]
+  })
+}
+
+test "a stand-in reads lines that weren't forecast, or that a correction gains"
+    with scenarios, test_tabs {
+  play(() => {
+    Cast { leader, ann, .. } = cy_for_bo_next_week()
+    record(leader, 4, 4)
+    move_clock(168h)
+    is_corrected = each(false, true)
+    record(leader, 11, if is_corrected { 8 } else { 12 })
+    if is_corrected { correct(leader, 11, 8, 12) }
+    expect shown(ann) == ["Thu 11 Mar 2027 · read by Cy", "Thu 4 Mar 2027"]
+    expect holder_at(ann, 11) == "Bo"
+  })
+}
+
+test "a stand-in reads on their own evening alone" with scenarios, test_tabs {
+  play(() => {
+    Cast { leader, ann, bo, .. } = cy_for_bo_next_week()
+    away(bo, 4)
+    record(leader, 4, 12)
+    expect shown(ann) == ["Thu 4 Mar 2027"]
   })
 }
 
