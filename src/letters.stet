@@ -1,13 +1,16 @@
-// The mail about turns and swaps.
+// The mail about turns, swaps and standing in.
 import error
 import smtp
+import time { Date }
 import server/jobs { Queue }
 import server/mail
 import ../share/dates
+import ../share/span { Span }
 import ./account
 import ./circle
+import ./helsinki
 import ./mail_settings { Mailer }
-import ./notices { News, Notice, Notices }
+import ./notices { Notice, Notices }
 import ./state { database, State }
 import ./swaps
 
@@ -24,7 +27,7 @@ pub fn send_all() {
 fn send(mailer: Mailer, site_url: Href, job: jobs.Job<Notice>) {
   member = database.members().get(job.value.member_id) else return
   if member.disabled { return }
-  letter = compose(database.state(), job.value.news, Clock.now()) else return
+  letter = compose(database.state(), job.value, Clock.now()) else return
   address =
     smtp.Address.parse_international(member.name) else fail jobs.give_up(error.other("bad address"))
 
@@ -39,11 +42,16 @@ fn send(mailer: Mailer, site_url: Href, job: jobs.Job<Notice>) {
 }
 
 // This is none if the notice has been overtaken by events.
-fn compose(db: State, news: News, now: Moment) -> Letter? {
-  match news {
+fn compose(db: State, notice: Notice, now: Moment) -> Letter? {
+  match notice.news {
     :drifted(turn) => drift_letter(db, turn, now)
     :offered(id) => offer_letter(db, id)
     :answered(id) => answer_letter(db, id)
+    :stood_down(date, work_id, first, last, holder) => {
+      is_back = db.stand_ins.get((date, work_id, first))?.member == notice.member_id
+      if is_back or date < helsinki.date_at(now) { return none }
+      stand_down_letter(db, date, work_id, Span { first, last }, holder)
+    }
   }
 }
 
@@ -74,5 +82,14 @@ fn answer_letter(db: State, id: Str) -> Letter? {
   Letter {
     subject: "Your swap has been {status}",
     text: "{name} has {status} your offer of {swap.offered.lines.words()} for {swap.wanted.lines.words()}. Your turns are here:",
+  }
+}
+
+fn stand_down_letter(db: State, date: Date, work_id: Int, lines: Span, holder: Str) -> Letter {
+  work = db.works.get(work_id) else panic("works are never removed")
+  (day, name) = (dates.long(date), account.name_of(db, holder))
+  Letter {
+    subject: "You're no longer standing in for {lines.words()} on {day}",
+    text: "You're no longer standing in for {name} on {day}, in {lines.words()} of {work.title}. You can see how things stand here:",
   }
 }

@@ -4,10 +4,15 @@ import json { Json }
 import time { Date }
 import server/jobs
 import server/saved_state { Tx }
+import ../share/span { LineNumber }
 import ./circle
-import ./state { State, Swap }
+import ./state { State, Swap, Turn }
 
-pub type News = drifted(turn: Int) | offered(swap_id: Text) | answered(swap_id: Text)
+pub type News =
+  | drifted(turn: Int)
+  | offered(swap_id: Text)
+  | answered(swap_id: Text)
+  | stood_down(date: Date, work_id: Int, first: LineNumber, last: LineNumber, holder: Text)
 
 pub News is Json
 
@@ -33,6 +38,16 @@ pub fn tell_of_offer(edit tx: Tx, id: Str, swap: Swap) {
 
 pub fn tell_of_answer(edit tx: Tx, id: Str, swap: Swap) {
   tell(edit tx, swap.offered.holder, :answered(Text(id)))
+}
+
+// This runs for every change. A stand-in who ends it themselves, in whatever way, knows already.
+pub fn tell_of_stand_downs(before: State, after: State, edit tx: Tx) {
+  for (post, was) in before.stand_ins.all().to_list() {
+    if after.stand_ins.has(post) or was.member == tx.user_id { continue }
+    if not before.is_outstanding(post.0, was) { continue }
+    Turn { work_id, lines, holder, .. } = was.turn
+    tell(edit tx, was.member, :stood_down(post.0, work_id, lines.first, lines.last, holder))
+  }
 }
 
 // This runs for every change. A member who marks an absence, reserves a passage or accepts a swap

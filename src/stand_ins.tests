@@ -1,10 +1,11 @@
 import calls { Edit, Seen }
 import test_tabs { BrowserTab, css }
-import server/scenarios { TestClient, move_clock }
+import server/scenarios { TestClient, checkpoint, move_clock, set_peer, wait }
 import ../share/span { Span }
 import ./absences
 import ./evenings { Series }
 import ./fixtures { Cast, add_aeneid, away, circle_with_evenings, march, record, reserve, turn_at }
+import ./letters { mail_to }
 import ./main { play }
 import ./people { id_of }
 import ./programme { Slot }
@@ -182,6 +183,85 @@ test "nothing else ends it" with scenarios {
     scenarios.kill()
     scenarios.start([])
     expect names_shown(cy) == ["Cy"]
+  })
+}
+
+// ## The mail
+
+fn stand_downs(since: scenarios.Checkpoint) -> List<Text> {
+  wait(20s)
+  since.outgoing_calls("MAIL")
+    .map(call => call.header("subject"))
+    .filter(it => it.contains("standing in"))
+}
+
+test "the stand-in is mailed once if someone else ends it, and nobody else is" with scenarios {
+  set_time_limit(2m)
+  ending = Ending.all[each(0..Ending.all.size)]
+  play(() => {
+    (cast, id) = cy_for_bo()
+    since = checkpoint()
+    bring_about(cast, id, ending)
+    if ending is :steps_down | :ticks | :leaves {
+      expect mail_to("cy", since).is_empty() and since.outgoing_calls("MAIL").is_empty()
+    } else {
+      expect stand_downs(since)
+        == ["You're no longer standing in for lines 1–5 on Thursday 4 March"]
+      expect mail_to("cy", since) == [
+        "You're no longer standing in for Bo on Thursday 4 March, in lines 1–5 of Aeneid I. You can see how things stand here: https://app.example",
+      ]
+    }
+  })
+}
+
+test "nobody is mailed when it begins, or when a leader ends their own" with scenarios {
+  play(() => {
+    Cast { leader, bo, .. } = circle_with_evenings()
+    since = checkpoint()
+    _ = reserve(bo, 1)
+    away(bo, 4)
+    _ = stand_in(leader, 4, 1)
+    leader.send(Server.evenings.call_off(march(4)))
+    expect mail_to("leader", since).is_empty() and since.outgoing_calls("MAIL").is_empty()
+  })
+}
+
+test "a stand-in is mailed on the day, but not once it's over or the card has gone" with scenarios {
+  play(() => {
+    (Cast { leader, bo, .. }, _) = cy_for_bo()
+    move_clock(84h + 50m)  // to 23:50 on the 4th
+    by_then = each("nothing", "midnight", "record")
+    if by_then == "midnight" { move_clock(10m) }
+    if by_then == "record" { record(leader, 4, 3) }
+    since = checkpoint()
+    bo.send(Server.turns.give_back(turn_at(bo, 1)))
+    expect stand_downs(since).size == if by_then == "nothing" { 1 } else { 0 }
+  })
+}
+
+test "a stand-in is mailed while the passage is unlikely to come up, but not once it's been read"
+    with scenarios {
+  play(() => {
+    Cast { leader, bo, .. } = cy_for_bo_next_week()
+    last_line = each(4, 14, 15)
+    record(leader, 4, last_line)
+    since = checkpoint()
+    bo.send(Server.absences.set_away(march(11), false))
+    expect stand_downs(since).size == if last_line < 15 { 1 } else { 0 }
+  })
+}
+
+test "a mail that's held up is dropped if they're standing in again" with scenarios {
+  play(() => {
+    (cast, id) = cy_for_bo()
+    set_peer("smtp", :down)
+    bring_about(cast, id, :removed)
+    is_cy = each(true, false)
+    _ = stand_in(if is_cy { cast.cy } else { cast.ann }, 4, 1)
+    since = checkpoint()
+    set_peer("smtp", :ok)
+    wait(2m)
+    expect stand_downs(since).size == if is_cy { 0 } else { 1 }
   })
 }
 

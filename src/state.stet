@@ -189,6 +189,7 @@ pub State is saved_state.Stored {
 
   fn add_to_change(before: State, edit after: State, edit tx: saved_state.Tx) {
     stand_ins.end_lapsed(edit after, tx)
+    notices.tell_of_stand_downs(before, after, edit tx)
     notices.tell_of_drift(before, after, edit tx)
   }
 
