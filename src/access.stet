@@ -147,6 +147,10 @@ pub fn swap_to_withdraw(db: State, caller: Member, id: Str) -> Swap {
   swap
 }
 
+pub fn wants_reminders(db: State, user: User) -> Bool? {
+  if user.role < Role.member.rank() { none } else { not db.opt_outs.has(user.id) }
+}
+
 pub fn own_notes(db: State, caller: Member) -> Map<Place, NoteText> {
   claim every place, _ in result {
     db.notes.row((caller.id, place.0, place.1))?.owner == caller.id

@@ -2,6 +2,7 @@
 import calls { Edit }
 import server/backend { Password, Session, User }
 import ../share/joining { anyone_may_join }
+import ./access
 import ./account_mail
 import ./roles { Role }
 import ./state { database, State }
@@ -10,12 +11,17 @@ pub type UserName = state.UserName
 
 pub fn name_of(db: State, user_id: Str) -> Text { db.names.get(user_id) else "" }
 
-pub data Me { name: UserName, is_leader: Bool }
+// `wants_reminders` is none until they've been let in.
+pub data Me { name: UserName, is_leader: Bool, wants_reminders: Bool? }
 
 // This is all that someone may see while they wait to be let in.
 export query me(user: User, db: State) -> Me {
   name = db.names.get(user.id) else panic("joining saves a name")
-  Me { name, is_leader: user.role >= Role.leader.rank() }
+  Me {
+    name,
+    is_leader: user.role >= Role.leader.rank(),
+    wants_reminders: access.wants_reminders(db, user),
+  }
 }
 
 export mutation rename(user: User, edit db: State, change: Edit<UserName>) -> UserName {

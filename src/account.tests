@@ -87,6 +87,7 @@ test "the first leader gives themselves a name" with scenarios, test_tabs {
     tab = leader.open_tab("/account")
     tab.type("What the circle calls you", "Helmi")
     tab.click("Save name")
-    expect leader.send(Server.account.me()) == Me { name: "Helmi", is_leader: true }
+    expect leader.send(Server.account.me())
+      == Me { name: "Helmi", is_leader: true, wants_reminders: true }
   })
 }

@@ -19,6 +19,7 @@ import ./partners
 import ./notes
 import ./study
 import ./stand_ins
+import ./reminders
 import ./letters
 
 // To keep one user from filling the server, add `calls_per_tenant` (`stet doc OVERLOAD`).
@@ -46,6 +47,7 @@ pub fn add(edit router: backend.Router) {
   notes.add_routes(edit router)
   study.add_routes(edit router)
   stand_ins.add_routes(edit router)
+  reminders.add_routes(edit router)
   backend.add_sign_out(edit router, database)
   router.background(() => account_mail.send_codes(database))
   router.background(() => account_mail.send_links(database))

@@ -38,6 +38,10 @@ pub fn absences_are_own(before: State, after: State, caller: Caller) -> Bool {
   )
 }
 
+pub fn opt_outs_are_own(before: State, after: State, caller: Caller) -> Bool {
+  after.opt_outs.all_changes(before.opt_outs, (id, _, _) => caller.is_member() and id == caller.id)
+}
+
 pub fn notes_are_own(before: State, after: State, caller: Caller) -> Bool {
   after.notes.all_changes(before.notes, (key, _, note) => {
     key.0 == caller.id and (note is none or note?.owner == caller.id)

@@ -102,6 +102,8 @@ pub StandInIndexes is store.Indexes<Post, StandIn> {
 // What was read on one evening.
 pub data Reading { work_id: Int, lines: Span }
 
+pub data OptOut {}
+
 pub data Note { text: NoteText }
 
 pub type State {
@@ -127,6 +129,8 @@ pub type State {
   // The user id of each recorded line's reader, if it had one. By evening and line.
   pub readers: store.Table<(Date, Int), Text> = store.Table(),
   pub has_readers: Bool = false,  // False in data from before readers were saved.
+
+  pub opt_outs: store.Table<Text, OptOut> = store.Table(),  // Who has turned reminders off.
 
   // By user id, work and line.
   pub notes: store.Table<(Text, Int, Int), Private<Note>> = store.Table(),
@@ -211,6 +215,7 @@ pub State is saved_state.Stored {
       stand_ins: _,
       readers: _,
       has_readers: _,
+      opt_outs: _,
       notes: _,
     } = after
 
@@ -282,6 +287,12 @@ pub State is saved_state.Stored {
     kept_notes =
       tx.keeps_rule("nobody but me changes my notes", rules.notes_are_own(before, after, caller))
     proved require kept_notes
+
+    kept_opt_outs = tx.keeps_rule(
+      "nobody but me turns my reminders on or off",
+      rules.opt_outs_are_own(before, after, caller),
+    )
+    proved require kept_opt_outs
 
     kept_holders = tx.keeps_rule(
       "a passage that has been read stays its holder's",

@@ -241,6 +241,16 @@ test "nobody but me changes my notes" {
   expect broken_from(before, "lea", db => db.notes.remove(("ann", 1, 1))).contains("my notes")
 }
 
+test "nobody but me turns my reminders on or off" {
+  expect broken_by("ann", db => db.opt_outs.put("ann", OptOut {})) == ""
+  expect broken_by(each("bo", "lea", ""), db => db.opt_outs.put("ann", OptOut {}))
+    .contains("my reminders")
+
+  var before = sample_state()
+  before.opt_outs.put("ann", OptOut {})
+  expect broken_from(before, "lea", db => db.opt_outs.remove("ann")).contains("my reminders")
+}
+
 // ## Readers
 
 // Ann read lines 1 to 5. Reading has since stopped at line 11, and she's that line's reader too.

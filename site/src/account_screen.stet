@@ -2,6 +2,7 @@
 import editing { Draft }
 import widgets/toasts
 import ../../src/account { UserName }
+import ../../src/reminders
 import ./layout { Field, Shell }
 
 view AccountScreen() at "/account" in Shell {
@@ -12,6 +13,7 @@ view AccountScreen() at "/account" in Shell {
   <div class="columns">
     <NameForm name={@me.name}/>
     <PasswordForm/>
+    if @me.wants_reminders is some(is_wanted) { <Reminders is_wanted={is_wanted}/> }
   </div>
 }
 
@@ -65,4 +67,24 @@ view PasswordForm() {
       if @is_changed { "Your password has been changed." }
     </p>
   </form>
+}
+
+// The box shows what's being saved until the server replies, and goes back if that's refused.
+view Reminders(is_wanted: Bool) {
+  live is_checked = Server.reminders.set_wanted.pending.last()?.args.is_wanted else is_wanted
+
+  <div class="card stack">
+    <h2>"Reminders"</h2>
+    <label>
+      <input
+        type="checkbox"
+        checked={@is_checked}
+        on.change={Server.reminders.set_wanted(checked)}
+      />
+      "Remind me before each evening"
+    </label>
+    <small class="muted">
+      "A mail comes three days before, if you have lines to prepare or some have no reader."
+    </small>
+  </div>
 }
