@@ -3,6 +3,7 @@
 import calls
 import time { Date }
 import server/backend { Tx, User }
+import server/members
 import server/private_rows { Private }
 import ../share/dates
 import ./account
@@ -18,6 +19,16 @@ pub fn member(user: User) -> Member { admit(user.id, user.role) }
 
 // For a mutation. `State.rules` goes by the Tx, so its proofs need the caller to come from there.
 pub fn acting_member(tx: Tx) -> Member { admit(tx.user_id, tx.role) }
+
+// For mail that tells someone what they'd see. An invitee hasn't shown that the address is theirs.
+pub fn recipient(found: members.Member?) -> Member? {
+  claim (result is not none)
+    == (found is some(it) and it.role >= Role.member.rank() and not it.disabled and not it.invited)
+
+  person = try found
+  if person.disabled or person.invited { return none }
+  admit(person.id, person.role) catch _ { return none }
+}
 
 fn admit(id: Str, rank: Int) -> Member {
   if rank < Role.member.rank() {

@@ -5,6 +5,7 @@ import server/backend { Staff, Tx }
 import ../share/dates
 import ./access
 import ./helsinki
+import ./reminders
 import ./state { Evening, Remark, State }
 
 pub type EveningCount = Int where 1 <= it <= 40, "Enter a number of evenings from 1 to 40."
@@ -34,6 +35,7 @@ export mutation add(_: Staff, edit db: State, edit tx: Tx, series: Series) -> In
     date = series.first.plus_days(i * 7 * series.weeks_apart) else panic("it's near today")
     if db.evenings.has(date) { continue }
     db.evenings.insert(date, Evening { remark: series.remark })
+    reminders.skip_if_late(edit db, date, tx.now)
     added += 1
   }
 

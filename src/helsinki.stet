@@ -2,9 +2,10 @@
 import time { Date }
 import tzdata
 
-const zone = tzdata.load("Europe/Helsinki") else panic("the zones are built in")
+pub const zone = tzdata.load("Europe/Helsinki") else panic("the zones are built in")
 
 pub fn date_at(moment: Moment) -> Date { zone.to_local(moment).date }
+pub fn hour_at(moment: Moment) -> Int { zone.to_local(moment).time.hour }
 
 test "midnight is at 22:00 UTC in winter, and 21:00 in summer" {
   expect "{date_at(time.parse("2027-03-04T21:59:00Z") else never)}" == "2027-03-04"

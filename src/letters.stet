@@ -14,7 +14,7 @@ import ./notices { Notice, Notices }
 import ./state { database, State }
 import ./swaps
 
-data Letter { subject: Text, text: Text }
+pub data Letter { subject: Text, text: Text }
 
 // Runs until the server stops. account_mail.stet logs what's wrong with the settings.
 pub fn send_all() {
@@ -28,17 +28,19 @@ fn send(mailer: Mailer, site_url: Href, job: jobs.Job<Notice>) {
   member = database.members().get(job.value.member_id) else return
   if member.disabled { return }
   letter = compose(database.state(), job.value, Clock.now()) else return
-  address =
-    smtp.Address.parse_international(member.name) else fail jobs.give_up(error.other("bad address"))
+  message = mail_for(mailer, site_url, member.name, letter)
+  with mail.Transport = mailer.relay { jobs.require_sent(mail.try_send("", message)) }
+}
 
-  message = smtp.Mail {
+pub fn mail_for(mailer: Mailer, site_url: Href, email: Str, letter: Letter) -> smtp.Mail {
+  address =
+    smtp.Address.parse_international(email) else fail jobs.give_up(error.other("bad address"))
+  smtp.Mail {
     sender: smtp.Mailbox { name: "My Lines on Thursday", address: mailer.sender },
     to: [smtp.Mailbox { name: "", address }],
     subject: letter.subject,
     text: "{letter.text}\n\n{site_url}\n",
   }
-
-  with mail.Transport = mailer.relay { jobs.require_sent(mail.try_send("", message)) }
 }
 
 // This is none if the notice has been overtaken by events.

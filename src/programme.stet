@@ -9,7 +9,7 @@ import ./circle { Circle, Passage }
 import ./forecast { Pace }
 import ./state { Remark, State }
 
-pub data Volunteer { id: Text, name: Text }
+pub data Volunteer { id: Text, name: Text, is_me: Bool }
 
 // The part of a passage that falls on one evening.
 pub data Slot {
@@ -88,7 +88,11 @@ pub fn agenda(db: State, member: Member, found: read Circle?, meeting: Meeting) 
       lines,
       opening: shared.line(lines.first),
       is_holder_away: shared.turns.get(whole.first) is some(turn) and meeting.away.has(turn.holder),
-      stand_in: stand_in.map(it => Volunteer { id: it.id, name: account.name_of(db, it.member) }),
+      stand_in: stand_in.map(it => Volunteer {
+        id: it.id,
+        name: account.name_of(db, it.member),
+        is_me: it.member == member.id,
+      }),
     })
   }
 

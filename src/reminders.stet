@@ -1,8 +1,15 @@
-// The mail that members get three days before an evening.
+// Decides when members are reminded of an evening. reminder_mail.stet writes and sends the mail.
+import json { Json }
+import time { Date }
 import server/backend { Tx }
+import server/jobs
 import ./access
+import ./helsinki
 import ./roles { Role }
-import ./state { OptOut, State }
+import ./state { database, OptOut, Round, State }
+
+const days_ahead = 3
+const hour = 9
 
 export mutation set_wanted(edit db: State, edit tx: Tx, is_wanted: Bool) {
   claim succeeds == (tx.role >= Role.member.rank())
@@ -10,4 +17,42 @@ export mutation set_wanted(edit db: State, edit tx: Tx, is_wanted: Bool) {
 
   member = access.acting_member(tx)
   if is_wanted { db.opt_outs.remove(member.id) } else { db.opt_outs.put(member.id, OptOut {}) }
+}
+
+pub data Reminder { member_id: Text, date: Date }
+
+pub Reminder is Json { is_saved = true }
+
+pub data Reminders {}
+
+pub Reminders is jobs.Queue {
+  name = "reminders"
+  Value = Reminder
+}
+
+fn is_time_to_remind(date: Date, now: Moment) -> Bool {
+  days = time.days_between(helsinki.date_at(now), date)
+  0 < days < days_ahead or (days == days_ahead and helsinki.hour_at(now) >= hour)
+}
+
+// Runs until the server stops.
+pub fn queue_daily() {
+  jobs.daily(database, "reminders", helsinki.zone, queue_due, hour: hour)
+}
+
+// main calls this too, for the evenings whose time came while it wasn't running.
+pub fn queue_due(edit db: State, edit tx: Tx) {
+  for date in db.evenings.all().keys() {
+    if not is_time_to_remind(date, tx.now) or db.reminders.has(date) { continue }
+    ids = db.names.all().keys().filter(id => access.recipient(tx.members.get(id)) is not none)
+    db.reminders.insert(date, Round { unsent: Set.of(ids) })
+    for id in ids {
+      Reminders {}.add(edit tx, id, Reminder { member_id: id, date })
+    }
+  }
+}
+
+// For an evening that has just been listed.
+pub fn skip_if_late(edit db: State, date: Date, now: Moment) {
+  if is_time_to_remind(date, now) { db.reminders.put(date, Round {}) }
 }

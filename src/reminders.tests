@@ -1,9 +1,16 @@
+import calls { Edit }
 import test_tabs
-import server/scenarios
+import time
+import server/scenarios { Checkpoint, checkpoint, kill, move_clock, start, wait }
 import ./account { joined }
-import ./fixtures { Cast, circle_with_evenings }
+import ./evenings { Series }
+import ./fixtures { Cast, away, circle_with_evenings, march, record, reserve, turn_at }
+import ./letters { mail_to }
 import ./main { play }
+import ./people { invited }
 import ./reminders
+import ./stand_ins { stand_in }
+import ./swaps
 
 const setting = "Remind me before each evening"
 
@@ -20,5 +27,180 @@ test "reminders are on at first, and Ann turns off only her own" with scenarios,
     }
 
     expect not joined("mal").open_tab("/account").is_visible(setting)
+  })
+}
+
+// Takes a time in UTC, such as "03-08T07:00", which is 09:00 in Helsinki.
+pub fn skip_to(moment: Str) {
+  move_clock((time.parse("2027-{moment}:00Z") else panic("that's no time")) - Clock.now())
+}
+
+// Waits for any that are on their way. Each is its recipient's name, and then its lists.
+pub fn reminders_sent(since: Checkpoint) -> List<Text> {
+  wait(20s)
+  since.outgoing_calls("MAIL")
+    .filter(call => call.header("subject").starts_with("Your lines on "))
+    .map(call => {
+      lists = call.body.lines().filter(line => line.contains(": ")).join("; ")
+      Text("{call.text.cut('@').0.strip_prefix("MAIL ") else never} {lists}")
+    })
+    .sorted()
+}
+
+// 4 March is recorded at line 10. Ann holds 11 to 15, and Bo holds 16 to 20 and will miss the 11th.
+pub fn before_second_evening() -> Cast {
+  cast = circle_with_evenings()
+  _ = (reserve(cast.ann, 11), reserve(cast.bo, 16))
+  away(cast.bo, 11)
+  skip_to("03-04T18:00")
+  record(cast.leader, 4, 10)
+  cast
+}
+
+pub const second_evenings: List<Text> = [
+  "ann Your lines: 11–15; No reader yet: 16–20",
+  "cy No reader yet: 16–20",
+  "leader No reader yet: 16–20",
+]
+
+test "each member who'll be there is reminded once, at 09:00 three days before" with scenarios {
+  play(() => {
+    since = checkpoint()
+    leader = before_second_evening().leader
+    _ = leader.send(Server.evenings.set_remark(march(11), Edit.of("", "At six, in the library")))
+    leader.send(Server.people.set_disabled(invited("Dan").1, true))
+    leader.send(Server.people.invite("Eve", "eve@example.com"))
+    _ = joined("mal")
+    skip_to("03-08T06:59")
+    expect reminders_sent(since).is_empty()
+    wait(40s)
+    expect reminders_sent(since) == second_evenings
+
+    anns = since.outgoing_calls("MAIL ann@").last() else never
+    expect anns.header("subject") == "Your lines on Thursday 11 March"
+    expect anns.body.trim().lines() == [
+      "Aeneid I, Thursday 11 March",
+      "At six, in the library",
+      "",
+      "Your lines: 11–15",
+      "No reader yet: 16–20",
+      "",
+      "https://app.example",
+    ]
+
+    skip_to("03-08T07:30")
+    kill()
+    start([])
+    leader.send(Server.evenings.call_off(march(11)))
+    _ = leader.send(Server.evenings.add(Series { first: march(11), count: 1 }))
+    skip_to("03-09T07:00")
+    expect reminders_sent(since) == second_evenings
+  })
+}
+
+test "a stand-in is reminded, and Ann has turned off no other mail" with scenarios {
+  play(() => {
+    Cast { ann, bo, cy, .. } = before_second_evening()
+    _ = stand_in(cy, 11, 16)
+    ann.send(Server.reminders.set_wanted(false))
+    since = checkpoint()
+    skip_to("03-08T07:00")
+    expect reminders_sent(since) == ["cy Standing in: 16–20 for Bo"]
+    _ = bo.send(Server.swaps.offer(turn_at(bo, 16), turn_at(bo, 11), ""))
+    expect mail_to("ann", since).map(it => it.starts_with("Bo offers you")) == [true]
+  })
+}
+
+test "a passage that could come sooner may come up" with scenarios {
+  play(() => {
+    Cast { leader, ann, cy, .. } = circle_with_evenings()
+    _ = (reserve(ann, 21), reserve(cy, 31), reserve(cy, 36))
+    skip_to("03-11T18:00")
+    record(leader, 4, 6)
+    record(leader, 11, 20)
+    since = checkpoint()
+    skip_to("03-15T07:00")
+    expect reminders_sent(since) == [
+      "ann Your lines: 21–25; No reader yet: 26–30",
+      "bo No reader yet: 26–30",
+      "cy May come up: 31–35; No reader yet: 26–30",
+      "leader No reader yet: 26–30",
+    ]
+  })
+}
+
+test "the lists have just that evening's part of a passage, in the order of the text"
+    with scenarios {
+  play(() => {
+    Cast { leader, ann, bo, cy } = circle_with_evenings()
+    _ = (reserve(ann, 26), reserve(ann, 11), reserve(bo, 16))
+    for member in [copy bo, copy leader, cy] { away(member, 11) }
+    _ = stand_in(ann, 11, 16)
+    skip_to("03-04T18:00")
+    record(leader, 4, 13)
+    since = checkpoint()
+    skip_to("03-08T07:00")
+    expect reminders_sent(since)
+      == ["ann Your lines: 14–15, 26; Standing in: 16–20 for Bo; No reader yet: 21–25"]
+  })
+}
+
+test "in summer time they go at 06:00 UTC" with scenarios {
+  play(() => {
+    leader = circle_with_evenings().leader
+    _ = leader.send(Server.evenings.add(Series {
+      first: march(25).plus_days(7) else never,
+      count: 1,
+    }))
+
+    since = checkpoint()
+    skip_to("03-29T05:59")
+    expect reminders_sent(since).is_empty()
+    wait(40s)
+    expect reminders_sent(since).size == 4
+    expect mail_to("ann", since) == [
+      "Aeneid I, Thursday 1 April No reader yet: 41–45, 46–50 Thursday 4 March hasn't been recorded yet, so this may change. https://app.example",
+    ]
+  })
+}
+
+test "they go when the server starts again, but not on the evening's day" with scenarios {
+  play(() => {
+    _ = reserve(circle_with_evenings().ann, 11)
+    since = checkpoint()
+    skip_to("03-07T12:00")
+    kill()
+    (back, is_in_time) = each(("03-09T10:00", true), ("03-10T21:58", true), ("03-10T22:00", false))
+    skip_to(back)
+    start([])
+    expect reminders_sent(since).size == if is_in_time { 4 } else { 0 }
+    expect not is_in_time
+      or mail_to("ann", since) == [
+        "Aeneid I, Thursday 11 March Your lines: 11–15 No reader yet: 16–20 Thursday 4 March hasn't been recorded yet, so this may change. https://app.example",
+      ]
+  })
+}
+
+test "an evening gets reminders only if it's listed before their time" with scenarios {
+  play(() => {
+    leader = before_second_evening().leader
+    leader.send(Server.evenings.call_off(march(11)))
+    since = checkpoint()
+    listed = each("03-08T06:59", "03-08T07:00", "03-09T06:00")
+    skip_to(listed)
+    _ = leader.send(Server.evenings.add(Series { first: march(11), count: 1 }))
+    skip_to("03-09T07:00")
+    expect reminders_sent(since) == if listed == "03-08T06:59" { second_evenings } else { [] }
+  })
+}
+
+test "an earlier evening isn't waiting for its record until its day is over" with scenarios {
+  play(() => {
+    leader = before_second_evening().leader
+    _ = leader.send(Server.evenings.add(Series { first: march(8), count: 1 }))
+    since = checkpoint()
+    skip_to("03-08T07:00")
+    expect mail_to("cy", since)
+      == ["Aeneid I, Thursday 11 March No reader yet: 21–25, 26–30 https://app.example"]
   })
 }

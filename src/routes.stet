@@ -20,6 +20,7 @@ import ./notes
 import ./study
 import ./stand_ins
 import ./reminders
+import ./reminder_mail
 import ./letters
 
 // To keep one user from filling the server, add `calls_per_tenant` (`stet doc OVERLOAD`).
@@ -52,6 +53,8 @@ pub fn add(edit router: backend.Router) {
   router.background(() => account_mail.send_codes(database))
   router.background(() => account_mail.send_links(database))
   router.background(() => letters.send_all())
+  router.background(() => reminders.queue_daily())
+  router.background(() => reminder_mail.send_all())
 }
 
 // Says who sent each request.

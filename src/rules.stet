@@ -42,6 +42,31 @@ pub fn opt_outs_are_own(before: State, after: State, caller: Caller) -> Bool {
   after.opt_outs.all_changes(before.opt_outs, (id, _, _) => caller.is_member() and id == caller.id)
 }
 
+// Only the job that sends the mail, which has no caller, can have someone's tried again.
+pub fn reminders_begin_once(before: State, after: State, caller: Caller, now: Moment) -> Bool {
+  after.reminders.all_changes(before.reminders, (date, old_round, new_round) => {
+    round = new_round else return false
+    round.unsent.is_empty()
+      or (caller.id == "" and (old_round is not none or is_reminder_time(date, now)))
+  })
+}
+
+pub fn late_evenings_get_no_reminders(before: State, after: State, now: Moment) -> Bool {
+  after.evenings.all_changes(before.evenings, (date, old_evening, _) => {
+    old_evening is not none
+      or not is_reminder_time(date, now)
+      or (after.reminders.get(date) is some(round) and round.unsent.is_empty())
+  })
+}
+
+fn is_reminder_time(date: Date, now: Moment) -> Bool {
+  match time.days_between(helsinki.date_at(now), date) {
+    1 | 2 => true
+    3 => helsinki.hour_at(now) >= 9
+    else => false
+  }
+}
+
 pub fn notes_are_own(before: State, after: State, caller: Caller) -> Bool {
   after.notes.all_changes(before.notes, (key, _, note) => {
     key.0 == caller.id and (note is none or note?.owner == caller.id)

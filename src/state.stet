@@ -104,6 +104,10 @@ pub data Reading { work_id: Int, lines: Span }
 
 pub data OptOut {}
 
+// One evening's reminders, once their time has come. `unsent` has the user ids of those who were
+// members then, and whom the relay can't have been given one for.
+pub data Round { unsent: Set<Text> = Set() }
+
 pub data Note { text: NoteText }
 
 pub type State {
@@ -131,6 +135,8 @@ pub type State {
   pub has_readers: Bool = false,  // False in data from before readers were saved.
 
   pub opt_outs: store.Table<Text, OptOut> = store.Table(),  // Who has turned reminders off.
+  // by evening, even one that's called off
+  pub reminders: store.Table<Date, Round> = store.Table(),
 
   // By user id, work and line.
   pub notes: store.Table<(Text, Int, Int), Private<Note>> = store.Table(),
@@ -216,6 +222,7 @@ pub State is saved_state.Stored {
       readers: _,
       has_readers: _,
       opt_outs: _,
+      reminders: _,
       notes: _,
     } = after
 
@@ -293,6 +300,18 @@ pub State is saved_state.Stored {
       rules.opt_outs_are_own(before, after, caller),
     )
     proved require kept_opt_outs
+
+    kept_rounds = tx.keeps_rule(
+      "an evening's reminders begin once, from 09:00 three days before it until its day",
+      rules.reminders_begin_once(before, after, caller, tx.now),
+    )
+    proved require kept_rounds
+
+    kept_late = tx.keeps_rule(
+      "an evening that's listed after its reminders' time gets none",
+      rules.late_evenings_get_no_reminders(before, after, tx.now),
+    )
+    proved require kept_late
 
     kept_holders = tx.keeps_rule(
       "a passage that has been read stays its holder's",

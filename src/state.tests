@@ -251,6 +251,30 @@ test "nobody but me turns my reminders on or off" {
   expect broken_from(before, "lea", db => db.opt_outs.remove("ann")).contains("my reminders")
 }
 
+// ## Reminders
+
+// It's 02:00 in Helsinki on the 11th.
+test "an evening's reminders begin once, from 09:00 three days before it until its day" {
+  (rule, round) = ("reminders begin once", Round { unsent: Set.of([Text("ann")]) })
+  expect broken_by("", db => db.reminders.put(march(each(12, 13)), round)) == ""
+  expect broken_by("", db => db.reminders.put(march(each(11, 14, 15)), round)).contains(rule)
+
+  var before = sample_state()
+  before.reminders.put(march(13), Round {})
+  expect broken_from(before, each("", "lea"), db => db.reminders.remove(march(13))).contains(rule)
+  expect broken_from(before, "lea", db => db.reminders.put(march(13), round)).contains(rule)
+}
+
+test "an evening that's listed after its reminders' time gets none" {
+  evening = Evening { remark: "" }
+  expect broken_by("lea", db => db.evenings.put(march(14), evening)) == ""
+  expect broken_by("lea", db => db.evenings.put(march(13), evening)).contains("gets none")
+  expect broken_by("lea", db => {
+    db.evenings.put(march(13), evening)
+    db.reminders.put(march(13), Round {})
+  }) == ""
+}
+
 // ## Readers
 
 // Ann read lines 1 to 5. Reading has since stopped at line 11, and she's that line's reader too.
