@@ -13,6 +13,7 @@ import ./fixtures { five_from, holder_at, march, reserve, turn_at }
 import ./main
 import ./programme
 import ./reader
+import ./reminders { reminders_sent, skip_to }
 import ./roles { Role }
 import ./state { Absence, Evening, Place, Reading, Turn, TurnIndexes, UserName, Work }
 import ./texts
@@ -146,6 +147,7 @@ data OlderData {
   leavers: List<Who> = [],
   has_readers: Bool = true,
   second_line: Text = "Arma",
+  coming: List<Date> = [],
 }
 
 fn fill_from(edit db: LaxState, edit tx: Tx, saved: OlderData, password: members.PasswordHash) {
@@ -161,6 +163,7 @@ fn fill_from(edit db: LaxState, edit tx: Tx, saved: OlderData, password: members
   }
 
   db.current_work = 1
+  for date in saved.coming { db.evenings.insert(date, Evening { remark: "" }) }
   db.has_readers = saved.has_readers
   division = Division { lines: Span { first: 1, last: 25 }, breaks: Set.of([6, 11, 16, 21]) }
   for i, text in saved.texts {
@@ -268,4 +271,24 @@ test "a leader corrects a line that has only a zero-width space, and nothing els
     expected.passages[0].latin[1].latin = "virumque"
     expect leader.send(Server.reader.whole_text()) == expected and not tab.is_visible("Save")
   })
+}
+
+test "an evening that was listed before there were reminders gets them" with scenarios {
+  text = OlderText { holders: [none, :ann, :bo, none, none], stop: 5 }
+  saved = OlderData { texts: [text], coming: [march(11)] }
+  scenarios.run(
+    main.main,
+    autostart: false,
+    settings: main.test_settings().map(it => it[..]),
+    other_programs: _ => lax_build(saved),
+    () => {
+      expect scenarios.run_command("", program: "older").exit_code == 0
+      since = scenarios.checkpoint()
+      is_running = each(true, false)
+      if is_running { start([]) }
+      skip_to("03-08T07:00")
+      if not is_running { start([]) }
+      expect reminders_sent(since) == ["ann Your lines: 6–10"]
+    },
+  )
 }

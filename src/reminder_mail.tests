@@ -1,0 +1,83 @@
+// What becomes of the reminders when the relay or the server fails.
+import server/scenarios { checkpoint, kill, power_loss, send_sigterm, set_peer, start, wait }
+import ./evenings { Series }
+import ./fixtures { Cast, away, march }
+import ./main { play }
+import ./people { id_of }
+import ./reminders { before_second_evening, reminders_sent, second_evenings, skip_to }
+import ./stand_ins { stand_in }
+
+test "those that the relay didn't take go later, even after a restart" with scenarios {
+  play(() => {
+    _ = before_second_evening()
+    set_peer("smtp", each(:down, :status(451)))
+    skip_to("03-08T07:00")
+    wait(20s)
+    kill()
+    set_peer("smtp", :ok)
+    since = checkpoint()
+    start([])
+    wait(9m)
+    expect reminders_sent(since) == second_evenings
+  })
+}
+
+test "one that the relay may have taken isn't sent again" with scenarios {
+  play(() => {
+    _ = before_second_evening()
+    since = checkpoint()
+    set_peer("smtp", each(:drop, :stall, :slow(1m)))
+    skip_to("03-08T07:00")
+    expect reminders_sent(since) == second_evenings
+    if each(true, false) { kill() } else { power_loss() }
+    set_peer("smtp", :ok)
+    start([])
+    wait(30m)
+    expect reminders_sent(since) == second_evenings
+  })
+}
+
+test "whatever fails, nobody is reminded twice" with scenarios {
+  set_time_limit(5m)
+  play(() => {
+    _ = before_second_evening()
+    since = checkpoint()
+    simulate(() => {
+      skip_to("03-08T07:00")
+      wait(20s)
+    })
+
+    wait(30m)
+    sent = reminders_sent(since)
+    expect sent == second_evenings.filter(it => sent.has(it))
+  })
+}
+
+test "one that's held up tells what's true when it goes, and never goes on the day" with scenarios {
+  play(() => {
+    Cast { leader, ann, cy, .. } = before_second_evening()
+    set_peer("smtp", :down)
+    skip_to("03-08T07:00")
+    wait(20s)
+    meanwhile = each("stand-in", "nobody wants it", "listed again", "the day comes")
+    match meanwhile {
+      "stand-in" => _ = stand_in(cy, 11, 16)
+      "nobody wants it" => {
+        away(ann, 11)
+        leader.send(Server.reminders.set_wanted(false))
+        leader.send(Server.people.set_disabled(id_of(leader, "cy"), true))
+      }
+      "listed again" => {
+        leader.send(Server.evenings.call_off(march(11)))
+        _ = leader.send(Server.evenings.add(Series { first: march(11), count: 1 }))
+      }
+      else => skip_to("03-10T22:00")
+    }
+
+    since = checkpoint()
+    set_peer("smtp", :ok)
+    wait(9m)
+    expected: List<Text> = ["ann Your lines: 11–15", "cy Standing in: 16–20 for Bo"]
+    expect reminders_sent(since) == if meanwhile == "stand-in" { expected } else { [] }
+  })
+}
