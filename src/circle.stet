@@ -164,7 +164,13 @@ pub spec fn Circle.is_clash(self, lines: Span, user_id: Str, date: Date) -> Bool
     and any meeting in @calendar.meetings { meeting.date == date and meeting.away.has(user_id) }
 }
 
-spec fn Circle.comes_up(self, lines: Span, date: Date) -> Bool {
+pub fn Circle.is_forecast_for(self, lines: Span, date: Date) -> Bool {
+  claim result == @comes_up(lines, date)
+
+  @outlook.likely.any(stint => stint.date == date and stint.lines.overlaps(lines))
+}
+
+pub spec fn Circle.comes_up(self, lines: Span, date: Date) -> Bool {
   any stint in @outlook.likely {
     stint.date == date and max(stint.lines.first, lines.first) <= min(stint.lines.last, lines.last)
   }

@@ -7,6 +7,7 @@ import ./access
 import ./helsinki
 import ./reminders
 import ./state { Evening, Remark, State }
+import ./valid
 
 pub type EveningCount = Int where 1 <= it <= 40, "Enter a number of evenings from 1 to 40."
 pub type WeeksApart = Int where 1 <= it <= 4
@@ -32,6 +33,8 @@ export mutation add(_: Staff, edit db: State, edit tx: Tx, series: Series) -> In
 
   var added = 0
   for i in 0..series.count {
+    invariant if valid.has_valid_evenings(old db) { valid.has_valid_evenings(db) }
+
     date = series.first.plus_days(i * 7 * series.weeks_apart) else panic("it's near today")
     if db.evenings.has(date) { continue }
     db.evenings.insert(date, Evening { remark: series.remark })

@@ -10,7 +10,7 @@ import ./notes
 import ./partners
 import ./programme
 import ./reader
-import ./state { Note, State, Swap }
+import ./state { Note, Post, StandIn, State, Swap }
 import ./study
 
 type Outcome<T, E> = replied(T) | refused(E)
@@ -74,4 +74,25 @@ pub fn offer_changes_no_reply(
       and identical(passage, other_passage)
       and identical(written, other_written)
   )
+}
+
+// Nor does the Text screen, with its holders, forecast and warnings, or the choice of partners,
+// depend on who is standing in.
+pub fn stand_in_changes_no_forecast(
+  edit db: State,
+  user: User,
+  now: Now,
+  turn: Int,
+  post: Post,
+  stand_in: StandIn,
+) -> ProofOnly<Bool> fails nothing {
+  claim result
+
+  original = copy db
+  db.stand_ins.put(post, stand_in)
+  text = outcome(() => reader.whole_text(user, now, original))
+  other_text = outcome(() => reader.whole_text(user, now, db))
+  choices = outcome(() => partners.for_turn(user, now, original, turn))
+  other_choices = outcome(() => partners.for_turn(user, now, db, turn))
+  proof_only(identical(text, other_text) and identical(choices, other_choices))
 }

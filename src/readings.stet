@@ -64,6 +64,7 @@ export mutation correct(
 
 export mutation undo(_: Staff, edit db: State, edit tx: Tx, date: Date, seen: Seen<Span>) {
   claim if succeeds { turns.are_freed_from_leavers(old db, db, tx) }
+  claim if succeeds and valid.has_valid_records(old db) { valid.has_valid_records(db) }
 
   (reading, work) = latest(db, date)
   seen.check_unchanged(reading.lines)

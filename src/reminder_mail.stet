@@ -7,6 +7,7 @@ import ../share/dates
 import ./access { Member }
 import ./calendar { Meeting }
 import ./circle { Circle }
+import ./helsinki
 import ./letters { Letter }
 import ./mail_settings { Mailer }
 import ./programme
@@ -23,6 +24,12 @@ pub fn send_all() {
 // If this fails or is cut short, it's called again later. So the reminder is saved as sent just
 // before the relay can take it, and that's only undone if the relay certainly hasn't.
 fn send(mailer: Mailer, site_url: Href, reminder: Reminder) {
+  claim mail.try_send_smtp_if.calls.size <= 1
+  claim before mark_unsent(_) {
+    mark_sent(reminder) returned true
+      and any mail.try_send_smtp_if returned it { it is :retry(_) | :busy(_) }
+  }
+
   account = database.members().get(reminder.member_id) else return
   letter = present_letter(reminder) else return
   var is_marked = false
@@ -31,6 +38,8 @@ fn send(mailer: Mailer, site_url: Href, reminder: Reminder) {
     "",
     letters.mail_for(mailer, site_url, account.name, letter),
     confirm: () => {
+      claim if succeeds and result { mark_sent(reminder) returned true }
+
       // The relay may have been slow.
       is_marked = present_letter(reminder) == letter and mark_sent(reminder)
       is_marked
@@ -51,11 +60,23 @@ fn mark_sent(reminder: Reminder) -> Bool {
 }
 
 fn take_from_round(edit db: State, reminder: Reminder) -> Bool {
+  claim result == is_unsent(old db, reminder.date, reminder.member_id)
+  claim every date: Date {
+    every id: Text {
+      is_unsent(db, date, id)
+        == (is_unsent(old db, date, id) and (date, id) != (reminder.date, reminder.member_id))
+    }
+  }
+
   var round = db.reminders.get(reminder.date) else return false
   if not round.unsent.has(reminder.member_id) { return false }
   _ = round.unsent.swap_remove(reminder.member_id)
   db.reminders.put(reminder.date, round)
   true
+}
+
+spec fn is_unsent(db: State, date: Date, member_id: Text) -> Bool {
+  db.reminders.row(date) is some(round) and round.unsent.has(member_id)
 }
 
 fn mark_unsent(reminder: Reminder) {
@@ -66,6 +87,14 @@ fn mark_unsent(reminder: Reminder) {
 
 // This is none if they aren't to be reminded, or there's nothing to tell them.
 fn compose(db: State, member: Member, date: Date, now: Moment) -> Letter? {
+  claim if result is not none {
+    is_unsent(db, date, member.id)
+      and db.opt_outs.row(member.id) is none
+      and db.evenings.row(date) is not none
+      and db.absences.row((date, member.id)) is none
+      and helsinki.date_at(now) < date
+  }
+
   round = try db.reminders.get(date)
   if not round.unsent.has(member.id) or db.opt_outs.has(member.id) { return none }
   shared = try access.shared_circle(db, member, now)

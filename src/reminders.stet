@@ -42,6 +42,12 @@ pub fn queue_daily() {
 
 // main calls this too, for the evenings whose time came while it wasn't running.
 pub fn queue_due(edit db: State, edit tx: Tx) {
+  claim every date: Date {
+    if (old db).reminders.row(date) is not none {
+      identical(db.reminders.row(date), (old db).reminders.row(date))
+    }
+  }
+
   for date in db.evenings.all().keys() {
     if not is_time_to_remind(date, tx.now) or db.reminders.has(date) { continue }
     ids = db.names.all().keys().filter(id => access.recipient(tx.members.get(id)) is not none)
