@@ -1,7 +1,7 @@
 #!/usr/bin/env python3
 # Gives the built server the longest text that it takes, in the most passages, with a third of them
-# reserved and a year of evenings. Each screen's query has to be right, and quick.
-import datetime, json, os, subprocess, time, urllib.error, urllib.request, uuid
+# reserved and stood in for, and a year of evenings. Each screen's query has to be right, and quick.
+import datetime, json, os, re, subprocess, time, urllib.error, urllib.request, uuid
 
 LINES = 3000
 URL = os.environ["URL"]
@@ -9,7 +9,7 @@ opener = urllib.request.build_opener(urllib.request.ProxyHandler({}))
 cookie = ""
 
 
-def call(name, **arguments):
+def call(name, /, **arguments):
     global cookie
     headers = {
         "content-type": "application/json",
@@ -23,7 +23,7 @@ def call(name, **arguments):
         reply = opener.open(request, timeout=10)
     except urllib.error.HTTPError as refusal:
         raise SystemExit(f"{name}: {refusal.code} {refusal.read()}")
-    if name != "turns/reserve":
+    if name not in ["turns/reserve", "stand_ins/volunteer"]:
         print(f"{name}: {time.monotonic() - started:.2f} s")
     for header in reply.headers.get_all("set-cookie") or []:
         cookie += header.split(";")[0] + "; "
@@ -73,12 +73,52 @@ def fill_and_read():
     assert call("programme/all")["coming"][0]["date"] > str(today)
 
 
-settings = {"ADMIN_EMAIL": "leader@example.com", "ADMIN_PASSWORD": "a-long-password"}
+def sign_in(name):
+    global cookie
+    cookie = ""
+    call("account/sign_in", email=f"{name}@example.com", password="a-long-password")
+
+
+def mailed_code():
+    for _ in range(300):
+        if found := re.search(r"/reset#([\w.-]+)", open("server.log").read()):
+            return found[1]
+        time.sleep(0.1)
+    raise SystemExit("no invitation was printed")
+
+
+# The second text is all due on one evening, when Cy stands in for the leader's third of it.
+def stand_in_and_end():
+    call("texts/set_expected_pace", work_id=2, change={"was": 70, "now": LINES})
+    for line in range(1, LINES + 1, 3):
+        call("turns/reserve", work_id=2, lines={"first": line, "last": line})
+    date = call("programme/all")["coming"][0]["date"]
+    call("absences/set_away", date=date, is_away=True)
+    turns = [turn["number"] for turn in call("home/overview")["mine"]]
+    call("people/invite", name="Cy", email="cy@example.com")
+    call("reset/set_password", code=mailed_code(), password="a-long-password")
+
+    sign_in("cy")
+    for number in turns:
+        call("stand_ins/volunteer", date=date, number=number)
+    cards = call("home/overview")["standing_in"]
+    assert len(cards) == 1000
+    call("stand_ins/end", id=cards[0]["id"])
+    call("reminders/set_wanted", is_wanted=False)
+
+    sign_in("leader")
+    assert sum(len(turn["covers"]) for turn in call("home/overview")["mine"]) == 999
+    call("evenings/call_off", date=date)
+    assert not any(turn["covers"] for turn in call("home/overview")["mine"])
+
+
+settings = {"ADMIN_EMAIL": "leader@example.com", "ADMIN_PASSWORD": "a-long-password", "SMTP": "log"}
 with open("server.log", "w") as log:
     server = subprocess.Popen([os.environ["PROGRAM"]], env=os.environ | settings, stderr=log, stdout=log)
     try:
         wait_for_server()
         fill_and_read()
+        stand_in_and_end()
     finally:
         server.terminate()
         server.wait()
