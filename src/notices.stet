@@ -44,7 +44,8 @@ pub fn tell_of_answer(edit tx: Tx, id: Str, swap: Swap) {
 pub fn tell_of_stand_downs(before: State, after: State, edit tx: Tx) {
   for (post, was) in before.stand_ins.all().to_list() {
     if after.stand_ins.has(post) or was.member == tx.user_id { continue }
-    if not before.is_outstanding(post.0, was) { continue }
+    has_left = tx.members.get(was.member)?.disabled == true
+    if has_left or not before.is_outstanding(post.0, was) { continue }
     Turn { work_id, lines, holder, .. } = was.turn
     tell(edit tx, was.member, :stood_down(post.0, work_id, lines.first, lines.last, holder))
   }
