@@ -345,3 +345,63 @@ src/main.stet
 - (db, _) => who_read.fill_in_once(edit db))
 + (db, tx) => turns.free_from_leavers(edit db, tx)); database.change(rules.no_caller(), (db, _) => who_read.fill_in_once(edit db))
 stet test src/older_data.tests --only start
+
+Proof: a corrected line can be one character too long
+src/texts.stet
+- latin.char_count() > pasted.max_line_length
++ latin.char_count() > pasted.max_line_length + 1
+stet prove src/texts.stet correct_line
+
+Proof: nobody can stand in on the evening's own day
+src/stand_ins.stet
+- date < shared.calendar.today
++ date <= shared.calendar.today
+stet prove src/stand_ins.stet volunteer
+
+Proof: a stand-in outlasts a swap
+src/stand_ins.stet
+- db.turns.get((work_id, first)) != stand_in.turn
++ not db.turns.has((work_id, first))
+stet prove src/stand_ins.stet end_lapsed
+
+Server: a stand-in who accepts the swap that ends it is mailed
+src/notices.stet
+- or was.member == tx.user_id
++ or was.member == ""
+stet test --thorough src/stand_in_model.tests
+
+Server: a stand-in's card stays once the evening is recorded
+src/state.stet
+- not @readings.has(date)
++ @evenings.has(date)
+stet test --thorough src/stand_in_model.tests
+
+Server: a reminder that the relay deferred is lost
+src/reminder_mail.stet
+- if is_marked and verdict is
++ if not is_marked and verdict is
+stet test src/reminder_mail.tests
+
+Server: a reminder isn't saved as sent
+src/reminder_mail.stet
+- == letter and mark_sent(reminder)
++ == letter or mark_sent(reminder)
+stet test src/reminder_mail.tests
+
+Server: tonight's evening counts as waiting for its record
+src/reminder_mail.stet
+- it.date < today
++ it.date <= today
+stet test src/reminders.tests
+
+Server: an evening that's listed late is reminded of the next morning
+src/reminders.stet
+- if is_time_to_remind(date, now) { db
++ if is_time_to_remind(date, now - 24h) { db
+stet test src/reminders.tests
+
+Server: a reminder is sent as it was before the relay was slow
+src/reminder_mail.stet
+- present_letter(reminder) == letter and
++ present_letter(reminder) is not none and
+stet test src/reminder_mail.tests

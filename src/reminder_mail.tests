@@ -1,8 +1,9 @@
 // What becomes of the reminders when the relay or the server fails.
 import server/scenarios { checkpoint, kill, power_loss, send_sigterm, set_peer, start, wait }
+import ./account { signed_in }
 import ./evenings { Series }
-import ./fixtures { Cast, away, march }
-import ./main { play }
+import ./fixtures { Cast, add_aeneid, away, march, reserve }
+import ./main { play, test_settings }
 import ./people { id_of }
 import ./reminders { before_second_evening, reminders_sent, second_evenings, skip_to }
 import ./stand_ins { stand_in }
@@ -79,5 +80,45 @@ test "one that's held up tells what's true when it goes, and never goes on the d
     wait(9m)
     expected: List<Text> = ["ann Your lines: 11–15", "cy Standing in: 16–20 for Bo"]
     expect reminders_sent(since) == if meanwhile == "stand-in" { expected } else { [] }
+  })
+}
+
+// ## With a relay that's played by hand
+
+// Returns what the server says next.
+fn answer(reply: Str, patience: Duration = 2s) -> Text {
+  scenarios.write_bytes("relay", "{reply}\r\n", patience).bytes().utf8_lossy()
+}
+
+// Takes the server's next call, as far as its asking to send the text.
+fn answer_until_data() {
+  scenarios.listen_at("relay", 2525)
+  var heard = answer("220 relay", 20m)
+  for _ in 0..3 { heard = answer("250 ok") }
+  expect heard == "DATA\r\n"
+}
+
+test "one that's deferred at its last line, or overtaken before that, goes again as things then are"
+    with scenarios {
+  settings = test_settings()
+    .map(it => if it.starts_with("SMTP=") { Text("SMTP=127.0.0.1:2525") } else { copy it })
+  scenarios.run(main.main, settings: settings.map(it => it[..]), () => {
+    leader = signed_in("leader")
+    add_aeneid(leader)
+    _ = leader.send(Server.evenings.add(Series { first: march(11), count: 1 }))
+    skip_to("03-08T07:00")
+    answer_until_data()
+    is_deferred = each(true, false)
+    if is_deferred {
+      expect answer("354 go on").ends_with("\r\n.\r\n")
+      _ = answer("451 try later")
+    }
+
+    _ = reserve(leader, 1)
+    if not is_deferred { expect not answer("354 go on").contains("\r\n.\r\n") }
+    answer_until_data()
+    text = answer("354 go on")
+    expect text.contains("Your lines: 1") and text.ends_with("\r\n.\r\n")
+    _ = answer("250 ok")
   })
 }
