@@ -11,6 +11,7 @@ import ./forecast { Pace }
 import ./helsinki
 import ./reader { WholeText }
 import ./state { State, Title, Work }
+import ./valid
 
 pub data NewText {
   title: Title,
@@ -173,6 +174,8 @@ export mutation set_break(
   line: LineNumber,
   is_break: Bool,
 ) {
+  claim if valid.has_valid_turns(old db) { valid.has_valid_turns(db) }
+
   var work = access.work_in_hand(db, work_id)
   lines = work.division.lines
   if not (lines.first < line <= lines.last) {
