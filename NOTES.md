@@ -1,13 +1,14 @@
 # Notes
 
 ## Open questions
-- Is a lost reminder better than a second copy? If the server dies, or the relay hangs up, just as a reminder is handed over, nobody can tell whether it went. Since nobody may be reminded twice, it isn't sent again. One that the relay is known not to have taken is tried again.
+- Should a moved evening remind someone who has already had its reminder? The ticket times the reminder from the new date, but it's still the same evening, and nobody may be reminded twice of one. So they only get the mail about the move, and the others are reminded before the new date.
+- Should calling off an evening that's no longer listed be refused? It does nothing and says nothing, as before. So a leader whose screen is out of date can call off the old date of an evening that has moved, and the evening stays on its new one.
 
 ## Rules that must always hold
 Who may see and do what:
 - A visitor, or someone who has joined and is waiting to be let in, sees nothing of the circle and changes nothing in it.
 - A member sees the text, the evenings, who holds each passage and who will be away. They reserve and give back their own passages, mark their own absences, and offer and answer their own swaps.
-- A leader is a member too. Only a leader adds or divides a text, lists or calls off evenings, records where reading stopped, frees someone else's passage, lets people in, and sees email addresses.
+- A leader is a member too. Only a leader adds or divides a text, lists, moves or calls off evenings, records where reading stopped, frees someone else's passage, lets people in, and sees email addresses.
 - Nobody sees an offer of a swap but the two members in it. Nobody sees my notes but me, not even a leader.
 
 Passages:
@@ -19,7 +20,9 @@ Passages:
 
 Evenings:
 - Nobody but me says whether I'll be away.
-- An evening can't be recorded before its day, and one that has been recorded can't be called off.
+- An evening can't be recorded before its day, and one that has been recorded can't be moved or called off.
+- A moved evening is on one date, never both or neither.
+- A move changes no holder, offer, tick or record.
 - An evening that has been recorded, or whose day isn't over, is never called off by a change of text.
 - A text's records follow one another from its first line, with no gap and no overlap, and its first unread line is the one after them.
 - No evening is recorded while an earlier listed one isn't.
@@ -42,7 +45,7 @@ Stand-ins:
 - Standing in never changes a holder, a forecast or a swap.
 
 Reminders:
-- Nobody is reminded twice of one evening, even across a restart.
+- Nobody is reminded twice of one evening, even across a restart or a move.
 - Only I can turn my reminders on or off.
 
 ## Other rules
@@ -51,7 +54,7 @@ Reminders:
 - A text has up to 3,000 lines, of up to 1,500 characters each and about 2 MB in all. Blank lines, even with a zero-width space in them, and digits at the end of a line, are dropped. A leader can correct a line, even one that's blank in older data, but can't make it blank, or add or remove one.
 - A text is first divided at its blank lines, and at the ends of sentences near the length that the leader asks for.
 - The recent pace is that of the text's last four recorded evenings. Until its first is recorded, it's the leader's guess.
-- An evening that has passed, but hasn't been recorded, keeps its share of the forecast, and is marked as waiting for its record. If it didn't take place, the leader calls it off, unless a change of text does, as README.md says.
+- An evening that has passed, but hasn't been recorded, keeps its share of the forecast, and is marked as waiting for its record. If it didn't take place, the leader moves it or calls it off, unless a change of text does, as README.md says.
 - A passage that an evening ends in the middle of is forecast for both evenings. One beyond the last listed evening has no date, and so no warning.
 - A member is also told if the best of the last four evenings' paces would bring their turn sooner.
 - A recorded evening has at least one line. One on which nothing was read is called off. Only the latest record can be corrected or undone.
@@ -61,7 +64,8 @@ Reminders:
 - When a record is corrected, the lines that stay in it keep their readers, those that it drops lose theirs, and those that it gains get theirs at the time of the correction. Undoing a record forgets its readers.
 - Evenings that were recorded before the app saved readers get theirs once, by the same rule, from the holders at the server's next start.
 - A series of evenings begins within about a year of today, and after the last one that was recorded.
-- An absence can't be changed once its day is over. It comes back if its evening is called off and then listed again.
+- An absence can't be changed once its day is over. It stays with its date when the evening is moved or called off, and comes back if an evening is listed there or moved there.
+- Whatever is tried on an evening that's no longer listed, and refused, gets "There's no evening on Thursday 11 March. It may have been moved or called off."
 - A passage that reading has stopped in the middle of counts as read for swaps. Its holder can still give back the rest, and someone else can reserve that.
 - A passage has been read only once the leader records it, so until then two members can still swap it. Once its evening has passed it isn't suggested, and an offer shows it as "Was due".
 - The suggested swap is one that also saves the other member from an absence, or else one with a date, and then the nearest in the text. A member can ask anyone else instead, and can have several offers out.
@@ -74,15 +78,23 @@ Reminders:
 - When the server starts, any unread passage that older data has with someone who has left is freed, in every text. Past evenings keep their readers.
 - A half-typed note survives a reload or a closed tab, for a day or until the member signs out. After a look at another passage or a new division, the page only quotes it, once.
 
+Moving an evening:
+- A leader can move any unrecorded evening, even one that has passed, to a date from today until about a year ahead that isn't listed. It may be before or after other evenings, and it keeps its remark.
+- If several refusals fit, the first of these is given: no longer listed, recorded, before today, too far ahead, already in the list.
+- Each move sends every other member one mail, with both dates, the remark, a link and "Tick it if you'll be away.", whatever they've ticked or turned off. Someone who has left, is waiting or hasn't accepted an invitation gets none.
+- A mail that's held up still goes, with the remark as it is by then. If the evening has left its new date, the mail says so too.
+
 Standing in:
 - Where a running order, today's or later, has a passage whose holder has ticked that evening, any member who hasn't can stand in, even for a begun passage. That covers whichever of its lines are read that evening. Anyone else who comes second is refused with "Cy is already standing in."
 - The running order then has "Cy for Bo" in place of "Away". Bo keeps his warning and suggestion, and until the day is over or the evening is recorded, also sees "Cy will stand in on Thursday 4 March."
 - Cy's first screen has a card for it, and doesn't then say that no lines are coming up. While none of the passage is forecast for that evening, the card says "Not likely to come up that evening." It goes once the evening is recorded or the passage has been read to its end, and returns if a correction or an undo reverses that.
-- Standing in ends for good when the stand-in steps down, ticks that evening or leaves; a leader removes them; the holder unticks that evening; the passage changes hands or is freed; the evening is called off; or the text is set aside. Stepping down and removing still work while a past evening waits for its record.
+- Standing in ends for good when the stand-in steps down, ticks that evening or leaves; a leader removes them; the holder unticks that evening; the passage changes hands or is freed; the evening is moved or called off; or the text is set aside. Stepping down and removing still work while a past evening waits for its record.
 - If someone else ends it, the stand-in gets one mail for each passage and evening, unless they've left, the day is over or the card had already gone. A mail that's held up is dropped once the day is over, or if they're standing in there again. Standing in sends no other mail.
 
 The reminder:
 - At 09:00, three days before an evening, each member who hasn't ticked it gets one mail, unless they've turned reminders off. That setting is on at first, affects no other mail, and shows once they've been let in. Someone who has been invited gets none until they've accepted.
 - It has the evening's remark, the text's title, a link, and whichever of four lists aren't empty, in the order of the text. "Your lines", "Standing in" and "No reader yet" have the lines as the running order does. "May come up" has my other passages, whole, that my first screen says could come on that evening. If all four are empty, I get no mail, then or later.
 - It tells what's true when it's sent, and names the earliest evening that has passed and is waiting for its record.
-- If the server or the relay was down at 09:00, reminders go when it's back, but never on or after the evening's day. An evening that's listed after its reminder's time gets none, even if it had been listed before. One that was listed before the app had reminders counts as listed in time.
+- If the server or the relay was down at 09:00, reminders go when it's back, but never on or after the evening's day. An evening that's listed or moved after its reminder's time gets none, even if it had been listed on that date before. One that was listed before the app had reminders counts as listed in time.
+- If the server dies, or the relay hangs up, just as a reminder is handed over, it counts as sent, and may be lost. One that the relay is known not to have taken is tried again.
+- A moved evening's reminder is timed from its new date, and goes to those who haven't had one of it. If its time came before the app could move evenings, everyone who may have had one counts as reminded, which is everyone if it was listed late.
