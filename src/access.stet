@@ -44,7 +44,7 @@ pub fn shared_calendar(db: State, _member: Member, now: Moment) -> Calendar {
 
 pub fn evening(db: State, date: Date) -> Evening {
   db.evenings.get(date) else fail calls.invalid(
-    "There's no evening on {dates.long(date)}. It may have been called off."
+    "There's no evening on {dates.long(date)}. It may have been moved or called off."
   )
 }
 
@@ -107,9 +107,12 @@ pub fn outstanding_stand_ins(db: State, _member: Member) -> List<(Date, StandIn)
     .map(((post, stand_in)) => (post.0, stand_in))
 }
 
-pub fn post_to_end(db: State, caller: Member, id: Str) -> Post {
-  (post, found) =
-    db.stand_ins.find(it => it.id, id) else fail calls.invalid("They're no longer standing in.")
+pub fn post_to_end(db: State, caller: Member, id: Str, shown: Date?) -> Post {
+  (post, found) = db.stand_ins.find(it => it.id, id) else {
+    if shown is some(date) { _ = evening(db, date) }
+    fail calls.invalid("They're no longer standing in.")
+  }
+
   if found.member != caller.id and not caller.is_leader {
     fail calls.forbidden("Only a leader can remove someone else.")
   }

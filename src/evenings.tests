@@ -1,9 +1,16 @@
-import test_tabs { css, role }
+import calls { Seen }
+import test_tabs { becomes_true, css, role }
 import server/scenarios { move_clock }
+import ../share/span { Span }
 import ./absences
-import ./fixtures { Cast, circle_with_evenings, circle_with_text, march, record }
+import ./fixtures {
+  Cast, add_aeneid, circle_with_evenings, circle_with_text, march, record, turn_at,
+}
 import ./main { play }
 import ./programme
+import ./readings
+import ./stand_ins { cy_for_bo }
+import ./turns
 
 test "a leader lists a series, calls one evening off, and moves another's room"
     with scenarios, test_tabs {
@@ -92,11 +99,56 @@ test "an absence can be marked until midnight in Helsinki, and only for an eveni
   play(() => {
     ann = circle_with_evenings().ann
     expect ann.send(Server.absences.set_away(march(5), true)) fails e
-      and e.message == "There's no evening on Friday 5 March. It may have been called off."
+      and e.message == "There's no evening on Friday 5 March. It may have been moved or called off."
     move_clock(84h)  // to 23:00 on Thursday
     ann.send(Server.absences.set_away(march(4), true))
     move_clock(1h)
     expect ann.send(Server.absences.set_away(march(4), false)) fails e
       and e.message == "Thursday 4 March has already passed."
+  })
+}
+
+const gone = "There's no evening on Thursday 4 March. It may have been moved or called off."
+
+test "whatever is refused on an evening that has gone says so, though more has changed since"
+    with scenarios {
+  play(() => {
+    (Cast { leader, ann, bo, cy }, id) = cy_for_bo()
+    turn = turn_at(bo, 1)
+    leader.send(Server.evenings.call_off(march(4)))
+    bo.send(Server.turns.give_back(turn))
+    add_aeneid(leader)
+    replies = [
+      ann.post_call(Server.absences.set_away(march(4), true)),
+      ann.post_call(Server.stand_ins.volunteer(march(4), turn)),
+      cy.post_call(Server.stand_ins.end(id, march(4))),
+      leader.post_call(Server.evenings.set_remark(march(4), Edit.of("", "At six"))),
+      leader.post_call(Server.readings.record(1, march(4), 10)),
+      leader.post_call(Server.readings.correct(march(4), Edit.of(10, 12))),
+      leader.post_call(Server.readings.undo(march(4), Seen.of(Span { first: 1, last: 10 }))),
+    ]
+    for reply in replies { expect reply.status() == 400 and reply.contains(gone) }
+    expect cy.send(Server.stand_ins.end(id, march(11))) fails e
+      and e.message == "They're no longer standing in."
+  })
+}
+
+test "stepping down or removing a stand-in on a stale screen says so too"
+    with scenarios, test_tabs {
+  play(() => {
+    Cast { leader, cy, .. } = cy_for_bo().0
+    is_leader = each(true, false)
+    stale = if is_leader { leader.open_tab("/") } else { cy.open_tab("/") }
+    stale.set_network(:offline)
+    leader.send(Server.evenings.call_off(march(4)))
+    if is_leader {
+      stale.click("Remove the stand-in for lines 1–5 on Thursday 4 March")
+      stale.click("Remove")
+    } else {
+      stale.click("Step down from lines 1–5 on Thursday 4 March")
+    }
+
+    stale.set_network(:ok)
+    expect becomes_true(30s, () => stale.is_visible(gone))
   })
 }

@@ -34,6 +34,7 @@ export mutation record(
 
   claim identical(db.turns, (old db).turns)
 
+  _ = access.evening(db, date)
   work = access.work_in_hand(db, work_id)
   check_is_due(db, date, helsinki.date_at(tx.now))
   if work.is_finished() {
@@ -109,9 +110,9 @@ spec fn is_next(db: State, date: Date, work_id: Int, work: Work, lines: Span) ->
 }
 
 fn check_is_due(db: State, date: Date, today: Date) {
+  require db.evenings.has(date)
   claim succeeds == is_due(db, date, today)
 
-  _ = access.evening(db, date)
   if db.readings.has(date) {
     fail calls.invalid("{dates.long(date)} has already been recorded.")
   }
@@ -146,6 +147,7 @@ fn lines_read(work: Work, first: Int, last: LineNumber) -> Span {
 }
 
 fn latest(db: State, date: Date) -> (Reading, Work) {
+  _ = access.evening(db, date)
   reading = db.readings.get(date) else fail calls.invalid("That record has been undone.")
   if db.last_recorded() != date {
     fail calls.invalid("A later evening has been recorded since. Undo that one first.")

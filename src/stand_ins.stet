@@ -26,6 +26,7 @@ export mutation volunteer(edit db: State, edit tx: Tx, date: Date, number: Int) 
   claim identical(db, State { ..old db, stand_ins: db.stand_ins })
 
   member = access.acting_member(tx)
+  _ = access.evening(db, date)
   (place, turn) = access.turn(db, member, number)
   post = (date, place.0, place.1)
   if db.stand_ins.get(post) is some(first) {
@@ -33,7 +34,7 @@ export mutation volunteer(edit db: State, edit tx: Tx, date: Date, number: Int) 
     fail calls.invalid("{account.name_of(db, first.member)} is already standing in.")
   }
 
-  _ = (access.work_in_hand(db, place.0), access.evening(db, date))
+  _ = access.work_in_hand(db, place.0)
   shared = access.shared_circle(db, member, tx.now) else panic("there's a text")
   day = dates.long(date)
   if date < shared.calendar.today { fail calls.invalid("{day} has already passed.") }
@@ -52,7 +53,7 @@ export mutation volunteer(edit db: State, edit tx: Tx, date: Date, number: Int) 
 // They're its stand-in already, or it has none, and they'll be there when it's due without its
 // holder.
 spec fn may_stand_in(db: State, tx: Tx, post: Post, turn: Turn) -> Bool {
-  if tx.role < Role.member.rank() { return false }
+  if tx.role < Role.member.rank() or db.evenings.row(post.0) is none { return false }
   if db.stand_ins.row(post) is some(first) { return first.member == tx.user_id }
   date = post.0
   post.1 == db.current_work
@@ -63,8 +64,9 @@ spec fn may_stand_in(db: State, tx: Tx, post: Post, turn: Turn) -> Bool {
     and db.absences.row((date, tx.user_id)) is none
 }
 
-// A stand-in steps down, or a leader removes them.
-export mutation end(edit db: State, edit tx: Tx, id: Text) {
+// A stand-in steps down, or a leader removes them. `date` is the evening that the screen shows, and
+// only words a refusal, since a stand-in who has ended leaves no row.
+export mutation end(edit db: State, edit tx: Tx, id: Text, date: Date? = none) {
   claim every post: Post {
     if (old db).stand_ins.row(post) is some(it) and it.id == id {
       is_own = tx.role >= Role.member.rank() and it.member == tx.user_id
@@ -77,7 +79,7 @@ export mutation end(edit db: State, edit tx: Tx, id: Text) {
 
   claim identical(db, State { ..old db, stand_ins: db.stand_ins })
 
-  db.stand_ins.remove(access.post_to_end(db, access.acting_member(tx), id))
+  db.stand_ins.remove(access.post_to_end(db, access.acting_member(tx), id, date))
 }
 
 // This runs for every change, so that no mutation can forget it. A recorded evening keeps its

@@ -66,7 +66,7 @@ view RemoveButton(slot: Slot, date: Date, volunteer: Volunteer) {
       accept: "Remove",
       is_destructive: true,
     )
-    if is_sure { await Server.stand_ins.end(shown.id) }
+    if is_sure { await Server.stand_ins.end(shown.id, date) }
   }
 
   <button

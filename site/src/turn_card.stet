@@ -78,7 +78,7 @@ pub view StandInCard(standing: StandingIn, today: Date) {
       <button
         class="ghost small"
         aria-label="Step down from {@passage.lines.words()} on {dates.long(standing.date)}"
-        on.click={await Server.stand_ins.end(standing.id)}
+        on.click={await Server.stand_ins.end(standing.id, standing.date)}
       >
         "Step down"
       </button>
