@@ -9,7 +9,7 @@ import ./people { id_of, invited }
 import ./texts { NewText }
 import ./evenings { Series }
 import ./fixtures {
-  Cast, add_aeneid, away, circle_with_evenings, march, pry, record, reserve, turn_at,
+  Cast, add_aeneid, away, circle_with_evenings, march, move, pry, record, reserve, turn_at,
 }
 import ./absences
 import ./turns
@@ -109,6 +109,8 @@ fn set_up_users(name: Str) -> Customer {
   member.send(Server.turns.give_back(reserve(member, first + 15)))
   set_up_stand_in(member, partner, if name == access_test.names[0] { 1 } else { 6 })
   _ = member.send(Server.notes.save(1, first, calls.Edit.of("", "What {name} makes of it")))
+  move(leader, 22, 23)
+  move(leader, 23, 22)
   record(leader, 1, 1)
   _ = leader.send(Server.readings.correct(march(1), calls.Edit.of(1, 2)))
   leader.send(Server.readings.undo(march(1), calls.Seen.of(Span { first: 1, last: 2 })))

@@ -21,16 +21,8 @@ pub data Series {
 
 // Returns how many are new. One that's already listed stays as it is.
 export mutation add(_: Staff, edit db: State, edit tx: Tx, series: Series) -> Int {
-  // A mistyped year would otherwise move everyone's forecast.
-  if time.days_between(helsinki.date_at(tx.now), series.first).abs() > 360 {
-    fail calls.invalid("Choose a date within a year of today.", field: "first")
-  }
-
-  if db.last_recorded() is some(recorded) and series.first <= recorded {
-    message: Text = "Choose a date after {dates.long(recorded)}, which has been recorded."
-    fail calls.invalid(message, field: "first")
-  }
-
+  check_is_near(series.first, helsinki.date_at(tx.now), field: "first")
+  check_follows_records(db, series.first, field: "first")
   var added = 0
   for i in 0..series.count {
     invariant if valid.has_valid_evenings(old db) { valid.has_valid_evenings(db) }
@@ -47,6 +39,46 @@ export mutation add(_: Staff, edit db: State, edit tx: Tx, series: Series) -> In
   }
 
   added
+}
+
+// A mistyped year would otherwise move everyone's forecast.
+fn check_is_near(date: Date, today: Date, field: Str) {
+  if time.days_between(today, date).abs() > 360 {
+    fail calls.invalid("Choose a date within a year of today.", field: field)
+  }
+}
+
+fn check_follows_records(db: State, date: Date, field: Str) {
+  if db.last_recorded() is some(recorded) and date <= recorded {
+    message: Text = "Choose a date after {dates.long(recorded)}, which has been recorded."
+    fail calls.invalid(message, field: field)
+  }
+}
+
+// Absences are about dates, so they stay. Its stand-ins lapse, since their date is no longer
+// listed.
+export mutation move(_: Staff, edit db: State, edit tx: Tx, date: Date, new_date: Date) {
+  evening = access.evening(db, date)
+  if db.readings.has(date) {
+    fail calls.invalid("{dates.long(date)} has been recorded, so it can't be moved.")
+  }
+
+  today = helsinki.date_at(tx.now)
+  if new_date < today {
+    fail calls.invalid("Choose today or a later date.", field: "new_date")
+  }
+
+  check_is_near(new_date, today, field: "new_date")
+  if db.evenings.has(new_date) {
+    fail calls.invalid("That's already in the list.", field: "new_date")
+  }
+
+  // This only fails if the server's clock has been put back since the record.
+  check_follows_records(db, new_date, field: "new_date")
+
+  db.evenings.remove(date)
+  db.evenings.insert(new_date, evening)
+  reminders.skip_if_late(edit db, new_date, tx.now)
 }
 
 export mutation set_remark(_: Staff, edit db: State, date: Date, change: Edit<Remark>) -> Remark {

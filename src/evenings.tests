@@ -4,7 +4,7 @@ import server/scenarios { move_clock }
 import ../share/span { Span }
 import ./absences
 import ./fixtures {
-  Cast, add_aeneid, circle_with_evenings, circle_with_text, march, record, turn_at,
+  Cast, add_aeneid, circle_with_evenings, circle_with_text, march, move, record, turn_at,
 }
 import ./main { play }
 import ./programme
@@ -115,7 +115,12 @@ test "whatever is refused on an evening that has gone says so, though more has c
   play(() => {
     (Cast { leader, ann, bo, cy }, id) = cy_for_bo()
     turn = turn_at(bo, 1)
-    leader.send(Server.evenings.call_off(march(4)))
+    if each(true, false) {
+      leader.send(Server.evenings.call_off(march(4)))
+    } else {
+      move(leader, 4, 5)
+    }
+
     bo.send(Server.turns.give_back(turn))
     add_aeneid(leader)
     replies = [
@@ -123,6 +128,7 @@ test "whatever is refused on an evening that has gone says so, though more has c
       ann.post_call(Server.stand_ins.volunteer(march(4), turn)),
       cy.post_call(Server.stand_ins.end(id, march(4))),
       leader.post_call(Server.evenings.set_remark(march(4), Edit.of("", "At six"))),
+      leader.post_call(Server.evenings.move(march(4), march(11))),
       leader.post_call(Server.readings.record(1, march(4), 10)),
       leader.post_call(Server.readings.correct(march(4), Edit.of(10, 12))),
       leader.post_call(Server.readings.undo(march(4), Seen.of(Span { first: 1, last: 10 }))),

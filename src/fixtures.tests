@@ -52,6 +52,10 @@ pub fn record(leader: TestClient, day: Int, last_line: Int) {
   leader.send(Server.readings.record(1, march(day), last_line))
 }
 
+pub fn move(leader: TestClient, day: Int, new_day: Int) {
+  leader.send(Server.evenings.move(march(day), march(new_day)))
+}
+
 pub fn away(member: TestClient, day: Int) {
   member.send(Server.absences.set_away(march(day), true))
 }
@@ -108,6 +112,10 @@ pub fn pry(outsider: TestClient, first: Int) {
   _ = outsider.post_call(Server.texts.correct_line(1, first, Edit.of(Text(latin), "Arma")))
   _ = outsider.post_call(Server.absences.set_away(march(18), true))
   _ = outsider.post_call(Server.evenings.set_remark(march(18), Edit.of("", "At six")))
+  for (day, new_day) in [(25, 26), (26, 25)] {
+    _ = outsider.post_call(Server.evenings.move(march(day), march(new_day)))
+  }
+
   _ = outsider.post_call(Server.readings.record(1, march(4), first))
   _ = outsider.post_call(Server.readings.correct(march(4), Edit.of(first, first + 4)))
   _ = outsider.post_call(

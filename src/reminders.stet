@@ -58,7 +58,7 @@ pub fn queue_due(edit db: State, edit tx: Tx) {
   }
 }
 
-// For an evening that has just been listed.
+// For an evening that has just been listed on this date, or moved to it.
 pub fn skip_if_late(edit db: State, date: Date, now: Moment) {
   if is_time_to_remind(date, now) { db.reminders.put(date, Round {}) }
 }

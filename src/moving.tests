@@ -1,0 +1,151 @@
+// Moving an evening to another day.
+import calls { Edit }
+import test_tabs { css }
+import time { Date }
+import server/scenarios { TestClient, checkpoint, kill, start, wait }
+import ./evenings { Series }
+import ./fixtures { Cast, away, circle_with_evenings, holder_at, march, move, record, reserve }
+import ./home { Overview }
+import ./letters { mail_to }
+import ./main { play }
+import ./programme
+import ./readings
+import ./reminders { skip_to }
+import ./stand_ins { stand_in }
+import ./swaps
+
+// It's 2 March.
+fn circle_on_tuesday() -> Cast {
+  cast = circle_with_evenings()
+  skip_to("03-02T10:00")
+  cast
+}
+
+// Each unrecorded evening's day and lines.
+fn forecast_of(member: TestClient) -> List<Text> {
+  member.send(Server.programme.all()).coming
+    .map(it => Text("{it.date.day}: {it.lines.map(lines => lines.numbers()) else "none"}"))
+}
+
+fn overview_of(member: TestClient) -> Overview {
+  member.send(Server.home.overview()) else panic("there's a text")
+}
+
+fn clashes_of(member: TestClient) -> List<Date> {
+  overview_of(member).mine.flat_map(turn => turn.passage.my_clashes)
+}
+
+test "a moved evening keeps its remark and loses its ticks, even after a restart" with scenarios {
+  play(() => {
+    Cast { leader, bo, .. } = circle_on_tuesday()
+    _ = leader.send(Server.evenings.set_remark(march(11), Edit.of("", "At six, in the library")))
+    away(bo, 11)
+    move(leader, 11, 9)
+    kill()
+    start([])
+    expect forecast_of(bo) == ["4: 1–10", "9: 11–20", "18: 21–30", "25: 31–40"]
+    moved = copy bo.send(Server.programme.all()).coming[1]
+    expect moved.remark == "At six, in the library" and moved.away.is_empty()
+  })
+}
+
+test "the forecast and its warnings follow the new order, and an offer stays good"
+    with scenarios, test_tabs {
+  play(() => {
+    Cast { leader, ann, bo, cy } = circle_on_tuesday()
+    (_, bos, cys) = (reserve(ann, 11), reserve(bo, 21), reserve(cy, 31))
+    for member in [copy ann, copy bo] { away(member, 18) }
+    offer = bo.send(Server.swaps.offer(bos, cys, ""))
+    expect clashes_of(ann).is_empty() and clashes_of(bo) == [march(18)]
+    since = checkpoint()
+    move(leader, 11, 23)
+    expect forecast_of(cy) == ["4: 1–10", "18: 11–20", "23: 21–30", "25: 31–40"]
+    expect clashes_of(ann) == [march(18)] and clashes_of(bo).is_empty()
+    expect ann.open_tab("/").texts(css(".remedy button")) == ["Ask Cy to swap"]
+    expect mail_to("ann", since).count(it => it.contains("18 March, when you'll be away")) == 1
+    cy.send(Server.swaps.accept(offer))
+    expect [11, 21, 31].map(first => holder_at(cy, first)) == ["Ann", "Cy", "Bo"]
+  })
+}
+
+test "moving it back brings back a tick and its warning, but not a stand-in" with scenarios {
+  play(() => {
+    Cast { leader, bo, cy, .. } = circle_on_tuesday()
+    _ = reserve(bo, 11)
+    away(bo, 11)
+    _ = stand_in(cy, 11, 11)
+    since = checkpoint()
+    move(leader, 11, 12)
+    expect clashes_of(bo).is_empty() and overview_of(cy).standing_in.is_empty()
+    expect mail_to("cy", since).count(it => it.contains("no longer standing in for Bo")) == 1
+
+    move(leader, 12, 11)
+    expect clashes_of(bo) == [march(11)] and overview_of(cy).standing_in.is_empty()
+    expect mail_to("bo", since).count(it => it.contains("11 March, when you'll be away")) == 1
+  })
+}
+
+test "an evening that has passed is moved ahead, and then to today and recorded"
+    with scenarios, test_tabs {
+  play(() => {
+    Cast { leader, ann, .. } = circle_with_evenings()
+    _ = reserve(ann, 1)
+    skip_to("03-05T10:00")
+    expect overview_of(leader).due?.date == march(4)
+    move(leader, 4, 9)
+    expect overview_of(leader).due is none and overview_of(ann).mine[0].passage.dates == [march(9)]
+    expect leader.send(Server.readings.record(1, march(9), 10)) fails e
+      and e.message == "Tuesday 9 March hasn't come yet."
+
+    move(leader, 9, 5)
+    record(leader, 5, 10)
+    expect ann.open_tab("/evenings").texts(css(".past small")) == ["Fri 5 Mar 2027 · read by Ann"]
+  })
+}
+
+fn refusal(leader: TestClient, day: Int, new_date: Date) -> Text {
+  leader.send(Server.evenings.move(march(day), new_date)) catch e { return e.message }
+  ""
+}
+
+test "a move that's refused says why, and changes and sends nothing" with scenarios {
+  play(() => {
+    Cast { leader, ann, .. } = circle_with_evenings()
+    skip_to("03-05T10:00")
+    record(leader, 4, 10)
+    (shown, since) = (leader.send(Server.programme.all()), checkpoint())
+    expect refusal(leader, 4, march(9))
+      == "Thursday 4 March has been recorded, so it can't be moved."
+    expect refusal(leader, 11, march(3)) == "Choose today or a later date."
+    expect refusal(leader, 11, Date { year: 2028, month: 4, day: 1 })
+      == "Choose a date within a year of today."
+    for day in [18, 11] {
+      expect refusal(leader, 11, march(day)) == "That's already in the list."
+    }
+
+    expect ann.send(Server.evenings.move(march(11), march(9))) fails e and e.kind is :forbidden
+    wait(20s)
+    expect leader.send(Server.programme.all()) == shown and since.outgoing_calls("MAIL").is_empty()
+  })
+}
+
+test "an evening moves as far ahead as a series can begin, and no further" with scenarios {
+  play(() => {
+    leader = circle_on_tuesday().leader
+    days = each(360, 361)
+    date = march(2).plus_days(days) else never
+    is_moved = refusal(leader, 11, date) == ""
+    if is_moved { leader.send(Server.evenings.call_off(date)) }
+    listing = leader.post_call(Server.evenings.add(Series { first: date, count: 1 }))
+    expect is_moved == (days == 360) and is_moved == (listing.status() == 200)
+  })
+}
+
+test "it can be moved to today until midnight in Helsinki" with scenarios {
+  play(() => {
+    leader = circle_with_evenings().leader
+    (moment, answer) = each(("03-02T21:59", ""), ("03-02T22:00", "Choose today or a later date."))
+    skip_to(moment)
+    expect refusal(leader, 11, march(2)) == answer
+  })
+}
