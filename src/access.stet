@@ -30,6 +30,11 @@ pub fn recipient(found: members.Member?) -> Member? {
   admit(person.id, person.role) catch _ { return none }
 }
 
+// The user ids of those who get mail that's for the whole circle.
+pub fn recipients(db: State, tx: Tx) -> List<Text> {
+  db.names.all().keys().filter(id => recipient(tx.members.get(id)) is not none)
+}
+
 fn admit(id: Str, rank: Int) -> Member {
   if rank < Role.member.rank() {
     fail calls.forbidden("The circle's leader hasn't let you in yet.").with_code("waiting")

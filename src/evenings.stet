@@ -5,6 +5,7 @@ import server/backend { Staff, Tx }
 import ../share/dates
 import ./access
 import ./helsinki
+import ./notices
 import ./reminders
 import ./state { Evening, Remark, State }
 import ./valid
@@ -79,6 +80,7 @@ export mutation move(_: Staff, edit db: State, edit tx: Tx, date: Date, new_date
   db.evenings.remove(date)
   db.evenings.insert(new_date, evening)
   reminders.skip_if_late(edit db, new_date, tx.now)
+  notices.tell_of_move(db, edit tx, date, new_date, evening.remark)
 }
 
 export mutation set_remark(_: Staff, edit db: State, date: Date, change: Edit<Remark>) -> Remark {

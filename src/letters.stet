@@ -1,4 +1,4 @@
-// The mail about turns, swaps and standing in.
+// The mail about turns, swaps, standing in and moved evenings.
 import error
 import smtp
 import time { Date }
@@ -54,6 +54,7 @@ fn compose(db: State, notice: Notice, now: Moment) -> Letter? {
       if is_back or date < helsinki.date_at(now) { return none }
       stand_down_letter(db, date, work_id, Span { first, last }, holder)
     }
+    :moved(date, new_date, remark) => move_letter(db, date, new_date, remark)
   }
 }
 
@@ -94,4 +95,16 @@ fn stand_down_letter(db: State, date: Date, work_id: Int, lines: Span, holder: S
     subject: "You're no longer standing in for {lines.words()} on {day}",
     text: "You're no longer standing in for {name} on {day}, in {lines.words()} of {work.title}. You can see how things stand here:",
   }
+}
+
+// Every move gets its mail, and those that were held up can arrive in any order.
+fn move_letter(db: State, date: Date, new_date: Date, remark_then: Str) -> Letter {
+  subject: Text = "{dates.long(date)} has moved to {dates.long(new_date)}"
+  evening = db.evenings.get(new_date)
+  remark = evening?.remark else Text(remark_then)
+  var text: Text = "{subject}."
+  if not remark.is_empty() { text.add("\n{remark}") }
+  text.add("\n\nTick it if you'll be away.")
+  if evening is none { text.add("\n\nIt has since been moved again or called off.") }
+  Letter { subject, text }
 }

@@ -2,12 +2,14 @@
 import calls { Edit }
 import test_tabs { css }
 import time { Date }
-import server/scenarios { TestClient, checkpoint, kill, start, wait }
+import server/scenarios { Checkpoint, TestClient, checkpoint, kill, set_peer, start, wait }
+import ./account { joined }
 import ./evenings { Series }
 import ./fixtures { Cast, away, circle_with_evenings, holder_at, march, move, record, reserve }
 import ./home { Overview }
 import ./letters { mail_to }
 import ./main { play }
+import ./people { invited }
 import ./programme
 import ./readings
 import ./reminders { skip_to }
@@ -34,6 +36,14 @@ fn overview_of(member: TestClient) -> Overview {
 fn clashes_of(member: TestClient) -> List<Date> {
   overview_of(member).mine.flat_map(turn => turn.passage.my_clashes)
 }
+
+// Waits for any mail that's on its way, and returns the subjects of this member's.
+fn subjects_for(name: Str, since: Checkpoint) -> List<Text> {
+  wait(20s)
+  since.outgoing_calls("MAIL {name}@").map(call => call.header("subject")).sorted()
+}
+
+const drifted = "Your turn has moved to an evening that you'll miss"
 
 test "a moved evening keeps its remark and loses its ticks, even after a restart" with scenarios {
   play(() => {
@@ -63,6 +73,8 @@ test "the forecast and its warnings follow the new order, and an offer stays goo
     expect clashes_of(ann) == [march(18)] and clashes_of(bo).is_empty()
     expect ann.open_tab("/").texts(css(".remedy button")) == ["Ask Cy to swap"]
     expect mail_to("ann", since).count(it => it.contains("18 March, when you'll be away")) == 1
+    expect subjects_for("ann", since)
+      == ["Thursday 11 March has moved to Tuesday 23 March", drifted]
     cy.send(Server.swaps.accept(offer))
     expect [11, 21, 31].map(first => holder_at(cy, first)) == ["Ann", "Cy", "Bo"]
   })
@@ -77,11 +89,17 @@ test "moving it back brings back a tick and its warning, but not a stand-in" wit
     since = checkpoint()
     move(leader, 11, 12)
     expect clashes_of(bo).is_empty() and overview_of(cy).standing_in.is_empty()
-    expect mail_to("cy", since).count(it => it.contains("no longer standing in for Bo")) == 1
+    there = "Thursday 11 March has moved to Friday 12 March"
+    stood_down = "You're no longer standing in for lines 11–15 on Thursday 11 March"
+    expect subjects_for("cy", since) == [there, stood_down]
 
     move(leader, 12, 11)
     expect clashes_of(bo) == [march(11)] and overview_of(cy).standing_in.is_empty()
     expect mail_to("bo", since).count(it => it.contains("11 March, when you'll be away")) == 1
+    back = "Friday 12 March has moved to Thursday 11 March"
+    expect subjects_for("ann", since) == [back, there]
+    expect subjects_for("bo", since) == [back, there, drifted]
+    expect subjects_for("cy", since) == [back, there, stood_down]
   })
 }
 
@@ -147,5 +165,58 @@ test "it can be moved to today until midnight in Helsinki" with scenarios {
     (moment, answer) = each(("03-02T21:59", ""), ("03-02T22:00", "Choose today or a later date."))
     skip_to(moment)
     expect refusal(leader, 11, march(2)) == answer
+  })
+}
+
+// ## The mail
+
+test "every other member gets one mail, whatever they've ticked or turned off" with scenarios {
+  play(() => {
+    Cast { leader, ann, bo, .. } = circle_on_tuesday()
+    _ = leader.send(Server.evenings.set_remark(march(11), Edit.of("", "At six, in the library")))
+    away(bo, 11)
+    ann.send(Server.reminders.set_wanted(false))
+    _ = (invited("Lea", :leader), joined("mal"))
+    leader.send(Server.people.set_disabled(invited("Dan").1, true))
+    leader.send(Server.people.invite("Eve", "eve@example.com"))
+    wait(20s)
+    since = checkpoint()
+    move(leader, 11, 9)
+    for name in ["ann", "bo", "cy", "lea"] {
+      expect subjects_for(name, since) == ["Thursday 11 March has moved to Tuesday 9 March"]
+    }
+
+    sent = since.outgoing_calls("MAIL")
+    expect sent.size == 4
+      and sent.all(
+        call => call.body.trim().lines() == [
+          "Thursday 11 March has moved to Tuesday 9 March.",
+          "At six, in the library",
+          "",
+          "Tick it if you'll be away.",
+          "",
+          "https://app.example",
+        ]
+      )
+  })
+}
+
+test "mail that's held up still goes for each move, and says how things stand" with scenarios {
+  play(() => {
+    leader = circle_on_tuesday().leader
+    _ = leader.send(Server.evenings.set_remark(march(11), Edit.of("", "Kaisa")))
+    set_peer("smtp", :down)
+    move(leader, 11, 9)
+    move(leader, 9, 10)
+    _ = leader.send(Server.evenings.set_remark(march(10), Edit.of("Kaisa", "Oodi")))
+    kill()
+    since = checkpoint()
+    set_peer("smtp", :ok)
+    start([])
+    wait(2m)
+    expect mail_to("ann", since).sorted() == [
+      "Thursday 11 March has moved to Tuesday 9 March. Kaisa Tick it if you'll be away. It has since been moved again or called off. https://app.example",
+      "Tuesday 9 March has moved to Wednesday 10 March. Oodi Tick it if you'll be away. https://app.example",
+    ]
   })
 }

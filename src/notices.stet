@@ -5,6 +5,7 @@ import time { Date }
 import server/jobs
 import server/saved_state { Tx }
 import ../share/span { LineNumber }
+import ./access
 import ./circle
 import ./state { State, Swap, Turn }
 
@@ -13,10 +14,11 @@ pub type News =
   | offered(swap_id: Text)
   | answered(swap_id: Text)
   | stood_down(date: Date, work_id: Int, first: LineNumber, last: LineNumber, holder: Text)
+  | moved(date: Date, new_date: Date, remark: Text)
 
 pub News is Json
 
-// It has only ids, so that what's sent is true when it's sent.
+// It has ids, so that what's sent is true when it's sent. The rest is for rows that may have gone.
 pub data Notice { member_id: Text, news: News }
 
 pub Notice is Json { is_saved = true }
@@ -38,6 +40,12 @@ pub fn tell_of_offer(edit tx: Tx, id: Str, swap: Swap) {
 
 pub fn tell_of_answer(edit tx: Tx, id: Str, swap: Swap) {
   tell(edit tx, swap.offered.holder, :answered(Text(id)))
+}
+
+pub fn tell_of_move(db: State, edit tx: Tx, date: Date, new_date: Date, remark: Str) {
+  for id in access.recipients(db, tx) {
+    if id != tx.user_id { tell(edit tx, id, :moved(date, new_date, Text(remark))) }
+  }
 }
 
 // This runs for every change. A stand-in who ends it themselves, in whatever way, knows already.

@@ -50,7 +50,7 @@ pub fn queue_due(edit db: State, edit tx: Tx) {
 
   for date in db.evenings.all().keys() {
     if not is_time_to_remind(date, tx.now) or db.reminders.has(date) { continue }
-    ids = db.names.all().keys().filter(id => access.recipient(tx.members.get(id)) is not none)
+    ids = access.recipients(db, tx)
     db.reminders.insert(date, Round { unsent: Set.of(ids) })
     for id in ids {
       Reminders {}.add(edit tx, id, Reminder { member_id: id, date })
