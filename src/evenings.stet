@@ -79,7 +79,7 @@ export mutation move(_: Staff, edit db: State, edit tx: Tx, date: Date, new_date
 
   db.evenings.remove(date)
   db.evenings.insert(new_date, evening)
-  reminders.skip_if_late(edit db, new_date, tx.now)
+  reminders.follow_move(edit db, date, new_date, tx.now)
   notices.tell_of_move(db, edit tx, date, new_date, evening.remark)
 }
 

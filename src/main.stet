@@ -40,6 +40,7 @@ fn main() {
     // In older data, someone who has left may still hold a passage. They may have read some of it,
     // so the readers have to be filled in first.
     database.change(rules.no_caller(), (db, tx) => turns.free_from_leavers(edit db, tx))
+    database.change(rules.no_caller(), (db, _) => reminders.fill_in_once(edit db))
     database.change(rules.no_caller(), (db, tx) => reminders.queue_due(edit db, edit tx))
 
     // Up to four cores serve requests. They share what's provided above, and each has its own

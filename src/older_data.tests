@@ -9,13 +9,13 @@ import server/store
 import ../share/division { Division }
 import ../share/span { Span }
 import ./account { signed_in }
-import ./fixtures { five_from, holder_at, march, reserve, turn_at }
+import ./fixtures { five_from, holder_at, march, move, reserve, turn_at }
 import ./main
 import ./programme
 import ./reader
 import ./reminders { reminders_sent, skip_to }
 import ./roles { Role }
-import ./state { Absence, Evening, Place, Reading, Turn, TurnIndexes, UserName, Work }
+import ./state { Absence, Evening, Place, Reading, Round, Turn, TurnIndexes, UserName, Work }
 import ./texts
 import ./turns
 
@@ -118,6 +118,7 @@ type LaxState {
   readings: store.Table<Date, Reading> = store.Table(),
   readers: store.Table<(Date, Int), Text> = store.Table(),
   has_readers: Bool = false,
+  reminders: store.Table<Date, Round> = store.Table(),
 }
 
 LaxState is store.Tables
@@ -148,6 +149,7 @@ data OlderData {
   has_readers: Bool = true,
   second_line: Text = "Arma",
   coming: List<Date> = [],
+  unreminded: List<Who>? = none,  // of the coming evenings, if their reminders have gone
 }
 
 fn fill_from(edit db: LaxState, edit tx: Tx, saved: OlderData, password: members.PasswordHash) {
@@ -164,6 +166,11 @@ fn fill_from(edit db: LaxState, edit tx: Tx, saved: OlderData, password: members
 
   db.current_work = 1
   for date in saved.coming { db.evenings.insert(date, Evening { remark: "" }) }
+  if saved.unreminded is some(unsent) {
+    round = Round { unsent: Set.of(unsent.map(who => copy ids[Int(who)])) }
+    for date in saved.coming { db.reminders.insert(date, round) }
+  }
+
   db.has_readers = saved.has_readers
   division = Division { lines: Span { first: 1, last: 25 }, breaks: Set.of([6, 11, 16, 21]) }
   for i, text in saved.texts {
@@ -273,9 +280,8 @@ test "a leader corrects a line that has only a zero-width space, and nothing els
   })
 }
 
-test "an evening that was listed before there were reminders gets them" with scenarios {
-  text = OlderText { holders: [none, :ann, :bo, none, none], stop: 5 }
-  saved = OlderData { texts: [text], coming: [march(11)] }
+// The scene starts the server itself.
+fn play_with_mail(saved: OlderData, scene: fn()) {
   scenarios.run(
     main.main,
     autostart: false,
@@ -283,12 +289,31 @@ test "an evening that was listed before there were reminders gets them" with sce
     other_programs: _ => lax_build(saved),
     () => {
       expect scenarios.run_command("", program: "older").exit_code == 0
-      since = scenarios.checkpoint()
-      is_running = each(true, false)
-      if is_running { start([]) }
-      skip_to("03-08T07:00")
-      if not is_running { start([]) }
-      expect reminders_sent(since) == ["ann Your lines: 6–10"]
+      scene()
     },
   )
+}
+
+test "an evening that was listed before there were reminders gets them" with scenarios {
+  text = OlderText { holders: [none, :ann, :bo, none, none], stop: 5 }
+  play_with_mail(OlderData { texts: [text], coming: [march(11)] }, () => {
+    since = scenarios.checkpoint()
+    is_running = each(true, false)
+    if is_running { start([]) }
+    skip_to("03-08T07:00")
+    if not is_running { start([]) }
+    expect reminders_sent(since) == ["ann Your lines: 6–10"]
+  })
+}
+
+test "someone whom an older release reminded isn't reminded again after a move" with scenarios {
+  text = OlderText { holders: [none, :ann, :bo, none, none], stop: 7 }
+  play_with_mail(OlderData { texts: [text], coming: [march(11)], unreminded: [:bo] }, () => {
+    skip_to("03-09T10:00")
+    start([])
+    move(signed_in("leader"), 11, 16)
+    since = scenarios.checkpoint()
+    skip_to("03-13T07:00")
+    expect reminders_sent(since) == ["bo Your lines: 11–14"]
+  })
 }

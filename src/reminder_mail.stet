@@ -12,7 +12,7 @@ import ./letters { Letter }
 import ./mail_settings { Mailer }
 import ./programme
 import ./reminders { Reminder, Reminders }
-import ./state { database, State }
+import ./state { database, Reminded, State }
 
 // Runs until the server stops. account_mail.stet logs what's wrong with the settings.
 pub fn send_all() {
@@ -68,20 +68,37 @@ fn take_from_round(edit db: State, reminder: Reminder) -> Bool {
     }
   }
 
+  claim if result {
+    db.reminded.row((reminder.date, reminder.member_id)) is not none
+  }
+
+  // The evening may have been moved since the letter was written.
+  key = (reminder.date, copy reminder.member_id)
+  if not db.evenings.has(reminder.date) or db.reminded.has(key) { return false }
   var round = db.reminders.get(reminder.date) else return false
   if not round.unsent.has(reminder.member_id) { return false }
   _ = round.unsent.swap_remove(reminder.member_id)
   db.reminders.put(reminder.date, round)
+  db.reminded.insert(key, Reminded { date: reminder.date })
   true
 }
 
+// They haven't had this evening's reminder, on this date or on any that it has been moved from.
 spec fn is_unsent(db: State, date: Date, member_id: Text) -> Bool {
-  db.reminders.row(date) is some(round) and round.unsent.has(member_id)
+  db.evenings.row(date) is not none
+    and db.reminded.row((date, member_id)) is none
+    and db.reminders.row(date) is some(round)
+    and round.unsent.has(member_id)
 }
 
 fn mark_unsent(reminder: Reminder) {
   database.change(rules.no_caller(), (db, _) => {
     _ = db.reminders.update(reminder.date, round => round.unsent.add(reminder.member_id))
+
+    // The evening may have been moved while the relay was answering.
+    for (key, it) in db.reminded.all().to_list() {
+      if key.1 == reminder.member_id and it.date == reminder.date { db.reminded.remove(key) }
+    }
   })
 }
 
@@ -90,13 +107,13 @@ fn compose(db: State, member: Member, date: Date, now: Moment) -> Letter? {
   claim if result is not none {
     is_unsent(db, date, member.id)
       and db.opt_outs.row(member.id) is none
-      and db.evenings.row(date) is not none
       and db.absences.row((date, member.id)) is none
       and helsinki.date_at(now) < date
   }
 
   round = try db.reminders.get(date)
   if not round.unsent.has(member.id) or db.opt_outs.has(member.id) { return none }
+  if db.reminded.has((date, member.id)) { return none }
   shared = try access.shared_circle(db, member, now)
   (today, meetings) = (shared.calendar.today, shared.calendar.meetings)
   meeting = try meetings.first_where(it => it.date == date)

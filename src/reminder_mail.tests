@@ -1,9 +1,12 @@
 // What becomes of the reminders when the relay or the server fails.
-import server/scenarios { checkpoint, kill, power_loss, send_sigterm, set_peer, start, wait }
+import server/scenarios {
+  TestClient, checkpoint, kill, power_loss, send_sigterm, set_peer, start, wait,
+}
 import ./account { signed_in }
 import ./evenings { Series }
-import ./fixtures { Cast, add_aeneid, away, march, reserve }
+import ./fixtures { Cast, add_aeneid, away, march, move, reserve }
 import ./main { play, test_settings }
+import ./programme
 import ./people { id_of }
 import ./reminders { before_second_evening, reminders_sent, second_evenings, skip_to }
 import ./stand_ins { stand_in }
@@ -83,6 +86,43 @@ test "one that's held up tells what's true when it goes, and never goes on the d
   })
 }
 
+test "one that's held up when its evening moves goes before the new date, and only then"
+    with scenarios {
+  play(() => {
+    leader = before_second_evening().leader
+    set_peer("smtp", each(:down, :status(451)))
+    skip_to("03-08T07:00")
+    wait(20s)
+    move(leader, 11, 16)
+    since = checkpoint()
+    set_peer("smtp", :ok)
+    wait(9m)
+    expect reminders_sent(since).is_empty()
+    skip_to("03-13T07:00")
+    expect reminders_sent(since) == ["ann Your lines: 11–15", "bo Your lines: 16–20"]
+  })
+}
+
+test "whatever fails as an evening is reminded of and moved, nobody is reminded twice"
+    with scenarios {
+  set_time_limit(5m)
+  play(() => {
+    leader = before_second_evening().leader
+    since = checkpoint()
+    simulate(() => {
+      skip_to("03-08T07:00")
+      _ = leader.post_call(Server.evenings.move(march(11), march(16)))
+      wait(20s)
+    })
+
+    skip_to("03-13T07:00")
+    wait(30m)
+    names = reminders_sent(since).map(it => Text(it.cut(' ').0))
+    expect Set.of(names).size == names.size
+    expect leader.send(Server.programme.all()).coming.count(it => it.date.day is 11 | 16) == 1
+  })
+}
+
 // ## With a relay that's played by hand
 
 // Returns what the server says next.
@@ -98,8 +138,8 @@ fn answer_until_data() {
   expect heard == "DATA\r\n"
 }
 
-test "one that's deferred at its last line, or overtaken before that, goes again as things then are"
-    with scenarios {
+// The leader is the only member, and the server is about to hand over their reminder of 11 March.
+fn play_at_relay(scene: fn(TestClient)) {
   settings = test_settings()
     .map(it => if it.starts_with("SMTP=") { Text("SMTP=127.0.0.1:2525") } else { copy it })
   scenarios.run(main.main, settings: settings.map(it => it[..]), () => {
@@ -108,6 +148,13 @@ test "one that's deferred at its last line, or overtaken before that, goes again
     _ = leader.send(Server.evenings.add(Series { first: march(11), count: 1 }))
     skip_to("03-08T07:00")
     answer_until_data()
+    scene(leader)
+  })
+}
+
+test "one that's deferred at its last line, or overtaken before that, goes again as things then are"
+    with scenarios {
+  play_at_relay(leader => {
     is_deferred = each(true, false)
     if is_deferred {
       expect answer("354 go on").ends_with("\r\n.\r\n")
@@ -119,6 +166,19 @@ test "one that's deferred at its last line, or overtaken before that, goes again
     answer_until_data()
     text = answer("354 go on")
     expect text.contains("Your lines: 1") and text.ends_with("\r\n.\r\n")
+    _ = answer("250 ok")
+  })
+}
+
+test "one that's deferred just after its evening has moved goes before the new date"
+    with scenarios {
+  play_at_relay(leader => {
+    expect answer("354 go on").contains("Your lines on Thursday 11 March")
+    move(leader, 11, 16)
+    _ = answer("451 try later")
+    skip_to("03-13T07:00")
+    answer_until_data()
+    expect answer("354 go on").contains("Your lines on Tuesday 16 March")
     _ = answer("250 ok")
   })
 }

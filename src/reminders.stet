@@ -6,7 +6,7 @@ import server/jobs
 import ./access
 import ./helsinki
 import ./roles { Role }
-import ./state { database, OptOut, Round, State }
+import ./state { database, OptOut, Reminded, Round, State }
 
 const days_ahead = 3
 const hour = 9
@@ -61,4 +61,28 @@ pub fn queue_due(edit db: State, edit tx: Tx) {
 // For an evening that has just been listed on this date, or moved to it.
 pub fn skip_if_late(edit db: State, date: Date, now: Moment) {
   if is_time_to_remind(date, now) { db.reminders.put(date, Round {}) }
+}
+
+// It's still the same evening, so those who have had its reminder mustn't get another. The new date
+// may have rows from a different evening, which was called off.
+pub fn follow_move(edit db: State, date: Date, new_date: Date, now: Moment) {
+  for key in db.reminded.all().under(new_date).keys() { db.reminded.remove(key) }
+  for (key, reminded) in db.reminded.all().under(date).to_list() {
+    db.reminded.remove(key)
+    db.reminded.put((new_date, key.1), reminded)
+  }
+
+  skip_if_late(edit db, new_date, now)
+}
+
+// Older data only says who certainly wasn't reminded. main calls this before it serves anyone.
+pub fn fill_in_once(edit db: State) {
+  if db.has_reminded { return }
+  for (date, round) in db.reminders.all().to_list() {
+    for id in db.names.all().keys() {
+      if not round.unsent.has(id) { db.reminded.put((date, id), Reminded { date }) }
+    }
+  }
+
+  db.has_reminded = true
 }

@@ -4,7 +4,7 @@ import time
 import server/scenarios { Checkpoint, checkpoint, kill, move_clock, start, wait }
 import ./account { joined }
 import ./evenings { Series }
-import ./fixtures { Cast, away, circle_with_evenings, march, record, reserve, turn_at }
+import ./fixtures { Cast, away, circle_with_evenings, march, move, record, reserve, turn_at }
 import ./letters { mail_to }
 import ./main { play }
 import ./people { invited }
@@ -202,5 +202,85 @@ test "an earlier evening isn't waiting for its record until its day is over" wit
     skip_to("03-08T07:00")
     expect mail_to("cy", since)
       == ["Aeneid I, Thursday 11 March No reader yet: 21–25, 26–30 https://app.example"]
+  })
+}
+
+// ## Of an evening that has been moved
+
+test "its reminder is timed from the new date, and there's none if that time has passed"
+    with scenarios {
+  play(() => {
+    Cast { leader, ann, .. } = circle_with_evenings()
+    _ = reserve(ann, 11)
+    skip_to("03-05T10:00")
+    record(leader, 4, 10)
+    (since, new_day) = (checkpoint(), each(15, 7))
+    move(leader, 11, new_day)
+    for morning in ["03-06T07:00", "03-08T07:00", "03-12T06:59"] {
+      skip_to(morning)
+      expect reminders_sent(since).is_empty()
+    }
+
+    wait(40s)
+    if new_day == 7 {
+      expect reminders_sent(since).is_empty()
+    } else {
+      expect reminders_sent(since)[0] == "ann Your lines: 11–15; No reader yet: 16–20"
+      expect since.outgoing_calls("MAIL ann@").last()?.header("subject")
+        == "Your lines on Monday 15 March"
+    }
+  })
+}
+
+// Bo had ticked the 11th, so he's the only one who hasn't had that evening's reminder.
+fn after_second_reminders() -> Cast {
+  cast = before_second_evening()
+  since = checkpoint()
+  skip_to("03-08T07:00")
+  expect reminders_sent(since) == second_evenings
+  cast
+}
+
+test "only those who haven't had its reminder get one, however it came to its new date"
+    with scenarios {
+  play(() => {
+    leader = after_second_reminders().leader
+    route: List<Int> = each([11, 16], [11, 8, 16], [11, 9, 11, 16], [11, 30, 16])
+    for i in 1..route.size { move(leader, route[i - 1], route[i]) }
+    kill()
+    start([])
+    since = checkpoint()
+    skip_to("03-13T07:00")
+    expect reminders_sent(since) == ["bo Your lines: 16–20"]
+  })
+}
+
+test "calling it off and listing it again before a move doesn't bring a second reminder"
+    with scenarios {
+  play(() => {
+    leader = after_second_reminders().leader
+    leader.send(Server.evenings.call_off(march(11)))
+    _ = leader.send(Server.evenings.add(Series { first: march(11), count: 1 }))
+    move(leader, 11, 16)
+    since = checkpoint()
+    skip_to("03-13T07:00")
+    expect reminders_sent(since) == ["bo Your lines: 16–20"]
+  })
+}
+
+test "another evening's reminders don't count, though it was on the same date" with scenarios {
+  play(() => {
+    leader = after_second_reminders().leader
+    if each(true, false) {
+      leader.send(Server.evenings.call_off(march(11)))
+    } else {
+      move(leader, 11, 30)
+    }
+
+    move(leader, 18, 11)
+    move(leader, 11, 16)
+    since = checkpoint()
+    skip_to("03-13T07:00")
+    expect reminders_sent(since) == ["ann Your lines: 11–15", "bo Your lines: 16–20"]
   })
 }

@@ -104,9 +104,13 @@ pub data Reading { work_id: Int, lines: Span }
 
 pub data OptOut {}
 
-// One evening's reminders, once their time has come. `unsent` has the user ids of those who were
+// The reminders for one date, once their time has come. `unsent` has the user ids of those who were
 // members then, and whom the relay can't have been given one for.
 pub data Round { unsent: Set<Text> = Set() }
+
+// A reminder that the relay may have taken. It gave this date, which its evening may have left
+// since.
+pub data Reminded { date: Date }
 
 pub data Note { text: NoteText }
 
@@ -135,8 +139,12 @@ pub type State {
   pub has_readers: Bool = false,  // False in data from before readers were saved.
 
   pub opt_outs: store.Table<Text, OptOut> = store.Table(),  // Who has turned reminders off.
-  // by evening, even one that's called off
+  // by date, even if its evening has been moved or called off
   pub reminders: store.Table<Date, Round> = store.Table(),
+
+  // By evening and user id. These move with their evening.
+  pub reminded: store.Table<(Date, Text), Reminded> = store.Table(),
+  pub has_reminded: Bool = false,  // False in data from before those were saved.
 
   // By user id, work and line.
   pub notes: store.Table<(Text, Int, Int), Private<Note>> = store.Table(),
@@ -223,6 +231,8 @@ pub State is saved_state.Stored {
       has_readers: _,
       opt_outs: _,
       reminders: _,
+      reminded: _,
+      has_reminded: _,
       notes: _,
     } = after
 
@@ -312,6 +322,12 @@ pub State is saved_state.Stored {
       rules.late_evenings_get_no_reminders(before, after, tx.now),
     )
     proved require kept_late
+
+    kept_reminded = tx.keeps_rule(
+      "who has been reminded of an evening changes only by its mail, or as it moves",
+      rules.reminded_stay_with_evenings(before, after, caller),
+    )
+    proved require kept_reminded
 
     kept_holders = tx.keeps_rule(
       "a passage that has been read stays its holder's",

@@ -1,6 +1,7 @@
 // These tests break each rule on purpose. The mutations never do, so nothing else would notice if a
 // rule were weakened or removed.
 import ./fixtures { march }
+import ./reminders
 
 // Lea leads the circle, which is reading 30 lines. It read the first five on 4 March,
 // and today is the 11th. Ann holds lines 1 to 5 and 11 to 15.
@@ -272,6 +273,24 @@ test "an evening that's listed after its reminders' time gets none" {
   expect broken_by("lea", db => {
     db.evenings.put(march(13), evening)
     db.reminders.put(march(13), Round {})
+  }) == ""
+}
+
+test "who has been reminded of an evening changes only by its mail, or as it moves" {
+  (rule, reminded) = ("who has been reminded", Reminded { date: march(18) })
+  expect broken_by("", db => db.reminded.put((march(18), "ann"), reminded)) == ""
+  expect broken_by("lea", db => db.reminded.put((march(18), "ann"), reminded)).contains(rule)
+
+  var before = sample_state()
+  before.has_reminded = true
+  before.reminded.put((march(18), "ann"), reminded)
+  expect broken_from(before, each("ann", "lea"), db => db.reminded.remove((march(18), "ann")))
+    .contains(rule)
+  expect broken_from(before, "", db => { db.has_reminded = false }).contains(rule)
+  expect broken_from(before, "lea", db => {
+    db.evenings.put(march(19), db.evenings.get(march(18)) else never)
+    db.evenings.remove(march(18))
+    reminders.follow_move(edit db, march(18), march(19), march(11).start_of_day())
   }) == ""
 }
 
