@@ -1,6 +1,6 @@
 // Moving an evening to another day.
 import calls { Edit }
-import test_tabs { css }
+import test_tabs { BrowserTab, becomes_true, css }
 import time { Date }
 import server/scenarios { Checkpoint, TestClient, checkpoint, kill, set_peer, start, wait }
 import ./account { joined }
@@ -218,5 +218,89 @@ test "mail that's held up still goes for each move, and says how things stand" w
       "Thursday 11 March has moved to Tuesday 9 March. Kaisa Tick it if you'll be away. It has since been moved again or called off. https://app.example",
       "Tuesday 9 March has moved to Wednesday 10 March. Oodi Tick it if you'll be away. https://app.example",
     ]
+  })
+}
+
+// ## The page
+
+fn begin_move(tab: BrowserTab, evening: Str, new_date: Str) {
+  tab.click("Change {evening}")
+  tab.click("Move…")
+  tab.type("New date", new_date)
+}
+
+fn evenings_in(tab: BrowserTab) -> List<Text> { tab.texts(css(".evening h3")) }
+
+const after_move: List<Text> = [
+  "Thursday 4 March", "Tuesday 9 March", "Thursday 18 March", "Thursday 25 March",
+]
+
+test "a leader moves an evening from its menu, which Ann hasn't got" with scenarios, test_tabs {
+  play(() => {
+    Cast { leader, ann, .. } = circle_on_tuesday()
+    _ = leader.send(Server.evenings.set_remark(march(11), Edit.of("", "At six")))
+    tab = leader.open_tab("/evenings")
+    begin_move(tab, "Thursday 11 March", "2027-03-01")
+    tab.click("Move")
+    expect tab.is_visible("Choose today or a later date.")
+    tab.type("New date", "2027-03-09")
+    tab.click("Move")
+    expect tab.is_visible("Moved to Tuesday 9 March.") and not tab.is_visible("New date")
+    expect evenings_in(tab) == after_move
+
+    hers = ann.open_tab("/evenings")
+    expect evenings_in(hers) == after_move
+    expect hers.texts(css(".evening .heading small"))[1]
+      == "a.d. VII Id. Mart. · in 7 days · At six"
+    expect hers.count(css(".evening .controls button")) == 0 and not hers.is_visible("Move…")
+  })
+}
+
+test "a form for an evening that has since been recorded is refused" with scenarios, test_tabs {
+  play(() => {
+    leader = circle_with_evenings().leader
+    skip_to("03-05T10:00")
+    tab = leader.open_tab("/evenings")
+    begin_move(tab, "Thursday 4 March", "2027-03-09")
+    record(leader, 4, 10)
+    wait(20s)
+    tab.click("Move")
+    expect tab.is_visible("Thursday 4 March has been recorded, so it can't be moved.")
+  })
+}
+
+test "a stale screen can't move an evening again, or tick its old date" with scenarios, test_tabs {
+  play(() => {
+    Cast { leader, ann, .. } = circle_on_tuesday()
+    (tab, stale, hers) =
+      (leader.open_tab("/evenings"), leader.open_tab("/evenings"), ann.open_tab("/evenings"))
+    for it in [copy stale, copy hers] { it.set_network(:offline) }
+    begin_move(tab, "Thursday 11 March", "2027-03-09")
+    tab.click("Move")
+    begin_move(stale, "Thursday 11 March", "2027-03-10")
+    stale.click("Move")
+    hers.click("I'll be away on Thursday 11 March")
+    gone = "There's no evening on Thursday 11 March. It may have been moved or called off."
+    for it in [stale, hers] {
+      it.set_network(:ok)
+      expect becomes_true(30s, () => it.is_visible(gone))
+    }
+
+    kill()
+    start([])
+    expect evenings_in(ann.open_tab("/evenings")) == after_move
+  })
+}
+
+test "a move is made and mailed once, whatever the network does" with scenarios, test_tabs {
+  play(() => {
+    tab = circle_on_tuesday().leader.open_tab("/evenings")
+    since = checkpoint()
+    begin_move(tab, "Thursday 11 March", "2027-03-09")
+    tab.set_network(each(:lost_request(1), :lost_reply(1), :repeat(5s)))
+    tab.click("Move")
+    wait(45s)
+    expect evenings_in(tab) == after_move and not tab.is_visible("New date")
+    expect subjects_for("ann", since).size == 1
   })
 }

@@ -10,7 +10,7 @@ import ../../src/programme { Agenda }
 import ./evening_forms { RemarkDialog }
 import ./running_order { RunningOrder }
 
-pub view EveningCard(agenda: Agenda, today: Date, is_leader: Bool) {
+pub view EveningCard(agenda: Agenda, today: Date, is_leader: Bool, on.move) {
   <article class="card evening" class.missed={agenda.am_away} aria-label={dates.long(agenda.date)}>
     <DateTile date={agenda.date}/>
     <div class="heading">
@@ -23,7 +23,7 @@ pub view EveningCard(agenda: Agenda, today: Date, is_leader: Bool) {
     </div>
     <div class="controls">
       if agenda.date >= today { <AwayBox agenda={agenda}/> }
-      if is_leader { <EveningMenu agenda={agenda}/> }
+      if is_leader { <EveningMenu agenda={agenda} on.move={on.move()}/> }
     </div>
     <div class="details">
       if agenda.lines is some(lines) {
@@ -62,7 +62,7 @@ view AwayBox(agenda: Agenda) {
   </label>
 }
 
-view EveningMenu(agenda: Agenda) {
+view EveningMenu(agenda: Agenda, on.move) {
   var is_editing = false
 
   action call_off() {
@@ -80,6 +80,7 @@ view EveningMenu(agenda: Agenda) {
   <menus.Menu class="ghost icon small" aria-label="Change {dates.long(agenda.date)}">
     view label() { <Icon name={icons.ellipsis}/> }
     <menus.MenuItem on.click={@is_editing = true}>"Time and place…"</menus.MenuItem>
+    <menus.MenuItem on.click={on.move()}>"Move…"</menus.MenuItem>
     <menus.MenuItem on.click={call_off()}>"Call off…"</menus.MenuItem>
   </menus.Menu>
   if @is_editing {

@@ -1,4 +1,4 @@
-// A leader's forms for listing evenings.
+// A leader's forms for listing and changing evenings.
 import editing { Draft }
 import time { Date }
 import widgets/dialog
@@ -45,6 +45,30 @@ pub view AddEveningsDialog(today: Date, latest: Date?, on.close) {
       <footer>
         <button type="button" on.click={on.close()}>"Cancel"</button>
         <button class="primary">"Add"</button>
+      </footer>
+    </form>
+  </dialog.Dialog>
+}
+
+pub view MoveDialog(date: Date, on.close) {
+  action move(new_date: Date) {
+    skip if running
+
+    await Server.evenings.move(date, new_date)
+    toasts.show("Moved to {dates.long(new_date)}.", kind: :success)
+    await on.close()
+  }
+
+  <dialog.Dialog aria-label="Move the evening" on.close={on.close()}>
+    <form key={date} on.submit={move(form)}>
+      <h2>"Move {dates.long(date)}"</h2>
+      <Field label="New date" name="new_date" type="date" required autofocus/>
+      <p class="muted">
+        "The other members will get a mail. Absences stay with their dates, and any standing in on this evening ends."
+      </p>
+      <footer>
+        <button type="button" on.click={on.close()}>"Cancel"</button>
+        <button class="primary">"Move"</button>
       </footer>
     </form>
   </dialog.Dialog>

@@ -1,8 +1,9 @@
 // The circle's evenings, where members mark the ones that they'll miss.
 import icons { Icon }
+import time { Date }
 import ../../src/programme
 import ./evening_card { EveningCard }
-import ./evening_forms { AddEveningsDialog }
+import ./evening_forms { AddEveningsDialog, MoveDialog }
 import ./layout { Shell }
 import ./past_evenings { PastEvenings }
 import ./record_forms { RecordCard }
@@ -11,6 +12,9 @@ import ./pace_card { PaceCard }
 view EveningsScreen() at "/evenings" in Shell {
   live all = await Server.programme.all()
   var is_adding = false
+
+  // This isn't the card's, so a refusal can still be read if someone else's change removes that.
+  var moving: Date? = none
 
   <title>"Evenings"</title>
   <header>
@@ -26,6 +30,7 @@ view EveningsScreen() at "/evenings" in Shell {
     latest = if @all.coming.is_empty() { @all.past.first()?.date } else { @all.coming.last()?.date }
     <AddEveningsDialog today={@all.today} latest={latest} on.close={@is_adding = false}/>
   }
+  if @moving is some(date) { <MoveDialog date={date} on.close={@moving = none}/> }
   <div class="with-aside">
     <div class="stack">
       if @all.due is some(due) { <RecordCard key={(due.work_id, due.date)} due={due}/> }
@@ -33,7 +38,7 @@ view EveningsScreen() at "/evenings" in Shell {
         <p class="empty">"No coming evenings have been listed."</p>
       }
       for agenda in @all.coming {
-        <EveningCard agenda={agenda} today={@all.today} is_leader={@all.is_leader}/>
+        <EveningCard agenda={agenda} today={@all.today} is_leader={@all.is_leader} on.move={@moving = agenda.date}/>
       }
     </div>
     <aside class="stack">
