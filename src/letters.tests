@@ -179,6 +179,8 @@ type Step =
   | guess(Length)
   | call_off(Week)
   | list(Week)
+  | move(Week, to: Week)
+  | move_to_april(Week)
   | record(Length)
   | undo
 
@@ -219,6 +221,15 @@ fn take_step(leader: TestClient, members: [TestClient], step: Step) {
     :call_off(week) => leader.post_call(Server.evenings.call_off(march(4 + 7 * week)))
     :list(week) => {
       leader.post_call(Server.evenings.add(Series { first: march(4 + 7 * week), count: 1 }))
+    }
+    :move(week, to) => {
+      leader.post_call(Server.evenings.move(march(4 + 7 * week), march(4 + 7 * to)))
+    }
+    :move_to_april(week) => {
+      leader.post_call(Server.evenings.move(march(4 + 7 * week), Date {
+        ..march(1 + week),
+        month: 4,
+      }))
     }
     :record(length) => leader.post_call(Server.readings.record(1, march(4), length))
     :undo => {

@@ -6,8 +6,8 @@ import ./absences
 import ./account { signed_in }
 import ./evenings { Series }
 import ./fixtures {
-  Cast, HeadStart, add_aeneid, away, circle_with_evenings, five_from, holder_at, march, passage_at,
-  reserve, turn_at,
+  Cast, HeadStart, add_aeneid, away, circle_with_evenings, five_from, holder_at, march, move,
+  passage_at, reserve, turn_at,
 }
 import ./home
 import ./main { play }
@@ -39,6 +39,7 @@ type Step =
   | swap(Nth, Nth)
   | leave_and_return(Who)
   | call_off_and_list(Week)
+  | move_and_back(Week)
   | set_aside_and_take_up
   | next_day
   | record(Length)
@@ -188,6 +189,13 @@ fn take_step(edit model: Model, edit clients: List<TestClient>, step: Step) {
       leader.send(Server.evenings.call_off(march(day_of(week))))
       _ = leader.send(Server.evenings.add(Series { first: march(day_of(week)), count: 1 }))
       model.end_where(:leader, it => it.day == day_of(week))
+    }
+    :move_and_back(week) => {
+      day = day_of(week)
+      if week < model.readers.size or day < model.today { return }
+      move(leader, day, 30)
+      move(leader, 30, day)
+      model.end_where(:leader, it => it.day == day)
     }
     :set_aside_and_take_up => {
       add_aeneid(leader)
