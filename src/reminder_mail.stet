@@ -68,25 +68,30 @@ fn take_from_round(edit db: State, reminder: Reminder) -> Bool {
     }
   }
 
-  claim if result {
-    db.reminded.row((reminder.date, reminder.member_id)) is not none
+  claim if result { db.is_reminded(reminder.date, reminder.member_id) }
+  claim every date: Date {
+    every id: Text {
+      if (old db).is_reminded(date, id) { db.is_reminded(date, id) }
+    }
   }
 
   // The evening may have been moved since the letter was written.
-  key = (reminder.date, copy reminder.member_id)
-  if not db.evenings.has(reminder.date) or db.reminded.has(key) { return false }
+  if not db.evenings.has(reminder.date) { return false }
+  if db.is_reminded(reminder.date, reminder.member_id) { return false }
   var round = db.reminders.get(reminder.date) else return false
   if not round.unsent.has(reminder.member_id) { return false }
   _ = round.unsent.swap_remove(reminder.member_id)
   db.reminders.put(reminder.date, round)
-  db.reminded.insert(key, Reminded { date: reminder.date })
+  var reminded = db.reminded.get(reminder.date) else Reminded {}
+  reminded.members[reminder.member_id] = reminder.date
+  db.reminded.put(reminder.date, reminded)
   true
 }
 
 // They haven't had this evening's reminder, on this date or on any that it has been moved from.
 spec fn is_unsent(db: State, date: Date, member_id: Text) -> Bool {
   db.evenings.row(date) is not none
-    and db.reminded.row((date, member_id)) is none
+    and not db.is_reminded(date, member_id)
     and db.reminders.row(date) is some(round)
     and round.unsent.has(member_id)
 }
@@ -96,8 +101,9 @@ fn mark_unsent(reminder: Reminder) {
     _ = db.reminders.update(reminder.date, round => round.unsent.add(reminder.member_id))
 
     // The evening may have been moved while the relay was answering.
-    for (key, it) in db.reminded.all().to_list() {
-      if key.1 == reminder.member_id and it.date == reminder.date { db.reminded.remove(key) }
+    for (date, reminded) in db.reminded.all().to_list() {
+      if reminded.members.get(reminder.member_id) != reminder.date { continue }
+      _ = db.reminded.update(date, it => _ = it.members.swap_remove(reminder.member_id))
     }
   })
 }
@@ -113,7 +119,7 @@ fn compose(db: State, member: Member, date: Date, now: Moment) -> Letter? {
 
   round = try db.reminders.get(date)
   if not round.unsent.has(member.id) or db.opt_outs.has(member.id) { return none }
-  if db.reminded.has((date, member.id)) { return none }
+  if db.is_reminded(date, member.id) { return none }
   shared = try access.shared_circle(db, member, now)
   (today, meetings) = (shared.calendar.today, shared.calendar.meetings)
   meeting = try meetings.first_where(it => it.date == date)

@@ -64,14 +64,10 @@ pub fn skip_if_late(edit db: State, date: Date, now: Moment) {
 }
 
 // It's still the same evening, so those who have had its reminder mustn't get another. The new date
-// may have rows from a different evening, which was called off.
+// may have a row from a different evening, which was called off.
 pub fn follow_move(edit db: State, date: Date, new_date: Date, now: Moment) {
-  for key in db.reminded.all().under(new_date).keys() { db.reminded.remove(key) }
-  for (key, reminded) in db.reminded.all().under(date).to_list() {
-    db.reminded.remove(key)
-    db.reminded.put((new_date, key.1), reminded)
-  }
-
+  db.reminded.put(new_date, db.reminded.get(date) else Reminded {})
+  db.reminded.remove(date)
   skip_if_late(edit db, new_date, now)
 }
 
@@ -79,9 +75,8 @@ pub fn follow_move(edit db: State, date: Date, new_date: Date, now: Moment) {
 pub fn fill_in_once(edit db: State) {
   if db.has_reminded { return }
   for (date, round) in db.reminders.all().to_list() {
-    for id in db.names.all().keys() {
-      if not round.unsent.has(id) { db.reminded.put((date, id), Reminded { date }) }
-    }
+    ids = db.names.all().keys().filter(id => not round.unsent.has(id))
+    db.reminded.put(date, Reminded { members: Map.of(ids, id => (id, date)) })
   }
 
   db.has_reminded = true

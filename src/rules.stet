@@ -62,8 +62,8 @@ pub fn late_evenings_get_no_reminders(before: State, after: State, now: Moment) 
 // The job that sends the mail has no caller, and nor has the change that fills in older data.
 pub fn reminded_stay_with_evenings(before: State, after: State, caller: Caller) -> Bool {
   (after.has_reminded or not before.has_reminded)
-    and after.reminded.all_changes(before.reminded, (key, _, _) => {
-      caller.id == "" or before.evenings.has(key.0) != after.evenings.has(key.0)
+    and after.reminded.all_changes(before.reminded, (date, _, _) => {
+      caller.id == "" or before.evenings.has(date) != after.evenings.has(date)
     })
 }
 

@@ -108,9 +108,8 @@ pub data OptOut {}
 // members then, and whom the relay can't have been given one for.
 pub data Round { unsent: Set<Text> = Set() }
 
-// A reminder that the relay may have taken. It gave this date, which its evening may have left
-// since.
-pub data Reminded { date: Date }
+// Those who may have had one evening's reminder, by user id, with the date that theirs gave.
+pub data Reminded { members: Map<Text, Date> = Map() }
 
 pub data Note { text: NoteText }
 
@@ -142,8 +141,8 @@ pub type State {
   // by date, even if its evening has been moved or called off
   pub reminders: store.Table<Date, Round> = store.Table(),
 
-  // By evening and user id. These move with their evening.
-  pub reminded: store.Table<(Date, Text), Reminded> = store.Table(),
+  // By evening. A row moves with its evening.
+  pub reminded: store.Table<Date, Reminded> = store.Table(),
   pub has_reminded: Bool = false,  // False in data from before those were saved.
 
   // By user id, work and line.
@@ -186,6 +185,10 @@ pub fn State.is_outstanding(self, date: Date, stand_in: StandIn) -> Bool {
   not @readings.has(date)
     and @works.get(stand_in.turn.work_id) is some(work)
     and work.progress(stand_in.turn.lines) is not :read
+}
+
+pub fn State.is_reminded(self, date: Date, member_id: Str) -> Bool {
+  @reminded.get(date) is some(reminded) and reminded.members.has(member_id)
 }
 
 pub const database = saved_state.Database<State>.new()

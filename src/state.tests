@@ -277,15 +277,16 @@ test "an evening that's listed after its reminders' time gets none" {
 }
 
 test "who has been reminded of an evening changes only by its mail, or as it moves" {
-  (rule, reminded) = ("who has been reminded", Reminded { date: march(18) })
-  expect broken_by("", db => db.reminded.put((march(18), "ann"), reminded)) == ""
-  expect broken_by("lea", db => db.reminded.put((march(18), "ann"), reminded)).contains(rule)
+  rule = "who has been reminded"
+  var reminded = Reminded {}
+  reminded.members["ann"] = march(18)
+  expect broken_by("", db => db.reminded.put(march(18), reminded)) == ""
+  expect broken_by("lea", db => db.reminded.put(march(18), reminded)).contains(rule)
 
   var before = sample_state()
   before.has_reminded = true
-  before.reminded.put((march(18), "ann"), reminded)
-  expect broken_from(before, each("ann", "lea"), db => db.reminded.remove((march(18), "ann")))
-    .contains(rule)
+  before.reminded.put(march(18), reminded)
+  expect broken_from(before, each("ann", "lea"), db => db.reminded.remove(march(18))).contains(rule)
   expect broken_from(before, "", db => { db.has_reminded = false }).contains(rule)
   expect broken_from(before, "lea", db => {
     db.evenings.put(march(19), db.evenings.get(march(18)) else never)

@@ -38,7 +38,12 @@ view EveningsScreen() at "/evenings" in Shell {
         <p class="empty">"No coming evenings have been listed."</p>
       }
       for agenda in @all.coming {
-        <EveningCard agenda={agenda} today={@all.today} is_leader={@all.is_leader} on.move={@moving = agenda.date}/>
+        <EveningCard
+          agenda={agenda}
+          today={@all.today}
+          is_leader={@all.is_leader}
+          on.move={@moving = agenda.date}
+        />
       }
     </div>
     <aside class="stack">
