@@ -59,6 +59,30 @@ fn check_follows_records(db: State, date: Date, field: Str) {
 // Absences are about dates, so they stay. Its stand-ins lapse, since their date is no longer
 // listed.
 export mutation move(_: Staff, edit db: State, edit tx: Tx, date: Date, new_date: Date) {
+  // The rules would all hold if everything were refused, so this says exactly when it's moved.
+  claim succeeds == may_move(old db, date, new_date, helsinki.date_at(tx.now))
+  claim if succeeds {
+    db.evenings.row(date) is none
+      and db.evenings.row(new_date) == (old db).evenings.row(date)
+      and every id: Text {
+        db.is_reminded(new_date, id) == (old db).is_reminded(date, id)
+      }
+  }
+
+  claim every other: Date {
+    if other != date and other != new_date {
+      db.evenings.row(other) == (old db).evenings.row(other)
+        and identical(db.reminded.row(other), (old db).reminded.row(other))
+    }
+  }
+
+  claim identical(db, State {
+    ..old db,
+    evenings: db.evenings,
+    reminders: db.reminders,
+    reminded: db.reminded,
+  })
+
   evening = access.evening(db, date)
   if db.readings.has(date) {
     fail calls.invalid("{dates.long(date)} has been recorded, so it can't be moved.")
@@ -81,6 +105,18 @@ export mutation move(_: Staff, edit db: State, edit tx: Tx, date: Date, new_date
   db.evenings.insert(new_date, evening)
   reminders.follow_move(edit db, date, new_date, tx.now)
   notices.tell_of_move(db, edit tx, date, new_date, evening.remark)
+}
+
+// It's listed and unrecorded. The new date is free, not past, near enough and after every record.
+spec fn may_move(db: State, date: Date, new_date: Date, today: Date) -> Bool {
+  db.evenings.row(date) is not none
+    and db.readings.row(date) is none
+    and db.evenings.row(new_date) is none
+    and today <= new_date
+    and time.days_between(today, new_date).abs() <= 360
+    and every recorded: Date {
+      if db.readings.row(recorded) is not none { recorded < new_date }
+    }
 }
 
 export mutation set_remark(_: Staff, edit db: State, date: Date, change: Edit<Remark>) -> Remark {
