@@ -110,6 +110,25 @@ def stand_in_and_end():
     assert sum(len(turn["covers"]) for turn in call("home/overview")["mine"]) == 999
     call("evenings/call_off", date=date)
     assert not any(turn["covers"] for turn in call("home/overview")["mine"])
+    return turns
+
+
+# The next evening has the whole text now. Moving it ends its stand-ins, and moving it back puts all
+# of the leader's passages on an absence again.
+def stand_in_and_move(turns):
+    dates = [agenda["date"] for agenda in call("programme/all")["coming"]]
+    call("absences/set_away", date=dates[0], is_away=True)
+    sign_in("cy")
+    for number in turns:
+        call("stand_ins/volunteer", date=dates[0], number=number)
+
+    sign_in("leader")
+    last = str(datetime.date.fromisoformat(dates[-1]) + datetime.timedelta(days=1))
+    call("evenings/move", date=dates[0], new_date=last)
+    assert [agenda["date"] for agenda in call("programme/all")["coming"]] == dates[1:] + [last]
+    call("evenings/move", date=last, new_date=dates[0])
+    mine = call("home/overview")["mine"]
+    assert all(turn["passage"]["my_clashes"] == dates[:1] and not turn["covers"] for turn in mine)
 
 
 settings = {"ADMIN_EMAIL": "leader@example.com", "ADMIN_PASSWORD": "a-long-password", "SMTP": "log"}
@@ -118,7 +137,7 @@ with open("server.log", "w") as log:
     try:
         wait_for_server()
         fill_and_read()
-        stand_in_and_end()
+        stand_in_and_move(stand_in_and_end())
     finally:
         server.terminate()
         server.wait()
