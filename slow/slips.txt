@@ -210,14 +210,14 @@ stet test src/programme.tests
 
 Server: a series may begin on the day that was last recorded
 src/evenings.stet
-- series.first <= recorded
-+ series.first < recorded
+- date <= recorded
++ date < recorded
 stet test src/readings.tests
 
 Server: a series may begin years ago
 src/evenings.stet
-- series.first).abs() > 360
-+ series.first) > 360
+- date).abs() > 360
++ date) > 360
 stet test src/evenings.tests
 
 Server: listing an evening again replaces its remark
@@ -405,3 +405,39 @@ src/reminder_mail.stet
 - present_letter(reminder) == letter and
 + present_letter(reminder) is not none and
 stet test src/reminder_mail.tests
+
+Proof: an evening can't be moved to today
+src/evenings.stet
+- if new_date < today {
++ if new_date <= today {
+stet prove src/evenings.stet move
+
+Proof: a moved evening loses its remark
+src/evenings.stet
+- db.evenings.insert(new_date, evening)
++ db.evenings.insert(new_date, Evening { remark: "" })
+stet prove src/evenings.stet move
+
+Server: a moved evening forgets who has had its reminder
+src/reminders.stet
+- db.reminded.put(new_date, db.reminded.get(date) else Reminded {})
++ db.reminded.put(new_date, db.reminded.get(new_date) else Reminded {})
+stet test --thorough src/moving_model.tests
+
+Server: a reminder that's deferred as its evening moves counts as sent
+src/reminder_mail.stet
+- reminded.members.get(reminder.member_id) != reminder.date
++ reminded.members.is_empty() or date != reminder.date
+stet test src/reminder_mail.tests
+
+Server: an older release's reminders are forgotten
+src/reminders.stet
+- id => not round.unsent.has(id)
++ id => round.unsent.has(id)
+stet test src/older_data.tests
+
+Server: the leader is mailed their own move
+src/notices.stet
+- if id != tx.user_id {
++ if id != "" {
+stet test src/moving.tests
