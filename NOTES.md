@@ -79,7 +79,7 @@ Reminders:
 - A half-typed note survives a reload or a closed tab, for a day or until the member signs out. After a look at another passage or a new division, the page only quotes it, once.
 
 Moving an evening:
-- A leader can move any unrecorded evening, even one that has passed, to a date from today until about a year ahead that isn't listed. It may be before or after other evenings, and it keeps its remark.
+- A leader can move any unrecorded evening, even one that has passed, to a date from today until about a year ahead that isn't listed. It may be before or after other unrecorded evenings, and it keeps its remark.
 - If several refusals fit, the first of these is given: no longer listed, recorded, before today, too far ahead, already in the list.
 - Each move sends every other member one mail, with both dates, the remark, a link and "Tick it if you'll be away.", whatever they've ticked or turned off. Someone who has left, is waiting or hasn't accepted an invitation gets none.
 - A mail that's held up still goes, with the remark as it is by then. If the evening has left its new date, the mail says so too.

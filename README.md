@@ -1,6 +1,6 @@
 # My Lines on Thursday
 
-A Helsinki Latin circle's sign-up for turns at translating. The leader pastes a text, divides it into passages, lists the evenings, and records where each one stopped. Members reserve passages, keep private notes on them, and tick the evenings that they'll miss. The app forecasts each passage's evening from the recent pace, warns a member whose turn has drifted onto an absence, on screen and by mail, and suggests someone to swap with. Another member can stand in for a holder who'll be away, and everyone who is coming gets a reminder by mail three days before.
+A Helsinki Latin circle's sign-up for turns at translating. The leader pastes a text, divides it into passages, lists the evenings, and records where each one stopped. Members reserve passages, keep private notes on them, and tick the evenings that they'll miss. The app forecasts each passage's evening from the recent pace, warns a member whose turn has drifted onto an absence, on screen and by mail, and suggests someone to swap with. Another member can stand in for a holder who'll be away, and everyone who is coming gets a reminder by mail three days before. When the room is taken, a leader moves the evening to another day, and the others are mailed.
 
 "Already read" names each evening's readers. The app can't know who really spoke, so it goes by reservations and absences: a line's reader is whoever held it when it was recorded, or if they had ticked that evening as missed, their stand-in.
 
@@ -29,7 +29,8 @@ Proved for every mutation, including any that's added later:
 - A change of text never calls off an evening that's recorded, or whose day isn't over. A change from a finished text to one with lines left leaves no unrecorded evening before today.
 - Only a leader changes the texts, the evenings and their records. Nobody changes another's absences or notes, or turns their reminders on or off.
 - A stand-in volunteered, and is the only one for that passage and evening. After any change, they haven't left or ticked that evening, the holder is the same and has ticked it, the evening is listed and the text is in hand. While all that's true, only they or a leader can end it.
-- An evening's list of members to remind is only made between 09:00 three days before it and its day, and never by a signed-in caller. It's never thrown away, and an evening that's listed in that time gets an empty one.
+- A date's list of members to remind is only made between 09:00 three days before it and its day, and never by a signed-in caller. It's never thrown away, and an evening that's listed or moved there in that time gets an empty one.
+- A signed-in caller can only change who counts as reminded of an evening in the change that lists it on that date or takes it off.
 - A line's saved reader changes only when a leader records the line, or drops it by correcting or undoing the record. A line that's dropped loses its reader. A line that's recorded gets its stand-in for that evening as its reader, or else its holder unless they had ticked that evening as missed, and otherwise gets none.
 - The one exception is the change that gives older evenings their readers. It goes by the same rule, leaves out no line, and can't happen twice. Turning an evening's readers into its list of names is only tested.
 
@@ -39,6 +40,7 @@ Proved of today's mutations, so that a server which refused everything wouldn't 
 - Reserving, giving back, offering, accepting, declining, withdrawing, ticking an absence and recording an evening each succeed just when NOTES.md allows it, and make the change that was asked for. For giving back and offering, that covers turns that exist, and for accepting, offers that are open.
 - Reserving, giving back and accepting change no passage's holder but those that were asked for, and recording changes none.
 - Standing in, stepping down and removing a stand-in each succeed just when NOTES.md allows it, for turns and stand-ins that exist. They change that one stand-in and nothing else. The Text screen, with its holders, forecast and warnings, and the choice of partners are sent the same whoever is standing in.
+- Moving an evening succeeds just when NOTES.md allows it. It's then on the new date and not the old, with its remark and those who had been reminded of it. No other evening changes, and no holder, offer, tick or record. Which refusal is given, and the mail about the move, are only tested.
 - Adding or taking up a text calls off just the evenings that the rule above gives, and the screen is sent just those.
 - A correction, an undo or a member's leaving frees every unread passage of those who have left, and changes no other turn. When the server starts, the same function frees any that older data has. That it's called then is only tested.
 - These stop at the mutation's own code. That the store then saves the change is only tested, and so is that a leader's other changes go through.
@@ -57,15 +59,15 @@ Proved of what's private:
 - The functions that list my notes and my offers give nobody else's. That the screens which use them, and the mutations, give nothing away is only tested, as is keeping email addresses from members.
 
 Proved of a reminder:
-- It's only written before the evening's day, while that's listed, for a member who hasn't ticked it or turned reminders off, and whose reminder isn't saved as sent.
-- The relay is only told to take it once this try has saved it as sent, and that's only undone if the mail library says that the relay hasn't taken it. The daily job never makes an evening's list again. That these add up to nobody being reminded twice is tested, with crashes, power cuts and a relay that fails.
+- It's only written before the evening's day, while that's listed, for a member who hasn't ticked it or turned reminders off, and whose reminder isn't saved as sent, on this date or one that the evening was moved from. Working that out for an older release's reminders is only tested.
+- The relay is only told to take it once this try has saved it as sent, and that's only undone if the mail library says that the relay hasn't taken it. The daily job never makes a date's list again. That these add up to nobody being reminded twice is tested, with moves, crashes, power cuts and a relay that fails.
 - That a reminder goes at all, and what it says, are only tested.
 
 Checked on every change, and tested: only a leader sets someone else's name, someone who has left gets no lines to read, no record is saved before its evening's day, and each text's count of lines read equals its records' total.
 
 Proved of a pasted text: none of its lines is blank. Correcting a line changes only that line, never leaves it blank or over 1,500 characters, and can't panic, whatever was saved there. That the correction is taken is only tested, and so is the rest of how a text is read and divided.
 
-Only tested: everything on the page, the stand-ins' cards, the rest of the mail, changes of role, that visitors and newcomers see nothing, and what happens in races, on stale screens, and after lost replies and crashes. Calls that race on reservations, swaps and a record are compared with a plain model, for every pair of 24 calls and for drawn sets from four callers. The warnings in the mail are compared with those on the first screen, over drawn changes. The stand-ins' cards, mail and readers are compared with a plain model, over drawn changes. The failed offers that can be withdrawn are compared with those that an undo brings back.
+Only tested: everything on the page, the stand-ins' cards, the rest of the mail, changes of role, that visitors and newcomers see nothing, and what happens in races, on stale screens, and after lost replies and crashes. Calls that race on reservations, swaps and a record are compared with a plain model, for every pair of 24 calls and for drawn sets from four callers. The warnings in the mail are compared with those on the first screen, over drawn changes. The stand-ins' cards, mail and readers are compared with a plain model, over drawn changes. So are moves, with their ticks, mail and reminders, and a move is raced against another, a record and a listing. The failed offers that can be withdrawn are compared with those that an undo brings back.
 
 ## Stet's parts
 It uses the starter's look, dialog, toasts, menus, avatar, icons, relative_time and extra/data_table. It leaves widgets/tabs, since the text's four buttons filter one list and don't switch between panels. The evenings and their running orders are lists and not data tables, since their order is the text's and shouldn't be sorted.
