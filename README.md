@@ -18,56 +18,70 @@ Those two settings add the first leader, whose first screen says what to do next
 NOTES.md has the rules. In the code, start with src/state.stet (the data), src/rules.stet (what a change may do), src/valid.stet (what's always true of the data), src/access.stet (who may see what) and src/forecast.stet. The screens are in site/src/.
 
 ## What's proved and what's tested
-The proofs are about the server, and about calls that return. They take the store's word for its tables, and sign-in's for who is calling. Turning the time into a date and an hour in Helsinki is only tested.
+The proofs are about the server, and about calls that return. They trust Stet's store to keep its tables, and sign-in to say who is calling. Turning the time into a date and an hour in Helsinki is only tested.
 
-Proved for every mutation, including any that's added later:
-- A passage goes straight from one member to another only by a swap that one offered and the other accepted. Both passages then change hands, and neither has changed hands since the offer or has a line recorded as read.
-- Otherwise a member gets a passage only by reserving a free one, and loses it only by giving it back, to a leader or by leaving the circle. One that's been read to its end doesn't change hands, unless its record is corrected or undone.
-- Nobody makes more than 20 offers in a day, as an index of the saved offers counts them. That the index has each offer under its maker and its day is only tested.
+Proved for every change to the data, including any kind that's added later:
+- A passage goes straight from one member to another only by a swap that one offered and the other accepted. Both passages then change hands. Neither has changed hands since the offer, or has a line recorded as read.
+- Otherwise a member gets a passage only by reserving a free one. They lose it only if they give it back, a leader frees it or they leave the circle. One that's been read to its end doesn't change hands, unless its record is corrected or undone.
+- Nobody makes more than 20 offers in a day. That each offer is counted under the right member and day is only tested.
 - A held passage keeps its first and last lines, and no line has two holders.
 - A text's records follow one another from its first line to its first unread one, with no gap and no overlap. A recorded evening stays listed, and every listed evening before it is recorded too.
 - A change of text never calls off an evening that's recorded, or whose day isn't over. A change from a finished text to one with lines left leaves no unrecorded evening before today.
 - Only a leader changes the texts, the evenings and their records. Nobody changes another's absences or notes, or turns their reminders on or off.
-- A stand-in volunteered, and is the only one for that passage and evening. After any change, they haven't left or ticked that evening, the holder is the same and has ticked it, the evening is listed and the text is in hand. While all that's true, only they or a leader can end it.
-- A date's list of members to remind is only made between 09:00 three days before it and its day, and never by a signed-in caller. It's never thrown away, and an evening that's listed or moved there in that time gets an empty one.
-- A signed-in caller can only change who counts as reminded of an evening in the change that lists it on that date or takes it off.
-- A line's saved reader changes only when a leader records the line, or drops it by correcting or undoing the record. A line that's dropped loses its reader. A line that's recorded gets its stand-in for that evening as its reader, or else its holder unless they had ticked that evening as missed, and otherwise gets none.
-- The one exception is the change that gives older evenings their readers. It goes by the same rule, leaves out no line, and can't happen twice. Turning an evening's readers into its list of names is only tested.
+- A stand-in volunteered, and is the only one for that passage and evening. Standing in ends if they leave or tick that evening, the holder changes or unticks it, the evening is no longer listed or the text is set aside. Otherwise only they or a leader can end it.
+- A line's reader is set when a leader records the line. It's the stand-in for that evening, or else the holder, unless they had ticked the evening as missed. It then stays the same until a correction or an undo drops the line, which leaves it with none.
+- Evenings that were recorded before the app saved readers get theirs by the same rule, and only once.
 
 A new release checks the saved turns, records and evenings before it starts, and that check is proved to be enough for the proofs here. Who changed what before then can't be checked.
 
-Proved of today's mutations, so that a server which refused everything wouldn't pass:
-- Reserving, giving back, offering, accepting, declining, withdrawing, ticking an absence and recording an evening each succeed just when NOTES.md allows it, and make the change that was asked for. For giving back and offering, that covers turns that exist, and for accepting, offers that are open.
+Proved of what members and leaders can do today, so that a server which refused everything wouldn't pass:
+- Reserving, giving back, offering, accepting, declining, withdrawing, ticking an absence and recording an evening each succeed just when NOTES.md allows it, and make the change that was asked for.
 - Reserving, giving back and accepting change no passage's holder but those that were asked for, and recording changes none.
-- Standing in, stepping down and removing a stand-in each succeed just when NOTES.md allows it, for turns and stand-ins that exist. They change that one stand-in and nothing else. The Text screen, with its holders, forecast and warnings, and the choice of partners are sent the same whoever is standing in.
-- Moving an evening succeeds just when NOTES.md allows it. It's then on the new date and not the old, with its remark and those who had been reminded of it. No other evening changes, and no holder, offer, tick or record. Which refusal is given, and the mail about the move, are only tested.
-- Adding or taking up a text calls off just the evenings that the rule above gives, and the screen is sent just those.
-- A correction, an undo or a member's leaving frees every unread passage of those who have left, and changes no other turn. When the server starts, the same function frees any that older data has. That it's called then is only tested.
-- These stop at the mutation's own code. That the store then saves the change is only tested, and so is that a leader's other changes go through.
+- Standing in, stepping down and removing a stand-in each succeed just when NOTES.md allows it, and change that one stand-in and nothing else. Who is standing in makes no difference to the Text screen's holders, forecast and warnings, or to the choice of partners for a swap.
+- Moving an evening succeeds just when NOTES.md allows it. It's then on the new date and not the old, and keeps its remark. No other evening changes, and no holder, offer, tick or record.
+- Adding or taking up a text calls off just the evenings that the rule at the top of this page gives, and the screen is told of just those.
+- A correction, an undo or a member's leaving frees every unread passage of those who have left, and changes no other turn.
 
-Proved from the saved rows to what the first screen lists as my turns, and to the passages of the Text screen:
-- The Text screen's passages cover each line once, in order. The first screen has each of my turns that has lines left, and no others.
+That list leaves these to tests:
+- that the store then saves the change, and what a refusal says;
+- a call about a turn or a stand-in that has gone, or accepting an offer that has ended;
+- that a leader's other changes, such as listing an evening or correcting a record, go through and do what was asked;
+- that starting the server gives older evenings their readers, and frees the unread passages of those who have left.
+
+Proved of what the server sends for my turns on the first screen, and for the Text screen's passages:
+- The Text screen's passages cover each line once, in order. The first screen has each of my turns in the text in hand that has lines left, and no others.
 - The pace is the rounded average of this text's last four records, or the leader's guess until there's one.
-- The forecast begins at the first unread line, and follows the text at that pace over the unrecorded evenings in order, with no line or evening skipped or repeated. A passage shows just the evenings that its lines are forecast for, and is marked as read, begun or unread by the first unread line. Its Latin and its holder's name are only tested.
-- I'm warned just when a line of my passage is forecast for a coming evening that I've ticked.
-- A swap is suggested just when I'm warned and some swap would do. It puts neither of us on an evening that's passed or that we'll miss, and the server would take an offer of it, unless I've made my 20 for the day. Which of several comes first is only tested, and so is what the page says when there's none.
-- The other screens use the same forecast, but what they make of it is only tested. That includes the running orders, the pace card, the choice of other partners, and "it could come sooner".
+- The forecast begins at the first unread line, and follows the text at that pace over the unrecorded evenings in order. No line or evening is skipped or repeated.
+- A passage has just the evenings that its lines are forecast for, and is rightly marked as read, begun or unread.
+- I'm warned on screen just when a line of my passage is forecast for a coming evening that I've ticked.
+- A swap is suggested just when I'm warned and some swap would do. It puts neither of us on an evening that's passed or that we'll miss. The server would take an offer of it, unless I've made my 20 for the day.
+
+The rest of what's shown is only tested. That includes the Latin, everyone's names (as holders, partners and readers), which of several swaps is suggested, the running orders, the stand-ins' cards, the pace card, the choice of other partners, and "it could come sooner".
 
 Proved of what's private:
-- Only one function can open a saved note, and only for the owner.
-- The first screen, the Text screen, the evenings and the choice of partners are sent the same whatever anyone's notes are. The Text screen, the evenings, a passage's screen and the notebook are sent the same whatever anyone's offers are.
-- The functions that list my notes and my offers give nobody else's. That the screens which use them, and the mutations, give nothing away is only tested, as is keeping email addresses from members.
+- Only one function can open a saved note, and only for its owner.
+- Nobody's notes make any difference to the first screen, the Text screen, the evenings or the choice of partners. Nobody's offers make any difference to the Text screen, the evenings, a passage's screen or the notebook.
+- The functions that list my notes and my offers give nobody else's.
 
-Proved of a reminder:
-- It's only written before the evening's day, while that's listed, for a member who hasn't ticked it or turned reminders off, and whose reminder isn't saved as sent, on this date or one that the evening was moved from. Working that out for an older release's reminders is only tested.
-- The relay is only told to take it once this try has saved it as sent, and that's only undone if the mail library says that the relay hasn't taken it. The daily job never makes a date's list again. That these add up to nobody being reminded twice is tested, with moves, crashes, power cuts and a relay that fails.
-- That a reminder goes at all, and what it says, are only tested.
+It's only tested that the other screens, the replies to changes and the mail give nothing away, and that email addresses are kept from members.
 
-Checked on every change, and tested: only a leader sets someone else's name, someone who has left gets no lines to read, no record is saved before its evening's day, and each text's count of lines read equals its records' total.
+Of reminders, only some steps are proved:
+- An evening's reminders can only begin from 09:00 three days before it until its day, and the daily job never begins a date's again.
+- A reminder is only written before the day of a listed evening, for a member who hasn't ticked it, hasn't turned reminders off and isn't saved as reminded of it.
+- Who is saved as reminded goes with an evening when it's moved. Nothing else that a member or a leader does can change that, but for listing the evening or calling it off.
+- The relay is only told to take a reminder after the step that saves it as sent. That step is only undone if the mail library says that the relay hasn't taken it.
 
-Proved of a pasted text: none of its lines is blank. Correcting a line changes only that line, never leaves it blank or over 1,500 characters, and can't panic, whatever was saved there. That the correction is taken is only tested, and so is the rest of how a text is read and divided.
+That nobody is reminded twice is only tested, with moves, crashes, power cuts and a relay that fails. It's also only tested that a reminder goes at all, to the right member and with the right words, and that an evening which is listed or moved too late gets none. REVIEWS.md has cases where a reminder is missed, or goes when it shouldn't.
 
-Only tested: everything on the page, the stand-ins' cards, the rest of the mail, changes of role, that visitors and newcomers see nothing, and what happens in races, on stale screens, and after lost replies and crashes. Calls that race on reservations, swaps and a record are compared with a plain model, for every pair of 24 calls and for drawn sets from four callers. The warnings in the mail are compared with those on the first screen, over drawn changes. The stand-ins' cards, mail and readers are compared with a plain model, over drawn changes. So are moves, with their ticks, mail and reminders, and a move is raced against another, a record and a listing. The failed offers that can be withdrawn are compared with those that an undo brings back.
+Proved of the Latin: a paste is split into lines of which none is blank. Correcting a line changes only that line, never leaves it blank or over 1,500 characters, and can't panic, whatever was saved there. The rest of how a text is read, divided and saved is only tested.
+
+Not proved, but checked on every change and tested: only a leader sets someone else's name, someone who has left gets no lines to read, no record is saved before its evening's day, and each text's count of lines read equals its records' total.
+
+Only tested: everything on the page, all the other mail, changes of role, that visitors and newcomers see nothing, and what happens in races, on stale screens, and after lost replies and crashes. Some of those tests compare two answers:
+- Calls that race on reservations, swaps and a record are compared with a plain model, for every pair of 24 calls and for random sets from four callers. A move is raced against another, a record and a listing.
+- The stand-ins' cards, mail and readers are compared with a plain model, over random changes. So are moves, with their ticks, mail and reminders.
+- The warnings in the mail are compared with those on the first screen, over random changes.
+- The failed offers that can be withdrawn are compared with those that an undo brings back.
 
 ## Stet's parts
 It uses the starter's look, dialog, toasts, menus, avatar, icons, relative_time and extra/data_table. It leaves widgets/tabs, since the text's four buttons filter one list and don't switch between panels. The evenings and their running orders are lists and not data tables, since their order is the text's and shouldn't be sorted.
