@@ -10,6 +10,7 @@ Who may see and do what:
 - A member sees the text, the evenings, who holds each passage and who will be away. They reserve and give back their own passages, mark their own absences, and offer and answer their own swaps.
 - A leader is a member too. Only a leader adds or divides a text, lists, moves or calls off evenings, records where reading stopped, frees someone else's passage, lets people in, and sees email addresses.
 - Nobody sees an offer of a swap but the two members in it. Nobody sees my notes but me, not even a leader.
+- My unsaved note is kept in my browser for at least a day, until I save it, discard it or sign out, and nobody else sees it. README.md has the limits.
 
 Passages:
 - Every line of a text is in exactly one passage.
@@ -76,7 +77,6 @@ Reminders:
 - A member gets mail when a change to the forecast moves their turn onto an absence, when they're offered a swap, and when theirs is answered. If an accepted offer gives the one who asked a passage on an absence, they're mailed that too. A warning names each evening that they'll miss.
 - When a member leaves, their unread passages are freed. What they've read stays under their name, but a passage of theirs is freed too if a correction or an undo makes any of it unread. So they lose their name on an evening that's undone and recorded again.
 - When the server starts, any unread passage that older data has with someone who has left is freed, in every text. Past evenings keep their readers.
-- A half-typed note survives a reload or a closed tab, for a day or until the member signs out. After a look at another passage or a new division, the page only quotes it, once.
 
 Moving an evening:
 - A leader can move any unrecorded evening, even one that has passed, to a date from today until about a year ahead that isn't listed. It may be before or after other unrecorded evenings, and it keeps its remark.

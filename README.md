@@ -6,6 +6,12 @@ A Helsinki Latin circle's sign-up for turns at translating. The leader pastes a 
 
 Nor can it know what happened on an evening between two texts. When the text in hand has been read to its end, and a leader adds a text or takes up one with lines left, every unrecorded evening before today is called off in the same change. The screen names those evenings beforehand, and today's stays. They're called off just as if by hand, so a leader can list one again and record it. The circle's first text calls nothing off, and nor does setting aside a text with lines left.
 
+A half-typed note is kept in the browser, and is back in its field when its author opens that passage again, until they save it, discard it or sign out. It outlasts a session that merely expires. If a new division has joined its passage to the one before, it gets a field of its own there, such as "Your notes from line 11". The limits are these:
+- While another open tab has the words in its field, this one only quotes them, with "Continue here".
+- They don't reach another browser, and go if this one's data is cleared, as when a private window is closed, or if nobody opens them for six months.
+- Signing out doesn't erase a note whose Save hasn't been answered. It waits for its author's next sign-in.
+- No screen shows the words to anyone else, but they aren't encrypted on the device. So on a shared computer, sign out.
+
     ADMIN_EMAIL=you@example.com ADMIN_PASSWORD=… stet run --watch    # then open http://127.0.0.1:8081
     stet test       # needs Node 22.15 or later, and Chromium
     stet prove
@@ -81,10 +87,11 @@ Only tested: everything on the page, all the other mail, changes of role, that v
 - Calls that race on reservations, swaps and a record are compared with a plain model, for every pair of 24 calls and for random sets from four callers. A move is raced against another, a record and a listing.
 - The stand-ins' cards, mail and readers are compared with a plain model, over random changes. So are moves, with their ticks, mail and reminders.
 - The warnings in the mail are compared with those on the first screen, over random changes.
+- The words in a note's field are compared with a plain model, over random links, reloads, closed tabs, divisions and ended sessions.
 - The failed offers that can be withdrawn are compared with those that an undo brings back.
 
 ## Stet's parts
-It uses the starter's look, dialog, toasts, menus, avatar, icons, relative_time and extra/data_table. It leaves widgets/tabs, since the text's four buttons filter one list and don't switch between panels. The evenings and their running orders are lists and not data tables, since their order is the text's and shouldn't be sorted.
+It uses the starter's look, dialog, toasts, drafts, menus, avatar, icons, relative_time and extra/data_table. It leaves widgets/tabs, since the text's four buttons filter one list and don't switch between panels. The evenings and their running orders are lists and not data tables, since their order is the text's and shouldn't be sorted.
 
 ## Putting it online
 Stet's pages are experimental, and `stet doc KNOWN.pages` lists their known bugs.

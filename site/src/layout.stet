@@ -1,5 +1,6 @@
 // What the screens share.
 import avatar { Avatar }
+import drafts
 import icons { Icon }
 import router
 import widgets/dialog
@@ -51,7 +52,7 @@ pub view Shell(children: view()) in Layout {
       </nav>
       <div class="row"><AccountMenu name={@me.name}/></div>
     </header>
-    <main class="flow">children()</main>
+    <main class="flow"><drafts.UnsavedDrafts/> children()</main>
   </div>
 }
 
@@ -75,9 +76,17 @@ view AccountMenu(name: Str) {
     }
     <menus.MenuLink href="/notes">"My notes"</menus.MenuLink>
     <menus.MenuLink href="/account">"Account"</menus.MenuLink>
-    // This waits for unfinished saves itself, and holds even if the tab is closed meanwhile.
-    <menus.MenuItem on.click={Server.sign_out("/")}>"Sign out"</menus.MenuItem>
+    <menus.MenuItem on.click={sign_out()}>"Sign out"</menus.MenuItem>
   </menus.Menu>
+}
+
+// Unsaved notes are erased here, since `erase_unsent_at_sign_out` would also erase them when a
+// session merely expires.
+pub fn sign_out() {
+  for draft in copy drafts.all { drafts.discard(draft) }
+
+  // This waits for unfinished saves itself, and holds even if the tab is closed meanwhile.
+  Server.sign_out("/")
 }
 
 // An input and its label. If what's typed is refused, Stet puts the reason after the label, inside

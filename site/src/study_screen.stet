@@ -1,11 +1,12 @@
 // One passage, beside the member's own notes on it.
+import drafts
 import editing { Draft }
 import icons { Icon }
 import time { Date }
 import widgets/toasts
 import ../../src/circle { Passage }
 import ../../src/notes
-import ../../src/study { LineNote }
+import ../../src/study { LineNote, Study }
 import ./latin { Latin }
 import ./layout { Shell }
 import ./passage_parts { HolderName, TurnButton, When }
@@ -42,11 +43,7 @@ view StudyScreen(work_id: Int, line: Int) at "/text/{work_id}/{line}" in Shell {
       <Latin lines={@it.latin}/>
       if @it.passage is some(passage) { <Standing passage={passage} today={@it.today}/> }
     </div>
-    <div class="stack">
-      for note in @it.notes {
-        <NoteForm work_id={work_id} note={note} is_first={note.line == @it.lines.first}/>
-      }
-    </div>
+    <NoteForms work_id={work_id} study={@it}/>
   </div>
 }
 
@@ -60,7 +57,29 @@ view Standing(passage: Passage, today: Date) {
   </div>
 }
 
-view NoteForm(work_id: Int, note: LineNote, is_first: Bool) {
+// The slash makes it the same draft at each of the passage's addresses.
+fn draft_name(work_id: Int, line: Int) -> Text { "/notes/{work_id}/{line}" }
+
+// After a new division, unsaved words may be on a line that has no other reason for a form.
+view NoteForms(work_id: Int, study: Study) {
+  var last_used: Int? = none  // This line's form stays if its field is emptied.
+
+  <div class="stack">
+    for line in study.lines.first..=study.lines.last {
+      saved = study.notes.first_where(note => note.line == line)
+      if saved is not none or drafts.exists(draft_name(work_id, line)) or @last_used == line {
+        <NoteForm
+          work_id={work_id}
+          note={LineNote { line, text: saved?.text else "" }}
+          is_first={line == study.lines.first}
+          on.use={@last_used = line}
+        />
+      }
+    }
+  </div>
+}
+
+view NoteForm(work_id: Int, note: LineNote, is_first: Bool, on.use) {
   var draft = Draft.of(note.text)
 
   <form
@@ -78,9 +97,11 @@ view NoteForm(work_id: Int, note: LineNote, is_first: Bool) {
         <textarea
           value={edit @draft}
           placeholder="A draft translation, hard words, questions to raise…"
+          on.focus={on.use()}
         ></textarea>
       </label>
     </div>
+    <drafts.Autosave name={draft_name(work_id, note.line)}/>
     <div class="row">
       <small class="private muted"><Icon name={icons.lock}/>"Only you can see these."</small>
       <button class="primary end">"Save"</button>
