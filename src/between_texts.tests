@@ -1,18 +1,19 @@
 // What becomes of the evenings that have passed when the circle changes its text.
-import test_tabs { css }
+import test_tabs { becomes_true, css }
 import server/scenarios { TestClient, checkpoint, move_clock, wait }
 import ./account { signed_in }
 import ./evenings { Series }
 import ./fixtures {
-  Cast, add_aeneid, aeneid, away, circle_with_evenings, five_from, march, passage_at, record,
-  reserve,
+  Cast, add_aeneid, aeneid, aeneid_text, away, circle_with_evenings, five_from, march, passage_at,
+  record, reserve,
 }
 import ./letters { mail_to }
 import ./main { play }
 import ./programme
 import ./reader
 import ./readings
-import ./texts
+import ./stand_ins { undo }
+import ./texts { NewText }
 import ./turns
 
 // The days of the evenings that are listed and not recorded.
@@ -114,5 +115,79 @@ test "the first text calls nothing off, and nor does taking up one that's finish
     leader.send(Server.readings.record(2, march(4), 60))
     leader.send(Server.texts.take_up(2))
     expect listed(leader) == [11, 18, 25]
+  })
+}
+
+// ## Undoing a record
+
+// 11 March ended Aeneid I, and it's now the 12th.
+fn finished_circle() -> Cast {
+  cast = circle_on(12, 40)
+  record(cast.leader, 11, 60)
+  cast
+}
+
+// Ann holds its lines 1 to 5 and Bo its 11 to 15, and both have ticked 18 March.
+fn begin_second(cast: Cast) {
+  cast.leader.send(Server.texts.add(NewText { ..aeneid_text(), title: "Second" }))
+  cast.ann.send(Server.turns.reserve(2, five_from(1)))
+  cast.bo.send(Server.turns.reserve(2, five_from(11)))
+  away(cast.bo, 18)
+}
+
+fn check_second_is_on_course(cast: Cast) {
+  expect cast.ann.open_tab("/").texts(css(".clash")) == ["You'll be away on Thursday 18 March."]
+  expect passage_at(cast.ann, 1).dates == [march(18)]
+  expect passage_at(cast.bo, 11).dates == [march(25)]
+}
+
+const set_aside = "Aeneid I has been set aside. Correct this record, or take that text up first."
+
+test "the record of a text that has been set aside can be corrected, but not undone"
+    with scenarios, test_tabs {
+  set_time_limit(2m)
+  play(() => {
+    (cast, is_stale) = (finished_circle(), each(false, true))
+    tab = cast.leader.open_tab("/evenings")
+    if is_stale { tab.set_network(:offline) }
+    begin_second(cast)
+    wait(20s)
+    since = checkpoint()
+    tab.click("Undo")
+    tab.click("Undo it")
+    tab.set_network(:ok)
+    expect becomes_true(30s, () => tab.is_visible(set_aside))
+    check_second_is_on_course(cast)
+
+    tab.click("Correct")
+    tab.type("Reading stopped after line", "55")
+    tab.click("Save")
+    expect tab.texts(css(".past li span")) == ["Aeneid I, lines 41–55", "Aeneid I, lines 1–40"]
+    check_second_is_on_course(cast)
+    wait(20s)
+    expect since.outgoing_calls("MAIL").is_empty()
+  })
+}
+
+test "an undo's other refusals come first" with scenarios {
+  play(() => {
+    cast = finished_circle()
+    begin_second(cast)
+    expect undo(cast.leader, 4, 1, 40) fails e and e.message.starts_with("A later evening")
+    expect undo(cast.leader, 11, 41, 59) fails e and e.code == "changed_elsewhere"
+    expect undo(cast.leader, 18, 1, 10) fails e and e.message == "That record has been undone."
+  })
+}
+
+test "once its text is taken up, the record can be undone and made again"
+    with scenarios, test_tabs {
+  play(() => {
+    cast = finished_circle()
+    begin_second(cast)
+    cast.leader.send(Server.texts.take_up(1))
+    undo(cast.leader, 11, 41, 60)
+    record(cast.leader, 11, 55)
+    cast.leader.send(Server.texts.take_up(2))
+    check_second_is_on_course(cast)
   })
 }

@@ -23,15 +23,12 @@ pub const aeneid: Str = embed "../test/aeneid.txt"
 pub data Cast { leader: TestClient, ann: TestClient, bo: TestClient, cy: TestClient }
 
 // That's 60 lines, in twelve passages of five, at ten lines an evening.
-pub fn add_aeneid(leader: TestClient) {
+pub fn aeneid_text() -> NewText {
   latin = aeneid.lines().chunks(5).map(passage => passage.join("\n")).join("\n\n")
-  leader.send(Server.texts.add(NewText {
-    title: "Aeneid I",
-    latin,
-    passage_length: 100,
-    expected_pace: 10,
-  }))
+  NewText { title: "Aeneid I", latin, passage_length: 100, expected_pace: 10 }
 }
+
+pub fn add_aeneid(leader: TestClient) { leader.send(Server.texts.add(aeneid_text())) }
 
 pub fn circle_with_text() -> Cast {
   leader = signed_in("leader")
