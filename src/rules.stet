@@ -253,6 +253,14 @@ pub fn change_of_text_spares_evenings(before: State, after: State, now: Moment) 
     })
 }
 
+// An evening with no record counts towards the text in hand.
+pub fn recorded_evenings_keep_their_text(before: State, after: State) -> Bool {
+  after.readings.all_changes(before.readings, (_, old_reading, new_reading) => {
+    was = old_reading else return true
+    was.work_id == (new_reading?.work_id else after.current_work)
+  })
+}
+
 // Nobody takes another's place, or is put back unasked.
 pub fn stand_ins_are_willing(
   before: State,

@@ -298,6 +298,12 @@ pub State is saved_state.Stored {
     )
     proved require kept_coming
 
+    kept_own_text = tx.keeps_rule(
+      "changing or undoing a record never hands its evening to another text",
+      rules.recorded_evenings_keep_their_text(before, after),
+    )
+    proved require kept_own_text
+
     kept_absences = tx.keeps_rule(
       "nobody but me says whether I'll be away",
       rules.absences_are_own(before, after, caller),

@@ -187,6 +187,28 @@ test "a change of text calls off no evening that's recorded, or whose day isn't 
     .contains("calls off no evening")
 }
 
+fn undo_first_record(edit db: State) {
+  db.readings.remove(march(4))
+  unread_from(edit db, 1)
+}
+
+test "changing or undoing a record never hands its evening to another text" {
+  rule = "to another text"
+  var before = with_second_text()
+  expect broken_from(before, "lea", db => undo_first_record(edit db)) == ""
+  expect broken_from(before, "lea", db => {
+    undo_first_record(edit db)
+    change_text(edit db, [])
+  }).contains(rule)
+
+  expect broken_from(before, "lea", db => {
+    _ = db.readings.update(march(4), reading => { reading.work_id = 2 })
+  }).contains(rule)
+
+  before.current_work = 2
+  expect broken_from(before, "lea", db => undo_first_record(edit db)).contains(rule)
+}
+
 test "a recorded evening stays listed" {
   expect broken_by("lea", db => db.evenings.remove(march(4))).contains("stays listed")
   expect broken_by("lea", db => read_through(edit db, 10, 9)).contains("stays listed")
