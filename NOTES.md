@@ -25,6 +25,7 @@ Evenings:
 - A moved evening is on one date, never both or neither.
 - A move changes no holder, offer, tick or record.
 - An evening that has been recorded, or whose day isn't over, is never called off by a change of text.
+- An undo never hands one text's evening to another.
 - A text's records follow one another from its first line, with no gap and no overlap, and its first unread line is the one after them.
 - No evening is recorded while an earlier listed one isn't.
 - Who read on a past evening changes only when a leader corrects or undoes its record.
@@ -59,6 +60,7 @@ Reminders:
 - A passage that an evening ends in the middle of is forecast for both evenings. One beyond the last listed evening has no date, and so no warning.
 - A member is also told if the best of the last four evenings' paces would bring their turn sooner.
 - A recorded evening has at least one line. One on which nothing was read is called off. Only the latest record can be corrected or undone.
+- A record whose text isn't in hand can be corrected, but not undone. Unless it would be refused anyway, an undo gets "Aeneid I has been set aside. Correct this record, or take that text up first."
 - A line's reader is whoever held it when it was recorded, or its stand-in for that evening if the holder had ticked it as missed. If it was free, or its holder was away with no stand-in, it has no reader.
 - "Already read" shows an evening's date and then "read by Cy, Ann": its lines' readers, each once, in the order of the text, by their present names. With no readers it shows the date alone.
 - The name beside a passage in the text is its holder's, even once it has been read. Only "Already read" says who read.

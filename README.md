@@ -33,6 +33,7 @@ Proved for every change to the data, including any kind that's added later:
 - A held passage keeps its first and last lines, and no line has two holders.
 - A text's records follow one another from its first line to its first unread one, with no gap and no overlap. A recorded evening stays listed, and every listed evening before it is recorded too.
 - A change of text never calls off an evening that's recorded, or whose day isn't over. A change from a finished text to one with lines left leaves no unrecorded evening before today.
+- A record is only undone if its text is in hand, and no correction moves it to another text.
 - Only a leader changes the texts, the evenings and their records. Nobody changes another's absences or notes, or turns their reminders on or off.
 - A stand-in volunteered, and is the only one for that passage and evening. Standing in ends if they leave or tick that evening, the holder changes or unticks it, the evening is no longer listed or the text is set aside. Otherwise only they or a leader can end it.
 - A line's reader is set when a leader records the line. It's the stand-in for that evening, or else the holder, unless they had ticked the evening as missed. It then stays the same until a correction or an undo drops the line, which leaves it with none.

@@ -69,6 +69,14 @@ export mutation undo(_: Staff, edit db: State, edit tx: Tx, date: Date, seen: Se
 
   (reading, work) = latest(db, date)
   seen.check_unchanged(reading.lines)
+
+  // With no record, the evening would count towards the text in hand.
+  if reading.work_id != db.current_work {
+    fail calls.invalid(
+      "{work.title} has been set aside. Correct this record, or take that text up first."
+    )
+  }
+
   db.readings.remove(date)
   who_read.update(edit db, date, reading.lines.first, reading.lines.last)
   db.works.put(reading.work_id, Work { ..work, first_unread: reading.lines.first })
