@@ -124,6 +124,26 @@ test "an offer from someone else doesn't hide my own suggestion" with scenarios,
   })
 }
 
+test "my offer for an evening that I'll miss doesn't hide a swap that would help"
+    with scenarios, test_tabs {
+  play(() => {
+    Cast { ann, bo, cy, .. } = circle_with_evenings()
+    (anns, bos, _) = (reserve(ann, 11), reserve(bo, 16), reserve(cy, 21))
+    _ = ann.send(Server.swaps.offer(anns, bos, ""))
+    away(ann, 11)
+    tab = ann.open_tab("/")
+    expect tab.texts(css(".clash")) == ["You'll be away on Thursday 11 March."]
+    tab.click("Ask Cy to swap")
+    both: List<Text> = ["You've asked Bo to swap", "You've asked Cy to swap"]
+    expect tab.texts(css(".offer h2")) == both and tab.count(css(".remedy")) == 0
+
+    away(ann, 18)
+    tab.reload()
+    expect tab.has_text(css(".remedy"), "No swap would suit both sides just now.")
+    expect tab.texts(css(".offer h2")) == both
+  })
+}
+
 // Ann will miss her lines 21 to 25, and Bo his 11 to 15. Swapping them would suit both.
 fn both_away() -> (Cast, Int, Int) {
   cast = circle_with_evenings()
