@@ -1,9 +1,11 @@
+import calls { Edit }
 import test_tabs { css }
-import server/scenarios { TestClient, move_clock }
+import server/scenarios { TestClient, move_clock, wait }
 import ./fixtures { Cast, away, circle_with_evenings, holder_at, record, reserve }
 import ./home
 import ./main { play }
 import ./absences
+import ./texts
 
 // The evenings are 4 March for lines 1 to 10, the 11th to line 20, the 18th to 30 and the 25th
 // to 40.
@@ -188,5 +190,49 @@ test "whoever asked, I'm told that no swap would suit only if none would, or he 
     }
 
     expect ann.open_tab("/").has_text(css(".turn"), "No swap would suit") == is_hopeless
+  })
+}
+
+// At most of these paces, some passages are on two evenings.
+type Guess = Int where 6 <= it <= 12
+type Nth = Int where 0 <= it <= 4
+type Asks = List<Nth> where 1 <= it.size <= 3
+
+// Ann holds lines 11 to 15, and Bo and Cy hold these passages by turns.
+const others: List<Int> = [1, 6, 16, 21, 36]
+
+test "my card's advice stays as it was until I've asked for lines that I won't miss" (
+  pace: Guess,
+  ticks: [Bool; 4],
+  asks: Asks,
+  offered_to_me: Nth?,
+  has_first_passed: Bool,
+) with scenarios, test_tabs {
+  set_time_limit(2m)
+  play(() => {
+    Cast { leader, ann, bo, cy } = circle_with_evenings()
+    _ = leader.send(Server.texts.set_expected_pace(1, Edit.of(10, pace)))
+    (mine, holders) = (reserve(ann, 11), [bo, cy])
+    theirs = List.filled_by(others.size, i => reserve(holders[i % 2], others[i]))
+    if offered_to_me is some(i) {
+      _ = holders[i % 2].send(Server.swaps.offer(theirs[i], mine, ""))
+    }
+
+    // She always misses the evening of line 15.
+    weeks = [0, 1, 2, 3].filter(week => ticks[week] or week == 14 / pace)
+    for week in weeks { away(ann, 4 + 7 * week) }
+    if has_first_passed { move_clock(96h) }
+    missed = weeks.filter(week => week > 0 or not has_first_passed)
+
+    tab = ann.open_tab("/")
+    var advice = tab.texts(css(".remedy"))
+    expect advice.size == 1
+    for i in Set.of(asks) {
+      if offered_to_me == i { continue }
+      _ = ann.send(Server.swaps.offer(mine, theirs[i], ""))
+      if [0, 1, 2, 3, 4].all(n => not missed.has((others[i] + n - 1) / pace)) { advice.clear() }
+      wait(20s)
+      expect tab.texts(css(".remedy")) == advice
+    }
   })
 }
