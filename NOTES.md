@@ -72,6 +72,7 @@ Reminders:
 - A passage that reading has stopped in the middle of counts as read for swaps. Its holder can still give back the rest, and someone else can reserve that.
 - A passage has been read only once the leader records it, so until then two members can still swap it. Once its evening has passed it isn't suggested, and an offer shows it as "Was due".
 - The suggested swap is one that also saves the other member from an absence, or else one with a date, and then the nearest in the text. A member can ask anyone else instead, and can have several offers out.
+- An open offer of mine hides my card's advice only if none of the passage that I'd get is forecast for a coming evening that I'll miss. Otherwise the card has the advice that it would have without that offer.
 - Every offer that was taken counts towards its maker's 20 for the day, in any text and whatever became of it, and a refused one doesn't. One more is refused with "You've made 20 offers today. Please try again tomorrow.", unless it would be refused anyway, and saves and mails nothing. Accepting, declining and withdrawing are never limited, and suggestions and the choice of partners take no notice of the limit.
 - A swap that was declined can't be asked for again by the same member, even once a passage has been given back and reserved again, but the other can offer it.
 - An offer that failed because of a record is good again if that record is corrected or undone, with no mail. While neither passage has changed hands, its entry under "Earlier swaps" has a Withdraw button for the member who made it. Once withdrawn, it stays so.

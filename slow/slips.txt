@@ -1,7 +1,7 @@
 Page: someone else's offer hides my suggestion
 site/src/turn_card.stet
-- not offers.any(it => it.is_mine)
-+ offers.is_empty()
+- it.is_mine and it.get.my_clashes.is_empty()
++ it.get.my_clashes.is_empty()
 stet test src/partners.tests
 
 Server: the best pace is the best of all evenings, and not of the last four

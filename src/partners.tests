@@ -182,13 +182,7 @@ test "whoever asked, I'm told that no swap would suit only if none would, or he 
       if stage is :declined { asked.send(Server.swaps.decline(id)) }
     }
 
-    // She gets no advice while she waits for his answer.
-    is_hopeless = if did_ann_ask and stage is :waiting | :declined {
-      stage is :declined
-    } else {
-      not would_suit
-    }
-
+    is_hopeless = not would_suit or (did_ann_ask and stage is :declined)
     expect ann.open_tab("/").has_text(css(".turn"), "No swap would suit") == is_hopeless
   })
 }

@@ -14,6 +14,7 @@ import ./swap_dialog { SwapDialog }
 pub view TurnCard(turn: MyTurn, offers: [Offer], today: Date) {
   live passage = turn.passage
   live is_clashing = not @passage.my_clashes.is_empty()
+  live has_asked_for_remedy = offers.any(it => it.is_mine and it.get.my_clashes.is_empty())
   var is_swapping = false
 
   <article class="card stack turn" class.clashing={@is_clashing}>
@@ -27,7 +28,7 @@ pub view TurnCard(turn: MyTurn, offers: [Offer], today: Date) {
         <span>"{cover.name} will stand in on {dates.long(cover.date)}."</span>
       </p>
     }
-    if @is_clashing and not offers.any(it => it.is_mine) {
+    if @is_clashing and not @has_asked_for_remedy {
       <Remedy turn={turn} offers={offers} today={today}/>
     }
     <div class="row">
