@@ -9,13 +9,16 @@ import server/store
 import ../share/division { Division }
 import ../share/span { Span }
 import ./account { signed_in }
+import ./evenings { Series }
 import ./fixtures { five_from, holder_at, march, move, reserve, turn_at }
 import ./main
 import ./programme
 import ./reader
 import ./reminders { reminders_sent, skip_to }
 import ./roles { Role }
-import ./state { Absence, Evening, Place, Reading, Round, Turn, TurnIndexes, UserName, Work }
+import ./state {
+  Absence, Evening, Place, Reading, Reminded, Round, Turn, TurnIndexes, UserName, Work,
+}
 import ./texts
 import ./turns
 
@@ -119,6 +122,8 @@ type LaxState {
   readers: store.Table<(Date, Int), Text> = store.Table(),
   has_readers: Bool = false,
   reminders: store.Table<Date, Round> = store.Table(),
+  reminded: store.Table<Date, Reminded> = store.Table(),
+  has_reminded: Bool = false,
 }
 
 LaxState is store.Tables
@@ -150,6 +155,7 @@ data OlderData {
   second_line: Text = "Arma",
   coming: List<Date> = [],
   unreminded: List<Who>? = none,  // of the coming evenings, if their reminders have gone
+  called_off: Date? = none,       // Everyone was reminded of 11 March, which was then moved here.
 }
 
 fn fill_from(edit db: LaxState, edit tx: Tx, saved: OlderData, password: members.PasswordHash) {
@@ -169,6 +175,11 @@ fn fill_from(edit db: LaxState, edit tx: Tx, saved: OlderData, password: members
   if saved.unreminded is some(unsent) {
     round = Round { unsent: Set.of(unsent.map(who => copy ids[Int(who)])) }
     for date in saved.coming { db.reminders.insert(date, round) }
+  }
+
+  if saved.called_off is some(date) {
+    db.reminded.insert(date, Reminded { members: Map.of(ids, id => (id, march(11))) })
+    db.has_reminded = true
   }
 
   db.has_readers = saved.has_readers
@@ -315,5 +326,18 @@ test "someone whom an older release reminded isn't reminded again after a move" 
     since = scenarios.checkpoint()
     skip_to("03-13T07:00")
     expect reminders_sent(since) == ["bo Your lines: 11–14"]
+  })
+}
+
+test "a new evening is reminded of, though an older release called one off on its date"
+    with scenarios {
+  text = OlderText { holders: [none, :ann, :bo, none, none], stop: 7 }
+  play_with_mail(OlderData { texts: [text], called_off: march(25) }, () => {
+    skip_to("03-18T18:00")
+    start([])
+    _ = signed_in("leader").send(Server.evenings.add(Series { first: march(25), count: 1 }))
+    since = scenarios.checkpoint()
+    skip_to("03-22T07:00")
+    expect reminders_sent(since) == ["ann Your lines: 8–10", "bo Your lines: 11–14"]
   })
 }

@@ -284,3 +284,59 @@ test "another evening's reminders don't count, though it was on the same date" w
     expect reminders_sent(since) == ["ann Your lines: 11–15", "bo Your lines: 16–20"]
   })
 }
+
+// ## Of an evening that's listed where another has been
+
+const first_of_april = time.Date { year: 2027, month: 4, day: 1 }
+
+test "a new series is reminded of, though a called-off evening was once moved to its date"
+    with scenarios {
+  play(() => {
+    Cast { leader, ann, .. } = circle_with_evenings()
+    _ = reserve(ann, 31)
+    skip_to("03-04T18:00")
+    record(leader, 4, 10)
+    since = checkpoint()
+    skip_to("03-08T07:00")
+    expect reminders_sent(since).size == 4
+    leader.send(Server.evenings.move(march(11), first_of_april))
+    leader.send(Server.evenings.call_off(first_of_april))
+
+    skip_to("03-18T18:00")
+    record(leader, 18, 20)
+    _ = leader.send(Server.evenings.add(Series { first: first_of_april, count: 6 }))
+    skip_to("03-25T18:00")
+    record(leader, 25, 30)
+    later = checkpoint()
+    skip_to("03-29T06:00")
+    expect reminders_sent(later) == [
+      "ann Your lines: 31–35; No reader yet: 36–40",
+      "bo No reader yet: 36–40",
+      "cy No reader yet: 36–40",
+      "leader No reader yet: 36–40",
+    ]
+  })
+}
+
+test "once everyone has been reminded, neither a move nor a late listing brings more"
+    with scenarios {
+  play(() => {
+    leader = circle_with_evenings().leader
+    skip_to("03-04T18:00")
+    record(leader, 4, 10)
+    since = checkpoint()
+    skip_to("03-08T07:00")
+    expect reminders_sent(since).size == 4
+    if each(true, false) {
+      move(leader, 11, 16)
+    } else {
+      leader.send(Server.evenings.call_off(march(11)))
+      _ = leader.send(Server.evenings.add(Series { first: march(11), count: 1 }))
+    }
+
+    for day in 9..=14 {
+      skip_to("03-{day.zero_pad(2)}T07:00")
+      expect reminders_sent(since).size == 4
+    }
+  })
+}
