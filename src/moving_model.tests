@@ -16,7 +16,15 @@ type Nth = Int where 0 <= it <= 2
 type DaysAhead = Int where -1 <= it <= 6
 
 // The ticks are Ann's.
-type Step = move(Nth, DaysAhead) | tick(Nth, is_away: Bool) | call_off(Nth) | next_day | restart
+type Step =
+  | move(Nth, DaysAhead)
+  | tick(Nth, is_away: Bool)
+  | call_off(Nth)
+  | list(DaysAhead)
+  | call_off_and_list(Nth)
+  | next_day
+  | restart
+
 type Steps = List<Step> where 8 <= it.size <= 24
 
 data Meeting { day: Int, remark: Text, is_ann_reminded: Bool = false }
@@ -54,6 +62,16 @@ fn take_step(edit model: Model, leader: TestClient, ann: TestClient, step: Step)
     :call_off(nth) => if nth < model.meetings.size and model.meetings.size > 2 {
       leader.send(Server.evenings.call_off(march(model.meetings.remove(nth).day)))
     }
+    :list(ahead) => {
+      day = model.today + ahead
+      if model.meetings.size > 3 or model.meetings.any(it => it.day == day) { return }
+      model.meetings.push(list(leader, day))
+    }
+    :call_off_and_list(nth) => {
+      day = day_of(model, nth) else return
+      leader.send(Server.evenings.call_off(march(day)))
+      model.meetings[nth] = list(leader, day)
+    }
     :next_day => if model.today < 25 {
       model.today += 1
       skip_to("03-{model.today.zero_pad(2)}T07:00")
@@ -74,6 +92,12 @@ fn take_step(edit model: Model, leader: TestClient, ann: TestClient, step: Step)
   }
 }
 
+fn list(leader: TestClient, day: Int) -> Meeting {
+  remark: Text = "Room {day}"
+  _ = leader.send(Server.evenings.add(Series { first: march(day), count: 1, remark }))
+  Meeting { day, remark }
+}
+
 fn day_of(model: Model, nth: Int) -> Int? { model.meetings.get(nth)?.day }
 
 test "the evenings, the ticks and Ann's mail are as a plain model has them" (steps: Steps)
@@ -83,11 +107,7 @@ test "the evenings, the ticks and Ann's mail are as a plain model has them" (ste
     (leader, ann) = (signed_in("leader"), invited("Ann").0)
     add_aeneid(leader)
     var model = Model {}
-    for day in 5..=7 {
-      remark: Text = "Room {day}"
-      _ = leader.send(Server.evenings.add(Series { first: march(day), count: 1, remark }))
-      model.meetings.push(Meeting { day, remark })
-    }
+    for day in 5..=7 { model.meetings.push(list(leader, day)) }
 
     since = checkpoint()
     for step in [Step.next_day] + steps + List.filled(3, Step.next_day) {

@@ -5,7 +5,7 @@ import time { Date }
 import ../share/span { Span }
 import ./helsinki
 import ./roles { Role }
-import ./state { Post, Reading, StandIn, State, Swap, Turn }
+import ./state { Post, Reading, Reminded, StandIn, State, Swap, Turn }
 import ./valid
 
 // Who is making the change.
@@ -65,6 +65,22 @@ pub fn reminded_stay_with_evenings(before: State, after: State, caller: Caller) 
     and after.reminded.all_changes(before.reminded, (date, _, _) => {
       caller.id == "" or before.evenings.has(date) != after.evenings.has(date)
     })
+}
+
+// An evening that comes to a date has either been moved there in this change, or is new.
+pub fn new_evenings_are_unreminded(before: State, after: State) -> Bool {
+  after.evenings.all_changes(before.evenings, (date, old_evening, _) => {
+    reminded = after.reminded.get(date) else return true
+    old_evening is not none
+      or reminded.members.is_empty()
+      or has_come_from_another_date(before, after, reminded)
+  })
+}
+
+fn has_come_from_another_date(before: State, after: State, reminded: Reminded) -> Bool {
+  not after.evenings.all_changes(before.evenings, (date, _, evening) => {
+    evening is not none or before.reminded.get(date) != reminded
+  })
 }
 
 fn is_reminder_time(date: Date, now: Moment) -> Bool {

@@ -338,6 +338,12 @@ pub State is saved_state.Stored {
     )
     proved require kept_reminded
 
+    kept_new = tx.keeps_rule(
+      "nobody has been reminded of a newly listed evening",
+      rules.new_evenings_are_unreminded(before, after),
+    )
+    proved require kept_new
+
     kept_holders = tx.keeps_rule(
       "a passage that has been read stays its holder's",
       rules.read_passages_are_settled(before, after),

@@ -317,6 +317,24 @@ test "who has been reminded of an evening changes only by its mail, or as it mov
   }) == ""
 }
 
+test "nobody has been reminded of a newly listed evening" {
+  (rule, evening) = ("a newly listed evening", Evening { remark: "" })
+  var before = sample_state(), reminded = Reminded {}
+  reminded.members["ann"] = march(4)
+  before.reminded.put(march(25), reminded)
+  expect broken_from(before, "lea", db => db.evenings.put(march(25), evening)).contains(rule)
+  expect broken_from(before, "lea", db => {
+    db.evenings.put(march(25), evening)
+    db.reminded.remove(march(25))
+  }) == ""
+
+  // Nor does one that's moved there take over another's.
+  expect broken_from(before, "lea", db => {
+    db.evenings.put(march(25), evening)
+    db.evenings.remove(march(18))
+  }).contains(rule)
+}
+
 // ## Readers
 
 // Ann read lines 1 to 5. Reading has since stopped at line 11, and she's that line's reader too.
