@@ -1,7 +1,6 @@
 # Notes
 
 ## Open questions
-- Should a moved evening remind someone who has already had its reminder? The ticket times the reminder from the new date, but it's still the same evening, and nobody may be reminded twice of one. So they only get the mail about the move, and the others are reminded before the new date.
 - Should calling off an evening that's no longer listed be refused? It does nothing and says nothing, as before. So a leader whose screen is out of date can call off the old date of an evening that has moved, and the evening stays on its new one.
 
 ## Rules that must always hold
@@ -47,6 +46,7 @@ Stand-ins:
 - Standing in never changes a holder, a forecast or a swap.
 
 Reminders:
+- An evening that's listed in time gets its reminders, whatever was on its date before.
 - Nobody is reminded twice of one evening, even across a restart or a move.
 - Only I can turn my reminders on or off.
 
@@ -100,4 +100,5 @@ The reminder:
 - It tells what's true when it's sent, and names the earliest evening that has passed and is waiting for its record.
 - If the server or the relay was down at 09:00, reminders go when it's back, but never on or after the evening's day. An evening that's listed or moved after its reminder's time gets none, even if it had been listed on that date before. One that was listed before the app had reminders counts as listed in time.
 - If the server dies, or the relay hangs up, just as a reminder is handed over, it counts as sent, and may be lost. One that the relay is known not to have taken is tried again.
+- A newly listed evening is a new one, of which nobody has been reminded, even if one has just been called off on that date. If an older release listed it, it keeps whoever was saved as reminded there, since it can't be told from one that was moved.
 - A moved evening's reminder is timed from its new date, and goes to those who haven't had one of it. If its time came before the app could move evenings, everyone who may have had one counts as reminded, which is everyone if it was listed late.

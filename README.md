@@ -75,6 +75,7 @@ It's only tested that the other screens, the replies to changes and the mail giv
 Of reminders, only some steps are proved:
 - An evening's reminders can only begin from 09:00 three days before it until its day, and the daily job never begins a date's again.
 - A reminder is only written before the day of a listed evening, for a member who hasn't ticked it, hasn't turned reminders off and isn't saved as reminded of it.
+- Nobody is saved as reminded of a newly listed evening, whatever was on its date before.
 - Who is saved as reminded goes with an evening when it's moved. Nothing else that a member or a leader does can change that, but for listing the evening or calling it off.
 - The relay is only told to take a reminder after the step that saves it as sent. That step is only undone if the mail library says that the relay hasn't taken it.
 

@@ -27,11 +27,19 @@ export mutation add(_: Staff, edit db: State, edit tx: Tx, series: Series) -> In
   var added = 0
   for i in 0..series.count {
     invariant if valid.has_valid_evenings(old db) { valid.has_valid_evenings(db) }
+    invariant every it: Date {
+      if (old db).evenings.row(it) is none and db.evenings.row(it) is not none {
+        db.reminded.row(it) is none
+      } else {
+        db.evenings.row(it) == (old db).evenings.row(it)
+          and identical(db.reminded.row(it), (old db).reminded.row(it))
+      }
+    }
 
     date = series.first.plus_days(i * 7 * series.weeks_apart) else panic("it's near today")
     if db.evenings.has(date) { continue }
     db.evenings.insert(date, Evening { remark: series.remark })
-    reminders.skip_if_late(edit db, date, tx.now)
+    reminders.start_afresh(edit db, date, tx.now)
     added += 1
   }
 

@@ -58,8 +58,14 @@ pub fn queue_due(edit db: State, edit tx: Tx) {
   }
 }
 
+// For an evening that has just been listed. Its date may have a row from one that was called off.
+pub fn start_afresh(edit db: State, date: Date, now: Moment) {
+  db.reminded.remove(date)
+  skip_if_late(edit db, date, now)
+}
+
 // For an evening that has just been listed on this date, or moved to it.
-pub fn skip_if_late(edit db: State, date: Date, now: Moment) {
+fn skip_if_late(edit db: State, date: Date, now: Moment) {
   if is_time_to_remind(date, now) { db.reminders.put(date, Round {}) }
 }
 

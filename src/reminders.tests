@@ -255,19 +255,6 @@ test "only those who haven't had its reminder get one, however it came to its ne
   })
 }
 
-test "calling it off and listing it again before a move doesn't bring a second reminder"
-    with scenarios {
-  play(() => {
-    leader = after_second_reminders().leader
-    leader.send(Server.evenings.call_off(march(11)))
-    _ = leader.send(Server.evenings.add(Series { first: march(11), count: 1 }))
-    move(leader, 11, 16)
-    since = checkpoint()
-    skip_to("03-13T07:00")
-    expect reminders_sent(since) == ["bo Your lines: 16–20"]
-  })
-}
-
 test "another evening's reminders don't count, though it was on the same date" with scenarios {
   play(() => {
     leader = after_second_reminders().leader
@@ -338,5 +325,18 @@ test "once everyone has been reminded, neither a move nor a late listing brings 
       skip_to("03-{day.zero_pad(2)}T07:00")
       expect reminders_sent(since).size == 4
     }
+  })
+}
+
+test "one that's called off and listed again is new, so a move then brings everyone's reminder"
+    with scenarios {
+  play(() => {
+    leader = after_second_reminders().leader
+    leader.send(Server.evenings.call_off(march(11)))
+    _ = leader.send(Server.evenings.add(Series { first: march(11), count: 1 }))
+    move(leader, 11, 16)
+    since = checkpoint()
+    skip_to("03-13T07:00")
+    expect reminders_sent(since) == ["ann Your lines: 11–15", "bo Your lines: 16–20"]
   })
 }
