@@ -182,3 +182,22 @@ test "one that's deferred just after its evening has moved goes before the new d
     _ = answer("250 ok")
   })
 }
+
+test "one that's deferred isn't sent for an evening that has since come to its date too late"
+    with scenarios {
+  play_at_relay(leader => {
+    expect answer("354 go on").contains("Your lines on Thursday 11 March")
+    if each(true, false) {
+      leader.send(Server.evenings.call_off(march(11)))
+    } else {
+      move(leader, 11, 30)
+    }
+
+    day = each(11, 18)
+    _ = leader.send(Server.evenings.add(Series { first: march(day), count: 1 }))
+    if day != 11 { move(leader, day, 11) }
+    _ = answer("451 try later")
+    scenarios.listen_at("relay", 2525)
+    expect answer("220 relay", 20m) == ""
+  })
+}
