@@ -51,6 +51,14 @@ pub fn reminders_begin_once(before: State, after: State, caller: Caller, now: Mo
   })
 }
 
+// Someone is only put back once they've been saved as reminded of the evening that's on that date.
+pub fn retries_are_of_the_same_evening(before: State, after: State) -> Bool {
+  after.reminders.all_changes(before.reminders, (date, old_round, new_round) => {
+    (some(was), some(round)) = (old_round, new_round) else return true
+    round.unsent.all(id => was.unsent.has(id) or before.is_reminded(date, id))
+  })
+}
+
 pub fn late_evenings_get_no_reminders(before: State, after: State, now: Moment) -> Bool {
   after.evenings.all_changes(before.evenings, (date, old_evening, _) => {
     old_evening is not none

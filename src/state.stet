@@ -326,6 +326,12 @@ pub State is saved_state.Stored {
     )
     proved require kept_rounds
 
+    kept_retries = tx.keeps_rule(
+      "a reminder is only tried again for the evening that it was about",
+      rules.retries_are_of_the_same_evening(before, after),
+    )
+    proved require kept_retries
+
     kept_late = tx.keeps_rule(
       "an evening that's listed after its reminders' time gets none",
       rules.late_evenings_get_no_reminders(before, after, tx.now),

@@ -288,6 +288,17 @@ test "an evening's reminders begin once, from 09:00 three days before it until i
   expect broken_from(before, "lea", db => db.reminders.put(march(13), round)).contains(rule)
 }
 
+test "a reminder is only tried again for the evening that it was about" {
+  round = Round { unsent: Set.of([Text("ann")]) }
+  var before = sample_state(), reminded = Reminded {}
+  before.reminders.put(march(13), Round {})
+  expect broken_from(before, "", db => db.reminders.put(march(13), round)).contains("tried again")
+
+  reminded.members["ann"] = march(13)
+  before.reminded.put(march(13), reminded)
+  expect broken_from(before, "", db => db.reminders.put(march(13), round)) == ""
+}
+
 test "an evening that's listed after its reminders' time gets none" {
   evening = Evening { remark: "" }
   expect broken_by("lea", db => db.evenings.put(march(14), evening)) == ""
