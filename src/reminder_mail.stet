@@ -98,9 +98,11 @@ spec fn is_unsent(db: State, date: Date, member_id: Text) -> Bool {
 
 fn mark_unsent(reminder: Reminder) {
   database.change(rules.no_caller(), (db, _) => {
-    _ = db.reminders.update(reminder.date, round => round.unsent.add(reminder.member_id))
+    // While the relay was answering, the evening may have moved, and another taken its date.
+    if db.is_reminded(reminder.date, reminder.member_id) {
+      _ = db.reminders.update(reminder.date, round => round.unsent.add(reminder.member_id))
+    }
 
-    // The evening may have been moved while the relay was answering.
     for (date, reminded) in db.reminded.all().to_list() {
       if reminded.members.get(reminder.member_id) != reminder.date { continue }
       _ = db.reminded.update(date, it => _ = it.members.swap_remove(reminder.member_id))
