@@ -1,12 +1,13 @@
 import calls { Seen }
-import test_tabs { becomes_true, css, role }
-import server/scenarios { move_clock }
+import test_tabs { BrowserTab, becomes_true, css, role }
+import server/scenarios { move_clock, wait }
 import ../share/span { Span }
 import ./absences
 import ./fixtures {
   Cast, add_aeneid, circle_with_evenings, circle_with_text, march, move, record, turn_at,
 }
 import ./main { play }
+import ./people { invited }
 import ./programme
 import ./readings
 import ./stand_ins { cy_for_bo }
@@ -129,6 +130,7 @@ test "whatever is refused on an evening that has gone says so, though more has c
       cy.post_call(Server.stand_ins.end(id, march(4))),
       leader.post_call(Server.evenings.set_remark(march(4), Edit.of("", "At six"))),
       leader.post_call(Server.evenings.move(march(4), march(11))),
+      leader.post_call(Server.evenings.call_off(march(4))),
       leader.post_call(Server.readings.record(1, march(4), 10)),
       leader.post_call(Server.readings.correct(march(4), Edit.of(10, 12))),
       leader.post_call(Server.readings.undo(march(4), Seen.of(Span { first: 1, last: 10 }))),
@@ -156,5 +158,57 @@ test "stepping down or removing a stand-in on a stale screen says so too"
 
     stale.set_network(:ok)
     expect becomes_true(30s, () => stale.is_visible(gone))
+  })
+}
+
+// ## Calling off
+
+fn begin_call_off(tab: BrowserTab, evening: Str) {
+  tab.click("Change {evening}")
+  tab.click("Call off…")
+}
+
+fn evenings_in(tab: BrowserTab) -> List<Text> { tab.texts(css(".evening .tile b")) }
+
+test "calling off an evening that has moved is refused, however the screen came to be behind"
+    with scenarios, test_tabs {
+  set_time_limit(2m)
+  play(() => {
+    leader = circle_with_evenings().leader
+    tab = leader.open_tab("/evenings")
+    begin_call_off(tab, "Thursday 11 March")
+    tab.set_network(each(:offline, :ok))
+    move(leader, 11, 12)
+    wait(20s)
+    tab.click("Call it off")
+    tab.set_network(:ok)
+    refusal = "There's no evening on Thursday 11 March. It may have been moved or called off."
+    expect becomes_true(30s, () => tab.is_visible(refusal))
+    expect becomes_true(30s, () => evenings_in(tab) == ["4", "12", "18", "25"])
+  })
+}
+
+test "of two leaders who call off one evening, the second is refused" with scenarios, test_tabs {
+  set_time_limit(2m)
+  play(() => {
+    first = circle_with_evenings().leader.open_tab("/evenings")
+    second = invited("Lea", :leader).0.open_tab("/evenings")
+    for tab in [first, second] { begin_call_off(tab, "Thursday 18 March") }
+    for tab in [first, second] { tab.click("Call it off") }
+    refusal = "There's no evening on Thursday 18 March. It may have been moved or called off."
+    expect second.is_visible(refusal) and not first.is_visible(refusal)
+  })
+}
+
+test "calling off an evening once isn't refused, whatever the network does"
+    with scenarios, test_tabs {
+  set_time_limit(2m)
+  play(() => {
+    tab = circle_with_evenings().leader.open_tab("/evenings")
+    begin_call_off(tab, "Thursday 25 March")
+    tab.set_network(each(:lost_request(1), :lost_reply(1), :repeat(5s)), only: "call_off")
+    tab.click("Call it off")
+    expect not becomes_true(45s, () => tab.screen().contains("There's no evening"))
+    expect evenings_in(tab) == ["4", "11", "18"]
   })
 }
