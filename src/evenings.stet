@@ -135,6 +135,12 @@ export mutation set_remark(_: Staff, edit db: State, date: Date, change: Edit<Re
 
 // Its absences stay, since they'd still be true if the evening were put back.
 export mutation call_off(_: Staff, edit db: State, date: Date) {
+  // A leader who isn't refused has called off one evening, and it's the one that they named.
+  claim succeeds == ((old db).evenings.row(date) is not none and db.readings.row(date) is none)
+  claim if succeeds { db.evenings.row(date) is none }
+  claim db.evenings.differs_only_at((old db).evenings, date)
+  claim identical(db, State { ..old db, evenings: db.evenings })
+
   if db.readings.has(date) {
     fail calls.invalid("{dates.long(date)} has been recorded, so it can't be called off.")
   }
