@@ -1,7 +1,7 @@
 # Notes
 
 ## Open questions
-- Should calling off an evening that's no longer listed be refused? It does nothing and says nothing, as before. So a leader whose screen is out of date can call off the old date of an evening that has moved, and the evening stays on its new one.
+None.
 
 ## Rules that must always hold
 Who may see and do what:
@@ -68,7 +68,7 @@ Reminders:
 - Evenings that were recorded before the app saved readers get theirs once, by the same rule, from the holders at the server's next start.
 - A series of evenings begins within about a year of today, and after the last one that was recorded.
 - An absence can't be changed once its day is over. It stays with its date when the evening is moved or called off, and comes back if an evening is listed there or moved there.
-- Whatever is tried on an evening that's no longer listed, and refused, gets "There's no evening on Thursday 11 March. It may have been moved or called off."
+- Calling off a date that isn't listed is refused. That, and whatever else is refused on an evening that's no longer listed, gets "There's no evening on Thursday 11 March. It may have been moved or called off."
 - A passage that reading has stopped in the middle of counts as read for swaps. Its holder can still give back the rest, and someone else can reserve that.
 - A passage has been read only once the leader records it, so until then two members can still swap it. Once its evening has passed it isn't suggested, and an offer shows it as "Was due".
 - The suggested swap is one that also saves the other member from an absence, or else one with a date, and then the nearest in the text. A member can ask anyone else instead, and can have several offers out.

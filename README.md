@@ -46,6 +46,7 @@ Proved of what members and leaders can do today, so that a server which refused 
 - Reserving, giving back and accepting change no passage's holder but those that were asked for, and recording changes none.
 - Standing in, stepping down and removing a stand-in each succeed just when NOTES.md allows it, and change that one stand-in and nothing else. Who is standing in makes no difference to the Text screen's holders, forecast and warnings, or to the choice of partners for a swap.
 - Moving an evening succeeds just when NOTES.md allows it. It's then on the new date and not the old, and keeps its remark. No other evening changes, and no holder, offer, tick or record.
+- Calling off an evening succeeds just when it's listed and unrecorded. It's then off the list, and no other evening changes.
 - Adding or taking up a text calls off just the evenings that the rule at the top of this page gives, and the screen is told of just those.
 - A correction, an undo or a member's leaving frees every unread passage of those who have left, and changes no other turn.
 

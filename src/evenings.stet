@@ -141,6 +141,7 @@ export mutation call_off(_: Staff, edit db: State, date: Date) {
   claim db.evenings.differs_only_at((old db).evenings, date)
   claim identical(db, State { ..old db, evenings: db.evenings })
 
+  _ = access.evening(db, date)
   if db.readings.has(date) {
     fail calls.invalid("{dates.long(date)} has been recorded, so it can't be called off.")
   }
