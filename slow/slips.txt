@@ -441,3 +441,33 @@ src/notices.stet
 - if id != tx.user_id {
 + if id != "" {
 stet test src/moving.tests
+
+Page: an unsaved note is only found at the address where it was typed
+site/src/study_screen.stet
+- "/notes/{work_id}/{line}"
++ "notes/{work_id}/{line}"
+stet test src/unsaved_notes.tests
+
+Page: signing out leaves an unsaved note on the device
+site/src/layout.stet
+- for draft in copy drafts.all {
++ for draft in drafts.on_other_screens() {
+stet test src/unsaved_notes.tests
+
+Page: an offer that wouldn't help hides my suggestion
+site/src/turn_card.stet
+- it.is_mine and it.get.my_clashes.is_empty()
++ it.is_mine and it.get.my_clashes.size < it.get.dates.size
+stet test --thorough src/partners.tests --only advice
+
+Proof: a later text's record can be undone once an earlier one is taken up
+src/readings.stet
+- if reading.work_id != db.current_work {
++ if reading.work_id < db.current_work {
+stet prove
+
+Proof: a new evening takes over another's list of those reminded
+src/reminders.stet
+- skip_if_late(edit db, date, now)
++ skip_if_late(edit db, date, now); db.reminded.put(date, db.reminded.get(helsinki.date_at(now)) else Reminded {})
+stet prove

@@ -9,7 +9,7 @@ opener = urllib.request.build_opener(urllib.request.ProxyHandler({}))
 cookie = ""
 
 
-def call(name, /, **arguments):
+def call(name, /, refusal=None, **arguments):
     global cookie
     headers = {
         "content-type": "application/json",
@@ -21,8 +21,12 @@ def call(name, /, **arguments):
     started = time.monotonic()
     try:
         reply = opener.open(request, timeout=10)
-    except urllib.error.HTTPError as refusal:
-        raise SystemExit(f"{name}: {refusal.code} {refusal.read()}")
+    except urllib.error.HTTPError as error:
+        reason = error.read().decode()
+        if refusal and error.code == 400 and refusal in reason:
+            return
+        raise SystemExit(f"{name}: {error.code} {reason}")
+    assert not refusal, f"{name} wasn't refused"
     if name not in ["turns/reserve", "stand_ins/volunteer"]:
         print(f"{name}: {time.monotonic() - started:.2f} s")
     for header in reply.headers.get_all("set-cookie") or []:
@@ -71,6 +75,8 @@ def fill_and_read():
     assert call("texts/idle_evenings") == [idle]
     call("texts/add", text=text)
     assert call("programme/all")["coming"][0]["date"] > str(today)
+    call("readings/undo", date=first, seen={"first": 1, "last": LINES}, refusal="set aside")
+    call("evenings/call_off", date=idle, refusal="no evening")
 
 
 def sign_in(name):
