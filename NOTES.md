@@ -1,7 +1,7 @@
 # Notes
 
 ## Open questions
-None.
+- Should a change of text warn of an evening that's waiting for its record? A leader who takes up a text, undoes its last record and goes back to the other text without recording it again leaves that evening to the other text. That's as for any unrecorded evening when a text with lines left is set aside, so it's left as it is.
 
 ## Rules that must always hold
 Who may see and do what:

@@ -76,11 +76,11 @@ It's only tested that the other screens, the replies to changes and the mail giv
 Of reminders, only some steps are proved:
 - An evening's reminders can only begin from 09:00 three days before it until its day, and the daily job never begins a date's again.
 - A reminder is only written before the day of a listed evening, for a member who hasn't ticked it, hasn't turned reminders off and isn't saved as reminded of it.
-- Nobody is saved as reminded of a newly listed evening, whatever was on its date before.
+- An evening that's listed on a date, or moved to it, has nobody saved as reminded, unless it brings them from a date that it has just left. So it gets none from an evening that was called off there.
 - Who is saved as reminded goes with an evening when it's moved. Nothing else that a member or a leader does can change that, but for listing the evening or calling it off.
-- The relay is only told to take a reminder after the step that saves it as sent. That step is only undone if the mail library says that the relay hasn't taken it.
+- The relay is only told to take a reminder after the step that saves it as sent. That step is only undone if the mail library says that the relay hasn't taken it. It's then only tried again on that date if they're still saved as reminded of the evening that's there.
 
-That nobody is reminded twice is only tested, with moves, crashes, power cuts and a relay that fails. It's also only tested that a reminder goes at all, to the right member and with the right words, and that an evening which is listed or moved too late gets none. REVIEWS.md has cases where a reminder is missed, or goes when it shouldn't.
+That nobody is reminded twice is only tested, with moves, crashes, power cuts and a relay that fails. It's also only tested that a reminder goes at all, to the right member and with the right words, and that an evening which is listed or moved too late gets none.
 
 Proved of the Latin: a paste is split into lines of which none is blank. Correcting a line changes only that line, never leaves it blank or over 1,500 characters, and can't panic, whatever was saved there. The rest of how a text is read, divided and saved is only tested.
 
@@ -88,9 +88,10 @@ Not proved, but checked on every change and tested: only a leader sets someone e
 
 Only tested: everything on the page, all the other mail, changes of role, that visitors and newcomers see nothing, and what happens in races, on stale screens, and after lost replies and crashes. Some of those tests compare two answers:
 - Calls that race on reservations, swaps and a record are compared with a plain model, for every pair of 24 calls and for random sets from four callers. A move is raced against another, a record and a listing.
-- The stand-ins' cards, mail and readers are compared with a plain model, over random changes. So are moves, with their ticks, mail and reminders.
+- The stand-ins' cards, mail and readers are compared with a plain model, over random changes. So are moves and new listings, with their ticks, mail and reminders.
 - The warnings in the mail are compared with those on the first screen, over random changes.
 - The words in a note's field are compared with a plain model, over random links, reloads, closed tabs, divisions and ended sessions.
+- The advice on a warned member's card is compared with what it was before their own offers, over random paces, ticks and offers.
 - The failed offers that can be withdrawn are compared with those that an undo brings back.
 
 ## Stet's parts

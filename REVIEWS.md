@@ -1,5 +1,7 @@
 # Reviews
 
+Each review is left as it was written. Since then, the first one's bugs 1 and 3 and the second's 1 and 2 have been mended, and so have calling off an evening that has moved and the offer that hid a swap. The owner has kept the rule that a moved evening reminds nobody twice.
+
 ## 9 January 2027, at 0742544
 I read the server, the page and the claims, and tried these:
 - The built server, with a mail relay of my own: a visitor, a newcomer and a member on calls that aren't theirs; extreme dates and line numbers; odd pastes, remarks and addresses; one move sent three times at once; two leaders demoting each other; one address refused among good ones; and a kill during a run of moves. Nothing went wrong.
