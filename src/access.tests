@@ -9,7 +9,8 @@ import ./people { id_of, invited }
 import ./texts { NewText }
 import ./evenings { Series }
 import ./fixtures {
-  Cast, add_aeneid, away, circle_with_evenings, march, move, pry, record, reserve, turn_at,
+  Cast, add_aeneid, away, circle_with_evenings, march, move, pry, record, reserve, stand_in,
+  turn_at,
 }
 import ./absences
 import ./turns
@@ -17,7 +18,7 @@ import ./swaps { Offered, ann_asks_bo }
 import ./notes
 import ./programme
 import ./readings
-import ./stand_ins { stand_in }
+import ./stand_ins
 
 // This fails if a user can see or change what's another's, or use what's only for leaders. It finds
 // each export by itself. What the whole circle shares is listed here.

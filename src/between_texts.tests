@@ -5,14 +5,13 @@ import ./account { signed_in }
 import ./evenings { Series }
 import ./fixtures {
   Cast, add_aeneid, aeneid, aeneid_text, away, circle_with_evenings, five_from, march, passage_at,
-  record, reserve,
+  record, reserve, undo,
 }
 import ./letters { mail_to }
 import ./main { play }
 import ./programme
 import ./reader
 import ./readings
-import ./stand_ins { undo }
 import ./texts { NewText }
 import ./turns
 

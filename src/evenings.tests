@@ -168,7 +168,7 @@ fn begin_call_off(tab: BrowserTab, evening: Str) {
   tab.click("Call off…")
 }
 
-fn evenings_in(tab: BrowserTab) -> List<Text> { tab.texts(css(".evening .tile b")) }
+fn days_in(tab: BrowserTab) -> List<Text> { tab.texts(css(".evening .tile b")) }
 
 test "calling off an evening that has moved is refused, however the screen came to be behind"
     with scenarios, test_tabs {
@@ -184,7 +184,7 @@ test "calling off an evening that has moved is refused, however the screen came 
     tab.set_network(:ok)
     refusal = "There's no evening on Thursday 11 March. It may have been moved or called off."
     expect becomes_true(30s, () => tab.is_visible(refusal))
-    expect becomes_true(30s, () => evenings_in(tab) == ["4", "12", "18", "25"])
+    expect becomes_true(30s, () => days_in(tab) == ["4", "12", "18", "25"])
   })
 }
 
@@ -209,6 +209,6 @@ test "calling off an evening once isn't refused, whatever the network does"
     tab.set_network(each(:lost_request(1), :lost_reply(1), :repeat(5s)), only: "call_off")
     tab.click("Call it off")
     expect not becomes_true(45s, () => tab.screen().contains("There's no evening"))
-    expect evenings_in(tab) == ["4", "11", "18"]
+    expect days_in(tab) == ["4", "11", "18"]
   })
 }

@@ -1,10 +1,11 @@
-// The circle that most scenes start from.
+// The circle that most scenes start from, and the steps and questions that they share.
 import calls { Edit, Seen }
 import time { Date }
-import server/scenarios { TestClient }
+import server/scenarios { Reply, TestClient }
 import ../share/span { Span }
 import ./account { signed_in }
 import ./circle { Passage }
+import ./home { Overview }
 import ./people { invited }
 import ./reader
 import ./texts { NewText }
@@ -13,7 +14,7 @@ import ./evenings { Series }
 import ./readings
 import ./absences
 import ./notes
-import ./programme
+import ./programme { Slot }
 import ./stand_ins
 import ./study
 import ./swaps
@@ -45,8 +46,14 @@ pub fn circle_with_evenings() -> Cast {
   cast
 }
 
+// ## What people do
+
 pub fn record(leader: TestClient, day: Int, last_line: Int) {
   leader.send(Server.readings.record(1, march(day), last_line))
+}
+
+pub fn undo(leader: TestClient, day: Int, first: Int, last: Int) {
+  leader.send(Server.readings.undo(march(day), Seen.of(Span { first, last })))
 }
 
 pub fn move(leader: TestClient, day: Int, new_day: Int) {
@@ -65,6 +72,24 @@ pub fn reserve(member: TestClient, first: Int) -> Int {
   turn_at(member, first)
 }
 
+// Returns the stand-in's id.
+pub fn stand_in(member: TestClient, day: Int, first: Int) -> Text {
+  member.send(Server.stand_ins.volunteer(march(day), turn_at(member, first)))
+  slot_at(member, day, first).stand_in?.id else panic("nobody is standing in")
+}
+
+// ## What people see
+
+pub fn overview_of(member: TestClient) -> Overview {
+  member.send(Server.home.overview()) else panic("there's a text")
+}
+
+pub fn slot_at(member: TestClient, day: Int, first: Int) -> Slot {
+  coming = member.send(Server.programme.all()).coming
+  agenda = coming.first_where(it => it.date == march(day)) else panic("it isn't listed")
+  copy agenda.slots.first_where(it => it.passage.lines.first == first) else panic("it isn't due")
+}
+
 pub fn turn_at(member: TestClient, first: Int) -> Int {
   passage_at(member, first).holder?.turn else panic("that passage is free")
 }
@@ -78,6 +103,21 @@ pub fn passage_at(member: TestClient, first: Int) -> Passage {
 // Returns "" for a passage that's free.
 pub fn holder_at(member: TestClient, first: Int) -> Text {
   passage_at(member, first).holder?.name else ""
+}
+
+// ## For drawn steps, races and secrets
+
+// The members who aren't leaders. `Int(who)` is their place in `[ann, bo, cy]`.
+pub table Who | title: Str {
+  ann         | "Ann"
+  bo          | "Bo"
+  cy          | "Cy"
+}
+
+// Many drawn steps aren't allowed, but none may break the server.
+pub fn is_done(reply: Reply) -> Bool {
+  expect reply.status() < 500
+  reply.status() < 300
 }
 
 // How many milliseconds one caller in a race gives the others.

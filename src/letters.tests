@@ -4,8 +4,9 @@ import server/scenarios {
 }
 import ../share/dates
 import ./evenings { Series }
-import ./home { Overview }
-import ./fixtures { Cast, add_aeneid, away, circle_with_evenings, march, record, reserve }
+import ./fixtures {
+  Cast, Who, add_aeneid, away, circle_with_evenings, march, overview_of, record, reserve,
+}
 import ./main { play }
 import ./people { id_of }
 import ./swaps { Offered, ann_asks_bo }
@@ -167,7 +168,6 @@ test "mail that's held up by an outage and a crash is sent later, if it's still 
 
 // ## Against the first screen
 
-type Who = ann | bo | cy
 type Week = Int where 0 <= it <= 3
 type Length = Int where 3 <= it <= 14
 
@@ -185,10 +185,6 @@ type Step =
   | undo
 
 type Steps = List<Step> where 6 <= it.size <= 16
-
-fn overview_of(member: TestClient) -> Overview {
-  member.send(Server.home.overview()) else panic("there's a text")
-}
 
 // Each warning on this member's first screen, as its lines and its evening.
 fn warnings_of(member: TestClient) -> List<(Text, Text)> {

@@ -5,15 +5,15 @@ import time { Date }
 import server/scenarios { Checkpoint, TestClient, checkpoint, kill, set_peer, start, wait }
 import ./account { joined }
 import ./evenings { Series }
-import ./fixtures { Cast, away, circle_with_evenings, holder_at, march, move, record, reserve }
-import ./home { Overview }
+import ./fixtures {
+  Cast, away, circle_with_evenings, holder_at, march, move, overview_of, record, reserve, stand_in,
+}
 import ./letters { mail_to }
 import ./main { play }
 import ./people { invited }
 import ./programme
 import ./readings
 import ./reminders { skip_to }
-import ./stand_ins { stand_in }
 import ./swaps
 
 // It's 2 March.
@@ -27,10 +27,6 @@ fn circle_on_tuesday() -> Cast {
 fn forecast_of(member: TestClient) -> List<Text> {
   member.send(Server.programme.all()).coming
     .map(it => Text("{it.date.day}: {it.lines.map(lines => lines.numbers()) else "none"}"))
-}
-
-fn overview_of(member: TestClient) -> Overview {
-  member.send(Server.home.overview()) else panic("there's a text")
 }
 
 fn clashes_of(member: TestClient) -> List<Date> {
@@ -229,7 +225,7 @@ fn begin_move(tab: BrowserTab, evening: Str, new_date: Str) {
   tab.type("New date", new_date)
 }
 
-fn evenings_in(tab: BrowserTab) -> List<Text> { tab.texts(css(".evening h3")) }
+fn headings_in(tab: BrowserTab) -> List<Text> { tab.texts(css(".evening h3")) }
 
 const after_move: List<Text> = [
   "Thursday 4 March", "Tuesday 9 March", "Thursday 18 March", "Thursday 25 March",
@@ -246,10 +242,10 @@ test "a leader moves an evening from its menu, which Ann hasn't got" with scenar
     tab.type("New date", "2027-03-09")
     tab.click("Move")
     expect tab.is_visible("Moved to Tuesday 9 March.") and not tab.is_visible("New date")
-    expect evenings_in(tab) == after_move
+    expect headings_in(tab) == after_move
 
     hers = ann.open_tab("/evenings")
-    expect evenings_in(hers) == after_move
+    expect headings_in(hers) == after_move
     expect hers.texts(css(".evening .heading small"))[1]
       == "a.d. VII Id. Mart. · in 7 days · At six"
     expect hers.count(css(".evening .controls button")) == 0 and not hers.is_visible("Move…")
@@ -288,7 +284,7 @@ test "a stale screen can't move an evening again, or tick its old date" with sce
 
     kill()
     start([])
-    expect evenings_in(ann.open_tab("/evenings")) == after_move
+    expect headings_in(ann.open_tab("/evenings")) == after_move
   })
 }
 
@@ -300,7 +296,7 @@ test "a move is made and mailed once, whatever the network does" with scenarios,
     tab.set_network(each(:lost_request(1), :lost_reply(1), :repeat(5s)))
     tab.click("Move")
     wait(45s)
-    expect evenings_in(tab) == after_move and not tab.is_visible("New date")
+    expect headings_in(tab) == after_move and not tab.is_visible("New date")
     expect subjects_for("ann", since).size == 1
   })
 }

@@ -1,11 +1,11 @@
 // Compares moves, their mail and the reminders with a plain model, and races them.
 import tasks
-import server/scenarios { Reply, TestClient, checkpoint, kill, start, wait }
+import server/scenarios { TestClient, checkpoint, kill, start, wait }
 import ../share/dates
 import ./absences
 import ./account { signed_in }
 import ./evenings { Series }
-import ./fixtures { HeadStart, add_aeneid, circle_with_evenings, march }
+import ./fixtures { HeadStart, add_aeneid, circle_with_evenings, is_done, march }
 import ./main { play }
 import ./people { invited }
 import ./programme
@@ -36,11 +36,6 @@ data Model {
   ticks: Set<Int> = Set(),
   moves: Int = 0,
   reminders: List<Int> = [],  // the day that each of Ann's gave
-}
-
-fn is_done(reply: Reply) -> Bool {
-  expect reply.status() < 500
-  reply.status() < 300
 }
 
 fn take_step(edit model: Model, leader: TestClient, ann: TestClient, step: Step) {

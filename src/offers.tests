@@ -4,9 +4,10 @@ import server/scenarios { TestClient, anonymous, becomes_true, move_clock, wait 
 import server/two_worlds
 import ../share/span { Span }
 import ./fixtures {
-  Cast, add_aeneid, away, circle_with_evenings, holder_at, march, pry, record, reserve, turn_at,
+  Cast, Who, add_aeneid, away, circle_with_evenings, holder_at, march, overview_of, pry, record,
+  reserve, turn_at,
 }
-import ./home { Overview }
+import ./home
 import ./main { play }
 import ./readings
 import ./swaps { Offered, ann_asks_bo }
@@ -129,7 +130,6 @@ test "an older one is shown too while it may come back, but only to the one who 
   })
 }
 
-type Who = ann | bo | cy
 type Stop = Int where 5 <= it <= 20
 
 // Each member holds one passage. An answer is to the oldest offer that they have.
@@ -141,10 +141,6 @@ type Step =
   | reserve_again(Who)
 
 type Steps = List<Step> where it.size <= 8
-
-fn overview_of(member: TestClient) -> Overview {
-  member.send(Server.home.overview()) else panic("there's a text")
-}
 
 // Many drawn steps are refused.
 fn take_step(members: [TestClient], step: Step) fails CallError {

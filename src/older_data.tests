@@ -10,7 +10,7 @@ import ../share/division { Division }
 import ../share/span { Span }
 import ./account { signed_in }
 import ./evenings { Series }
-import ./fixtures { five_from, holder_at, march, move, reserve, turn_at }
+import ./fixtures { Who, five_from, holder_at, march, move, reserve, turn_at }
 import ./main
 import ./programme
 import ./reader
@@ -135,12 +135,6 @@ LaxState is saved_state.Stored {
 }
 
 const lax_database = saved_state.Database<LaxState>.new()
-
-table Who | title: Str {
-  ann     | "Ann"
-  bo      | "Bo"
-  cy      | "Cy"
-}
 
 type Stop = Int where 1 <= it <= 25
 

@@ -3,19 +3,15 @@
 import concurrency_check { Call, Timing }
 import tasks
 import server/scenarios { Reply, TestClient, move_clock }
-import ./fixtures { Cast, circle_with_evenings, five_from, holder_at, march, reserve }
+import ./fixtures { Cast, Who, circle_with_evenings, five_from, holder_at, march, reserve }
 import ./main { play }
 import ./programme
 import ./readings
 import ./swaps
 import ./turns
 
-// A member, who starts with the passage that begins at `first`.
-table Who | title: Str | first: Int {
-  ann     | "Ann"      | 6
-  bo      | "Bo"       | 11
-  cy      | "Cy"       | 16
-}
+// Ann starts with lines 6 to 10, Bo with 11 to 15 and Cy with 16 to 20.
+fn first_of(who: Who) -> Int { 6 + 5 * Int(who) }
 
 // These are open at the start. Each shares a passage with both of the others.
 table Offer | asker: Who | asked: Who {
@@ -64,7 +60,7 @@ fn Model.apply(edit self, act: Act) -> Bool {
     :accept(offer) => {
       if @offers[Int(offer)] is not :open { return @offers[Int(offer)] is :accepted }
       for side in [offer.asker, offer.asked] {
-        if @has_moved[Int(side)] or side.first <= @lines_read { return false }
+        if @has_moved[Int(side)] or first_of(side) <= @lines_read { return false }
       }
 
       @hand(offer.asker, offer.asked.title)
@@ -76,11 +72,11 @@ fn Model.apply(edit self, act: Act) -> Bool {
       @offers[Int(offer)] = :ended
     }
     :give_back(who) => {
-      if @has_moved[Int(who)] or who.first + 4 <= @lines_read { return false }
+      if @has_moved[Int(who)] or first_of(who) + 4 <= @lines_read { return false }
       @hand(who, "")
     }
     :reserve(who, passage) => {
-      if passage.first + 4 <= @lines_read { return false }
+      if first_of(passage) + 4 <= @lines_read { return false }
       if @holders[Int(passage)] != "" { return @holders[Int(passage)] == who.title }
       @hand(passage, who.title)
     }
@@ -89,7 +85,7 @@ fn Model.apply(edit self, act: Act) -> Bool {
       @lines_read = stop.line
       for passage in Who.all {
         holder = copy @holders[Int(passage)]
-        if passage.first <= stop.line and holder != "" and not @readers.has(holder) {
+        if first_of(passage) <= stop.line and holder != "" and not @readers.has(holder) {
           @readers.push(holder)
         }
       }
@@ -111,7 +107,7 @@ data Scene { leader: TestClient, members: List<TestClient>, turns: List<Int>, of
 fn set_up() -> Scene {
   Cast { leader, ann, bo, cy } = circle_with_evenings()
   members: List<TestClient> = [ann, bo, cy]
-  numbers = Who.all.map(who => reserve(members[Int(who)], who.first))
+  numbers = Who.all.map(who => reserve(members[Int(who)], first_of(who)))
   offers = Offer.all.map(offer => {
     (mine, theirs) = (numbers[Int(offer.asker)], numbers[Int(offer.asked)])
     members[Int(offer.asker)].send(Server.swaps.offer(mine, theirs, ""))
@@ -128,7 +124,7 @@ fn Scene.send(self, act: Act) -> Reply {
     :withdraw(it) => @members[Int(it.asker)].post_call(Server.swaps.withdraw(@offers[Int(it)]))
     :give_back(who) => @members[Int(who)].post_call(Server.turns.give_back(@turns[Int(who)]))
     :reserve(who, passage) => {
-      @members[Int(who)].post_call(Server.turns.reserve(1, five_from(passage.first)))
+      @members[Int(who)].post_call(Server.turns.reserve(1, five_from(first_of(passage))))
     }
     :record(stop) => @leader.post_call(Server.readings.record(1, march(4), stop.line))
   }
@@ -143,7 +139,7 @@ fn Scene.perform(self, step: Step) -> Bool {
 
 fn Scene.look(self) -> Step {
   past = @leader.send(Server.programme.all()).past
-  :look(Who.all.map(who => holder_at(@leader, who.first)), past.flat_map(it => it.readers))
+  :look(Who.all.map(who => holder_at(@leader, first_of(who))), past.flat_map(it => it.readers))
 }
 
 fn race(callers: [Acts], pace: Timing) {

@@ -4,12 +4,11 @@ import server/scenarios {
 }
 import ./account { signed_in }
 import ./evenings { Series }
-import ./fixtures { Cast, add_aeneid, away, march, move, reserve }
+import ./fixtures { Cast, add_aeneid, away, march, move, reserve, stand_in }
 import ./main { play, test_settings }
 import ./programme
 import ./people { id_of }
 import ./reminders { before_second_evening, reminders_sent, second_evenings, skip_to }
-import ./stand_ins { stand_in }
 
 test "those that the relay didn't take go later, even after a restart" with scenarios {
   play(() => {

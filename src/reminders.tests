@@ -4,12 +4,13 @@ import time
 import server/scenarios { Checkpoint, checkpoint, kill, move_clock, start, wait }
 import ./account { joined }
 import ./evenings { Series }
-import ./fixtures { Cast, away, circle_with_evenings, march, move, record, reserve, turn_at }
+import ./fixtures {
+  Cast, away, circle_with_evenings, march, move, record, reserve, stand_in, turn_at,
+}
 import ./letters { mail_to }
 import ./main { play }
 import ./people { invited }
 import ./reminders
-import ./stand_ins { stand_in }
 import ./swaps
 
 const setting = "Remind me before each evening"

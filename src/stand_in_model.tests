@@ -1,29 +1,30 @@
 // Compares standing in with a plain model, over drawn changes and in races.
 import calls { Edit }
 import tasks
-import server/scenarios { Reply, TestClient, checkpoint, move_clock, wait }
+import server/scenarios { TestClient, checkpoint, move_clock, wait }
 import ./absences
 import ./account { signed_in }
 import ./evenings { Series }
 import ./fixtures {
-  Cast, HeadStart, add_aeneid, away, circle_with_evenings, five_from, holder_at, march, move,
-  passage_at, reserve, turn_at,
+  Cast, HeadStart, add_aeneid, away, circle_with_evenings, five_from, holder_at, is_done, march,
+  move, passage_at, reserve, turn_at, undo,
 }
 import ./home
 import ./main { play }
 import ./people { id_of }
 import ./programme
 import ./readings
-import ./stand_ins { undo }
+import ./stand_ins
 import ./swaps
 import ./texts
 import ./turns
 
-table Who | title: Str {
-  ann     | "Ann"
-  bo      | "Bo"
-  cy      | "Cy"
-  leader  | "Leader"
+// The leader takes the members' steps too, so this has one more case than `fixtures.Who`.
+table Actor | title: Str {
+  ann       | "Ann"
+  bo        | "Bo"
+  cy        | "Cy"
+  leader    | "Leader"
 }
 
 type Week = Int where 0 <= it <= 1
@@ -31,13 +32,13 @@ type Nth = Int where 0 <= it <= 3  // one of the first four passages
 type Length = Int where 1 <= it <= 14
 
 type Step =
-  | stand_in(Who, Week, Nth)
-  | end(Who, Nth)
-  | tick(Who, Week, is_away: Bool)
+  | stand_in(Actor, Week, Nth)
+  | end(Actor, Nth)
+  | tick(Actor, Week, is_away: Bool)
   | give_back(Nth)
-  | reserve(Who, Nth)
+  | reserve(Actor, Nth)
   | swap(Nth, Nth)
-  | leave_and_return(Who)
+  | leave_and_return(Actor)
   | call_off_and_list(Week)
   | move_and_back(Week)
   | set_aside_and_take_up
@@ -48,15 +49,15 @@ type Step =
 
 type Steps = List<Step> where 6 <= it.size <= 14
 
-data Promise { day: Int, first: Int, member: Who, holder: Who }
+data Promise { day: Int, first: Int, member: Actor, holder: Actor }
 
 data Model {
   today: Int = 4,
-  holders: Map<Int, Who> = Map(),  // by first line
-  ticks: Set<(Int, Who)> = Set(),
+  holders: Map<Int, Actor> = Map(),  // by first line
+  ticks: Set<(Int, Actor)> = Set(),
   promises: List<Promise> = [],
-  readers: List<List<Who?>> = [],  // of each line, for each recorded evening
-  to_mail: List<Who> = [],
+  readers: List<List<Actor?>> = [],  // of each line, for each recorded evening
+  to_mail: List<Actor> = [],
 }
 
 fn day_of(week: Int) -> Int { 4 + 7 * week }
@@ -67,7 +68,7 @@ fn Model.has_card(self, promise: Promise) -> Bool {
   promise.day >= day_of(@readers.size) and @lines_read() < promise.first + 4
 }
 
-fn Model.end_where(edit self, by: Who, is_ended: fn(Promise) -> Bool) {
+fn Model.end_where(edit self, by: Actor, is_ended: fn(Promise) -> Bool) {
   for promise in @promises.filter(it => is_ended(it)) {
     if promise.member != by and promise.day >= @today and @has_card(promise) {
       @to_mail.push(promise.member)
@@ -77,7 +78,7 @@ fn Model.end_where(edit self, by: Who, is_ended: fn(Promise) -> Bool) {
   @promises.retain(it => not is_ended(it))
 }
 
-fn Model.reader_of(self, day: Int, line: Int) -> Who? {
+fn Model.reader_of(self, day: Int, line: Int) -> Actor? {
   first = line - (line - 1) % 5
   if @promises.first_where(it => it.day == day and it.first == first) is some(it) {
     return it.member
@@ -98,13 +99,8 @@ fn Model.stop_after(edit self, length: Int) {
   @readers.push(evening)
 }
 
-fn is_done(reply: Reply) -> Bool {
-  expect reply.status() < 500
-  reply.status() < 300
-}
-
 fn take_step(edit model: Model, edit clients: List<TestClient>, step: Step) {
-  leader = copy clients[Int(Who.leader)]
+  leader = copy clients[Int(Actor.leader)]
   match step {
     :stand_in(who, week, nth) => {
       (day, first) = (day_of(week), first_of(nth))
@@ -227,7 +223,7 @@ fn take_step(edit model: Model, edit clients: List<TestClient>, step: Step) {
   }
 }
 
-fn names_of(readers: [Who?]) -> List<Text> {
+fn names_of(readers: [Actor?]) -> List<Text> {
   var names = List<Text>()
   for reader in readers {
     if reader is some(who) and not names.has(who.title) { names.push(who.title) }
@@ -255,7 +251,7 @@ test "the cards, the mail and the readers are as a plain model has them" (steps:
     for step in steps {
       take_step(edit model, edit clients, step)
       wait(5s)
-      for who in Who.all {
+      for who in Actor.all {
         cards = clients[Int(who)].send(Server.home.overview())?.standing_in else never
         promised = model.promises.filter(it => it.member == who and model.has_card(it))
         expect cards.map(it => (Int(it.date.day), Int(it.passage.lines.first), it.holder))

@@ -1,31 +1,21 @@
-import calls { Edit, Seen }
+import calls { Edit }
 import test_tabs { BrowserTab, css }
 import server/scenarios { TestClient, checkpoint, move_clock, set_peer, wait }
-import ../share/span { Span }
 import ./absences
 import ./evenings { Series }
-import ./fixtures { Cast, add_aeneid, away, circle_with_evenings, march, record, reserve, turn_at }
+import ./fixtures {
+  Cast, add_aeneid, away, circle_with_evenings, march, record, reserve, slot_at, stand_in, turn_at,
+  undo,
+}
 import ./letters { mail_to }
 import ./main { play }
 import ./people { id_of }
-import ./programme { Slot }
+import ./programme
 import ./readings
 import ./stand_ins
 import ./swaps
 import ./texts
 import ./turns
-
-// Returns the stand-in's id.
-pub fn stand_in(member: TestClient, day: Int, first: Int) -> Text {
-  member.send(Server.stand_ins.volunteer(march(day), turn_at(member, first)))
-  slot_at(member, day, first).stand_in?.id else panic("nobody is standing in")
-}
-
-fn slot_at(member: TestClient, day: Int, first: Int) -> Slot {
-  coming = member.send(Server.programme.all()).coming
-  agenda = coming.first_where(it => it.date == march(day)) else panic("it isn't listed")
-  copy agenda.slots.first_where(it => it.passage.lines.first == first) else panic("it isn't due")
-}
 
 // Everyone who is standing in, in all the running orders.
 fn names_shown(member: TestClient) -> List<Text> {
@@ -316,10 +306,6 @@ fn cards_of(member: TestClient) -> List<Text> {
 }
 
 fn covers_of(member: TestClient) -> List<Text> { member.open_tab("/").texts(css(".turn .cover")) }
-
-pub fn undo(leader: TestClient, day: Int, first: Int, last: Int) {
-  leader.send(Server.readings.undo(march(day), Seen.of(Span { first, last })))
-}
 
 test "Cy gets a card and steps down, and Bo keeps his warning and suggestion"
     with scenarios, test_tabs {

@@ -1,21 +1,21 @@
 import calls { Edit, Seen }
 import tasks
 import test_tabs { css }
-import server/scenarios { Reply, TestClient, kill, move_clock, start, wait }
+import server/scenarios { TestClient, kill, move_clock, start, wait }
 import ../share/span { Span }
 import ./absences
 import ./account { signed_in }
 import ./circle { Passage }
 import ./fixtures {
-  Cast, HeadStart, add_aeneid, away, five_from, circle_with_evenings, holder_at, march, record,
-  reserve, turn_at,
+  Cast, HeadStart, Who, add_aeneid, away, circle_with_evenings, five_from, holder_at, is_done,
+  march, record, reserve, turn_at, undo,
 }
 import ./main { play }
 import ./people { id_of, invited }
 import ./programme
 import ./reader { WholeText }
 import ./readings
-import ./stand_ins { cy_for_bo, cy_for_bo_next_week, undo }
+import ./stand_ins { cy_for_bo, cy_for_bo_next_week }
 import ./swaps
 import ./texts
 import ./turns
@@ -250,8 +250,6 @@ test "a stand-in reads on their own evening alone" with scenarios, test_tabs {
 
 // ## Against a plain model
 
-type Who = ann | bo | cy
-
 // A step's line is counted from the first unread one, since that's where things can go wrong.
 type Near = Int where -4 <= it <= 7
 type Length = Int where 1 <= it <= 9
@@ -297,14 +295,6 @@ fn passage_with(text: WholeText, line: Int) -> Passage {
   copy (found else panic("the text is long enough")).passage
 }
 
-// Many drawn steps aren't allowed, but none may break the server.
-fn is_done(reply: Reply) -> Bool {
-  expect reply.status() < 500
-  reply.status() < 300
-}
-
-fn Who.title(self) -> Text { "{@name[..1].upper_ascii()}{@name[1..]}" }
-
 test "whatever happens later, an evening names those who had its lines when they were recorded" (
   steps: Steps,
 ) with scenarios {
@@ -331,8 +321,8 @@ test "whatever happens later, an evening names those who had its lines when they
           passage = passage_with(text, unread + near)
           one = passage.holder else continue
           other = passage_with(text, passage.lines.last + 1).holder else continue
-          asker = members[Who.all.find_where(it => it.title() == one.name) else never]
-          asked = members[Who.all.find_where(it => it.title() == other.name) else never]
+          asker = members[Who.all.find_where(it => it.title == one.name) else never]
+          asked = members[Who.all.find_where(it => it.title == other.name) else never]
           offer = asker.post_call(Server.swaps.offer(one.turn, other.turn, ""))
           if is_done(offer) { asked.send(Server.swaps.accept(offer.text_at(""))) }
         }
@@ -350,7 +340,7 @@ test "whatever happens later, an evening names those who had its lines when they
         :tick(who, is_next_evening, is_away) => {
           day = min(if is_next_evening { today + 7 } else { today }, 25)
           members[Int(who)].send(Server.absences.set_away(march(day), is_away))
-          key = (day, who.title())
+          key = (day, Text(who.title))
           if is_away { absences.add(key) } else { _ = absences.swap_remove(key) }
         }
         :record(length) => if model.size < 4 {
