@@ -6,6 +6,7 @@ import ../share/span { Span }
 import ./account { joined, signed_in }
 import ./main { play }
 import ./people { id_of, invited }
+import ./situations { Offered, ann_asks_bo }
 import ./texts { NewText }
 import ./evenings { Series }
 import ./fixtures {
@@ -14,7 +15,7 @@ import ./fixtures {
 }
 import ./absences
 import ./turns
-import ./swaps { Offered, ann_asks_bo }
+import ./swaps
 import ./notes
 import ./programme
 import ./readings

@@ -7,7 +7,7 @@ import ./fixtures {
   Cast, add_aeneid, aeneid, aeneid_text, away, circle_with_evenings, five_from, march, passage_at,
   record, reserve, undo,
 }
-import ./letters { mail_to }
+import ./mailbox { mail_to }
 import ./main { play }
 import ./programme
 import ./reader

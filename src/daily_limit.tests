@@ -6,7 +6,7 @@ import ./account { signed_in }
 import ./fixtures {
   Cast, HeadStart, add_aeneid, away, circle_with_evenings, five_from, reserve, turn_at,
 }
-import ./letters { mail_to }
+import ./mailbox { mail_to }
 import ./main { play }
 import ./swaps
 import ./turns

@@ -10,7 +10,8 @@ import ./main { play }
 import ./people { invited }
 import ./programme
 import ./readings
-import ./stand_ins { cy_for_bo }
+import ./situations { cy_for_bo }
+import ./stand_ins
 import ./turns
 
 test "a leader lists a series, calls one evening off, and moves another's room"

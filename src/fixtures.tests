@@ -1,7 +1,7 @@
 // The circle that most scenes start from, and the steps and questions that they share.
 import calls { Edit, Seen }
 import time { Date }
-import server/scenarios { Reply, TestClient }
+import server/scenarios { Reply, TestClient, move_clock }
 import ../share/span { Span }
 import ./account { signed_in }
 import ./circle { Passage }
@@ -44,6 +44,11 @@ pub fn circle_with_evenings() -> Cast {
   cast = circle_with_text()
   _ = cast.leader.send(Server.evenings.add(Series { first: march(4), count: 4 }))
   cast
+}
+
+// Takes a time in UTC, such as "03-08T07:00", which is 09:00 in Helsinki.
+pub fn skip_to(moment: Str) {
+  move_clock((time.parse("2027-{moment}:00Z") else panic("that's no time")) - Clock.now())
 }
 
 // ## What people do

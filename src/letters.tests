@@ -1,27 +1,20 @@
 import calls
-import server/scenarios {
-  Checkpoint, TestClient, checkpoint, kill, move_clock, set_peer, start, wait,
-}
+import server/scenarios { TestClient, checkpoint, kill, move_clock, set_peer, start, wait }
 import ../share/dates
 import ./evenings { Series }
 import ./fixtures {
   Cast, Who, add_aeneid, away, circle_with_evenings, march, overview_of, record, reserve,
 }
+import ./mailbox { mail_to }
 import ./main { play }
 import ./people { id_of }
-import ./swaps { Offered, ann_asks_bo }
+import ./situations { Offered, ann_asks_bo }
+import ./swaps
 import ./texts
 import ./turns
 import ./programme
 import ./absences
 import ./readings
-
-// Waits for any mail that's on its way, and returns what has gone to this member.
-pub fn mail_to(name: Str, since: Checkpoint) -> List<Text> {
-  wait(20s)
-  since.outgoing_calls("MAIL {name}@example.com")
-    .map(call => call.body.words().list().map(it => Text(it)).join(" "))
-}
 
 test "a member is mailed once when their turn drifts onto an absence" with scenarios {
   play(() => {

@@ -6,14 +6,15 @@ import server/scenarios { Checkpoint, TestClient, checkpoint, kill, set_peer, st
 import ./account { joined }
 import ./evenings { Series }
 import ./fixtures {
-  Cast, away, circle_with_evenings, holder_at, march, move, overview_of, record, reserve, stand_in,
+  Cast, away, circle_with_evenings, holder_at, march, move, overview_of, record, reserve, skip_to,
+  stand_in,
 }
-import ./letters { mail_to }
+import ./mailbox { mail_to }
 import ./main { play }
 import ./people { invited }
 import ./programme
 import ./readings
-import ./reminders { skip_to }
+import ./reminders
 import ./swaps
 
 // It's 2 March.

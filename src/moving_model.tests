@@ -5,12 +5,11 @@ import ../share/dates
 import ./absences
 import ./account { signed_in }
 import ./evenings { Series }
-import ./fixtures { HeadStart, add_aeneid, circle_with_evenings, is_done, march }
+import ./fixtures { HeadStart, add_aeneid, circle_with_evenings, is_done, march, skip_to }
 import ./main { play }
 import ./people { invited }
 import ./programme
 import ./readings
-import ./reminders { skip_to }
 
 type Nth = Int where 0 <= it <= 2
 type DaysAhead = Int where -1 <= it <= 6

@@ -10,7 +10,8 @@ import ./fixtures {
 import ./home
 import ./main { play }
 import ./readings
-import ./swaps { Offered, ann_asks_bo }
+import ./situations { Offered, ann_asks_bo }
+import ./swaps
 import ./texts
 import ./turns
 

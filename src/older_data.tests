@@ -10,11 +10,11 @@ import ../share/division { Division }
 import ../share/span { Span }
 import ./account { signed_in }
 import ./evenings { Series }
-import ./fixtures { Who, five_from, holder_at, march, move, reserve, turn_at }
+import ./fixtures { Who, five_from, holder_at, march, move, reserve, skip_to, turn_at }
+import ./mailbox { reminders_sent }
 import ./main
 import ./programme
 import ./reader
-import ./reminders { reminders_sent, skip_to }
 import ./roles { Role }
 import ./state {
   Absence, Evening, Place, Reading, Reminded, Round, Turn, TurnIndexes, UserName, Work,

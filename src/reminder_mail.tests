@@ -4,11 +4,13 @@ import server/scenarios {
 }
 import ./account { signed_in }
 import ./evenings { Series }
-import ./fixtures { Cast, add_aeneid, away, march, move, reserve, stand_in }
+import ./fixtures { Cast, add_aeneid, away, march, move, reserve, skip_to, stand_in }
+import ./mailbox { reminders_sent }
 import ./main { play, test_settings }
 import ./programme
 import ./people { id_of }
-import ./reminders { before_second_evening, reminders_sent, second_evenings, skip_to }
+import ./reminders
+import ./situations { before_second_evening, second_evenings }
 
 test "those that the relay didn't take go later, even after a restart" with scenarios {
   play(() => {

@@ -1,16 +1,17 @@
 import calls { Edit }
 import test_tabs
 import time
-import server/scenarios { Checkpoint, checkpoint, kill, move_clock, start, wait }
+import server/scenarios { checkpoint, kill, start, wait }
 import ./account { joined }
 import ./evenings { Series }
 import ./fixtures {
-  Cast, away, circle_with_evenings, march, move, record, reserve, stand_in, turn_at,
+  Cast, away, circle_with_evenings, march, move, record, reserve, skip_to, stand_in, turn_at,
 }
-import ./letters { mail_to }
+import ./mailbox { mail_to, reminders_sent }
 import ./main { play }
 import ./people { invited }
 import ./reminders
+import ./situations { before_second_evening, second_evenings }
 import ./swaps
 
 const setting = "Remind me before each evening"
@@ -30,39 +31,6 @@ test "reminders are on at first, and Ann turns off only her own" with scenarios,
     expect not joined("mal").open_tab("/account").is_visible(setting)
   })
 }
-
-// Takes a time in UTC, such as "03-08T07:00", which is 09:00 in Helsinki.
-pub fn skip_to(moment: Str) {
-  move_clock((time.parse("2027-{moment}:00Z") else panic("that's no time")) - Clock.now())
-}
-
-// Waits for any that are on their way. Each is its recipient's name, and then its lists.
-pub fn reminders_sent(since: Checkpoint) -> List<Text> {
-  wait(20s)
-  since.outgoing_calls("MAIL")
-    .filter(call => call.header("subject").starts_with("Your lines on "))
-    .map(call => {
-      lists = call.body.lines().filter(line => line.contains(": ")).join("; ")
-      Text("{call.text.cut('@').0.strip_prefix("MAIL ") else never} {lists}")
-    })
-    .sorted()
-}
-
-// 4 March is recorded at line 10. Ann holds 11 to 15, and Bo holds 16 to 20 and will miss the 11th.
-pub fn before_second_evening() -> Cast {
-  cast = circle_with_evenings()
-  _ = (reserve(cast.ann, 11), reserve(cast.bo, 16))
-  away(cast.bo, 11)
-  skip_to("03-04T18:00")
-  record(cast.leader, 4, 10)
-  cast
-}
-
-pub const second_evenings: List<Text> = [
-  "ann Your lines: 11–15; No reader yet: 16–20",
-  "cy No reader yet: 16–20",
-  "leader No reader yet: 16–20",
-]
 
 test "each member who'll be there is reminded once, at 09:00 three days before" with scenarios {
   play(() => {

@@ -7,11 +7,12 @@ import ./fixtures {
   Cast, add_aeneid, away, circle_with_evenings, march, record, reserve, slot_at, stand_in, turn_at,
   undo,
 }
-import ./letters { mail_to }
+import ./mailbox { mail_to }
 import ./main { play }
 import ./people { id_of }
 import ./programme
 import ./readings
+import ./situations { cy_for_bo, cy_for_bo_next_week }
 import ./stand_ins
 import ./swaps
 import ./texts
@@ -21,15 +22,6 @@ import ./turns
 fn names_shown(member: TestClient) -> List<Text> {
   member.send(Server.programme.all()).coming
     .flat_map(agenda => agenda.slots.filter_map(slot => slot.stand_in?.name))
-}
-
-// It's 1 March. Cy stands in for Bo's lines 1 to 5 on the 4th, and Ann holds 21 to 25.
-pub fn cy_for_bo() -> (Cast, Text) {
-  cast = circle_with_evenings()
-  _ = (reserve(cast.bo, 1), reserve(cast.ann, 21))
-  away(cast.bo, 4)
-  id = stand_in(cast.cy, 4, 1)
-  (cast, id)
 }
 
 fn refusal(member: TestClient, day: Int, turn: Int) -> Text {
@@ -348,16 +340,6 @@ test "the card goes when its evening is recorded, and returns when that's undone
       == ["Lines 1–5 on Thursday 4 March", "The leader hasn't recorded that evening yet."]
     expect covers_of(bo).is_empty()
   })
-}
-
-// It's 4 March. Cy stands in for Bo's lines 11 to 15 on the 11th.
-pub fn cy_for_bo_next_week() -> Cast {
-  cast = circle_with_evenings()
-  _ = reserve(cast.bo, 11)
-  away(cast.bo, 11)
-  _ = stand_in(cast.cy, 11, 11)
-  move_clock(72h)
-  cast
 }
 
 test "the card stays while its passage is unlikely to come up, until it has been read to its end"

@@ -6,17 +6,8 @@ import ./fixtures {
 import ./main { play }
 import ./people { id_of }
 import ./readings
+import ./situations { Offered, ann_asks_bo }
 import ./turns
-
-pub data Offered { cast: Cast, id: Text, anns: Int, bos: Int }
-
-// Ann offers her lines 21 to 25 for Bo's 11 to 15.
-pub fn ann_asks_bo() -> Offered {
-  cast = circle_with_evenings()
-  (anns, bos) = (reserve(cast.ann, 21), reserve(cast.bo, 11))
-  id = cast.ann.send(Server.swaps.offer(anns, bos, "I'm in Turku that week."))
-  Offered { cast, id, anns, bos }
-}
 
 fn holders(member: TestClient) -> List<Text> { [holder_at(member, 11), holder_at(member, 21)] }
 

@@ -5,7 +5,8 @@ import ./main { play }
 import ./reader
 import ./people { invited }
 import ./fixtures { Cast, aeneid, circle_with_text, record }
-import ./swaps { Offered, ann_asks_bo }
+import ./situations { Offered, ann_asks_bo }
+import ./swaps
 
 test "a leader pastes a text, and members read it with its line numbers" with scenarios, test_tabs {
   play(() => {

@@ -15,7 +15,7 @@ import ./people { id_of, invited }
 import ./programme
 import ./reader { WholeText }
 import ./readings
-import ./stand_ins { cy_for_bo, cy_for_bo_next_week }
+import ./situations { cy_for_bo, cy_for_bo_next_week }
 import ./swaps
 import ./texts
 import ./turns
