@@ -1,6 +1,6 @@
 import test_tabs { css }
 import server/access_test { Customer }
-import server/scenarios { TestClient, anonymous, move_clock }
+import server/scenarios { TestClient, anonymous }
 import server/two_worlds
 import ../share/span { Span }
 import ./account { joined, signed_in }
@@ -10,8 +10,8 @@ import ./situations { Offered, ann_asks_bo }
 import ./texts { NewText }
 import ./evenings { Series }
 import ./fixtures {
-  Cast, add_aeneid, away, circle_with_evenings, march, move, pry, record, reserve, stand_in,
-  turn_at,
+  Cast, add_aeneid, away, circle_with_evenings, march, move, pry, record, reserve, skip_to,
+  stand_in, turn_at,
 }
 import ./absences
 import ./turns
@@ -48,7 +48,7 @@ test "only a leader can tell what a member's email address is" with scenarios {
     Cast { leader, bo, cy, .. } = circle_with_evenings()
     _ = (reserve(bo, 1), reserve(cy, 11))
     away(cy, 11)
-    move_clock(72h)
+    skip_to("03-04T09:00")
     _ = worlds.secretly_either(
       owner: leader,
       outsiders: [copy bo, anonymous()],

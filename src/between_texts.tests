@@ -1,11 +1,11 @@
 // What becomes of the evenings that have passed when the circle changes its text.
 import test_tabs { becomes_true, css }
-import server/scenarios { TestClient, checkpoint, move_clock, wait }
+import server/scenarios { TestClient, checkpoint, wait }
 import ./account { signed_in }
 import ./evenings { Series }
 import ./fixtures {
   Cast, add_aeneid, aeneid, aeneid_text, away, circle_with_evenings, five_from, march, passage_at,
-  record, reserve, undo,
+  record, reserve, skip_to, skip_to_day, undo,
 }
 import ./mailbox { mail_to }
 import ./main { play }
@@ -30,7 +30,7 @@ fn first_stint(member: TestClient) -> (Int, Text) {
 fn circle_on(today: Int, last_line: Int) -> Cast {
   cast = circle_with_evenings()
   away(cast.ann, 18)
-  move_clock(24h * (today - 1))
+  skip_to_day(today)
   record(cast.leader, 4, last_line)
   cast
 }
@@ -79,7 +79,7 @@ test "taking up a text calls off the idle evenings, and warns those whom that pu
     _ = reserve(bo, 1)
     away(bo, 25)
     add_aeneid(leader)
-    move_clock(24h * 18)
+    skip_to("03-19T09:00")
     leader.send(Server.readings.record(2, march(4), 60))
     (tab, since) = (leader.open_tab("/text/new"), checkpoint())
     expect tab.has_text(css(".idle"), "Thursday 11 March and Thursday 18 March will be called off")
@@ -95,7 +95,7 @@ test "an evening is idle from midnight in Helsinki, and an open screen then name
     with scenarios, test_tabs {
   play(() => {
     leader = circle_on(11, 60).leader
-    move_clock(12h + 55m)
+    skip_to("03-11T21:55")  // 23:55 in Helsinki
     tab = leader.open_tab("/text/new")
     expect tab.count(css(".idle")) == 0
     wait(6m)
@@ -107,7 +107,7 @@ test "the first text calls nothing off, and nor does taking up one that's finish
   play(() => {
     leader = signed_in("leader")
     _ = leader.send(Server.evenings.add(Series { first: march(4), count: 4 }))
-    move_clock(24h * 18)
+    skip_to("03-19T09:00")
     for _ in 0..2 { add_aeneid(leader) }
     expect listed(leader) == [4, 11, 18, 25]
 

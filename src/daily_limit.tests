@@ -1,10 +1,10 @@
 // A member can make 20 offers in a Helsinki day.
 import tasks
 import test_tabs { css }
-import server/scenarios { TestClient, checkpoint, kill, move_clock, start, wait }
+import server/scenarios { TestClient, checkpoint, kill, start, wait }
 import ./account { signed_in }
 import ./fixtures {
-  Cast, HeadStart, add_aeneid, away, circle_with_evenings, five_from, reserve, turn_at,
+  Cast, HeadStart, add_aeneid, away, circle_with_evenings, five_from, reserve, skip_to, turn_at,
 }
 import ./mailbox { mail_to }
 import ./main { play }
@@ -37,11 +37,11 @@ test "my 21st offer of the day is refused, even after a restart, and nobody else
     hers = turn_at(ann, 21)
     ann.send(Server.swaps.decline(cy.send(Server.swaps.offer(cys, hers, ""))))
 
-    move_clock(12h + 55m)
+    skip_to("03-01T21:55")
     expect ann.send(Server.swaps.offer(hers, cys, "")) fails e and e.message == refusal
-    move_clock(5m)
+    skip_to("03-01T22:00")
 
-    // It's just after midnight, though not yet in UTC, and she has another 20.
+    // It's midnight, though not yet in UTC, and she has another 20.
     offer_and_withdraw(ann, hers, cys, 20)
     expect ann.send(Server.swaps.offer(hers, cys, "")) fails e and e.message == refusal
   })

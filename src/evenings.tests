@@ -1,10 +1,11 @@
 import calls { Seen }
 import test_tabs { BrowserTab, becomes_true, css, role }
-import server/scenarios { move_clock, wait }
+import server/scenarios { wait }
 import ../share/span { Span }
 import ./absences
 import ./fixtures {
-  Cast, add_aeneid, circle_with_evenings, circle_with_text, march, move, record, turn_at,
+  Cast, add_aeneid, circle_with_evenings, circle_with_text, march, move, record, skip_to,
+  skip_to_day, turn_at,
 }
 import ./main { play }
 import ./people { invited }
@@ -47,7 +48,7 @@ test "on the night that the last evening is recorded, the form suggests next wee
   play(() => {
     leader = circle_with_text().leader
     _ = leader.send(Server.evenings.add(Series { first: march(4), count: 1 }))
-    move_clock(82h)
+    skip_to("03-04T19:00")
     record(leader, 4, 10)
     tab = leader.open_tab("/evenings")
     tab.click("Add evenings")
@@ -62,7 +63,7 @@ test "the suggested series is all new and still to come, before, on or after the
   play(() => {
     leader = circle_with_text().leader
     _ = leader.send(Server.evenings.add(Series { first: march(4), count: 1 }))
-    move_clock(24h * (today - 1))
+    skip_to_day(today)
     if is_recorded { record(leader, 4, 10) }
     tab = leader.open_tab("/evenings")
     tab.click("Add evenings")
@@ -102,9 +103,9 @@ test "an absence can be marked until midnight in Helsinki, and only for an eveni
     ann = circle_with_evenings().ann
     expect ann.send(Server.absences.set_away(march(5), true)) fails e
       and e.message == "There's no evening on Friday 5 March. It may have been moved or called off."
-    move_clock(84h)  // to 23:00 on Thursday
+    skip_to("03-04T21:00")  // 23:00 in Helsinki
     ann.send(Server.absences.set_away(march(4), true))
-    move_clock(1h)
+    skip_to("03-04T22:00")
     expect ann.send(Server.absences.set_away(march(4), false)) fails e
       and e.message == "Thursday 4 March has already passed."
   })

@@ -46,10 +46,14 @@ pub fn circle_with_evenings() -> Cast {
   cast
 }
 
-// Takes a time in UTC, such as "03-08T07:00", which is 09:00 in Helsinki.
+// Takes a time in UTC. Helsinki is two hours ahead until 28 March, so "03-08T07:00" is when
+// reminders go on the 8th, and "03-08T22:00" is when that day ends.
 pub fn skip_to(moment: Str) {
   move_clock((time.parse("2027-{moment}:00Z") else panic("that's no time")) - Clock.now())
 }
+
+// To the late morning of a day in March that's been drawn or worked out.
+pub fn skip_to_day(day: Int) { skip_to("03-{day.zero_pad(2)}T09:00") }
 
 // ## What people do
 

@@ -1,8 +1,8 @@
 import test_tabs { css }
-import server/scenarios { becomes_true, move_clock }
+import server/scenarios { becomes_true }
 import ./account { signed_in }
 import ./fixtures {
-  Cast, away, circle_with_evenings, circle_with_text, march, passage_at, record, reserve,
+  Cast, away, circle_with_evenings, circle_with_text, march, passage_at, record, reserve, skip_to,
 }
 import ./main { play }
 
@@ -11,7 +11,7 @@ test "a slow evening moves my turn onto my absence, and I'm warned" with scenari
     Cast { leader, ann, bo, .. } = circle_with_evenings()
     _ = (reserve(ann, 16), reserve(bo, 21))
     away(ann, 18)
-    move_clock(82h)  // to Thursday evening
+    skip_to("03-04T19:00")
     tab = ann.open_tab("/")
     expect tab.texts(css(".turn h2")) == ["Likely on Thursday 11 March"]
     expect tab.is_visible("That's in 7 days.") and tab.count(css(".clash")) == 0
@@ -35,7 +35,7 @@ test "my turns are in order, and say when they could come sooner" with scenarios
   play(() => {
     Cast { leader, ann, .. } = circle_with_evenings()
     for first in [41, 1, 31, 16, 56] { _ = reserve(ann, first) }
-    move_clock(240h)
+    skip_to("03-11T09:00")
     record(leader, 4, 3)
     record(leader, 11, 18)  // The pace is 9, and the best is 15.
     tab = ann.open_tab("/")
@@ -58,7 +58,7 @@ test "a turn on an evening that has passed says so, and raises no alarm" with sc
     Cast { leader, ann, .. } = circle_with_evenings()
     _ = reserve(ann, 6)
     away(ann, 4)
-    move_clock(96h)
+    skip_to("03-05T09:00")
     tab = ann.open_tab("/")
     expect tab.is_visible("Was due on Thursday 4 March") and tab.count(css(".clash")) == 0
     expect tab.texts(css(".next-evening h2")) == ["Thursday 11 March"]
@@ -71,7 +71,7 @@ test "tonight is the next evening, and a turn tonight isn't overdue" with scenar
     Cast { leader, ann, .. } = circle_with_evenings()
     _ = reserve(ann, 6)
     away(ann, 4)
-    move_clock(82h)
+    skip_to("03-04T19:00")
     expect leader.open_tab("/").is_visible("Where did you stop on Thursday 4 March?")
     tab = ann.open_tab("/")
     expect tab.texts(css(".turn h2")) == ["Likely on Thursday 4 March"]
@@ -83,11 +83,11 @@ test "tonight is the next evening, and a turn tonight isn't overdue" with scenar
 test "a turn isn't said to come sooner on an evening that has passed" with scenarios {
   play(() => {
     Cast { leader, ann, .. } = circle_with_evenings()
-    move_clock(240h)
+    skip_to("03-11T09:00")
     record(leader, 4, 3)
     record(leader, 11, 18)  // At the pace, the 18th ends at line 27, and at the best, at line 33.
     expect passage_at(ann, 31).as_early_as == march(18)
-    move_clock(192h)  // to the 19th
+    skip_to("03-19T09:00")
     expect passage_at(ann, 31).as_early_as is none
   })
 }
@@ -96,7 +96,7 @@ test "a passage that has been begun can be given back, but not swapped" with sce
   play(() => {
     Cast { leader, ann, .. } = circle_with_evenings()
     _ = (reserve(ann, 6), reserve(ann, 11))
-    move_clock(96h)
+    skip_to("03-05T09:00")
     record(leader, 4, 7)
     tab = ann.open_tab("/")
     expect tab.is_visible("Give back lines 6–10") and not tab.is_visible("Swap lines 6–10")
@@ -108,7 +108,7 @@ test "the ribbon shows whose each passage is, and how far we've read" with scena
   play(() => {
     Cast { leader, ann, bo, .. } = circle_with_evenings()
     _ = (reserve(ann, 16), reserve(bo, 21))
-    move_clock(96h)
+    skip_to("03-05T09:00")
     record(leader, 4, 9)
     tab = ann.open_tab("/")
     expect tab.attribute(css(".ribbon .mine"), "title") == "Lines 16–20: Ann"

@@ -1,9 +1,9 @@
 import calls
-import server/scenarios { TestClient, checkpoint, kill, move_clock, set_peer, start, wait }
+import server/scenarios { TestClient, checkpoint, kill, set_peer, start, wait }
 import ../share/dates
 import ./evenings { Series }
 import ./fixtures {
-  Cast, Who, add_aeneid, away, circle_with_evenings, march, overview_of, record, reserve,
+  Cast, Who, add_aeneid, away, circle_with_evenings, march, overview_of, record, reserve, skip_to,
 }
 import ./mailbox { mail_to }
 import ./main { play }
@@ -23,7 +23,7 @@ test "a member is mailed once when their turn drifts onto an absence" with scena
     _ = (reserve(ann, 16), reserve(bo, 11))
     away(ann, 18)
     away(bo, 11)  // He does this to himself, and has seen the warning.
-    move_clock(96h)
+    skip_to("03-05T09:00")
     record(leader, 4, 7)
     leader.send(Server.evenings.call_off(march(25)))  // This leaves her where she was.
     [letter] = mail_to("ann", since) else panic("she should get just one")
@@ -242,7 +242,7 @@ test "a member is mailed each warning that someone else's doing brings, and no o
       away(members[i], 11)
     }
 
-    move_clock(72h)
+    skip_to("03-04T09:00")
     for step in [Step.offer(:ann, :bo), :offer(:cy, :ann)] + steps {
       (known, since) = (members.map(member => warnings_of(member)), checkpoint())
       take_step(leader, members, step)

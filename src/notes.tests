@@ -1,7 +1,7 @@
 import test_tabs { css }
-import server/scenarios { TestClient, anonymous, move_clock }
+import server/scenarios { TestClient, anonymous }
 import server/two_worlds
-import ./fixtures { Cast, away, circle_with_evenings, pry, reserve }
+import ./fixtures { Cast, away, circle_with_evenings, pry, reserve, skip_to }
 import ./main { play }
 import ./swaps
 import ./texts { NewText }
@@ -75,7 +75,7 @@ test "nobody else, not even a leader, can tell that Ann has a note" with scenari
     Cast { leader, ann, bo, .. } = circle_with_evenings()
     (_, bos, leaders) = (reserve(ann, 1), reserve(bo, 11), reserve(leader, 21))
     away(ann, 4)
-    move_clock(72h)
+    skip_to("03-04T09:00")
     saving = Server.notes.save(1, 1, Edit.of("", "Arms and the man"))
     _ = worlds.secretly(
       owner: ann,

@@ -1,11 +1,11 @@
 import calls { CallError }
 import test_tabs { css }
-import server/scenarios { TestClient, anonymous, becomes_true, move_clock, wait }
+import server/scenarios { TestClient, anonymous, becomes_true, wait }
 import server/two_worlds
 import ../share/span { Span }
 import ./fixtures {
   Cast, Who, add_aeneid, away, circle_with_evenings, holder_at, march, overview_of, pry, record,
-  reserve, turn_at,
+  reserve, skip_to, turn_at,
 }
 import ./home
 import ./main { play }
@@ -54,7 +54,7 @@ test "Bo accepts just as his lines are recorded as read, and is told why it fail
     with scenarios, test_tabs {
   play(() => {
     Offered { cast: Cast { leader, bo, .. }, .. } = ann_asks_bo()
-    move_clock(82h)
+    skip_to("03-04T19:00")
     tab = bo.open_tab("/")
     tab.set_network(:late_request(2s))
     tab.click("Accept lines 21–25")
@@ -74,7 +74,7 @@ test "an offer that a record has failed can be withdrawn, and otherwise comes ba
   play(() => {
     Cast { leader, ann, bo, .. } = circle_with_evenings()
     id = ann.send(Server.swaps.offer(reserve(ann, 11), reserve(bo, 21), ""))
-    move_clock(82h)
+    skip_to("03-04T19:00")
     record(leader, 4, 12)
     (hers, his) = (ann.open_tab("/"), bo.open_tab("/"))
     for tab in [copy hers, copy his] {
@@ -121,7 +121,7 @@ test "an older one is shown too while it may come back, but only to the one who 
       ann.send(Server.swaps.withdraw(ann.send(Server.swaps.offer(anns, bos, ""))))
     }
 
-    move_clock(82h)
+    skip_to("03-04T19:00")
     record(leader, 4, 12)
     expect overview_of(ann).offers.ended[5..].map(it => (it.id, it.may_withdraw)) == [(id, true)]
     expect overview_of(bo).offers.ended.size == 5
@@ -180,7 +180,7 @@ test "the offers that I'm shown a way to withdraw are just those of mine that an
     Cast { leader, ann, bo, cy } = circle_with_evenings()
     members = [ann, bo, cy]
     for i in 0..3 { _ = reserve(members[i], 6 + 10 * i) }
-    move_clock(82h)
+    skip_to("03-04T19:00")
     for i, steps in [[Step.offer(:ann, :bo), :offer(:cy, :ann)] + before, after] {
       if i == 1 { record(leader, 4, stop) }
       for step in steps {
@@ -220,7 +220,7 @@ test "nobody else can tell what Ann has offered" with scenarios {
     (first, second, bos) = (reserve(ann, 21), reserve(ann, 31), reserve(bo, 11))
     _ = reserve(cy, 41)
     away(bo, 11)
-    move_clock(72h)
+    skip_to("03-04T09:00")
     _ = worlds.secretly_either(
       owner: ann,
       outsiders: [copy leader, copy cy, anonymous()],
@@ -238,7 +238,7 @@ test "nor that she has offered anything" with scenarios {
     (anns, bos, _) = (reserve(ann, 21), reserve(bo, 11), reserve(cy, 41))
     away(cy, 25)
     away(bo, 11)
-    move_clock(72h)
+    skip_to("03-04T09:00")
     _ = worlds.secretly(
       owner: ann,
       outsiders: [copy leader, copy cy, anonymous()],

@@ -1,7 +1,7 @@
 import calls { Edit }
 import test_tabs { css }
-import server/scenarios { TestClient, move_clock, wait }
-import ./fixtures { Cast, away, circle_with_evenings, holder_at, record, reserve }
+import server/scenarios { TestClient, wait }
+import ./fixtures { Cast, away, circle_with_evenings, holder_at, record, reserve, skip_to }
 import ./home
 import ./main { play }
 import ./absences
@@ -40,7 +40,7 @@ test "a turn that's on an evening that has passed, or begun, isn't suggested" wi
     away(ann, 18)
     away(ann, 11)
     expect suggested(ann) == "Bo 6–10"
-    move_clock(96h)
+    skip_to("03-05T09:00")
     expect suggested(ann) == "Cy 56–60"
     record(leader, 4, 6)
     ann.send(Server.absences.set_away(fixtures.march(11), false))
@@ -215,7 +215,7 @@ test "my card's advice stays as it was until I've asked for lines that I won't m
     // She always misses the evening of line 15.
     weeks = [0, 1, 2, 3].filter(week => ticks[week] or week == 14 / pace)
     for week in weeks { away(ann, 4 + 7 * week) }
-    if has_first_passed { move_clock(96h) }
+    if has_first_passed { skip_to("03-05T09:00") }
     missed = weeks.filter(week => week > 0 or not has_first_passed)
 
     tab = ann.open_tab("/")

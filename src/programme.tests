@@ -1,7 +1,7 @@
 import test_tabs { BrowserTab, css }
-import server/scenarios { move_clock }
+import server/scenarios
 import ./evenings { Series }
-import ./fixtures { Cast, away, circle_with_evenings, march, passage_at, record, reserve }
+import ./fixtures { Cast, away, circle_with_evenings, march, passage_at, record, reserve, skip_to }
 import ./main { play }
 import ./texts { NewText }
 
@@ -18,7 +18,7 @@ test "the evenings go by the leader's guess, and then by what was read" with sce
     expect forecast_in(tab) == ["Lines 1–25", "Lines 26–50", "Lines 51–60"]
     expect tab.is_visible("The text should be finished on Thursday 18 March.")
 
-    move_clock(96h)
+    skip_to("03-05T09:00")
     record(leader, 4, 7)
     tab.reload()
     expect forecast_in(tab) == ["Lines 8–14", "Lines 15–21", "Lines 22–28"]
@@ -34,7 +34,7 @@ test "only the last four evenings count towards the pace" with scenarios, test_t
   play(() => {
     Cast { leader, ann, .. } = circle_with_evenings()
     _ = leader.send(Server.evenings.add(Series { first: march(2), count: 2 }))
-    move_clock(408h)  // to Thursday the 18th
+    skip_to("03-18T09:00")
     for (day, line) in [(2, 20), (4, 24), (9, 32), (11, 38), (18, 42)] { record(leader, day, line) }
     tab = ann.open_tab("/evenings")
     expect tab.texts(css(".bars b")) == ["20", "4", "8", "6", "4"]
@@ -52,7 +52,7 @@ test "an evening lists its readers, and marks one who'll be away" with scenarios
     Cast { leader, ann, bo, .. } = circle_with_evenings()
     _ = (reserve(ann, 6), reserve(bo, 11))
     away(bo, 18)
-    move_clock(96h)
+    skip_to("03-05T09:00")
     record(leader, 4, 7)
     tab = ann.open_tab("/evenings")
     expect tab.texts(css(".order .numbers"))[..5] == ["8–10", "11–14", "15", "16–20", "21"]
@@ -69,7 +69,7 @@ test "the text shows each passage's evening, and where each evening begins"
     Cast { leader, ann, .. } = circle_with_evenings()
     _ = (reserve(ann, 1), reserve(ann, 21))
     away(ann, 25)
-    move_clock(96h)
+    skip_to("03-05T09:00")
     record(leader, 4, 7)
     tab = ann.open_tab("/text")
     expect tab.is_visible("7 of 60 lines read · 10 passages free")
@@ -98,9 +98,9 @@ test "an evening that has passed keeps its lines until it's recorded or called o
     with scenarios, test_tabs {
   play(() => {
     Cast { leader, ann, .. } = circle_with_evenings()
-    move_clock(72h)
+    skip_to("03-04T09:00")
     expect ann.open_tab("/text").texts(css(".when .dates"))[0] == "Thu 4 Mar"
-    move_clock(24h)
+    skip_to("03-05T09:00")
     expect ann.open_tab("/text").texts(css(".when .dates"))[0] == "Was due Thu 4 Mar"
     tab = ann.open_tab("/evenings")
     expect forecast_in(tab)[..2] == ["Lines 1–10", "Lines 11–20"]
@@ -116,7 +116,7 @@ test "on an evening's own day, it can still be ticked, and only the latest recor
     with scenarios, test_tabs {
   play(() => {
     leader = circle_with_evenings().leader
-    move_clock(408h)  // to Thursday the 18th
+    skip_to("03-18T09:00")
     for (day, line) in [(4, 10), (11, 20)] { record(leader, day, line) }
     tab = leader.open_tab("/evenings")
     tab.click("I'll be away on Thursday 18 March")
@@ -128,7 +128,7 @@ test "on an evening's own day, it can still be ticked, and only the latest recor
 test "a new text has a pace of its own, and past evenings keep their text's title" with scenarios {
   play(() => {
     leader = circle_with_evenings().leader
-    move_clock(96h)
+    skip_to("03-05T09:00")
     record(leader, 4, 7)
     leader.send(Server.texts.add(NewText { title: "Carmen 85", latin: "Odi", expected_pace: 2 }))
     shown = leader.send(Server.programme.all())

@@ -2,8 +2,8 @@
 // left at the end, has to be what a plain model gives for some order of their calls.
 import concurrency_check { Call, Timing }
 import tasks
-import server/scenarios { Reply, TestClient, move_clock }
-import ./fixtures { Cast, Who, circle_with_evenings, five_from, holder_at, march, reserve }
+import server/scenarios { Reply, TestClient }
+import ./fixtures { Cast, Who, circle_with_evenings, five_from, holder_at, march, reserve, skip_to }
 import ./main { play }
 import ./programme
 import ./readings
@@ -113,7 +113,7 @@ fn set_up() -> Scene {
     members[Int(offer.asker)].send(Server.swaps.offer(mine, theirs, ""))
   })
 
-  move_clock(72h)
+  skip_to("03-04T09:00")
   Scene { leader, members, turns: numbers, offers }
 }
 

@@ -1,8 +1,9 @@
 import test_tabs { css }
-import server/scenarios { TestClient, move_clock, wait }
+import server/scenarios { TestClient, wait }
 import ./evenings { Series }
 import ./fixtures {
   Cast, add_aeneid, away, circle_with_evenings, five_from, holder_at, march, record, reserve,
+  skip_to,
 }
 import ./main { play }
 import ./people { id_of, invited }
@@ -21,7 +22,7 @@ test "a leader records where reading stopped, corrects it, and undoes it"
   play(() => {
     Cast { leader, ann, bo, cy } = circle_with_evenings()
     _ = (reserve(ann, 1), reserve(bo, 11), reserve(cy, 16))
-    move_clock(96h)
+    skip_to("03-05T09:00")
     tab = leader.open_tab("/evenings")
     expect tab.is_visible("Where did you stop on Thursday 4 March?")
     tab.type("Last line read", "11")
@@ -45,7 +46,7 @@ test "an evening is recorded once, in order, from its day on, and within the tex
   play(() => {
     leader = circle_with_evenings().leader
     expect record(leader, 4, 10) fails e and e.message == "Thursday 4 March hasn't come yet."
-    move_clock(240h)  // to Thursday the 11th
+    skip_to("03-11T09:00")
     expect record(leader, 11, 10) fails e and e.message.starts_with("First record Thursday 4 March")
     expect record(leader, 4, 61) fails e and e.message == "The text ends at line 60."
     record(leader, 4, 10)
@@ -53,7 +54,7 @@ test "an evening is recorded once, in order, from its day on, and within the tex
     expect record(leader, 11, 10) fails e and e.message.contains("began at line 11")
     record(leader, 11, 60)
     expect lines_recorded(leader) == ["11–60", "1–10"]
-    move_clock(168h)
+    skip_to("03-18T09:00")
     expect record(leader, 18, 60) fails e and e.message.contains("read to its end")
   })
 }
@@ -61,7 +62,7 @@ test "an evening is recorded once, in order, from its day on, and within the tex
 test "what's been recorded can't be undermined" with scenarios {
   play(() => {
     leader = circle_with_evenings().leader
-    move_clock(240h)
+    skip_to("03-11T09:00")
     record(leader, 4, 5)
     record(leader, 11, 20)
     expect leader.send(Server.readings.correct(march(4), Edit.of(5, 12))) fails e
@@ -82,7 +83,7 @@ test "a passage that has been read stays its holder's, but the rest of one can c
   play(() => {
     Cast { leader, ann, bo, .. } = circle_with_evenings()
     (finished, begun) = (reserve(ann, 6), reserve(ann, 11))
-    move_clock(96h)
+    skip_to("03-05T09:00")
     record(leader, 4, 14)
     expect bo.send(Server.turns.reserve(1, five_from(1))) fails e
       and e.message == "That passage has already been read."
@@ -102,7 +103,7 @@ test "a passage that's unread again is free if its holder has left, and her offe
     (anns, bos) = (reserve(ann, 11), reserve(bo, 21))
     _ = (reserve(ann, 1), reserve(ann, 16), reserve(cy, 36))
     id = ann.send(Server.swaps.offer(anns, bos, ""))
-    move_clock(96h)
+    skip_to("03-05T09:00")
     record(leader, 4, 20)
     leader.send(Server.people.set_disabled(id_of(leader, "ann"), true))
     is_undone = each(false, true)
@@ -123,7 +124,7 @@ test "a passage that's unread again is free if its holder has left, and her offe
 test "a line that I typed for one text isn't recorded for another" with scenarios, test_tabs {
   play(() => {
     leader = circle_with_evenings().leader
-    move_clock(82h)
+    skip_to("03-04T19:00")
     tab = leader.open_tab("/")
     tab.type("Last line read", "12")
     add_aeneid(invited("Dan", :leader).0)
@@ -143,7 +144,7 @@ test "the line that I've typed stays just as long as it's for the same evening a
     Cast { leader, ann, .. } = circle_with_evenings()
     add_aeneid(leader)
     leader.send(Server.texts.take_up(1))
-    move_clock(240h)
+    skip_to("03-11T09:00")
     tab = leader.open_tab(screen)
     tab.type("Last line read", "12")
     match meanwhile {
@@ -165,7 +166,7 @@ test "the line that I've typed stays just as long as it's for the same evening a
 test "a stop is recorded once, whatever the network does" with scenarios, test_tabs {
   play(() => {
     leader = circle_with_evenings().leader
-    move_clock(240h)
+    skip_to("03-11T09:00")
     tab = leader.open_tab("/evenings")
     tab.type("Last line read", "12")
     tab.set_network(each(:lost_request(1), :lost_reply(1), :repeat(5s)))

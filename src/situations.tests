@@ -1,5 +1,4 @@
 // The circle of fixtures.tests, at later points that scenes in several files start from.
-import server/scenarios { move_clock }
 import ./fixtures { Cast, away, circle_with_evenings, record, reserve, skip_to, stand_in }
 import ./swaps
 
@@ -28,7 +27,7 @@ pub fn cy_for_bo_next_week() -> Cast {
   _ = reserve(cast.bo, 11)
   away(cast.bo, 11)
   _ = stand_in(cast.cy, 11, 11)
-  move_clock(72h)
+  skip_to("03-04T09:00")
   cast
 }
 

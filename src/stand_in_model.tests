@@ -1,13 +1,13 @@
 // Compares standing in with a plain model, over drawn changes and in races.
 import calls { Edit }
 import tasks
-import server/scenarios { TestClient, checkpoint, move_clock, wait }
+import server/scenarios { TestClient, checkpoint, wait }
 import ./absences
 import ./account { signed_in }
 import ./evenings { Series }
 import ./fixtures {
   Cast, HeadStart, add_aeneid, away, circle_with_evenings, five_from, holder_at, is_done, march,
-  move, passage_at, reserve, turn_at, undo,
+  move, passage_at, reserve, skip_to, skip_to_day, turn_at, undo,
 }
 import ./home
 import ./main { play }
@@ -199,9 +199,8 @@ fn take_step(edit model: Model, edit clients: List<TestClient>, step: Step) {
       model.end_where(:leader, _ => true)
     }
     :next_day => if model.today < 12 {
-      days = if model.today == 5 { 6 } else { 1 }
-      move_clock(24h * days)
-      model.today += days
+      model.today = if model.today == 5 { 11 } else { model.today + 1 }
+      skip_to_day(model.today)
     }
     :record(length) => {
       day = day_of(model.readers.size)
@@ -245,7 +244,7 @@ test "the cards, the mail and the readers are as a plain model has them" (steps:
   play(() => {
     Cast { leader, ann, bo, cy } = circle_with_evenings()
     var clients: List<TestClient> = [ann, bo, cy, copy leader], model = Model {}
-    move_clock(72h)
+    skip_to("03-04T09:00")
     for step in opening { take_step(edit model, edit clients, step) }
     since = checkpoint()
     for step in steps {

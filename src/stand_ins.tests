@@ -1,11 +1,11 @@
 import calls { Edit }
 import test_tabs { BrowserTab, css }
-import server/scenarios { TestClient, checkpoint, move_clock, set_peer, wait }
+import server/scenarios { TestClient, checkpoint, set_peer, wait }
 import ./absences
 import ./evenings { Series }
 import ./fixtures {
-  Cast, add_aeneid, away, circle_with_evenings, march, record, reserve, slot_at, stand_in, turn_at,
-  undo,
+  Cast, add_aeneid, away, circle_with_evenings, march, record, reserve, skip_to, slot_at, stand_in,
+  turn_at, undo,
 }
 import ./mailbox { mail_to }
 import ./main { play }
@@ -62,10 +62,10 @@ test "one can stand in until the day ends in Helsinki or is recorded, even for a
     Cast { leader, bo, cy, .. } = circle_with_evenings()
     (first, second) = (reserve(bo, 1), reserve(bo, 6))
     for day in [4, 11] { away(bo, day) }
-    move_clock(84h + 50m)  // to 23:50 on the 4th
+    skip_to("03-04T21:50")  // 23:50 in Helsinki
     expect refusal(cy, 4, first) == ""
     if each(true, false) {
-      move_clock(10m)
+      skip_to("03-04T22:00")
       expect refusal(cy, 4, second) == "Thursday 4 March has already passed."
     }
 
@@ -211,9 +211,9 @@ test "nobody is mailed when it begins, or when a leader ends their own" with sce
 test "a stand-in is mailed on the day, but not once it's over or the card has gone" with scenarios {
   play(() => {
     (Cast { leader, bo, .. }, _) = cy_for_bo()
-    move_clock(84h + 50m)  // to 23:50 on the 4th
+    skip_to("03-04T21:50")  // 23:50 in Helsinki
     by_then = each("nothing", "midnight", "record")
-    if by_then == "midnight" { move_clock(10m) }
+    if by_then == "midnight" { skip_to("03-04T22:00") }
     if by_then == "record" { record(leader, 4, 3) }
     since = checkpoint()
     bo.send(Server.turns.give_back(turn_at(bo, 1)))
@@ -282,7 +282,7 @@ test "a leader removes a stand-in, and nobody is asked once the day is over"
   play(() => {
     (Cast { leader, .. }, _) = cy_for_bo()
     is_over = each(false, true)
-    if is_over { move_clock(96h) }
+    if is_over { skip_to("03-05T09:00") }
     tab = leader.open_tab("/evenings")
     expect badges_in(tab) == ["Cy for Bo"]
     tab.click("Remove the stand-in for lines 1–5 on Thursday 4 March")
@@ -329,12 +329,12 @@ test "the card goes when its evening is recorded, and returns when that's undone
     with scenarios, test_tabs {
   play(() => {
     (Cast { leader, bo, cy, .. }, _) = cy_for_bo()
-    move_clock(72h)
+    skip_to("03-04T09:00")
     expect covers_of(bo) == ["Cy will stand in on Thursday 4 March."]
     record(leader, 4, 3)
     expect cards_of(cy).is_empty() and covers_of(bo).is_empty()
     expect slot_at(bo, 11, 1).lines.first == 4 and names_shown(bo).is_empty()
-    move_clock(24h)
+    skip_to("03-05T09:00")
     undo(leader, 4, 1, 3)
     expect cards_of(cy)[1..]
       == ["Lines 1–5 on Thursday 4 March", "The leader hasn't recorded that evening yet."]

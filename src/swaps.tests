@@ -1,7 +1,8 @@
 import tasks
-import server/scenarios { TestClient, kill, move_clock, start, wait }
+import server/scenarios { TestClient, kill, start, wait }
 import ./fixtures {
-  Cast, HeadStart, circle_with_evenings, five_from, holder_at, march, record, reserve, turn_at,
+  Cast, HeadStart, circle_with_evenings, five_from, holder_at, march, record, reserve, skip_to,
+  turn_at,
 }
 import ./main { play }
 import ./people { id_of }
@@ -91,7 +92,7 @@ test "a swap fails once a line of either passage has been read, unless that was 
       (copy ann, bo.send(Server.swaps.offer(bos, anns, "")))
     }
 
-    move_clock(96h)
+    skip_to("03-05T09:00")
     record(leader, 4, 15)
     expect asked.send(Server.swaps.accept(offer)) fails e
       and e.message == "The swap has failed. Lines 11–15 have been read."

@@ -1,10 +1,10 @@
 import test_tabs { css }
-import server/scenarios { move_clock }
+import server/scenarios
 import ./account { signed_in }
 import ./main { play }
 import ./reader
 import ./people { invited }
-import ./fixtures { Cast, aeneid, circle_with_text, record }
+import ./fixtures { Cast, aeneid, circle_with_text, record, skip_to }
 import ./situations { Offered, ann_asks_bo }
 import ./swaps
 
@@ -114,7 +114,7 @@ test "a text that's set aside has its own pace and turns, and is as it was when 
     with scenarios, test_tabs {
   play(() => {
     Offered { cast: Cast { leader, ann, bo, .. }, id, .. } = ann_asks_bo()
-    move_clock(96h)
+    skip_to("03-05T09:00")
     expect leader.open_tab("/text/new").is_visible("Record Thursday 4 March")
     record(leader, 4, 7)
     leader.send(Server.texts.add(NewText { title: "Again", latin: aeneid, expected_pace: 20 }))

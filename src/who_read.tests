@@ -1,14 +1,14 @@
 import calls { Edit, Seen }
 import tasks
 import test_tabs { css }
-import server/scenarios { TestClient, kill, move_clock, start, wait }
+import server/scenarios { TestClient, kill, start, wait }
 import ../share/span { Span }
 import ./absences
 import ./account { signed_in }
 import ./circle { Passage }
 import ./fixtures {
   Cast, HeadStart, Who, add_aeneid, away, circle_with_evenings, five_from, holder_at, is_done,
-  march, record, reserve, turn_at, undo,
+  march, record, reserve, skip_to, skip_to_day, turn_at, undo,
 }
 import ./main { play }
 import ./people { id_of, invited }
@@ -25,7 +25,7 @@ fn first_evening() -> Cast {
   cast = circle_with_evenings()
   _ = reserve(cast.cy, 1)
   away(cast.bo, 4)
-  move_clock(72h)
+  skip_to("03-04T09:00")
   cast
 }
 
@@ -57,7 +57,7 @@ test "an evening keeps its readers when the rest of a passage changes hands"
     give_back(ann, 6)
     _ = reserve(bo, 6)
     expect shown(cy) == ["Thu 4 Mar 2027 · read by Cy, Ann"]
-    move_clock(168h)
+    skip_to("03-11T09:00")
     record(leader, 11, 15)
     expect shown(cy) == ["Thu 11 Mar 2027 · read by Bo", "Thu 4 Mar 2027 · read by Cy, Ann"]
   })
@@ -199,7 +199,7 @@ test "a stand-in is the reader, and the holder's name stays in the text" with sc
     (Cast { leader, ann, cy, .. }, _) = cy_for_bo()
     _ = reserve(ann, 6)
     away(ann, 4)
-    move_clock(72h)
+    skip_to("03-04T09:00")
     record(leader, 4, 10)
     expect shown(ann) == ["Thu 4 Mar 2027 · read by Cy"]
     tab = cy.open_tab("/text")
@@ -212,7 +212,7 @@ test "a stand-in stays the reader once it has ended, but gets no more lines"
     with scenarios, test_tabs {
   play(() => {
     (Cast { leader, ann, bo, .. }, _) = cy_for_bo()
-    move_clock(72h)
+    skip_to("03-04T09:00")
     record(leader, 4, 3)
     expect shown(ann) == ["Thu 4 Mar 2027 · read by Cy"]
     undo(leader, 4, 1, 3)
@@ -230,7 +230,7 @@ test "a stand-in reads lines that weren't forecast, or that a correction gains"
   play(() => {
     Cast { leader, ann, .. } = cy_for_bo_next_week()
     record(leader, 4, 4)
-    move_clock(168h)
+    skip_to("03-11T09:00")
     is_corrected = each(false, true)
     record(leader, 11, if is_corrected { 8 } else { 12 })
     if is_corrected { correct(leader, 11, 8, 12) }
@@ -303,7 +303,7 @@ test "whatever happens later, an evening names those who had its lines when they
     Cast { leader, ann, bo, cy } = circle_with_evenings()
     var members = [ann, bo, cy]
     for i in 0..6 { _ = reserve(members[i % 3], 1 + 5 * i) }
-    move_clock(72h)
+    skip_to("03-04T09:00")
     var today = 4, model = List<Minutes>(), absences = Set<(Int, Text)>()
 
     for step in [Step.record(8)] + steps {
@@ -345,7 +345,7 @@ test "whatever happens later, an evening names those who had its lines when they
         }
         :record(length) => if model.size < 4 {
           var minutes = Minutes { day: 4 + 7 * model.size, first: unread }
-          if minutes.day > today { move_clock(168h) }
+          if minutes.day > today { skip_to_day(minutes.day) }
           today = max(today, minutes.day)
           minutes.end_at(unread + length - 1, text, absences)
           record(leader, minutes.day, minutes.last())
