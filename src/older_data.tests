@@ -1,4 +1,6 @@
 // Starts the server on data that older releases saved.
+import error
+import settings
 import test_tabs { role }
 import time { Date }
 import server/members
@@ -22,12 +24,27 @@ import ./state {
 import ./texts
 import ./turns
 
-const settings: List<Str> = ["ADMIN_EMAIL=leader@example.com", "ADMIN_PASSWORD=a-password"]
+// Runs `older_release` on an empty disk, and then the scene, which starts today's server itself.
+fn play_after(older_release: concurrent fn() fails error.Error | settings.Invalid, scene: fn()) {
+  scenarios.run(
+    main.main,
+    autostart: false,
+    settings: main.test_settings().map(it => it[..]),
+    other_programs: _ => {
+      older_release() catch e { panic("{e}") }
+      0
+    },
+    () => {
+      expect scenarios.run_command("", program: "older").exit_code == 0
+      scene()
+    },
+  )
+}
 
-// ## From before readers were kept
+// ## From an early release, which had no table of readers
 
 // The tables that this test needs, as they were then.
-type OlderState {
+type EarlyState {
   names: store.Table<Text, UserName> = store.Table(),
   works: store.Table<Int, Work> = store.Table(),
   latin: store.Table<Place, Text> = store.Table(),
@@ -39,16 +56,16 @@ type OlderState {
   readings: store.Table<Date, Reading> = store.Table(),
 }
 
-OlderState is store.Tables
+EarlyState is store.Tables
 
-OlderState is saved_state.Stored {
-  fn rules(_before: OlderState, _after: OlderState, edit _tx: saved_state.Tx) {}
+EarlyState is saved_state.Stored {
+  fn rules(_before: EarlyState, _after: EarlyState, edit _tx: saved_state.Tx) {}
 }
 
-const older_database = saved_state.Database<OlderState>.new()
+const early_database = saved_state.Database<EarlyState>.new()
 
 // The second text has been set aside, and Bo missed 4 March.
-fn fill(edit db: OlderState) {
+fn fill_early(edit db: EarlyState) {
   division = Division { lines: Span { first: 1, last: 20 }, breaks: Set.of([6, 11, 16]) }
   for (id, first_unread) in [(1, 18), (2, 4)] {
     db.works.insert(id, Work { title: "Aeneid {id}", division, first_unread, expected_pace: 10 })
@@ -70,15 +87,10 @@ fn fill(edit db: OlderState) {
   }
 }
 
-fn save_older_data() {
-  with saved_state.Store = older_database.open(saved_state.Options {}) {
-    older_database.change(rules.no_caller(), (db, _) => fill(edit db))
+fn save_early_data() {
+  with saved_state.Store = early_database.open(saved_state.Options {}) {
+    early_database.change(rules.no_caller(), (db, _) => fill_early(edit db))
   }
-}
-
-fn older_build(_program: Str) -> u8 {
-  save_older_data() catch e { panic("{e}") }
-  0
 }
 
 fn readers(member: TestClient) -> List<Text> {
@@ -87,30 +99,23 @@ fn readers(member: TestClient) -> List<Text> {
 
 test "evenings that were already saved get their readers once, from the present holders"
     with scenarios {
-  scenarios.run(
-    main.main,
-    autostart: false,
-    settings: settings,
-    other_programs: older_build,
-    () => {
-      expect scenarios.run_command("", program: "older").exit_code == 0
-      start([])
-      leader = signed_in("leader")
-      expect readers(leader) == ["Ann", "Cy", "Bo, Ann"]
+  play_after(save_early_data, () => {
+    start([])
+    leader = signed_in("leader")
+    expect readers(leader) == ["Ann", "Cy", "Bo, Ann"]
 
-      leader.send(Server.turns.give_back(turn_at(leader, 16)))
-      _ = reserve(leader, 16)
-      kill()
-      start([])
-      expect readers(leader) == ["Ann", "Cy", "Bo, Ann"]
-    },
-  )
+    leader.send(Server.turns.give_back(turn_at(leader, 16)))
+    _ = reserve(leader, 16)
+    kill()
+    start([])
+    expect readers(leader) == ["Ann", "Cy", "Bo, Ann"]
+  })
 }
 
 // ## From releases that had fewer rules
 
 // The tables that these tests need.
-type LaxState {
+type OlderState {
   names: store.Table<Text, UserName> = store.Table(),
   works: store.Table<Int, Work> = store.Table(),
   latin: store.Table<Place, Text> = store.Table(),
@@ -126,15 +131,15 @@ type LaxState {
   has_reminded: Bool = false,
 }
 
-LaxState is store.Tables
+OlderState is store.Tables
 
-LaxState is saved_state.Stored {
+OlderState is saved_state.Stored {
   keeps_members = true
 
-  fn rules(_before: LaxState, _after: LaxState, edit _tx: Tx) {}
+  fn rules(_before: OlderState, _after: OlderState, edit _tx: Tx) {}
 }
 
-const lax_database = saved_state.Database<LaxState>.new()
+const older_database = saved_state.Database<OlderState>.new()
 
 type Stop = Int where 1 <= it <= 25
 
@@ -152,14 +157,14 @@ data OlderData {
   called_off: Date? = none,       // Everyone was reminded of 11 March, which was then moved here.
 }
 
-fn fill_from(edit db: LaxState, edit tx: Tx, saved: OlderData, password: members.PasswordHash) {
+fn fill_older(edit db: OlderState, edit tx: Tx, saved: OlderData, password: members.PasswordHash) {
   var ids = List<Text>()
   for who in Who.all {
     (address, by): (Text, members.Permission) = ("{who.name}@example.com", members.allowed_by_app())
-    id = copy members.add_account(edit tx, address, password, lax_database).id
-    members.confirm_address(edit tx, id, address, by, lax_database)
-    members.set_role(edit tx, id, Role.member.rank(), by, lax_database)
-    if saved.leavers.has(who) { members.disable(edit tx, id, by, lax_database) }
+    id = copy members.add_account(edit tx, address, password, older_database).id
+    members.confirm_address(edit tx, id, address, by, older_database)
+    members.set_role(edit tx, id, Role.member.rank(), by, older_database)
+    if saved.leavers.has(who) { members.disable(edit tx, id, by, older_database) }
     db.names.put(id, who.title)
     ids.push(id)
   }
@@ -198,31 +203,17 @@ fn fill_from(edit db: LaxState, edit tx: Tx, saved: OlderData, password: members
   }
 }
 
-fn save_lax_data(saved: OlderData) {
-  with saved_state.Store = lax_database.open(state.store_options) {
-    password = members.hash_password("a-password", lax_database)
-    lax_database.change(rules.no_caller(), (db, tx) => fill_from(edit db, edit tx, saved, password))
+fn save_older_data(saved: OlderData) {
+  with saved_state.Store = older_database.open(state.store_options) {
+    password = members.hash_password("a-password", older_database)
+    older_database.change(
+      rules.no_caller(),
+      (db, tx) => fill_older(edit db, edit tx, saved, password),
+    )
   }
 }
 
-fn lax_build(saved: OlderData) -> u8 {
-  save_lax_data(saved) catch e { panic("{e}") }
-  0
-}
-
-fn play_from(saved: OlderData, scene: fn()) {
-  scenarios.run(
-    main.main,
-    autostart: false,
-    settings: settings,
-    other_programs: _ => lax_build(saved),
-    () => {
-      expect scenarios.run_command("", program: "older").exit_code == 0
-      start([])
-      scene()
-    },
-  )
-}
+fn play_from(saved: OlderData, scene: fn()) { play_after(() => save_older_data(saved), scene) }
 
 test "an unread passage of someone who has left is free once the server has started"
     with scenarios, test_tabs {
@@ -231,6 +222,7 @@ test "an unread passage of someone who has left is free once the server has star
   // Ann left after line 10, and the record was then corrected.
   text = OlderText { holders: [:cy, :ann, none, none, :bo], stop: 8 }
   play_from(OlderData { texts: [text], leavers: [:ann] }, () => {
+    start([])
     bo = signed_in("bo")
     expect [1, 6, 21].map(first => holder_at(bo, first)) == ["Cy", "", "Bo"]
     _ = reserve(bo, 6)
@@ -245,6 +237,7 @@ test "however old the data, a start frees just what leavers had left to read, an
   leavers: List<Who> = each([Who.ann], [:bo, :cy])
   has_readers = each(true, false)
   play_from(OlderData { texts: both, leavers, has_readers }, () => {
+    start([])
     leader = signed_in("leader")
     for i, text in both {
       leader.send(Server.texts.take_up(i + 1))
@@ -273,6 +266,7 @@ test "a leader corrects a line that has only a zero-width space, and nothing els
     with scenarios, test_tabs {
   set_time_limit(2m)
   play_from(with_second_line("\u{200b}"), () => {
+    start([])
     leader = signed_in("leader")
     var expected = leader.send(Server.reader.whole_text()) else panic("there's a text")
     tab = leader.open_tab("/text/divide")
@@ -285,23 +279,9 @@ test "a leader corrects a line that has only a zero-width space, and nothing els
   })
 }
 
-// The scene starts the server itself.
-fn play_with_mail(saved: OlderData, scene: fn()) {
-  scenarios.run(
-    main.main,
-    autostart: false,
-    settings: main.test_settings().map(it => it[..]),
-    other_programs: _ => lax_build(saved),
-    () => {
-      expect scenarios.run_command("", program: "older").exit_code == 0
-      scene()
-    },
-  )
-}
-
 test "an evening that was listed before there were reminders gets them" with scenarios {
   text = OlderText { holders: [none, :ann, :bo, none, none], stop: 5 }
-  play_with_mail(OlderData { texts: [text], coming: [march(11)] }, () => {
+  play_from(OlderData { texts: [text], coming: [march(11)] }, () => {
     since = scenarios.checkpoint()
     is_running = each(true, false)
     if is_running { start([]) }
@@ -313,7 +293,7 @@ test "an evening that was listed before there were reminders gets them" with sce
 
 test "someone whom an older release reminded isn't reminded again after a move" with scenarios {
   text = OlderText { holders: [none, :ann, :bo, none, none], stop: 7 }
-  play_with_mail(OlderData { texts: [text], coming: [march(11)], unreminded: [:bo] }, () => {
+  play_from(OlderData { texts: [text], coming: [march(11)], unreminded: [:bo] }, () => {
     skip_to("03-09T10:00")
     start([])
     move(signed_in("leader"), 11, 16)
@@ -326,7 +306,7 @@ test "someone whom an older release reminded isn't reminded again after a move" 
 test "a new evening is reminded of, though an older release called one off on its date"
     with scenarios {
   text = OlderText { holders: [none, :ann, :bo, none, none], stop: 7 }
-  play_with_mail(OlderData { texts: [text], called_off: march(25) }, () => {
+  play_from(OlderData { texts: [text], called_off: march(25) }, () => {
     skip_to("03-18T18:00")
     start([])
     _ = signed_in("leader").send(Server.evenings.add(Series { first: march(25), count: 1 }))
