@@ -1,12 +1,13 @@
 import calls { Seen }
 import test_tabs { BrowserTab, becomes_true, css, role }
-import server/scenarios { wait }
+import server/scenarios { checkpoint, wait }
 import ../share/span { Span }
 import ./absences
 import ./fixtures {
-  Cast, add_aeneid, circle_with_evenings, circle_with_text, march, move, record, skip_to,
-  skip_to_day, turn_at,
+  Cast, add_aeneid, away, circle_with_evenings, circle_with_text, march, move, record, reserve,
+  skip_to, skip_to_day, turn_at,
 }
+import ./mailbox { mail_to }
 import ./main { play }
 import ./people { invited }
 import ./programme
@@ -70,6 +71,28 @@ test "the suggested series is all new and still to come, before, on or after the
     tab.click("Add")
     coming = leader.send(Server.programme.all()).coming
     expect coming.count(it => it.date != march(4) and it.date >= march(today)) == 6
+  })
+}
+
+test "a series that fills the gaps in another brings a turn forward, and its holder is warned"
+    with scenarios, test_tabs {
+  play(() => {
+    Cast { leader, ann, .. } = circle_with_text()
+    _ = leader.send(Server.evenings.add(Series { first: march(4), count: 3, weeks_apart: 2 }))
+    _ = reserve(ann, 21)
+    away(ann, 18)
+    expect ann.open_tab("/").texts(css(".turn h2")) == ["Likely on Thursday 1 April"]
+
+    (tab, since) = (leader.open_tab("/evenings"), checkpoint())
+    tab.click("Add evenings")
+    tab.type("First date", "2027-03-04")
+    tab.type("How many", "4")
+    tab.click("Add")
+    expect tab.is_visible("Added 2 evenings.")
+    hers = ann.open_tab("/")
+    expect hers.texts(css(".turn h2")) == ["Likely on Thursday 18 March"]
+    expect hers.texts(css(".clash")) == ["You'll be away on Thursday 18 March."]
+    expect mail_to("ann", since).map(it => it.contains("18 March, when you'll be away")) == [true]
   })
 }
 

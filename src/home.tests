@@ -1,9 +1,10 @@
 import test_tabs { css }
-import server/scenarios { becomes_true }
+import server/scenarios { becomes_true, checkpoint }
 import ./account { signed_in }
 import ./fixtures {
   Cast, away, circle_with_evenings, circle_with_text, march, passage_at, record, reserve, skip_to,
 }
+import ./mailbox { reminders_sent }
 import ./main { play }
 
 test "a slow evening moves my turn onto my absence, and I'm warned" with scenarios, test_tabs {
@@ -116,6 +117,27 @@ test "the ribbon shows whose each passage is, and how far we've read" with scena
     expect tab.attribute(css(".ribbon .taken"), "style")?.contains("flex-grow: 5") == true
     expect tab.count(css(".ribbon .free")) == 10
     expect tab.attribute(css(".so-far"), "style")?.contains("width: 15") == true
+  })
+}
+
+test "once the whole text has been read, the screens say so, and nobody is reminded"
+    with scenarios, test_tabs {
+  play(() => {
+    Cast { leader, ann, .. } = circle_with_evenings()
+    _ = reserve(ann, 56)
+    skip_to("03-04T19:00")
+    record(leader, 4, 60)
+    (hers, leaders) = (ann.open_tab("/"), leader.open_tab("/"))
+    for tab in [copy hers, copy leaders] {
+      expect tab.is_visible("Finis. The circle has read the whole text.")
+    }
+
+    expect leaders.is_visible("Add the next text") and not hers.is_visible("Add the next text")
+    hers.visit("/text")
+    expect hers.is_visible("The whole text has been read. Euge!")
+    since = checkpoint()
+    skip_to("03-08T07:00")
+    expect reminders_sent(since).is_empty()
   })
 }
 

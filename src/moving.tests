@@ -218,6 +218,20 @@ test "mail that's held up still goes for each move, and says how things stand" w
   })
 }
 
+test "mail that's held up doesn't go to someone who has left since" with scenarios {
+  play(() => {
+    (leader, (_, dan_id)) = (circle_with_evenings().leader, invited("Dan"))
+    set_peer("smtp", :down)
+    move(leader, 11, 12)
+    leader.send(Server.people.set_disabled(dan_id, true))
+    since = checkpoint()
+    set_peer("smtp", :ok)
+    wait(2m)
+    expect subjects_for("ann", since) == ["Thursday 11 March has moved to Friday 12 March"]
+    expect subjects_for("dan", since).is_empty() and subjects_for("leader", since).is_empty()
+  })
+}
+
 // ## The page
 
 fn begin_move(tab: BrowserTab, evening: Str, new_date: Str) {

@@ -1,7 +1,11 @@
+import calls { Edit }
 import test_tabs { css, open_tab }
 import server/scenarios { TestClient, anonymous, becomes_true, checkpoint, wait }
 import ./account { join_by_form, joined, mailed_code, signed_in }
+import ./fixtures { Cast, away, circle_with_evenings, holder_at, reserve, stand_in }
+import ./mailbox { mail_to }
 import ./main { play }
+import ./notes
 import ./people
 import ./reset
 import ./roles { Role }
@@ -72,6 +76,32 @@ test "a leader invites someone, makes them a leader, demotes them, and marks the
     office.click("Has left…")
     office.click("Mark as left")
     expect ann.send(Server.people.list()) fails e and e.kind is :signed_out
+  })
+}
+
+test "someone who is welcomed back has their notes, but no passage or standing in, and no mail"
+    with scenarios, test_tabs {
+  set_time_limit(2m)
+  play(() => {
+    Cast { leader, bo, cy, .. } = circle_with_evenings()
+    _ = (reserve(bo, 1), reserve(cy, 21))
+    away(bo, 4)
+    _ = stand_in(cy, 4, 1)
+    _ = cy.send(Server.notes.save(1, 21, Edit.of("", "A people proud in war")))
+    (office, since) = (leader.open_tab("/people"), checkpoint())
+    office.click("Change cy@example.com")
+    office.click("Has left…")
+    office.click("Mark as left")
+    office.click("Change cy@example.com")
+    office.click("Welcome back")
+
+    tab = signed_in("cy").open_tab("/")
+    expect tab.is_visible("You have no lines coming up.") and tab.count(css(".standing-in")) == 0
+    expect tab.texts(css(".order li:has(.badge) .numbers")) == ["1–5"]
+    expect tab.texts(css(".order .badge")) == ["Away"] and holder_at(bo, 21) == ""
+    tab.visit("/text/1/21")
+    expect tab.value("Your notes") == "A people proud in war"
+    expect mail_to("cy", since).is_empty()
   })
 }
 

@@ -174,6 +174,33 @@ test "an earlier evening isn't waiting for its record until its day is over" wit
   })
 }
 
+test "evenings on two days running each have their own reminders" with scenarios {
+  play(() => {
+    Cast { leader, ann, bo, .. } = circle_with_evenings()
+    _ = leader.send(Server.evenings.add(Series { first: march(12), count: 1 }))
+    _ = (reserve(ann, 11), reserve(bo, 21))
+    skip_to("03-04T18:00")
+    record(leader, 4, 10)
+    monday = checkpoint()
+    skip_to("03-08T07:00")
+    expect reminders_sent(monday) == [
+      "ann Your lines: 11–15; No reader yet: 16–20",
+      "bo No reader yet: 16–20",
+      "cy No reader yet: 16–20",
+      "leader No reader yet: 16–20",
+    ]
+
+    tuesday = checkpoint()
+    skip_to("03-09T07:00")
+    expect reminders_sent(tuesday) == [
+      "ann No reader yet: 26–30",
+      "bo Your lines: 21–25; No reader yet: 26–30",
+      "cy No reader yet: 26–30",
+      "leader No reader yet: 26–30",
+    ]
+  })
+}
+
 // ## Of an evening that has been moved
 
 test "its reminder is timed from the new date, and there's none if that time has passed"
@@ -221,6 +248,33 @@ test "only those who haven't had its reminder get one, however it came to its ne
     since = checkpoint()
     skip_to("03-13T07:00")
     expect reminders_sent(since) == ["bo Your lines: 16–20"]
+  })
+}
+
+test "someone who turns reminders on, or joins, too late for its reminder gets one after a move"
+    with scenarios {
+  play(() => {
+    Cast { leader, ann, .. } = circle_with_evenings()
+    _ = reserve(ann, 11)
+    ann.send(Server.reminders.set_wanted(false))
+    skip_to("03-04T18:00")
+    record(leader, 4, 10)
+    since = checkpoint()
+    skip_to("03-08T07:00")
+    others = reminders_sent(since)
+    expect others.map(it => Text(it.cut(' ').0)) == ["bo", "cy", "leader"]
+
+    skip_to("03-08T08:00")
+    ann.send(Server.reminders.set_wanted(true))
+    _ = invited("Dan")
+    skip_to("03-09T07:00")
+    expect reminders_sent(since) == others
+
+    move(leader, 11, 16)
+    later = checkpoint()
+    skip_to("03-13T07:00")
+    expect reminders_sent(later)
+      == ["ann Your lines: 11–15; No reader yet: 16–20", "dan No reader yet: 16–20"]
   })
 }
 

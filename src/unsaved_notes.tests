@@ -4,12 +4,12 @@ import test_tabs { BrowserTab, css, open_tab }
 import server/scenarios { TestClient, move_clock, wait }
 import ../share/span { Span }
 import ./account { sign_in_by_form }
-import ./fixtures { Cast, circle_with_evenings, circle_with_text }
+import ./fixtures { Cast, aeneid_text, circle_with_evenings, circle_with_text }
 import ./main { play }
 import ./notes
 import ./people { id_of }
 import ./study
-import ./texts
+import ./texts { NewText }
 
 const words = "There was an anc"
 
@@ -125,6 +125,52 @@ test "a note that was saved, and then changed on another device, leaves nothing 
     later = ann.open_tab("/text/1/11")
     expect later.value("Your notes") == "An old city stood"
     expect not later.screen().contains(words) and not later.screen().contains("saved")
+  })
+}
+
+test "the words stay with their text when another is added" with scenarios, test_tabs {
+  play(() => {
+    Cast { leader, ann, .. } = circle_with_evenings()
+    tab = ann.open_tab("/text/1/11")
+    tab.type("Your notes", words)
+    tab.close()
+    leader.send(Server.texts.add(NewText { ..aeneid_text(), title: "Second" }))
+    later = ann.open_tab("/text/2/11")
+    expect later.value("Your notes") == "" and not later.screen().contains(words)
+    later.visit("/text/1/11")
+    expect later.value("Your notes") == words
+    later.click("Save")
+    later.visit("/notes")
+    expect later.is_visible("Aeneid I, from line 11") and later.texts(css(".note")) == [words]
+  })
+}
+
+test "a second tab quotes the words, and takes them over if Ann continues there"
+    with scenarios, test_tabs {
+  play(() => {
+    ann = circle_with_evenings().ann
+    first = ann.open_tab("/text/1/11")
+    first.type("Your notes", words)
+    second = ann.open_tab("/text/1/11")
+    expect second.value("Your notes") == "" and second.screen().contains(words)
+    second.click("Continue here")
+    expect second.value("Your notes") == words and first.value("Your notes") == ""
+  })
+}
+
+test "the words are back, but don't overwrite a note that another device has saved since"
+    with scenarios, test_tabs {
+  play(() => {
+    ann = circle_with_evenings().ann
+    tab = ann.open_tab("/text/1/11")
+    tab.type("Your notes", words)
+    tab.close()
+    _ = ann.send(Server.notes.save(1, 11, Edit.of("", "An old city stood")))
+    later = ann.open_tab("/text/1/11")
+    expect later.value("Your notes") == words
+    later.click("Save")
+    expect later.is_visible("Keep mine") and later.is_visible("Use theirs")
+    expect ann.send(Server.notes.mine()).map(it => it.text) == ["An old city stood"]
   })
 }
 
