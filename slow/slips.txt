@@ -425,7 +425,7 @@ src/reminders.stet
 stet test --thorough src/moving_model.tests
 
 Server: a reminder that's deferred as its evening moves counts as sent
-src/reminder_mail.stet
+src/reminders.stet
 - reminded.members.get(reminder.member_id) != reminder.date
 + reminded.members.is_empty() or date != reminder.date
 stet test src/reminder_mail.tests

@@ -12,7 +12,7 @@ import ./letters { Letter }
 import ./mail_settings { Mailer }
 import ./programme
 import ./reminders { Reminder, Reminders }
-import ./state { database, Reminded, State }
+import ./state { database, State }
 
 // Runs until the server stops. account_mail.stet logs what's wrong with the settings.
 pub fn send_all() {
@@ -56,72 +56,23 @@ fn present_letter(reminder: Reminder) -> Letter? {
 }
 
 fn mark_sent(reminder: Reminder) -> Bool {
-  database.change(rules.no_caller(), (db, _) => take_from_round(edit db, reminder))
-}
-
-fn take_from_round(edit db: State, reminder: Reminder) -> Bool {
-  claim result == is_unsent(old db, reminder.date, reminder.member_id)
-  claim every date: Date {
-    every id: Text {
-      is_unsent(db, date, id)
-        == (is_unsent(old db, date, id) and (date, id) != (reminder.date, reminder.member_id))
-    }
-  }
-
-  claim if result { db.is_reminded(reminder.date, reminder.member_id) }
-  claim every date: Date {
-    every id: Text {
-      if (old db).is_reminded(date, id) { db.is_reminded(date, id) }
-    }
-  }
-
-  // The evening may have been moved since the letter was written.
-  if not db.evenings.has(reminder.date) { return false }
-  if db.is_reminded(reminder.date, reminder.member_id) { return false }
-  var round = db.reminders.get(reminder.date) else return false
-  if not round.unsent.has(reminder.member_id) { return false }
-  _ = round.unsent.swap_remove(reminder.member_id)
-  db.reminders.put(reminder.date, round)
-  var reminded = db.reminded.get(reminder.date) else Reminded {}
-  reminded.members[reminder.member_id] = reminder.date
-  db.reminded.put(reminder.date, reminded)
-  true
-}
-
-// They haven't had this evening's reminder, on this date or on any that it has been moved from.
-spec fn is_unsent(db: State, date: Date, member_id: Text) -> Bool {
-  db.evenings.row(date) is not none
-    and not db.is_reminded(date, member_id)
-    and db.reminders.row(date) is some(round)
-    and round.unsent.has(member_id)
+  database.change(rules.no_caller(), (db, _) => reminders.save_as_sent(edit db, reminder))
 }
 
 fn mark_unsent(reminder: Reminder) {
-  database.change(rules.no_caller(), (db, _) => {
-    // While the relay was answering, the evening may have moved, and another taken its date.
-    if db.is_reminded(reminder.date, reminder.member_id) {
-      _ = db.reminders.update(reminder.date, round => round.unsent.add(reminder.member_id))
-    }
-
-    for (date, reminded) in db.reminded.all().to_list() {
-      if reminded.members.get(reminder.member_id) != reminder.date { continue }
-      _ = db.reminded.update(date, it => _ = it.members.swap_remove(reminder.member_id))
-    }
-  })
+  database.change(rules.no_caller(), (db, _) => reminders.save_as_unsent(edit db, reminder))
 }
 
 // This is none if they aren't to be reminded, or there's nothing to tell them.
 fn compose(db: State, member: Member, date: Date, now: Moment) -> Letter? {
   claim if result is not none {
-    is_unsent(db, date, member.id)
+    reminders.is_unsent(db, date, member.id)
       and db.opt_outs.row(member.id) is none
       and db.absences.row((date, member.id)) is none
       and helsinki.date_at(now) < date
   }
 
-  round = try db.reminders.get(date)
-  if not round.unsent.has(member.id) or db.opt_outs.has(member.id) { return none }
-  if db.is_reminded(date, member.id) { return none }
+  if not reminders.is_owed(db, date, member.id) or db.opt_outs.has(member.id) { return none }
   shared = try access.shared_circle(db, member, now)
   (today, meetings) = (shared.calendar.today, shared.calendar.meetings)
   meeting = try meetings.first_where(it => it.date == date)

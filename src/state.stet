@@ -105,7 +105,8 @@ pub data Reading { work_id: Int, lines: Span }
 pub data OptOut {}
 
 // The reminders for one date, once their time has come. `unsent` has the user ids of those who were
-// members then, and whom the relay can't have been given one for.
+// members then, and haven't been sent one for this date. If the evening was moved here, some of them
+// may have had its reminder on an earlier date, as its `Reminded` says.
 pub data Round { unsent: Set<Text> = Set() }
 
 // Those who may have had one evening's reminder, by user id, with the date that theirs gave.
@@ -138,11 +139,10 @@ pub type State {
   pub has_readers: Bool = false,  // False in data from before readers were saved.
 
   pub opt_outs: store.Table<Text, OptOut> = store.Table(),  // Who has turned reminders off.
-  // by date, even if its evening has been moved or called off
-  pub reminders: store.Table<Date, Round> = store.Table(),
 
-  // By evening. A row moves with its evening.
-  pub reminded: store.Table<Date, Reminded> = store.Table(),
+  // reminders.stet says how these two fit together.
+  pub reminders: store.Table<Date, Round> = store.Table(),  // A row stays with its date.
+  pub reminded: store.Table<Date, Reminded> = store.Table(),  // A row moves with its evening.
   pub has_reminded: Bool = false,  // False in data from before those were saved.
 
   // By user id, work and line.
