@@ -105,8 +105,8 @@ pub data Reading { work_id: Int, lines: Span }
 pub data OptOut {}
 
 // The reminders for one date, once their time has come. `unsent` has the user ids of those who were
-// members then, and haven't been sent one for this date. If the evening was moved here, some of them
-// may have had its reminder on an earlier date, as its `Reminded` says.
+// members then, and haven't been sent one for this date. If the evening was moved here, some of
+// them may have had its reminder on an earlier date, as its `Reminded` says.
 pub data Round { unsent: Set<Text> = Set() }
 
 // Those who may have had one evening's reminder, by user id, with the date that theirs gave.
@@ -217,7 +217,7 @@ pub State is saved_state.Stored {
   // This runs after every change, whichever mutation, job or sign-up made it. If a rule is broken,
   // nothing is saved.
   fn rules(before: State, after: State, edit tx: saved_state.Tx) {
-    // A new table won't compile until it's listed here. Give it a rule.
+    // A new table won't compile until it's listed here. Give it a rule in rules.stet.
     State {
       names: _,
       works: _,
@@ -239,168 +239,14 @@ pub State is saved_state.Stored {
       notes: _,
     } = after
 
-    caller = rules.Caller { id: tx.user_id, role: tx.role }
-
-    tx.guard_rule(
-      "only a leader sets someone else's name",
-      rules.names_are_own(before, after, caller),
-    )
-
-    kept_texts =
-      tx.keeps_rule("only a leader changes a text", rules.leader_keeps_texts(before, after, caller))
-    proved require kept_texts
-
-    kept_turns = tx.keeps_rule(
-      "nobody is given a passage unasked, or loses one but to a leader or by leaving",
-      rules.turns_are_agreed(before, after, caller, id => tx.members.get(id)?.disabled == true),
-    )
-    proved require kept_turns
-
-    kept_swaps = tx.keeps_rule(
-      "a swap is offered by one holder and answered by the other",
-      rules.swaps_are_agreed(before, after, caller),
-    )
-    proved require kept_swaps
-
-    kept_offers = tx.keeps_rule(
-      "an offer is of two unread passages, as they're held then",
-      rules.offers_are_of_present_turns(before, after),
-    )
-    proved require kept_offers
-
-    kept_limit = tx.keeps_rule(
-      "nobody makes more than 20 offers in a day",
-      rules.offers_are_within_limit(before, after, tx.now),
-    )
-    proved require kept_limit
-
-    kept_numbers = tx.keeps_rule(
-      "a passage that changes hands gets a new number",
-      rules.turn_numbers_are_new(before, after),
-    )
-    proved require kept_numbers
-
-    kept_evenings = tx.keeps_rule(
-      "only a leader lists and records the evenings",
-      rules.leader_keeps_evenings(before, after, caller),
-    )
-    proved require kept_evenings
-
-    kept_next_text = tx.keeps_rule(
-      "a text that follows a finished one gets no evening that has passed",
-      rules.next_text_gets_no_past_evening(before, after, tx.now),
-    )
-    proved require kept_next_text
-
-    kept_coming = tx.keeps_rule(
-      "a change of text calls off no evening that's recorded, or whose day isn't over",
-      rules.change_of_text_spares_evenings(before, after, tx.now),
-    )
-    proved require kept_coming
-
-    kept_own_text = tx.keeps_rule(
-      "changing or undoing a record never hands its evening to another text",
-      rules.recorded_evenings_keep_their_text(before, after),
-    )
-    proved require kept_own_text
-
-    kept_absences = tx.keeps_rule(
-      "nobody but me says whether I'll be away",
-      rules.absences_are_own(before, after, caller),
-    )
-    proved require kept_absences
-
-    kept_notes =
-      tx.keeps_rule("nobody but me changes my notes", rules.notes_are_own(before, after, caller))
-    proved require kept_notes
-
-    kept_opt_outs = tx.keeps_rule(
-      "nobody but me turns my reminders on or off",
-      rules.opt_outs_are_own(before, after, caller),
-    )
-    proved require kept_opt_outs
-
-    kept_rounds = tx.keeps_rule(
-      "an evening's reminders begin once, from 09:00 three days before it until its day",
-      rules.reminders_begin_once(before, after, caller, tx.now),
-    )
-    proved require kept_rounds
-
-    kept_retries = tx.keeps_rule(
-      "a reminder is only tried again for the evening that it was about",
-      rules.retries_are_of_the_same_evening(before, after),
-    )
-    proved require kept_retries
-
-    kept_late = tx.keeps_rule(
-      "an evening that's listed after its reminders' time gets none",
-      rules.late_evenings_get_no_reminders(before, after, tx.now),
-    )
-    proved require kept_late
-
-    kept_reminded = tx.keeps_rule(
-      "who has been reminded of an evening changes only by its mail, or as it moves",
-      rules.reminded_stay_with_evenings(before, after, caller),
-    )
-    proved require kept_reminded
-
-    kept_new = tx.keeps_rule(
-      "nobody has been reminded of a newly listed evening",
-      rules.new_evenings_are_unreminded(before, after),
-    )
-    proved require kept_new
-
-    kept_holders = tx.keeps_rule(
-      "a passage that has been read stays its holder's",
-      rules.read_passages_are_settled(before, after),
-    )
-    proved require kept_holders
-
-    tx.guard_rule(
-      "someone who has left gets no lines to read",
-      rules.leavers_get_no_lines(before, after, id => tx.members.get(id)?.disabled == true),
-      message: "That would give a passage to someone who has left the circle.",
-    )
-
-    kept_volunteers = tx.keeps_rule(
-      "a stand-in volunteers, and only they or a leader can end that while it's needed",
-      rules.stand_ins_are_willing(
-        before,
-        after,
-        caller,
-        id => tx.members.get(id)?.disabled == true,
-      ),
-    )
-    proved require kept_volunteers
-
-    kept_stand_ins = tx.keeps_rule(
-      "a stand-in will be there, and the holder whom they stand in for won't",
-      rules.stand_ins_are_in_force(after, id => tx.members.get(id)?.disabled == true),
-    )
-    proved require kept_stand_ins
-
-    kept_readers = tx.keeps_rule(
-      "a line's reader changes only when the line joins or leaves a record",
-      rules.readers_are_settled(before, after),
-    )
-    proved require kept_readers
-
-    kept_rightful = tx.keeps_rule(
-      "a line's reader was its stand-in, or held it when it was recorded and wasn't away",
-      rules.readers_had_their_turn(before, after),
-    )
-    proved require kept_rightful
-
-    kept_records = tx.keeps_rule(
-      "a record's lines get their readers, and those that it drops lose them",
-      rules.readers_follow_records(before, after),
-    )
-    proved require kept_records
-
-    tx.guard_rule(
-      "an evening isn't recorded before its day",
-      rules.records_have_happened(before, after, tx.now),
-    )
+    rules.check_names_and_notes(before, after, edit tx)
+    rules.check_texts(before, after, edit tx)
+    rules.check_turns(before, after, edit tx)
+    rules.check_swaps(before, after, edit tx)
+    rules.check_evenings(before, after, edit tx)
+    rules.check_reminders(before, after, edit tx)
+    rules.check_stand_ins(before, after, edit tx)
+    rules.check_readers(before, after, edit tx)
 
     // Each mutation keeps the rows valid by itself, with no help from the guards below.
     if not tx.skips_proof {

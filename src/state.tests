@@ -309,7 +309,7 @@ test "an evening that's listed after its reminders' time gets none" {
   }) == ""
 }
 
-test "who has been reminded of an evening changes only by its mail, or as it moves" {
+test "who has been reminded of an evening changes only by its mail, or as it's listed, moved or called off" {
   rule = "who has been reminded"
   var reminded = Reminded {}
   reminded.members["ann"] = march(18)
