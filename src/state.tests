@@ -51,10 +51,28 @@ fn broken_from(before: State, user_id: Str, make_edit: fn(edit State)) -> Text {
   if tx.broken_rule is some(rule) { "{rule.text()}" } else { "" }
 }
 
+fn unread_from(edit db: State, line: Int) {
+  _ = db.works.update(1, work => { work.first_unread = line })
+}
+
+// ## Names and notes
+
 test "only a leader sets someone else's name" {
   expect broken_by(each("ann", "lea"), db => db.names.put("ann", "Ann")) == ""
   expect broken_by("bo", db => db.names.put("ann", "Ann")).contains("someone else's name")
 }
+
+test "nobody but me changes my notes" {
+  hers = Private("ann", Note { text: "Arms and the man" })
+  expect broken_by("ann", db => db.notes.put(("ann", 1, 1), hers)) == ""
+  expect broken_by("lea", db => db.notes.put((each("ann", "lea"), 1, 1), hers)).contains("my notes")
+
+  var before = sample_state()
+  before.notes.put(("ann", 1, 1), hers)
+  expect broken_from(before, "lea", db => db.notes.remove(("ann", 1, 1))).contains("my notes")
+}
+
+// ## Texts
 
 test "only a leader changes a text" {
   rule = "only a leader changes a text"
@@ -63,6 +81,8 @@ test "only a leader changes a text" {
   expect broken_by("ann", db => db.works.remove(1)).contains(rule)
   expect broken_by("ann", db => { db.current_work = 2 }).contains(rule)
 }
+
+// ## Turns
 
 test "nobody is given a passage unasked, or loses one but to a leader or by leaving" {
   rule = "nobody is given a passage unasked"
@@ -90,35 +110,6 @@ test "a passage that changes hands gets a new number" {
   }).contains("a new number")
 }
 
-// No change can do this, so it's tried as a release's start would meet it.
-test "no turn's number is ahead of the count" {
-  var stored = sample_state()
-  expect rules.turns_are_counted(State {}, stored)
-  stored.last_turn -= 1
-  expect not rules.turns_are_counted(State {}, stored)
-}
-
-test "a turn is for one whole passage" {
-  expect broken_by("bo", db => give(edit db, "bo", each(12, 21))).contains("one whole passage")
-  expect broken_by("lea", db => _ = db.works.update(1, work => work.division.breaks.add(13)))
-    .contains("one whole passage")
-}
-
-test "only a leader lists and records the evenings" {
-  expect broken_by("ann", db => db.readings.remove(march(4))).contains("only a leader lists")
-  expect broken_by("lea", db => db.evenings.put(march(25), Evening { remark: "" })) == ""
-  expect broken_by("ann", db => db.evenings.put(march(25), Evening { remark: "" }))
-    .contains("only a leader lists")
-}
-
-test "nobody but me says whether I'll be away" {
-  expect broken_by("ann", db => db.absences.put((march(4), "ann"), Absence {})) == ""
-  expect broken_by(each("bo", "lea"), db => db.absences.put((march(4), "ann"), Absence {}))
-    .contains("nobody but me")
-  expect broken_by("newcomer", db => db.absences.put((march(4), "newcomer"), Absence {}))
-    .contains("nobody but me")
-}
-
 test "a passage that has been read stays its holder's" {
   expect broken_by(each("ann", "lea"), db => db.turns.remove((1, 1))).contains("stays its holder's")
   expect broken_by("lea", db => {
@@ -141,16 +132,141 @@ fn is_allowed_without(leaver: Str, make_edit: fn(edit State)) -> Bool {
   rules.leavers_get_no_lines(sample_state(), after, id => id == leaver)
 }
 
-fn unread_from(edit db: State, line: Int) {
-  _ = db.works.update(1, work => { work.first_unread = line })
-}
-
 test "someone who has left gets no lines to read" {
   expect is_allowed_without("bo", db => give(edit db, "ann", 16))
   expect not is_allowed_without("bo", db => give(edit db, "bo", each(11, 16)))
   expect is_allowed_without("bo", db => unread_from(edit db, 1))
   expect not is_allowed_without("ann", db => unread_from(edit db, each(1, 5)))
   expect not is_allowed_without("ann", db => read_through(edit db, 11, 9))
+}
+
+test "a turn is for one whole passage" {
+  expect broken_by("bo", db => give(edit db, "bo", each(12, 21))).contains("one whole passage")
+  expect broken_by("lea", db => _ = db.works.update(1, work => work.division.breaks.add(13)))
+    .contains("one whole passage")
+}
+
+// No change can do this, so it's tried as a release's start would meet it.
+test "no turn's number is ahead of the count" {
+  var stored = sample_state()
+  expect rules.turns_are_counted(State {}, stored)
+  stored.last_turn -= 1
+  expect not rules.turns_are_counted(State {}, stored)
+}
+
+// ## Swaps
+
+// Bo has offered lines 16 to 20 for Ann's 11 to 15.
+fn with_offer() -> State {
+  var sample = sample_state()
+  give(edit sample, "bo", 16)
+  (offered, wanted) = (sample.turns.get((1, 16)) else never, sample.turns.get((1, 11)) else never)
+  offered_at = march(11).start_of_day()
+  sample.swaps.insert("offer", Swap { offered, wanted, message: "", offered_at })
+  sample
+}
+
+fn set_status(edit db: State, status: SwapStatus) {
+  _ = db.swaps.update("offer", swap => { swap.status = status })
+}
+
+fn hand(edit db: State, holder: Str, first: Int) {
+  give(edit db, holder, first)
+  _ = db.turns.update((1, first), turn => { turn.swap_id = "offer" })
+}
+
+fn carry_out(edit db: State) {
+  hand(edit db, "bo", 11)
+  hand(edit db, "ann", 16)
+  set_status(edit db, :accepted)
+}
+
+test "a swap is carried out by the one who was asked, whole, and with no other passage" {
+  expect broken_from(with_offer(), "ann", db => carry_out(edit db)) == ""
+  expect broken_from(with_offer(), each("bo", "cy", "lea"), db => carry_out(edit db)) != ""
+  expect broken_from(with_offer(), "ann", db => set_status(edit db, :accepted)) != ""
+  expect broken_from(with_offer(), "ann", db => {
+    hand(edit db, "ann", 16)
+    set_status(edit db, :accepted)
+  }) != ""
+
+  var before = with_offer()
+  give(edit before, "cy", 6)
+  expect broken_from(before, "ann", db => {
+    carry_out(edit db)
+    hand(edit db, "ann", 6)
+  }) != ""
+}
+
+test "a swap isn't carried out once it's been withdrawn, or a passage was read or changed hands" {
+  var before = with_offer()
+  match each("withdrawn", "read", "hers again", "his again") {
+    "withdrawn" => set_status(edit before, :withdrawn)
+    "read" => read_through(edit before, 11, 11)
+    "hers again" => give(edit before, "ann", 11)
+    else => give(edit before, "bo", 16)
+  }
+
+  expect broken_from(before, "ann", db => carry_out(edit db)) != ""
+}
+
+test "a swap is offered by one holder and answered by the other" {
+  (before, rule) = (with_offer(), "offered by one holder")
+  swap = before.swaps.get("offer") else never
+  expect broken_from(before, "bo", db => db.swaps.put("again", swap)) == ""
+  expect broken_from(before, each("ann", "lea"), db => db.swaps.put("forged", swap)).contains(rule)
+  expect broken_from(before, "ann", db => set_status(edit db, :withdrawn)).contains(rule)
+  expect broken_from(before, "bo", db => set_status(edit db, :declined)).contains(rule)
+  other_terms = Swap { ..swap, wanted: before.turns.get((1, 1)) else never }
+  expect broken_from(before, "bo", db => db.swaps.put("offer", other_terms)).contains(rule)
+}
+
+test "an offer is of two unread passages, as they're held then" {
+  var before = with_offer()
+  var swap = before.swaps.get("offer") else never
+  match each("read", "not yet hers", "not yet his") {
+    "read" => read_through(edit before, 11, 11)
+    "not yet hers" => swap.wanted.number = 9
+    else => swap.offered.number = 9
+  }
+
+  expect broken_from(before, "bo", db => db.swaps.put("again", swap)).contains("two unread")
+}
+
+test "nobody makes more than 20 offers in a day" {
+  (first, rule) = (with_offer().swaps.get("offer") else never, "more than 20 offers")
+  var before = with_offer()
+  for i in 2..=19 {
+    before.swaps.insert("{i}", Swap { ..first, status: :withdrawn })
+  }
+
+  yesterdays = Swap { ..first, offered_at: first.offered_at - 24h }
+  before.swaps.insert("yesterday's", yesterdays)
+  expect broken_from(before, "bo", db => db.swaps.put("20", first)) == ""
+
+  before.swaps.insert("20", first)
+  expect broken_from(before, "bo", db => db.swaps.put("21", each(first, yesterdays))).contains(rule)
+
+  // Older data may have more, and those can still be answered.
+  before.swaps.insert("21", first)
+  expect broken_from(before, "ann", db => carry_out(edit db)) == ""
+}
+
+// ## Evenings, with their absences and records
+
+test "only a leader lists and records the evenings" {
+  expect broken_by("ann", db => db.readings.remove(march(4))).contains("only a leader lists")
+  expect broken_by("lea", db => db.evenings.put(march(25), Evening { remark: "" })) == ""
+  expect broken_by("ann", db => db.evenings.put(march(25), Evening { remark: "" }))
+    .contains("only a leader lists")
+}
+
+test "nobody but me says whether I'll be away" {
+  expect broken_by("ann", db => db.absences.put((march(4), "ann"), Absence {})) == ""
+  expect broken_by(each("bo", "lea"), db => db.absences.put((march(4), "ann"), Absence {}))
+    .contains("nobody but me")
+  expect broken_by("newcomer", db => db.absences.put((march(4), "newcomer"), Absence {}))
+    .contains("nobody but me")
 }
 
 test "an evening isn't recorded before its day" {
@@ -254,15 +370,7 @@ test "evenings are recorded in order" {
   expect broken_from(before, "lea", db => read_through(edit db, 11, 9)).contains(rule)
 }
 
-test "nobody but me changes my notes" {
-  hers = Private("ann", Note { text: "Arms and the man" })
-  expect broken_by("ann", db => db.notes.put(("ann", 1, 1), hers)) == ""
-  expect broken_by("lea", db => db.notes.put((each("ann", "lea"), 1, 1), hers)).contains("my notes")
-
-  var before = sample_state()
-  before.notes.put(("ann", 1, 1), hers)
-  expect broken_from(before, "lea", db => db.notes.remove(("ann", 1, 1))).contains("my notes")
-}
+// ## Reminders
 
 test "nobody but me turns my reminders on or off" {
   expect broken_by("ann", db => db.opt_outs.put("ann", OptOut {})) == ""
@@ -273,8 +381,6 @@ test "nobody but me turns my reminders on or off" {
   before.opt_outs.put("ann", OptOut {})
   expect broken_from(before, "lea", db => db.opt_outs.remove("ann")).contains("my reminders")
 }
-
-// ## Reminders
 
 // It's 02:00 in Helsinki on the 11th.
 test "an evening's reminders begin once, from 09:00 three days before it until its day" {
@@ -344,6 +450,51 @@ test "nobody has been reminded of a newly listed evening" {
     db.evenings.put(march(25), evening)
     db.evenings.remove(march(18))
   }).contains(rule)
+}
+
+// ## Stand-ins
+
+// Ann will miss 18 March, when Cy stands in for her lines 11 to 15.
+fn with_stand_in() -> State {
+  var sample = sample_state()
+  sample.absences.put((march(18), "ann"), Absence {})
+  stand_in(edit sample, "cy", 18)
+  sample
+}
+
+fn stand_in(edit db: State, member: Str, day: Int) {
+  turn = db.turns.get((1, 11)) else never
+  db.stand_ins.put((march(day), 1, 11), StandIn { id: "{member} {day}", member, turn })
+}
+
+test "a stand-in volunteers, and only they or a leader can end that while it's needed" {
+  rule = "a stand-in volunteers"
+  post: Post = (march(18), 1, 11)
+  var before = with_stand_in()
+  expect broken_from(before, "bo", db => stand_in(edit db, "bo", 18)).contains(rule)
+  expect broken_from(before, each("cy", "lea"), db => db.stand_ins.remove(post)) == ""
+  expect broken_from(before, each("ann", "bo"), db => db.stand_ins.remove(post)).contains(rule)
+
+  before.stand_ins.remove(post)
+  expect broken_from(before, "cy", db => stand_in(edit db, "cy", 18)) == ""
+  expect broken_from(before, each("ann", "lea"), db => stand_in(edit db, "cy", 18)).contains(rule)
+  expect broken_from(before, "newcomer", db => stand_in(edit db, "newcomer", 18)).contains(rule)
+}
+
+// Every change ends those who would break this, so it calls the rule itself.
+test "a stand-in will be there, and the holder whom they stand in for won't" {
+  var db = with_stand_in()
+  expect rules.stand_ins_are_in_force(db, _ => false)
+  expect not rules.stand_ins_are_in_force(db, id => id == "cy")
+  match each("he ticks", "she unticks", "hers again", "called off", "set aside") {
+    "he ticks" => db.absences.put((march(18), "cy"), Absence {})
+    "she unticks" => db.absences.remove((march(18), "ann"))
+    "hers again" => give(edit db, "ann", 11)
+    "called off" => db.evenings.remove(march(18))
+    else => db.current_work = 2
+  }
+
+  expect not rules.stand_ins_are_in_force(db, _ => false)
 }
 
 // ## Readers
@@ -420,147 +571,4 @@ test "a record's lines get their readers, and those that it drops lose them" {
     db.readings.remove(march(11))
     _ = db.works.update(1, work => { work.first_unread = 6 })
   }).contains(rule)
-}
-
-// ## Swaps
-
-// Bo has offered lines 16 to 20 for Ann's 11 to 15.
-fn with_offer() -> State {
-  var sample = sample_state()
-  give(edit sample, "bo", 16)
-  (offered, wanted) = (sample.turns.get((1, 16)) else never, sample.turns.get((1, 11)) else never)
-  offered_at = march(11).start_of_day()
-  sample.swaps.insert("offer", Swap { offered, wanted, message: "", offered_at })
-  sample
-}
-
-fn set_status(edit db: State, status: SwapStatus) {
-  _ = db.swaps.update("offer", swap => { swap.status = status })
-}
-
-fn hand(edit db: State, holder: Str, first: Int) {
-  give(edit db, holder, first)
-  _ = db.turns.update((1, first), turn => { turn.swap_id = "offer" })
-}
-
-fn carry_out(edit db: State) {
-  hand(edit db, "bo", 11)
-  hand(edit db, "ann", 16)
-  set_status(edit db, :accepted)
-}
-
-test "a swap is carried out by the one who was asked, whole, and with no other passage" {
-  expect broken_from(with_offer(), "ann", db => carry_out(edit db)) == ""
-  expect broken_from(with_offer(), each("bo", "cy", "lea"), db => carry_out(edit db)) != ""
-  expect broken_from(with_offer(), "ann", db => set_status(edit db, :accepted)) != ""
-  expect broken_from(with_offer(), "ann", db => {
-    hand(edit db, "ann", 16)
-    set_status(edit db, :accepted)
-  }) != ""
-
-  var before = with_offer()
-  give(edit before, "cy", 6)
-  expect broken_from(before, "ann", db => {
-    carry_out(edit db)
-    hand(edit db, "ann", 6)
-  }) != ""
-}
-
-test "a swap isn't carried out once it's been withdrawn, or a passage was read or changed hands" {
-  var before = with_offer()
-  match each("withdrawn", "read", "hers again", "his again") {
-    "withdrawn" => set_status(edit before, :withdrawn)
-    "read" => read_through(edit before, 11, 11)
-    "hers again" => give(edit before, "ann", 11)
-    else => give(edit before, "bo", 16)
-  }
-
-  expect broken_from(before, "ann", db => carry_out(edit db)) != ""
-}
-
-test "a swap is offered by one holder and answered by the other" {
-  (before, rule) = (with_offer(), "offered by one holder")
-  swap = before.swaps.get("offer") else never
-  expect broken_from(before, "bo", db => db.swaps.put("again", swap)) == ""
-  expect broken_from(before, each("ann", "lea"), db => db.swaps.put("forged", swap)).contains(rule)
-  expect broken_from(before, "ann", db => set_status(edit db, :withdrawn)).contains(rule)
-  expect broken_from(before, "bo", db => set_status(edit db, :declined)).contains(rule)
-  other_terms = Swap { ..swap, wanted: before.turns.get((1, 1)) else never }
-  expect broken_from(before, "bo", db => db.swaps.put("offer", other_terms)).contains(rule)
-}
-
-test "an offer is of two unread passages, as they're held then" {
-  var before = with_offer()
-  var swap = before.swaps.get("offer") else never
-  match each("read", "not yet hers", "not yet his") {
-    "read" => read_through(edit before, 11, 11)
-    "not yet hers" => swap.wanted.number = 9
-    else => swap.offered.number = 9
-  }
-
-  expect broken_from(before, "bo", db => db.swaps.put("again", swap)).contains("two unread")
-}
-
-test "nobody makes more than 20 offers in a day" {
-  (first, rule) = (with_offer().swaps.get("offer") else never, "more than 20 offers")
-  var before = with_offer()
-  for i in 2..=19 {
-    before.swaps.insert("{i}", Swap { ..first, status: :withdrawn })
-  }
-
-  yesterdays = Swap { ..first, offered_at: first.offered_at - 24h }
-  before.swaps.insert("yesterday's", yesterdays)
-  expect broken_from(before, "bo", db => db.swaps.put("20", first)) == ""
-
-  before.swaps.insert("20", first)
-  expect broken_from(before, "bo", db => db.swaps.put("21", each(first, yesterdays))).contains(rule)
-
-  // Older data may have more, and those can still be answered.
-  before.swaps.insert("21", first)
-  expect broken_from(before, "ann", db => carry_out(edit db)) == ""
-}
-
-// ## Stand-ins
-
-// Ann will miss 18 March, when Cy stands in for her lines 11 to 15.
-fn with_stand_in() -> State {
-  var sample = sample_state()
-  sample.absences.put((march(18), "ann"), Absence {})
-  stand_in(edit sample, "cy", 18)
-  sample
-}
-
-fn stand_in(edit db: State, member: Str, day: Int) {
-  turn = db.turns.get((1, 11)) else never
-  db.stand_ins.put((march(day), 1, 11), StandIn { id: "{member} {day}", member, turn })
-}
-
-test "a stand-in volunteers, and only they or a leader can end that while it's needed" {
-  rule = "a stand-in volunteers"
-  post: Post = (march(18), 1, 11)
-  var before = with_stand_in()
-  expect broken_from(before, "bo", db => stand_in(edit db, "bo", 18)).contains(rule)
-  expect broken_from(before, each("cy", "lea"), db => db.stand_ins.remove(post)) == ""
-  expect broken_from(before, each("ann", "bo"), db => db.stand_ins.remove(post)).contains(rule)
-
-  before.stand_ins.remove(post)
-  expect broken_from(before, "cy", db => stand_in(edit db, "cy", 18)) == ""
-  expect broken_from(before, each("ann", "lea"), db => stand_in(edit db, "cy", 18)).contains(rule)
-  expect broken_from(before, "newcomer", db => stand_in(edit db, "newcomer", 18)).contains(rule)
-}
-
-// Every change ends those who would break this, so it calls the rule itself.
-test "a stand-in will be there, and the holder whom they stand in for won't" {
-  var db = with_stand_in()
-  expect rules.stand_ins_are_in_force(db, _ => false)
-  expect not rules.stand_ins_are_in_force(db, id => id == "cy")
-  match each("he ticks", "she unticks", "hers again", "called off", "set aside") {
-    "he ticks" => db.absences.put((march(18), "cy"), Absence {})
-    "she unticks" => db.absences.remove((march(18), "ann"))
-    "hers again" => give(edit db, "ann", 11)
-    "called off" => db.evenings.remove(march(18))
-    else => db.current_work = 2
-  }
-
-  expect not rules.stand_ins_are_in_force(db, _ => false)
 }
