@@ -1,7 +1,7 @@
 Page: someone else's offer hides my suggestion
 site/src/turn_card.stet
-- it.is_mine and it.get.my_clashes.is_empty()
-+ it.get.my_clashes.is_empty()
+- helpful.any(it => it.is_mine)
++ not helpful.is_empty()
 stet test src/partners.tests
 
 Server: the best pace is the best of all evenings, and not of the last four
@@ -306,7 +306,7 @@ stet test src/letters.tests --thorough --only doing
 
 Page: I'm pointed to an offer of an evening that I'll miss
 site/src/turn_card.stet
-- offers.first_where(it => it.get.my_clashes.is_empty())
+- helpful.first_where(it => not it.is_mine)
 + offers.first()
 stet test src/partners.tests --only whoever
 
@@ -456,8 +456,8 @@ stet test src/unsaved_notes.tests
 
 Page: an offer that wouldn't help hides my suggestion
 site/src/turn_card.stet
-- it.is_mine and it.get.my_clashes.is_empty()
-+ it.is_mine and it.get.my_clashes.size < it.get.dates.size
+- helpful.any(it => it.is_mine)
++ offers.any(it => it.is_mine and it.get.my_clashes.size < it.get.dates.size)
 stet test --thorough src/partners.tests --only advice
 
 Proof: a later text's record can be undone once an earlier one is taken up

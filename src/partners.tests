@@ -115,6 +115,19 @@ test "with nobody to ask, the warning says what else to do" with scenarios, test
   })
 }
 
+test "if my passage has been begun, the warning says to give the rest back"
+    with scenarios, test_tabs {
+  play(() => {
+    Cast { leader, ann, bo, .. } = circle_with_evenings()
+    _ = (reserve(ann, 6), reserve(bo, 21))
+    away(ann, 11)
+    skip_to("03-04T19:00")
+    record(leader, 4, 7)
+    expect ann.open_tab("/").texts(css(".remedy"))
+      == ["A passage that's been begun can't be swapped, but you can give the rest back."]
+  })
+}
+
 test "an offer from someone else doesn't hide my own suggestion" with scenarios, test_tabs {
   play(() => {
     Cast { ann, bo, cy, .. } = circle_with_evenings()

@@ -5,6 +5,7 @@ import ../../share/dates
 import ../../src/circle { Passage }
 import ../../src/home { MyTurn, StandingIn }
 import ../../src/offers { Offer }
+import ../../src/partners { Partner }
 import ../../src/stand_ins
 import ../../src/swaps
 import ./passage_parts { likely_dates, TurnButton }
@@ -14,7 +15,6 @@ import ./swap_dialog { SwapDialog }
 pub view TurnCard(turn: MyTurn, offers: [Offer], today: Date) {
   live passage = turn.passage
   live is_clashing = not @passage.my_clashes.is_empty()
-  live has_asked_for_remedy = offers.any(it => it.is_mine and it.get.my_clashes.is_empty())
   var is_swapping = false
 
   <article class="card stack turn" class.clashing={@is_clashing}>
@@ -28,8 +28,8 @@ pub view TurnCard(turn: MyTurn, offers: [Offer], today: Date) {
         <span>"{cover.name} will stand in on {dates.long(cover.date)}."</span>
       </p>
     }
-    if @is_clashing and not @has_asked_for_remedy {
-      <Remedy turn={turn} offers={offers} today={today}/>
+    if advice_for(turn, offers) is some(advice) {
+      <Remedy advice={advice} turn={turn.number} today={today}/>
     }
     <div class="row">
       <PrepareLink passage={@passage}/>
@@ -98,31 +98,46 @@ view PrepareLink(passage: Passage) {
   </a>
 }
 
-view Remedy(turn: MyTurn, offers: [Offer], today: Date) {
+// What a member can do about a turn that they'll miss.
+type Advice = ask(Partner) | accept(Offer) | give_back_the_rest | choose_other_lines
+
+// This is none if I'm not warned, or have already asked for lines that I won't miss.
+fn advice_for(turn: MyTurn, offers: [Offer]) -> Advice? {
+  if turn.passage.my_clashes.is_empty() { return none }
+  helpful = offers.filter(it => it.get.my_clashes.is_empty())
+  if helpful.any(it => it.is_mine) { return none }
+  if turn.suggestion is some(partner) { return :ask(partner) }
+  if helpful.first_where(it => not it.is_mine) is some(offer) { return :accept(offer) }
+  if turn.passage.progress is :begun { :give_back_the_rest } else { :choose_other_lines }
+}
+
+view Remedy(advice: Advice, turn: Int, today: Date) {
   <div class="remedy">
-    if turn.suggestion is some(partner) {
-      theirs: Text = "{partner.passage.lines.words()} ({likely_dates(partner.passage, today)})"
-      <p>
-        "{partner.name} has {theirs}, and will be there for yours."
-        if partner.helps_them { " It would save them from an absence too." }
-      </p>
-      <button
-        class="primary"
-        on.click={_ = await Server.swaps.offer(turn.number, partner.turn, "")}
-      >
-        "Ask {partner.name} to swap"
-      </button>
-    } else if offers.first_where(it => it.get.my_clashes.is_empty()) is some(offer) {
-      offered: Text = "{offer.get.lines.words()} ({likely_dates(offer.get, today)})"
-      <p>"{offer.other} has offered you {offered} for these. You can accept that above."</p>
-    } else if turn.passage.progress is :begun {
-      <p>"A passage that's been begun can't be swapped, but you can give the rest back."</p>
-    } else {
-      <p>
-        "No swap would suit both sides just now. You could give these lines back and "
-        <a href="/text?show=free">"choose free ones"</a>
-        "."
-      </p>
+    match advice {
+      :ask(partner) => {
+        theirs: Text = "{partner.passage.lines.words()} ({likely_dates(partner.passage, today)})"
+        <p>
+          "{partner.name} has {theirs}, and will be there for yours."
+          if partner.helps_them { " It would save them from an absence too." }
+        </p>
+        <button class="primary" on.click={_ = await Server.swaps.offer(turn, partner.turn, "")}>
+          "Ask {partner.name} to swap"
+        </button>
+      }
+      :accept(offer) => {
+        offered: Text = "{offer.get.lines.words()} ({likely_dates(offer.get, today)})"
+        <p>"{offer.other} has offered you {offered} for these. You can accept that above."</p>
+      }
+      :give_back_the_rest => {
+        <p>"A passage that's been begun can't be swapped, but you can give the rest back."</p>
+      }
+      :choose_other_lines => {
+        <p>
+          "No swap would suit both sides just now. You could give these lines back and "
+          <a href="/text?show=free">"choose free ones"</a>
+          "."
+        </p>
+      }
     }
   </div>
 }
