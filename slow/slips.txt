@@ -164,25 +164,25 @@ Mail: none when an earlier text is taken up
 src/notices.stet
 - before.current_work != after.current_work
 + before.current_work < after.current_work
-stet test src/letters.tests
+stet test src/notice_mail.tests
 
 Mail: none for a second clash of the same turn
 src/notices.stet
 - .any(date => not known.has(date))
 + .any(_ => known.is_empty())
-stet test src/letters.tests
+stet test src/notice_mail.tests
 
 Mail: it goes to someone who has left
-src/letters.stet
-- if member.disabled { return }
-+ if member.invited { return }
-stet test src/letters.tests
+src/notice_mail.stet
+- if access.recipient(member) is none { return }
++ if access.recipient(member) is none and not member.disabled { return }
+stet test src/notice_mail.tests
 
 Mail: an offer that has failed is still sent
-src/letters.stet
+src/notice_mail.stet
 - or swaps.obstacle(db, swap) is not none {
 + or swaps.obstacle(db, swap) == "" {
-stet test src/letters.tests
+stet test src/notice_mail.tests
 
 Page: my turn tonight is overdue
 site/src/turn_card.stet
@@ -272,13 +272,13 @@ Mail: taking up a text trusts the warnings of the other
 src/notices.stet
 - earlier is some(it) and it.work_id == shared.work_id
 + earlier is some(it)
-stet test src/letters.tests
+stet test src/notice_mail.tests
 
 Mail: a change of the leader's guess sends no mail
 src/notices.stet
 - after.works.all_changes(before.works, (_, _, _) => false)
 + after.readings.all_changes(before.readings, (_, _, _) => false)
-stet test src/letters.tests
+stet test src/notice_mail.tests
 
 Server: the last line can't be a passage of its own
 src/texts.stet
@@ -302,7 +302,7 @@ Mail: the one who accepts a swap is mailed a warning that was on the offer
 src/notices.stet
 - turn.holder == caller_id or before
 + before
-stet test src/letters.tests --thorough --only doing
+stet test src/notice_mail.tests --thorough --only doing
 
 Page: I'm pointed to an offer of an evening that I'll miss
 site/src/turn_card.stet

@@ -20,7 +20,7 @@ pub fn member(user: User) -> Member { admit(user.id, user.role) }
 // For a mutation. `State.rules` goes by the Tx, so its proofs need the caller to come from there.
 pub fn acting_member(tx: Tx) -> Member { admit(tx.user_id, tx.role) }
 
-// For mail that tells someone what they'd see. An invitee hasn't shown that the address is theirs.
+// Who may get mail about the circle. An invitee hasn't shown that the address is theirs.
 pub fn recipient(found: members.Member?) -> Member? {
   claim (result is not none)
     == (found is some(it) and it.role >= Role.member.rank() and not it.disabled and not it.invited)

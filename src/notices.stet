@@ -1,5 +1,5 @@
 // Decides who should get mail about a change. A notice is saved in the change that causes it, so a
-// crash can't lose it. letters.stet writes and sends the mail.
+// crash can't lose it. notice_mail.stet writes and sends the mail.
 import json { Json }
 import time { Date }
 import server/jobs

@@ -16,8 +16,7 @@ import ./state { database, State }
 
 // Runs until the server stops. account_mail.stet logs what's wrong with the settings.
 pub fn send_all() {
-  mailer = mail_settings.mailer() catch _ { return }
-  site_url = mail_settings.site_url() catch _ { return }
+  (mailer, site_url) = mail_settings.mailer_and_site_url() catch _ { return }
   Reminders {}.run_calls(database, :one_peer, job => send(mailer, site_url, job.value))
 }
 

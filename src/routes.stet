@@ -21,7 +21,7 @@ import ./study
 import ./stand_ins
 import ./reminders
 import ./reminder_mail
-import ./letters
+import ./notice_mail
 
 // To keep one user from filling the server, add `calls_per_tenant` (`stet doc OVERLOAD`).
 pub fn config() -> http.Config {
@@ -52,7 +52,7 @@ pub fn add(edit router: backend.Router) {
   backend.add_sign_out(edit router, database)
   router.background(() => account_mail.send_codes(database))
   router.background(() => account_mail.send_links(database))
-  router.background(() => letters.send_all())
+  router.background(() => notice_mail.send_all())
   router.background(() => reminders.queue_daily())
   router.background(() => reminder_mail.send_all())
 }

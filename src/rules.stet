@@ -564,12 +564,7 @@ fn has_come_from_another_date(before: State, after: State, reminded: Reminded) -
 pub fn check_stand_ins(before: State, after: State, edit tx: Tx) {
   kept_volunteers = tx.keeps_rule(
     "a stand-in volunteers, and only they or a leader can end that while it's needed",
-    stand_ins_are_willing(
-      before,
-      after,
-      caller_of(tx),
-      id => is_leaver(tx, id),
-    ),
+    stand_ins_are_willing(before, after, caller_of(tx), id => is_leaver(tx, id)),
   )
   proved require kept_volunteers
 
