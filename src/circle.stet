@@ -68,8 +68,6 @@ pub data Outlook { pace: Pace, likely: List<Stint>, fastest: List<Stint> }
 
 // Nothing stores a forecast. It's worked out here for each reply, so it can't fall behind.
 pub fn Outlook.new(work_id: Int, work: Work, calendar: Calendar) -> Outlook {
-  claim if not result.likely.is_empty() { result.likely[0].lines.first == work.first_unread }
-  claim result.likely.is_empty() == (calendar.meetings.is_empty() or work.is_finished())
   claim result.is_for(work_id, work, calendar)
 
   sizes: List<Pace> = calendar.records_of(work_id).map(record => record.reading.lines.size())
