@@ -341,7 +341,7 @@ src/offers.stet
 stet test src/offers.tests --thorough --only undo
 
 Server: a start frees a leaver's passage before its readers are filled in
-src/main.stet
+src/older_data.stet
 - (db, _) => who_read.fill_in_once(edit db))
 + (db, tx) => turns.free_from_leavers(edit db, tx)); database.change(rules.no_caller(), (db, _) => who_read.fill_in_once(edit db))
 stet test src/older_data.tests --only start

@@ -14,13 +14,12 @@ import server/private_rows
 import server/rules
 import server/saved_state
 import ./access
+import ./older_data
 import ./people
 import ./privacy
 import ./reminders
 import ./routes
 import ./state { database }
-import ./turns
-import ./who_read
 
 // Only access.open_note can look inside a saved note.
 claim never uses private_rows.read_as except [access.open_note]
@@ -35,12 +34,7 @@ fn main() {
     // After a deploy, a returning visitor then downloads only what has changed in the scripts.
     earlier_pages.remember(edit page, database.upload_folder().path)
     people.add_first_leader()
-    database.change(rules.no_caller(), (db, _) => who_read.fill_in_once(edit db))
-
-    // In older data, someone who has left may still hold a passage. They may have read some of it,
-    // so the readers have to be filled in first.
-    database.change(rules.no_caller(), (db, tx) => turns.free_from_leavers(edit db, tx))
-    database.change(rules.no_caller(), (db, _) => reminders.fill_in_once(edit db))
+    older_data.repair()
     database.change(rules.no_caller(), (db, tx) => reminders.queue_due(edit db, edit tx))
 
     // Up to four cores serve requests. They share what's provided above, and each has its own

@@ -158,7 +158,7 @@ fn skip_if_late(edit db: State, date: Date, now: Moment) {
 
 // ## Older data
 
-// Older data only says who certainly wasn't reminded. main calls this before it serves anyone.
+// Older data only says who certainly wasn't reminded.
 pub fn fill_in_once(edit db: State) {
   if db.has_reminded { return }
   for (date, round) in db.reminders.all().to_list() {

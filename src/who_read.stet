@@ -6,7 +6,6 @@ import ./state { State, Turn }
 import ./valid
 
 // Gives the evenings that were recorded before readers were saved theirs, from the present holders.
-// main calls it before it serves anyone.
 pub fn fill_in_once(edit db: State) {
   claim db.has_readers
   claim if not (old db).has_readers {
