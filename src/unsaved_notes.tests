@@ -1,13 +1,14 @@
 // What becomes of a note that has been typed and not saved.
 import calls { Edit }
 import test_tabs { BrowserTab, css, open_tab }
-import server/scenarios { TestClient, move_clock, wait }
+import server/scenarios { TestClient, anonymous, checkpoint, move_clock, wait }
 import ../share/span { Span }
-import ./account { sign_in_by_form }
+import ./account { mailed_code, sign_in_by_form }
 import ./fixtures { Cast, aeneid_text, circle_with_evenings, circle_with_text }
 import ./main { play }
 import ./notes
 import ./people { id_of }
+import ./reset
 import ./study
 import ./texts { NewText }
 
@@ -93,6 +94,23 @@ test "signing out erases her words from any tab" with scenarios, test_tabs {
     sign_in_by_form(last, "ann", "a-password")
     last.visit("/text/1/11")
     expect not last.screen().contains(words)
+  })
+}
+
+test "choosing a new password, which ends her session, doesn't erase her words"
+    with scenarios, test_tabs {
+  set_time_limit(2m)
+  play(() => {
+    (tab, since) = (circle_with_evenings().ann.open_tab("/text/1/11"), checkpoint())
+    tab.type("Your notes", words)
+    anonymous().send(Server.reset.send_link("ann@example.com"))
+    tab.visit("/reset#{mailed_code("ann", since)}")
+    tab.type("Password", "another-password")
+    tab.click("Set password")
+    tab.click("Sign in with it")
+    sign_in_by_form(tab, "ann", "another-password")
+    tab.visit("/text/1/11")
+    expect tab.value("Your notes") == words
   })
 }
 

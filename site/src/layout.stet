@@ -76,13 +76,13 @@ view AccountMenu(name: Str) {
     }
     <menus.MenuLink href="/notes">"My notes"</menus.MenuLink>
     <menus.MenuLink href="/account">"Account"</menus.MenuLink>
-    <menus.MenuItem on.click={sign_out()}>"Sign out"</menus.MenuItem>
+    <menus.MenuItem on.click={erase_drafts_and_sign_out()}>"Sign out"</menus.MenuItem>
   </menus.Menu>
 }
 
-// Unsaved notes are erased here, since `erase_unsent_at_sign_out` would also erase them when a
-// session merely expires.
-pub fn sign_out() {
+// For someone who asks to sign out. Their unsaved notes are erased here, since
+// `erase_unsent_at_sign_out` would also erase them when a session merely expires.
+pub fn erase_drafts_and_sign_out() {
   for draft in copy drafts.all { drafts.discard(draft) }
 
   // This waits for unfinished saves itself, and holds even if the tab is closed meanwhile.

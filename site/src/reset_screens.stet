@@ -35,7 +35,8 @@ view ChoosePassword() at "/reset" in Plain {
   <h1>"Choose a password"</h1>
   if @is_set and router.fragment().is_empty() {
     <p role="status">"Your password has been set."</p>
-    // Someone else may be signed in on this browser.
+    // Someone else may be signed in on this browser. Nobody has asked to sign out, so this isn't
+    // `erase_drafts_and_sign_out`, and any unsaved notes wait for their author's next sign-in.
     <button class="primary" autofocus on.click={Server.sign_out("/")}>"Sign in with it"</button>
   } else {
     <form

@@ -1,6 +1,6 @@
 // What people see before they're in the circle.
 import icons { Icon }
-import ./layout { sign_out }
+import ./layout { erase_drafts_and_sign_out }
 import ./sign_in { SignInForm }
 
 pub view Welcome() {
@@ -21,7 +21,7 @@ pub view Waiting() {
     <Masthead/>
     <p role="status">"The circle's leader hasn't let you in yet."</p>
     <p class="muted">"Tell them that you've joined. This page will open by itself."</p>
-    <button on.click={sign_out()}>"Sign out"</button>
+    <button on.click={erase_drafts_and_sign_out()}>"Sign out"</button>
   </div>
 }
 
