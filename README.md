@@ -1,98 +1,71 @@
 # My Lines on Thursday
 
-A Helsinki Latin circle's sign-up for turns at translating. The leader pastes a text, divides it into passages, lists the evenings, and records where each one stopped. Members reserve passages, keep private notes on them, and tick the evenings that they'll miss. The app forecasts each passage's evening from the recent pace, warns a member whose turn has drifted onto an absence, on screen and by mail, and suggests someone to swap with. Another member can stand in for a holder who'll be away, and everyone who is coming gets a reminder by mail three days before. When the room is taken, a leader moves the evening to another day, and the others are mailed.
+This is a web app for a Latin circle in Helsinki, whose members take turns at translating aloud. The leader divides a text into passages, lists the evenings, and records where each one stopped. Members reserve passages, and tick the evenings that they'll miss.
 
-"Already read" names each evening's readers. The app can't know who really spoke, so it goes by reservations and absences: a line's reader is whoever held it when it was recorded, or if they had ticked that evening as missed, their stand-in.
+From the recent pace, the app forecasts the evening on which each passage will come up. If a member's turn drifts onto an absence, it warns them and suggests someone to swap with. Members can also stand in for each other and keep private notes, and they get a reminder by mail three days before each evening.
 
-Nor can it know what happened on an evening between two texts. When the text in hand has been read to its end, and a leader adds a text or takes up one with lines left, every unrecorded evening before today is called off in the same change. The screen names those evenings beforehand, and today's stays. They're called off just as if by hand, so a leader can list one again and record it. The circle's first text calls nothing off, and nor does setting aside a text with lines left.
+## Try it
+Start the server from this folder. The two settings add the first leader.
 
-A half-typed note is kept in the browser, and is back in its field when its author opens that passage again, until they save it, discard it or sign out. It outlasts a session that merely expires. If a new division has joined its passage to the one before, it gets a field of its own there, such as "Your notes from line 11". The limits are these:
-- While another open tab has the words in its field, this one only quotes them, with "Continue here".
-- They don't reach another browser, and go if this one's data is cleared, as when a private window is closed, or if nobody opens them for six months.
-- Signing out doesn't erase a note whose Save hasn't been answered. It waits for its author's next sign-in.
-- No screen shows the words to anyone else, but they aren't encrypted on the device. So on a shared computer, sign out.
+    ADMIN_EMAIL=you@example.com ADMIN_PASSWORD=a-long-password stet run
 
-    ADMIN_EMAIL=you@example.com ADMIN_PASSWORD=… stet run --watch    # then open http://127.0.0.1:8081
-    stet test       # needs Node 22.15 or later, and Chromium
-    stet prove
-    slow/planted_slips.py    # plants each slip in slow/slips.txt, and sees that it's caught
-    stet accept     # records the stored types, after they change
-    stet release    # writes a release of the server, with the page in it, to out/
+1. Open http://127.0.0.1:8080, and sign in with that address and password.
+2. Follow "Paste a text". Call it Aeneid I, and paste in all of test/aeneid.txt. Set "Lines in a passage" to 5 and "Likely lines an evening" to 10, and press "Start reading this text".
+3. Go to "Evenings", press "Add evenings", and then press "Add". That lists the next six Thursdays.
+4. Go to "Text", and press "Reserve" beside lines 12–18.
+5. Go back to "Evenings", and tick "I'll be away" on the second Thursday.
+6. Go to "My lines". Your passage has its evening and a warning, with your own date in place of this one:
 
-Those two settings add the first leader, whose first screen says what to do next. test/aeneid.txt is a text to try it with. Others are invited, or join with a mailed code and wait to be let in. `stet run` prints the mail. Leaders can make more leaders, and can demote or disable each other.
+       Your lines 12–18
+       Likely on Thursday 11 March
+       You'll be away on Thursday 11 March.
 
-NOTES.md has the rules. In the code, start with src/state.stet (the data), src/rules.stet (what a change may do), src/valid.stet (what's always true of the data), src/access.stet (who may see what) and src/forecast.stet. The screens are in site/src/.
+A swap needs a second member, whom you can invite under "People". People can also join by themselves, and wait to be let in. The server prints each mail instead of sending it, so you'll find the invitation's link there. It saves the circle in the folder data/.
+
+## Limits
+- A text has up to 3,000 lines, of up to 1,500 characters each and about 2 MB in all.
+- The app can't know who really spoke, so it names an evening's readers from the reservations, absences and stand-ins.
+- An unsaved note stays in one browser. It goes if that browser's data is cleared, as when a private window is closed, or if nobody opens it for six months. While another open tab has it in its field, this one only quotes it, with "Continue here".
+- No screen shows an unsaved note to anyone else, but it isn't encrypted on the device. So on a shared computer, choose "Sign out", which erases it. A note whose Save hasn't been answered isn't erased, and waits for its author's next sign-in.
+- A reminder may be lost if the server dies, or the mail relay hangs up, just as it's handed over.
+- A move's mail is given up after three days without a relay. If it's held up while another evening takes the date, it has that evening's remark.
+- An open "Move…" dialog moves whichever evening has its date by then.
+- Long names and links can run off a phone's screen.
 
 ## What's proved and what's tested
-The proofs are about the server, and about calls that return. They trust Stet's store to keep its tables, and sign-in to say who is calling. Turning the time into a date and an hour in Helsinki is only tested.
+The proofs are about the server, and about calls that return. They trust Stet's store to keep its tables, and sign-in to say who is calling.
 
-Proved for every change to the data, including any kind that's added later:
-- A passage goes straight from one member to another only by a swap that one offered and the other accepted. Both passages then change hands. Neither has changed hands since the offer, or has a line recorded as read.
-- Otherwise a member gets a passage only by reserving a free one. They lose it only if they give it back, a leader frees it or they leave the circle. One that's been read to its end doesn't change hands, unless its record is corrected or undone.
-- Nobody makes more than 20 offers in a day. That each offer is counted under the right member and day is only tested.
-- A held passage keeps its first and last lines, and no line has two holders.
-- A text's records follow one another from its first line to its first unread one, with no gap and no overlap. A recorded evening stays listed, and every listed evening before it is recorded too.
-- A change of text never calls off an evening that's recorded, or whose day isn't over. A change from a finished text to one with lines left leaves no unrecorded evening before today.
-- A record is only undone if its text is in hand, and no correction moves it to another text.
+These are proved of every change to the data, including any kind that's added later:
+- A member gets a passage only by reserving a free one, or by a swap that both agreed to, of passages that are unread and haven't changed hands since the offer. No line has two holders.
+- A text's records follow one another with no gap or overlap, and evenings are recorded in order.
 - Only a leader changes the texts, the evenings and their records. Nobody changes another's absences or notes, or turns their reminders on or off.
-- A stand-in volunteered, and is the only one for that passage and evening. Standing in ends if they leave or tick that evening, the holder changes or unticks it, the evening is no longer listed or the text is set aside. Otherwise only they or a leader can end it.
-- A line's reader is set when a leader records the line. It's the stand-in for that evening, or else the holder, unless they had ticked the evening as missed. It then stays the same until a correction or an undo drops the line, which leaves it with none.
-- Evenings that were recorded before the app saved readers get theirs by the same rule, and only once.
+- A stand-in volunteered, and hasn't ticked that evening. A line's reader is the one that NOTES.md gives, and stays so until the line leaves its record.
 
-A new release checks the saved turns, records and evenings before it starts, and that check is proved to be enough for the proofs here. Who changed what before then can't be checked.
+These are proved of what the server does today:
+- Reserving, giving back, swapping, standing in, ticking an absence, and recording, moving or calling off an evening each succeed just when NOTES.md allows it, and make the change that was asked for. A call about a turn or a stand-in that has gone, or to accept an offer that has ended, is only tested.
+- The forecast on the first screen and the Text screen begins at the first unread line, and follows the text at the recent pace. I'm warned just when it puts a line of mine on a coming evening that I've ticked.
+- A swap is suggested just when I'm warned and some swap would do. It puts neither of us on an evening that we'll miss.
+- A saved note can only be opened for its owner, and the list of my offers has nobody else's.
 
-Proved of what members and leaders can do today, so that a server which refused everything wouldn't pass:
-- Reserving, giving back, offering, accepting, declining, withdrawing, ticking an absence and recording an evening each succeed just when NOTES.md allows it, and make the change that was asked for.
-- Reserving, giving back and accepting change no passage's holder but those that were asked for, and recording changes none.
-- Standing in, stepping down and removing a stand-in each succeed just when NOTES.md allows it, and change that one stand-in and nothing else. Who is standing in makes no difference to the Text screen's holders, forecast and warnings, or to the choice of partners for a swap.
-- Moving an evening succeeds just when NOTES.md allows it. It's then on the new date and not the old, and keeps its remark. No other evening changes, and no holder, offer, tick or record.
-- Calling off an evening succeeds just when it's listed and unrecorded. It's then off the list, and no other evening changes.
-- Adding or taking up a text calls off just the evenings that the rule at the top of this page gives, and the screen is told of just those.
-- A correction, an undo or a member's leaving frees every unread passage of those who have left, and changes no other turn.
+These are checked on every change, but aren't proved: only a leader sets someone else's name, someone who has left gets no lines to read, and no evening is recorded before its day.
 
-That list leaves these to tests:
-- that the store then saves the change, and what a refusal says;
-- a call about a turn or a stand-in that has gone, or accepting an offer that has ended;
-- that a leader's other changes, such as listing an evening or correcting a record, go through and do what was asked;
-- that starting the server gives older evenings their readers, and frees the unread passages of those who have left.
+The code has further claims, such as those about the limit on offers and the steps of sending a reminder. What has no claim is only tested, and that includes:
+- the page, and all the mail, including that reminders go and that nobody gets two;
+- turning the time into a date and an hour in Helsinki;
+- the running orders, the names that are shown, and which of several swaps is suggested;
+- that visitors and newcomers see nothing, and that no screen or mail gives away a note, an offer or an email address;
+- that the store saves a change, and what a refusal says;
+- changes of role, repairing older data, races, stale screens, lost replies and crashes.
 
-Proved of what the server sends for my turns on the first screen, and for the Text screen's passages:
-- The Text screen's passages cover each line once, in order. The first screen has each of my turns in the text in hand that has lines left, and no others.
-- The pace is the rounded average of this text's last four records, or the leader's guess until there's one.
-- The forecast begins at the first unread line, and follows the text at that pace over the unrecorded evenings in order. No line or evening is skipped or repeated.
-- A passage has just the evenings that its lines are forecast for, and is rightly marked as read, begun or unread.
-- I'm warned on screen just when a line of my passage is forecast for a coming evening that I've ticked.
-- A swap is suggested just when I'm warned and some swap would do. It puts neither of us on an evening that's passed or that we'll miss. The server would take an offer of it, unless I've made my 20 for the day.
+## Working on it
+    stet run --watch         # takes each edit as you make it, at http://127.0.0.1:8081
+    stet test                # needs Node 22.15 or later, and Chromium
+    stet prove
+    slow/planted_slips.py    # plants each slip in slow/slips.txt, and sees that it's caught
+    stet accept              # records the stored types, after they change
+    stet release             # writes a release of the server, with the page in it, to out/
 
-The rest of what's shown is only tested. That includes the Latin, everyone's names (as holders, partners and readers), which of several swaps is suggested, the running orders, the stand-ins' cards, the pace card, the choice of other partners, and "it could come sooner".
-
-Proved of what's private:
-- Only one function can open a saved note, and only for its owner.
-- Nobody's notes make any difference to the first screen, the Text screen, the evenings or the choice of partners. Nobody's offers make any difference to the Text screen, the evenings, a passage's screen or the notebook.
-- The functions that list my notes and my offers give nobody else's.
-
-It's only tested that the other screens, the replies to changes and the mail give nothing away, and that email addresses are kept from members.
-
-Of reminders, only some steps are proved:
-- An evening's reminders can only begin from 09:00 three days before it until its day, and the daily job never begins a date's again.
-- A reminder is only written before the day of a listed evening, for a member who hasn't ticked it, hasn't turned reminders off and isn't saved as reminded of it.
-- An evening that's listed on a date, or moved to it, has nobody saved as reminded, unless it brings them from a date that it has just left. So it gets none from an evening that was called off there.
-- Who is saved as reminded goes with an evening when it's moved. Nothing else that a member or a leader does can change that, but for listing the evening or calling it off.
-- The relay is only told to take a reminder after the step that saves it as sent. That step is only undone if the mail library says that the relay hasn't taken it. It's then only tried again on that date if they're still saved as reminded of the evening that's there.
-
-That nobody is reminded twice is only tested, with moves, crashes, power cuts and a relay that fails. It's also only tested that a reminder goes at all, to the right member and with the right words, and that an evening which is listed or moved too late gets none.
-
-Proved of the Latin: a paste is split into lines of which none is blank. Correcting a line changes only that line, never leaves it blank or over 1,500 characters, and can't panic, whatever was saved there. The rest of how a text is read, divided and saved is only tested.
-
-Not proved, but checked on every change and tested: only a leader sets someone else's name, someone who has left gets no lines to read, no record is saved before its evening's day, and each text's count of lines read equals its records' total.
-
-Only tested: everything on the page, all the other mail, changes of role, that visitors and newcomers see nothing, and what happens in races, on stale screens, and after lost replies and crashes. Some of those tests compare two answers:
-- Calls that race on reservations, swaps and a record are compared with a plain model, for every pair of 24 calls and for random sets from four callers. A move is raced against another, a record and a listing.
-- The stand-ins' cards, mail and readers are compared with a plain model, over random changes. So are moves and new listings, with their ticks, mail and reminders.
-- The warnings in the mail are compared with those on the first screen, over random changes.
-- The words in a note's field are compared with a plain model, over random links, reloads, closed tabs, divisions and ended sessions.
-- The advice on a warned member's card is compared with what it was before their own offers, over random paces, ticks and offers.
-- The failed offers that can be withdrawn are compared with those that an undo brings back.
+NOTES.md has the rules. In the code, start with src/state.stet (the data), src/rules.stet (what a change may do), src/valid.stet (what's always true of the data), src/access.stet (who may see what) and src/forecast.stet. The screens are in site/src/.
 
 ## Stet's parts
 It uses the starter's look, dialog, toasts, drafts, menus, avatar, icons, relative_time and extra/data_table. It leaves widgets/tabs, since the text's four buttons filter one list and don't switch between panels. The evenings and their running orders are lists and not data tables, since their order is the text's and shouldn't be sorted.

@@ -1,8 +1,9 @@
-import test_tabs { css }
+import test_tabs { css, open_tab }
 import server/scenarios { becomes_true, checkpoint }
-import ./account { signed_in }
+import ./account { sign_in_by_form, signed_in }
 import ./fixtures {
-  Cast, away, circle_with_evenings, circle_with_text, march, passage_at, record, reserve, skip_to,
+  Cast, aeneid, away, circle_with_evenings, circle_with_text, march, passage_at, record, reserve,
+  skip_to,
 }
 import ./mailbox { reminders_sent }
 import ./main { play }
@@ -146,5 +147,33 @@ test "a new circle's first screen says what to do next" with scenarios, test_tab
     expect signed_in("leader").open_tab("/").is_visible("Set up your circle")
     tab = circle_with_text().ann.open_tab("/")
     expect tab.is_visible("You have no lines coming up.") and tab.is_visible("No coming evenings")
+  })
+}
+
+test "the example in README.md ends with a passage, its evening and a warning"
+    with scenarios, test_tabs {
+  set_time_limit(5m)
+  play(() => {
+    tab = open_tab("/")
+    sign_in_by_form(tab, "leader", "a-password")
+    tab.click("Paste a text")
+    tab.type("Title", "Aeneid I")
+    tab.type("Latin", aeneid)
+    tab.type("Lines in a passage", "5")
+    tab.type("Likely lines an evening", "10")
+    presses: List<Str> = [
+      "Start reading this text",
+      "Evenings",
+      "Add evenings",
+      "Add",
+      "Text",
+      "Reserve lines 12–18",
+      "Evenings",
+      "I'll be away on Thursday 11 March",
+      "My lines",
+    ]
+    for label in presses { tab.click(label) }
+    expect tab.texts(css(".turn .rubric, .turn h2, .turn .clash"))
+      == ["Your lines 12–18", "Likely on Thursday 11 March", "You'll be away on Thursday 11 March."]
   })
 }
