@@ -15,7 +15,7 @@ Passages:
 - A passage has one holder at most, and its lines don't change while it's held.
 - Nobody is given a passage without asking for it or agreeing to it.
 - Once a passage has been read to its end, nobody can reserve it or give it back.
-- Someone who has left holds no lines to read, in any text and however old the data. Their passage is freed whenever any of it is unread, even if it takes a correction or an undo to make it so.
+- Someone who has left holds no lines to read, in any text and however old the data. Their passage is freed whenever any of it is unread, even if it takes a correction or an undo to make it so. One that's been read to its end stays under their name.
 
 Evenings and their records:
 - An evening can't be recorded before its day, or while an earlier listed one isn't. One that has been recorded can't be moved or called off.
